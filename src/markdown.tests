@@ -1,0 +1,69 @@
+fn titles(draft: Str) -> List<Text> { read(draft).headings.map(heading => heading.text) }
+
+// Writes each block as its info and its lines, with bars between.
+fn blocks(draft: Str) -> List<Text> {
+  read(draft).blocks
+    .map(block => ([block.info.text] + block.lines.map(line => line.text)).join("|"))
+}
+
+test "headings are found in both styles, without their decoration" {
+  expect titles("# 1. One\n\n## Two ## \n### C#\nThree\n===\nFour \{#four}\n---\n")
+    == ["1. One", "Two", "C#", "Three", "Four"]
+}
+
+test "lines that only look like headings aren't" {
+  expect titles("#hash\n    # code\n\n---\n- item\n---\n```\n# inside\n```\n").is_empty()
+  expect titles("---\ntitle: A\n# comment\nipr: none\n---\n# Real\n") == ["Real"]
+}
+
+test "blocks are found with either fence, and with either line ending" {
+  expect blocks("```abnf\na\n\n b\n```\n~~~~ x y \r\n~~~\r\n```\r\n~~~~~")
+    == ["abnf|a|| b", "x y|~~~|```"]
+}
+
+test "a block in a list or a quote loses just its margin" {
+  expect blocks("1. ```abnf\n   a\n    b\n   ```\n") == ["abnf|a| b"]
+  expect blocks("> ```abnf\n> > a\n>\n> ```\n") == ["abnf|> a|"]
+  expect blocks("      ```abnf\n      > a\n  b\n      ```\n") == ["abnf|> a|b"]
+}
+
+test "inline code and comments hold no blocks" {
+  expect blocks("```abnf``` is used\n<!--\n```abnf\na\n```\n-->\n<!-- x -->\n```b\n```") == ["b"]
+}
+
+test "a rule on the first line doesn't hide the blocks after it" {
+  expect blocks("---\n```abnf\na\n```\n") == ["abnf|a"]
+}
+
+test "a missing fence is a fault, and doesn't hide the next block" {
+  draft = "```text\na\n```abnf\nb\n```\n```c\n"
+  expect blocks(draft) == ["abnf|b"]
+  expect read(draft).faults.map(fault => fault.at) == [3, 27]
+}
+
+test "an unclosed comment is a fault" {
+  expect read("a\n<!--\n```abnf\n```\n").faults
+    == [Fault { at: 2, message: "this comment has no closing -->" }]
+}
+
+table Piece | text: Str {
+  fence     | "```"
+  tildes    | "~~~"
+  newline   | "\n"
+  crlf      | "\r\n"
+  space     | " "
+  quote     | ">"
+  bullet    | "- "
+  number    | "1."
+  hash      | "#"
+  underline | "---"
+  word      | "é"
+}
+
+test "every span is the draft's own text at its place" (pieces: List<Piece>) {
+  draft = pieces.map(piece => piece.text).join("")
+  outline = read(draft)
+  for span in outline.headings + outline.blocks.flat_map(block => [block.info] + block.lines) {
+    expect draft[span.at..span.end()] == span.text
+  }
+}
