@@ -22,7 +22,7 @@ const blanks = ascii_set(" \t")
 const digits = ascii_set("0123456789")
 
 // Lines end with LF or CR LF.
-fn split_lines(draft: Str) -> List<Span> {
+pub fn split_lines(draft: Str) -> List<Span> {
   var lines = List<Span>(), at = 0
   for line in draft.split('\n') {
     lines.push(Span { text: line.trim_suffix("\r"), at })

@@ -1,0 +1,254 @@
+// Reads rules written in ABNF (RFC 5234, with the case-sensitive strings of RFC 7405).
+import ./faults { Fault, Span }
+import ./grammar { CharSet }
+import ./tokens { Token }
+
+pub const max_code_point = 0x10FFFF
+
+// Far more than any draft needs, and far less than would overflow the stack.
+const max_nesting = 1000
+
+pub type Expr =
+  | choice(List<Expr>)
+  | sequence(List<Expr>)
+  | repeat(Expr, least: Int, most: Int?)
+  | name(Span)
+  | chars(List<CharSet>, Span)  // A string, a range or a series of numbers.
+  | prose(Span)
+
+pub data Definition {
+  name: Span,
+  // Whether it's written with "=/", to add alternatives to a rule.
+  is_addition: Bool,
+  // This is none if the definition has a syntax error.
+  body: Expr?,
+  // The names that it uses. They're known even if it has a syntax error.
+  mentions: List<Span>,
+  // Its tokens, which are the same for definitions that differ only in layout.
+  spelling: List<Text>,
+}
+
+pub data Rules { definitions: List<Definition> = [], faults: List<Fault> = [] }
+
+// Names are compared without regard to case.
+pub fn key(name: Str) -> Text { name.lower_ascii() }
+
+// The tokens of one definition, of which there's at least one.
+type Reader { tokens: [Token], next: Int = 0 }
+
+fn Reader.peek(self) -> read Token? { @tokens.get(@next) }
+
+fn Reader.eat(edit self, text: Str) -> Bool {
+  is_next = @peek() is some(token) and token.span.text == text
+  if is_next { @next += 1 }
+  is_next
+}
+
+fn Reader.touches_previous(self) -> Bool {
+  @peek() is some(token) and token.span.at == @tokens[@next - 1].span.end()
+}
+
+fn Reader.unexpected(self, expected: Str) -> Fault {
+  token = @peek() else return Fault {
+    at: @tokens[@next - 1].span.end(),
+    message: "expected {expected}, but the rule ends here",
+  }
+
+  Fault { at: token.span.at, message: "expected {expected}, but found `{token.span.text}`" }
+}
+
+fn Reader.read_choice(edit self) -> Expr {
+  max_depth max_nesting
+
+  var alternatives: List<Expr> = [@read_sequence()]
+  while @eat("/") { alternatives.push(@read_sequence()) }
+  if alternatives.size == 1 { alternatives.remove(0) } else { :choice(alternatives) }
+}
+
+fn Reader.read_sequence(edit self) -> Expr {
+  var parts: List<Expr> = [@read_repetition()]
+  while @peek() is some(token) and token.kind != :punctuation {
+    // Without this, the `a* b` of other notations could be misread as `a *b`.
+    if @touches_previous() { fail @unexpected("a space") }
+    parts.push(@read_repetition())
+  }
+
+  if parts.size == 1 { parts.remove(0) } else { :sequence(parts) }
+}
+
+fn Reader.read_repetition(edit self) -> Expr {
+  some(Token { kind: :count, span }) = @peek() else return @read_element()
+  (least, most) = counts_of(span)
+  @next += 1
+  if not @touches_previous() {
+    fail Fault { at: span.end(), message: "expected what `{span.text}` repeats, right after it" }
+  }
+
+  :repeat(@read_element(), least, most)
+}
+
+fn Reader.read_element(edit self) -> Expr {
+  if @eat("(") { return @read_group(")") }
+  if @eat("[") { return :repeat(@read_group("]"), 0, 1) }
+
+  element: Expr = match @peek() {
+    some(Token { kind: :name, span }) => :name(span)
+    some(Token { kind: :string, span }) => :chars(string_chars(span), span)
+    some(Token { kind: :number, span }) => :chars(number_chars(span), span)
+    some(Token { kind: :prose, span }) if span.text.ends_with(">") => :prose(span)
+    some(Token { kind: :prose, span }) => fail unclosed(span, ">")
+    else => fail @unexpected("a name, a string, a % value or a group")
+  }
+
+  @next += 1
+  element
+}
+
+fn Reader.read_group(edit self, closing: Str) -> Expr {
+  inside = @read_choice()
+  if not @eat(closing) { fail @unexpected("`{closing}`") }
+  inside
+}
+
+fn Reader.read_body(edit self) -> Expr {
+  if @tokens[0].kind != :name { fail @unexpected("a rule's name") }
+  @next += 1
+  if not (@eat("=") or @eat("=/")) { fail @unexpected("`=` or `=/`") }
+
+  body = @read_choice() catch TooDeep(_) {
+    fail Fault { at: @tokens[0].span.at, message: "groups are nested {max_nesting} deep" }
+  }
+
+  if @peek() is not none { fail @unexpected("`/` or the end of the rule") }
+  body
+}
+
+fn unclosed(span: Span, closing: Str) -> Fault {
+  Fault { at: span.end(), message: "expected a closing `{closing}`, but the line ends here" }
+}
+
+fn invalid(span: Span, problem: Str) -> Fault {
+  Fault { at: span.at, message: "`{span.text}` {problem}" }
+}
+
+// Reads a count such as "3", "1*" or "2*4".
+fn counts_of(span: Span) -> (Int, Int?) {
+  (before, after_star) = span.text.cut('*')
+  least = if before.is_empty() { 0 } else { count_of(before, span) }
+  after = after_star else return (least, least)
+  if after.is_empty() { return (least, none) }
+
+  most = count_of(after, span)
+  if most < least { fail invalid(span, "has a minimum above its maximum") }
+  (least, most)
+}
+
+fn count_of(digits: Str, span: Span) -> Int {
+  digits.to_int() else fail invalid(span, "is too large a count")
+}
+
+fn string_chars(span: Span) -> List<CharSet> {
+  (prefix, quoted) = span.text.cut('"')
+  letters = quoted?.strip_suffix("\"") else fail unclosed(span, "\"")
+  if not letters.bytes.all(byte => byte is ' '..='~') {
+    fail invalid(span, "may only hold printable ASCII, so write the rest as %x values")
+  }
+
+  ignores_case = prefix.lower_ascii() != "%s"
+  letters.bytes.map(byte => {
+    if ignores_case and byte.is_letter() {
+      CharSet.either(byte.lower_ascii(), byte.upper_ascii())
+    } else {
+      CharSet.range(byte, byte)
+    }
+  })
+}
+
+// Reads a value such as "%x30-39" or "%d13.10".
+fn number_chars(span: Span) -> List<CharSet> {
+  radix = match span.text.lower_ascii().get(1) {
+    some('b') => 2
+    some('d') => 10
+    some('x') => 16
+    else => fail invalid(span, "should begin with %b, %d or %x")
+  }
+
+  numbers = span.text[2..]
+  if numbers.cut('-') is (first, some(last)) {
+    (low, high) = (code_of(first, radix, span), code_of(last, radix, span))
+    if high < low { fail invalid(span, "is a range that runs backward") }
+    return [CharSet.range(low, high)]
+  }
+
+  numbers.split('.').map(digits => {
+    code = code_of(digits, radix, span)
+    CharSet.range(code, code)
+  })
+}
+
+fn code_of(digits: Str, radix: Int, span: Span) -> Int {
+  if digits.is_empty() or digits.bytes.any(digit => digit.to_digit(radix) is none) {
+    fail invalid(span, "should be a number, a range or a dotted series in base {radix}")
+  }
+
+  if digits.parse_digits(radix) is some(code) and code <= max_code_point { return Int(code) }
+  fail invalid(span, "is beyond the last character, %x10FFFF")
+}
+
+// A rule goes on while lines are indented further than its first. A line that begins `name =`
+// starts a new one wherever it is, since that can mean nothing else.
+fn split_definitions(lines: [Span]) -> List<List<Token>> {
+  var definitions = List<List<Token>>(), rule_indent = 0
+  for line in lines {
+    words = tokens.of_line(line)
+    first = words.first() else continue
+    indent = indent_width(line.text[..first.span.at - line.at])
+    is_new = first.kind == :name and words.get(1) is some(sign) and sign.span.text is "=" | "=/"
+    if not is_new and indent > rule_indent and not definitions.is_empty() {
+      definitions[definitions.size - 1].append(words)
+    } else {
+      rule_indent = indent
+      definitions.push(words)
+    }
+  }
+
+  definitions
+}
+
+fn indent_width(blanks: Str) -> Int {
+  var width = 0
+  for blank in blanks.bytes {
+    width = if blank == '\t' { width / 8 * 8 + 8 } else { width + 1 }
+  }
+
+  width
+}
+
+fn Rules.add(edit self, words: [Token]) {
+  var reader = Reader { tokens: words }
+  body: Expr? = reader.read_body() catch fault {
+    @faults.push(fault)
+    none
+  }
+
+  // A rule with a syntax error still defines its name, so that one slip is reported only once.
+  if words[0].kind != :name { return }
+  @definitions.push(Definition {
+    name: words[0].span,
+    is_addition: words.get(1) is some(sign) and sign.span.text == "=/",
+    body,
+    mentions: words[1..].filter(word => word.kind == :name).map(word => word.span),
+    spelling: words.map(word => if word.kind == :string {
+      word.span.text
+    } else {
+      key(word.span.text)
+    }),
+  })
+}
+
+// Reads the lines of one block.
+pub fn read(lines: [Span]) -> Rules {
+  var rules = Rules {}
+  for words in split_definitions(lines) { rules.add(words) }
+  rules
+}
