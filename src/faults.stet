@@ -12,4 +12,7 @@ pub fn Span.trimmed(self) -> Span {
   Span { text: @text.trim(), at: @end() - @text.trim_start().size }
 }
 
-pub data Fault { at: Int, message: Text }
+// A remark about another place, such as the rule that expected something.
+pub data Note { text: Text, at: Int }
+
+pub data Fault { at: Int, message: Text, notes: List<Note> = [] }

@@ -1,0 +1,32 @@
+// The core rules of RFC 5234, which a draft may use without defining them.
+import ./abnf { Expr }
+import ./faults { Span }
+
+// None of these names another, so a draft that redefines one doesn't change the rest.
+const definitions = """
+  ALPHA  = %x41-5A / %x61-7A
+  BIT    = "0" / "1"
+  CHAR   = %x01-7F
+  CR     = %x0D
+  CRLF   = %x0D.0A
+  CTL    = %x00-1F / %x7F
+  DIGIT  = %x30-39
+  DQUOTE = %x22
+  HEXDIG = %x30-39 / %x41-46 / %x61-66
+  HTAB   = %x09
+  LF     = %x0A
+  LWSP   = *([%x0D.0A] (%x20 / %x09))
+  OCTET  = %x00-FF
+  SP     = %x20
+  VCHAR  = %x21-7E
+  WSP    = %x20 / %x09
+  """
+
+const bodies: Map<Text, Expr> = Map.of(
+  abnf.read(definitions.lines().map(text => Span { text, at: 0 })).definitions,
+  rule => (abnf.key(rule.name.text), rule.body else panic("a core rule is valid")),
+)
+
+pub fn find(name: Str) -> read Expr? { bodies.get(abnf.key(name)) }
+
+expect bodies.size == 16

@@ -1,0 +1,7 @@
+import ./abnf
+import ./markdown
+import ./rulebook { Rulebook }
+
+pub fn book_of(rules: Str) -> Rulebook {
+  rulebook.gather(abnf.read(markdown.split_lines(rules)).definitions)
+}

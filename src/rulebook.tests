@@ -1,0 +1,35 @@
+import ./helpers { book_of }
+
+fn faults_of(rules: Str) -> List<Text> {
+  book_of(rules).definition_faults().map(fault => "{fault.at}: {fault.message}")
+}
+
+test "a rule's definitions are gathered in any order and any case" {
+  book = book_of("a =/ b\nb = SP\nA = B")
+  expect book.rules.map(rule => (rule.name().text, rule.definitions.size)) == [("A", 2), ("b", 1)]
+  expect book.find("B") == 1 and book.find("SP") is none
+  expect book.definition_faults().is_empty()
+}
+
+test "each use of an undefined name is a fault" {
+  expect faults_of("a = b digit [b]")
+    == ["4: `b` is used in `a`, but never defined", "13: `b` is used in `a`, but never defined"]
+}
+
+test "a rule may be restated, but not changed" {
+  expect faults_of("a = SP / \"x\"\nA = sp ; again\n  /\"x\"").is_empty()
+  expect faults_of("a = %s\"x\"\na = %s\"X\"") == ["10: `a` is defined again, differently"]
+}
+
+test "an addition needs a rule to add to" {
+  expect faults_of("a =/ SP\nWSP =/ %x0B") == ["0: `a` is added to with =/, but never defined"]
+}
+
+test "prose leaves a rule incomplete, unless it's repeated 0 times" {
+  expect faults_of("a = 0<x> / *(SP <y>)")
+    == ["16: `a` is incomplete: <y> is prose, and not grammar"]
+}
+
+test "a syntax error causes no further faults" {
+  expect faults_of("a = b\nb = one | two\nb = SP").is_empty()
+}
