@@ -1,0 +1,122 @@
+// Translates a draft's rules into a plain grammar, whose symbols remember where they came from.
+import ./abnf { Expr }
+import ./core_rules
+import ./faults { Span }
+import ./grammar { Alternative, Grammar, RuleId, Symbol }
+import ./rulebook { Rulebook }
+
+// What a character or a gap stands for in the draft.
+pub data Label {
+  // The position in `Translation.sources` of what it was written as.
+  source: Int,
+  // Whether it's a later character of a string or a series, and not the first.
+  is_continuation: Bool = false,
+}
+
+// An element as the draft has it, such as `"GET"` or `DIGIT`, and the rule that it's in.
+pub data Source { element: Span, rule: RuleId }
+
+// The draft's rules keep their positions. The rules after them stand for groups and repetitions.
+pub data Translation { grammar: Grammar, labels: List<Label> = [], sources: List<Source> = [] }
+
+// Inside a core rule, `core_name` is the draft's use of it, since editors never see its text.
+type Context { book: read Rulebook, rule: RuleId, core_name: Span? = none }
+
+pub fn translate(book: Rulebook) -> Translation {
+  var translation = Translation { grammar: Grammar { rules: List.filled(book.rules.size, []) } }
+  for id, rule in book.rules {
+    context = Context { book, rule: id }
+    var alternatives = List<Alternative>()
+    if rule.base() is none {
+      alternatives.push(translation.outside_rule(rule.name(), context))
+    }
+
+    for definition in rule.definitions {
+      if definition.body is some(body) {
+        alternatives.append(translation.alternatives(body, context))
+      } else {
+        alternatives.push([translation.gap(definition.name, context)])
+      }
+    }
+
+    translation.grammar.rules[id] = alternatives
+  }
+
+  translation
+}
+
+fn Translation.alternatives(edit self, expr: Expr, context: Context) -> List<Alternative> {
+  :choice(choices) = expr else return [@symbols(expr, context)]
+  choices.flat_map(choice => @alternatives(choice, context))
+}
+
+fn Translation.symbols(edit self, expr: Expr, context: Context) -> Alternative {
+  match expr {
+    :choice(_) => [@add_rule(@alternatives(expr, context))]
+    :sequence(parts) => parts.flat_map(part => @symbols(part, context))
+    :repeat(inside, least, most) => {
+      unit = @one_symbol(inside, context)
+      required = @exactly(least, unit)
+      required
+        + if most is some(limit) { @at_most(limit - least, unit) } else { [@any_number(unit)] }
+    }
+    :name(name) if context.book.find(name.text) is some(id) => [Symbol.rule(id)]
+    :name(name) => @outside_rule(name, context)
+    :chars(chars, element) => {
+      source = @add_source(element, context)
+      List.filled_by(chars.size, at => Symbol.char(chars[at], @add_label(source, at > 0)))
+    }
+    :prose(prose) => [@gap(prose, context)]
+  }
+}
+
+fn Translation.one_symbol(edit self, expr: Expr, context: Context) -> Symbol {
+  alternatives = @alternatives(expr, context)
+  if alternatives is [[only]] { only } else { @add_rule(alternatives) }
+}
+
+// Translates a name that the draft doesn't define.
+fn Translation.outside_rule(edit self, name: Span, context: Context) -> Alternative {
+  body = core_rules.find(name.text) else return [@gap(name, context)]
+  @symbols(body, Context { ..context, core_name: name })
+}
+
+// Counted repetitions are built by doubling, so that a count of a billion takes some 60 rules.
+fn Translation.exactly(edit self, count: Int, unit: Symbol) -> Alternative {
+  if count <= 3 { return List.filled(count, unit) }
+  @exactly(count / 2, @add_rule([[unit, unit]])) + List.filled(count % 2, unit)
+}
+
+// Each number of units has just one reading, which keeps the parser's work small.
+fn Translation.at_most(edit self, count: Int, unit: Symbol) -> Alternative {
+  if count == 0 { return [] }
+  if count % 2 == 0 { return [@add_rule([[], [unit] + @at_most(count - 1, unit)])] }
+
+  optional = @add_rule([[], [unit]])
+  if count == 1 { [optional] } else { @at_most(count / 2, @add_rule([[unit, unit]])) + [optional] }
+}
+
+// This recurses on the left, which Earley's parser follows in linear time.
+fn Translation.any_number(edit self, unit: Symbol) -> Symbol {
+  itself = Symbol.rule(@grammar.rules.size)
+  @add_rule([[], [itself, unit]])
+}
+
+fn Translation.gap(edit self, element: Span, context: Context) -> Symbol {
+  :gap(@add_label(@add_source(element, context), false))
+}
+
+fn Translation.add_rule(edit self, take alternatives: List<Alternative>) -> Symbol {
+  @grammar.rules.push(alternatives)
+  :rule(@grammar.rules.size - 1)
+}
+
+fn Translation.add_source(edit self, element: Span, context: Context) -> Int {
+  @sources.push(Source { element: context.core_name else element, rule: context.rule })
+  @sources.size - 1
+}
+
+fn Translation.add_label(edit self, source: Int, is_continuation: Bool) -> Int {
+  @labels.push(Label { source, is_continuation })
+  @labels.size - 1
+}

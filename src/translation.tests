@@ -1,0 +1,104 @@
+import ./earley { Outcome }
+import ./helpers { book_of }
+import ./model { Letter, Rules }
+
+fn codes(text: Str) -> List<Int> { text.char_list().map(char => Int(char)) }
+
+fn accepts(rules: Str, text: Str) -> Bool {
+  earley.parse(translate(book_of(rules)).grammar, 0, codes(text)).accepts(codes(text))
+}
+
+fn elements(translation: Translation, labels: Set<Int>) -> Set<Text> {
+  Set.of(labels.map(label => translation.sources[translation.labels[label].source].element.text))
+}
+
+// Every text of up to three letters, and a longer one.
+fn texts_and(longer: List<Letter>) -> List<List<Letter>> {
+  var texts: List<List<Letter>> = [[]]
+  for at in 0..7 { texts.append(Letter.all.map(letter => texts[at] + [letter])) }
+  texts + [longer]
+}
+
+type ShortText = List<Letter> where it.size <= 7
+
+test "verdicts, marks and expectations agree with the model" (rules: Rules, longer: ShortText) {
+  translation = translate(book_of(rules.abnf()))
+  for letters in texts_and(longer) {
+    readings = rules.readings(letters)
+    reached =
+      readings.wanted.map(((at, letter)) => if letters.get(at) == letter { at + 1 } else { 0 })
+    farthest = reached.max() else 0
+    wanted = readings.wanted.filter(((at, _)) => at == farthest)
+
+    text = codes(letters.map(letter => letter.name).join(""))
+    outcome = earley.parse(translation.grammar, 0, text)
+    expect outcome.accepts(text) == readings.ends.has(letters.size)
+    expect outcome.farthest == farthest and outcome.can_end == readings.ends.has(farthest)
+    expect elements(translation, outcome.expected)
+      == Set.of(wanted.map(((_, letter)) => "\"{letter.name}\""))
+    expect outcome.gaps.is_empty()
+  }
+}
+
+test "a counted repetition takes exactly the counts in its range" {
+  for least in 0..=17 {
+    for most in least..=20 {
+      grammar = translate(book_of("a = {least}*{most}\"x\"")).grammar
+      for count in 0..=22 {
+        text = codes("x".repeat(count))
+        outcome = earley.parse(grammar, 0, text)
+        expect outcome.accepts(text) == (least <= count <= most)
+        expect outcome.farthest == min(count, most)
+      }
+    }
+  }
+}
+
+test "huge counts cost next to nothing" {
+  expect accepts(`a = 2*9223372036854775807"x"`, "xxx")
+  expect not accepts(`a = 9223372036854775807"x"`, "xxx")
+  expect accepts(`a = 1000000000["x"]`, "xxx")
+}
+
+test "added alternatives count, even on a core rule" {
+  expect accepts("a =/ WSP\na = \"x\"\nWSP =/ \"_\"", each("x", "X", " ", "\t", "_"))
+}
+
+test "a draft's own rule replaces a core rule" {
+  rules = "a = digit HEXDIG\nDIGIT = \"x\""
+  expect accepts(rules, "x1") and not accepts(rules, each("11", "xx"))
+}
+
+table Core | holds: Str          | lacks: Str {
+  alpha    | "AZaz"              | "@[`\{"
+  bit      | "01"                | "/2"
+  char     | "\u{1}\u{7f}"       | "\u{0}\u{80}"
+  cr       | "\r"                | "\n"
+  ctl      | "\u{0}\u{1f}\u{7f}" | " ~\u{80}"
+  digit    | "09"                | "/:"
+  dquote   | "\""                | "'"
+  hexdig   | "09AFaf"            | "/:@G`g"
+  htab     | "\t"                | " "
+  lf       | "\n"                | "\r"
+  octet    | "\u{0}\u{ff}"       | "\u{100}"
+  sp       | " "                 | "\t"
+  vchar    | "!~"                | " \u{7f}"
+  wsp      | " \t"               | "\n"
+}
+
+test "the core rules for one character have the right edges" {
+  core = each(Core.all)
+  expect core.holds.char_list().all(char => accepts("a = {core.name}", "{char}"))
+  expect not core.lacks.char_list().any(char => accepts("a = {core.name}", "{char}"))
+}
+
+test "the core rules for line ends need both characters" {
+  expect accepts("a = CRLF LWSP", "\r\n \r\n\t") and not accepts("a = CRLF", each("\n", "\r"))
+  expect not accepts("a = LWSP", " \r\n")
+}
+
+test "whatever is left undefined is a gap, if a reading gets to it" {
+  translation = translate(book_of("a = b / <c> / d / e / \"y\" f\nd = (\ne =/ SP"))
+  outcome = earley.parse(translation.grammar, 0, codes("x"))
+  expect elements(translation, outcome.gaps) == Set.of<Text>(["b", "<c>", "d", "e"])
+}
