@@ -8,9 +8,10 @@ import ./report
 // Exits with 0 if there are no faults, 1 if there are some, and 2 if it couldn't check.
 data Options {
   draft: cli.FileOrDash,  // the draft, or - for standard input
+  start: List<Text>,      // a rule that messages start from, in place of the draft's first rule
 }
 
-Options is cli.Cli { draft as "DRAFT" }
+Options is cli.Cli { draft as "DRAFT", start as "-s --start RULE" }
 
 const byte_order_mark = "\u{feff}"
 
@@ -29,7 +30,10 @@ fn main() -> u8 {
   }
 
   draft = text.trim_prefix(byte_order_mark)
-  findings = checker.check(draft)
+  findings = checker.check(draft, options.start) catch unknown {
+    return io.report(2, "draftcheck: --start: the draft has no rule named {unknown.name}")
+  }
+
   io.write_stdout(report.write(options.draft.text(), draft, findings)) catch e {
     return io.report(2, "draftcheck: the report is incomplete: {e}")
   }

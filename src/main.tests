@@ -55,6 +55,30 @@ test "faults are shown in order, each with its section and line" with scenarios 
     """)
 }
 
+test "dead rules are faults, and --start says what's reachable" with scenarios {
+  with_draft("# Lists\n```abnf\nitem = ALPHA\nlist = item list\n```", () => {
+    unreachable = """
+      d.md:4:1: section "Lists": `list` can't be reached from `item`
+          list = item list
+          ^
+      """
+    endless = """
+      d.md:4:1: section "Lists": `list` can never finish, whichever alternative is taken
+          list = item list
+          ^
+          it needs itself again (section "Lists", line 4)
+      """
+    expect run_command("d.md")
+      == CommandResult { exit_code: 1, stdout: "{unreachable}\n\n{endless}\n\n2 rules: 2 faults\n" }
+    expect run_command(each("d.md --start LIST", "-s item -s list d.md"))
+      == CommandResult { exit_code: 1, stdout: "{endless}\n\n2 rules: 1 fault\n" }
+    expect run_command("d.md --start lost") == CommandResult {
+      exit_code: 2,
+      stderr: "draftcheck: --start: the draft has no rule named lost\n",
+    }
+  })
+}
+
 test "a draft with no rules doesn't pass" with scenarios {
   expect_faults(
     "",
