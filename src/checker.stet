@@ -1,17 +1,26 @@
 // Runs every check on a draft.
 import ./abnf { Definition }
 import ./dead_rules
+import ./examples { Example }
 import ./faults { Fault, Span }
 import ./grammar { RuleId }
 import ./markdown { Block }
 import ./rulebook { Rulebook }
-import ./translation
+import ./translation { Translation }
+import ./trial
 
-pub data Findings { headings: List<Span>, rule_count: Int, faults: List<Fault> }
-
-fn holds_rules(block: Block) -> Bool { block.info.text.lower_ascii().words().first() == "abnf" }
+pub data Findings {
+  headings: List<Span>,
+  rule_count: Int = 0,
+  example_count: Int = 0,
+  faults: List<Fault>,
+  // The accounts of the examples that are as they're marked.
+  passes: List<Fault> = [],
+}
 
 pub data UnknownStart { name: Text }
+
+fn holds_rules(block: Block) -> Bool { block.info.text.lower_ascii().words().first() == "abnf" }
 
 // Without any names, the start is the draft's first rule.
 fn start_rules(book: Rulebook, names: [Text]) -> List<RuleId> {
@@ -19,26 +28,66 @@ fn start_rules(book: Rulebook, names: [Text]) -> List<RuleId> {
   names.map(name => book.find(name) else fail UnknownStart { name })
 }
 
+fn rule_for(example: Example, book: Rulebook, start: RuleId) -> RuleId {
+  name = example.rule else return start
+  book.find(name.text) else fail Fault {
+    at: name.at,
+    message: "this example is of `{name.text}`, which the draft never defines",
+  }
+}
+
+fn Findings.try_examples(
+  edit self,
+  all: [Example],
+  book: Rulebook,
+  translated: Translation,
+  start: RuleId,
+) {
+  for example in all {
+    rule = rule_for(example, book, start) catch fault {
+      // The examples of one block share their rule's name.
+      if @faults.last() != fault { @faults.push(fault) }
+      continue
+    }
+
+    tried = trial.run(book, translated, rule, example)
+    if tried.verdict.is_fault() { @faults.push(tried.account) } else { @passes.push(tried.account) }
+  }
+}
+
 pub fn check(draft: Str, start_names: [Text] = []) -> Findings {
   outline = markdown.read(draft)
-  var found = outline.faults, definitions = List<Definition>()
+  var findings = Findings { headings: outline.headings, faults: outline.faults }
+  var definitions = List<Definition>(), all_examples = List<Example>()
   for block in outline.blocks {
-    if holds_rules(block) {
-      rules = abnf.read(block.lines)
-      definitions.append(rules.definitions)
-      found.append(rules.faults)
+    if examples.is_example(block) {
+      found = examples.read(block)
+      all_examples.append(found.examples)
+      findings.faults.append(found.faults)
+    } else if holds_rules(block) {
+      found = abnf.read(block.lines)
+      definitions.append(found.definitions)
+      findings.faults.append(found.faults)
     }
   }
 
   book = rulebook.gather(definitions)
-  if book.rules.is_empty() {
-    found.push(Fault { at: 0, message: "the draft has no rules in a block that's marked abnf" })
+  findings.rule_count = book.rules.size
+  findings.example_count = all_examples.size
+  starts = start_rules(book, start_names)
+  first_start = starts.first() else {
+    findings.faults.push(Fault {
+      at: 0,
+      message: "the draft has no rules in a block that's marked abnf",
+    })
+
+    return findings
   }
 
-  starts = start_rules(book, start_names)
   translated = translation.translate(book)
-  found.append(book.definition_faults())
-  found.append(dead_rules.unreachable(book, starts))
-  found.append(dead_rules.endless(book, translated.grammar))
-  Findings { headings: outline.headings, rule_count: book.rules.size, faults: found }
+  findings.faults.append(book.definition_faults())
+  findings.faults.append(dead_rules.unreachable(book, starts))
+  findings.faults.append(dead_rules.endless(book, translated.grammar))
+  findings.try_examples(all_examples, book, translated, first_start)
+  findings
 }

@@ -9,9 +9,12 @@ import ./report
 data Options {
   draft: cli.FileOrDash,  // the draft, or - for standard input
   start: List<Text>,      // a rule that messages start from, in place of the draft's first rule
+  verbose: Bool,          // also show the examples that are as they're marked
 }
 
-Options is cli.Cli { draft as "DRAFT", start as "-s --start RULE" }
+Options is cli.Cli {
+  draft as "DRAFT", start as "-s --start RULE", verbose as "-v --verbose"
+}
 
 const byte_order_mark = "\u{feff}"
 
@@ -34,7 +37,7 @@ fn main() -> u8 {
     return io.report(2, "draftcheck: --start: the draft has no rule named {unknown.name}")
   }
 
-  io.write_stdout(report.write(options.draft.text(), draft, findings)) catch e {
+  io.write_stdout(report.write(options.draft.text(), draft, findings, options.verbose)) catch e {
     return io.report(2, "draftcheck: the report is incomplete: {e}")
   }
 

@@ -13,7 +13,7 @@ fn expect_faults(draft: Str, printed: Str) {
 
 test "a sound draft passes, from a file or from standard input" with scenarios {
   draft = "\u{feff}```abnf\r\na = b\r\n```\r\n# Later\r\n```ABNF\r\nb = DIGIT\r\n```\r\n"
-  passed = CommandResult { stdout: "2 rules: no faults\n" }
+  passed = CommandResult { stdout: "2 rules, 0 examples: no faults\n" }
   with_draft(draft, () => {
     expect run_command("d.md") == passed and run_command("-", input: draft) == passed
   })
@@ -51,7 +51,7 @@ test "faults are shown in order, each with its section and line" with scenarios 
            "/" (1*DIGIT
                        ^
 
-    2 rules: 3 faults
+    2 rules, 0 examples: 3 faults
     """)
 }
 
@@ -68,14 +68,71 @@ test "dead rules are faults, and --start says what's reachable" with scenarios {
           ^
           it needs itself again (section "Lists", line 4)
       """
-    expect run_command("d.md")
-      == CommandResult { exit_code: 1, stdout: "{unreachable}\n\n{endless}\n\n2 rules: 2 faults\n" }
+    expect run_command("d.md") == CommandResult {
+      exit_code: 1,
+      stdout: "{unreachable}\n\n{endless}\n\n2 rules, 0 examples: 2 faults\n",
+    }
+
     expect run_command(each("d.md --start LIST", "-s item -s list d.md"))
-      == CommandResult { exit_code: 1, stdout: "{endless}\n\n2 rules: 1 fault\n" }
+      == CommandResult { exit_code: 1, stdout: "{endless}\n\n2 rules, 0 examples: 1 fault\n" }
     expect run_command("d.md --start lost") == CommandResult {
       exit_code: 2,
       stderr: "draftcheck: --start: the draft has no rule named lost\n",
     }
+  })
+}
+
+test "examples that disagree with their marks are faults" with scenarios {
+  draft = """
+    # 1. Examples
+    ```example valid +crlf
+    née 12
+    née 1x
+    ```
+    ```example invalid number +each-line
+    007
+    7.
+    ```
+    ```example valid numbr +each-line
+    1
+    2
+    ```
+    # 2. Syntax
+    ```abnf
+    lines  = [lines] 1*%x61-FF SP number CRLF
+    number = 1*3DIGIT
+    ```
+    """
+  expect_faults(draft, """
+    d.md:4:6: section "1. Examples": this example is marked valid, but `lines` rejects it at character 14, "x"
+        née 1x
+             ^
+        expected CRLF in `lines` (section "2. Syntax", line 16)
+        expected DIGIT in `number` (section "2. Syntax", line 17)
+
+    d.md:7:1: section "1. Examples": this example is marked invalid, but `number` accepts it
+        007
+        ^
+
+    d.md:10:18: section "1. Examples": this example is of `numbr`, which the draft never defines
+        ```example valid numbr +each-line
+                         ^
+
+    2 rules, 5 examples: 3 faults
+    """)
+}
+
+test "--verbose shows where an invalid example was rejected" with scenarios {
+  with_draft("# A\n```abnf\na = 2DIGIT\n```\n```example invalid\n1\n```", () => {
+    summary = "1 rule, 1 example: no faults\n"
+    account = """
+      d.md:6:2: section "A": this example is marked invalid, and `a` rejects it at its end
+          1
+           ^
+          expected DIGIT in `a` (section "A", line 3)
+      """
+    expect run_command("d.md") == CommandResult { stdout: summary }
+    expect run_command("d.md --verbose") == CommandResult { stdout: "{account}\n\n{summary}" }
   })
 }
 
@@ -87,7 +144,7 @@ test "a draft with no rules doesn't pass" with scenarios {
 
           ^
 
-      0 rules: 1 fault
+      0 rules, 0 examples: 1 fault
       """,
   )
 }
@@ -101,7 +158,7 @@ test "a long line is cut around the mark, and control characters are hidden" wit
           ...{"SP ".repeat(20)}b {"SP ".repeat(19)}S...
              {"   ".repeat(20)}^
 
-      1 rule: 1 fault
+      1 rule, 0 examples: 1 fault
       """,
   )
 }

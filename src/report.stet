@@ -59,13 +59,14 @@ fn summary(findings: Findings) -> Text {
     count => count.with_noun("fault", "faults")
   }
 
-  "{findings.rule_count.with_noun("rule", "rules")}: {verdict}"
+  rules = findings.rule_count.with_noun("rule", "rules")
+  "{rules}, {findings.example_count.with_noun("example", "examples")}: {verdict}"
 }
 
-pub fn write(file_name: Str, draft: Str, findings: Findings) -> Text {
+pub fn write(file_name: Str, draft: Str, findings: Findings, shows_passes: Bool) -> Text {
   locator = Locator { draft, lines: LineIndex.new(draft), headings: findings.headings }
-  lines = findings.faults
-    .sorted_by(fault => fault.at)
-    .flat_map(fault => locator.describe(file_name, fault) + [""])
+  shown = if shows_passes { findings.faults + findings.passes } else { findings.faults }
+  lines =
+    shown.sorted_by(fault => fault.at).flat_map(fault => locator.describe(file_name, fault) + [""])
   (lines + [summary(findings)]).map(line => printable(line.char_list()) + "\n").join("")
 }

@@ -2,7 +2,7 @@
 import ./abnf { Expr }
 import ./core_rules
 import ./faults { Span }
-import ./grammar { Alternative, Grammar, RuleId, Symbol }
+import ./grammar { Alternative, Grammar, Symbol }
 import ./rulebook { Rulebook }
 
 // What a character or a gap stands for in the draft.
@@ -13,25 +13,29 @@ pub data Label {
   is_continuation: Bool = false,
 }
 
-// An element as the draft has it, such as `"GET"` or `DIGIT`, and the rule that it's in.
-pub data Source { element: Span, rule: RuleId }
+// An element as the draft has it, such as `"GET"` or `DIGIT`, and the name of the definition that
+// it's in.
+pub data Source { element: Span, definition: Span }
 
 // The draft's rules keep their positions. The rules after them stand for groups and repetitions.
 pub data Translation { grammar: Grammar, labels: List<Label> = [], sources: List<Source> = [] }
 
 // Inside a core rule, `core_name` is the draft's use of it, since editors never see its text.
-type Context { book: read Rulebook, rule: RuleId, core_name: Span? = none }
+type Context { book: read Rulebook, definition: Span, core_name: Span? = none }
 
 pub fn translate(book: Rulebook) -> Translation {
   var translation = Translation { grammar: Grammar { rules: List.filled(book.rules.size, []) } }
   for id, rule in book.rules {
-    context = Context { book, rule: id }
     var alternatives = List<Alternative>()
     if rule.base() is none {
-      alternatives.push(translation.outside_rule(rule.name(), context))
+      alternatives.push(translation.outside_rule(rule.name(), Context {
+        book,
+        definition: rule.name(),
+      }))
     }
 
     for definition in rule.definitions {
+      context = Context { book, definition: definition.name }
       if definition.body is some(body) {
         alternatives.append(translation.alternatives(body, context))
       } else {
@@ -112,7 +116,7 @@ fn Translation.add_rule(edit self, take alternatives: List<Alternative>) -> Symb
 }
 
 fn Translation.add_source(edit self, element: Span, context: Context) -> Int {
-  @sources.push(Source { element: context.core_name else element, rule: context.rule })
+  @sources.push(Source { element: context.core_name else element, definition: context.definition })
   @sources.size - 1
 }
 

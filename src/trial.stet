@@ -1,0 +1,109 @@
+// Tries an example against the draft's grammar, and says how the result compares with its mark.
+import unicode
+import ./earley { Outcome }
+import ./examples { Example, Mark }
+import ./faults { Fault, Note, Span }
+import ./grammar { RuleId }
+import ./rulebook { Rulebook }
+import ./translation { Label, Translation }
+
+pub type Verdict =
+  | accepted_as_marked
+  | rejected_as_marked
+  | wrongly_accepted
+  | wrongly_rejected
+  | undecided
+
+// An example that was rejected after a reading met a gap might be accepted once that gap is filled.
+table verdict_of(mark: Mark, is_accepted: Bool, met_gap: Bool) -> Verdict {
+  :valid   | true  | _     => :accepted_as_marked
+  :invalid | true  | _     => :wrongly_accepted
+  _        | false | true  => :undecided
+  :valid   | false | false => :wrongly_rejected
+  :invalid | false | false => :rejected_as_marked
+}
+
+pub fn Verdict.is_fault(self) -> Bool { self is not (:accepted_as_marked | :rejected_as_marked) }
+
+// The account is written as a fault would be, even if the example is as it's marked.
+pub data Trial { verdict: Verdict, account: Fault }
+
+pub fn run(book: Rulebook, translated: Translation, rule: RuleId, example: Example) -> Trial {
+  outcome = earley.parse(translated.grammar, rule, example.chars)
+  is_accepted = outcome.accepts(example.chars)
+  verdict = verdict_of(example.mark, is_accepted, not outcome.gaps.is_empty())
+
+  name = book.rules[rule].name()
+  lead: Text = match verdict {
+    :accepted_as_marked | :rejected_as_marked => "this example is marked {example.mark.name}, and"
+    :wrongly_accepted | :wrongly_rejected => "this example is marked {example.mark.name}, but"
+    :undecided => "this example can't be checked while the grammar is incomplete. So far,"
+  }
+
+  account = if is_accepted {
+    Fault { at: example.place(0), message: "{lead} `{name.text}` accepts it" }
+  } else {
+    Fault {
+      at: example.place(outcome.farthest),
+      message: "{lead} `{name.text}` rejects it {where_in(example.chars, outcome.farthest)}",
+      notes: expectations(translated, name, outcome),
+    }
+  }
+
+  Trial { verdict, account }
+}
+
+fn where_in(chars: [Int], index: Int) -> Text {
+  code = chars.get(index) else return "at its end"
+  "at character {index + 1}, {char_name(code)}"
+}
+
+// Anything but printable ASCII gets its number, since it may be invisible or look like another.
+fn char_name(code: Int) -> Text {
+  number = "%x{code.hex(2).upper_ascii()}"
+  match Char.of(u32(code)) {
+    some('"') => number
+    some(char) if char is ' '..='~' => "\"{char}\""
+    some(char) if unicode.is_printable(char) => "\"{char}\" ({number})"
+    else => number
+  }
+}
+
+fn expectations(translated: Translation, start: Span, outcome: Outcome) -> List<Note> {
+  var notes = notes_by_definition(translated, outcome.expected, "expected")
+  if outcome.can_end {
+    notes.push(Note {
+      text: "expected the example to end, after a whole `{start.text}`",
+      at: start.at,
+    })
+  }
+
+  notes.append(notes_by_definition(translated, outcome.gaps, "a reading needs a working rule for"))
+  if notes.is_empty() {
+    notes.push(Note { text: "no reading of `{start.text}` can go on from there", at: start.at })
+  }
+
+  notes
+}
+
+// Returns a note for each definition that has some of these labels, in the draft's order.
+fn notes_by_definition(translated: Translation, labels: Set<Int>, lead: Str) -> List<Note> {
+  var elements = Map<Span, Set<Text>>()
+  in_order = labels
+    .map(label => translated.labels[label])
+    .sorted_by(label => translated.sources[label.source].element.at)
+  for label in in_order {
+    definition = translated.sources[label.source].definition
+    elements.get_or_insert(definition, Set()).add(element_name(translated, label))
+  }
+
+  elements.map((definition, names) => Note {
+    text: "{lead} {names.keys().join(" or ")} in `{definition.text}`",
+    at: definition.at,
+  })
+}
+
+fn element_name(translated: Translation, label: Label) -> Text {
+  element = translated.sources[label.source].element.text
+  if label.is_continuation { "the rest of {element}" } else { element }
+}
