@@ -2,6 +2,11 @@
 // Readings that are at the same point of a rule share one item, so left recursion needs no special
 // care.
 import ./grammar { Grammar, Item, RuleId }
+import ./readings {
+  Depth, Problem, calls, enters, is_first, is_item, is_whole, matches, next, reaches, reads, step,
+}
+
+part proofs/earley
 
 pub data Outcome {
   // The most characters that any reading matched.
@@ -27,49 +32,163 @@ type Column {
   empty_rules: Set<RuleId> = Set(),
 }
 
-fn first_items(grammar: Grammar, rule: RuleId, origin: Int) -> List<Item> {
-  List.filled_by(grammar.rules[rule].size, alternative => Item {
-    rule,
-    alternative,
-    dot: 0,
-    origin,
-  })
+fn add_first_items(edit items: Set<Item>, grammar: Grammar, rule: RuleId, origin: Int) {
+  claim extends(items, old items)
+  claim every item: Item {
+    items.has(item) == ((old items).has(item) or is_first(grammar, item, rule, origin))
+  }
+
+  for alternative in 0..grammar.rules[rule].size {
+    invariant extends(items, old items)
+    invariant every item: Item {
+      items.has(item)
+        == ((old items).has(item)
+          or (is_first(grammar, item, rule, origin) and item.alternative < alternative))
+    }
+
+    items.add(Item { rule, alternative, dot: 0, origin })
+  }
 }
 
 fn advance_callers(edit items: Set<Item>, callers: Callers, rule: RuleId) {
+  claim extends(items, old items)
+  claim every caller: Item {
+    if waits(callers, rule, caller) { items.has(step(caller)) }
+  }
+
+  claim every item: Item {
+    if items.has(item) {
+      (old items).has(item)
+        or any caller: Item { waits(callers, rule, caller) and item == step(caller) }
+    }
+  }
+
   waiting = callers.get(rule) else return
-  for caller in waiting { items.add(caller.advanced()) }
+  for done, caller in waiting {
+    invariant extends(items, old items)
+    invariant every at in 0..done { items.has(step(waiting[at])) }
+    invariant every item: Item {
+      if items.has(item) {
+        (old items).has(item)
+          or any other: Item { waits(callers, rule, other) and item == step(other) }
+      }
+    }
+
+    prove waits(callers, rule, caller)
+    items.add(caller.advanced())
+  }
+}
+
+fn add_caller(edit callers: Callers, rule: RuleId, caller: Item) {
+  claim every other: RuleId {
+    callers.has(other) == ((old callers).has(other) or other == rule)
+  }
+
+  claim every other: RuleId, item: Item {
+    waits(callers, other, item)
+      == (waits(old callers, other, item) or (other == rule and item == caller))
+  }
+
+  callers.get_or_insert(rule, []).push(caller)
+}
+
+// Adds the items that follow directly from `item`.
+fn Column.follow(
+  edit self,
+  grammar: Grammar,
+  earlier: [Callers],
+  item: Item,
+  problem: ProofOnly<Problem>,
+) {
+  proved require problem.grammar == grammar, @items.has(item), has_all_callers(problem, earlier)
+  proved require is_sound(problem, self, earlier.size), is_consistent(grammar, self, earlier.size)
+  claim extends(@items, old @items)
+  claim is_sound(problem, self, earlier.size)
+  claim is_consistent(grammar, self, earlier.size)
+  claim is_followed(grammar, earlier, self, item)
+  claim every other: Item {
+    if is_followed(grammar, earlier, old self, other) { is_followed(grammar, earlier, self, other) }
+  }
+
+  at = earlier.size
+  prove reaches(problem, item, at)
+  proof readings.runs_forward(problem, item, at)
+  match grammar.next_symbol(item) {
+    some(:rule(rule)) => {
+      proof readings.enters_called(problem, item, rule, at)
+      proof readings.reaches_first(problem, rule, at)
+      proof past_empty_rule(problem, item, rule, at)
+      if not @callers.has(rule) { add_first_items(edit @items, grammar, rule, at) }
+      add_caller(edit @callers, rule, item)
+      if @empty_rules.has(rule) { @items.add(item.advanced()) }
+    }
+    some(:char(_, _) | :gap(_)) => {}
+    none if item.origin == at => {
+      proof callers_move_on(problem, item, at)
+      prove matches_empty(problem, item.rule, at)
+      @empty_rules.add(item.rule)
+      advance_callers(edit @items, @callers, item.rule)
+    }
+    none => {
+      proof callers_move_on(problem, item, at)
+      advance_callers(edit @items, earlier[item.origin], item.rule)
+    }
+  }
 }
 
 // Adds all the items that follow from `seeds` without reading a character. `earlier` has the
 // callers at each position before this one.
-fn fill_column(grammar: Grammar, earlier: [Callers], take seeds: Set<Item>) -> Column {
-  at = earlier.size
+fn fill_column(
+  grammar: Grammar,
+  earlier: [Callers],
+  take seeds: Set<Item>,
+  problem: ProofOnly<Problem>,
+) -> Column {
+  proved require problem.grammar == grammar, has_all_callers(problem, earlier)
+  proved require are_seeds(problem, seeds, earlier.size)
+  claim has_all_items(problem, result.items, earlier.size)
+  claim has_callers_at(problem, result.callers, earlier.size)
+  claim terminates
+
   var column = Column { items: seeds }, done = 0
   while done < column.items.size {
-    item = column.items.key_at(done)
-    match grammar.next_symbol(item) {
-      some(:rule(rule)) => {
-        if not column.callers.has(rule) { column.items.extend(first_items(grammar, rule, at)) }
-        column.callers.get_or_insert(rule, []).push(item)
-        if column.empty_rules.has(rule) { column.items.add(item.advanced()) }
-      }
-      some(:char(_, _) | :gap(_)) => {}
-      none if item.origin == at => {
-        column.empty_rules.add(item.rule)
-        advance_callers(edit column.items, column.callers, item.rule)
-      }
-      none => advance_callers(edit column.items, earlier[item.origin], item.rule)
+    invariant 0 <= done <= column.items.size
+    invariant are_seeds(problem, column.items, earlier.size)
+    invariant is_sound(problem, column, earlier.size)
+    invariant is_consistent(grammar, column, earlier.size)
+    invariant every at in 0..done {
+      is_followed(grammar, earlier, column, column.items.keys()[at])
     }
 
+    decreases possible_items(grammar, earlier.size).size - done
+
+    proof items_are_few(problem, column.items, earlier.size)
+    column.follow(grammar, earlier, column.items.key_at(done), problem)
     done += 1
   }
 
+  prove every item: Item {
+    if column.items.has(item) { is_followed(grammar, earlier, column, item) }
+  }
+
+  proof column_is_complete(problem, earlier, column)
   column
 }
 
 // Returns the items that can read `char`, moved past it.
 fn scan(grammar: Grammar, items: Set<Item>, char: Int) -> Set<Item> {
+  claim every item: Item {
+    if items.has(item) and takes(grammar, item, char) { result.has(step(item)) }
+  }
+
+  claim every after: Item {
+    if result.has(after) {
+      any item: Item {
+        items.has(item) and takes(grammar, item, char) and after == step(item)
+      }
+    }
+  }
+
   var moved = Set<Item>()
   for item in items {
     if grammar.next_symbol(item) is some(:char(chars, _)) and chars.has(char) {
@@ -81,14 +200,37 @@ fn scan(grammar: Grammar, items: Set<Item>, char: Int) -> Set<Item> {
 }
 
 fn add_gaps(edit gaps: Set<Int>, grammar: Grammar, items: Set<Item>) {
+  claim every label: Int {
+    gaps.has(label)
+      == ((old gaps).has(label)
+        or any item: Item { items.has(item) and is_at_gap(grammar, item, label) })
+  }
+
   for item in items {
+    invariant every label: Int {
+      gaps.has(label)
+        == ((old gaps).has(label) or any done: Item {
+          items.has(done) and not _rest.has(done) and is_at_gap(grammar, done, label)
+        })
+    }
+
     if grammar.next_symbol(item) is some(:gap(label)) { gaps.add(label) }
   }
 }
 
 fn expected_labels(grammar: Grammar, items: Set<Item>) -> Set<Int> {
+  claim every label: Int {
+    result.has(label) == any item: Item { items.has(item) and is_at_char(grammar, item, label) }
+  }
+
   var labels = Set<Int>()
   for item in items {
+    invariant every label: Int {
+      labels.has(label) == any done: Item {
+        items.has(done) and not _rest.has(done) and is_at_char(grammar, done, label)
+      }
+    }
+
     if grammar.next_symbol(item) is some(:char(_, label)) { labels.add(label) }
   }
 
@@ -96,18 +238,74 @@ fn expected_labels(grammar: Grammar, items: Set<Item>) -> Set<Int> {
 }
 
 fn has_whole_match(grammar: Grammar, start: RuleId, items: Set<Item>) -> Bool {
+  claim result == any item: Item {
+    items.has(item) and item.rule == start and item.origin == 0 and is_whole(grammar, item)
+  }
+
   items.any(item => item.rule == start and item.origin == 0 and grammar.next_symbol(item) is none)
+}
+
+pub spec fn is_at_char(grammar: Grammar, item: Item, label: Int) -> Bool {
+  next(grammar, item) is some(:char(_, own)) and own == label
+}
+
+pub spec fn is_at_gap(grammar: Grammar, item: Item, label: Int) -> Bool {
+  next(grammar, item) is some(:gap(own)) and own == label
 }
 
 // Reads `text` as the rule `start`, for as long as any reading can go on.
 pub fn parse(grammar: Grammar, start: RuleId, text: [Int]) -> Outcome {
-  var earlier = List<Callers>(), gaps = Set<Int>(), seeds = Set.of(first_items(grammar, start, 0))
+  spec problem = Problem { grammar, start, text }
+
+  // The text is accepted if any reading matches all of it, and only then.
+  claim result.accepts(text) == readings.start_matches(problem, text.size)
+
+  // Some reading gets as far as the mark, and none gets further.
+  claim 0 <= result.farthest <= text.size
+  claim result.farthest == 0 or any item: Item { reaches(problem, item, result.farthest) }
+  claim every item: Item, at: Int {
+    if reaches(problem, item, at) { at <= result.farthest }
+  }
+
+  // What's expected at the mark is just what the readings there could go on with.
+  claim result.can_end == readings.start_matches(problem, result.farthest)
+  claim every label: Int {
+    result.expected.has(label) == any item: Item {
+      reaches(problem, item, result.farthest) and is_at_char(grammar, item, label)
+    }
+  }
+
+  claim every label: Int {
+    result.gaps.has(label) == meets_gap_before(problem, label, result.farthest + 1)
+  }
+
+  // No grammar hangs the parser.
+  claim terminates
+
+  var earlier = List<Callers>(), gaps = Set<Int>(), seeds = Set<Item>()
+  add_first_items(edit seeds, grammar, start, 0)
+  proof readings.enters_start(problem)
+  proof readings.reaches_first(problem, start, 0)
   loop {
+    invariant earlier.size <= text.size
+    invariant has_all_callers(problem, earlier)
+    invariant are_seeds(problem, seeds, earlier.size)
+    invariant earlier.size == 0 or any item: Item { reaches(problem, item, earlier.size) }
+    invariant every label: Int {
+      gaps.has(label) == meets_gap_before(problem, label, earlier.size)
+    }
+
+    decreases text.size - earlier.size
+
     at = earlier.size
-    column = fill_column(grammar, earlier, seeds)
+    column = fill_column(grammar, earlier, seeds, proof_only(problem))
     add_gaps(edit gaps, grammar, column.items)
+    prove every label: Int { gaps.has(label) == meets_gap_before(problem, label, at + 1) }
     seeds = if at < text.size { scan(grammar, column.items, text[at]) } else { Set() }
+    proof chars_move_on(problem, at)
     if seeds.is_empty() {
+      prove readings.is_stuck(problem, at)
+      proof stops_at(problem, at)
       return Outcome {
         farthest: at,
         can_end: has_whole_match(grammar, start, column.items),
@@ -116,6 +314,16 @@ pub fn parse(grammar: Grammar, start: RuleId, text: [Int]) -> Outcome {
       }
     }
 
+    prove are_seeds(problem, seeds, at + 1)
+    prove seeds.has(seeds.keys()[0])
     earlier.push(column.callers)
+  }
+}
+
+pub spec fn meets_gap_before(problem: Problem, label: Int, end: Int) -> Bool {
+  any at in 0..end {
+    any item: Item {
+      reaches(problem, item, at) and is_at_gap(problem.grammar, item, label)
+    }
   }
 }
