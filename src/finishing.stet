@@ -1,26 +1,77 @@
-// Finds the rules that can finish, which are those that some text could match to the end. A gap is
-// taken to finish, so that an undefined name isn't also blamed on each rule that uses it.
-import ./grammar { Alternative, Grammar }
+// Finds the rules that can finish, which are those that can be expanded until no rule is left. A
+// gap is taken to finish, so that an undefined name isn't also blamed on each rule that uses it.
+import ./grammar { Alternative, Grammar, RuleId }
+import ./readings { Depth, alternatives }
 
-fn all_finish(symbols: Alternative, can_finish: [Bool]) -> Bool {
-  symbols.all(symbol => if symbol is :rule(rule) { can_finish[rule] } else { true })
+part proofs/finishing
+
+pub spec fn finishes_within(grammar: Grammar, rule: RuleId, levels: Int) -> Bool {
+  decreases max(levels, 0)
+
+  levels > 0 and any symbols in alternatives(grammar, rule) {
+    every symbol in symbols {
+      if symbol is :rule(inner) { finishes_within(grammar, inner, levels - 1) }
+    }
+  }
+}
+
+pub spec fn finishes(grammar: Grammar, rule: RuleId) -> Bool {
+  any depth: Depth { finishes_within(grammar, rule, depth.levels) }
+}
+
+fn has_way_out(choices: [Alternative], can_finish: [Bool]) -> Bool {
+  claim result == way_out(choices, can_finish)
+
+  choices.any(symbols => symbols.all(symbol => if symbol is :rule(rule) {
+    can_finish[rule]
+  } else {
+    true
+  }))
 }
 
 // Returns a flag for each rule.
 pub fn finishing_rules(grammar: Grammar) -> List<Bool> {
+  claim result.size == grammar.rules.size
+  claim every rule in 0..grammar.rules.size { result[rule] == finishes(grammar, rule) }
+  claim terminates
+
   var can_finish = List.filled(grammar.rules.size, false)
+  spec var levels = 0
   loop {
+    invariant can_finish.size == grammar.rules.size and levels >= 0
+    invariant are_within(grammar, can_finish, levels)
+    decreases can_finish.count(flag => not flag)
+
     var has_changed = false
+    spec before = can_finish
 
     // Drafts mostly use a rule before they define it, so going backward takes fewer rounds.
     for rule in reverse 0..grammar.rules.size {
-      if not can_finish[rule]
-          and grammar.rules[rule].any(symbols => all_finish(symbols, can_finish)) {
+      invariant can_finish.size == grammar.rules.size and levels >= 0
+      invariant are_within(grammar, can_finish, levels)
+      invariant if has_changed {
+        can_finish.count(flag => not flag) < before.count(flag => not flag)
+      } else {
+        can_finish == before
+      }
+
+      invariant if not has_changed {
+        every done in rule..grammar.rules.size {
+          can_finish[done] or not way_out(grammar.rules[done], can_finish)
+        }
+      }
+
+      if not can_finish[rule] and has_way_out(grammar.rules[rule], can_finish) {
+        proof one_level_more(grammar, can_finish, rule, levels)
         can_finish[rule] = true
         has_changed = true
+        spec levels += 1
       }
     }
 
-    if not has_changed { return can_finish }
+    if not has_changed {
+      proof flags_are_exact(grammar, can_finish, levels)
+      return can_finish
+    }
   }
 }
