@@ -4,6 +4,7 @@ import ./earley { Outcome }
 import ./examples { Example, Mark }
 import ./faults { Fault, Note, Span }
 import ./grammar { RuleId }
+import ./readings { Problem }
 import ./rulebook { Rulebook }
 import ./translation { Label, Translation }
 
@@ -29,7 +30,23 @@ pub fn Verdict.is_fault(self) -> Bool { self is not (:accepted_as_marked | :reje
 pub data Trial { verdict: Verdict, account: Fault }
 
 pub fn run(book: Rulebook, translated: Translation, rule: RuleId, example: Example) -> Trial {
+  spec problem = Problem { grammar: translated.grammar, start: rule, text: example.chars }
+  spec is_match = readings.start_matches(problem, example.chars.size)
+  spec meets_gap = any label: Int {
+    earley.meets_gap_before(problem, label, example.chars.size + 1)
+  }
+
+  // An example passes just if its mark is right, and a missing rule never makes an invalid one
+  // pass.
+  claim if example.mark == :valid { result.verdict.is_fault() == not is_match }
+  claim if example.mark == :invalid { result.verdict.is_fault() == (is_match or meets_gap) }
+
   outcome = earley.parse(translated.grammar, rule, example.chars)
+  prove every label: Int {
+    outcome.gaps.has(label) == earley.meets_gap_before(problem, label, example.chars.size + 1)
+  }
+
+  prove if not outcome.gaps.is_empty() { outcome.gaps.has(outcome.gaps.keys()[0]) }
   is_accepted = outcome.accepts(example.chars)
   verdict = verdict_of(example.mark, is_accepted, not outcome.gaps.is_empty())
 
