@@ -39,7 +39,6 @@ fn add_first_items(edit items: Set<Item>, grammar: Grammar, rule: RuleId, origin
   }
 
   for alternative in 0..grammar.rules[rule].size {
-    invariant extends(items, old items)
     invariant every item: Item {
       items.has(item)
         == ((old items).has(item)
@@ -65,16 +64,8 @@ fn advance_callers(edit items: Set<Item>, callers: Callers, rule: RuleId) {
 
   waiting = callers.get(rule) else return
   for done, caller in waiting {
-    invariant extends(items, old items)
     invariant every at in 0..done { items.has(step(waiting[at])) }
-    invariant every item: Item {
-      if items.has(item) {
-        (old items).has(item)
-          or any other: Item { waits(callers, rule, other) and item == step(other) }
-      }
-    }
 
-    prove waits(callers, rule, caller)
     items.add(caller.advanced())
   }
 }
@@ -112,7 +103,6 @@ fn Column.follow(
 
   at = earlier.size
   prove reaches(problem, item, at)
-  proof readings.runs_forward(problem, item, at)
   match grammar.next_symbol(item) {
     some(:rule(rule)) => {
       proof readings.enters_called(problem, item, rule, at)
@@ -124,15 +114,10 @@ fn Column.follow(
     }
     some(:char(_, _) | :gap(_)) => {}
     none if item.origin == at => {
-      proof callers_move_on(problem, item, at)
-      prove matches_empty(problem, item.rule, at)
       @empty_rules.add(item.rule)
       advance_callers(edit @items, @callers, item.rule)
     }
-    none => {
-      proof callers_move_on(problem, item, at)
-      advance_callers(edit @items, earlier[item.origin], item.rule)
-    }
+    none => advance_callers(edit @items, earlier[item.origin], item.rule)
   }
 }
 
@@ -154,8 +139,9 @@ fn fill_column(
   while done < column.items.size {
     invariant 0 <= done <= column.items.size
     invariant are_seeds(problem, column.items, earlier.size)
+
+    // Nothing is added that no reading reaches, and all that follows from a done item is there.
     invariant is_sound(problem, column, earlier.size)
-    invariant is_consistent(grammar, column, earlier.size)
     invariant every at in 0..done {
       is_followed(grammar, earlier, column, column.items.keys()[at])
     }
@@ -285,12 +271,9 @@ pub fn parse(grammar: Grammar, start: RuleId, text: [Int]) -> Outcome {
   var earlier = List<Callers>(), gaps = Set<Int>(), seeds = Set<Item>()
   add_first_items(edit seeds, grammar, start, 0)
   proof readings.enters_start(problem)
-  proof readings.reaches_first(problem, start, 0)
   loop {
-    invariant earlier.size <= text.size
-    invariant has_all_callers(problem, earlier)
-    invariant are_seeds(problem, seeds, earlier.size)
-    invariant earlier.size == 0 or any item: Item { reaches(problem, item, earlier.size) }
+    // The earlier positions are exact, and the seeds are all that carries over to this one.
+    invariant has_all_callers(problem, earlier) and are_seeds(problem, seeds, earlier.size)
     invariant every label: Int {
       gaps.has(label) == meets_gap_before(problem, label, earlier.size)
     }
@@ -300,11 +283,9 @@ pub fn parse(grammar: Grammar, start: RuleId, text: [Int]) -> Outcome {
     at = earlier.size
     column = fill_column(grammar, earlier, seeds, proof_only(problem))
     add_gaps(edit gaps, grammar, column.items)
-    prove every label: Int { gaps.has(label) == meets_gap_before(problem, label, at + 1) }
     seeds = if at < text.size { scan(grammar, column.items, text[at]) } else { Set() }
     proof chars_move_on(problem, at)
     if seeds.is_empty() {
-      prove readings.is_stuck(problem, at)
       proof stops_at(problem, at)
       return Outcome {
         farthest: at,

@@ -38,7 +38,7 @@ pub fn finishing_rules(grammar: Grammar) -> List<Bool> {
   var can_finish = List.filled(grammar.rules.size, false)
   spec var levels = 0
   loop {
-    invariant can_finish.size == grammar.rules.size and levels >= 0
+    // Each flag that's set has an expansion to show for it.
     invariant are_within(grammar, can_finish, levels)
     decreases can_finish.count(flag => not flag)
 
@@ -47,8 +47,6 @@ pub fn finishing_rules(grammar: Grammar) -> List<Bool> {
 
     // Drafts mostly use a rule before they define it, so going backward takes fewer rounds.
     for rule in reverse 0..grammar.rules.size {
-      invariant can_finish.size == grammar.rules.size and levels >= 0
-      invariant are_within(grammar, can_finish, levels)
       invariant if has_changed {
         can_finish.count(flag => not flag) < before.count(flag => not flag)
       } else {

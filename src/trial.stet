@@ -42,9 +42,6 @@ pub fn run(book: Rulebook, translated: Translation, rule: RuleId, example: Examp
   claim if example.mark == :invalid { result.verdict.is_fault() == (is_match or meets_gap) }
 
   outcome = earley.parse(translated.grammar, rule, example.chars)
-  prove every label: Int {
-    outcome.gaps.has(label) == earley.meets_gap_before(problem, label, example.chars.size + 1)
-  }
 
   prove if not outcome.gaps.is_empty() { outcome.gaps.has(outcome.gaps.keys()[0]) }
   is_accepted = outcome.accepts(example.chars)

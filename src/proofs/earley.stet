@@ -108,17 +108,6 @@ proof fn past_empty_rule(problem: Problem, caller: Item, rule: RuleId, at: Int) 
   }
 }
 
-proof fn callers_move_on(problem: Problem, inner: Item, at: Int) {
-  require matches(problem, inner, at), is_whole(problem.grammar, inner)
-  claim every caller: Item {
-    if reaches(problem, caller, inner.origin) and calls(problem.grammar, caller, inner.rule) {
-      reaches(problem, step(caller), at)
-    }
-  } by {
-    readings.reaches_past_rule(problem, caller, inner, at)
-  }
-}
-
 proof fn chars_move_on(problem: Problem, at: Int) {
   claim every item: Item {
     if reaches(problem, item, at) and reads(problem, item, at) {
@@ -162,17 +151,8 @@ proof fn has_match(problem: Problem, earlier: [Callers], column: Column, item: I
   decreases max(levels, 0)
 
   at = earlier.size
-  if item.dot == 0 {
-    prove is_first(problem.grammar, item, item.rule, at)
-  } else {
+  if item.dot != 0 {
     before = Item { ..item, dot: item.dot - 1 }
-    prove step(before) == item
-    if reads(problem, before, at - 1)
-        and readings.matches_within(problem, before, at - 1, levels - 1) {
-      readings.by_any_depth(problem, before, at - 1, levels - 1)
-      prove reaches(problem, before, at - 1)
-      prove column.items.has(item)
-    }
 
     prove every inner: Item {
       if calls(problem.grammar, before, inner.rule)
@@ -182,20 +162,14 @@ proof fn has_match(problem: Problem, earlier: [Callers], column: Column, item: I
         column.items.has(item)
       }
     } by {
-      readings.by_any_depth(problem, before, inner.origin, levels - 1)
       readings.enters_called(problem, before, inner.rule, inner.origin)
       readings.enters_forward(problem, inner.rule, inner.origin)
       readings.runs_forward_within(problem, inner, at, levels - 1)
       if inner.origin == at {
         has_match(problem, earlier, column, before, levels - 1)
-        prove waits(column.callers, inner.rule, before)
         has_match(problem, earlier, column, inner, levels - 1)
-        prove column.empty_rules.has(inner.rule)
       } else {
         has_match(problem, earlier, column, inner, levels - 1)
-        prove has_callers_at(problem, earlier[inner.origin], inner.origin)
-        prove waits(earlier[inner.origin], inner.rule, before)
-        prove is_followed(problem.grammar, earlier, column, inner)
       }
     }
   }
@@ -222,11 +196,9 @@ proof fn has_entry(
         column.callers.has(rule)
       }
     } by {
-      readings.enters_by_any_depth(problem, caller.rule, caller.origin, levels - 1)
       readings.runs_forward_within(problem, caller, at, levels - 1)
       if caller.origin == at { has_entry(problem, earlier, column, caller.rule, levels - 1) }
       has_match(problem, earlier, column, caller, levels - 1)
-      prove waits(column.callers, rule, caller)
     }
   }
 }
@@ -245,8 +217,6 @@ proof fn has_reached(problem: Problem, earlier: [Callers], column: Column, item:
     } by {
       has_entry(problem, earlier, column, item.rule, depth.levels)
     }
-
-    prove has_begun(problem.grammar, column.items, item.rule, at)
   }
 
   prove every depth: Depth {
@@ -310,11 +280,7 @@ proof fn is_listed_by_dot(item: Item, at: Int, count: Int) {
   require 0 <= item.origin <= at, 0 <= item.dot < count
   claim by_dot(at, item.rule, item.alternative, count).has(coordinates(item))
 
-  if item.dot < count - 1 {
-    is_listed_by_dot(item, at, count - 1)
-  } else {
-    prove by_origin(item.rule, item.alternative, item.dot, at + 1).has(coordinates(item))
-  }
+  if item.dot < count - 1 { is_listed_by_dot(item, at, count - 1) }
 }
 
 proof fn is_listed_by_alternative(grammar: Grammar, item: Item, at: Int, count: Int) {
@@ -349,7 +315,6 @@ proof fn items_are_few(problem: Problem, items: Set<Item>, at: Int) {
   prove every item in items.keys() {
     possible_items(problem.grammar, at).has(coordinates(item))
   } by {
-    prove items.has(item)
     readings.runs_forward(problem, item, at)
     readings.enters_forward(problem, item.rule, item.origin)
     is_listed_by_rule(problem.grammar, item, at, problem.grammar.rules.size)

@@ -47,25 +47,13 @@ proof fn none_is_missed(grammar: Grammar, flags: [Bool], levels: Int) {
 
   decreases max(levels, 0)
 
-  if levels > 0 {
-    none_is_missed(grammar, flags, levels - 1)
-    prove every rule in 0..flags.size {
-      if finishes_within(grammar, rule, levels) { way_out(grammar.rules[rule], flags) }
-    }
-  }
-}
-
-proof fn finishes_at(grammar: Grammar, rule: RuleId, depth: Depth) {
-  require finishes_within(grammar, rule, depth.levels)
-  claim finishes(grammar, rule)
+  if levels > 0 { none_is_missed(grammar, flags, levels - 1) }
 }
 
 proof fn flags_are_exact(grammar: Grammar, flags: [Bool], levels: Int) {
   require are_settled(grammar, flags), are_within(grammar, flags, levels)
   claim every rule in 0..flags.size { flags[rule] == finishes(grammar, rule) } by {
-    if flags[rule] {
-      finishes_at(grammar, rule, Depth { levels })
-    } else {
+    if not flags[rule] {
       prove every depth: Depth { not finishes_within(grammar, rule, depth.levels) } by {
         none_is_missed(grammar, flags, depth.levels)
       }

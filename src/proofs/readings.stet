@@ -50,28 +50,14 @@ proof fn enters_deeper(problem: Problem, rule: RuleId, at: Int, levels: Int, mor
   }
 }
 
-proof fn matches_at(problem: Problem, item: Item, end: Int, depth: Depth) {
-  require matches_within(problem, item, end, depth.levels)
-  claim matches(problem, item, end)
-}
-
-proof fn enters_at(problem: Problem, rule: RuleId, at: Int, depth: Depth) {
-  require enters_within(problem, rule, at, depth.levels)
-  claim enters(problem, rule, at)
-}
-
 pub proof fn by_any_depth(problem: Problem, item: Item, end: Int, levels: Int) {
   require matches_within(problem, item, end, levels)
   claim matches(problem, item, end)
-
-  matches_at(problem, item, end, Depth { levels })
 }
 
 pub proof fn enters_by_any_depth(problem: Problem, rule: RuleId, at: Int, levels: Int) {
   require enters_within(problem, rule, at, levels)
   claim enters(problem, rule, at)
-
-  enters_at(problem, rule, at, Depth { levels })
 }
 
 pub proof fn runs_forward_within(problem: Problem, item: Item, end: Int, levels: Int) {
@@ -139,11 +125,7 @@ pub proof fn enters_forward(problem: Problem, rule: RuleId, at: Int) {
   }
 }
 
-pub proof fn enters_start(problem: Problem) {
-  claim enters(problem, problem.start, 0)
-
-  enters_by_any_depth(problem, problem.start, 0, 0)
-}
+pub proof fn enters_start(problem: Problem) { claim enters(problem, problem.start, 0) }
 
 pub proof fn enters_called(problem: Problem, caller: Item, rule: RuleId, at: Int) {
   require reaches(problem, caller, at), calls(problem.grammar, caller, rule)
@@ -169,8 +151,6 @@ pub proof fn reaches_first(problem: Problem, rule: RuleId, at: Int) {
   require enters(problem, rule, at)
   claim every item: Item {
     if is_first(problem.grammar, item, rule, at) { reaches(problem, item, at) }
-  } by {
-    by_any_depth(problem, item, at, 0)
   }
 }
 
@@ -202,9 +182,7 @@ pub proof fn reaches_past_rule(problem: Problem, caller: Item, inner: Item, at: 
     } by {
       levels = max(max(first.levels, second.levels), 0)
       matches_deeper(problem, caller, inner.origin, first.levels, levels)
-      matches_deeper(problem, inner, at, second.levels, levels)
       prove caller.dot < 1 << 60
-      prove Item { ..step(caller), dot: step(caller).dot - 1 } == caller
       by_any_depth(problem, step(caller), at, levels + 1)
     }
   }
@@ -226,8 +204,6 @@ proof fn matches_no_further(problem: Problem, stuck_at: Int, item: Item, end: In
     before = Item { ..item, dot: item.dot - 1 }
     if reads(problem, before, end - 1) and matches_within(problem, before, end - 1, levels - 1) {
       matches_no_further(problem, stuck_at, before, end - 1, levels - 1)
-      by_any_depth(problem, before, end - 1, levels - 1)
-      prove reaches(problem, before, end - 1)
     }
 
     prove every inner: Item {
@@ -238,7 +214,6 @@ proof fn matches_no_further(problem: Problem, stuck_at: Int, item: Item, end: In
       }
     } by {
       matches_no_further(problem, stuck_at, before, inner.origin, levels - 1)
-      by_any_depth(problem, before, inner.origin, levels - 1)
       enters_called(problem, before, inner.rule, inner.origin)
       matches_no_further(problem, stuck_at, inner, end, levels - 1)
     }
@@ -258,7 +233,6 @@ proof fn enters_no_further(problem: Problem, stuck_at: Int, rule: RuleId, at: In
       }
     } by {
       enters_no_further(problem, stuck_at, caller.rule, caller.origin, levels - 1)
-      enters_by_any_depth(problem, caller.rule, caller.origin, levels - 1)
       matches_no_further(problem, stuck_at, caller, at, levels - 1)
     }
   }
@@ -274,7 +248,6 @@ pub proof fn reaches_no_further(problem: Problem, stuck_at: Int, item: Item, at:
     enters_no_further(problem, stuck_at, item.rule, item.origin, depth.levels)
   }
 
-  prove item.origin <= stuck_at
   prove every depth: Depth {
     if matches_within(problem, item, at, depth.levels) { at <= stuck_at }
   } by {
