@@ -13,6 +13,8 @@ pub fn unreachable(book: Rulebook, starts: [RuleId]) -> List<Fault> {
 
   start_names = starts.map(start => "`{book.rules[start].name().text}`").join(" or ")
   var found = List<Fault>()
+
+  // allow(slow-guard): it looks at the few start rules, once for each draft.
   for id, is_reached in Graph.of_lists(used).reached(starts) {
     if is_reached { continue }
     name = book.rules[id].name()

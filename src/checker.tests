@@ -1,0 +1,42 @@
+import ./report
+
+const sample: Str = embed "../sample/draft.md"
+
+// Where each fault is, as the text from there to the end of its line.
+fn marked_text(draft: Str) -> List<Text> {
+  check(draft).faults
+    .map(fault => draft[fault.at..].cut('\n').0.trim())
+    .sorted()
+    .map(text => "{text}")
+}
+
+test "the sample's faults are found, whichever line ending it has" {
+  draft = sample.replace("\n", each("\n", "\r\n"))
+  expect marked_text(draft) == [",5", `list   = number "," list`, `list   = number "," list`]
+}
+
+test "the sample passes once it's mended" {
+  findings = check(sample.replace("21,5", "21.5").replace(`list   = number "," list`, ""))
+  expect findings.faults.is_empty() and findings.passes.size == 3
+}
+
+test "an invalid example doesn't pass just because a rule is missing" {
+  findings = check(sample.replace("month = ", "mnoth = "))
+  undecided = findings.faults.filter(fault => fault.message.contains("can't be checked"))
+  expect undecided.size == 2 and findings.passes.size == 1
+}
+
+test "a damaged draft still gets a report" (changes: List<(u16, Char?)>, cut: u16?) {
+  var chars = sample.char_list()
+  for (position, replacement) in changes.first_items(20) {
+    at = Int(position) % chars.size
+    if replacement is some(char) { chars[at] = char } else { _ = chars.remove(at) }
+  }
+
+  if cut is some(size) { chars.truncate(Int(size) % chars.size) }
+  draft = chars.map(char => "{char}").join("")
+  findings = check(draft)
+  printed = report.write("d.md", draft, findings, shows_passes: true)
+  expect printed.lines().count(line => line.starts_with("d.md:"))
+    == findings.faults.size + findings.passes.size
+}

@@ -1,0 +1,47 @@
+#!/bin/sh
+# Runs the built program, $PROGRAM, on drafts that are far larger or more awkward than real ones.
+set -eu
+
+# Prints the text $1, $2 times over.
+repeat() { awk -v text="$1" -v count="$2" 'BEGIN { while (count-- > 0) printf "%s", text }'; }
+
+# Checks a draft with the rules in the file "rules" and the valid example in the file "example".
+expect_report() {
+  { echo '~~~abnf'; cat rules; echo '~~~'; echo '~~~example valid'; cat example; printf '\n~~~\n'; } > draft.md
+  code=0
+  "$PROGRAM" draft.md > out || code=$?
+  if [ "$code" != "$1" ] || ! grep -qF -- "$2" out; then
+    echo "expected exit code $1 and '$2', but got $code and: $(head -c 500 out)"
+    exit 1
+  fi
+}
+
+# Left recursion, with a slip after a million characters.
+echo 'list = list "," ALPHA / ALPHA' > rules
+{ repeat 'a,' 500000; printf '?,a'; } > example
+expect_report 1 'draft.md:5:1000001: '
+
+# Right recursion.
+echo 'list = ALPHA ["," list]' > rules
+{ repeat 'a,' 2000; printf a; } > example
+expect_report 0 'no faults'
+
+# As many readings as there can be.
+echo 'tree = tree tree / "a" / ""' > rules
+repeat a 300 > example
+expect_report 0 'no faults'
+
+# One character more than a large count allows.
+echo 'line = 1*99998ALPHA' > rules
+repeat a 99999 > example
+expect_report 1 'at character 99999, "a"'
+
+# A chain of 20,000 rules.
+awk 'BEGIN { for (i = 0; i < 20000; i++) printf "r%d = \"a\" r%d\n", i, i + 1; print "r20000 = \"\"" }' > rules
+repeat a 20000 > example
+expect_report 0 '20,001 rules, 1 example: no faults'
+
+# The deepest nesting that's allowed.
+{ printf 'deep = '; repeat '*[SP ' 999; printf SP; repeat ']' 999; echo; } > rules
+printf '   ' > example
+expect_report 0 'no faults'
