@@ -21,3 +21,24 @@
 5. A draft never passes because something in it went unchecked. A rule or an example that can't be
    read is a fault, and so is an example whose verdict depends on a missing rule.
 6. Each fault is shown with the section and the line that it's really in.
+
+## Other rules
+- A section is named by the nearest heading above, as it's written. Columns count code points from 1.
+- Fences count at any indentation, and in lists and quotes, but not in an HTML comment that begins a
+  line. Blocks that aren't marked as rules or examples are ignored.
+- An unclosed block or comment is a fault. So is a block with an opening fence inside it, unless its
+  own fence is longer or of the other kind.
+- A fence that begins with `example`, or has the word `valid` or `invalid`, has to be a well-formed
+  example header. An example can only name a rule that the draft itself defines.
+- A draft with no rules is a fault. One with no examples isn't. A draft has to be UTF-8.
+- Each use of an undefined name is a fault. So is prose such as `<see RFC 3986>`, unless it's
+  repeated 0 times.
+- A rule may be restated with the same tokens, as in a collected grammar. A different second
+  definition is a fault, and examples are then tried against both.
+- `=/` may come before the `=` that it adds to, and may add to a core rule. A draft's own rule
+  replaces the core rule of that name, without changing the other core rules.
+- A rule is reachable if a reachable rule mentions it, even under a count of 0.
+- A rule with a syntax error still defines its name, and the names in it count as mentioned.
+- Undefined names, prose and rules with syntax errors are taken to finish. An example that's
+  rejected after any reading ran into one "can't be checked", which is a fault whatever its mark.
+- Groups nested 1,000 deep are a syntax error, so that they can't overflow the stack.
