@@ -28,8 +28,11 @@
   line. Blocks that aren't marked as rules or examples are ignored.
 - An unclosed block or comment is a fault. So is a block with an opening fence inside it, unless its
   own fence is longer or of the other kind.
-- A fence that begins with `example`, or has the word `valid` or `invalid`, has to be a well-formed
-  example header. An example can only name a rule that the draft itself defines.
+- A fence whose first letters are `example`, or that has the word `valid` or `invalid` among any
+  punctuation, has to be a well-formed example header. So `example-valid` is a fault.
+- Any other fence with `abnf` in it is a fault, unless that's its whole first word. So `{.abnf}` and
+  `abnf9110` are faults, and their rules aren't read.
+- An example can only name a rule that the draft itself defines.
 - A draft with no rules is a fault. One with no examples isn't. A draft has to be UTF-8.
 - Each use of an undefined name is a fault. So is prose such as `<see RFC 3986>`, unless it's
   repeated 0 times.

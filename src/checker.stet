@@ -22,6 +22,8 @@ pub data UnknownStart { name: Text }
 
 fn holds_rules(block: Block) -> Bool { block.info.text.lower_ascii().words().first() == "abnf" }
 
+fn mentions_abnf(block: Block) -> Bool { block.info.text.lower_ascii().contains("abnf") }
+
 // Without any names, the start is the draft's first rule.
 fn start_rules(book: Rulebook, names: [Text]) -> List<RuleId> {
   if names.is_empty() and not book.rules.is_empty() { return [0] }
@@ -68,6 +70,11 @@ pub fn check(draft: Str, start_names: [Text] = []) -> Findings {
       found = abnf.read(block.lines)
       definitions.append(found.definitions)
       findings.faults.append(found.faults)
+    } else if mentions_abnf(block) {
+      findings.faults.push(Fault {
+        at: block.info.at,
+        message: "this block isn't checked: a block of rules begins with the word `abnf`",
+      })
     }
   }
 

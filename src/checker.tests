@@ -26,6 +26,32 @@ test "an invalid example doesn't pass just because a rule is missing" {
   expect undecided.size == 2 and findings.passes.size == 1
 }
 
+fn beside_sound_rules(info: Str) -> Text { "~~~abnf\na = SP\n~~~\n~~~{info}\nb = (\n~~~\n" }
+
+test "a block that's nearly marked as rules is a fault" {
+  info = each(`{.abnf}`, "abnf9110", "ABNF,numbered", "language-abnf", "httpabnf", "text abnf")
+  expect marked_text(beside_sound_rules(info)) == [info]
+}
+
+test "a block that's nearly marked as an example is a fault" {
+  info = each(
+    "example-valid",
+    `{.example .valid}`,
+    `{.example}`,
+    "Examples",
+    "exampleValid",
+    "http,invalid",
+    "invalid_example",
+    "text\u{a0}valid",
+  )
+  expect marked_text(beside_sound_rules(info)) == [info]
+}
+
+test "a block of anything else is left alone" {
+  info = each("", "json", "text example", "sh validate.sh", `{.c}`)
+  expect marked_text(beside_sound_rules(info)).is_empty()
+}
+
 test "a damaged draft still gets a report" (changes: List<(u16, Char?)>, cut: u16?) {
   var chars = sample.char_list()
   for (position, replacement) in changes.first_items(20) {

@@ -35,10 +35,13 @@ type Header {
   is_one_per_line: Bool = false,
 }
 
-// A mark anywhere on the fence counts, so that a mistyped header is reported and not passed over.
+// A mark anywhere on the fence counts, whatever punctuation is around it, so that a mistyped header
+// is reported and not passed over.
 pub fn is_example(block: Block) -> Bool {
-  words = words_of(block.info).map(word => word.text.lower_ascii())
-  words.first() == "example" or words.any(word => Mark.from_name(word) is not none)
+  info = block.info.text.lower_ascii()
+  words = info.bytes.split_where(byte => not byte.is_letter()).filter(word => not word.is_empty())
+  (words.first() is some(first) and first.starts_with("example"))
+    or words.any(word => word == "valid".bytes or word == "invalid".bytes)
 }
 
 fn words_of(info: Span) -> List<Span> {
