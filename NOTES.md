@@ -24,6 +24,11 @@
 
 ## Other rules
 - A section is named by the nearest heading above, as it's written. Columns count code points from 1.
+- A heading begins with `#`, or is the one line above a row of `=` or `-`. A list or a quote holds
+  no headings, and as in Markdown, an underlined `2. Dates` is a list.
+- Front matter has no headings. It opens with `---` on the first line, with no blank line next, and
+  has to close before the first fence.
+- Lines end with LF or CR LF. A CR by itself is an ordinary character.
 - Fences count at any indentation, and in lists and quotes, but not in an HTML comment that begins a
   line. Blocks that aren't marked as rules or examples are ignored.
 - An unclosed block or comment is a fault. So is a block with an opening fence inside it, unless its

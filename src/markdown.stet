@@ -12,11 +12,14 @@ pub data Outline { headings: List<Span> = [], blocks: List<Block> = [], faults: 
 
 type Fence { mark: u8, length: Int, margin: Int, quote_depth: Int, info: Span }
 
-type State =
-  | prose(previous: Span?)  // If the next line underlines `previous`, that's a heading.
-  | front_matter
-  | comment(opened_at: Int)
-  | fenced(Fence, Block)
+// What the line before was.
+type Previous =
+  | title(Span)  // If the next line underlines it, it's a heading.
+  | nested       // Text in a list or a quote.
+  | blank_after_nested
+  | other
+
+type State = prose(Previous) | comment(opened_at: Int) | fenced(Fence, Block)
 
 const blanks = ascii_set(" \t")
 const digits = ascii_set("0123456789")
@@ -103,31 +106,56 @@ fn is_underline(line: Str) -> Bool {
   marks.first() is some(mark) and mark is '=' | '-' and marks.all(byte => byte == mark)
 }
 
-fn Outline.read_prose(edit self, line: Span, previous: Span?) -> State {
+fn is_horizontal_rule(line: Str) -> Bool {
+  marks = line.bytes.filter(byte => not blanks.has(byte))
+  marks.size >= 3 and marks[0] is '-' | '*' | '_' and marks.all(byte => byte == marks[0])
+}
+
+fn Previous.followed_by(self, line: Span) -> Previous {
+  if line.text.is_blank() {
+    return if self is :nested | :blank_after_nested { :blank_after_nested } else { :other }
+  }
+
+  if is_horizontal_rule(line.text) { return :other }
+
+  indent = line.text.skip(0, blanks)
+  stays_nested = self is :nested or (self is :blank_after_nested and indent > 0)
+  if stays_nested or margin_of(line.text) > indent { return :nested }
+  if indent <= 3 and not line.text[..indent].has('\t') { :title(line) } else { :other }
+}
+
+fn Outline.read_prose(edit self, line: Span, previous: Previous) -> State {
   margin = margin_of(line.text)
   if fence_of(line, margin) is some(fence) { return :fenced(fence, Block { info: fence.info }) }
   if line.text[margin..].starts_with("<!--") { return read_comment(line, line.at + margin) }
-  if line.at == 0 and line.text == "---" { return :front_matter }
 
   if hash_heading(line) is some(title) {
     @headings.push(title)
-  } else if previous is some(title) and is_underline(line.text) {
+  } else if previous is :title(title) and is_underline(line.text) {
     @headings.push(without_anchor(title))
-  } else if margin == 0 and not line.text.is_empty() {
-    return :prose(line)
+  } else {
+    return :prose(previous.followed_by(line))
   }
 
-  :prose(none)
+  :prose(:other)
 }
 
 fn read_comment(line: Span, opened_at: Int) -> State {
-  if line.text.contains("-->") { :prose(none) } else { :comment(opened_at) }
+  if line.text.contains("-->") { :prose(:other) } else { :comment(opened_at) }
 }
 
-// Front matter has no headings. A fence still counts, in case the first line was only a rule.
-fn Outline.read_front_matter(edit self, line: Span) -> State {
-  if line.text.starts_with("---") or line.text == "..." { return :prose(none) }
-  if fence_of(line, margin_of(line.text)) is none { :front_matter } else { @read_prose(line, none) }
+// Returns how many lines are front matter. A first line of dashes is only a horizontal rule if a
+// blank line follows it, or if nothing closes it before the first fence.
+fn front_matter_size(lines: [Span]) -> Int {
+  [first, second, ..] = lines else return 0
+  if first.text != "---" or second.text.is_blank() { return 0 }
+  for number in 1..lines.size {
+    line = lines[number]
+    if line.text.starts_with("---") or line.text == "..." { return number + 1 }
+    if fence_of(line, margin_of(line.text)) is not none { break }
+  }
+
+  0
 }
 
 fn Outline.read_fenced(edit self, line: Span, fence: Fence, take block: Block) -> State {
@@ -139,12 +167,12 @@ fn Outline.read_fenced(edit self, line: Span, fence: Fence, take block: Block) -
 
   if other.info.text.is_empty() {
     @blocks.push(block)
-    return :prose(none)
+    return :prose(:other)
   }
 
   // Markdown would take this opening fence as text, and so hide the block that it opens.
   @add_unclosed(block)
-  @read_prose(line, none)
+  @read_prose(line, :other)
 }
 
 // An unclosed block isn't passed on, since there's no telling where it was meant to end.
@@ -153,18 +181,18 @@ fn Outline.add_unclosed(edit self, block: Block) {
 }
 
 pub fn read(draft: Str) -> Outline {
-  var outline = Outline {}, state = State.prose(none)
-  for line in split_lines(draft) {
+  lines = split_lines(draft)
+  var outline = Outline {}, state = State.prose(:other)
+  for line in lines[front_matter_size(lines)..] {
     state = match take state {
       :prose(previous) => outline.read_prose(line, previous)
-      :front_matter => outline.read_front_matter(line)
       :comment(opened_at) => read_comment(line, opened_at)
       :fenced(fence, block) => outline.read_fenced(line, fence, block)
     }
   }
 
   match state {
-    :prose(_) | :front_matter => {}
+    :prose(_) => {}
     :comment(at) => outline.faults.push(Fault { at, message: "this comment has no closing -->" })
     :fenced(_, block) => outline.add_unclosed(block)
   }

@@ -16,6 +16,20 @@ test "lines that only look like headings aren't" {
   expect titles("---\ntitle: A\n# comment\nipr: none\n---\n# Real\n") == ["Real"]
 }
 
+test "an underlined title may be indented a little" {
+  expect titles(" One\n===\n- item\n\nTwo\n---\n   Three\n   ---\n") == ["One", "Two", "Three"]
+}
+
+test "dashes don't make a title of a rule, a list, a quote or code" {
+  above = each("---", "* * *", "- a\nb", "- a\n  b", "- a\n\n  b", "> a\nb", "    a", "\ta")
+  expect titles("\n{above}\n---\n").is_empty()
+}
+
+test "a rule on the first line doesn't hide the headings after it" {
+  expect titles(each("---\n# One\n", "---\n# One\n```\n```\n---\n", "---\n\n# One\n\n---\n"))
+    == ["One"]
+}
+
 test "blocks are found with either fence, and with either line ending" {
   expect blocks("```abnf\na\n\n b\n```\n~~~~ x y \r\n~~~\r\n```\r\n~~~~~")
     == ["abnf|a|| b", "x y|~~~|```"]
