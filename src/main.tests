@@ -1,5 +1,6 @@
 // These tests run the real main on a simulated machine.
 import server/scenarios { CommandResult, run_command, write_file }
+import ./drawn_drafts { Plan }
 
 fn with_draft(draft: Str, scene: fn()) {
   scenarios.run(main, autostart: false, files: [("d.md", draft)], scene)
@@ -53,6 +54,34 @@ test "faults are shown in order, each with its section and line" with scenarios 
 
     2 rules, 0 examples: 3 faults
     """)
+}
+
+fn expect_known_faults(plan: Plan) {
+  draft = plan.draft()
+  with_draft(plan.text(), () => {
+    run = run_command("d.md")
+    expect run.exit_code == (if draft.faults.is_empty() { 0 } else { 1 }) and run.stderr == ""
+
+    titles = run.stdout.lines().filter(line => line.starts_with("d.md:"))
+    expect titles.size == draft.faults.size
+    for number, fault in draft.faults {
+      expect titles[number].starts_with("d.md:{fault.place}")
+      expect titles[number].contains(fault.words)
+    }
+
+    rules = draft.rule_count.with_noun("rule", "rules")
+    examples = draft.example_count.with_noun("example", "examples")
+    expect run.stdout.lines().last() is some(summary)
+      and summary.starts_with("{rules}, {examples}: ")
+  })
+}
+
+test "a drawn draft's report has just its faults, each in its place" (plan: Plan) with scenarios {
+  expect_known_faults(plan)
+}
+
+test "each kind of fault is placed rightly in each margin" with scenarios {
+  expect_known_faults(Plan { ..drawn_drafts.full_plan(), has_crlf: each(false, true) })
 }
 
 test "dead rules are faults, and --start says what's reachable" with scenarios {
