@@ -40,8 +40,10 @@ test "a rule that can never finish says what it needs" {
 // A shortest match never has a rule inside itself.
 fn finishes(rules: Rules, pattern: Pattern, open: List<Name>) -> Bool {
   match pattern {
-    :letter(_) | :nothing => true
-    :call(name) => not open.has(name) and finishes(rules, rules.body(name), open + [name])
+    :letter(_) | :element(_) | :nothing | :optional(_) => true
+    :call(name) if rules.is_core(name) => true
+    :call(name) =>
+      not open.has(name) and rules.bodies(name).any(body => finishes(rules, body, open + [name]))
     :both(first, second) => finishes(rules, first, open) and finishes(rules, second, open)
     :one_of(first, second) => finishes(rules, first, open) or finishes(rules, second, open)
     :counted(inside, least, _) | :endless(inside, least) =>
@@ -49,13 +51,30 @@ fn finishes(rules: Rules, pattern: Pattern, open: List<Name>) -> Bool {
   }
 }
 
+fn calls(pattern: Pattern) -> List<Name> {
+  match pattern {
+    :letter(_) | :element(_) | :nothing => []
+    :call(name) => [name]
+    :both(first, second) | :one_of(first, second) => calls(first) + calls(second)
+    :optional(inside) | :counted(inside, _, _) | :endless(inside, _) => calls(inside)
+  }
+}
+
+fn spelled(names: [Name]) -> List<Text> { names.map(name => "{name.name}").sorted() }
+
+fn folded(names: [Text]) -> List<Text> { names.map(name => name.lower_ascii()).sorted() }
+
 test "dead rules agree with a model" (rules: Rules) {
   stuck = Name.all.filter(name => not finishes(rules, :call(name), []))
-  expect names_in(endless_in(rules.abnf())) == stuck.map(name => "{name.name}")
+  expect folded(names_in(endless_in(rules.abnf()))) == spelled(stuck)
 
-  bodies = rules.abnf().lines().map(line => "{line[1..]}")
-  has_q = bodies[0].has('q') or (bodies[0].has('r') and bodies[2].has('q'))
-  has_r = bodies[0].has('r') or (bodies[0].has('q') and bodies[1].has('r'))
-  missed = unreachable_in(rules.abnf(), [0])
-  expect not missed.has("p") and missed.has("q") != has_q and missed.has("r") != has_r
+  var reached = Set.of([Name.p])
+  for _ in Name.all {
+    reached.extend(
+      reached.keys().flat_map(name => rules.bodies(name).flat_map(body => calls(body)))
+    )
+  }
+
+  missed = Name.all.filter(name => not reached.has(name) and not rules.bodies(name).is_empty())
+  expect folded(unreachable_in(rules.abnf(), [0])) == spelled(missed)
 }

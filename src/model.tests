@@ -1,61 +1,114 @@
 // Small random grammars, and a slow model of what they mean that shares no code with the checker.
 
 pub type Letter = a | b
-pub type Name = p | q | r
+pub type Name = p | q | r | digit
 pub type Count = Int where 0 <= it <= 6
+
+// Texts are made of these.
+pub const alphabet = "abcB1"
+
+// `steps` has a word for each character that the element matches, which lists what that may be.
+// There `?` is a gap.
+pub table Element | spelling: Str       | steps: Str {
+  string          | `"aBa"`             | "a bB a"
+  any_case        | `%i"B1"`            | "bB 1"
+  same_case       | `%s"ab"`            | "a b"
+  range           | "%x61-62"           | "ab"
+  high            | "%b1100010-1111111" | "bc"
+  series          | "%d98.66"           | "b B"
+  alpha           | "ALPHA"             | "abcB"
+  hexdig          | "HexDig"            | "abcB1"
+  undefined       | "missing"           | "?"
+  prose           | "<p or q>"          | "?"
+}
 
 pub type Pattern =
   | letter(Letter)
+  | element(Element)
   | call(Name)
   | nothing
   | both(Pattern, Pattern)
   | one_of(Pattern, Pattern)
+  | optional(Pattern)
   | counted(Pattern, least: Count, more: Count)
   | endless(Pattern, least: Count)
 
-pub data Rules { p: Pattern, q: Pattern, r: Pattern }
+type Additions = List<(Name, Pattern)> where it.size <= 3
 
-pub fn Rules.body(self, name: Name) -> read Pattern {
-  match name {
-    :p => @p
-    :q => @q
-    :r => @r
-  }
+// Without a `digit`, the grammar has the core rule, which an addition may add to.
+pub data Rules { p: Pattern, q: Pattern, r: Pattern, digit: Pattern?, additions: Additions }
+
+pub fn Rules.is_core(self, name: Name) -> Bool { name == :digit and @digit is none }
+
+fn Rules.bases(self) -> List<(Name, Pattern)> {
+  var bases: List<(Name, Pattern)> = [(:p, @p), (:q, @q), (:r, @r)]
+  if @digit is some(body) { bases.push((:digit, body)) }
+  bases
 }
 
+pub fn Rules.bodies(self, name: Name) -> List<Pattern> {
+  (@bases() + @additions).filter(line => line.0 == name).map(line => line.1)
+}
+
+// The additions come after the first rule, and so before the other rules that they add to.
 pub fn Rules.abnf(self) -> Text {
-  Name.all.map(name => "{name.name} = {@body(name).abnf()}\n").join("")
+  bases = @bases().map(((name, body)) => "{name.name} = {body.abnf()}\n")
+  additions = @additions.map(((name, body)) => "{name.name.upper_ascii()} =/ {body.abnf()}\n")
+  bases[0] + additions.join("") + bases[1..].join("")
 }
 
+// A first part is only put in a group if it needs one, so that there are longer lists too.
 fn Pattern.abnf(self) -> Text {
   match self {
     :letter(letter) => "\"{letter.name}\""
-    :call(name) => "{name.name}"
+    :element(element) => element.spelling
+    :call(name) => name.name.upper_ascii()
     :nothing => "\"\""
-    :both(first, second) => "({first.abnf()} {second.abnf()})"
-    :one_of(first, second) => "({first.abnf()} / {second.abnf()})"
+    :both(first, second) if first is :one_of(_, _) => "({first.abnf()}) ({second.abnf()})"
+    :both(first, second) => "{first.abnf()} ({second.abnf()})"
+    :one_of(first, second) => "{first.abnf()} / ({second.abnf()})"
+    :optional(inside) => "[{inside.abnf()}]"
+    :counted(inside, least, 0) => "{least}({inside.abnf()})"
+    :counted(inside, 0, more) => "*{more}({inside.abnf()})"
     :counted(inside, least, more) => "{least}*{least + more}({inside.abnf()})"
     :endless(inside, least) => "{least}*({inside.abnf()})"
   }
 }
 
-// Where the readings from some positions can end, and each letter that they look for on the way.
-pub data Readings { ends: Set<Int> = Set(), wanted: Set<(Int, Letter)> = Set() }
+// A reading's need for one of `chars` at a position, as the character `step` of an element.
+pub data Want { at: Int, element: Text, step: Int = 0, chars: Text }
+
+// Where the readings from some positions can end, and all that they look for on the way.
+pub data Readings { ends: Set<Int> = Set(), wanted: Set<Want> = Set() }
+
+pub fn Want.is_met(self, text: Str) -> Bool {
+  text.get(@at) is some(char) and @chars.bytes.has(char)
+}
 
 fn Readings.include(edit self, other: Readings) {
   @ends.add_all(other.ends)
   @wanted.add_all(other.wanted)
 }
 
-type Model { text: [Letter], known: Map<(Name, Int), Readings> }
+type Model { text: Str, known: Map<(Name, Int), Readings> }
+
+fn Model.spell(self, element: Str, steps: Str, starts: Set<Int>) -> Readings {
+  var found = Readings { ends: starts }
+  for step, chars in steps.words().list() {
+    wants = found.ends.map(at => Want { at, element, step, chars })
+    found.ends = Set.of(wants.filter(want => want.is_met(@text)).map(want => want.at + 1))
+    found.wanted.extend(wants)
+  }
+
+  found
+}
 
 fn Model.follow(self, pattern: Pattern, starts: Set<Int>) -> Readings {
   var found = Readings {}
   match pattern {
-    :letter(letter) => for at in starts {
-      found.wanted.add((at, letter))
-      if @text.get(at) == letter { found.ends.add(at + 1) }
-    }
+    :letter(letter) =>
+      found = @spell(pattern.abnf(), letter.name + letter.name.upper_ascii(), starts)
+    :element(element) => found = @spell(element.spelling, element.steps, starts)
     :call(name) => for at in starts { found.include(@known.get((name, at)) else Readings {}) }
     :nothing => found.ends = starts
     :both(first, second) => {
@@ -64,6 +117,7 @@ fn Model.follow(self, pattern: Pattern, starts: Set<Int>) -> Readings {
       found.wanted.add_all(before.wanted)
     }
     :one_of(first, second) => for side in [first, second] { found.include(@follow(side, starts)) }
+    :optional(inside) => found = @repeat(inside, starts, 0, 1)
     :counted(inside, least, more) => found = @repeat(inside, starts, least, least + more)
     :endless(inside, least) => found = @repeat(inside, starts, least, least + @text.size + 1)
   }
@@ -85,12 +139,18 @@ fn Model.repeat(self, inside: Pattern, starts: Set<Int>, least: Int, most: Int) 
 }
 
 // Tries every rule at every position, again and again, until nothing new turns up.
-pub fn Rules.readings(self, text: [Letter]) -> Readings {
+pub fn Rules.readings(self, text: Str) -> Readings {
+  bodies = Name.all.map(name => @bodies(name))
   var model = Model { text, known: Map() }
   loop {
     var next = Map<(Name, Int), Readings>()
     for name in Name.all {
-      for at in 0..=text.size { next[(name, at)] = model.follow(@body(name), Set.of([at])) }
+      for at in 0..=text.size {
+        starts = Set.of([at])
+        var found = if @is_core(name) { model.spell("DIGIT", "1", starts) } else { Readings {} }
+        for body in bodies[Int(name)] { found.include(model.follow(body, starts)) }
+        next[(name, at)] = found
+      }
     }
 
     if next == model.known { return model.follow(:call(:p), Set.of([0])) }

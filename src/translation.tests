@@ -1,6 +1,6 @@
 import ./earley { Outcome }
 import ./helpers { book_of }
-import ./model { Letter, Rules }
+import ./model { Rules }
 
 fn codes(text: Str) -> List<Int> { text.char_list().map(char => Int(char)) }
 
@@ -12,31 +12,40 @@ fn elements(translation: Translation, labels: Set<Int>) -> Set<Text> {
   Set.of(labels.map(label => translation.sources[translation.labels[label].source].element.text))
 }
 
-// Every text of up to three letters, and a longer one.
-fn texts_and(longer: List<Letter>) -> List<List<Letter>> {
-  var texts: List<List<Letter>> = [[]]
-  for at in 0..7 { texts.append(Letter.all.map(letter => texts[at] + [letter])) }
-  texts + [longer]
+// Every text of up to two characters, those of three that have just a and b, and two longer ones.
+fn texts_and(longer: ShortText) -> List<Text> {
+  chars = model.alphabet.char_list()
+  var texts: List<Text> = [""]
+  for at in 0..=chars.size { texts.append(chars.map(char => "{texts[at]}{char}")) }
+  texts.append(["aaa", "aab", "aba", "abb", "baa", "bab", "bba", "bbb"])
+  for kinds in [2, chars.size] {
+    texts.push(longer.map(pick => "{chars[Int(pick) % kinds]}").join(""))
+  }
+
+  texts
 }
 
-type ShortText = List<Letter> where it.size <= 7
+type ShortText = List<u8> where it.size <= 7
 
 test "verdicts, marks and expectations agree with the model" (rules: Rules, longer: ShortText) {
   translation = translate(book_of(rules.abnf()))
-  for letters in texts_and(longer) {
-    readings = rules.readings(letters)
-    reached =
-      readings.wanted.map(((at, letter)) => if letters.get(at) == letter { at + 1 } else { 0 })
-    farthest = reached.max() else 0
-    wanted = readings.wanted.filter(((at, _)) => at == farthest)
+  for text in texts_and(longer) {
+    readings = rules.readings(text)
+    farthest =
+      readings.wanted.map(want => if want.is_met(text) { want.at + 1 } else { 0 }).max() else 0
+    wanted = readings.wanted.filter(want => want.at == farthest and want.chars != "?")
+    gaps = readings.wanted.filter(want => want.chars == "?")
 
-    text = codes(letters.map(letter => letter.name).join(""))
-    outcome = earley.parse(translation.grammar, 0, text)
-    expect outcome.accepts(text) == readings.ends.has(letters.size)
+    outcome = earley.parse(translation.grammar, 0, codes(text))
+    expect outcome.accepts(codes(text)) == readings.ends.has(text.size)
     expect outcome.farthest == farthest and outcome.can_end == readings.ends.has(farthest)
-    expect elements(translation, outcome.expected)
-      == Set.of(wanted.map(((_, letter)) => "\"{letter.name}\""))
-    expect outcome.gaps.is_empty()
+    expect elements(translation, outcome.gaps) == Set.of(gaps.map(want => want.element))
+    for is_later in [false, true] {
+      labels = outcome.expected.keys()
+        .filter(label => translation.labels[label].is_continuation == is_later)
+      expect elements(translation, Set.of(labels))
+        == Set.of(wanted.filter(want => (want.step > 0) == is_later).map(want => want.element))
+    }
   }
 }
 
