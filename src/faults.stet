@@ -16,3 +16,7 @@ pub fn Span.trimmed(self) -> Span {
 pub data Note { text: Text, at: Int }
 
 pub data Fault { at: Int, message: Text, notes: List<Note> = [] }
+
+pub spec fn has_fault_at(faults: [Fault], at: Int) -> Bool {
+  any fault in faults { fault.at == at }
+}

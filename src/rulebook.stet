@@ -1,7 +1,7 @@
 // Gathers a draft's definitions by name, and finds what they leave undefined or define twice.
 import ./abnf { Definition, Expr }
 import ./core_rules
-import ./faults { Fault, Note, Span }
+import ./faults { Fault, Note, Span, has_fault_at }
 
 // A rule has at least one definition, and they're in the draft's order.
 pub data Rule { definitions: List<Definition> }
@@ -13,50 +13,157 @@ pub fn Rule.base(self) -> read Definition? {
 
 pub fn Rule.name(self) -> read Span { (@base() else @definitions[0]).name }
 
+// Names are compared without regard to case.
+pub spec fn is_named(definition: Definition, name: Str) -> Bool {
+  definition.name.text.lower_ascii() == name.lower_ascii()
+}
+
 pub type Rulebook { pub readonly rules: List<Rule> = [], positions: Map<Text, Int> = Map() }
+  // A name leads to the rule that has all of its definitions, and no others.
+  claim every key, id in @positions {
+    0 <= id < @rules.size
+      and @rules[id].definitions.size > 0
+      and @rules[id].definitions[0].name.text.lower_ascii() == key
+  }
+  claim every id, rule in @rules {
+    every definition in rule.definitions {
+      @positions.get(definition.name.text.lower_ascii()) == id
+    }
+  }
+
+pub spec fn Rulebook.has(self, definition: Definition) -> Bool {
+  any rule in @rules {
+    any own in rule.definitions { identical(own, definition) }
+  }
+}
+
+pub spec fn Rulebook.defines(self, name: Str) -> Bool {
+  any rule in @rules {
+    any definition in rule.definitions { is_named(definition, name) }
+  }
+}
+
+pub spec fn Rulebook.id_of(self, name: Str) -> Int? {
+  opaque
+
+  claim if result is some(id) { 0 <= id < @rules.size }
+
+  @rules.find_where(rule => any definition in rule.definitions { is_named(definition, name) })
+}
 
 // Returns the position in `rules` of the rule with this name.
-pub fn Rulebook.find(self, name: Str) -> Int? { @positions.get(abnf.key(name)) }
+pub fn Rulebook.find(self, name: Str) -> Int? {
+  claim (result is not none) == @defines(name)
+  claim result == @id_of(name)
+  claim every id, rule in @rules {
+    every definition in rule.definitions { is_named(definition, name) == (result == id) }
+  }
+
+  @positions.get(abnf.key(name))
+}
+
+fn Rulebook.add(edit self, take definition: Definition) {
+  claim every other: Definition {
+    @has(other) == ((old self).has(other) or identical(other, definition))
+  }
+
+  if @find(definition.name.text) is some(position) {
+    @rules[position].definitions.push(definition)
+  } else {
+    @positions[abnf.key(definition.name.text)] = @rules.size
+    @rules.push(Rule { definitions: [definition] })
+  }
+}
+
+pub spec fn is_restated(definitions: [Definition], at: Int) -> Bool {
+  definitions.get(at) is some(again)
+    and again.body is not none
+    and any earlier in 0..at { definitions[earlier].spelling == again.spelling }
+}
 
 // A definition that only restates an earlier one, as a collected grammar does, is left out.
 pub fn gather(take definitions: List<Definition>) -> Rulebook {
-  var book = Rulebook {}, spellings = Set<List<Text>>()
-  for definition in take definitions {
-    if not spellings.add(definition.spelling) and definition.body is not none { continue }
-
-    if book.find(definition.name.text) is some(position) {
-      book.rules[position].definitions.push(definition)
-    } else {
-      book.positions[abnf.key(definition.name.text)] = book.rules.size
-      book.rules.push(Rule { definitions: [definition] })
+  claim every one: Definition {
+    result.has(one) == any at in 0..definitions.size {
+      identical(definitions[at], one) and not is_restated(definitions, at)
     }
+  }
+
+  spec given = definitions
+  var book = Rulebook {}, spellings = Set<List<Text>>()
+  for done, definition in take definitions {
+    invariant every spelling: List<Text> {
+      spellings.has(spelling) == any at in 0..done { given[at].spelling == spelling }
+    }
+
+    invariant every one: Definition {
+      book.has(one)
+        == any at in 0..done { identical(given[at], one) and not is_restated(given, at) }
+    }
+
+    if spellings.add(definition.spelling) or definition.body is none { book.add(definition) }
   }
 
   book
 }
 
+pub spec fn Rulebook.is_undefined(self, name: Span) -> Bool {
+  not @defines(name.text) and core_rules.find(name.text) is none
+}
+
+// Whether the definition has an undefined name or prose at this place.
+pub spec fn Rulebook.has_hole(self, definition: Definition, at: Int) -> Bool {
+  definition.body is some(body)
+    and (has_prose(body, at)
+      or any name in definition.mentions { name.at == at and @is_undefined(name) })
+}
+
+pub spec fn Rulebook.is_ill_defined(self, rule: Rule, at: Int) -> Bool {
+  opaque
+  lacks_base(rule, at)
+    or has_second_base(rule, at)
+    or any definition in rule.definitions { @has_hole(definition, at) }
+}
+
 pub fn Rulebook.definition_faults(self) -> List<Fault> {
-  var found = List<Fault>()
-  for rule in @rules {
-    found.append(base_faults(rule))
-    for definition in rule.definitions {
-      // The words of a rule with a syntax error may not be meant as names.
-      body = definition.body else continue
-      found.append(@undefined_names(definition))
-      for prose in prose_in(body) {
-        found.push(Fault {
-          at: prose.at,
-          message: "`{rule.name().text}` is incomplete: {prose.text} is prose, and not grammar",
-        })
-      }
-    }
+  // Each undefined name, piece of prose and missing or second definition is reported where it is,
+  // and nothing else is.
+  claim every at: Int {
+    has_fault_at(result, at) == any rule in @rules { @is_ill_defined(rule, at) }
   }
 
-  found
+  @rules.flat_map(rule => @rule_faults(rule))
+}
+
+fn Rulebook.rule_faults(self, rule: Rule) -> List<Fault> {
+  claim every at: Int { has_fault_at(result, at) == @is_ill_defined(rule, at) }
+
+  holes = rule.definitions.flat_map(one => @holes(one, rule.name().text))
+  prove every at: Int {
+    has_fault_at(holes, at) == any one in rule.definitions { @has_hole(one, at) }
+  }
+
+  base_faults(rule) + holes
+}
+
+pub spec fn lacks_base(rule: Rule, at: Int) -> Bool {
+  rule.definitions.first() is some(first)
+    and first.name.at == at
+    and core_rules.find(first.name.text) is none
+    and every definition in rule.definitions { definition.is_addition }
+}
+
+pub spec fn has_second_base(rule: Rule, at: Int) -> Bool {
+  bases = rule.definitions.filter(one => not one.is_addition and one.body is not none)
+  any later in 1..bases.size { bases[later].name.at == at }
 }
 
 // A rule needs exactly one definition with "=", unless it adds to a core rule.
 fn base_faults(rule: Rule) -> List<Fault> {
+  claim every at: Int {
+    has_fault_at(result, at) == (lacks_base(rule, at) or has_second_base(rule, at))
+  }
+
   name = rule.name()
   if rule.base() is none and core_rules.find(name.text) is none {
     return [Fault { at: name.at, message: "`{name.text}` is added to with =/, but never defined" }]
@@ -71,7 +178,23 @@ fn base_faults(rule: Rule) -> List<Fault> {
   })
 }
 
+fn Rulebook.holes(self, definition: Definition, rule_name: Str) -> List<Fault> {
+  claim every at: Int { has_fault_at(result, at) == @has_hole(definition, at) }
+
+  // The words of a rule with a syntax error may not be meant as names.
+  body = definition.body else return []
+  @undefined_names(definition) + prose_in(body).map(prose => Fault {
+    at: prose.at,
+    message: "`{rule_name}` is incomplete: {prose.text} is prose, and not grammar",
+  })
+}
+
 fn Rulebook.undefined_names(self, definition: Definition) -> List<Fault> {
+  claim every at: Int {
+    has_fault_at(result, at)
+      == any name in definition.mentions { name.at == at and @is_undefined(name) }
+  }
+
   definition.mentions
     .filter(name => @find(name.text) is none and core_rules.find(name.text) is none)
     .map(name => Fault {
@@ -80,8 +203,21 @@ fn Rulebook.undefined_names(self, definition: Definition) -> List<Fault> {
     })
 }
 
+pub spec fn has_prose(expr: Expr, at: Int) -> Bool {
+  match expr {
+    :choice(parts) | :sequence(parts) => any part in parts { has_prose(part, at) }
+    :repeat(inside, _, most) => most != 0 and has_prose(inside, at)
+    :prose(span) => span.at == at
+    :name(_) | :chars(_, _) => false
+  }
+}
+
 // Prose that's repeated 0 times is left out, since that's how RFC 3986 writes the empty text.
 fn prose_in(expr: Expr) -> List<Span> {
+  claim every at: Int {
+    (any span in result { span.at == at }) == has_prose(expr, at)
+  }
+
   match expr {
     :choice(parts) | :sequence(parts) => parts.flat_map(part => prose_in(part))
     :repeat(_, _, some(0)) | :name(_) | :chars(_, _) => []
