@@ -1,21 +1,28 @@
 // Finds the rules that no message can use: those that are unreachable, and those that never finish.
-import graph { Graph }
-import ./faults { Fault, Note }
+import graph
+import ./faults { Fault, Note, has_fault_at }
 import ./finishing
 import ./grammar { Grammar, RuleId }
+import ./reachability
 import ./rulebook { Rulebook }
 
-// This goes by the names that each rule mentions, which are known even if it has a syntax error.
 pub fn unreachable(book: Rulebook, starts: [RuleId]) -> List<Fault> {
-  used = book.rules.map(rule => {
-    rule.definitions.flat_map(one => one.mentions.filter_map(name => book.find(name.text)))
-  })
+  // Each unreachable rule is reported at its name, and no other rule is.
+  claim every at: Int {
+    has_fault_at(result, at) == any id in 0..book.rules.size {
+      book.rules[id].is_at(at) and not reachability.is_reachable(book, starts, id)
+    }
+  }
 
   start_names = starts.map(start => "`{book.rules[start].name().text}`").join(" or ")
   var found = List<Fault>()
+  for id, is_reached in reachability.reachable_rules(book, starts) {
+    invariant every at: Int {
+      has_fault_at(found, at) == any done in 0..id {
+        book.rules[done].is_at(at) and not reachability.is_reachable(book, starts, done)
+      }
+    }
 
-  // allow(slow-guard): it looks at the few start rules, once for each draft.
-  for id, is_reached in Graph.of_lists(used).reached(starts) {
     if is_reached { continue }
     name = book.rules[id].name()
     found.push(Fault { at: name.at, message: "`{name.text}` can't be reached from {start_names}" })
@@ -26,9 +33,22 @@ pub fn unreachable(book: Rulebook, starts: [RuleId]) -> List<Fault> {
 
 // `grammar` is the book's translation.
 pub fn endless(book: Rulebook, grammar: Grammar) -> List<Fault> {
+  // Each rule that can never finish is reported at its name, and no other rule is.
+  claim every at: Int {
+    has_fault_at(result, at) == any id in 0..book.rules.size {
+      book.rules[id].is_at(at) and not finishing.finishes(grammar, id)
+    }
+  }
+
   can_finish = finishing.finishing_rules(grammar)
   var found = List<Fault>()
   for id, rule in book.rules {
+    invariant every at: Int {
+      has_fault_at(found, at) == any done in 0..id {
+        book.rules[done].is_at(at) and not finishing.finishes(grammar, done)
+      }
+    }
+
     if can_finish[id] { continue }
     notes = blockers(book, grammar, can_finish, id).map(blocker => {
       name = book.rules[blocker].name()

@@ -11,7 +11,18 @@ pub fn Rule.base(self) -> read Definition? {
   @definitions.first_where(definition => not definition.is_addition)
 }
 
-pub fn Rule.name(self) -> read Span { (@base() else @definitions[0]).name }
+// A rule is shown at its first "=", or else at its first "=/".
+pub spec fn Rule.is_at(self, at: Int) -> Bool {
+  opaque
+  shown = @definitions.find_where(definition => not definition.is_addition) else 0
+  @definitions.get(shown) is some(definition) and definition.name.at == at
+}
+
+pub fn Rule.name(self) -> read Span {
+  claim every at: Int { @is_at(at) == (at == result.at) }
+
+  (@base() else @definitions[0]).name
+}
 
 // Names are compared without regard to case.
 pub spec fn is_named(definition: Definition, name: Str) -> Bool {

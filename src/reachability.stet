@@ -1,0 +1,66 @@
+// Finds the rules that the start rules lead to. This goes by the names that each rule mentions,
+// which are known even if it has a syntax error.
+import ./grammar { RuleId }
+import ./readings { Depth }
+import ./rulebook { Rulebook }
+
+part proofs/reachability
+
+pub spec fn mentions(book: Rulebook, user: RuleId, used: RuleId) -> Bool {
+  opaque
+  book.rules.get(user) is some(rule) and any definition in rule.definitions {
+    any name in definition.mentions { book.id_of(name.text) == used }
+  }
+}
+
+pub spec fn is_within(book: Rulebook, starts: [RuleId], rule: RuleId, levels: Int) -> Bool {
+  decreases max(levels, 0)
+
+  starts.has(rule)
+    or (levels > 0 and any user in 0..book.rules.size {
+      mentions(book, user, rule) and is_within(book, starts, user, levels - 1)
+    })
+}
+
+pub spec fn is_reachable(book: Rulebook, starts: [RuleId], rule: RuleId) -> Bool {
+  opaque
+  any depth: Depth { is_within(book, starts, rule, depth.levels) }
+}
+
+fn used_by(book: Rulebook, user: RuleId) -> List<RuleId> {
+  claim every used: RuleId { result.has(used) == mentions(book, user, used) }
+
+  book.rules[user].definitions.flat_map(
+    one => one.mentions.filter_map(name => book.find(name.text))
+  )
+}
+
+// Returns a flag for each rule.
+pub fn reachable_rules(book: Rulebook, starts: [RuleId]) -> List<Bool> {
+  claim result.size == book.rules.size
+  claim every rule in 0..book.rules.size { result[rule] == is_reachable(book, starts, rule) }
+  claim terminates
+
+  var is_reached = List.filled(book.rules.size, false), pending = copy starts
+  proof starts_are_reachable(book, starts)
+  while not pending.is_empty() {
+    invariant is_reached.size == book.rules.size
+    invariant every rule in pending { is_reachable(book, starts, rule) }
+    invariant every rule in 0..is_reached.size {
+      if is_reached[rule] { is_reachable(book, starts, rule) }
+    }
+
+    invariant is_closed(book, starts, is_reached, pending)
+    decreases (is_reached.count(flag => not flag), pending.size)
+
+    rule = pending.remove(pending.size - 1)
+    if not is_reached[rule] {
+      proof one_step_more(book, starts, rule)
+      is_reached[rule] = true
+      pending.append(used_by(book, rule))
+    }
+  }
+
+  proof flags_are_complete(book, starts, is_reached)
+  is_reached
+}
