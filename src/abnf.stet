@@ -16,6 +16,17 @@ pub type Expr =
   | chars(List<CharSet>, Span)  // A string, a range or a series of numbers.
   | prose(Span)
 
+// An expression weighs more than any of its parts.
+pub spec fn Expr.weight(self) -> Int {
+  claim result > 0
+
+  match self {
+    :choice(parts) | :sequence(parts) => 1 + parts.sum(part => part.weight())
+    :repeat(inside, _, _) => 1 + inside.weight()
+    :name(_) | :chars(_, _) | :prose(_) => 1
+  }
+}
+
 pub data Definition {
   name: Span,
   // Whether it's written with "=/", to add alternatives to a rule.
@@ -35,6 +46,10 @@ pub fn key(name: Str) -> Text { name.lower_ascii() }
 
 // The tokens of one definition, of which there's at least one.
 type Reader { tokens: [Token], next: Int = 0 }
+
+spec fn Reader.is_past(self, before: Reader) -> Bool {
+  @tokens.size == before.tokens.size and before.next < @next <= @tokens.size
+}
 
 fn Reader.peek(self) -> read Token? { @tokens.get(@next) }
 
@@ -59,15 +74,27 @@ fn Reader.unexpected(self, expected: Str) -> Fault {
 
 fn Reader.read_choice(edit self) -> Expr {
   max_depth max_nesting
+  claim if succeeds { @is_past(old self) }
 
   var alternatives: List<Expr> = [@read_sequence()]
-  while @eat("/") { alternatives.push(@read_sequence()) }
+  while @eat("/") {
+    invariant @is_past(old self)
+    decreases @tokens.size - @next
+
+    alternatives.push(@read_sequence())
+  }
+
   if alternatives.size == 1 { alternatives.remove(0) } else { :choice(alternatives) }
 }
 
 fn Reader.read_sequence(edit self) -> Expr {
+  claim if succeeds { @is_past(old self) }
+
   var parts: List<Expr> = [@read_repetition()]
   while @peek() is some(token) and token.kind != :punctuation {
+    invariant @is_past(old self)
+    decreases @tokens.size - @next
+
     // Without this, the `a* b` of other notations could be misread as `a *b`.
     if @touches_previous() { fail @unexpected("a space") }
     parts.push(@read_repetition())
@@ -77,6 +104,8 @@ fn Reader.read_sequence(edit self) -> Expr {
 }
 
 fn Reader.read_repetition(edit self) -> Expr {
+  claim if succeeds { @is_past(old self) }
+
   some(Token { kind: :count, span }) = @peek() else return @read_element()
   (least, most) = counts_of(span)
   @next += 1
@@ -88,6 +117,8 @@ fn Reader.read_repetition(edit self) -> Expr {
 }
 
 fn Reader.read_element(edit self) -> Expr {
+  claim if succeeds { @is_past(old self) }
+
   if @eat("(") { return @read_group(")") }
   if @eat("[") { return :repeat(@read_group("]"), 0, 1) }
 
@@ -105,6 +136,8 @@ fn Reader.read_element(edit self) -> Expr {
 }
 
 fn Reader.read_group(edit self, closing: Str) -> Expr {
+  claim if succeeds { @is_past(old self) }
+
   inside = @read_choice()
   if not @eat(closing) { fail @unexpected("`{closing}`") }
   inside

@@ -58,6 +58,9 @@ fn Findings.try_examples(
 }
 
 pub fn check(draft: Str, start_names: [Text] = []) -> Findings {
+  // No draft hangs the checker.
+  claim terminates
+
   outline = markdown.read(draft)
   var findings = Findings { headings: outline.headings, faults: outline.faults }
   var definitions = List<Definition>(), all_examples = List<Example>()

@@ -1,5 +1,4 @@
 // Finds the rules that no message can use: those that are unreachable, and those that never finish.
-import graph
 import ./faults { Fault, Note, has_fault_at }
 import ./finishing
 import ./grammar { Grammar, RuleId }
@@ -69,14 +68,26 @@ pub fn endless(book: Rulebook, grammar: Grammar) -> List<Fault> {
 // Returns the draft's rules that keep `rule` from finishing, looking through groups and
 // repetitions.
 fn blockers(book: Rulebook, grammar: Grammar, can_finish: [Bool], rule: RuleId) -> List<RuleId> {
-  needed = graph.reachable(endless_parts(grammar, can_finish, rule), inner => {
-    if inner < book.rules.size { List<RuleId>() } else { endless_parts(grammar, can_finish, inner) }
-  })
+  var needed = Set.of(endless_parts(grammar, can_finish, rule)), done = 0
+  while done < needed.size {
+    invariant every inner: RuleId {
+      if needed.has(inner) { 0 <= inner < can_finish.size }
+    }
+
+    decreases can_finish.size - done
+
+    proof pigeonhole_in_range(needed.keys(), inner => inner, 0, can_finish.size)
+    inner = needed.key_at(done)
+    if inner >= book.rules.size { needed.extend(endless_parts(grammar, can_finish, inner)) }
+    done += 1
+  }
 
   needed.keys().filter(inner => inner < book.rules.size).sorted()
 }
 
 fn endless_parts(grammar: Grammar, can_finish: [Bool], rule: RuleId) -> List<RuleId> {
+  claim every inner in result { 0 <= inner < can_finish.size }
+
   grammar.rules[rule].flat_map(symbols => symbols.filter_map(symbol => {
     if symbol is :rule(inner) and not can_finish[inner] { some(inner) } else { none }
   }))

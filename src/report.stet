@@ -64,6 +64,8 @@ fn summary(findings: Findings) -> Text {
 }
 
 pub fn write(file_name: Str, draft: Str, findings: Findings, shows_passes: Bool) -> Text {
+  claim terminates
+
   locator = Locator { draft, lines: LineIndex.new(draft), headings: findings.headings }
   shown = if shows_passes { findings.faults + findings.passes } else { findings.faults }
   lines =

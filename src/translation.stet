@@ -23,6 +23,11 @@ pub data Translation { grammar: Grammar, labels: List<Label> = [], sources: List
 // Inside a core rule, `core_name` is the draft's use of it, since editors never see its text.
 type Context { book: read Rulebook, definition: Span, core_name: Span? = none }
 
+// No core rule names another, so just one is ever expanded at a time.
+spec fn Context.expansions_left(self) -> Int {
+  if @core_name is none { 1 } else { 0 }
+}
+
 pub fn translate(book: Rulebook) -> Translation {
   var translation = Translation { grammar: Grammar { rules: List.filled(book.rules.size, []) } }
   for id, rule in book.rules {
@@ -50,11 +55,15 @@ pub fn translate(book: Rulebook) -> Translation {
 }
 
 fn Translation.alternatives(edit self, expr: Expr, context: Context) -> List<Alternative> {
+  decreases (context.expansions_left(), expr.weight(), if expr is :choice(_) { 0 } else { 2 })
+
   :choice(choices) = expr else return [@symbols(expr, context)]
   choices.flat_map(choice => @alternatives(choice, context))
 }
 
 fn Translation.symbols(edit self, expr: Expr, context: Context) -> Alternative {
+  decreases (context.expansions_left(), expr.weight(), 1)
+
   match expr {
     :choice(_) => [@add_rule(@alternatives(expr, context))]
     :sequence(parts) => parts.flat_map(part => @symbols(part, context))
@@ -75,12 +84,17 @@ fn Translation.symbols(edit self, expr: Expr, context: Context) -> Alternative {
 }
 
 fn Translation.one_symbol(edit self, expr: Expr, context: Context) -> Symbol {
+  decreases (context.expansions_left(), expr.weight(), 3)
+
   alternatives = @alternatives(expr, context)
   if alternatives is [[only]] { only } else { @add_rule(alternatives) }
 }
 
 // Translates a name that the draft doesn't define.
 fn Translation.outside_rule(edit self, name: Span, context: Context) -> Alternative {
+  require context.core_name is none
+  decreases (context.expansions_left(), 0, 0)
+
   body = core_rules.find(name.text) else return [@gap(name, context)]
   @symbols(body, Context { ..context, core_name: name })
 }
@@ -93,6 +107,8 @@ fn Translation.exactly(edit self, count: Int, unit: Symbol) -> Alternative {
 
 // Each number of units has just one reading, which keeps the parser's work small.
 fn Translation.at_most(edit self, count: Int, unit: Symbol) -> Alternative {
+  require count >= 0
+
   if count == 0 { return [] }
   if count % 2 == 0 { return [@add_rule([[], [unit] + @at_most(count - 1, unit)])] }
 
