@@ -27,6 +27,15 @@ const bodies: Map<Text, Expr> = Map.of(
   rule => (abnf.key(rule.name.text), rule.body else panic("a core rule is valid")),
 )
 
-pub fn find(name: Str) -> read Expr? { bodies.get(abnf.key(name)) }
+pub spec fn body_of(name: Str) -> Expr? {
+  opaque
+  bodies.get(name.lower_ascii())
+}
+
+pub fn find(name: Str) -> read Expr? {
+  claim result == body_of(name)
+
+  bodies.get(abnf.key(name))
+}
 
 expect bodies.size == 16

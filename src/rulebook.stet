@@ -119,7 +119,7 @@ pub fn gather(take definitions: List<Definition>) -> Rulebook {
 }
 
 pub spec fn Rulebook.is_undefined(self, name: Span) -> Bool {
-  not @defines(name.text) and core_rules.find(name.text) is none
+  not @defines(name.text) and core_rules.body_of(name.text) is none
 }
 
 // Whether the definition has an undefined name or prose at this place.
@@ -160,7 +160,7 @@ fn Rulebook.rule_faults(self, rule: Rule) -> List<Fault> {
 pub spec fn lacks_base(rule: Rule, at: Int) -> Bool {
   rule.definitions.first() is some(first)
     and first.name.at == at
-    and core_rules.find(first.name.text) is none
+    and core_rules.body_of(first.name.text) is none
     and every definition in rule.definitions { definition.is_addition }
 }
 

@@ -20,6 +20,14 @@ pub data Source { element: Span, definition: Span }
 // The draft's rules keep their positions. The rules after them stand for groups and repetitions.
 pub data Translation { grammar: Grammar, labels: List<Label> = [], sources: List<Source> = [] }
 
+pub spec fn Translation.source_of(self, label: Int) -> Source? {
+  if @labels.get(label) is some(found) { @sources.get(found.source) } else { none }
+}
+
+pub spec fn Translation.continues(self, label: Int) -> Bool {
+  @labels.get(label) is some(found) and found.is_continuation
+}
+
 // Inside a core rule, `core_name` is the draft's use of it, since editors never see its text.
 type Context { book: read Rulebook, definition: Span, core_name: Span? = none }
 

@@ -1,0 +1,235 @@
+// What the draft's ABNF means, in terms of the expressions that its editor wrote. The claims about
+// examples are stated in this. It has no plain grammar in it, and a count is simply a number of
+// turns. Any alternative will do, so their order plays no part.
+import ./abnf { Definition, Expr }
+import ./core_rules
+import ./faults { Span }
+import ./grammar { CharSet, RuleId }
+import ./readings { Depth }
+import ./rulebook { Rulebook }
+import ./translation { Source }
+
+// A reading may break off at any character or gap, to say how far it got.
+pub type Stop =
+  | past(count: Int)  // It has matched this many characters.
+  | expecting(at: Int, Source, is_continuation: Bool)
+  | lacking(Source)  // It needs something that the draft leaves undefined.
+
+// An expression leads a reading from one point to another.
+pub type Point =
+  | at(Int)        // It has matched this many characters.
+  | stopped(Stop)  // It skips all that's left, even a rule that could never finish.
+  | anywhere       // It isn't held to the text, and passes every character and gap.
+
+// `levels` is how deeply the draft's rules may still be nested.
+pub spec data Setting { book: Rulebook, text: List<Int>, levels: Int }
+
+// The definition that an expression is in. Inside a core rule, `core_name` is the draft's use of
+// it.
+pub spec data Site { definition: Span, core_name: Span? = none }
+
+// A limit on how many more times a reading can move.
+pub spec fn Point.moves_left(self, text: [Int]) -> Int {
+  if self is :at(at) { 1 + min(max(text.size - at, 0), text.size) } else { 0 }
+}
+
+pub spec fn is_onward(text: [Int], from: Point, to: Point) -> Bool {
+  to == from or to.moves_left(text) < from.moves_left(text)
+}
+
+pub spec fn Site.source(self, element: Span) -> Source {
+  Source { element: @core_name else element, definition: @definition }
+}
+
+// No core rule names another, so just one is ever expanded at a time.
+pub spec fn Site.expansions_left(self) -> Int {
+  if @core_name is none { 1 } else { 0 }
+}
+
+pub spec fn char_leads(
+  text: [Int],
+  chars: CharSet,
+  source: Source,
+  is_continuation: Bool,
+  from: Point,
+  to: Point,
+) -> Bool {
+  opaque
+
+  claim if result { is_onward(text, from, to) }
+
+  :at(at) = from else return to == from
+  fits = text.get(at) is some(char) and readings.is_among(chars, char)
+  match to {
+    :at(next) | :stopped(:past(next)) => fits and next == at + 1
+    else => to == :stopped(:expecting(at, source, is_continuation))
+  }
+}
+
+pub spec fn gap_leads(source: Source, from: Point, to: Point) -> Bool {
+  if from is :at(_) { to == :stopped(:lacking(source)) } else { to == from }
+}
+
+// This is about the first `count` characters of a string.
+pub spec fn string_leads(
+  text: [Int],
+  chars: [CharSet],
+  source: Source,
+  count: Int,
+  from: Point,
+  to: Point,
+) -> Bool {
+  claim if result { is_onward(text, from, to) }
+  decreases max(count, 0)
+
+  last = chars.get(count - 1) else return to == from
+  any middle: Point {
+    string_leads(text, chars, source, count - 1, from, middle)
+      and char_leads(text, last, source, count > 1, middle, to)
+  }
+}
+
+// With no maximum, it's enough to allow an extra turn for each time that a reading can move.
+pub spec fn most_turns(text: [Int], least: Int, most: Int?) -> Int {
+  most else (least + text.size + 1)
+}
+
+pub spec fn leads(setting: Setting, site: Site, expr: Expr, from: Point, to: Point) -> Bool {
+  claim if result { is_onward(setting.text, from, to) }
+  decreases (max(setting.levels, 0), site.expansions_left(), expr.weight(), 0)
+
+  if from is :stopped(_) { return to == from }
+  match expr {
+    :choice(parts) => any part in parts { leads(setting, site, part, from, to) }
+    :sequence(parts) => parts_lead(setting, site, parts, parts.size, from, to)
+    :repeat(inside, least, most) => any count in least..=most_turns(setting.text, least, most) {
+      turns_lead(setting, site, inside, count, from, to)
+    }
+    :name(name) if setting.book.id_of(name.text) is some(rule) =>
+      rule_leads(setting, rule, from, to)
+    :name(name) => outside_leads(setting, site, name, from, to)
+    :chars(chars, element) =>
+      string_leads(setting.text, chars, site.source(element), chars.size, from, to)
+    :prose(prose) => gap_leads(site.source(prose), from, to)
+  }
+}
+
+// This is about the first `count` parts of a sequence.
+pub spec fn parts_lead(
+  setting: Setting,
+  site: Site,
+  parts: [Expr],
+  count: Int,
+  from: Point,
+  to: Point,
+) -> Bool {
+  claim if result { is_onward(setting.text, from, to) }
+  decreases (
+    max(setting.levels, 0),
+    site.expansions_left(),
+    parts.sum(part => part.weight()),
+    max(count, 0),
+  )
+
+  last = parts.get(count - 1) else return to == from
+  any middle: Point {
+    parts_lead(setting, site, parts, count - 1, from, middle)
+      and leads(setting, site, last, middle, to)
+  }
+}
+
+pub spec fn turns_lead(
+  setting: Setting,
+  site: Site,
+  expr: Expr,
+  count: Int,
+  from: Point,
+  to: Point,
+) -> Bool {
+  claim if result { is_onward(setting.text, from, to) }
+  decreases (max(setting.levels, 0), site.expansions_left(), expr.weight(), max(count, 0))
+
+  if count <= 0 { return to == from }
+  any middle: Point {
+    turns_lead(setting, site, expr, count - 1, from, middle)
+      and leads(setting, site, expr, middle, to)
+  }
+}
+
+// A name that the draft doesn't define is a core rule, or else a gap.
+pub spec fn outside_leads(
+  setting: Setting,
+  site: Site,
+  name: Span,
+  from: Point,
+  to: Point,
+) -> Bool {
+  claim if result { is_onward(setting.text, from, to) }
+  decreases (max(setting.levels, 0), site.expansions_left(), 0, 0)
+
+  body = core_rules.body_of(name.text) else return gap_leads(site.source(name), from, to)
+  site.core_name is none and leads(setting, Site { ..site, core_name: name }, body, from, to)
+}
+
+// A definition with a syntax error is a gap.
+pub spec fn definition_leads(
+  setting: Setting,
+  definition: Definition,
+  from: Point,
+  to: Point,
+) -> Bool {
+  claim if result { is_onward(setting.text, from, to) }
+  decreases (max(setting.levels, 0), 2, 0, 0)
+
+  site = Site { definition: definition.name }
+  body = definition.body else return gap_leads(site.source(definition.name), from, to)
+  leads(setting, site, body, from, to)
+}
+
+// A rule that only has "=/" adds to whatever its name means outside the draft.
+pub spec fn base_leads(
+  setting: Setting,
+  definitions: [Definition],
+  from: Point,
+  to: Point,
+) -> Bool {
+  claim if result { is_onward(setting.text, from, to) }
+  decreases (max(setting.levels, 0), 2, 0, 0)
+
+  definitions.first() is some(first)
+    and (every definition in definitions { definition.is_addition })
+    and outside_leads(setting, Site { definition: first.name }, first.name, from, to)
+}
+
+pub spec fn rule_leads(setting: Setting, id: RuleId, from: Point, to: Point) -> Bool {
+  claim if result { is_onward(setting.text, from, to) }
+  decreases (max(setting.levels, 0), 0, 0, 0)
+
+  if from is :stopped(_) { return to == from }
+  inner = Setting { ..setting, levels: setting.levels - 1 }
+  setting.levels > 0
+    and setting.book.rules.get(id) is some(rule)
+    and (base_leads(inner, rule.definitions, from, to)
+      or any definition in rule.definitions { definition_leads(inner, definition, from, to) })
+}
+
+// Whether any reading of `text` as the rule leads from one point to the other.
+pub spec fn can_lead(book: Rulebook, rule: RuleId, text: [Int], from: Point, to: Point) -> Bool {
+  opaque
+  any depth: Depth {
+    rule_leads(Setting { book, text, levels: depth.levels }, rule, from, to)
+  }
+}
+
+// Whether the rule matches exactly the first `size` characters.
+pub spec fn matches(book: Rulebook, rule: RuleId, text: [Int], size: Int) -> Bool {
+  can_lead(book, rule, text, :at(0), :at(size))
+}
+
+pub spec fn can_stop(book: Rulebook, rule: RuleId, text: [Int], stop: Stop) -> Bool {
+  can_lead(book, rule, text, :at(0), :stopped(stop))
+}
+
+pub spec fn can_finish(book: Rulebook, rule: RuleId) -> Bool {
+  can_lead(book, rule, [], :anywhere, :anywhere)
+}
