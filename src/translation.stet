@@ -3,6 +3,8 @@ import ./abnf { Expr }
 import ./core_rules
 import ./faults { Span }
 import ./grammar { Alternative, Grammar, Symbol }
+import ./proofs/counts { repeats, stands_for }
+import ./proofs/walks as walking { World }
 import ./rulebook { Rulebook }
 
 // What a character or a gap stands for in the draft.
@@ -18,7 +20,27 @@ pub data Label {
 pub data Source { element: Span, definition: Span }
 
 // The draft's rules keep their positions. The rules after them stand for groups and repetitions.
-pub data Translation { grammar: Grammar, labels: List<Label> = [], sources: List<Source> = [] }
+pub type Translation {
+  pub readonly grammar: Grammar,
+  pub readonly labels: List<Label> = [],
+  pub readonly sources: List<Source> = [],
+  first_helper: ProofOnly<Int>,
+}
+  claim @first_helper <= @grammar.rules.size
+
+// Whether the world's translation has kept all the helper rules, labels and sources that this one
+// has so far. Each method below claims what its result will mean in any such world.
+spec fn Translation.is_in(self, world: World) -> Bool {
+  opaque
+  whole = world.translation
+  @first_helper == world.setting.book.rules.size
+    and @labels.is_prefix_of(whole.labels)
+    and @sources.is_prefix_of(whole.sources)
+    and @grammar.rules.size <= whole.grammar.rules.size
+    and every rule in @first_helper..@grammar.rules.size {
+      whole.grammar.rules[rule] == @grammar.rules[rule]
+    }
+}
 
 pub spec fn Translation.source_of(self, label: Int) -> Source? {
   if @labels.get(label) is some(found) { @sources.get(found.source) } else { none }
@@ -37,7 +59,11 @@ spec fn Context.expansions_left(self) -> Int {
 }
 
 pub fn translate(book: Rulebook) -> Translation {
-  var translation = Translation { grammar: Grammar { rules: List.filled(book.rules.size, []) } }
+  var translation = Translation {
+    grammar: Grammar { rules: List.filled(book.rules.size, []) },
+    first_helper: proof_only(book.rules.size),
+  }
+
   for id, rule in book.rules {
     var alternatives = List<Alternative>()
     if rule.base() is none {
@@ -109,25 +135,90 @@ fn Translation.outside_rule(edit self, name: Span, context: Context) -> Alternat
 
 // Counted repetitions are built by doubling, so that a count of a billion takes some 60 rules.
 fn Translation.exactly(edit self, count: Int, unit: Symbol) -> Alternative {
-  if count <= 3 { return List.filled(count, unit) }
-  @exactly(count / 2, @add_rule([[unit, unit]])) + List.filled(count % 2, unit)
+  require count >= 0
+  claim every world: World {
+    if @is_in(world) {
+      (old self).is_in(world) and repeats(world, result, unit, count, count)
+    }
+  }
+
+  if count <= 3 {
+    units = List.filled(count, unit)
+    prove every world: World { repeats(world, units, unit, count, count) } by {
+      counts.repeats_listed(world, unit, units)
+    }
+
+    return units
+  }
+
+  pair = @add_rule([[unit, unit]])
+  pairs = @exactly(count / 2, pair)
+  odd = List.filled(count % 2, unit)
+  prove every world: World {
+    if @is_in(world) { repeats(world, pairs + odd, unit, count, count) }
+  } by {
+    counts.exactly_in_pairs(world, pair, unit, pairs, count / 2, odd)
+  }
+
+  pairs + odd
 }
 
 // Each number of units has just one reading, which keeps the parser's work small.
 fn Translation.at_most(edit self, count: Int, unit: Symbol) -> Alternative {
   require count >= 0
+  claim every world: World {
+    if @is_in(world) {
+      (old self).is_in(world) and repeats(world, result, unit, 0, count)
+    }
+  }
 
-  if count == 0 { return [] }
-  if count % 2 == 0 { return [@add_rule([[], [unit] + @at_most(count - 1, unit)])] }
+  decreases count
 
-  optional = @add_rule([[], [unit]])
-  if count == 1 { [optional] } else { @at_most(count / 2, @add_rule([[unit, unit]])) + [optional] }
+  if count == 0 { return @exactly(0, unit) }
+  if count == 1 or count % 2 == 0 {
+    rest = @at_most(count - 1, unit)
+    spec others = rest
+    rule = @add_rule([[], [unit] + rest])
+    prove every world: World {
+      if @is_in(world) { repeats(world, [rule], unit, 0, count) }
+    } by {
+      counts.repeats_once(world, unit)
+      counts.repeats_joined(world, unit, [unit], 1, 1, others, 0, count - 1)
+      counts.none_or_some(world, rule, unit, [unit] + others, count)
+    }
+
+    return [rule]
+  }
+
+  odd = @at_most(1, unit)
+  pair = @add_rule([[unit, unit]])
+  pairs = @at_most(count / 2, pair)
+  prove every world: World {
+    if @is_in(world) { repeats(world, pairs + odd, unit, 0, count) }
+  } by {
+    counts.at_most_in_pairs(world, pair, unit, pairs, count / 2, odd)
+  }
+
+  pairs + odd
 }
 
 // This recurses on the left, which Earley's parser follows in linear time.
 fn Translation.any_number(edit self, unit: Symbol) -> Symbol {
-  itself = Symbol.rule(@grammar.rules.size)
-  @add_rule([[], [itself, unit]])
+  claim every world: World {
+    if @is_in(world) {
+      (old self).is_in(world) and repeats(world, [result], unit, 0, world.setting.text.size + 1)
+    }
+  }
+
+  id = @grammar.rules.size
+  rule = @add_rule([[], [Symbol.rule(id), unit]])
+  prove every world: World {
+    if @is_in(world) { repeats(world, [rule], unit, 0, world.setting.text.size + 1) }
+  } by {
+    counts.loop_repeats(world, id, unit)
+  }
+
+  rule
 }
 
 fn Translation.gap(edit self, element: Span, context: Context) -> Symbol {
@@ -135,6 +226,19 @@ fn Translation.gap(edit self, element: Span, context: Context) -> Symbol {
 }
 
 fn Translation.add_rule(edit self, take alternatives: List<Alternative>) -> Symbol {
+  spec id = old @grammar.rules.size
+  claim result == Symbol.rule(id)
+  claim every world: World {
+    if @is_in(world) {
+      (old self).is_in(world)
+        and stands_for(world, result, alternatives)
+        and world.is_helper(id)
+        and world.alternatives(id) == alternatives
+    }
+  } by {
+    counts.helper_stands_for(world, id)
+  }
+
   @grammar.rules.push(alternatives)
   :rule(@grammar.rules.size - 1)
 }
