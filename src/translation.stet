@@ -1,11 +1,13 @@
 // Translates a draft's rules into a plain grammar, whose symbols remember where they came from.
-import ./abnf { Expr }
+import ./abnf { Definition, Expr }
 import ./core_rules
 import ./faults { Span }
-import ./grammar { Alternative, Grammar, Symbol }
+import ./grammar { Alternative, CharSet, Grammar, Symbol }
+import ./meaning { Point, Site }
 import ./proofs/counts { repeats, stands_for }
+import ./proofs/expressions { choices_mean, means }
 import ./proofs/walks as walking { World }
-import ./rulebook { Rulebook }
+import ./rulebook { Rule, Rulebook }
 
 // What a character or a gap stands for in the draft.
 pub data Label {
@@ -24,20 +26,21 @@ pub type Translation {
   pub readonly grammar: Grammar,
   pub readonly labels: List<Label> = [],
   pub readonly sources: List<Source> = [],
-  first_helper: ProofOnly<Int>,
+  book: ProofOnly<Rulebook>,
 }
-  claim @first_helper <= @grammar.rules.size
+  claim @book.rules.size <= @grammar.rules.size
+  claim every method { identical(@book, old @book) }
 
 // Whether the world's translation has kept all the helper rules, labels and sources that this one
 // has so far. Each method below claims what its result will mean in any such world.
 spec fn Translation.is_in(self, world: World) -> Bool {
   opaque
   whole = world.translation
-  @first_helper == world.setting.book.rules.size
+  identical(@book, world.setting.book)
     and @labels.is_prefix_of(whole.labels)
     and @sources.is_prefix_of(whole.sources)
     and @grammar.rules.size <= whole.grammar.rules.size
-    and every rule in @first_helper..@grammar.rules.size {
+    and every rule in @book.rules.size..@grammar.rules.size {
       whole.grammar.rules[rule] == @grammar.rules[rule]
     }
 }
@@ -53,81 +56,301 @@ pub spec fn Translation.continues(self, label: Int) -> Bool {
 // Inside a core rule, `core_name` is the draft's use of it, since editors never see its text.
 type Context { book: read Rulebook, definition: Span, core_name: Span? = none }
 
-// No core rule names another, so just one is ever expanded at a time.
-spec fn Context.expansions_left(self) -> Int {
-  if @core_name is none { 1 } else { 0 }
+spec fn Context.site(self) -> Site { Site { definition: @definition, core_name: @core_name } }
+
+// Whether each of the book's rules has alternatives that mean just what its definitions do.
+// proofs/agreement.stet goes on to show that the grammar then has the same readings as the book.
+pub spec fn Translation.translates(self, book: Rulebook) -> Bool {
+  opaque
+  every world: World {
+    if identical(world.translation, self) and identical(world.setting.book, book) {
+      every id, rule in book.rules {
+        expressions.rule_begins(
+          world,
+          world.alternatives(id),
+          rule.definitions,
+          rule.definitions.size,
+        )
+      }
+    }
+  }
 }
 
 pub fn translate(book: Rulebook) -> Translation {
+  claim result.translates(book)
+
   var translation = Translation {
     grammar: Grammar { rules: List.filled(book.rules.size, []) },
-    first_helper: proof_only(book.rules.size),
+    book: proof_only(book),
   }
 
-  for id, rule in book.rules {
-    var alternatives = List<Alternative>()
-    if rule.base() is none {
-      alternatives.push(translation.outside_rule(rule.name(), Context {
-        book,
-        definition: rule.name(),
-      }))
-    }
-
-    for definition in rule.definitions {
-      context = Context { book, definition: definition.name }
-      if definition.body is some(body) {
-        alternatives.append(translation.alternatives(body, context))
-      } else {
-        alternatives.push([translation.gap(definition.name, context)])
+  var own_rules = List<List<Alternative>>()
+  for done, rule in book.rules {
+    invariant own_rules.size == done and identical(translation.book, book)
+    invariant every world: World {
+      if translation.is_in(world) {
+        every id in 0..done {
+          expressions.rule_begins(
+            world,
+            own_rules[id],
+            book.rules[id].definitions,
+            book.rules[id].definitions.size,
+          )
+        }
       }
     }
 
-    translation.grammar.rules[id] = alternatives
+    own_rules.push(translation.rule(rule, book))
   }
 
+  translation.fill_in(own_rules)
   translation
 }
 
-fn Translation.alternatives(edit self, expr: Expr, context: Context) -> List<Alternative> {
-  decreases (context.expansions_left(), expr.weight(), if expr is :choice(_) { 0 } else { 2 })
+// Puts the draft's own rules in the places that were kept for them.
+fn Translation.fill_in(edit self, take own_rules: List<List<Alternative>>) {
+  proved require own_rules.size == @book.rules.size
+  claim own_rules.is_prefix_of(@grammar.rules)
+  claim every world: World {
+    if identical(world.translation, self) and identical(world.setting.book, @book) {
+      (old self).is_in(world)
+    }
+  }
 
-  :choice(choices) = expr else return [@symbols(expr, context)]
-  choices.flat_map(choice => @alternatives(choice, context))
+  helpers = @grammar.rules.split_off(own_rules.size)
+  @grammar.rules = own_rules + helpers
+}
+
+fn Translation.rule(edit self, rule: Rule, book: Rulebook) -> List<Alternative> {
+  proved require identical(@book, book)
+  claim every world: World {
+    if @is_in(world) {
+      (old self).is_in(world)
+        and expressions.rule_begins(world, result, rule.definitions, rule.definitions.size)
+    }
+  }
+
+  var alternatives = List<Alternative>()
+  if rule.base() is none {
+    name = rule.name()
+    alternatives.push(@outside_rule(name, Context { book, definition: name }))
+  }
+
+  for done, definition in rule.definitions {
+    invariant every world: World {
+      if @is_in(world) {
+        (old self).is_in(world)
+          and expressions.rule_begins(world, alternatives, rule.definitions, done)
+      }
+    }
+
+    alternatives.append(@definition(definition, book))
+  }
+
+  alternatives
+}
+
+fn Translation.definition(edit self, definition: Definition, book: Rulebook) -> List<Alternative> {
+  proved require identical(@book, book)
+  claim every world: World {
+    if @is_in(world) {
+      (old self).is_in(world) and expressions.defines(world, result, definition)
+    }
+  }
+
+  context = Context { book, definition: definition.name }
+  body = definition.body else return [[@gap(definition.name, context)]]
+  @alternatives(body, context)
+}
+
+fn Translation.alternatives(edit self, expr: Expr, context: Context) -> List<Alternative> {
+  proved require identical(@book, context.book)
+  claim every world: World {
+    if @is_in(world) {
+      (old self).is_in(world) and choices_mean(world, result, context.site(), expr)
+    }
+  }
+
+  decreases (
+    context.site().expansions_left(),
+    expr.weight(),
+    if expr is :choice(_) { 0 } else { 2 },
+  )
+
+  :choice(parts) = expr else {
+    only = @symbols(expr, context)
+    prove every world: World {
+      if @is_in(world) { choices_mean(world, [only], context.site(), expr) }
+    } by {
+      expressions.one_choice(world, only)
+    }
+
+    return [only]
+  }
+
+  var choices = List<Alternative>()
+  for done, part in parts {
+    invariant every world: World {
+      if @is_in(world) {
+        (old self).is_in(world)
+          and expressions.choices_begin(world, choices, context.site(), parts, done)
+      }
+    }
+
+    choices.append(@alternatives(part, context))
+  }
+
+  choices
 }
 
 fn Translation.symbols(edit self, expr: Expr, context: Context) -> Alternative {
-  decreases (context.expansions_left(), expr.weight(), 1)
+  proved require identical(@book, context.book)
+  claim every world: World {
+    if @is_in(world) {
+      (old self).is_in(world) and means(world, result, context.site(), expr)
+    }
+  }
 
+  decreases (context.site().expansions_left(), expr.weight(), 1)
+
+  spec site = context.site()
   match expr {
     :choice(_) => [@add_rule(@alternatives(expr, context))]
-    :sequence(parts) => parts.flat_map(part => @symbols(part, context))
+    :sequence(parts) => @sequence(parts, context)
     :repeat(inside, least, most) => {
       unit = @one_symbol(inside, context)
       required = @exactly(least, unit)
-      required
-        + if most is some(limit) { @at_most(limit - least, unit) } else { [@any_number(unit)] }
+      extra: Alternative = if most is some(limit) {
+        @at_most(limit - least, unit)
+      } else {
+        [@any_number(unit)]
+      }
+
+      prove every world: World {
+        if @is_in(world) { means(world, required + extra, site, expr) }
+      } by {
+        expressions.repetition_means(world, required, extra, unit, site, expr)
+      }
+
+      required + extra
     }
-    :name(name) if context.book.find(name.text) is some(id) => [Symbol.rule(id)]
+    :name(name) if context.book.find(name.text) is some(id) => {
+      prove every world: World {
+        if @is_in(world) { means(world, [Symbol.rule(id)], site, expr) }
+      } by {
+        expressions.name_means(world, id, site, expr)
+      }
+
+      [Symbol.rule(id)]
+    }
     :name(name) => @outside_rule(name, context)
-    :chars(chars, element) => {
-      source = @add_source(element, context)
-      List.filled_by(chars.size, at => Symbol.char(chars[at], @add_label(source, at > 0)))
-    }
+    :chars(chars, element) => @string(chars, element, context)
     :prose(prose) => [@gap(prose, context)]
   }
 }
 
+fn Translation.sequence(edit self, parts: [Expr], context: Context) -> Alternative {
+  proved require identical(@book, context.book)
+  claim every world: World {
+    if @is_in(world) {
+      (old self).is_in(world)
+        and expressions.sequence_begins(world, result, context.site(), parts, parts.size)
+    }
+  }
+
+  decreases (context.site().expansions_left(), parts.sum(part => part.weight()), 2)
+
+  var symbols = List<Symbol>()
+  for done, part in parts {
+    invariant every world: World {
+      if @is_in(world) {
+        (old self).is_in(world)
+          and expressions.sequence_begins(world, symbols, context.site(), parts, done)
+      }
+    }
+
+    symbols.append(@symbols(part, context))
+  }
+
+  symbols
+}
+
+fn Translation.string(edit self, chars: [CharSet], element: Span, context: Context) -> Alternative {
+  spec written = context.site().source(element)
+  claim every world: World {
+    if @is_in(world) {
+      (old self).is_in(world)
+        and expressions.string_begins(world, result, chars, written, chars.size)
+    }
+  }
+
+  source = @add_source(element, context)
+  var symbols = List<Symbol>()
+  for done, char in chars {
+    invariant every world: World {
+      if @is_in(world) {
+        (old self).is_in(world)
+          and expressions.string_begins(world, symbols, chars, written, done)
+          and world.translation.sources.get(source) == written
+      }
+    }
+
+    label = @add_label(source, done > 0)
+    prove every world: World {
+      if @is_in(world) {
+        expressions.string_begins(
+          world,
+          symbols + [Symbol.char(char, label)],
+          chars,
+          written,
+          done + 1,
+        )
+      }
+    } by {
+      expressions.string_grows(world, symbols, label, chars, written, done)
+    }
+
+    symbols.push(:char(char, label))
+  }
+
+  symbols
+}
+
 fn Translation.one_symbol(edit self, expr: Expr, context: Context) -> Symbol {
-  decreases (context.expansions_left(), expr.weight(), 3)
+  proved require identical(@book, context.book)
+  claim every world: World {
+    if @is_in(world) {
+      (old self).is_in(world) and means(world, [result], context.site(), expr)
+    }
+  }
+
+  decreases (context.site().expansions_left(), expr.weight(), 3)
 
   alternatives = @alternatives(expr, context)
-  if alternatives is [[only]] { only } else { @add_rule(alternatives) }
+  [[only]] = alternatives else return @add_rule(alternatives)
+  prove every world: World {
+    if @is_in(world) { means(world, [only], context.site(), expr) }
+  } by {
+    expressions.one_choice(world, [only])
+  }
+
+  only
 }
 
 // Translates a name that the draft doesn't define.
 fn Translation.outside_rule(edit self, name: Span, context: Context) -> Alternative {
   require context.core_name is none
-  decreases (context.expansions_left(), 0, 0)
+  proved require identical(@book, context.book)
+  claim every world: World {
+    if @is_in(world) {
+      (old self).is_in(world) and every from: Point, to: Point {
+        walking.walks(world, result, from, to)
+          == meaning.outside_leads(world.setting, context.site(), name, from, to)
+      }
+    }
+  }
+
+  decreases (context.site().expansions_left(), 0, 0)
 
   body = core_rules.find(name.text) else return [@gap(name, context)]
   @symbols(body, Context { ..context, core_name: name })
@@ -222,7 +445,21 @@ fn Translation.any_number(edit self, unit: Symbol) -> Symbol {
 }
 
 fn Translation.gap(edit self, element: Span, context: Context) -> Symbol {
-  :gap(@add_label(@add_source(element, context), false))
+  spec written = context.site().source(element)
+  claim every world: World {
+    if @is_in(world) {
+      (old self).is_in(world) and expressions.is_gap(world, result, written)
+    }
+  }
+
+  label = @add_label(@add_source(element, context), false)
+  prove every world: World {
+    if @is_in(world) { expressions.is_gap(world, :gap(label), written) }
+  } by {
+    expressions.gap_is_labeled(world, label, written)
+  }
+
+  :gap(label)
 }
 
 fn Translation.add_rule(edit self, take alternatives: List<Alternative>) -> Symbol {
@@ -244,11 +481,25 @@ fn Translation.add_rule(edit self, take alternatives: List<Alternative>) -> Symb
 }
 
 fn Translation.add_source(edit self, element: Span, context: Context) -> Int {
+  claim every world: World {
+    if @is_in(world) {
+      (old self).is_in(world)
+        and world.translation.sources.get(result) == context.site().source(element)
+    }
+  }
+
   @sources.push(Source { element: context.core_name else element, definition: context.definition })
   @sources.size - 1
 }
 
 fn Translation.add_label(edit self, source: Int, is_continuation: Bool) -> Int {
+  claim every world: World {
+    if @is_in(world) {
+      (old self).is_in(world)
+        and world.translation.labels.get(result) == Label { source, is_continuation }
+    }
+  }
+
   @labels.push(Label { source, is_continuation })
   @labels.size - 1
 }
