@@ -45,6 +45,8 @@ fn Findings.try_examples(
   translated: Translation,
   start: RuleId,
 ) {
+  proved require translated.translates(book)
+
   for example in all {
     rule = rule_for(example, book, start) catch fault {
       // The examples of one block share their rule's name.

@@ -233,3 +233,10 @@ pub spec fn can_stop(book: Rulebook, rule: RuleId, text: [Int], stop: Stop) -> B
 pub spec fn can_finish(book: Rulebook, rule: RuleId) -> Bool {
   can_lead(book, rule, [], :anywhere, :anywhere)
 }
+
+// Whether some reading matches `count` characters, and none matches more.
+pub spec fn is_farthest(book: Rulebook, rule: RuleId, text: [Int], count: Int) -> Bool {
+  (count == 0 or can_stop(book, rule, text, :past(count))) and every other: Int {
+    if can_stop(book, rule, text, :past(other)) { other <= count }
+  }
+}

@@ -45,8 +45,13 @@ spec fn Translation.is_in(self, world: World) -> Bool {
     }
 }
 
-pub spec fn Translation.source_of(self, label: Int) -> Source? {
-  if @labels.get(label) is some(found) { @sources.get(found.source) } else { none }
+pub spec fn Translation.source_of(self, label: Int) -> Source {
+  if @labels.get(label) is some(found) and @sources.get(found.source) is some(source) {
+    return source
+  }
+
+  nowhere = Span { text: "", at: -1 }
+  Source { element: nowhere, definition: nowhere }
 }
 
 pub spec fn Translation.continues(self, label: Int) -> Bool {

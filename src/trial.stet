@@ -3,10 +3,14 @@ import unicode
 import ./earley { Outcome }
 import ./examples { Example, Mark }
 import ./faults { Fault, Note, Span }
-import ./grammar { RuleId }
-import ./readings { Problem }
+import ./grammar { Item, RuleId }
+import ./meaning
+import ./proofs/agreement
+import ./readings { Problem, reaches }
 import ./rulebook { Rulebook }
-import ./translation { Label, Translation }
+import ./translation { Label, Source, Translation }
+
+part proofs/trial
 
 pub type Verdict =
   | accepted_as_marked
@@ -29,19 +33,76 @@ pub fn Verdict.is_fault(self) -> Bool { self is not (:accepted_as_marked | :reje
 // The account is written as a fault would be, even if the example is as it's marked.
 pub data Trial { verdict: Verdict, account: Fault }
 
-pub fn run(book: Rulebook, translated: Translation, rule: RuleId, example: Example) -> Trial {
-  spec problem = Problem { grammar: translated.grammar, start: rule, text: example.chars }
-  spec is_match = readings.start_matches(problem, example.chars.size)
-  spec meets_gap = any label: Int {
-    earley.meets_gap_before(problem, label, example.chars.size + 1)
+// Runs the parser. These claims say what its outcome means for the ABNF that the editor wrote.
+fn parse(book: Rulebook, translated: Translation, rule: RuleId, text: [Int]) -> Outcome {
+  require 0 <= rule < book.rules.size
+  proved require translated.translates(book)
+
+  // The text is accepted if any reading matches all of it, and only then.
+  claim result.accepts(text) == meaning.matches(book, rule, text, text.size)
+
+  // The mark is exact, and so is all that's expected there.
+  claim 0 <= result.farthest <= text.size and meaning.is_farthest(book, rule, text, result.farthest)
+  claim result.can_end == meaning.matches(book, rule, text, result.farthest)
+  claim every source: Source, is_continuation: Bool {
+    meaning.can_stop(book, rule, text, :expecting(result.farthest, source, is_continuation))
+      == any label: Int {
+        result.expected.has(label)
+          and translated.source_of(label) == source
+          and translated.continues(label) == is_continuation
+      }
   }
 
-  // An example passes just if its mark is right, and a missing rule never makes an invalid one
-  // pass.
-  claim if example.mark == :valid { result.verdict.is_fault() == not is_match }
-  claim if example.mark == :invalid { result.verdict.is_fault() == (is_match or meets_gap) }
+  // The gaps are just those that some reading ran into.
+  claim every source: Source {
+    meaning.can_stop(book, rule, text, :lacking(source)) == any label: Int {
+      result.gaps.has(label) and translated.source_of(label) == source
+    }
+  }
 
-  outcome = earley.parse(translated.grammar, rule, example.chars)
+  outcome = earley.parse(translated.grammar, rule, text)
+  spec problem = Problem { grammar: translated.grammar, start: rule, text }
+  proof {
+    agreement.matches_agree(book, translated, problem, text.size)
+    agreement.matches_agree(book, translated, problem, outcome.farthest)
+    farthest_agrees(book, translated, problem, outcome.farthest)
+    all_stops_agree(book, translated, problem)
+  }
+
+  outcome
+}
+
+// A missing rule never makes an invalid example right.
+pub spec fn is_marked_rightly(book: Rulebook, rule: RuleId, example: Example) -> Bool {
+  opaque
+  is_match = meaning.matches(book, rule, example.chars, example.chars.size)
+  match example.mark {
+    :valid => is_match
+    :invalid => not is_match and not any source: Source {
+      meaning.can_stop(book, rule, example.chars, :lacking(source))
+    }
+  }
+}
+
+pub fn run(book: Rulebook, translated: Translation, rule: RuleId, example: Example) -> Trial {
+  proved require translated.translates(book)
+
+  // An example passes just if its mark is right.
+  claim (result.verdict is :accepted_as_marked | :rejected_as_marked)
+    == is_marked_rightly(book, rule, example)
+
+  // A rejected example is shown at the farthest character that any reading reached.
+  claim meaning.matches(book, rule, example.chars, example.chars.size)
+    or any index in 0..=example.chars.size {
+      meaning.is_farthest(book, rule, example.chars, index)
+        and if index == example.chars.size {
+          result.account.at == example.end
+        } else {
+          example.places.get(index) == result.account.at
+        }
+    }
+
+  outcome = parse(book, translated, rule, example.chars)
 
   prove if not outcome.gaps.is_empty() { outcome.gaps.has(outcome.gaps.keys()[0]) }
   is_accepted = outcome.accepts(example.chars)

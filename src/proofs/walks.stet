@@ -21,17 +21,15 @@ pub spec fn steps_within(world: World, symbol: Symbol, from: Point, to: Point, f
 
   if from is :stopped(_) { return to == from }
   match symbol {
-    :char(chars, label) => world.translation.source_of(label) is some(source)
-      and meaning.char_leads(
-        world.setting.text,
-        chars,
-        source,
-        world.translation.continues(label),
-        from,
-        to,
-      )
-    :gap(label) =>
-      world.translation.source_of(label) is some(source) and meaning.gap_leads(source, from, to)
+    :char(chars, label) => meaning.char_leads(
+      world.setting.text,
+      chars,
+      world.translation.source_of(label),
+      world.translation.continues(label),
+      from,
+      to,
+    )
+    :gap(label) => meaning.gap_leads(world.translation.source_of(label), from, to)
     :rule(rule) if world.is_helper(rule) => fuel > 0 and any symbols in world.alternatives(rule) {
       walks_within(world, symbols, from, to, fuel - 1)
     }
@@ -144,7 +142,7 @@ pub proof fn walks_by_any_fuel(world: World, symbols: [Symbol], from: Point, to:
   }
 }
 
-spec fn has_fuel(world: World, symbols: [Symbol], from: Point, to: Point) -> Bool {
+pub spec fn has_fuel(world: World, symbols: [Symbol], from: Point, to: Point) -> Bool {
   any depth: Depth { walks_within(world, symbols, from, to, depth.levels) }
 }
 
@@ -153,7 +151,7 @@ proof fn is_enough(world: World, symbols: [Symbol], from: Point, to: Point, dept
   claim has_fuel(world, symbols, from, to)
 }
 
-proof fn walk_has_fuel(world: World, symbols: [Symbol], from: Point, to: Point) {
+pub proof fn walk_has_fuel(world: World, symbols: [Symbol], from: Point, to: Point) {
   require walks(world, symbols, from, to)
   claim has_fuel(world, symbols, from, to)
   decreases symbols.size
