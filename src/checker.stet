@@ -99,7 +99,7 @@ pub fn check(draft: Str, start_names: [Text] = []) -> Findings {
   translated = translation.translate(book)
   findings.faults.append(book.definition_faults())
   findings.faults.append(dead_rules.unreachable(book, starts))
-  findings.faults.append(dead_rules.endless(book, translated.grammar))
+  findings.faults.append(dead_rules.endless(book, translated))
   findings.try_examples(all_examples, book, translated, first_start)
   findings
 }

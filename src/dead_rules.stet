@@ -1,9 +1,17 @@
 // Finds the rules that no message can use: those that are unreachable, and those that never finish.
 import ./faults { Fault, Note, has_fault_at }
-import ./finishing
-import ./grammar { Grammar, RuleId }
+import ./finishing { finishes_within }
+import ./grammar { Grammar, RuleId, Symbol }
+import ./meaning { Point, Setting }
+import ./proofs/agreement
+import ./proofs/expressions
+import ./proofs/walks as walking { World, steps, steps_within, walks, walks_within }
 import ./reachability
+import ./readings { Depth }
 import ./rulebook { Rulebook }
+import ./translation { Translation }
+
+part proofs/dead_rules
 
 pub fn unreachable(book: Rulebook, starts: [RuleId]) -> List<Fault> {
   // Each unreachable rule is reported at its name, and no other rule is.
@@ -30,26 +38,28 @@ pub fn unreachable(book: Rulebook, starts: [RuleId]) -> List<Fault> {
   found
 }
 
-// `grammar` is the book's translation.
-pub fn endless(book: Rulebook, grammar: Grammar) -> List<Fault> {
+pub fn endless(book: Rulebook, translated: Translation) -> List<Fault> {
+  proved require translated.translates(book)
+
   // Each rule that can never finish is reported at its name, and no other rule is.
   claim every at: Int {
     has_fault_at(result, at) == any id in 0..book.rules.size {
-      book.rules[id].is_at(at) and not finishing.finishes(grammar, id)
+      book.rules[id].is_at(at) and not meaning.can_finish(book, id)
     }
   }
 
-  can_finish = finishing.finishing_rules(grammar)
+  can_finish = finishing.finishing_rules(translated.grammar)
+  proof flags_agree(book, translated, can_finish)
   var found = List<Fault>()
   for id, rule in book.rules {
     invariant every at: Int {
       has_fault_at(found, at) == any done in 0..id {
-        book.rules[done].is_at(at) and not finishing.finishes(grammar, done)
+        book.rules[done].is_at(at) and not meaning.can_finish(book, done)
       }
     }
 
     if can_finish[id] { continue }
-    notes = blockers(book, grammar, can_finish, id).map(blocker => {
+    notes = blockers(book, translated.grammar, can_finish, id).map(blocker => {
       name = book.rules[blocker].name()
       needed: Text = if blocker == id { "itself again" } else { "`{name.text}`" }
       Note { text: "it needs {needed}", at: name.at }

@@ -1,6 +1,5 @@
 import ./helpers { book_of }
 import ./model { Name, Pattern, Rules }
-import ./translation
 
 fn names_in(found: [Fault]) -> List<Text> {
   found.map(fault => fault.message.split('`').get(1) else panic("a fault names its rule"))
@@ -12,7 +11,7 @@ fn unreachable_in(rules: Str, starts: [RuleId]) -> List<Text> {
 
 fn endless_in(rules: Str) -> List<Fault> {
   book = book_of(rules)
-  endless(book, translation.translate(book).grammar)
+  endless(book, translation.translate(book))
 }
 
 test "rules that only use each other are unreachable" {

@@ -19,6 +19,19 @@ pub spec fn finishes(grammar: Grammar, rule: RuleId) -> Bool {
   any depth: Depth { finishes_within(grammar, rule, depth.levels) }
 }
 
+pub spec fn way_out(choices: [Alternative], flags: [Bool]) -> Bool {
+  any symbols in choices {
+    every symbol in symbols {
+      if symbol is :rule(inner) { 0 <= inner < flags.size and flags[inner] }
+    }
+  }
+}
+
+pub spec fn are_settled(grammar: Grammar, flags: [Bool]) -> Bool {
+  flags.size == grammar.rules.size
+    and every rule in 0..flags.size { flags[rule] or not way_out(grammar.rules[rule], flags) }
+}
+
 fn has_way_out(choices: [Alternative], can_finish: [Bool]) -> Bool {
   claim result == way_out(choices, can_finish)
 
@@ -33,6 +46,7 @@ fn has_way_out(choices: [Alternative], can_finish: [Bool]) -> Bool {
 pub fn finishing_rules(grammar: Grammar) -> List<Bool> {
   claim result.size == grammar.rules.size
   claim every rule in 0..grammar.rules.size { result[rule] == finishes(grammar, rule) }
+  claim are_settled(grammar, result)
   claim terminates
 
   var can_finish = List.filled(grammar.rules.size, false)

@@ -1,23 +1,10 @@
 // Why the flags are exact once a round changes none of them.
 part of finishing
 
-spec fn way_out(choices: [Alternative], flags: [Bool]) -> Bool {
-  any symbols in choices {
-    every symbol in symbols {
-      if symbol is :rule(inner) { 0 <= inner < flags.size and flags[inner] }
-    }
-  }
-}
-
 spec fn are_within(grammar: Grammar, flags: [Bool], levels: Int) -> Bool {
   every rule in 0..flags.size {
     if flags[rule] { finishes_within(grammar, rule, levels) }
   }
-}
-
-spec fn are_settled(grammar: Grammar, flags: [Bool]) -> Bool {
-  flags.size == grammar.rules.size
-    and every rule in 0..flags.size { flags[rule] or not way_out(grammar.rules[rule], flags) }
 }
 
 proof fn finishes_deeper(grammar: Grammar, levels: Int) {
