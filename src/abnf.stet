@@ -231,6 +231,12 @@ fn code_of(digits: Str, radix: Int, span: Span) -> Int {
 // A rule goes on while lines are indented further than its first. A line that begins `name =`
 // starts a new one wherever it is, since that can mean nothing else.
 fn split_definitions(lines: [Span]) -> List<List<Token>> {
+  claim every line in lines {
+    every token in tokens.of_line(line) {
+      any words in result { words.has(token) }
+    }
+  }
+
   var definitions = List<List<Token>>(), rule_indent = 0
   for line in lines {
     words = tokens.of_line(line)
@@ -257,7 +263,23 @@ fn indent_width(blanks: Str) -> Int {
   width
 }
 
+// Whether a definition that has no syntax error defines or mentions this name.
+pub spec fn Rules.has_name(self, name: Span) -> Bool {
+  any one in @definitions {
+    one.body is not none and (one.name == name or one.mentions.has(name))
+  }
+}
+
 fn Rules.add(edit self, words: [Token]) {
+  claim @faults.size >= old @faults.size
+  claim every name: Span {
+    if (old self).has_name(name) { @has_name(name) }
+  }
+
+  claim if @faults.is_empty() {
+    every word in words { word.kind != :name or @has_name(word.span) }
+  }
+
   var reader = Reader { tokens: words }
   body: Expr? = reader.read_body() catch fault {
     @faults.push(fault)
@@ -281,7 +303,24 @@ fn Rules.add(edit self, words: [Token]) {
 
 // Reads the lines of one block.
 pub fn read(lines: [Span]) -> Rules {
+  // Unless there's a fault, each name in the block belongs to a definition that was read in full.
+  claim if result.faults.is_empty() {
+    every line in lines {
+      every token in tokens.of_line(line) { token.kind != :name or result.has_name(token.span) }
+    }
+  }
+
   var rules = Rules {}
-  for words in split_definitions(lines) { rules.add(words) }
+  groups = split_definitions(lines)
+  for done, words in groups {
+    invariant if rules.faults.is_empty() {
+      every at in 0..done {
+        every word in groups[at] { word.kind != :name or rules.has_name(word.span) }
+      }
+    }
+
+    rules.add(words)
+  }
+
   rules
 }

@@ -1,10 +1,10 @@
 // Runs every check on a draft.
-import ./abnf { Definition }
+import ./contents
 import ./dead_rules
 import ./examples { Example }
 import ./faults { Fault, Span }
 import ./grammar { RuleId }
-import ./markdown { Block }
+import ./markdown
 import ./rulebook { Rulebook }
 import ./translation { Translation }
 import ./trial
@@ -19,10 +19,6 @@ pub data Findings {
 }
 
 pub data UnknownStart { name: Text }
-
-fn holds_rules(block: Block) -> Bool { block.info.text.lower_ascii().words().first() == "abnf" }
-
-fn mentions_abnf(block: Block) -> Bool { block.info.text.lower_ascii().contains("abnf") }
 
 // Without any names, the start is the draft's first rule.
 fn start_rules(book: Rulebook, names: [Text]) -> List<RuleId> {
@@ -64,28 +60,11 @@ pub fn check(draft: Str, start_names: [Text] = []) -> Findings {
   claim terminates
 
   outline = markdown.read(draft)
-  var findings = Findings { headings: outline.headings, faults: outline.faults }
-  var definitions = List<Definition>(), all_examples = List<Example>()
-  for block in outline.blocks {
-    if examples.is_example(block) {
-      found = examples.read(block)
-      all_examples.append(found.examples)
-      findings.faults.append(found.faults)
-    } else if holds_rules(block) {
-      found = abnf.read(block.lines)
-      definitions.append(found.definitions)
-      findings.faults.append(found.faults)
-    } else if mentions_abnf(block) {
-      findings.faults.push(Fault {
-        at: block.info.at,
-        message: "this block isn't checked: a block of rules begins with the word `abnf`",
-      })
-    }
-  }
-
-  book = rulebook.gather(definitions)
+  found = contents.of(outline.blocks)
+  book = rulebook.gather(found.definitions)
+  var findings = Findings { headings: outline.headings, faults: outline.faults + found.faults }
   findings.rule_count = book.rules.size
-  findings.example_count = all_examples.size
+  findings.example_count = found.examples.size
   starts = start_rules(book, start_names)
   first_start = starts.first() else {
     findings.faults.push(Fault {
@@ -100,6 +79,6 @@ pub fn check(draft: Str, start_names: [Text] = []) -> Findings {
   findings.faults.append(book.definition_faults())
   findings.faults.append(dead_rules.unreachable(book, starts))
   findings.faults.append(dead_rules.endless(book, translated))
-  findings.try_examples(all_examples, book, translated, first_start)
+  findings.try_examples(found.examples, book, translated, first_start)
   findings
 }

@@ -135,6 +135,14 @@ fn example_of(header: Header, lines: [Span], block: Block) -> Example {
 pub data Examples { examples: List<Example> = [], faults: List<Fault> = [] }
 
 pub fn read(block: Block) -> Examples {
+  // A block gives an example or a fault, or one of those for each line if its header asks for that.
+  claim result.examples.size + result.faults.size
+    == if read_header(block.info) returns header and header.is_one_per_line {
+      max(block.lines.size, 1)
+    } else {
+      1
+    }
+
   header = read_header(block.info) catch fault { return Examples { faults: [fault] } }
   is_split = header.is_one_per_line and not block.lines.is_empty()
   groups: List<List<Span>> = if is_split { block.lines.map(line => [line]) } else { [block.lines] }
