@@ -2,9 +2,11 @@
 import ./contents
 import ./dead_rules
 import ./examples { Example }
-import ./faults { Fault, Span }
+import ./faults { Fault, Span, has_fault_at }
 import ./grammar { RuleId }
 import ./markdown
+import ./meaning
+import ./reachability
 import ./rulebook { Rulebook }
 import ./translation { Translation }
 import ./trial
@@ -22,8 +24,39 @@ pub data UnknownStart { name: Text }
 
 // Without any names, the start is the draft's first rule.
 fn start_rules(book: Rulebook, names: [Text]) -> List<RuleId> {
+  claim fails == any name in names { not book.defines(name) }
+  claim if succeeds and names.is_empty() { result == [0][..min(book.rules.size, 1)] }
+  claim if succeeds and not names.is_empty() {
+    result.size == names.size and every at, name in names { book.id_of(name) == result[at] }
+  }
+
   if names.is_empty() and not book.rules.is_empty() { return [0] }
   names.map(name => book.find(name) else fail UnknownStart { name })
+}
+
+spec fn has_rule_fault(book: Rulebook, starts: [RuleId], at: Int) -> Bool {
+  opaque
+  any id, rule in book.rules {
+    book.is_ill_defined(rule, at)
+      or (rule.is_at(at) and not reachability.is_reachable(book, starts, id))
+      or (rule.is_at(at) and not meaning.can_finish(book, id))
+  }
+}
+
+fn rule_faults(book: Rulebook, translated: Translation, starts: [RuleId]) -> List<Fault> {
+  proved require translated.translates(book)
+  claim every at: Int { has_fault_at(result, at) == has_rule_fault(book, starts, at) }
+  claim result.is_empty() == every at: Int { not has_rule_fault(book, starts, at) } by {
+    prove result.is_empty() or has_fault_at(result, result[0].at)
+  }
+
+  book.definition_faults()
+    + dead_rules.unreachable(book, starts)
+    + dead_rules.endless(book, translated)
+}
+
+spec fn rule_of(example: Example, book: Rulebook, start: RuleId) -> RuleId? {
+  if example.rule is some(name) { book.id_of(name.text) } else { start }
 }
 
 fn rule_for(example: Example, book: Rulebook, start: RuleId) -> RuleId {
@@ -34,37 +67,107 @@ fn rule_for(example: Example, book: Rulebook, start: RuleId) -> RuleId {
   }
 }
 
-fn Findings.try_examples(
-  edit self,
-  all: [Example],
-  book: Rulebook,
-  translated: Translation,
-  start: RuleId,
-) {
-  proved require translated.translates(book)
+spec fn is_right(example: Example, book: Rulebook, start: RuleId) -> Bool {
+  rule_of(example, book, start) is some(rule) and trial.is_marked_rightly(book, rule, example)
+}
 
-  for example in all {
+spec fn has_example_fault(example: Example, book: Rulebook, start: RuleId, at: Int) -> Bool {
+  opaque
+
+  claim if result { not is_right(example, book, start) }
+
+  rule = rule_of(example, book, start) else return example.rule?.at == at
+  not trial.is_marked_rightly(book, rule, example)
+    and trial.is_shown_rightly(book, rule, example, at)
+}
+
+data Trials { faults: List<Fault> = [], passes: List<Fault> = [] }
+
+fn try_examples(all: [Example], book: Rulebook, translated: Translation, start: RuleId) -> Trials {
+  proved require translated.translates(book)
+  claim result.faults.is_empty() == every example in all { is_right(example, book, start) }
+  claim every example in all {
+    is_right(example, book, start)
+      or any fault in result.faults { has_example_fault(example, book, start, fault.at) }
+  }
+
+  claim every fault in result.faults {
+    any example in all { has_example_fault(example, book, start, fault.at) }
+  }
+
+  var trials = Trials {}
+  for done, example in all {
+    invariant every at in 0..done {
+      is_right(all[at], book, start)
+        or any fault in trials.faults { has_example_fault(all[at], book, start, fault.at) }
+    }
+
+    invariant every fault in trials.faults {
+      any one in all { has_example_fault(one, book, start, fault.at) }
+    }
+
     rule = rule_for(example, book, start) catch fault {
       // The examples of one block share their rule's name.
-      if @faults.last() != fault { @faults.push(fault) }
+      if trials.faults.last() != fault { trials.faults.push(fault) }
       continue
     }
 
     tried = trial.run(book, translated, rule, example)
-    if tried.verdict.is_fault() { @faults.push(tried.account) } else { @passes.push(tried.account) }
+    if tried.verdict.is_fault() {
+      trials.faults.push(tried.account)
+    } else {
+      trials.passes.push(tried.account)
+    }
   }
+
+  prove trials.faults.is_empty()
+    or any one in all { has_example_fault(one, book, start, trials.faults[0].at) }
+  trials
 }
 
 pub fn check(draft: Str, start_names: [Text] = []) -> Findings {
+  spec layout = markdown.read(draft)
+  spec written = contents.of(layout.blocks)
+  spec rules = rulebook.gather(written.definitions)
+
+  // A draft passes just if all of it was read, its rules are sound and all its examples are right.
+  claim if start_rules(rules, start_names) returns roots {
+    succeeds
+      and result.faults.is_empty()
+        == (layout.faults.is_empty()
+          and written.faults.is_empty()
+          and roots.size > 0
+          and (every at: Int { not has_rule_fault(rules, roots, at) })
+          and every example in written.examples { is_right(example, rules, roots[0]) })
+  }
+
+  // There's a fault at each place where something is wrong, and at no other.
+  claim if start_rules(rules, start_names) returns roots and roots.size > 0 {
+    succeeds and every at: Int {
+      has_fault_at(result.faults, at)
+        == (has_fault_at(layout.faults, at)
+          or has_fault_at(written.faults, at)
+          or has_rule_fault(rules, roots, at)
+          or any example in written.examples { has_example_fault(example, rules, roots[0], at) })
+    }
+  }
+
+  claim fails == any name in start_names { not rules.defines(name) }
+  claim if succeeds { result.headings == layout.headings }
+
   // No draft hangs the checker.
   claim terminates
 
   outline = markdown.read(draft)
   found = contents.of(outline.blocks)
   book = rulebook.gather(found.definitions)
-  var findings = Findings { headings: outline.headings, faults: outline.faults + found.faults }
-  findings.rule_count = book.rules.size
-  findings.example_count = found.examples.size
+  var findings = Findings {
+    headings: outline.headings,
+    rule_count: book.rules.size,
+    example_count: found.examples.size,
+    faults: outline.faults + found.faults,
+  }
+
   starts = start_rules(book, start_names)
   first_start = starts.first() else {
     findings.faults.push(Fault {
@@ -76,9 +179,19 @@ pub fn check(draft: Str, start_names: [Text] = []) -> Findings {
   }
 
   translated = translation.translate(book)
-  findings.faults.append(book.definition_faults())
-  findings.faults.append(dead_rules.unreachable(book, starts))
-  findings.faults.append(dead_rules.endless(book, translated))
-  findings.try_examples(found.examples, book, translated, first_start)
+  trials = try_examples(found.examples, book, translated, first_start)
+  proof one_place_each(book, first_start)
+  findings.faults.append(rule_faults(book, translated, starts))
+  findings.faults.append(trials.faults)
+  findings.passes = trials.passes
   findings
+}
+
+proof fn one_place_each(book: Rulebook, start: RuleId) {
+  claim every example: Example, at: Int, other: Int {
+    if has_example_fault(example, book, start, at)
+        and has_example_fault(example, book, start, other) {
+      at == other
+    }
+  }
 }

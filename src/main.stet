@@ -19,6 +19,29 @@ Options is cli.Cli {
 const byte_order_mark = "\u{feff}"
 
 fn main() -> u8 {
+  // Apart from --help, it only exits with 0 after a check that found no faults, and with 1 after
+  // one that found some.
+  claim if result == 0 {
+    cli.read failed _ or any checker.check(_, _) returned found { found.faults.is_empty() }
+  }
+
+  claim if result == 1 {
+    cli.read failed _ or any checker.check(_, _) returned found { not found.faults.is_empty() }
+  }
+
+  claim checker.check.calls.size <= 1
+
+  // What's checked is all that was read, and what's reported is what the check found.
+  claim before checker.check(checked, _) {
+    any io.Reader.read_all returned bytes {
+      bytes == checked.bytes or bytes == byte_order_mark.bytes + checked.bytes
+    }
+  }
+
+  claim before report.write(_, shown, reported, _) {
+    any checker.check(checked, _) returned found { checked == shown and found == reported }
+  }
+
   options = cli.read<Options>("draftcheck") catch e { return cli.report(e) }
   contents = io.reader_or_stdin(options.draft.path()).read_all() catch e {
     return io.report(2, "draftcheck: {e}")

@@ -84,6 +84,20 @@ pub spec fn is_marked_rightly(book: Rulebook, rule: RuleId, example: Example) ->
   }
 }
 
+// A rejected example is shown at the farthest character that any reading reached, and an accepted
+// one at its start.
+pub spec fn is_shown_rightly(book: Rulebook, rule: RuleId, example: Example, at: Int) -> Bool {
+  opaque
+  text = example.chars
+  any index in 0..=text.size {
+    (if meaning.matches(book, rule, text, text.size) {
+      index == 0
+    } else {
+      meaning.is_farthest(book, rule, text, index)
+    }) and if index == text.size { at == example.end } else { example.places.get(index) == at }
+  }
+}
+
 pub fn run(book: Rulebook, translated: Translation, rule: RuleId, example: Example) -> Trial {
   proved require translated.translates(book)
 
@@ -91,16 +105,7 @@ pub fn run(book: Rulebook, translated: Translation, rule: RuleId, example: Examp
   claim (result.verdict is :accepted_as_marked | :rejected_as_marked)
     == is_marked_rightly(book, rule, example)
 
-  // A rejected example is shown at the farthest character that any reading reached.
-  claim meaning.matches(book, rule, example.chars, example.chars.size)
-    or any index in 0..=example.chars.size {
-      meaning.is_farthest(book, rule, example.chars, index)
-        and if index == example.chars.size {
-          result.account.at == example.end
-        } else {
-          example.places.get(index) == result.account.at
-        }
-    }
+  claim is_shown_rightly(book, rule, example, result.account.at)
 
   outcome = parse(book, translated, rule, example.chars)
 
