@@ -39,3 +39,6 @@ pub fn find(name: Str) -> read Expr? {
 }
 
 expect bodies.size == 16
+
+expect abnf.read(definitions.lines().map(text => Span { text, at: 0 })).definitions
+  .all(rule => rule.mentions.is_empty())

@@ -19,7 +19,7 @@ pub table Element | spelling: Str       | steps: Str {
   alpha           | "ALPHA"             | "abcB"
   hexdig          | "HexDig"            | "abcB1"
   undefined       | "missing"           | "?"
-  prose           | "<p or q>"          | "?"
+  prose           | "<p, q>"            | "?"
 }
 
 pub type Pattern =

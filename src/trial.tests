@@ -1,4 +1,5 @@
 import ./helpers { book_of }
+import ./model { Rules }
 
 // Each character's place is its index.
 fn trial_of(rules: Str, mark: Mark, text: Str) -> Trial {
@@ -44,6 +45,26 @@ test "expectations are listed once for each definition, as the draft writes them
     "expected the example to end, after a whole `a`",
   ]
   expect notes_of("a = CRLF", "\r") == ["expected the rest of CRLF in `a`"]
+}
+
+test "a rejection's notes name just what the model's readings wanted" (rules: Rules) {
+  for start in ["", "a", "b", "aB", "ab", "1"] {
+    text = "{start}!"
+    wanted = rules.readings(text).wanted
+    account = trial_of(rules.abnf(), :valid, text).account
+    names = wanted.filter(want => want.at == account.at or want.chars == "?").map(want => {
+      if want.step > 0 { "the rest of {want.element}" } else { want.element }
+    })
+
+    listed = account.notes.filter(note => note.text.contains(" in `")).flat_map(note => {
+      list = note.text.cut_text(" in `").0.trim_prefix("expected ")
+      list.trim_prefix("a reading needs a working rule for ")
+        .split_text(" or ")
+        .map(name => "{name}")
+    })
+
+    expect Set.of(listed) == Set.of(names)
+  }
 }
 
 test "a gap or a dead end is explained" {
