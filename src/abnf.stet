@@ -78,7 +78,6 @@ fn Reader.read_choice(edit self) -> Expr {
 
   var alternatives: List<Expr> = [@read_sequence()]
   while @eat("/") {
-    invariant @is_past(old self)
     decreases @tokens.size - @next
 
     alternatives.push(@read_sequence())
@@ -92,7 +91,6 @@ fn Reader.read_sequence(edit self) -> Expr {
 
   var parts: List<Expr> = [@read_repetition()]
   while @peek() is some(token) and token.kind != :punctuation {
-    invariant @is_past(old self)
     decreases @tokens.size - @next
 
     // Without this, the `a* b` of other notations could be misread as `a *b`.

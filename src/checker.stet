@@ -96,16 +96,7 @@ fn try_examples(all: [Example], book: Rulebook, translated: Translation, start: 
   }
 
   var trials = Trials {}
-  for done, example in all {
-    invariant every at in 0..done {
-      is_right(all[at], book, start)
-        or any fault in trials.faults { has_example_fault(all[at], book, start, fault.at) }
-    }
-
-    invariant every fault in trials.faults {
-      any one in all { has_example_fault(one, book, start, fault.at) }
-    }
-
+  for example in all {
     rule = rule_for(example, book, start) catch fault {
       // The examples of one block share their rule's name.
       if trials.faults.last() != fault { trials.faults.push(fault) }
@@ -120,8 +111,6 @@ fn try_examples(all: [Example], book: Rulebook, translated: Translation, start: 
     }
   }
 
-  prove trials.faults.is_empty()
-    or any one in all { has_example_fault(one, book, start, trials.faults[0].at) }
   trials
 }
 

@@ -24,12 +24,6 @@ pub fn unreachable(book: Rulebook, starts: [RuleId]) -> List<Fault> {
   start_names = starts.map(start => "`{book.rules[start].name().text}`").join(" or ")
   var found = List<Fault>()
   for id, is_reached in reachability.reachable_rules(book, starts) {
-    invariant every at: Int {
-      has_fault_at(found, at) == any done in 0..id {
-        book.rules[done].is_at(at) and not reachability.is_reachable(book, starts, done)
-      }
-    }
-
     if is_reached { continue }
     name = book.rules[id].name()
     found.push(Fault { at: name.at, message: "`{name.text}` can't be reached from {start_names}" })
@@ -52,12 +46,6 @@ pub fn endless(book: Rulebook, translated: Translation) -> List<Fault> {
   proof flags_agree(book, translated, can_finish)
   var found = List<Fault>()
   for id, rule in book.rules {
-    invariant every at: Int {
-      has_fault_at(found, at) == any done in 0..id {
-        book.rules[done].is_at(at) and not meaning.can_finish(book, done)
-      }
-    }
-
     if can_finish[id] { continue }
     notes = blockers(book, translated.grammar, can_finish, id).map(blocker => {
       name = book.rules[blocker].name()

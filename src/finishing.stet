@@ -67,6 +67,7 @@ pub fn finishing_rules(grammar: Grammar) -> List<Bool> {
         can_finish == before
       }
 
+      // A round that changes nothing has found no way out of any unflagged rule.
       invariant if not has_changed {
         every done in rule..grammar.rules.size {
           can_finish[done] or not way_out(grammar.rules[done], can_finish)

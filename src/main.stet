@@ -19,8 +19,8 @@ Options is cli.Cli {
 const byte_order_mark = "\u{feff}"
 
 fn main() -> u8 {
-  // Apart from --help, it only exits with 0 after a check that found no faults, and with 1 after
-  // one that found some.
+  // Once it has its options, it only exits with 0 after a check that found no faults, and with 1
+  // after one that found some.
   claim if result == 0 {
     cli.read failed _ or any checker.check(_, _) returned found { found.faults.is_empty() }
   }

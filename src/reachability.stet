@@ -42,14 +42,9 @@ pub fn reachable_rules(book: Rulebook, starts: [RuleId]) -> List<Bool> {
   claim terminates
 
   var is_reached = List.filled(book.rules.size, false), pending = copy starts
-  proof starts_are_reachable(book, starts)
   while not pending.is_empty() {
-    invariant is_reached.size == book.rules.size
+    // Nothing is queued that can't be reached, and all that a flagged rule uses has been queued.
     invariant every rule in pending { is_reachable(book, starts, rule) }
-    invariant every rule in 0..is_reached.size {
-      if is_reached[rule] { is_reachable(book, starts, rule) }
-    }
-
     invariant is_closed(book, starts, is_reached, pending)
     decreases (is_reached.count(flag => not flag), pending.size)
 

@@ -182,17 +182,7 @@ fn Translation.alternatives(edit self, expr: Expr, context: Context) -> List<Alt
     if expr is :choice(_) { 0 } else { 2 },
   )
 
-  :choice(parts) = expr else {
-    only = @symbols(expr, context)
-    prove every world: World {
-      if @is_in(world) { choices_mean(world, [only], context.site(), expr) }
-    } by {
-      expressions.one_choice(world, only)
-    }
-
-    return [only]
-  }
-
+  :choice(parts) = expr else return [@symbols(expr, context)]
   var choices = List<Alternative>()
   for done, part in parts {
     invariant every world: World {
@@ -332,14 +322,7 @@ fn Translation.one_symbol(edit self, expr: Expr, context: Context) -> Symbol {
   decreases (context.site().expansions_left(), expr.weight(), 3)
 
   alternatives = @alternatives(expr, context)
-  [[only]] = alternatives else return @add_rule(alternatives)
-  prove every world: World {
-    if @is_in(world) { means(world, [only], context.site(), expr) }
-  } by {
-    expressions.one_choice(world, [only])
-  }
-
-  only
+  if alternatives is [[only]] { only } else { @add_rule(alternatives) }
 }
 
 // Translates a name that the draft doesn't define.
@@ -370,14 +353,7 @@ fn Translation.exactly(edit self, count: Int, unit: Symbol) -> Alternative {
     }
   }
 
-  if count <= 3 {
-    units = List.filled(count, unit)
-    prove every world: World { repeats(world, units, unit, count, count) } by {
-      counts.repeats_listed(world, unit, units)
-    }
-
-    return units
-  }
+  if count <= 3 { return List.filled(count, unit) }
 
   pair = @add_rule([[unit, unit]])
   pairs = @exactly(count / 2, pair)
@@ -402,7 +378,7 @@ fn Translation.at_most(edit self, count: Int, unit: Symbol) -> Alternative {
 
   decreases count
 
-  if count == 0 { return @exactly(0, unit) }
+  if count == 0 { return [] }
   if count == 1 or count % 2 == 0 {
     rest = @at_most(count - 1, unit)
     spec others = rest
@@ -410,7 +386,6 @@ fn Translation.at_most(edit self, count: Int, unit: Symbol) -> Alternative {
     prove every world: World {
       if @is_in(world) { repeats(world, [rule], unit, 0, count) }
     } by {
-      counts.repeats_once(world, unit)
       counts.repeats_joined(world, unit, [unit], 1, 1, others, 0, count - 1)
       counts.none_or_some(world, rule, unit, [unit] + others, count)
     }
@@ -457,14 +432,7 @@ fn Translation.gap(edit self, element: Span, context: Context) -> Symbol {
     }
   }
 
-  label = @add_label(@add_source(element, context), false)
-  prove every world: World {
-    if @is_in(world) { expressions.is_gap(world, :gap(label), written) }
-  } by {
-    expressions.gap_is_labeled(world, label, written)
-  }
-
-  :gap(label)
+  :gap(@add_label(@add_source(element, context), false))
 }
 
 fn Translation.add_rule(edit self, take alternatives: List<Alternative>) -> Symbol {

@@ -64,7 +64,6 @@ fn parse(book: Rulebook, translated: Translation, rule: RuleId, text: [Int]) -> 
   spec problem = Problem { grammar: translated.grammar, start: rule, text }
   proof {
     agreement.matches_agree(book, translated, problem, text.size)
-    agreement.matches_agree(book, translated, problem, outcome.farthest)
     farthest_agrees(book, translated, problem, outcome.farthest)
     all_stops_agree(book, translated, problem)
   }

@@ -37,15 +37,7 @@ pub proof fn rule_steps(world: World, rule: RuleId, from: Point, to: Point) {
     == ((world.is_helper(rule) or world.setting.levels > 0)
       and any_walks(inside, world.alternatives(rule), from, to))
 
-  if world.is_helper(rule) {
-    walking.helper_steps(world, rule, from, to)
-  } else {
-    definitions = world.setting.book.rules[rule].definitions
-    expressions.steps_at_once(world, :rule(rule))
-    unfold world.translation.translates(world.setting.book)
-    prove expressions.rule_begins(inside, inside.alternatives(rule), definitions, definitions.size)
-    unfold expressions.rule_begins(inside, inside.alternatives(rule), definitions, definitions.size)
-  }
+  if world.is_helper(rule) { walking.helper_steps(world, rule, from, to) }
 }
 
 spec fn symbols_of(grammar: Grammar, item: Item) -> [Symbol] {
@@ -54,14 +46,6 @@ spec fn symbols_of(grammar: Grammar, item: Item) -> [Symbol] {
 
 spec fn matched(grammar: Grammar, item: Item) -> [Symbol] {
   if is_item(grammar, item) { symbols_of(grammar, item)[..item.dot] } else { [] }
-}
-
-proof fn whole_item(grammar: Grammar, item: Item) {
-  choices = readings.alternatives(grammar, item.rule)
-
-  require 0 <= item.alternative < choices.size, item.dot == choices[item.alternative].size
-
-  claim is_whole(grammar, item) and matched(grammar, item) == choices[item.alternative]
 }
 
 // Whether a reading that's at the item can break off at its next symbol.
@@ -125,14 +109,10 @@ proof fn walk_arrives(world: World, problem: Problem, item: Item, to: Point, fue
   claim arrives(world.translation, problem, item, to)
   decreases (max(world.setting.levels, 0), max(fuel, 0), item.dot + 2)
 
-  if item.dot == 0 {
-    readings.reaches_first(problem, item.rule, item.origin)
-    return
-  }
+  if item.dot == 0 { return }
 
   before = Item { ..item, dot: item.dot - 1 }
   last = symbols_of(problem.grammar, item)[before.dot]
-  prove matched(problem.grammar, item)[..before.dot] == matched(problem.grammar, before)
   prove every middle: Point {
     if walks_within(world, matched(problem.grammar, before), :at(item.origin), middle, fuel)
         and steps_within(world, last, middle, to, fuel) {
@@ -175,10 +155,7 @@ proof fn step_arrives(
         readings.reaches_past_rule(problem, item, inner, end)
       }
     }
-  } else if to is :stopped(stop) {
-    prove breaks_off(world.translation, problem, item, at, stop)
-  } else {
-    prove reads(problem, item, at) and to is :at(end) and end == at + 1
+  } else if to is :stopped(stop) {} else {
     readings.reaches_past_char(problem, item, at)
   }
 }
@@ -202,12 +179,8 @@ proof fn call_arrives(
         rule_arrives(world.translation, problem, rule, origin, to)
       }
     } by {
-      prove 0 <= rule < problem.grammar.rules.size
-      prove alternative < problem.grammar.rules[rule].size < 1 << 60
       prove symbols.size == problem.grammar.rules[rule][alternative].size
-      prove symbols.size < 1 << 60
       item = Item { rule, alternative, dot: symbols.size, origin }
-      whole_item(problem.grammar, item)
       walk_arrives(world, problem, item, to, fuel - 1)
     }
 
@@ -215,19 +188,13 @@ proof fn call_arrives(
   }
 
   inside = across(world, rule, -1)
-  walking.steps_by_any_fuel(world, :rule(rule), :at(origin), to, fuel)
-  rule_steps(world, rule, :at(origin), to)
   prove every alternative, symbols in world.alternatives(rule) {
     if walks(inside, symbols, :at(origin), to) {
       rule_arrives(world.translation, problem, rule, origin, to)
     }
   } by {
-    prove 0 <= rule < problem.grammar.rules.size
-    prove alternative < problem.grammar.rules[rule].size < 1 << 60
     prove symbols.size == problem.grammar.rules[rule][alternative].size
-    prove symbols.size < 1 << 60
     item = Item { rule, alternative, dot: symbols.size, origin }
-    whole_item(problem.grammar, item)
     walking.walk_has_fuel(inside, symbols, :at(origin), to)
     prove every depth: Depth {
       if walks_within(inside, symbols, :at(origin), to, depth.levels) {
@@ -250,12 +217,8 @@ proof fn match_walks(world: World, problem: Problem, item: Item, end: Int, level
 
   if item.dot == 0 { return }
   before = Item { ..item, dot: item.dot - 1 }
-  last = symbols_of(problem.grammar, item)[before.dot]
-  prove matched(problem.grammar, item)[..before.dot] == matched(problem.grammar, before)
   if reads(problem, before, end - 1) and matches_within(problem, before, end - 1, levels - 1) {
     match_walks(world, problem, before, end - 1, levels - 1)
-    expressions.steps_at_once(world, last)
-    prove steps(world, last, :at(end - 1), :at(end))
     return
   }
 
@@ -269,9 +232,7 @@ proof fn match_walks(world: World, problem: Problem, item: Item, end: Int, level
   } by {
     match_walks(world, problem, before, inner.origin, levels - 1)
     match_walks(across(world, inner.rule, -1), problem, inner, end, levels - 1)
-    prove matched(problem.grammar, inner) == world.alternatives(inner.rule)[inner.alternative]
     rule_steps(world, inner.rule, :at(inner.origin), :at(end))
-    prove steps(world, last, :at(inner.origin), :at(end))
   }
 }
 
@@ -294,12 +255,8 @@ proof fn stop_leaves_rule(
   symbols = world.alternatives(item.rule)[item.alternative]
   (done, rest) = (symbols[..item.dot + 1], symbols[item.dot + 1..])
   match_walks(world, problem, item, at, levels)
-  prove done[..item.dot] == matched(problem.grammar, item) and done + rest == symbols
-  prove walks(world, done, :at(item.origin), :stopped(stop))
   walking.stays_stopped(world, rest, :stopped(stop))
   walking.walks_joined(world, done, rest, :at(item.origin), :stopped(stop))
-  prove walks(world, symbols, :at(item.origin), :stopped(stop))
-  prove identical(across(across(world, item.rule, 1), item.rule, -1), world)
   rule_steps(across(world, item.rule, 1), item.rule, :at(item.origin), :stopped(stop))
 }
 
@@ -368,8 +325,6 @@ proof fn start_arrives(book: Rulebook, translation: Translation, problem: Proble
     meaning.can_lead(book, problem.start, problem.text, :at(0), to)
   claim rule_arrives(translation, problem, problem.start, 0, to)
 
-  readings.enters_start(problem)
-  unfold meaning.can_lead(book, problem.start, problem.text, :at(0), to)
   prove every depth: Depth {
     if meaning.rule_leads(
       Setting { book, text: problem.text, levels: depth.levels },
@@ -413,8 +368,6 @@ pub proof fn matches_agree(book: Rulebook, translation: Translation, problem: Pr
   } by {
     world = world_of(book, translation, problem.text, max(depth.levels, 0) + 1)
     match_walks(across(world, item.rule, -1), problem, item, size, depth.levels)
-    prove matched(problem.grammar, item) == world.alternatives(item.rule)[item.alternative]
-    rule_steps(world, item.rule, :at(0), :at(size))
     can_lead_by(world, item.rule, :at(0), :at(size))
   }
 }
@@ -442,7 +395,6 @@ pub proof fn stops_agree(book: Rulebook, translation: Translation, problem: Prob
     } by {
       world = world_of(book, translation, problem.text, max(max(first.levels, second.levels), 0))
       symbol = symbols_of(problem.grammar, item)[item.dot]
-      expressions.steps_at_once(world, symbol)
       stop_leaves_rule(world, problem, item, symbol, at, stop, second.levels)
       stop_leaves_all(
         across(world, item.rule, 1),

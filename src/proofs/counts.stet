@@ -67,20 +67,6 @@ proof fn times_add(world: World, unit: Symbol, first: Int, second: Int, from: Po
     } by {
       times_add(world, unit, first, second - 1, from, end)
     }
-  } else {
-    prove times(world, unit, second, to, to)
-  }
-}
-
-pub proof fn repeats_once(world: World, unit: Symbol) {
-  claim repeats(world, [unit], unit, 1, 1)
-
-  walking.walks_one(world, unit)
-  prove every from: Point, to: Point {
-    steps(world, unit, from, to) == between(world, unit, 1, 1, from, to)
-  } by {
-    prove times(world, unit, 0, from, from)
-    prove times(world, unit, 1, from, to) == steps(world, unit, from, to)
   }
 }
 
@@ -99,8 +85,6 @@ pub proof fn repeats_joined(
   claim repeats(world, first + second, unit, least + least_more, most + most_more)
 
   (low, high) = (least + least_more, most + most_more)
-  unfold repeats(world, first, unit, least, most)
-  unfold repeats(world, second, unit, least_more, most_more)
   prove every from: Point, to: Point {
     walks(world, first + second, from, to) == between(world, unit, low, high, from, to)
   } by {
@@ -110,11 +94,6 @@ pub proof fn repeats_joined(
     } by {
       part = min(most, count - least_more)
       times_add(world, unit, part, count - part, from, to)
-      prove every middle: Point {
-        if times(world, unit, part, from, middle) and times(world, unit, count - part, middle, to) {
-          walks(world, first, from, middle) and walks(world, second, middle, to)
-        }
-      }
     }
 
     prove every middle: Point {
@@ -143,15 +122,6 @@ pub proof fn repeats_listed(world: World, unit: Symbol, symbols: [Symbol]) {
   if symbols.size > 0 {
     before = symbols[..symbols.size - 1]
     repeats_listed(world, unit, before)
-    repeats_once(world, unit)
-    repeats_joined(world, unit, before, before.size, before.size, [unit], 1, 1)
-    prove symbols == before + [unit]
-  } else {
-    prove every from: Point, to: Point {
-      walks(world, symbols, from, to) == between(world, unit, 0, 0, from, to)
-    } by {
-      prove times(world, unit, 0, from, to) == (to == from)
-    }
   }
 }
 
@@ -164,12 +134,6 @@ proof fn pair_doubles(world: World, pair: Symbol, unit: Symbol, count: Int) {
       pair_doubles(world, pair, unit, count - 1)
       prove every middle: Point {
         steps(world, pair, middle, to) == times(world, unit, 2, middle, to)
-      } by {
-        repeats_listed(world, unit, [unit, unit])
-        unfold repeats(world, [unit, unit], unit, 2, 2)
-        unfold stands_for(world, pair, [[unit, unit]])
-        if middle is :stopped(_) { walking.stays_stopped(world, [unit, unit], middle) }
-        prove steps(world, pair, middle, to) == walks(world, [unit, unit], middle, to)
       }
 
       times_add(world, unit, 2 * (count - 1), 2, from, to)
@@ -195,10 +159,6 @@ pub proof fn exactly_in_pairs(
 
   prove repeats(world, pairs, unit, 2 * count, 2 * count) by {
     pair_doubles(world, pair, unit, count)
-    unfold repeats(world, pairs, pair, count, count)
-    prove every from: Point, to: Point {
-      walks(world, pairs, from, to) == times(world, pair, count, from, to)
-    }
   }
 
   repeats_listed(world, unit, odd)
@@ -218,8 +178,6 @@ pub proof fn at_most_in_pairs(
   claim repeats(world, pairs + odd, unit, 0, 2 * most + 1)
 
   high = 2 * most + 1
-  unfold repeats(world, pairs, pair, 0, most)
-  unfold repeats(world, odd, unit, 0, 1)
   prove every from: Point, to: Point {
     walks(world, pairs + odd, from, to) == between(world, unit, 0, high, from, to)
   } by {
@@ -235,7 +193,6 @@ pub proof fn at_most_in_pairs(
         }
       } by {
         pair_doubles(world, pair, unit, count / 2)
-        prove times(world, pair, count / 2, from, middle)
       }
     }
 
@@ -262,16 +219,10 @@ pub proof fn none_or_some(world: World, rule: Symbol, unit: Symbol, symbols: [Sy
   require most >= 1, stands_for(world, rule, [[], symbols]), repeats(world, symbols, unit, 1, most)
   claim repeats(world, [rule], unit, 0, most)
 
-  walking.walks_one(world, rule)
-  unfold stands_for(world, rule, [[], symbols])
-  unfold repeats(world, symbols, unit, 1, most)
   prove every from: Point, to: Point {
     steps(world, rule, from, to) == between(world, unit, 0, most, from, to)
   } by {
     if from is :stopped(_) { walking.stays_stopped(world, symbols, from) }
-    prove walks(world, [], from, to) == (to == from)
-    prove steps(world, rule, from, to)
-      == (times(world, unit, 0, from, to) or walks(world, symbols, from, to))
   }
 }
 
@@ -293,7 +244,6 @@ proof fn loop_takes_any_count(
 
   again = [Symbol.rule(rule), unit]
   walking.helper_steps(world, rule, from, to)
-  prove world.alternatives(rule)[0].size == 0 and world.alternatives(rule)[1] == again
   if count > 0 {
     prove every middle: Point {
       if times(world, unit, count - 1, from, middle) and steps(world, unit, middle, to) {
@@ -301,11 +251,7 @@ proof fn loop_takes_any_count(
       }
     } by {
       loop_takes_any_count(world, rule, unit, count - 1, from, middle)
-      walking.walks_one(world, :rule(rule))
-      prove again[..1] == [Symbol.rule(rule)]
     }
-
-    if from is :stopped(_) { walking.stays_stopped(world, again, from) }
   }
 }
 
@@ -327,13 +273,9 @@ proof fn loop_needs_few_turns(
 
   decreases max(fuel, 0)
 
-  if to == from {
-    prove times(world, unit, 0, from, to)
-    return
-  }
+  if to == from { return }
 
   again = [Symbol.rule(rule), unit]
-  prove fuel > 0 and walks_within(world, again, from, to, fuel - 1)
   prove every middle: Point {
     if walks_within(world, again[..1], from, middle, fuel - 1)
         and steps_within(world, unit, middle, to, fuel - 1) {
@@ -341,7 +283,6 @@ proof fn loop_needs_few_turns(
     }
   } by {
     loop_needs_few_turns(world, rule, unit, from, middle, fuel - 1)
-    walking.steps_by_any_fuel(world, unit, middle, to, fuel - 1)
     prove every count in 0..=from.moves_left(text) - middle.moves_left(text) {
       if times(world, unit, count, from, middle) { between(world, unit, 0, moves, from, to) }
     } by {
@@ -357,7 +298,6 @@ pub proof fn loop_repeats(world: World, rule: RuleId, unit: Symbol) {
 
   claim repeats(world, [Symbol.rule(rule)], unit, 0, most)
 
-  walking.walks_one(world, :rule(rule))
   prove every from: Point, to: Point {
     steps(world, :rule(rule), from, to) == between(world, unit, 0, most, from, to)
   } by {
@@ -367,7 +307,6 @@ pub proof fn loop_repeats(world: World, rule: RuleId, unit: Symbol) {
       loop_takes_any_count(world, rule, unit, count, from, to)
     }
 
-    unfold steps(world, :rule(rule), from, to)
     prove every depth: Depth {
       if steps_within(world, :rule(rule), from, to, depth.levels) {
         between(world, unit, 0, most, from, to)

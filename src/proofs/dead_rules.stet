@@ -29,11 +29,7 @@ proof fn finishing_rule_passes(world: World, rule: RuleId, levels: Int) {
     }
   } by {
     prove every symbol in symbols { steps(inside, symbol, :anywhere, :anywhere) } by {
-      if symbol is :rule(inner) {
-        finishing_rule_passes(inside, inner, levels - 1)
-      } else {
-        expressions.steps_at_once(inside, symbol)
-      }
+      if symbol is :rule(inner) { finishing_rule_passes(inside, inner, levels - 1) }
     }
 
     all_pass(inside, symbols)
@@ -54,9 +50,6 @@ proof fn walk_is_flagged(world: World, flags: [Bool], symbols: [Symbol], fuel: I
 
   if symbols.last() is some(last) {
     before = symbols[..symbols.size - 1]
-    prove every middle: Point {
-      if walks_within(world, before, :anywhere, middle, fuel) { middle is :anywhere }
-    }
 
     walk_is_flagged(world, flags, before, fuel)
     if last is :rule(rule) { rule_is_flagged(world, flags, rule, fuel) }
@@ -79,23 +72,12 @@ proof fn rule_is_flagged(world: World, flags: [Bool], rule: RuleId, fuel: Int) {
     }
   } else {
     inside = agreement.across(world, rule, -1)
-    walking.steps_by_any_fuel(world, :rule(rule), :anywhere, :anywhere, fuel)
-    agreement.rule_steps(world, rule, :anywhere, :anywhere)
     prove every symbols in world.alternatives(rule) {
       if walks(inside, symbols, :anywhere, :anywhere) { are_flagged(symbols, flags) }
     } by {
       walking.walk_has_fuel(inside, symbols, :anywhere, :anywhere)
-      prove every depth: Depth {
-        if walks_within(inside, symbols, :anywhere, :anywhere, depth.levels) {
-          are_flagged(symbols, flags)
-        }
-      } by {
-        walk_is_flagged(inside, flags, symbols, depth.levels)
-      }
     }
   }
-
-  prove any symbols in world.alternatives(rule) { are_flagged(symbols, flags) }
 }
 
 proof fn flags_agree(book: Rulebook, translated: Translation, flags: [Bool]) {
@@ -112,10 +94,8 @@ proof fn flags_agree(book: Rulebook, translated: Translation, flags: [Bool]) {
     } by {
       world = agreement.world_of(book, translated, [], depth.levels)
       finishing_rule_passes(world, rule, depth.levels)
-      agreement.can_lead_by(world, rule, :anywhere, :anywhere)
     }
 
-    unfold meaning.can_lead(book, rule, [], :anywhere, :anywhere)
     prove every depth: Depth {
       if meaning.rule_leads(
         Setting { book, text: [], levels: depth.levels },

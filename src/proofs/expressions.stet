@@ -75,28 +75,12 @@ pub proof fn steps_at_once(world: World, symbol: Symbol) {
   require not (symbol is :rule(rule) and world.is_helper(rule))
   claim every from: Point, to: Point {
     steps(world, symbol, from, to) == steps_within(world, symbol, from, to, 0)
-  } by {
-    unfold steps(world, symbol, from, to)
-    if steps_within(world, symbol, from, to, 0) {
-      walking.steps_by_any_fuel(world, symbol, from, to, 0)
-    }
   }
-}
-
-pub proof fn gap_is_labeled(world: World, label: Int, source: Source) {
-  require world.translation.source_of(label) == source
-  claim is_gap(world, :gap(label), source)
-
-  walking.walks_one(world, :gap(label))
-  steps_at_once(world, :gap(label))
 }
 
 pub proof fn name_means(world: World, rule: RuleId, site: Site, expr: Expr) {
   require expr is :name(name) and world.setting.book.id_of(name.text) == rule
   claim means(world, [Symbol.rule(rule)], site, expr)
-
-  walking.walks_one(world, :rule(rule))
-  steps_at_once(world, :rule(rule))
 }
 
 pub proof fn one_choice(world: World, symbols: Alternative) {
@@ -119,15 +103,6 @@ pub proof fn group_means(
   require stands_for(world, group, choices), choices_mean(world, choices, site, expr)
 
   claim means(world, [group], site, expr)
-
-  walking.walks_one(world, group)
-}
-
-pub proof fn choices_joined(world: World, first: [Alternative], second: [Alternative]) {
-  claim every from: Point, to: Point {
-    any_walks(world, first + second, from, to)
-      == (any_walks(world, first, from, to) or any_walks(world, second, from, to))
-  }
 }
 
 pub proof fn choice_grows(
@@ -145,8 +120,6 @@ pub proof fn choice_grows(
   require choices_mean(world, more, site, parts[count])
 
   claim choices_begin(world, choices + more, site, parts, count + 1)
-
-  choices_joined(world, choices, more)
 }
 
 pub proof fn sequence_grows(
@@ -186,7 +159,6 @@ pub proof fn string_grows(
   claim string_begins(world, symbols + [Symbol.char(chars[count], label)], chars, source, count + 1)
 
   steps_at_once(world, :char(chars[count], label))
-  prove (symbols + [Symbol.char(chars[count], label)])[..symbols.size] == symbols
 }
 
 proof fn turns_are_times(world: World, unit: Symbol, site: Site, inside: Expr, count: Int) {
@@ -220,7 +192,6 @@ pub proof fn repetition_means(
   if expr is :repeat(inside, least, most) {
     limit = meaning.most_turns(world.setting.text, least, most)
     counts.repeats_joined(world, unit, required, least, least, extra, 0, limit - least)
-    unfold repeats(world, required + extra, unit, least, limit)
     prove every from: Point, to: Point {
       walks(world, required + extra, from, to) == leads(world.setting, site, expr, from, to)
     } by {
@@ -311,6 +282,4 @@ pub proof fn rule_grows(
   require defines(world, more, definitions[count])
 
   claim rule_begins(world, choices + more, definitions, count + 1)
-
-  choices_joined(world, choices, more)
 }

@@ -18,12 +18,6 @@ proof fn by_any_depth(book: Rulebook, starts: [RuleId], rule: RuleId, levels: In
   claim is_reachable(book, starts, rule)
 }
 
-proof fn starts_are_reachable(book: Rulebook, starts: [RuleId]) {
-  claim every start in starts { is_reachable(book, starts, start) } by {
-    by_any_depth(book, starts, start, 0)
-  }
-}
-
 proof fn one_step_more(book: Rulebook, starts: [RuleId], user: RuleId) {
   require is_reachable(book, starts, user), 0 <= user < book.rules.size
   claim every used: RuleId {

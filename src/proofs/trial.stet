@@ -20,7 +20,6 @@ proof fn farthest_agrees(book: Rulebook, translated: Translation, problem: Probl
         count <= farthest
       }
     } by {
-      prove readings.reads(problem, item, at) and count == at + 1
       readings.reaches_past_char(problem, item, at)
     }
   }
@@ -32,12 +31,6 @@ proof fn farthest_agrees(book: Rulebook, translated: Translation, problem: Probl
     } by {
       if readings.is_stuck(problem, farthest - 1) {
         readings.reaches_no_further(problem, farthest - 1, item, farthest)
-      }
-    }
-
-    prove every item: Item {
-      if readings.reads(problem, item, farthest - 1) {
-        agreement.breaks_off(translated, problem, item, farthest - 1, :past(farthest))
       }
     }
   }
@@ -53,8 +46,6 @@ proof fn all_stops_agree(book: Rulebook, translated: Translation, problem: Probl
           and translated.source_of(label) == source
           and translated.continues(label) == is_continuation
       }
-  } by {
-    agreement.stops_agree(book, translated, problem, :expecting(at, source, is_continuation))
   }
 
   claim every source: Source {

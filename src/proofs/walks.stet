@@ -137,18 +137,12 @@ pub proof fn walks_by_any_fuel(world: World, symbols: [Symbol], from: Point, to:
       }
     } by {
       walks_by_any_fuel(world, before, from, middle, fuel)
-      steps_by_any_fuel(world, last, middle, to, fuel)
     }
   }
 }
 
 pub spec fn has_fuel(world: World, symbols: [Symbol], from: Point, to: Point) -> Bool {
   any depth: Depth { walks_within(world, symbols, from, to, depth.levels) }
-}
-
-proof fn is_enough(world: World, symbols: [Symbol], from: Point, to: Point, depth: Depth) {
-  require walks_within(world, symbols, from, to, depth.levels)
-  claim has_fuel(world, symbols, from, to)
 }
 
 pub proof fn walk_has_fuel(world: World, symbols: [Symbol], from: Point, to: Point) {
@@ -164,7 +158,6 @@ pub proof fn walk_has_fuel(world: World, symbols: [Symbol], from: Point, to: Poi
       }
     } by {
       walk_has_fuel(world, before, from, middle)
-      unfold steps(world, last, middle, to)
       prove every first: Depth, second: Depth {
         if walks_within(world, before, from, middle, first.levels)
             and steps_within(world, last, middle, to, second.levels) {
@@ -174,11 +167,8 @@ pub proof fn walk_has_fuel(world: World, symbols: [Symbol], from: Point, to: Poi
         fuel = max(first.levels, second.levels)
         walks_deeper(world, before, from, middle, first.levels, fuel)
         steps_deeper(world, last, middle, to, second.levels, fuel)
-        is_enough(world, symbols, from, to, Depth { levels: fuel })
       }
     }
-  } else {
-    is_enough(world, symbols, from, to, Depth { levels: 0 })
   }
 }
 
@@ -186,11 +176,7 @@ pub proof fn helper_steps(world: World, rule: RuleId, from: Point, to: Point) {
   require world.is_helper(rule)
   claim steps(world, :rule(rule), from, to) == any_walks(world, world.alternatives(rule), from, to)
 
-  unfold steps(world, :rule(rule), from, to)
-  if from is :stopped(_) {
-    steps_by_any_fuel(world, :rule(rule), from, from, 0)
-    return
-  }
+  if from is :stopped(_) { return }
 
   prove every symbols in world.alternatives(rule) {
     if walks(world, symbols, from, to) { steps(world, :rule(rule), from, to) }
@@ -222,21 +208,10 @@ pub proof fn helper_steps(world: World, rule: RuleId, from: Point, to: Point) {
   }
 }
 
-pub proof fn step_stays_stopped(world: World, symbol: Symbol, from: Point, to: Point) {
-  require from is :stopped(_)
-  claim steps(world, symbol, from, to) == (to == from)
-
-  unfold steps(world, symbol, from, to)
-  steps_by_any_fuel(world, symbol, from, from, 0)
-}
-
 pub proof fn stays_stopped(world: World, symbols: [Symbol], from: Point) {
   require from is :stopped(_)
   claim every to: Point { walks(world, symbols, from, to) == (to == from) } by {
-    if symbols.last() is some(last) {
-      stays_stopped(world, symbols[..symbols.size - 1], from)
-      step_stays_stopped(world, last, from, to)
-    }
+    if symbols.last() is some(last) { stays_stopped(world, symbols[..symbols.size - 1], from) }
   }
 
   decreases symbols.size
@@ -245,8 +220,6 @@ pub proof fn stays_stopped(world: World, symbols: [Symbol], from: Point) {
 pub proof fn walks_one(world: World, symbol: Symbol) {
   claim every from: Point, to: Point {
     walks(world, [symbol], from, to) == steps(world, symbol, from, to)
-  } by {
-    prove walks(world, [symbol][..0], from, from)
   }
 }
 
@@ -259,7 +232,6 @@ pub proof fn walks_joined(world: World, first: [Symbol], second: [Symbol], from:
 
   if second.size > 0 {
     before = second[..second.size - 1]
-    prove (first + second)[..first.size + second.size - 1] == first + before
     prove every end: Point {
       walks(world, first + before, from, end) == any middle: Point {
         walks(world, first, from, middle) and walks(world, before, middle, end)
@@ -267,7 +239,5 @@ pub proof fn walks_joined(world: World, first: [Symbol], second: [Symbol], from:
     } by {
       walks_joined(world, first, before, from, end)
     }
-  } else {
-    prove first + second == first and walks(world, second, to, to)
   }
 }
