@@ -39,9 +39,14 @@ test "a rule goes on over indented lines, comments and blank lines" {
     == ["a = (b / (c d))", "a =/ f", "g = h"]
 }
 
+test "a tab indents to the next multiple of eight columns" {
+  expect shapes("  \ta = b\n\t c") == ["a = (b c)"]
+}
+
 test "strings ignore case unless they're marked" {
-  expect chars_of(each(`"a["`, `%i"A["`)) == [CharSet.either(97, 65), CharSet.range(91, 91)]
-  expect chars_of(`%s"a"`) == [CharSet.range(97, 97)]
+  expect chars_of(each(`"a["`, `%i"A["`, `%I"a["`))
+    == [CharSet.either(97, 65), CharSet.range(91, 91)]
+  expect chars_of(each(`%s"a"`, `%S"a"`)) == [CharSet.range(97, 97)]
   expect chars_of(`""`).is_empty()
 }
 

@@ -14,6 +14,7 @@ test "headings are found in both styles, without their decoration" {
 test "lines that only look like headings aren't" {
   expect titles("#hash\n    # code\n\n---\n- item\n---\n```\n# inside\n```\n").is_empty()
   expect titles("---\ntitle: A\n# comment\nipr: none\n---\n# Real\n") == ["Real"]
+  expect titles("---\n# comment\n...\n####### Seven\n###### Six\n") == ["Six"]
 }
 
 test "an underlined title may be indented a little" {
@@ -39,6 +40,14 @@ test "a block in a list or a quote loses just its margin" {
   expect blocks("1. ```abnf\n   a\n    b\n   ```\n") == ["abnf|a| b"]
   expect blocks("> ```abnf\n> > a\n>\n> ```\n") == ["abnf|> a|"]
   expect blocks("      ```abnf\n      > a\n  b\n      ```\n") == ["abnf|> a|b"]
+}
+
+test "a fence may follow any kind of list marker" {
+  expect blocks("{each("- ", "* ", "+ ", "1.", "1)")} ```abnf\n   a\n   ```\n") == ["abnf|a"]
+}
+
+test "a fence that's indented four more spaces doesn't close a block" {
+  expect blocks("```x\n    ```\n   ```\n") == ["x|    ```"]
 }
 
 test "inline code and comments hold no blocks" {
