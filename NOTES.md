@@ -3,6 +3,8 @@
 ## Open questions about the spec
 - **What does a draft look like?** The spec names no format. The checker reads Markdown, with rules
   in ABNF (RFC 5234 and RFC 7405), and rules and examples in fenced blocks.
+- **Should other tools' fences be read, such as `{.abnf}` or `abnf9110`?** They're reported as faults
+  and not read. ABNF whose fence doesn't mention `abnf`, or that has no fence, isn't noticed at all.
 - **Unreachable from where?** From the draft's first rule, unless `--start` names others. An example
   of a rule doesn't make that rule reachable.
 - **What is a character?** A Unicode code point, and not a byte. A grammar that spells out UTF-8
@@ -30,7 +32,7 @@
   has to close before the first fence.
 - Lines end with LF or CR LF. A CR by itself is an ordinary character.
 - Fences count at any indentation, and in lists and quotes, but not in an HTML comment that begins a
-  line. Blocks that aren't marked as rules or examples are ignored.
+  line. A block is ignored unless its fence looks like one of rules or examples, as below.
 - An unclosed block or comment is a fault. So is a block with an opening fence inside it, unless its
   own fence is longer or of the other kind.
 - A fence whose first letters are `example`, or that has the word `valid` or `invalid` among any
@@ -46,7 +48,8 @@
 - `=/` may come before the `=` that it adds to, and may add to a core rule. A draft's own rule
   replaces the core rule of that name, without changing the other core rules.
 - A rule is reachable if a reachable rule mentions it, even under a count of 0.
-- A rule with a syntax error still defines its name, and the names in it count as mentioned.
+- A rule with a syntax error still defines its name, and the names in it count as mentioned. They
+  aren't reported as undefined until the error is mended.
 - Undefined names, prose and rules with syntax errors are taken to finish. An example that's
   rejected after any reading ran into one "can't be checked", which is a fault whatever its mark.
 - Groups nested 1,000 deep are a syntax error, so that they can't overflow the stack.

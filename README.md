@@ -58,23 +58,42 @@ An example is the block's lines, with LF between them and nothing after the last
 
 ## What's proved, and what's tested
 
-The draft's ABNF is first translated into a plain grammar. For every such grammar and every text,
-it's proved that:
+The proofs are about the rules and examples once they've been read from the draft. src/meaning.stet
+says what a reading of ABNF is, and the claims on `check` in src/checker.stet sum up the rest. For
+every draft, it's proved that:
 
-- The parser accepts the text if any reading matches all of it, and only then, whatever the order of
-  the alternatives. src/readings.stet says what a reading is.
-- It always ends, even on left recursion.
-- It stops at the exact farthest character that any reading reached, and finds just those characters
-  that the readings there could go on with.
-- An example's verdict is a pass only if its mark is right, and for an invalid one, only if no
-  reading ran into something undefined. Every other verdict is a fault.
-- The search for rules that can never finish ends, and finds those rules and no others.
+- An example is accepted if any reading of the ABNF matches all of it, and only then, whatever the
+  order of the alternatives. That covers counts of any size, strings, ranges, `=/`, core rules and
+  undefined names, through both the translation into a plain grammar and the parser.
+- A rejected example is marked at the exact farthest character that any reading reached, and the
+  parser finds just those elements that the readings there could go on with.
+- An example is a fault just if its mark is wrong, it names a rule that the draft doesn't define, or
+  it was rejected after a reading ran into something undefined.
+- Each undefined name, `=/` with nothing to add to, piece of prose, second definition, unreachable
+  rule and rule that can never finish gets a fault at its place. A draft that has rules gets no
+  others, apart from the examples' faults and those from reading. Names and prose aren't faulted in
+  a definition that has a syntax error, and one that repeats an earlier one's tokens is left out.
+- Each block that was found with `abnf` anywhere on its fence, or that was taken for an example, is
+  either read or reported.
+- A check finds no faults just if none of the above is wrong, nothing was unreadable and there's a
+  rule. Once the command has its options, it exits with 0 only after such a check of all its input.
+- Checking a draft always ends, even on left recursion, and so does composing the report. That sets
+  no limit on the time that they take.
 
-The proofs don't rule out a crash, such as running out of memory. The rest is only tested: reading
-Markdown, ABNF and examples, the translation, finding undefined names and unreachable rules, and
-turning the results into a report with sections, lines and an exit code. The translation and the
-parser together are compared with an independent model on random grammars.
+These are only tested:
 
+- Finding the headings and blocks, and telling which fences are examples'.
+- Reading the text of ABNF and of examples, where each character is in the draft, the table of core
+  rules, and the options.
+- The report: its sections, lines and columns, and the wording of each fault and of what was
+  expected. The claims know a fault only by its place, so they don't tell two at one place apart.
+
+For those, the command is run on random drafts whose faults, sections, lines and columns are known
+beforehand. Verdicts, marks, expectations and dead rules are also compared with an independent
+model, starting from the text of random grammars.
+
+The proofs don't rule out a crash, such as running out of memory. The translation checks at run time
+that a count's limits are in order and that no core rule names another.
 ## Speed
 
 With repetition or left recursion, time and memory normally grow in step with an example's length.
