@@ -52,6 +52,12 @@ test "a block of anything else is left alone" {
   expect marked_text(beside_sound_rules(info)).is_empty()
 }
 
+test "a lone CR doesn't hide a rule or an example" {
+  expect marked_text("~~~abnf\na = SP ; one\rb = missing\n~~~\n") == ["b = missing"]
+  expect marked_text("~~~abnf\na = SP\n~~~\ntext\r~~~example valid\rx\r~~~\n")
+    == ["~~~example valid\rx\r~~~"]
+}
+
 test "a damaged draft still gets a report" (changes: List<(u16, Char?)>, cut: u16?) {
   var chars = sample.char_list()
   for (position, replacement) in changes.first_items(20) {
