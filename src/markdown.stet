@@ -181,6 +181,11 @@ fn Outline.add_unclosed(edit self, block: Block) {
 }
 
 pub fn read(draft: Str) -> Outline {
+  // Unless there's a fault, no line has a second one hidden in it.
+  claim if result.faults.is_empty() {
+    every line in split_lines(draft) { not line.text.has('\r') }
+  }
+
   lines = split_lines(draft)
   var outline = Outline {}, state = State.prose(:other)
   for line in lines[front_matter_size(lines)..] {
