@@ -30,7 +30,7 @@
   no headings, and as in Markdown, an underlined `2. Dates` is a list.
 - Front matter has no headings. It opens with `---` on the first line, with no blank line next, and
   has to close before the first fence.
-- Lines end with LF or CR LF. A CR by itself is an ordinary character.
+- Lines end with LF or CR LF. A CR inside a line is a fault, so an example writes one as `\r`.
 - Fences count at any indentation, and in lists and quotes, but not in an HTML comment that begins a
   line. A block is ignored unless its fence looks like one of rules or examples, as below.
 - An unclosed block or comment is a fault. So is a block with an opening fence inside it, unless its

@@ -180,6 +180,14 @@ fn Outline.add_unclosed(edit self, block: Block) {
   @faults.push(Fault { at: block.info.at, message: "this block has no closing fence" })
 }
 
+// Tools disagree on whether a CR by itself ends a line, so neither reading of it is safe.
+fn lone_cr_fault(line: Span) -> Fault? {
+  Fault {
+    at: line.at + try line.text.find('\r'),
+    message: "this CR has no LF after it: lines end with LF or CR LF",
+  }
+}
+
 pub fn read(draft: Str) -> Outline {
   // Unless there's a fault, no line has a second one hidden in it.
   claim if result.faults.is_empty() {
@@ -187,7 +195,8 @@ pub fn read(draft: Str) -> Outline {
   }
 
   lines = split_lines(draft)
-  var outline = Outline {}, state = State.prose(:other)
+  var outline = Outline { faults: lines.filter_map(line => lone_cr_fault(line)) }
+  var state = State.prose(:other)
   for line in lines[front_matter_size(lines)..] {
     state = match take state {
       :prose(previous) => outline.read_prose(line, previous)
