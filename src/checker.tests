@@ -58,6 +58,24 @@ test "a lone CR doesn't hide a rule or an example" {
     == ["~~~example valid\rx\r~~~"]
 }
 
+fn after_digit_rule(text: Str) -> Text { "```abnf\na = 1*DIGIT\n```\n\n{text}\n" }
+
+test "what's left open in a list or a quote doesn't hide the examples after it" {
+  (before, after) = each(("- ~~~", "- b\n  ~~~"), ("> ~~~", "> ~~~"), ("> <!--", "a --> b"))
+  draft = after_digit_rule("{before}\n\n```example valid\nx\n```\n\n{after}")
+  expect marked_text(draft).has("x")
+}
+
+test "an example in a list or a quote is the text that Markdown shows" {
+  block = each(
+    ">```example invalid\n> 12\n>```",
+    "> ```example invalid\n > 12\n> ```",
+    "-\t```example invalid\n    12\n    ```",
+    "1.  ```example valid\n\t\t12\n    ```",
+  )
+  expect marked_text(after_digit_rule(block)) == ["12"]
+}
+
 test "a damaged draft still gets a report" (changes: List<(u16, Char?)>, cut: u16?) {
   var chars = sample.char_list()
   for (position, replacement) in changes.first_items(20) {

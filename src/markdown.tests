@@ -26,6 +26,15 @@ test "dashes don't make a title of a rule, a list, a quote or code" {
   expect titles("\n{above}\n---\n").is_empty()
 }
 
+test "a title is found just if the list or the quote before it has ended" {
+  expect titles(each("> a\n>\nOne\n===\n", "> a\n\n One\n===\n")) == ["One"]
+  expect titles("1. a\n   ```x\n   ```\n   b\n---\n").is_empty()
+}
+
+test "dashes that are indented as code underline nothing" {
+  expect titles("Name\n    ----\n").is_empty()
+}
+
 test "a rule on the first line doesn't hide the headings after it" {
   expect titles(each("---\n# One\n", "---\n# One\n```\n```\n---\n", "---\n\n# One\n\n---\n"))
     == ["One"]
