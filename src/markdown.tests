@@ -1,3 +1,5 @@
+import ./drawn_margins { Nest }
+
 fn titles(draft: Str) -> List<Text> { read(draft).headings.map(heading => heading.text) }
 
 // Writes each block as its info and its lines, with bars between.
@@ -76,6 +78,13 @@ test "a missing fence is a fault, and doesn't hide the next block" {
 test "an unclosed comment is a fault" {
   expect read("a\n<!--\n```abnf\n```\n").faults
     == [Fault { at: 2, message: "this comment has no closing -->" }]
+}
+
+test "lists and quotes change nothing in them, and hide nothing after them" (nests: List<Nest>) {
+  draft = nests.map(nest => nest.text()).join("")
+  expect blocks(draft) == nests.flat_map(nest => nest.blocks())
+  expect titles(draft) == List.filled<Text>(nests.size, "Title")
+  expect read(draft).faults.size == nests.count(nest => nest.is_unclosed())
 }
 
 table Piece | text: Str {
