@@ -26,15 +26,17 @@
 
 ## Other rules
 - A section is named by the nearest heading above, as it's written. Columns count code points from 1.
-- A heading begins with `#`, or is the one line above a row of `=` or `-`. A list or a quote holds
-  no headings, and as in Markdown, an underlined `2. Dates` is a list.
+- A heading begins with `#`, or is the one line above a row of `=` or `-`. One in a list or a quote
+  only counts if its line begins with `#`. As in Markdown, an underlined `2. Dates` is a list.
 - Front matter has no headings. It opens with `---` on the first line, with no blank line next, and
   has to close before the first fence.
 - Lines end with LF or CR LF. A CR inside a line is a fault, so an example writes one as `\r`.
 - Fences count at any indentation, and in lists and quotes, but not in an HTML comment that begins a
   line. A block is ignored unless its fence looks like one of rules or examples, as below.
-- An unclosed block or comment is a fault. So is a block with an opening fence inside it, unless its
-  own fence is longer or of the other kind.
+- Lists, quotes and indented code begin and end as in CommonMark, and a block loses just their margin.
+  But any list marker may interrupt a paragraph, and a tab that's only partly margin is kept.
+- A block or a comment is a fault if it isn't closed inside its list, quote or indented code. So is a
+  block with an opening fence inside it, unless its own fence is longer or of the other kind.
 - A fence whose first letters are `example`, or that has the word `valid` or `invalid` among any
   punctuation, has to be a well-formed example header. So `example-valid` is a fault.
 - Any other fence with `abnf` in it is a fault, unless that's its whole first word. So `{.abnf}` and

@@ -23,7 +23,7 @@ table Heading | text: Str {
 table Decoy | text: Str {
   prose     | "Née a@ = b, in ```abnf``` blocks.\n#@"
   rules     | "***\n---\n\n---"
-  list      | "- # item\nmore\n---"
+  list      | "- # item\n  text\nmore\n---"
   code      | "    # code"
   comment   | "<!--\n# Old\n```abnf\nold = gone\n```\n-->"
   other     | "```sh\n# comment\ntitle\n===\n```"

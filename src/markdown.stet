@@ -1,5 +1,6 @@
 // Finds a Markdown draft's headings and fenced blocks.
-import ./faults { Fault, Span }
+import ./faults { Fault, Note, Span }
+import ./margins { Container, Margin, max_indent }
 
 pub data Block {
   // What follows the opening fence, such as "abnf".
@@ -10,19 +11,20 @@ pub data Block {
 
 pub data Outline { headings: List<Span> = [], blocks: List<Block> = [], faults: List<Fault> = [] }
 
-type Fence { mark: u8, length: Int, margin: Int, quote_depth: Int, info: Span }
+type Fence { mark: u8, length: Int, info: Span }
 
-// What the line before was.
-type Previous =
-  | title(Span)  // If the next line underlines it, it's a heading.
-  | nested       // Text in a list or a quote.
-  | blank_after_nested
-  | other
+// `indent` is how far the fence is from the margin of its container.
+type OpenBlock { fence: Fence, indent: Int, lines: List<Span> = [] }
 
-type State = prose(Previous) | comment(opened_at: Int) | fenced(Fence, Block)
+type State =
+  | prose(paragraph_line: Span?)  // The line before, if the next one can carry on its paragraph.
+  | comment(opened_at: Int)
+  | fenced(OpenBlock)
+
+// `containers` are those that the last line was in.
+type Reader { outline: Outline, containers: List<Container> = [] }
 
 const blanks = ascii_set(" \t")
-const digits = ascii_set("0123456789")
 
 // Lines end with LF or CR LF.
 pub fn split_lines(draft: Str) -> List<Span> {
@@ -36,50 +38,26 @@ pub fn split_lines(draft: Str) -> List<Span> {
   lines
 }
 
-// Returns where a line's own text starts, after any indentation, quote marks and list markers.
-fn margin_of(line: Str) -> Int {
-  var at = 0
-  loop {
-    at = line.skip(at, blanks)
-    number_end = line.skip(at, digits)
-    marker = line.get(number_end) else return at
-    is_marker = if number_end > at { marker is '.' | ')' } else { marker is '-' | '*' | '+' }
-    if line[at] == '>' {
-      at += 1
-    } else if is_marker and line.get(number_end + 1) is some(' ' | '\t') {
-      at = number_end + 1
-    } else {
-      return at
-    }
-  }
+// Returns what follows the margin, without the indentation that makes no difference.
+fn text_after(take margin: Margin, line: Span) -> Span {
+  _ = margin.pass_blanks(max_indent)
+  line.from(margin.size)
 }
 
-fn fence_of(line: Span, margin: Int) -> Fence? {
-  mark = try line.text.get(margin)
+fn fence_of(rest: Span) -> Fence? {
+  mark = try rest.text.get(0)
   if mark is not ('`' | '~') { return none }
-  length = line.text[margin..].bytes.find_where(byte => byte != mark) else line.text.size - margin
-  info = line.from(margin + length).trimmed()
+  length = rest.text.bytes.find_where(byte => byte != mark) else rest.text.size
+  info = rest.from(length).trimmed()
   if length < 3 or (mark == '`' and info.text.has('`')) { return none }
 
-  Fence { mark, length, margin, quote_depth: line.text[..margin].count(">"), info }
+  Fence { mark, length, info }
 }
 
-// Returns a line of the block, without as much of the fence's margin as it has.
-fn Fence.content(self, line: Span) -> Span {
-  var at = 0, quotes = 0
-  while at < @margin and line.text.get(at) is some(byte) {
-    if byte == '>' and quotes < @quote_depth { quotes += 1 } else if not blanks.has(byte) { break }
-    at += 1
-  }
-
-  line.from(at)
-}
-
-// Returns the fence on this line, if it's one that could close the block.
-fn Fence.matching_fence(self, content: Span) -> Fence? {
-  indent = content.text.skip(0, blanks)
-  fence = try fence_of(content, indent)
-  if indent <= 3 and fence.mark == @mark and fence.length >= @length { fence } else { none }
+// Returns the fence that `rest` begins with, if it's one that could close the block.
+fn Fence.matching_fence(self, rest: Span) -> Fence? {
+  fence = try fence_of(rest)
+  if fence.mark == @mark and fence.length >= @length { fence } else { none }
 }
 
 // Returns the title of a heading such as "## 2.1 Dates ## {#dates}".
@@ -101,47 +79,54 @@ fn without_anchor(title: Span) -> Span {
   Span { text, at: title.at }.trimmed()
 }
 
-fn is_underline(line: Str) -> Bool {
-  marks = line.trim().bytes
+fn is_underline(text: Str) -> Bool {
+  marks = text.trim_end().bytes
   marks.first() is some(mark) and mark is '=' | '-' and marks.all(byte => byte == mark)
 }
 
-fn is_horizontal_rule(line: Str) -> Bool {
-  marks = line.bytes.filter(byte => not blanks.has(byte))
-  marks.size >= 3 and marks[0] is '-' | '*' | '_' and marks.all(byte => byte == marks[0])
+// Returns the block or the comment that `rest` opens.
+fn opened_by(rest: Span, indent: Int) -> State? {
+  if fence_of(rest) is some(fence) { return :fenced(OpenBlock { fence, indent }) }
+  if rest.text.starts_with("<!--") { read_comment(rest, rest.at) } else { none }
 }
 
-fn Previous.followed_by(self, line: Span) -> Previous {
-  if line.text.is_blank() {
-    return if self is :nested | :blank_after_nested { :blank_after_nested } else { :other }
-  }
-
-  if is_horizontal_rule(line.text) { return :other }
-
-  indent = line.text.skip(0, blanks)
-  stays_nested = self is :nested or (self is :blank_after_nested and indent > 0)
-  if stays_nested or margin_of(line.text) > indent { return :nested }
-  if indent <= 3 and not line.text[..indent].has('\t') { :title(line) } else { :other }
+fn is_paragraph_text(rest: Span) -> Bool {
+  not rest.text.is_blank()
+    and not margins.is_horizontal_rule(rest.text)
+    and hash_heading(rest) is none
 }
 
-fn Outline.read_prose(edit self, line: Span, previous: Previous) -> State {
-  margin = margin_of(line.text)
-  if fence_of(line, margin) is some(fence) { return :fenced(fence, Block { info: fence.info }) }
-  if line.text[margin..].starts_with("<!--") { return read_comment(line, line.at + margin) }
-
-  if hash_heading(line) is some(title) {
-    @headings.push(title)
-  } else if previous is :title(title) and is_underline(line.text) {
-    @headings.push(without_anchor(title))
-  } else {
-    return :prose(previous.followed_by(line))
+fn Reader.read_prose(edit self, line: Span, paragraph_line: Span?) -> State {
+  var margin = Margin(line.text)
+  depth = margin.stay_in(@containers)
+  if paragraph_line is some(title)
+      and depth == @containers.size
+      and is_underline(text_after(margin, line).text) {
+    if depth == 0 { @outline.headings.push(without_anchor(title)) }
+    return :prose(none)
   }
 
-  :prose(:other)
+  if hash_heading(line) is some(title) { @outline.headings.push(title) }
+
+  containers = @containers[..depth] + margin.open_containers()
+  indent = margin.pass_blanks(max_indent)
+  rest = line.from(margin.size)
+  if opened_by(rest, indent) is some(state) {
+    @containers = containers
+    return state
+  }
+
+  // A paragraph keeps its containers open, however its later lines are indented.
+  is_text = is_paragraph_text(rest)
+  carries_on = if containers.get(depth) is some(opened) { opened is :code } else { is_text }
+  if paragraph_line is not none and carries_on { return :prose(line) }
+
+  @containers = containers
+  :prose(if is_text and not @containers.has(:code) { line } else { none })
 }
 
 fn read_comment(line: Span, opened_at: Int) -> State {
-  if line.text.contains("-->") { :prose(:other) } else { :comment(opened_at) }
+  if line.text.contains("-->") { :prose(none) } else { :comment(opened_at) }
 }
 
 // Returns how many lines are front matter. A first line of dashes is only a horizontal rule if a
@@ -152,32 +137,58 @@ fn front_matter_size(lines: [Span]) -> Int {
   for number in 1..lines.size {
     line = lines[number]
     if line.text.starts_with("---") or line.text == "..." { return number + 1 }
-    if fence_of(line, margin_of(line.text)) is not none { break }
+
+    var margin = Margin(line.text)
+    _ = margin.open_containers()
+    if fence_of(text_after(margin, line)) is not none { break }
   }
 
   0
 }
 
-fn Outline.read_fenced(edit self, line: Span, fence: Fence, take block: Block) -> State {
-  content = fence.content(line)
-  other = fence.matching_fence(content) else {
-    block.lines.push(content)
-    return :fenced(fence, block)
+fn Reader.read_fenced(edit self, line: Span, take margin: Margin, take block: OpenBlock) -> State {
+  other = block.fence.matching_fence(text_after(margin, line)) else {
+    _ = margin.pass_blanks(block.indent)
+    block.lines.push(line.from(margin.size))
+    return :fenced(block)
   }
 
   if other.info.text.is_empty() {
-    @blocks.push(block)
-    return :prose(:other)
+    @outline.blocks.push(Block { info: block.fence.info, lines: block.lines })
+    return :prose(none)
   }
 
   // Markdown would take this opening fence as text, and so hide the block that it opens.
-  @add_unclosed(block)
-  @read_prose(line, :other)
+  @add_unclosed(:fenced(block))
+  @read_prose(line, none)
+}
+
+fn Reader.read_line(edit self, line: Span, take state: State) -> State {
+  var margin = Margin(line.text)
+  is_inside = margin.stay_in(@containers) == @containers.size
+  if state is not :prose(_) and not is_inside {
+    @add_unclosed(state, [Note { text: "its list, quote or indentation has ended", at: line.at }])
+    return @read_prose(line, none)
+  }
+
+  match take state {
+    :prose(paragraph_line) => @read_prose(line, paragraph_line)
+    :comment(opened_at) => read_comment(line, opened_at)
+    :fenced(block) => @read_fenced(line, margin, block)
+  }
 }
 
 // An unclosed block isn't passed on, since there's no telling where it was meant to end.
-fn Outline.add_unclosed(edit self, block: Block) {
-  @faults.push(Fault { at: block.info.at, message: "this block has no closing fence" })
+fn Reader.add_unclosed(edit self, state: State, take notes: List<Note> = []) {
+  @outline.faults.push(match state {
+    :prose(_) => return
+    :comment(at) => Fault { at, message: "this comment has no closing -->", notes }
+    :fenced(block) => Fault {
+      at: block.fence.info.at,
+      message: "this block has no closing fence",
+      notes,
+    }
+  })
 }
 
 // Tools disagree on whether a CR by itself ends a line, so neither reading of it is safe.
@@ -195,21 +206,9 @@ pub fn read(draft: Str) -> Outline {
   }
 
   lines = split_lines(draft)
-  var outline = Outline { faults: lines.filter_map(line => lone_cr_fault(line)) }
-  var state = State.prose(:other)
-  for line in lines[front_matter_size(lines)..] {
-    state = match take state {
-      :prose(previous) => outline.read_prose(line, previous)
-      :comment(opened_at) => read_comment(line, opened_at)
-      :fenced(fence, block) => outline.read_fenced(line, fence, block)
-    }
-  }
-
-  match state {
-    :prose(_) => {}
-    :comment(at) => outline.faults.push(Fault { at, message: "this comment has no closing -->" })
-    :fenced(_, block) => outline.add_unclosed(block)
-  }
-
-  outline
+  outline = Outline { faults: lines.filter_map(line => lone_cr_fault(line)) }
+  var reader = Reader { outline }, state = State.prose(none)
+  for line in lines[front_matter_size(lines)..] { state = reader.read_line(line, state) }
+  reader.add_unclosed(state)
+  reader.outline
 }

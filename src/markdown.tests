@@ -29,7 +29,7 @@ test "dashes don't make a title of a rule, a list, a quote or code" {
 }
 
 test "a title is found just if the list or the quote before it has ended" {
-  expect titles(each("> a\n>\nOne\n===\n", "> a\n\n One\n===\n")) == ["One"]
+  expect titles(each("> a\n>\nOne\n===\n", "> a\n\n One\n===\n", "- # a\nOne\n---\n")) == ["One"]
   expect titles("1. a\n   ```x\n   ```\n   b\n---\n").is_empty()
 }
 
@@ -50,7 +50,15 @@ test "blocks are found with either fence, and with either line ending" {
 test "a block in a list or a quote loses just its margin" {
   expect blocks("1. ```abnf\n   a\n    b\n   ```\n") == ["abnf|a| b"]
   expect blocks("> ```abnf\n> > a\n>\n> ```\n") == ["abnf|> a|"]
-  expect blocks("      ```abnf\n      > a\n  b\n      ```\n") == ["abnf|> a|b"]
+  expect blocks("      ```abnf\n      > a\n    b\n      ```\n") == ["abnf|> a|b"]
+}
+
+test "a block that's indented as code ends where the code does" {
+  expect read("      ```abnf\n      > a\n  b\n      ```\n").faults.first() == Fault {
+    at: 9,
+    message: "this block has no closing fence",
+    notes: [Note { text: "its list, quote or indentation has ended", at: 24 }],
+  }
 }
 
 test "a fence may follow any kind of list marker" {

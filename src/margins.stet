@@ -1,0 +1,107 @@
+// Reads the margin of a line of Markdown: its indentation, quote marks and list markers.
+
+// What a line can be inside. An item's `width` is how many columns its text is indented by.
+pub type Container = quote | item(width: Int) | code
+
+// Any more indentation than this makes a line code.
+pub const max_indent = 3
+
+const tab_width = 4
+const blanks = ascii_set(" \t")
+const digits = ascii_set("0123456789")
+
+// The first `size` bytes of the line have been read. `column` may be partway through the next tab.
+pub type Margin { line: Str, pub readonly size: Int = 0, column: Int = 0 }
+
+pub fn Margin.new(line: Str) -> Margin { Margin { line } }
+
+fn Margin.rest(self) -> Str { @line[@size..] }
+
+// Returns how many columns it passed.
+pub fn Margin.pass_blanks(edit self, max_columns: Int) -> Int {
+  var passed = 0
+  while passed < max_columns and @line.get(@size) is some(byte) and blanks.has(byte) {
+    passed += 1
+    @column += 1
+    if byte == ' ' or @column % tab_width == 0 { @size += 1 }
+  }
+
+  passed
+}
+
+fn Margin.pass_marker(edit self, size: Int) {
+  @size += size
+  @column += size
+}
+
+// Passes the container's part of the margin, or returns false if the line isn't in it.
+fn Margin.enter(edit self, container: Container) -> Bool {
+  var inner = copy self
+  if container is :quote {
+    _ = inner.pass_blanks(max_indent)
+    if not inner.rest().starts_with(">") { return false }
+    inner.pass_marker(1)
+    _ = inner.pass_blanks(1)
+  } else {
+    width = if container is :item(own_width) { own_width } else { max_indent + 1 }
+    if inner.pass_blanks(width) < width and not inner.rest().is_empty() { return false }
+  }
+
+  (@size, @column) = (inner.size, inner.column)
+  true
+}
+
+// Returns how many of the containers the line is still in, counting from the outermost.
+pub fn Margin.stay_in(edit self, containers: [Container]) -> Int {
+  for depth, container in containers {
+    if not @enter(container) { return depth }
+  }
+
+  containers.size
+}
+
+pub fn is_horizontal_rule(text: Str) -> Bool {
+  mark = text.trim().bytes.last() else return false
+  mark is '-' | '*' | '_'
+    and text.bytes.all(byte => byte == mark or blanks.has(byte))
+    and text.bytes.count(byte => byte == mark) >= 3
+}
+
+fn list_marker_size(text: Str) -> Int? {
+  number_size = text.skip(0, digits)
+  mark = try text.get(number_size)
+  is_marker = if number_size > 0 { mark is '.' | ')' } else { mark is '-' | '*' | '+' }
+  is_apart = text.get(number_size + 1) is none | some(' ' | '\t')
+  if is_marker and is_apart and not is_horizontal_rule(text) { number_size + 1 } else { none }
+}
+
+fn Margin.open_item(edit self) -> Container? {
+  var inner = copy self
+  _ = inner.pass_blanks(max_indent)
+  inner.pass_marker(try list_marker_size(inner.rest()))
+  marker_width = inner.column - @column
+  (@size, @column) = (inner.size, inner.column)
+
+  // If the item is empty or begins with code, just one blank belongs to its marker.
+  gap = inner.pass_blanks(max_indent + 2)
+  own_gap = if gap > max_indent + 1 or inner.rest().is_empty() { 1 } else { gap }
+  _ = @pass_blanks(own_gap)
+  :item(marker_width + own_gap)
+}
+
+// Returns the containers that begin here, from the outermost.
+pub fn Margin.open_containers(edit self) -> List<Container> {
+  text_end = @line.trim_end().size
+  var opened = List<Container>()
+  while @size < text_end {
+    if @enter(:code) {
+      opened.push(:code)
+    } else if @enter(:quote) {
+      opened.push(:quote)
+    } else {
+      opened.push(@open_item() else break)
+    }
+  }
+
+  opened
+}
