@@ -83,6 +83,13 @@ test "a missing fence is a fault, and doesn't hide the next block" {
   expect read(draft).faults.map(fault => fault.at) == [3, 27]
 }
 
+test "what's shown as indented code or in <pre> opens nothing, and has no headings" {
+  shown =
+    each("    +--+\n    ~~~~\n    +--+", "    <!--", "<pre>\n~~~~\n</pre>", "<pre>\n# a\n</pre>")
+  draft = "{shown}\n\n```abnf\na\n```\n\n{shown}\n"
+  expect blocks(draft) == ["abnf|a"] and titles(draft).is_empty() and read(draft).faults.is_empty()
+}
+
 test "an unclosed comment is a fault" {
   expect read("a\n<!--\n```abnf\n```\n").faults
     == [Fault { at: 2, message: "this comment has no closing -->" }]
