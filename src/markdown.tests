@@ -123,3 +123,39 @@ test "every span is the draft's own text at its place" (pieces: List<Piece>) {
     expect draft[span.at..span.end()] == span.text
   }
 }
+
+table Display | before: Str       | margin: Str | after: Str {
+  spaces      | ""                | "    "      | ""
+  tab         | ""                | "\t"        | ""
+  in_list     | "- a\n"           | "      "    | ""
+  in_quote    | ">"               | ">     "    | ""
+  pre         | "<pre>"           | ""          | "</pre>"
+  with_class  | "<PRE class=art>" | ""          | "a</PRE>"
+  script      | "<script"         | ""          | "</script>"
+  style       | " <style>"        | ""          | "</style>"
+  textarea    | "<textarea>"      | ""          | "</textarea>"
+}
+
+table Art | text: Str {
+  tildes  | "~~~~"
+  ticks   | "````"
+  comment | "<!--"
+  pre     | "<pre>"
+  hash    | "# a"
+  word    | "a"
+  dashes  | "----"
+  nested  | "> - ~~~"
+  blank   | ""
+}
+
+test "no display changes what's found after it" (displays: List<(Display, List<Art>)>) {
+  var draft = ""
+  for (display, lines) in displays {
+    shown = lines.map(line => "{display.margin}{line.text}\n").join("")
+    draft.add("{display.before}\n{shown}{display.after}\nTitle\n===\n```top\n```\n")
+  }
+
+  expect blocks(draft) == List.filled<Text>(displays.size, "top")
+  expect titles(draft) == List.filled<Text>(displays.size, "Title")
+  expect read(draft).faults.is_empty()
+}
