@@ -31,8 +31,10 @@
 - Front matter has no headings. It opens with `---` on the first line, with no blank line next, and
   has to close before the first fence.
 - Lines end with LF or CR LF. A CR inside a line is a fault, so an example writes one as `\r`.
-- Fences count at any indentation, and in lists and quotes, but not in an HTML comment that begins a
-  line. A block is ignored unless its fence looks like one of rules or examples, as below.
+- A fence that says what it holds counts at any indentation, and in lists and quotes. Nothing else
+  counts in indented code. A block is ignored unless its fence looks like one of rules or examples.
+- Nothing counts in an HTML comment, `<pre>`, `<script>`, `<style>` or `<textarea>` that begins a
+  line, and each has to be closed. What's in any other HTML is read as Markdown.
 - Lists, quotes and indented code begin and end as in CommonMark, and a block loses just their margin.
   But any list marker may interrupt a paragraph, and a tab that's only partly margin is kept.
 - A block or a comment is a fault if it isn't closed inside its list, quote or indented code. So is a

@@ -16,9 +16,18 @@ type Fence { mark: u8, length: Int, info: Span }
 // `indent` is how far the fence is from the margin of its container.
 type OpenBlock { fence: Fence, indent: Int, lines: List<Span> = [] }
 
+// HTML whose contents aren't Markdown.
+table Literal | opening: Str | closing: Str  | noun: Str {
+  comment     | "<!--"       | "-->"         | "comment"
+  pre         | "<pre"       | "</pre>"      | "element"
+  script      | "<script"    | "</script>"   | "element"
+  style       | "<style"     | "</style>"    | "element"
+  textarea    | "<textarea"  | "</textarea>" | "element"
+}
+
 type State =
   | prose(paragraph_line: Span?)  // The line before, if the next one can carry on its paragraph.
-  | comment(opened_at: Int)
+  | literal(Literal, opened_at: Int)
   | fenced(OpenBlock)
 
 // `containers` are those that the last line was in.
@@ -84,10 +93,24 @@ fn is_underline(text: Str) -> Bool {
   marks.first() is some(mark) and mark is '=' | '-' and marks.all(byte => byte == mark)
 }
 
-// Returns the block or the comment that `rest` opens.
-fn opened_by(rest: Span, indent: Int) -> State? {
-  if fence_of(rest) is some(fence) { return :fenced(OpenBlock { fence, indent }) }
-  if rest.text.starts_with("<!--") { read_comment(rest, rest.at) } else { none }
+fn Literal.is_opened_by(self, text: Str) -> Bool {
+  text.first_bytes(@opening.size).equals_no_case_ascii(@opening)
+    and (self is :comment or text.get(@opening.size) is none | some(' ' | '\t' | '>'))
+}
+
+fn Literal.read_line(self, line: Span, opened_at: Int) -> State {
+  if line.text.lower_ascii().contains(@closing) { :prose(none) } else { :literal(self, opened_at) }
+}
+
+// Markdown opens nothing in indented code, where a row of tildes may be part of a diagram. But a
+// fence that says what it holds still counts, so that too much indentation can't hide its block.
+fn opened_by(rest: Span, indent: Int, is_code: Bool) -> State? {
+  if fence_of(rest) is some(fence) and not (is_code and fence.info.text.is_empty()) {
+    return :fenced(OpenBlock { fence, indent })
+  }
+
+  if is_code { return none }
+  (try Literal.all.first_where(kind => kind.is_opened_by(rest.text))).read_line(rest, rest.at)
 }
 
 fn is_paragraph_text(rest: Span) -> Bool {
@@ -111,7 +134,8 @@ fn Reader.read_prose(edit self, line: Span, paragraph_line: Span?) -> State {
   containers = @containers[..depth] + margin.open_containers()
   indent = margin.pass_blanks(max_indent)
   rest = line.from(margin.size)
-  if opened_by(rest, indent) is some(state) {
+  is_code = containers.has(:code)
+  if opened_by(rest, indent, is_code) is some(state) {
     @containers = containers
     return state
   }
@@ -122,11 +146,7 @@ fn Reader.read_prose(edit self, line: Span, paragraph_line: Span?) -> State {
   if paragraph_line is not none and carries_on { return :prose(line) }
 
   @containers = containers
-  :prose(if is_text and not @containers.has(:code) { line } else { none })
-}
-
-fn read_comment(line: Span, opened_at: Int) -> State {
-  if line.text.contains("-->") { :prose(none) } else { :comment(opened_at) }
+  :prose(if is_text and not is_code { line } else { none })
 }
 
 // Returns how many lines are front matter. A first line of dashes is only a horizontal rule if a
@@ -173,7 +193,7 @@ fn Reader.read_line(edit self, line: Span, take state: State) -> State {
 
   match take state {
     :prose(paragraph_line) => @read_prose(line, paragraph_line)
-    :comment(opened_at) => read_comment(line, opened_at)
+    :literal(kind, opened_at) => kind.read_line(line, opened_at)
     :fenced(block) => @read_fenced(line, margin, block)
   }
 }
@@ -182,7 +202,11 @@ fn Reader.read_line(edit self, line: Span, take state: State) -> State {
 fn Reader.add_unclosed(edit self, state: State, take notes: List<Note> = []) {
   @outline.faults.push(match state {
     :prose(_) => return
-    :comment(at) => Fault { at, message: "this comment has no closing -->", notes }
+    :literal(kind, at) => Fault {
+      at,
+      message: "this {kind.noun} has no closing {kind.closing}",
+      notes,
+    }
     :fenced(block) => Fault {
       at: block.fence.info.at,
       message: "this block has no closing fence",

@@ -90,6 +90,12 @@ test "what's shown as indented code or in <pre> opens nothing, and has no headin
   expect blocks(draft) == ["abnf|a"] and titles(draft).is_empty() and read(draft).faults.is_empty()
 }
 
+test "other HTML hides no blocks, and nor does an unclosed <pre> go unnoticed" {
+  expect blocks("{each("<details>", "<prefix>", "<pre>a</pre>")}\n```b\n```") == ["b"]
+  expect read("<pre>\n```b\n```").faults
+    == [Fault { at: 0, message: "this element has no closing </pre>" }]
+}
+
 test "an unclosed comment is a fault" {
   expect read("a\n<!--\n```abnf\n```\n").faults
     == [Fault { at: 2, message: "this comment has no closing -->" }]
