@@ -13,6 +13,13 @@ test "headings are found in both styles, without their decoration" {
     == ["1. One", "Two", "C#", "Three", "Four"]
 }
 
+test "a title keeps its own braces, and blanks around its marks make no difference" {
+  expect titles(`# The {#var} and {+var}`) == [`The {#var} and {+var}`]
+  expect titles(`# The {#var} form {#fragments}`) == [`The {#var} form`]
+  expect titles("# Two\t##") == ["Two"]
+  expect titles(each("--- \ntitle: A\n---\n", "---\n# comment\n... \n")).is_empty()
+}
+
 test "lines that only look like headings aren't" {
   expect titles("#hash\n    # code\n\n---\n- item\n---\n```\n# inside\n```\n").is_empty()
   expect titles("---\ntitle: A\n# comment\nipr: none\n---\n# Real\n") == ["Real"]
