@@ -172,3 +172,18 @@ test "no display changes what's found after it" (displays: List<(Display, List<A
   expect titles(draft) == List.filled<Text>(displays.size, "Title")
   expect read(draft).faults.is_empty()
 }
+
+table Word | text: Str {
+  plain    | "é"
+  sharp    | "C#"
+  fragment | `{#var}`
+  reserved | `{+var}`
+}
+
+test "a title is just its words, however it's decorated" (words: List<Word>, has_tabs: Bool) {
+  title = words.map(word => "{word.text} ").join("") + each("a", `{a}`)
+  anchor = each("", ` {#id}`, ` {#id .class}`)
+  gap = if has_tabs { "\t" } else { " " }
+  heading = each("#{gap}{title}{anchor}", "# {title}{gap}##{anchor}", "{title}{anchor}{gap}\n==")
+  expect titles("---{gap}\nkey: value\n---{gap}\n{heading}{gap}\n") == [title]
+}
