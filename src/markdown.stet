@@ -77,15 +77,15 @@ fn hash_heading(line: Span) -> Span? {
   if line.text.get(title_at) is some(byte) and not blanks.has(byte) { return none }
 
   title = without_anchor(line.from(title_at))
-  (words, last_word) = title.text.cut_last(' ')
-  is_closed = last_word is some(word) and word.bytes.all(byte => byte == '#')
-  if is_closed { Span { text: words, at: title.at }.trimmed() } else { title }
+  gap = title.text.bytes.find_last_where(byte => byte != '#') else return title
+  is_closed = blanks.has(title.text[gap])
+  if is_closed { Span { text: title.text[..gap], at: title.at }.trimmed() } else { title }
 }
 
 fn without_anchor(title: Span) -> Span {
-  has_anchor = title.text.trim_end().ends_with("\}")
-  text = if has_anchor { title.text.cut_text("\{#").0 } else { title.text[..] }
-  Span { text, at: title.at }.trimmed()
+  (words, some(braced)) = title.text.trim_end().cut_last('{') else return title.trimmed()
+  is_anchor = braced.starts_with("#") and braced.ends_with("\}")
+  if is_anchor { Span { text: words, at: title.at }.trimmed() } else { title.trimmed() }
 }
 
 fn is_underline(text: Str) -> Bool {
@@ -153,10 +153,10 @@ fn Reader.read_prose(edit self, line: Span, paragraph_line: Span?) -> State {
 // blank line follows it, or if nothing closes it before the first fence.
 fn front_matter_size(lines: [Span]) -> Int {
   [first, second, ..] = lines else return 0
-  if first.text != "---" or second.text.is_blank() { return 0 }
+  if first.text.trim_end() != "---" or second.text.is_blank() { return 0 }
   for number in 1..lines.size {
     line = lines[number]
-    if line.text.starts_with("---") or line.text == "..." { return number + 1 }
+    if line.text.starts_with("---") or line.text.trim_end() == "..." { return number + 1 }
 
     var margin = Margin(line.text)
     _ = margin.open_containers()
