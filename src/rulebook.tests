@@ -33,3 +33,7 @@ test "prose leaves a rule incomplete, unless it's repeated 0 times" {
 test "a syntax error causes no further faults" {
   expect faults_of("a = b\nb = one | two\nb = SP").is_empty()
 }
+
+test "a mended copy of a broken rule is checked" {
+  expect faults_of("a = SP* b\na = SP *b") == ["18: `b` is used in `a`, but never defined"]
+}
