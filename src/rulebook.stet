@@ -100,6 +100,15 @@ pub fn gather(take definitions: List<Definition>) -> Rulebook {
     }
   }
 
+  // Whatever could be read is still there to be checked.
+  claim every one in definitions {
+    if one.body is not none {
+      any kept: Definition {
+        result.has(kept) and kept.body is not none and kept.spelling == one.spelling
+      }
+    }
+  }
+
   spec given = definitions
   var book = Rulebook {}, spellings = Set<List<Text>>()
   for done, definition in take definitions {
