@@ -87,9 +87,9 @@ fn Rulebook.add(edit self, take definition: Definition) {
 }
 
 pub spec fn is_restated(definitions: [Definition], at: Int) -> Bool {
-  definitions.get(at) is some(again)
-    and again.body is not none
-    and any earlier in 0..at { definitions[earlier].spelling == again.spelling }
+  definitions.get(at) is some(again) and again.body is not none and any earlier in 0..at {
+    definitions[earlier].body is not none and definitions[earlier].spelling == again.spelling
+  }
 }
 
 // A definition that only restates an earlier one, as a collected grammar does, is left out.
@@ -113,7 +113,17 @@ pub fn gather(take definitions: List<Definition>) -> Rulebook {
   var book = Rulebook {}, spellings = Set<List<Text>>()
   for done, definition in take definitions {
     invariant every spelling: List<Text> {
-      spellings.has(spelling) == any at in 0..done { given[at].spelling == spelling }
+      spellings.has(spelling) == any at in 0..done {
+        given[at].body is not none and given[at].spelling == spelling
+      }
+    }
+
+    invariant every spelling: List<Text> {
+      if spellings.has(spelling) {
+        any kept: Definition {
+          book.has(kept) and kept.body is not none and kept.spelling == spelling
+        }
+      }
     }
 
     invariant every one: Definition {
@@ -121,7 +131,7 @@ pub fn gather(take definitions: List<Definition>) -> Rulebook {
         == any at in 0..done { identical(given[at], one) and not is_restated(given, at) }
     }
 
-    if spellings.add(definition.spelling) or definition.body is none { book.add(definition) }
+    if definition.body is none or spellings.add(definition.spelling) { book.add(definition) }
   }
 
   book
