@@ -9,7 +9,7 @@ repeat() { awk -v text="$1" -v count="$2" 'BEGIN { while (count-- > 0) printf "%
 expect_report() {
   { echo '~~~abnf'; cat rules; echo '~~~'; echo '~~~example valid'; cat example; printf '\n~~~\n'; } > draft.md
   code=0
-  "$PROGRAM" draft.md > out || code=$?
+  timeout 30 "$PROGRAM" draft.md > out || code=$?
   if [ "$code" != "$1" ] || ! grep -qF -- "$2" out; then
     echo "expected exit code $1 and '$2', but got $code and: $(head -c 500 out)"
     exit 1
@@ -44,4 +44,17 @@ expect_report 0 '20,001 rules, 1 example: no faults'
 # The deepest nesting that's allowed.
 { printf 'deep = '; repeat '*[SP ' 999; printf SP; repeat ']' 999; echo; } > rules
 printf '   ' > example
+expect_report 0 'no faults'
+
+# Prints a chain of $1 rules in which each uses the next as $2 says, with %d for that one's number.
+chain() {
+  awk -v count="$1" -v use="$2" 'BEGIN {
+    for (i = 0; i < count; i++) printf "r%d = " use "\n", i, i + 1
+    printf "r%d = SP\n", count
+  }'
+}
+
+# A chain of large counts.
+printf ' ' > example
+{ echo 'start = SP / "!" r0'; chain 8000 '1000000000r%d'; } > rules
 expect_report 0 'no faults'
