@@ -58,3 +58,27 @@ chain() {
 printf ' ' > example
 { echo 'start = SP / "!" r0'; chain 8000 '1000000000r%d'; } > rules
 expect_report 0 'no faults'
+
+# Long chains of each kind of use, with rules defined after they're used and before.
+for use in 'r%d' '1*(SP r%d)' 'SP (SP (SP r%d / start endless) / endless)'; do
+  for order in cat tac; do
+    { echo 'start = SP / "!" r0 / endless'; echo 'endless = endless'; chain 150000 "$use" | $order; } > rules
+    expect_report 1 '150,003 rules, 1 example: 1 fault'
+  done
+done
+
+# One rule with many parts.
+awk 'BEGIN {
+  printf "start = SP / \"!\""
+  for (i = 0; i < 150000; i++) printf " r%d", i
+  for (i = 0; i < 150000; i++) printf "\nr%d = SP\n", i
+}' > rules
+expect_report 0 'no faults'
+
+# One rule with many additions before its definition.
+awk 'BEGIN { for (i = 0; i < 200000; i++) printf "start =/ \"%d\"\n", i; print "start = SP" }' > rules
+expect_report 0 'no faults'
+
+# One long line with many faults.
+{ printf 'start = SP'; repeat ' / x' 10000; repeat ' ; comment' 500000; echo; } > rules
+expect_report 1 '10,000 faults'
