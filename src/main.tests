@@ -192,6 +192,14 @@ test "a long line is cut around the mark, and control characters are hidden" wit
   )
 }
 
+test "a long line is cut by characters, however many bytes they take" with scenarios {
+  draft = "```abnf\na = *%x10000\n```\n```example valid\n{"\u{10000}".repeat(99)}{"\u{10001}".repeat(99)}\n```"
+  with_draft(draft, () => {
+    expect run_command("d.md").stdout.lines()[1]
+      == "    ...{"\u{10000}".repeat(60)}{"\u{10001}".repeat(60)}..."
+  })
+}
+
 test "a draft that can't be read ends with 2" with scenarios {
   with_draft("", () => {
     expect run_command("x")

@@ -7,6 +7,9 @@ import ./faults { Fault, Span }
 // How many characters of a long line are shown on each side of the mark.
 const context_size = 60
 
+// Room for those, a line ending and one more to show that the line goes on, at 4 bytes each.
+const context_bytes = 4 * (context_size + 2)
+
 type Locator { draft: Str, lines: LineIndex, headings: [Span] }
 
 fn Locator.section(self, at: Int) -> Text {
@@ -18,9 +21,9 @@ fn Locator.section(self, at: Int) -> Text {
 
 // Returns the line that `at` is in, and a line with a mark under that place.
 fn Locator.excerpt(self, at: Int) -> List<Text> {
-  start = if @draft[..at].find_last('\n') is some(newline) { newline + 1 } else { 0 }
-  head = @draft[start..at].char_list()
-  tail = @draft[at..].cut('\n').0.trim_suffix("\r").char_list()
+  (earlier, line_start) = @draft[..at].last_bytes(context_bytes).cut_last('\n')
+  head = (line_start else earlier).char_list()
+  tail = @draft[at..].first_bytes(context_bytes).cut('\n').0.trim_suffix("\r").char_list()
 
   before = ellipsis(head) + printable(head.last_items(context_size))
   after = printable(tail.first_items(context_size)) + ellipsis(tail)

@@ -168,7 +168,8 @@ pub fn Rulebook.definition_faults(self) -> List<Fault> {
 fn Rulebook.rule_faults(self, rule: Rule) -> List<Fault> {
   claim every at: Int { has_fault_at(result, at) == @is_ill_defined(rule, at) }
 
-  holes = rule.definitions.flat_map(one => @holes(one, rule.name().text))
+  name = rule.name()
+  holes = rule.definitions.flat_map(one => @holes(one, name.text))
   prove every at: Int {
     has_fault_at(holes, at) == any one in rule.definitions { @has_hole(one, at) }
   }

@@ -1,4 +1,4 @@
-// Why the flags are exact once a round changes none of them.
+// Why the flags are exact once no rule is pending.
 part of finishing
 
 spec fn are_within(grammar: Grammar, flags: [Bool], levels: Int) -> Bool {
