@@ -3,6 +3,25 @@
 // What a line can be inside. An item's `width` is how many columns its text is indented by.
 pub type Container = quote | item(width: Int) | code
 
+// The containers that are open, from the outermost, and which of them are quotes.
+pub type Nesting { containers: List<Container> = [], quote_depths: List<Int> = [] }
+
+pub fn Nesting.new() -> Nesting { Nesting {} }
+
+pub fn Nesting.depth(self) -> Int { @containers.size }
+
+// Keeps the first `depth` containers, and opens the others inside them.
+pub fn Nesting.reopen(edit self, depth: Int, opened: [Container]) {
+  @containers.truncate(depth)
+  @quote_depths.truncate(@quote_depths.partition_point(own => own < depth))
+  for container in opened {
+    if container is :quote { @quote_depths.push(@containers.size) }
+    @containers.push(container)
+  }
+}
+
+pub fn Nesting.has_code_within(self, depth: Int) -> Bool { @containers[..depth].has(:code) }
+
 // Any more indentation than this makes a line code.
 pub const max_indent = 3
 
@@ -52,12 +71,17 @@ fn Margin.enter(edit self, container: Container) -> Bool {
 }
 
 // Returns how many of the containers the line is still in, counting from the outermost.
-pub fn Margin.stay_in(edit self, containers: [Container]) -> Int {
-  for depth, container in containers {
+pub fn Margin.stay_in(edit self, nesting: Nesting) -> Int {
+  for depth, container in nesting.containers {
+    // Only a quote needs more of a line that has ended, so a blank one is quick however deep it is.
+    if @rest().is_empty() {
+      return nesting.quote_depths.first_where(own => own >= depth) else nesting.depth()
+    }
+
     if not @enter(container) { return depth }
   }
 
-  containers.size
+  nesting.depth()
 }
 
 pub fn is_horizontal_rule(text: Str) -> Bool {

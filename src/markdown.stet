@@ -1,6 +1,6 @@
 // Finds a Markdown draft's headings and fenced blocks.
 import ./faults { Fault, Note, Span }
-import ./margins { Container, Margin, max_indent }
+import ./margins { Margin, Nesting, max_indent }
 
 pub data Block {
   // What follows the opening fence, such as "abnf".
@@ -30,8 +30,8 @@ type State =
   | literal(Literal, opened_at: Int)
   | fenced(OpenBlock)
 
-// `containers` are those that the last line was in.
-type Reader { outline: Outline, containers: List<Container> = [] }
+// `nesting` is what the last line was in.
+type Reader { outline: Outline, nesting: Nesting = Nesting() }
 
 const blanks = ascii_set(" \t")
 
@@ -121,9 +121,9 @@ fn is_paragraph_text(rest: Span) -> Bool {
 
 fn Reader.read_prose(edit self, line: Span, paragraph_line: Span?) -> State {
   var margin = Margin(line.text)
-  depth = margin.stay_in(@containers)
+  depth = margin.stay_in(@nesting)
   if paragraph_line is some(title)
-      and depth == @containers.size
+      and depth == @nesting.depth()
       and is_underline(text_after(margin, line).text) {
     if depth == 0 { @outline.headings.push(without_anchor(title)) }
     return :prose(none)
@@ -131,21 +131,21 @@ fn Reader.read_prose(edit self, line: Span, paragraph_line: Span?) -> State {
 
   if hash_heading(line) is some(title) { @outline.headings.push(title) }
 
-  containers = @containers[..depth] + margin.open_containers()
+  opened = margin.open_containers()
   indent = margin.pass_blanks(max_indent)
   rest = line.from(margin.size)
-  is_code = containers.has(:code)
+  is_code = not rest.text.is_blank() and (opened.has(:code) or @nesting.has_code_within(depth))
   if opened_by(rest, indent, is_code) is some(state) {
-    @containers = containers
+    @nesting.reopen(depth, opened)
     return state
   }
 
   // A paragraph keeps its containers open, however its later lines are indented.
   is_text = is_paragraph_text(rest)
-  carries_on = if containers.get(depth) is some(opened) { opened is :code } else { is_text }
+  carries_on = if opened.first() is some(outermost) { outermost is :code } else { is_text }
   if paragraph_line is not none and carries_on { return :prose(line) }
 
-  @containers = containers
+  @nesting.reopen(depth, opened)
   :prose(if is_text and not is_code { line } else { none })
 }
 
@@ -185,7 +185,7 @@ fn Reader.read_fenced(edit self, line: Span, take margin: Margin, take block: Op
 
 fn Reader.read_line(edit self, line: Span, take state: State) -> State {
   var margin = Margin(line.text)
-  is_inside = margin.stay_in(@containers) == @containers.size
+  is_inside = margin.stay_in(@nesting) == @nesting.depth()
   if state is not :prose(_) and not is_inside {
     @add_unclosed(state, [Note { text: "its list, quote or indentation has ended", at: line.at }])
     return @read_prose(line, none)

@@ -82,3 +82,7 @@ expect_report 0 'no faults'
 # One long line with many faults.
 { printf 'start = SP'; repeat ' / x' 10000; repeat ' ; comment' 500000; echo; } > rules
 expect_report 1 '10,000 faults'
+
+# Many blank lines in a deep list.
+{ printf '~~~abnf\na = SP\n~~~\n'; repeat '- ' 300000; echo a; repeat '\n' 300000; } > draft.md
+timeout 30 "$PROGRAM" draft.md > out
