@@ -81,6 +81,13 @@ spec fn has_example_fault(example: Example, book: Rulebook, start: RuleId, at: I
     and trial.is_shown_rightly(book, rule, example, at)
 }
 
+spec fn has_example_pass(example: Example, book: Rulebook, start: RuleId, at: Int) -> Bool {
+  opaque
+  rule_of(example, book, start) is some(rule)
+    and trial.is_marked_rightly(book, rule, example)
+    and trial.is_shown_rightly(book, rule, example, at)
+}
+
 data Trials { faults: List<Fault> = [], passes: List<Fault> = [] }
 
 fn try_examples(all: [Example], book: Rulebook, translated: Translation, start: RuleId) -> Trials {
@@ -93,6 +100,10 @@ fn try_examples(all: [Example], book: Rulebook, translated: Translation, start: 
 
   claim every fault in result.faults {
     any example in all { has_example_fault(example, book, start, fault.at) }
+  }
+
+  claim every pass in result.passes {
+    any example in all { has_example_pass(example, book, start, pass.at) }
   }
 
   var trials = Trials {}
@@ -138,6 +149,13 @@ pub fn check(draft: Str, start_names: [Text] = []) -> Findings {
           or has_fault_at(written.faults, at)
           or has_rule_fault(rules, roots, at)
           or any example in written.examples { has_example_fault(example, rules, roots[0], at) })
+    }
+  }
+
+  // An example that's rightly rejected is marked just as exactly.
+  claim if start_rules(rules, start_names) returns roots and roots.size > 0 {
+    succeeds and every pass in result.passes {
+      any example in written.examples { has_example_pass(example, rules, roots[0], pass.at) }
     }
   }
 

@@ -38,9 +38,20 @@ fn main() -> u8 {
     }
   }
 
+  claim before checker.check(_, starts) {
+    any cli.read<Options> returned given { given.start == starts }
+  }
+
   claim before report.write(_, shown, reported, _) {
     any checker.check(checked, _) returned found { checked == shown and found == reported }
   }
+
+  // It doesn't exit with 0 or 1 unless the whole report was written.
+  claim before io.write_stdout(printed) {
+    any report.write returned written { printed == written.bytes }
+  }
+
+  claim if result <= 1 { cli.read failed _ or io.write_stdout returned _ }
 
   options = cli.read<Options>("draftcheck") catch e { return cli.report(e) }
   contents = io.reader_or_stdin(options.draft.path()).read_all() catch e {

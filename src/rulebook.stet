@@ -78,6 +78,11 @@ fn Rulebook.add(edit self, take definition: Definition) {
     @has(other) == ((old self).has(other) or identical(other, definition))
   }
 
+  claim if (old @rules).is_empty() { @id_of(definition.name.text) == 0 }
+  claim every name: Text {
+    if (old self).id_of(name) == 0 { @id_of(name) == 0 }
+  }
+
   if @find(definition.name.text) is some(position) {
     @rules[position].definitions.push(definition)
   } else {
@@ -109,9 +114,13 @@ pub fn gather(take definitions: List<Definition>) -> Rulebook {
     }
   }
 
+  // The draft's first rule comes first, since that's where messages start by default.
+  claim if definitions.first() is some(first) { result.id_of(first.name.text) == 0 }
+
   spec given = definitions
   var book = Rulebook {}, spellings = Set<List<Text>>()
   for done, definition in take definitions {
+    invariant if done == 0 { book.rules.is_empty() } else { book.id_of(given[0].name.text) == 0 }
     invariant every spelling: List<Text> {
       spellings.has(spelling) == any at in 0..done {
         given[at].body is not none and given[at].spelling == spelling
