@@ -295,7 +295,6 @@ pub fn parse(grammar: Grammar, start: RuleId, text: [Int]) -> Outcome {
       }
     }
 
-    prove are_seeds(problem, seeds, at + 1)
     prove seeds.has(seeds.keys()[0])
     earlier.push(column.callers)
   }

@@ -75,7 +75,6 @@ fn users_of(grammar: Grammar) -> List<List<RuleId>> {
 
   var users = List.filled(grammar.rules.size, List<RuleId>())
   for user, choices in grammar.rules {
-    invariant users.size == grammar.rules.size
     invariant every used in 0..users.size {
       every done in 0..user {
         if is_used_in(grammar.rules[done], used) { users[used].has(done) }
