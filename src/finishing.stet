@@ -96,7 +96,9 @@ pub fn finishing_rules(grammar: Grammar) -> List<Bool> {
 
   users = users_of(grammar)
   var can_finish = List.filled(grammar.rules.size, false)
-  var pending = List.filled_by(grammar.rules.size, rule => Int(rule))
+
+  // Drafts mostly use a rule before they define it, so going backward takes fewer rounds.
+  var pending = List.filled_by(grammar.rules.size, rule => Int(rule)).reversed()
   spec var levels = 0
   while not pending.is_empty() {
     // Each flag that's set has an expansion to show for it, and any rule that's due one is pending.
