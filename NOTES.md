@@ -4,9 +4,15 @@
 - **What does a draft look like?** The spec names no format. The checker reads Markdown, with rules
   in ABNF (RFC 5234 and RFC 7405), and rules and examples in fenced blocks.
 - **Should other tools' fences be read, such as `{.abnf}` or `abnf9110`?** They're reported as faults
-  and not read. ABNF whose fence doesn't mention `abnf`, or that has no fence, isn't noticed at all.
-- **Unreachable from where?** From the draft's first rule, unless `--start` names others. An example
-  of a rule doesn't make that rule reachable.
+  and not read.
+- **Should ABNF that isn't marked be looked for?** Rules with no fence, or whose fence doesn't mention
+  `abnf`, aren't noticed, so a draft passes with a faulty one unless a marked rule uses it. The
+  alternative is to report any code that begins `name =`, which would also blame settings and formulas.
+- **Do drafts have diagrams in other HTML or XML, such as `<artwork>`?** That's read as Markdown, so
+  two rows of tildes there make a block, which hides any examples between them. The alternative is to
+  pass over more elements as `<pre>` is, and so over any rules inside them.
+- **Unreachable from where?** From the draft's first rule, even if that's `WSP =/ ...`, unless
+  `--start` names others. An example of a rule doesn't make that rule reachable.
 - **What is a character?** A Unicode code point, and not a byte. A grammar that spells out UTF-8
   byte by byte needs its examples written with `\xHH` escapes.
 - **Does a reading count if it could never be finished?** Yes. The mark is at the farthest character
@@ -36,7 +42,8 @@
 - Nothing counts in an HTML comment, `<pre>`, `<script>`, `<style>` or `<textarea>` that begins a
   line, and each has to be closed. What's in any other HTML is read as Markdown.
 - Lists, quotes and indented code begin and end as in CommonMark, and a block loses just their margin.
-  But any list marker may interrupt a paragraph, and a tab that's only partly margin is kept.
+  But any list marker may interrupt a paragraph, a blank line doesn't end an empty item, and a tab
+  that's only partly margin is kept.
 - A block or a comment is a fault if it isn't closed inside its list, quote or indented code. So is a
   block with an opening fence inside it, unless its own fence is longer or of the other kind.
 - A fence whose first letters are `example`, or that has the word `valid` or `invalid` among any
@@ -47,8 +54,8 @@
 - A draft with no rules is a fault. One with no examples isn't. A draft has to be UTF-8.
 - Each use of an undefined name is a fault. So is prose such as `<see RFC 3986>`, unless it's
   repeated 0 times.
-- A rule may be restated with the same tokens, as in a collected grammar. A different second
-  definition is a fault, and examples are then tried against both.
+- A rule may be restated with the same tokens, as in a collected grammar, and its faults are then
+  shown just at the first. A different second definition is a fault, and examples are tried on both.
 - `=/` may come before the `=` that it adds to, and may add to a core rule. A draft's own rule
   replaces the core rule of that name, without changing the other core rules.
 - A rule is reachable if a reachable rule mentions it, even under a count of 0.

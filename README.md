@@ -72,31 +72,37 @@ every draft, it's proved that:
 - Each undefined name, `=/` with nothing to add to, piece of prose, second definition, unreachable
   rule and rule that can never finish gets a fault at its place. A draft that has rules gets no
   others, apart from the examples' faults and those from reading. Names and prose aren't faulted in
-  a definition that has a syntax error, and one that repeats an earlier one's tokens is left out.
+  a definition that has a syntax error, and one that repeats an earlier readable one is left out.
+- Messages start from the rules that `--start` names, or else from the first rule that was read.
 - Each block that was found with `abnf` anywhere on its fence, or that was taken for an example, is
-  either read or reported.
+  either read or reported. A draft doesn't pass if any of its lines has a CR inside it.
 - A check finds no faults just if none of the above is wrong, nothing was unreadable and there's a
-  rule. Once the command has its options, it exits with 0 only after such a check of all its input.
+  rule. Once the command has its options, it exits with 0 only after such a check of all its input,
+  and with 0 or 1 only once its report is written. That it ever gets so far is only tested.
 - Checking a draft always ends, even on left recursion, and so does composing the report. That sets
   no limit on the time that they take.
 
 These are only tested:
 
-- Finding the headings and blocks, and telling which fences are examples'.
+- Finding the lines, headings and blocks, telling which fences are well-formed ones of rules or
+  examples, and passing on their contents in order, with nothing added.
 - Reading the text of ABNF and of examples, where each character is in the draft, the table of core
   rules, and the options.
 - The report: its sections, lines and columns, and the wording of each fault and of what was
   expected. The claims know a fault only by its place, so they don't tell two at one place apart.
 
 For those, the command is run on random drafts whose faults, sections, lines and columns are known
-beforehand. Verdicts, marks, expectations and dead rules are also compared with an independent
-model, starting from the text of random grammars.
+beforehand, and the Markdown reader on random nests of lists, quotes, code and HTML. Verdicts, marks,
+expectations and dead rules are also compared with an independent model, starting from the text of
+random grammars.
 
 The proofs don't rule out a crash, such as running out of memory. The translation checks at run time
 that a count's limits are in order and that no core rule names another.
+
 ## Speed
 
 With repetition or left recursion, time and memory normally grow in step with an example's length.
 A megabyte of JSON took 3 seconds and 1 GB. Right recursion takes quadratic time (6 seconds for a
-list of 10,000 items), and the most ambiguous grammars take cubic time (2 seconds for 1,000
-characters).
+list of 10,000 items), and so does a repetition of a repetition, such as `*(1*ALPHA / SP)` (9 seconds
+for a word of 10,000 letters). The most ambiguous grammars take cubic time (2 seconds for 1,000
+characters), and a large count multiplies that: `*998(1*ALPHA / SP)` took 4 seconds for 500 letters.
