@@ -211,3 +211,37 @@ test "a draft that can't be read ends with 2" with scenarios {
     expect run_command("").exit_code == 2
   })
 }
+
+// The text begins on line 7.
+fn after_one_rule(text: Str) -> Text { "# One\n\n```abnf\na = \"x\"\n```\n\n{text}\n" }
+
+const wrong_example = "```example valid\ny\n```\n"
+
+test "a diagram in <artwork> hides no example, and has no headings" with scenarios {
+  diagram = "<artwork>\n# x\n~~~~~~\n</artwork>\n"
+  expect_faults(after_one_rule("{diagram}\n{wrong_example}\n{diagram}"), """
+    d.md:13:1: section "One": this example is marked valid, but `a` rejects it at character 1, "y"
+        y
+        ^
+        expected "x" in `a` (section "One", line 4)
+
+    1 rule, 1 example: 1 fault
+    """)
+}
+
+test "a diagram may follow <figure> or close itself, but has to be closed" with scenarios {
+  figure = "<figure anchor=\"f\"><artwork><![CDATA[\n~~~~~~\n]]></artwork></figure>\n"
+  text = "{figure}\n<artwork src=\"a.svg\"/>\n\n{wrong_example}\n{figure}\n<sourcecode>"
+  expect_faults(after_one_rule(text), """
+    d.md:14:1: section "One": this example is marked valid, but `a` rejects it at character 1, "y"
+        y
+        ^
+        expected "x" in `a` (section "One", line 4)
+
+    d.md:21:1: section "One": this element has no closing </sourcecode>
+        <sourcecode>
+        ^
+
+    1 rule, 1 example: 2 faults
+    """)
+}
