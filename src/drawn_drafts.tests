@@ -26,6 +26,7 @@ table Decoy | text: Str {
   list      | "- # item\n  text\nmore\n---"
   code      | "    # code"
   comment   | "<!--\n# Old\n```abnf\nold = gone\n```\n-->"
+  diagram   | "<figure><artwork>\n# x\n~~~~\ny\n===\n</artwork></figure>"
   other     | "```sh\n# comment\ntitle\n===\n```"
   quoted    | "````markdown\n```abnf\nshown = gone\n```\n````"
 }

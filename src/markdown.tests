@@ -1,3 +1,4 @@
+import ./drawn_elements { Element }
 import ./drawn_margins { Nest }
 
 fn titles(draft: Str) -> List<Text> { read(draft).headings.map(heading => heading.text) }
@@ -171,6 +172,23 @@ test "no display changes what's found after it" (displays: List<(Display, List<A
   expect blocks(draft) == List.filled<Text>(displays.size, "top")
   expect titles(draft) == List.filled<Text>(displays.size, "Title")
   expect read(draft).faults.is_empty()
+}
+
+test "nothing counts in an element, and all does after it" (drawn: List<(Element, List<Art>)>) {
+  var draft = ""
+  for (element, lines) in drawn {
+    shown = element.around(lines.map(line => line.text).join("\n"))
+    draft.add("{shown}Title\n===\n```top\n```\n")
+  }
+
+  expect blocks(draft) == List.filled<Text>(drawn.size, "top")
+  expect titles(draft) == List.filled<Text>(drawn.size, "Title")
+  expect read(draft).faults.is_empty()
+}
+
+test "an element with no closing tag is a fault, unless it closes itself" (element: Element) {
+  places: List<Int> = if element.closes_itself() { [] } else { [element.at()] }
+  expect read(element.opening()).faults.map(fault => fault.at) == places
 }
 
 table Word | text: Str {

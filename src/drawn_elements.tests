@@ -1,0 +1,52 @@
+// Random elements of RFC XML, with their opening tags spelled in many ways.
+
+table Name   | opening: Str | closing: Str {
+  artwork    | "artwork"    | "</artwork>"
+  sourcecode | "sourcecode" | "]]></sourcecode></figure>"
+  capitals   | "ArtWork"    | "</ARTWORK>"
+}
+
+// What comes before the element on its first line, and before each of its other lines.
+table Lead   | first: Str                      | margin: Str {
+  bare       | ""                              | ""
+  indented   | "   "                           | ""
+  figure     | "<figure>"                      | ""
+  blanks     | " <FIGURE > \t    "             | ""
+  attributes | `<figure title="é > b" a='/>'>` | ""
+  nested     | "> - <figure>"                  | ">   "
+}
+
+table Attribute | text: Str {
+  plain         | ` type="ascii-art"`
+  unquoted      | "\talt=it's"
+  arrow         | ` alt="a -> é's"`
+  like_an_end   | ` alt = '"/>'`
+  blank         | " "
+}
+
+// How the opening tag goes on after those attributes.
+table Ending  | text: Str       | is_closed: Bool {
+  plain       | ">"             | false
+  cdata       | "><![CDATA["    | false
+  before_tag  | "><br/>"        | false
+  later_line  | "\nsrc=\"a\"/>" | false
+  closed      | "/>"            | true
+  before_text | "/></figure> a" | true
+}
+
+pub data Element { lead: Lead, name: Name, attributes: List<Attribute>, ending: Ending }
+
+pub fn Element.closes_itself(self) -> Bool { @ending.is_closed }
+
+// Where its `<` is.
+pub fn Element.at(self) -> Int { @lead.first.size }
+
+// Returns whole lines, with `rest` straight after the opening tag.
+pub fn Element.opening(self, rest: Str = "") -> Text {
+  tag = "<{@name.opening}{@attributes.map(one => one.text).join("")}{@ending.text}"
+  @lead.first + (tag + rest).replace("\n", "\n{@lead.margin}") + "\n"
+}
+
+pub fn Element.around(self, contents: Str) -> Text {
+  if @closes_itself() { @opening() } else { @opening("\n{contents}\n{@name.closing}") }
+}
