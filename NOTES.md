@@ -8,9 +8,6 @@
 - **Should ABNF that isn't marked be looked for?** Rules with no fence, or whose fence doesn't mention
   `abnf`, aren't noticed, so a draft passes with a faulty one unless a marked rule uses it. The
   alternative is to report any code that begins `name =`, which would also blame settings and formulas.
-- **Do drafts have diagrams in other HTML or XML, such as `<artwork>`?** That's read as Markdown, so
-  two rows of tildes there make a block, which hides any examples between them. The alternative is to
-  pass over more elements as `<pre>` is, and so over any rules inside them.
 - **Unreachable from where?** From the draft's first rule, even if that's `WSP =/ ...`, unless
   `--start` names others. An example of a rule doesn't make that rule reachable.
 - **What is a character?** A Unicode code point, and not a byte. A grammar that spells out UTF-8
@@ -39,8 +36,7 @@
 - Lines end with LF or CR LF. A CR inside a line is a fault, so an example writes one as `\r`.
 - A fence that says what it holds counts at any indentation, and in lists and quotes. Nothing else
   counts in indented code. A block is ignored unless its fence looks like one of rules or examples.
-- Nothing counts in an HTML comment, `<pre>`, `<script>`, `<style>` or `<textarea>` that begins a
-  line, and each has to be closed. What's in any other HTML is read as Markdown.
+- A tag ends at its first `>` that isn't in a quoted value, and its name may be in either case.
 - Lists, quotes and indented code begin and end as in CommonMark, and a block loses just their margin.
   But any list marker may interrupt a paragraph, a blank line doesn't end an empty item, and a tab
   that's only partly margin is kept.

@@ -56,6 +56,16 @@ An example is the block's lines, with LF between them and nothing after the last
 | `+each-line` | Each line is an example of its own, even a blank one. |
 | `+escapes` | `\\`, `\n`, `\r`, `\t`, `\xHH` and `\u{H...}` stand for characters, and a `\` at the end of a line drops that line's ending. |
 
+## What isn't checked
+
+ABNF that isn't marked isn't looked for. Rules with no fence, or whose fence doesn't mention `abnf`,
+aren't noticed, so a draft can pass with a faulty one.
+
+An HTML comment, `<pre>`, `<script>`, `<style>`, `<textarea>`, `<artwork>` or `<sourcecode>` that
+begins a line is passed over, with any headings and fences in it, and has to be closed. The last two
+may also come straight after a `<figure>` tag that begins the line, and are already closed if their
+opening tag ends with `/>` on its first line. What's in any other HTML is read as Markdown.
+
 ## What's proved, and what's tested
 
 The proofs are about the rules and examples once they've been read from the draft. src/meaning.stet

@@ -16,13 +16,16 @@ type Fence { mark: u8, length: Int, info: Span }
 // `indent` is how far the fence is from the margin of its container.
 type OpenBlock { fence: Fence, indent: Int, lines: List<Span> = [] }
 
-// HTML whose contents aren't Markdown.
-table Literal | opening: Str | closing: Str  | noun: Str {
-  comment     | "<!--"       | "-->"         | "comment"
-  pre         | "<pre"       | "</pre>"      | "element"
-  script      | "<script"    | "</script>"   | "element"
-  style       | "<style"     | "</style>"    | "element"
-  textarea    | "<textarea"  | "</textarea>" | "element"
+// HTML whose contents aren't Markdown. The elements of RFC XML may follow <figure>, and may close
+// themselves.
+table Literal | opening: Str  | closing: Str    | noun: Str | is_xml: Bool {
+  comment     | "<!--"        | "-->"           | "comment" | false
+  pre         | "<pre"        | "</pre>"        | "element" | false
+  script      | "<script"     | "</script>"     | "element" | false
+  style       | "<style"      | "</style>"      | "element" | false
+  textarea    | "<textarea"   | "</textarea>"   | "element" | false
+  artwork     | "<artwork"    | "</artwork>"    | "element" | true
+  sourcecode  | "<sourcecode" | "</sourcecode>" | "element" | true
 }
 
 type State =
@@ -93,9 +96,42 @@ fn is_underline(text: Str) -> Bool {
   marks.first() is some(mark) and mark is '=' | '-' and marks.all(byte => byte == mark)
 }
 
-fn Literal.is_opened_by(self, text: Str) -> Bool {
-  text.first_bytes(@opening.size).equals_no_case_ascii(@opening)
-    and (self is :comment or text.get(@opening.size) is none | some(' ' | '\t' | '>'))
+// Returns the tag that `text` begins with, or all of `text` if the tag goes on past it. A `>` in a
+// quoted value doesn't end a tag.
+fn first_tag(text: Str) -> Str {
+  var quote: u8? = none
+  for at, byte in text.bytes {
+    if quote is not none {
+      if quote == byte { quote = none }
+    } else if byte == '>' {
+      return text[..at + 1]
+    } else if byte is '"' | '\'' and text[..at].trim_end().ends_with("=") {
+      quote = byte
+    }
+  }
+
+  text
+}
+
+fn starts_with_tag(text: Str, opening: Str) -> Bool {
+  text.first_bytes(opening.size).equals_no_case_ascii(opening)
+    and text.get(opening.size) is none | some(' ' | '\t' | '>')
+}
+
+fn Literal.is_opened_by(self, tag: Str) -> Bool {
+  if self is :comment { return tag.starts_with(@opening) }
+  starts_with_tag(if @is_xml { tag.trim_suffix("/>") } else { tag }, @opening)
+}
+
+// Returns the comment or the element that `rest` opens, and the line from its `<`.
+fn literal_of(rest: Span) -> (Literal, Span)? {
+  has_figure = starts_with_tag(rest.text, "<figure")
+  start = if has_figure { rest.from(first_tag(rest.text).size).trimmed() } else { rest }
+  if not start.text.starts_with("<") { return none }
+
+  tag = first_tag(start.text)
+  kind = try Literal.all.first_where(kind => kind.is_opened_by(tag))
+  if kind.is_xml or not has_figure { (kind, start) } else { none }
 }
 
 fn Literal.read_line(self, line: Span, opened_at: Int) -> State {
@@ -110,7 +146,9 @@ fn opened_by(rest: Span, indent: Int, is_code: Bool) -> State? {
   }
 
   if is_code { return none }
-  (try Literal.all.first_where(kind => kind.is_opened_by(rest.text))).read_line(rest, rest.at)
+  (kind, start) = try literal_of(rest)
+  if kind.is_xml and first_tag(start.text).ends_with("/>") { return :prose(none) }
+  kind.read_line(start, start.at)
 }
 
 fn is_paragraph_text(rest: Span) -> Bool {

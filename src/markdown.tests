@@ -104,6 +104,26 @@ test "other HTML hides no blocks, and nor does an unclosed <pre> go unnoticed" {
     == [Fault { at: 0, message: "this element has no closing </pre>" }]
 }
 
+test "only <artwork> and <sourcecode> count after <figure>, and only straight after it" {
+  line = each(
+    "<figure>",
+    "<figure><pre>",
+    "<figure><!--",
+    "<figure><artworks>",
+    "<figures><artwork>",
+    "<figure><name>a</name><artwork>",
+    "<figure title='><artwork>'>",
+    "a <figure><artwork>",
+    "    <figure><artwork>",
+  )
+  expect blocks("{line}\n```b\n```") == ["b"]
+}
+
+test "only <artwork> and <sourcecode> close themselves" {
+  expect read(each("<pre />", "<script src='a'/>")).faults.map(fault => fault.at) == [0]
+  expect read("{each("<artwork/>", "<figure><sourcecode/>")}\n---\n") == Outline {}
+}
+
 test "an unclosed comment is a fault" {
   expect read("a\n<!--\n```abnf\n```\n").faults
     == [Fault { at: 2, message: "this comment has no closing -->" }]
