@@ -245,3 +245,21 @@ test "a diagram may follow <figure> or close itself, but has to be closed" with 
     1 rule, 1 example: 2 faults
     """)
 }
+
+test "an example between two rows of tildes in other HTML is a fault" with scenarios {
+  diagram = "<div>\n~~~~~~\n</div>\n"
+  expect_faults(after_one_rule("{diagram}\n{wrong_example}\n{diagram}"), """
+    d.md:11:4: section "One": this block isn't checked: it's inside another block
+        ```example valid
+           ^
+        the outer block opens (section "One", line 8)
+
+    1 rule, 0 examples: 1 fault
+    """)
+}
+
+test "a block that's marked markdown may show an example" with scenarios {
+  with_draft(after_one_rule("````markdown\n{wrong_example}\n````"), () => {
+    expect run_command("d.md") == CommandResult { stdout: "1 rule, 0 examples: no faults\n" }
+  })
+}
