@@ -76,6 +76,41 @@ test "an example in a list or a quote is the text that Markdown shows" {
   expect marked_text(after_digit_rule(block)) == ["12"]
 }
 
+table Row     | text: Str {
+  tildes      | "~~~"
+  more_tildes | "~~~~~~"
+  ticks       | "```"
+  more_ticks  | "``````"
+}
+
+table Place | first: Str | rest: Str {
+  top       | ""         | ""
+  in_html   | "<div>\n"  | ""
+  indented  | "   "      | "   "
+  as_code   | "\t "      | "\t "
+  quoted    | "> "       | "> "
+  listed    | "1. "      | "   "
+  nested    | "- >* "    | "  >   "
+}
+
+fn Place.with_lines(self, lines: Str) -> Text { @first + lines.replace("\n", "\n{@rest}") + "\n" }
+
+data Strays { before: List<(Place, Row)>, after: List<(Place, Row)> }
+
+fn rows_of(strays: [(Place, Row)]) -> Text {
+  strays.map(((place, row)) => place.with_lines(row.text)).join("")
+}
+
+test "no stray rows let a faulty block pass" (strays: Strays, place: Place, fence: Row) {
+  faulty = each("abnf\nb = nope", "example valid\nx", "example invalid\n1")
+  block = place.with_lines("{fence.text}{faulty}\n{fence.text}")
+
+  // One of these often closes what the others leave open.
+  last = each(Row.all).text
+  draft = after_digit_rule(rows_of(strays.before) + block + rows_of(strays.after) + last)
+  expect not check(draft).faults.is_empty()
+}
+
 test "a damaged draft still gets a report" (changes: List<(u16, Char?)>, cut: u16?) {
   var chars = sample.char_list()
   for (position, replacement) in changes.first_items(20) {

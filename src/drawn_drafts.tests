@@ -52,7 +52,21 @@ table Content  | info: Str                          | text: Str                 
   near_example | "^example-valid"                   | "1"                                       | 0          | 0             | "expected `example valid`"
 }
 
-type Part = heading(Heading) | decoy(Decoy) | block(Content, Margin, has_tildes: Bool)
+// An ignored block that's put around another.
+table Cover   | fence: Str | info: Str       | is_on_purpose: Bool {
+  tildes      | "~~~~~~"   | ""              | false
+  ticks       | "````"     | ""              | false
+  later_word  | "~~~~~"    | "text markdown" | false
+  longer_word | "````"     | "mdx"           | false
+  markdown    | "~~~~~"    | "Markdown"      | true
+  md          | "````"     | " MD title"     | true
+}
+
+type Part =
+  | heading(Heading)
+  | decoy(Decoy)
+  | block(Content, Margin, has_tildes: Bool)
+  | covered(Content, Margin, has_tildes: Bool, Cover, cover_margin: Margin)
 
 table Opening  | text: Str {
   prose        | "text"
@@ -97,6 +111,14 @@ fn Draft.add_heading(edit self, heading: Heading) {
   @add(heading.text)
 }
 
+fn Margin.block(self, fence: Str, info: Str, text: Str) -> Text {
+  @first + "{fence}{info}\n{text}\n{fence}".replace("\n", "\n{@rest}")
+}
+
+fn fence_with(has_tildes: Bool) -> Text {
+  if has_tildes { "~~~~" } else { "```" }
+}
+
 pub fn Plan.draft(self) -> Draft {
   var draft = Draft {}
   draft.add(@opening.text)
@@ -107,11 +129,14 @@ pub fn Plan.draft(self) -> Draft {
       :heading(heading) => draft.add_heading(heading)
       :decoy(decoy) => draft.add(decoy.text)
       :block(content, margin, has_tildes) => {
-        fence = if has_tildes { "~~~~" } else { "```" }
-        block = "{fence}{content.info}\n{content.text}\n{fence}"
-        draft.add(margin.first + block.replace("\n", "\n{margin.rest}"), content.words)
+        draft.add(margin.block(fence_with(has_tildes), content.info, content.text), content.words)
         draft.rule_count += content.rules
         draft.example_count += content.examples
+      }
+      :covered(content, margin, has_tildes, cover, cover_margin) => {
+        info = (if cover.is_on_purpose { "" } else { " ^" }) + content.info.replace("^", "")
+        inner = margin.block(fence_with(has_tildes), info, content.text.replace("^", ""))
+        draft.add(cover_margin.block(cover.fence, cover.info, inner), "inside another block")
       }
     }
   }
@@ -124,13 +149,19 @@ pub fn Plan.text(self) -> Text {
   if @has_last_ending { text } else { text.trim_end() }
 }
 
-// A plan that has each kind of block in each margin, after every kind of heading and decoy.
+// A plan that has each kind of block in each margin, both bare and covered, after every kind of
+// heading and decoy.
 pub fn full_plan() -> Plan {
   var parts = List<Part>()
   for number, content in Content.all {
     parts.push(:heading(Heading.all[number % Heading.all.size]))
     parts.push(:decoy(Decoy.all[number % Decoy.all.size]))
-    for margin in Margin.all { parts.push(:block(content, margin, number % 2 == 0)) }
+    for turn, margin in Margin.all {
+      parts.push(:block(content, margin, number % 2 == 0))
+      cover = Cover.all[(number + turn) % Cover.all.size]
+      cover_margin = Margin.all[number % Margin.all.size]
+      parts.push(:covered(content, margin, number % 2 == 0, cover, cover_margin))
+    }
   }
 
   Plan { opening: :front_matter, title: none, parts, has_crlf: false, has_last_ending: true }
