@@ -26,6 +26,8 @@
 5. A draft never passes because something in it went unchecked. A rule or an example that can't be
    read is a fault, and so is an example whose verdict depends on a missing rule.
 6. Each fault is shown with the section and the line that it's really in.
+7. A stray row of tildes or backticks never lets a draft pass with a fenced block of rules or
+   examples unchecked.
 
 ## Other rules
 - A section is named by the nearest heading above, as it's written. Columns count code points from 1.
@@ -42,6 +44,7 @@
   that's only partly margin is kept.
 - A block or a comment is a fault if it isn't closed inside its list, quote or indented code. So is a
   block with an opening fence inside it, unless its own fence is longer or of the other kind.
+- A heading inside a block doesn't count, even if that block may be two rows of a diagram.
 - A fence whose first letters are `example`, or that has the word `valid` or `invalid` among any
   punctuation, has to be a well-formed example header. So `example-valid` is a fault.
 - Any other fence with `abnf` in it is a fault, unless that's its whole first word. So `{.abnf}` and

@@ -66,6 +66,10 @@ begins a line is passed over, with any headings and fences in it, and has to be 
 may also come straight after a `<figure>` tag that begins the line, and are already closed if their
 opening tag ends with `/>` on its first line. What's in any other HTML is read as Markdown.
 
+So two rows of tildes in a `<div>` make a fenced block, which is ignored like any other that isn't
+marked as rules or examples. A fence of rules or examples inside an ignored block is a fault, and
+isn't read. To show one on purpose, make `markdown` or `md` the first word of the outer fence.
+
 ## What's proved, and what's tested
 
 The proofs are about the rules and examples once they've been read from the draft. src/meaning.stet

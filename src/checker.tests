@@ -111,6 +111,14 @@ test "no stray rows let a faulty block pass" (strays: Strays, place: Place, fenc
   expect not check(draft).faults.is_empty()
 }
 
+test "only a fence of rules or examples is a fault inside a block, and only if that's ignored" {
+  line = each("```json", "```text example", "``abnf", "```abnf```", "a ```abnf", "-```abnf")
+  expect marked_text(after_digit_rule("~~~\n{line}\n~~~")).is_empty()
+  expect marked_text(after_digit_rule("~~~example invalid\n```abnf\n~~~")).is_empty()
+  expect marked_text(after_digit_rule("~~~abnf9110\n```abnf\n~~~")) == ["abnf9110"]
+  expect marked_text(after_digit_rule("~~~unclosed\n```abnf\n```")) == ["unclosed"]
+}
+
 test "a damaged draft still gets a report" (changes: List<(u16, Char?)>, cut: u16?) {
   var chars = sample.char_list()
   for (position, replacement) in changes.first_items(20) {

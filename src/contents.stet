@@ -1,7 +1,7 @@
 // Gathers the rules and the examples from all of a draft's blocks.
 import ./abnf { Definition }
 import ./examples { Example }
-import ./faults { Fault }
+import ./faults { Fault, Note, Span }
 import ./markdown { Block }
 
 pub data Contents {
@@ -17,10 +17,42 @@ pub spec fn has_all<T: Exact>(whole: [T], items: [T]) -> Bool {
   }
 }
 
+// Whether the fence looks like one of rules or examples.
+fn needs_checking(info: Span) -> Bool {
+  examples.is_example(info) or info.text.lower_ascii().contains("abnf")
+}
+
+fn shows_markdown(block: Block) -> Bool {
+  block.info.text.lower_ascii().words().first() is some("markdown" | "md")
+}
+
+// Whether each line of the block that looks like a fence of rules or examples has a fault.
+spec fn reports_inner_fences(found: [Fault], block: Block) -> Bool {
+  every line in block.lines {
+    if markdown.fence_info(line) is some(info) and needs_checking(info) {
+      faults.has_fault_at(found, info.at)
+    }
+  }
+}
+
+// Two rows of tildes in diagrams make a block too, and nobody can tell that from one that's meant.
+fn inner_fence_faults(block: Block) -> List<Fault> {
+  claim reports_inner_fences(result, block)
+
+  block.lines
+    .filter_map(line => markdown.fence_info(line))
+    .filter(info => needs_checking(info))
+    .map(info => Fault {
+      at: info.at,
+      message: "this block isn't checked: it's inside another block",
+      notes: [Note { text: "the outer block opens", at: block.info.at }],
+    })
+}
+
 fn Contents.add(edit self, block: Block) {
   claim has_all(@definitions, old @definitions) and has_all(@examples, old @examples)
   claim has_all(@faults, old @faults)
-  claim if examples.is_example(block) {
+  claim if examples.is_example(block.info) {
     found = examples.read(block)
     has_all(@examples, found.examples) and has_all(@faults, found.faults)
   } else if block.info.text.lower_ascii().contains("abnf") {
@@ -29,8 +61,10 @@ fn Contents.add(edit self, block: Block) {
       or (has_all(@definitions, found.definitions) and has_all(@faults, found.faults))
   }
 
+  claim needs_checking(block.info) or shows_markdown(block) or reports_inner_fences(@faults, block)
+
   info = block.info.text.lower_ascii()
-  if examples.is_example(block) {
+  if examples.is_example(block.info) {
     found = examples.read(block)
     @examples.append(found.examples)
     @faults.append(found.faults)
@@ -43,6 +77,8 @@ fn Contents.add(edit self, block: Block) {
       at: block.info.at,
       message: "this block isn't checked: a block of rules begins with the word `abnf`",
     })
+  } else if not shows_markdown(block) {
+    @faults.append(inner_fence_faults(block))
   }
 }
 
@@ -50,7 +86,7 @@ pub fn of(blocks: [Block]) -> Contents {
   // No block is passed over if its fence looks like an example's, or has "abnf" anywhere in it.
   // Either the fence is a fault, or all that's read from the block is kept.
   claim every block in blocks {
-    if examples.is_example(block) {
+    if examples.is_example(block.info) {
       found = examples.read(block)
       has_all(result.examples, found.examples) and has_all(result.faults, found.faults)
     } else if block.info.text.lower_ascii().contains("abnf") {
@@ -58,6 +94,13 @@ pub fn of(blocks: [Block]) -> Contents {
       faults.has_fault_at(result.faults, block.info.at)
         or (has_all(result.definitions, found.definitions) and has_all(result.faults, found.faults))
     }
+  }
+
+  // Nor is such a fence passed over inside an ignored block, unless that's marked as Markdown.
+  claim every block in blocks {
+    needs_checking(block.info)
+      or shows_markdown(block)
+      or reports_inner_fences(result.faults, block)
   }
 
   var contents = Contents {}

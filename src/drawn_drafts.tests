@@ -106,6 +106,13 @@ fn Draft.add(edit self, text: Str, words: Str = "") {
   @lines.push("")
 }
 
+// Adds some lines in which the checker reads this content.
+fn Draft.add_read(edit self, text: Str, content: Content) {
+  @add(text, content.words)
+  @rule_count += content.rules
+  @example_count += content.examples
+}
+
 fn Draft.add_heading(edit self, heading: Heading) {
   @section = "section \"§{@lines.size}\""
   @add(heading.text)
@@ -128,15 +135,21 @@ pub fn Plan.draft(self) -> Draft {
     match part {
       :heading(heading) => draft.add_heading(heading)
       :decoy(decoy) => draft.add(decoy.text)
-      :block(content, margin, has_tildes) => {
-        draft.add(margin.block(fence_with(has_tildes), content.info, content.text), content.words)
-        draft.rule_count += content.rules
-        draft.example_count += content.examples
-      }
+      :block(content, margin, has_tildes) =>
+        draft.add_read(margin.block(fence_with(has_tildes), content.info, content.text), content)
       :covered(content, margin, has_tildes, cover, cover_margin) => {
-        info = (if cover.is_on_purpose { "" } else { " ^" }) + content.info.replace("^", "")
-        inner = margin.block(fence_with(has_tildes), info, content.text.replace("^", ""))
-        draft.add(cover_margin.block(cover.fence, cover.info, inner), "inside another block")
+        draft.add("This ends any list.")
+        fence = fence_with(has_tildes)
+
+        // A bare row opens nothing in indented code, so the block after it is read.
+        if cover.info == "" and cover_margin is :indented | :tabbed {
+          inner = margin.block(fence, content.info, content.text)
+          draft.add_read(cover_margin.block(cover.fence, "", inner), content)
+        } else {
+          info = (if cover.is_on_purpose { "" } else { " ^" }) + content.info.replace("^", "")
+          inner = margin.block(fence, info, content.text.replace("^", ""))
+          draft.add(cover_margin.block(cover.fence, cover.info, inner), "inside another block")
+        }
       }
     }
   }

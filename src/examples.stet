@@ -37,9 +37,9 @@ type Header {
 
 // A mark anywhere on the fence counts, whatever punctuation is around it, so that a mistyped header
 // is reported and not passed over.
-pub fn is_example(block: Block) -> Bool {
-  info = block.info.text.lower_ascii()
-  words = info.bytes.split_where(byte => not byte.is_letter()).filter(word => not word.is_empty())
+pub fn is_example(info: Span) -> Bool {
+  text = info.text.lower_ascii()
+  words = text.bytes.split_where(byte => not byte.is_letter()).filter(word => not word.is_empty())
   (words.first() is some(first) and first.starts_with("example"))
     or words.any(word => word == "valid".bytes or word == "invalid".bytes)
 }

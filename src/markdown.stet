@@ -66,6 +66,13 @@ fn fence_of(rest: Span) -> Fence? {
   Fence { mark, length, info }
 }
 
+// If the line looks like a fence after any blanks, quote marks and list markers, returns its info.
+pub fn fence_info(line: Span) -> Span? {
+  var margin = Margin(line.text)
+  _ = margin.open_containers()
+  fence_of(text_after(margin, line))?.info
+}
+
 // Returns the fence that `rest` begins with, if it's one that could close the block.
 fn Fence.matching_fence(self, rest: Span) -> Fence? {
   fence = try fence_of(rest)
@@ -195,10 +202,7 @@ fn front_matter_size(lines: [Span]) -> Int {
   for number in 1..lines.size {
     line = lines[number]
     if line.text.starts_with("---") or line.text.trim_end() == "..." { return number + 1 }
-
-    var margin = Margin(line.text)
-    _ = margin.open_containers()
-    if fence_of(text_after(margin, line)) is not none { break }
+    if fence_info(line) is not none { break }
   }
 
   0
