@@ -263,3 +263,13 @@ test "a block that's marked markdown may show an example" with scenarios {
     expect run_command("d.md") == CommandResult { stdout: "1 rule, 0 examples: no faults\n" }
   })
 }
+
+test "rules in an element are a fault, and aren't read" with scenarios {
+  expect_faults(after_one_rule("<sourcecode type=\"abnf\">\nb = nope\n</sourcecode>"), """
+    d.md:7:1: section "One": this element isn't checked: rules go in a fenced block that's marked abnf
+        <sourcecode type="abnf">
+        ^
+
+    1 rule, 0 examples: 1 fault
+    """)
+}
