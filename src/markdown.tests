@@ -124,6 +124,26 @@ test "only <artwork> and <sourcecode> close themselves" {
   expect read("{each("<artwork/>", "<figure><sourcecode/>")}\n---\n") == Outline {}
 }
 
+test "<pre> may be marked as ABNF too, but no other HTML" {
+  expect read("<PRE class=abnf>\n").faults.map(fault => fault.message) == [
+    "this element isn't checked: rules go in a fenced block that's marked abnf",
+    "this element has no closing </pre>",
+  ]
+  expect read("> <pre lang=abnf>b = nope</pre>").faults.map(fault => fault.at) == [2]
+
+  other = each(
+    "<!-- abnf -->",
+    "<script type=abnf></script>",
+    "<style id=abnf></style>",
+    "<textarea id=abnf></textarea>",
+    "<div class=abnf>",
+    "    <pre class=abnf>",
+    "<!--\n<pre class=abnf>\n-->",
+    "```xml\n<sourcecode type=abnf>\n```",
+  )
+  expect read(other).faults.is_empty()
+}
+
 test "an unclosed comment is a fault" {
   expect read("a\n<!--\n```abnf\n```\n").faults
     == [Fault { at: 2, message: "this comment has no closing -->" }]
@@ -209,6 +229,12 @@ test "nothing counts in an element, and all does after it" (drawn: List<(Element
 test "an element with no closing tag is a fault, unless it closes itself" (element: Element) {
   places: List<Int> = if element.closes_itself() { [] } else { [element.at()] }
   expect read(element.opening()).faults.map(fault => fault.at) == places
+}
+
+test "an element that's marked as ABNF is a fault, however it's written" (element: Element) {
+  attribute = each(`type="abnf"`, "type=ABNF", "src='a.Abnf9110'")
+  outline = read(element.marked(attribute, "```abnf\nb = nope\n```"))
+  expect outline.faults.map(fault => fault.at) == [element.at()] and outline.blocks.is_empty()
 }
 
 table Word | text: Str {
