@@ -59,7 +59,8 @@ An example is the block's lines, with LF between them and nothing after the last
 ## What isn't checked
 
 ABNF that isn't marked isn't looked for. Rules with no fence, or whose fence doesn't mention `abnf`,
-aren't noticed, so a draft can pass with a faulty one.
+aren't noticed, so a draft can pass with a faulty one. A `<sourcecode>`, `<artwork>` or `<pre>` that's
+passed over is a fault if the first line of its opening tag mentions `abnf`. Its rules aren't read.
 
 An HTML comment, `<pre>`, `<script>`, `<style>`, `<textarea>`, `<artwork>` or `<sourcecode>` that
 begins a line is passed over, with any headings and fences in it, and has to be closed. The last two

@@ -145,17 +145,28 @@ fn Literal.read_line(self, line: Span, opened_at: Int) -> State {
   if line.text.lower_ascii().contains(@closing) { :prose(none) } else { :literal(self, opened_at) }
 }
 
+fn Reader.open_literal(edit self, kind: Literal, start: Span) -> State {
+  tag = first_tag(start.text)
+  if kind is :pre | :artwork | :sourcecode and tag.lower_ascii().contains("abnf") {
+    @outline.faults.push(Fault {
+      at: start.at,
+      message: "this element isn't checked: rules go in a fenced block that's marked abnf",
+    })
+  }
+
+  if kind.is_xml and tag.ends_with("/>") { :prose(none) } else { kind.read_line(start, start.at) }
+}
+
 // Markdown opens nothing in indented code, where a row of tildes may be part of a diagram. But a
 // fence that says what it holds still counts, so that too much indentation can't hide its block.
-fn opened_by(rest: Span, indent: Int, is_code: Bool) -> State? {
+fn Reader.open(edit self, rest: Span, indent: Int, is_code: Bool) -> State? {
   if fence_of(rest) is some(fence) and not (is_code and fence.info.text.is_empty()) {
     return :fenced(OpenBlock { fence, indent })
   }
 
   if is_code { return none }
   (kind, start) = try literal_of(rest)
-  if kind.is_xml and first_tag(start.text).ends_with("/>") { return :prose(none) }
-  kind.read_line(start, start.at)
+  @open_literal(kind, start)
 }
 
 fn is_paragraph_text(rest: Span) -> Bool {
@@ -180,7 +191,7 @@ fn Reader.read_prose(edit self, line: Span, paragraph_line: Span?) -> State {
   indent = margin.pass_blanks(max_indent)
   rest = line.from(margin.size)
   is_code = not rest.text.is_blank() and (opened.has(:code) or @nesting.has_code_within(depth))
-  if opened_by(rest, indent, is_code) is some(state) {
+  if @open(rest, indent, is_code) is some(state) {
     @nesting.reopen(depth, opened)
     return state
   }
