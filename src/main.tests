@@ -273,3 +273,23 @@ test "rules in an element are a fault, and aren't read" with scenarios {
     1 rule, 0 examples: 1 fault
     """)
 }
+
+test "messages don't start from a core rule that's only added to" with scenarios {
+  rules = "# One\n\n```abnf\nWSP =/ %x0B\na = \"x\" WSP \"y\"\n```\n"
+  with_draft("{rules}\n```example valid\nx y\n```\n", () => {
+    expect run_command("d.md") == CommandResult { stdout: "2 rules, 1 example: no faults\n" }
+  })
+}
+
+test "a core rule that's passed over still has to be reachable" with scenarios {
+  expect_faults(
+    "# One\n\n```abnf\nWSP =/ %x0B\na = \"x\"\n```\n",
+    """
+      d.md:4:1: section "One": `WSP` can't be reached from `a`
+          WSP =/ %x0B
+          ^
+
+      2 rules, 0 examples: 1 fault
+      """,
+  )
+}
