@@ -10,6 +10,7 @@ import ./reachability
 import ./rulebook { Rulebook }
 import ./translation { Translation }
 import ./trial
+import ./abnf
 
 pub data Findings {
   headings: List<Span>,
@@ -25,13 +26,35 @@ pub data UnknownStart { name: Text }
 // Without any names, the start is the draft's first rule.
 fn start_rules(book: Rulebook, names: [Text]) -> List<RuleId> {
   claim fails == any name in names { not book.defines(name) }
-  claim if succeeds and names.is_empty() { result == [0][..min(book.rules.size, 1)] }
+  claim if succeeds and names.is_empty() {
+    first = book.rules.find_where(rule => rule.is_own()) else 0
+    result.size == min(book.rules.size, 1) and every start in result { start == first }
+  }
+
   claim if succeeds and not names.is_empty() {
     result.size == names.size and every at, name in names { book.id_of(name) == result[at] }
   }
 
   if names.is_empty() and not book.rules.is_empty() { return [0] }
   names.map(name => book.find(name) else fail UnknownStart { name })
+}
+
+// Whatever additions to core rules come before the draft's own first definition, its rule is the
+// start.
+pub proof fn core_additions_keep_the_start(
+  definitions: List<abnf.Definition>,
+  first: Int,
+  id: RuleId,
+) {
+  spec book = rulebook.gather(definitions)
+
+  require 0 <= first < definitions.size and not rulebook.is_restated(definitions, first)
+  require book.id_of(definitions[first].name.text) == id and book.rules[id].is_own()
+  require every at in 0..first {
+    if book.id_of(definitions[at].name.text) is some(other) { not book.rules[other].is_own() }
+  }
+
+  claim start_rules(book, []) returns starts and starts == [id]
 }
 
 spec fn has_rule_fault(book: Rulebook, starts: [RuleId], at: Int) -> Bool {

@@ -119,6 +119,36 @@ test "only a fence of rules or examples is a fault inside a block, and only if t
   expect marked_text(after_digit_rule("~~~unclosed\n```abnf\n```")) == ["unclosed"]
 }
 
+table Line        | text: Str       | rule: Str | adds_to_core: Bool {
+  defined         | "a = SP"        | "a"       | false
+  added_to        | "a =/ HTAB"     | "a"       | false
+  undefined       | "b =/ WSP"      | "b"       | false
+  replaced        | "DIGIT = ALPHA" | "digit"   | false
+  core            | "WSP =/ %x0B"   | "wsp"     | true
+  other_core      | "alpha =/ b"    | "alpha"   | true
+  unreadable_core | "wsp =/ ("      | "wsp"     | true
+}
+
+fn expect_start(lines: [Line], rule: Str) {
+  draft = "```abnf\n{lines.map(line => line.text).join("\n")}\n```\n```example invalid\n```"
+  expect check(draft) == check(draft, [rule])
+}
+
+test "additions to core rules don't change the start, wherever they are" (lines: List<Line>) {
+  first = lines.first() else return
+  own = lines.first_where(line => not line.adds_to_core) else return expect_start(lines, first.rule)
+  expect_start(lines, own.rule)
+  for at, moved in lines {
+    if moved.adds_to_core {
+      expect_start([moved] + lines[..at] + lines[at + 1..], own.rule)
+    }
+  }
+}
+
+test "a rule that replaces a core rule is the draft's own, and so are the additions to it" {
+  expect marked_text("~~~abnf\nWSP =/ a\na = SP\nWSP = HTAB\n~~~").is_empty()
+}
+
 test "a damaged draft still gets a report" (changes: List<(u16, Char?)>, cut: u16?) {
   var chars = sample.char_list()
   for (position, replacement) in changes.first_items(20) {

@@ -24,6 +24,13 @@ pub fn Rule.name(self) -> read Span {
   (@base() else @definitions[0]).name
 }
 
+// A core rule that the draft only adds to isn't one of its own.
+pub spec fn Rule.is_own(self) -> Bool {
+  any one in @definitions {
+    not one.is_addition or core_rules.body_of(one.name.text) is none
+  }
+}
+
 // Names are compared without regard to case.
 pub spec fn is_named(definition: Definition, name: Str) -> Bool {
   definition.name.text.lower_ascii() == name.lower_ascii()
@@ -78,10 +85,14 @@ fn Rulebook.add(edit self, take definition: Definition) {
     @has(other) == ((old self).has(other) or identical(other, definition))
   }
 
-  claim if (old @rules).is_empty() { @id_of(definition.name.text) == 0 }
+  // A new rule goes at the end, and the others stay where they are.
+  claim @rules.size == (old @rules.size)
+    or (@rules.size == (old @rules.size) + 1 and @id_of(definition.name.text) == old @rules.size)
   claim every name: Text {
-    if (old self).id_of(name) == 0 { @id_of(name) == 0 }
+    if (old self).id_of(name) is some(id) { @id_of(name) == id }
   }
+
+  claim @id_of(definition.name.text) is not none
 
   if @find(definition.name.text) is some(position) {
     @rules[position].definitions.push(definition)
@@ -94,6 +105,17 @@ fn Rulebook.add(edit self, take definition: Definition) {
 pub spec fn is_restated(definitions: [Definition], at: Int) -> Bool {
   definitions.get(at) is some(again) and again.body is not none and any earlier in 0..at {
     definitions[earlier].body is not none and definitions[earlier].spelling == again.spelling
+  }
+}
+
+// Whether each rule has a definition before all those of the later rules.
+pub spec fn Rulebook.is_in_order(self, definitions: [Definition]) -> Bool {
+  every at, one in definitions {
+    if not is_restated(definitions, at) {
+      @id_of(one.name.text) is some(later) and every id in 0..later {
+        any earlier in 0..at { @id_of(definitions[earlier].name.text) == id }
+      }
+    }
   }
 }
 
@@ -114,13 +136,18 @@ pub fn gather(take definitions: List<Definition>) -> Rulebook {
     }
   }
 
-  // The draft's first rule comes first, since that's where messages start by default.
+  // The rules keep the draft's order, since that says where messages start by default.
+  claim result.is_in_order(definitions)
   claim if definitions.first() is some(first) { result.id_of(first.name.text) == 0 }
 
   spec given = definitions
   var book = Rulebook {}, spellings = Set<List<Text>>()
   for done, definition in take definitions {
-    invariant if done == 0 { book.rules.is_empty() } else { book.id_of(given[0].name.text) == 0 }
+    invariant book.is_in_order(given[..done])
+    invariant every id in 0..book.rules.size {
+      any at in 0..done { book.id_of(given[at].name.text) == id }
+    }
+
     invariant every spelling: List<Text> {
       spellings.has(spelling) == any at in 0..done {
         given[at].body is not none and given[at].spelling == spelling
