@@ -8,8 +8,6 @@
 - **Should ABNF that isn't marked be looked for?** Rules with no fence, or whose fence doesn't mention
   `abnf`, aren't noticed, so a draft passes with a faulty one unless a marked rule uses it. The
   alternative is to report any code that begins `name =`, which would also blame settings and formulas.
-- **Unreachable from where?** From the draft's first rule, even if that's `WSP =/ ...`, unless
-  `--start` names others. An example of a rule doesn't make that rule reachable.
 - **What is a character?** A Unicode code point, and not a byte. A grammar that spells out UTF-8
   byte by byte needs its examples written with `\xHH` escapes.
 - **Does a reading count if it could never be finished?** Yes. The mark is at the farthest character
@@ -28,6 +26,8 @@
 6. Each fault is shown with the section and the line that it's really in.
 7. A stray row of tildes or backticks never lets a draft pass with a fenced block of rules or
    examples unchecked.
+8. Moving an addition to a core rule to the top of a draft that has rules of its own never changes
+   where messages start.
 
 ## Other rules
 - A section is named by the nearest heading above, as it's written. Columns count code points from 1.
@@ -57,7 +57,8 @@
   shown just at the first. A different second definition is a fault, and examples are tried on both.
 - `=/` may come before the `=` that it adds to, and may add to a core rule. A draft's own rule
   replaces the core rule of that name, without changing the other core rules.
-- A rule is reachable if a reachable rule mentions it, even under a count of 0.
+- A rule is reachable if a reachable rule mentions it, even under a count of 0. An example of a rule
+  doesn't make it reachable.
 - A rule with a syntax error still defines its name, and the names in it count as mentioned. They
   aren't reported as undefined until the error is mended.
 - Undefined names, prose and rules with syntax errors are taken to finish. An example that's

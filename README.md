@@ -21,7 +21,8 @@ It exits with 0 if there are no faults, 1 if there are some, and 2 if it couldn'
 the draft to read standard input.
 
 - `--start RULE` names a rule that messages start from, in place of the draft's first rule. It can
-  be repeated.
+  be repeated. A core rule that the draft only adds to, as in `WSP =/ %x0B`, doesn't count as the
+  first unless the draft has no other rules. It still has to be reachable.
 - `--verbose` also shows the examples that pass, so you can see where each invalid one was rejected.
 
 ## Writing a draft
@@ -88,7 +89,8 @@ every draft, it's proved that:
   rule and rule that can never finish gets a fault at its place. A draft that has rules gets no
   others, apart from the examples' faults and those from reading. Names and prose aren't faulted in
   a definition that has a syntax error, and one that repeats an earlier readable one is left out.
-- Messages start from the rules that `--start` names, or else from the first rule that was read.
+- Messages start from the rules that `--start` names, or else from the first rule that was read,
+  passing over core rules that are only added to if there's any other.
 - Each block that was found with `abnf` anywhere on its fence, or that was taken for an example, is
   either read or reported. A draft doesn't pass if any of its lines has a CR inside it.
 - A check finds no faults just if none of the above is wrong, nothing was unreadable and there's a

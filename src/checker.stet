@@ -23,19 +23,24 @@ pub data Findings {
 
 pub data UnknownStart { name: Text }
 
-// Without any names, the start is the draft's first rule.
+// Without any names, the start is the first of the draft's own rules, or else its first rule.
+spec fn default_start(book: Rulebook) -> Int { book.rules.find_where(rule => rule.is_own()) else 0 }
+
 fn start_rules(book: Rulebook, names: [Text]) -> List<RuleId> {
   claim fails == any name in names { not book.defines(name) }
   claim if succeeds and names.is_empty() {
-    first = book.rules.find_where(rule => rule.is_own()) else 0
-    result.size == min(book.rules.size, 1) and every start in result { start == first }
+    result.size == min(book.rules.size, 1)
+      and every start in result { start == default_start(book) }
   }
 
   claim if succeeds and not names.is_empty() {
     result.size == names.size and every at, name in names { book.id_of(name) == result[at] }
   }
 
-  if names.is_empty() and not book.rules.is_empty() { return [0] }
+  if names.is_empty() and not book.rules.is_empty() {
+    return [book.rules.find_where(rule => not rule.only_adds_to_core()) else 0]
+  }
+
   names.map(name => book.find(name) else fail UnknownStart { name })
 }
 
@@ -54,7 +59,13 @@ pub proof fn core_additions_keep_the_start(
     if book.id_of(definitions[at].name.text) is some(other) { not book.rules[other].is_own() }
   }
 
-  claim start_rules(book, []) returns starts and starts == [id]
+  claim default_start(book) == id
+
+  prove every other in 0..id {
+    any at in 0..first { book.id_of(definitions[at].name.text) == other }
+  }
+
+  prove every other in 0..id { not book.rules[other].is_own() }
 }
 
 spec fn has_rule_fault(book: Rulebook, starts: [RuleId], at: Int) -> Bool {

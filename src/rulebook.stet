@@ -31,6 +31,10 @@ pub spec fn Rule.is_own(self) -> Bool {
   }
 }
 
+pub fn Rule.only_adds_to_core(self) -> Bool {
+  @base() is none and core_rules.find(@name().text) is not none
+}
+
 // Names are compared without regard to case.
 pub spec fn is_named(definition: Definition, name: Str) -> Bool {
   definition.name.text.lower_ascii() == name.lower_ascii()
