@@ -84,19 +84,24 @@ pub fn Margin.stay_in(edit self, nesting: Nesting) -> Int {
   nesting.depth()
 }
 
-pub fn is_horizontal_rule(text: Str) -> Bool {
-  mark = text.trim().bytes.last() else return false
-  mark is '-' | '*' | '_'
-    and text.bytes.all(byte => byte == mark or blanks.has(byte))
-    and text.bytes.count(byte => byte == mark) >= 3
+// If the text ends with a horizontal rule, returns where that begins, with any blanks before it.
+fn horizontal_rule_start(text: Str) -> Int? {
+  mark = try text.trim().bytes.last()
+  if mark is not ('-' | '*' | '_') { return none }
+
+  other = text.bytes.find_last_where(byte => byte != mark and not blanks.has(byte))
+  start = if other is some(at) { at + 1 } else { 0 }
+  if text.bytes[start..].count(byte => byte == mark) >= 3 { start } else { none }
 }
+
+pub fn is_horizontal_rule(text: Str) -> Bool { horizontal_rule_start(text) == 0 }
 
 fn list_marker_size(text: Str) -> Int? {
   number_size = text.skip(0, digits)
   mark = try text.get(number_size)
   is_marker = if number_size > 0 { mark is '.' | ')' } else { mark is '-' | '*' | '+' }
   is_apart = text.get(number_size + 1) is none | some(' ' | '\t')
-  if is_marker and is_apart and not is_horizontal_rule(text) { number_size + 1 } else { none }
+  if is_marker and is_apart { number_size + 1 } else { none }
 }
 
 fn Margin.open_item(edit self) -> Container? {
@@ -116,14 +121,17 @@ fn Margin.open_item(edit self) -> Container? {
 // Returns the containers that begin here, from the outermost.
 pub fn Margin.open_containers(edit self) -> List<Container> {
   text_end = @line.trim_end().size
+  items_end = horizontal_rule_start(@line) else text_end
   var opened = List<Container>()
   while @size < text_end {
     if @enter(:code) {
       opened.push(:code)
     } else if @enter(:quote) {
       opened.push(:quote)
+    } else if @size < items_end and @open_item() is some(item) {
+      opened.push(item)
     } else {
-      opened.push(@open_item() else break)
+      break
     }
   }
 

@@ -86,3 +86,16 @@ expect_report 1 '10,000 faults'
 # Many blank lines in a deep list.
 { printf '~~~abnf\na = SP\n~~~\n'; repeat '- ' 300000; echo a; repeat '\n' 300000; } > draft.md
 timeout 30 "$PROGRAM" draft.md > out
+
+# Long lines of list markers that end as a horizontal rule would, in an ignored block and outside it.
+markers() { repeat '- ' 1000000; echo 'a -'; }
+{ printf '~~~abnf\na = SP\n~~~\n~~~\n'; markers; echo '~~~'; markers; } > draft.md
+timeout 30 "$PROGRAM" draft.md > out
+
+# Many fences in an ignored block, many elements, and a long tag.
+{
+  printf '~~~abnf\na = SP\n~~~\n~~~\n'; repeat '> - ```abnf\n' 100000; echo '~~~'
+  repeat '<figure><artwork type=abnf/>\n' 100000
+  printf '<artwork'; repeat ' a = ">" "' 500000; echo '/>'
+} > draft.md
+timeout 30 "$PROGRAM" draft.md | tail -n 1 | grep -qxF '1 rule, 0 examples: 200,000 faults'
