@@ -1,17 +1,15 @@
 # Notes
 
 ## Open questions about the spec
-- **What does a draft look like?** The spec names no format. The checker reads Markdown, with rules
-  in ABNF (RFC 5234 and RFC 7405), and rules and examples in fenced blocks.
-- **Should other tools' fences be read, such as `{.abnf}` or `abnf9110`?** They're reported as faults
-  and not read.
-- **Should ABNF that isn't marked be looked for?** Rules with no fence, or whose fence doesn't mention
-  `abnf`, aren't noticed, so a draft passes with a faulty one unless a marked rule uses it. The
-  alternative is to report any code that begins `name =`, which would also blame settings and formulas.
-- **What is a character?** A Unicode code point, and not a byte. A grammar that spells out UTF-8
-  byte by byte needs its examples written with `\xHH` escapes.
-- **Does a reading count if it could never be finished?** Yes. The mark is at the farthest character
-  that any reading reached, even one that's inside a rule that can never finish.
+- **Should a fence inside an example, a comment or an element be a fault too?** It isn't, since it
+  may be meant. So a second slip can get around rule 7. If an invalid example or a `markdown` block
+  lacks its closing fence, a later stray row closes it, over any blocks between. And a stray row
+  before a listing makes its text Markdown, so that a `<!--` or a `<pre>` in it counts.
+- **Should an element that opens inside another be a fault?** It isn't, as in `<pre>`. So an
+  `<artwork>` that's left open, or whose `/>` is on a later line, runs on to the next `</artwork>`,
+  and hides any examples between them.
+- **Is `WSP =/ ...` an addition to a core rule if the draft also has `WSP = ...`?** It's taken as one
+  to the draft's own rule, so at the top of a draft it makes `WSP` the start.
 
 ## Rules that must always hold
 1. An example is accepted if any reading of the grammar matches all of it, and only then. The order
@@ -30,6 +28,9 @@
    where messages start.
 
 ## Other rules
+- A character is a Unicode code point, and not a byte. A grammar that spells out UTF-8 byte by byte
+  needs its examples written with `\xHH` escapes.
+- A reading counts toward an example's mark even if it's inside a rule that can never finish.
 - A section is named by the nearest heading above, as it's written. Columns count code points from 1.
 - A heading begins with `#`, or is the one line above a row of `=` or `-`. One in a list or a quote
   only counts if its line begins with `#`. As in Markdown, an underlined `2. Dates` is a list.
@@ -38,7 +39,8 @@
 - Lines end with LF or CR LF. A CR inside a line is a fault, so an example writes one as `\r`.
 - A fence that says what it holds counts at any indentation, and in lists and quotes. Nothing else
   counts in indented code. A block is ignored unless its fence looks like one of rules or examples.
-- A tag ends at its first `>` that isn't in a quoted value, and its name may be in either case.
+- A tag ends at its first `>` that isn't in a quoted value, and its name may be in either case. So
+  `abnf` after that `>`, or in a `<figure>` tag before it, isn't a fault.
 - Lists, quotes and indented code begin and end as in CommonMark, and a block loses just their margin.
   But any list marker may interrupt a paragraph, a blank line doesn't end an empty item, and a tab
   that's only partly margin is kept.

@@ -60,8 +60,9 @@ An example is the block's lines, with LF between them and nothing after the last
 ## What isn't checked
 
 ABNF that isn't marked isn't looked for. Rules with no fence, or whose fence doesn't mention `abnf`,
-aren't noticed, so a draft can pass with a faulty one. A `<sourcecode>`, `<artwork>` or `<pre>` that's
-passed over is a fault if the first line of its opening tag mentions `abnf`. Its rules aren't read.
+aren't noticed, so a draft can pass with a faulty one. A `<sourcecode>`, `<artwork>` or `<pre>`
+that's passed over, as below, is a fault if the first line of its opening tag mentions `abnf`. Its
+rules aren't read.
 
 An HTML comment, `<pre>`, `<script>`, `<style>`, `<textarea>`, `<artwork>` or `<sourcecode>` that
 begins a line is passed over, with any headings and fences in it, and has to be closed. The last two
@@ -93,6 +94,8 @@ every draft, it's proved that:
   passing over core rules that are only added to if there's any other.
 - Each block that was found with `abnf` anywhere on its fence, or that was taken for an example, is
   either read or reported. A draft doesn't pass if any of its lines has a CR inside it.
+- In any other block that was found, unless it's marked `markdown` or `md`, each line that's taken
+  for a fence of rules or examples is reported.
 - A check finds no faults just if none of the above is wrong, nothing was unreadable and there's a
   rule. Once the command has its options, it exits with 0 only after such a check of all its input,
   and with 0 or 1 only once its report is written. That it ever gets so far is only tested.
@@ -101,8 +104,10 @@ every draft, it's proved that:
 
 These are only tested:
 
-- Finding the lines, headings and blocks, telling which fences are well-formed ones of rules or
-  examples, and passing on their contents in order, with nothing added.
+- Finding the lines, headings, fences and blocks, telling which fences are of rules, examples or
+  Markdown and which are well-formed, and passing on their contents in order, with nothing added.
+- Passing over HTML, reporting elements that mention `abnf`, and that stray rows of tildes or
+  backticks don't let a faulty block pass.
 - Reading the text of ABNF and of examples, where each character is in the draft, the table of core
   rules, and the options.
 - The report: its sections, lines and columns, and the wording of each fault and of what was
