@@ -64,8 +64,6 @@ pub proof fn core_additions_keep_the_start(
   prove every other in 0..id {
     any at in 0..first { book.id_of(definitions[at].name.text) == other }
   }
-
-  prove every other in 0..id { not book.rules[other].is_own() }
 }
 
 spec fn has_rule_fault(book: Rulebook, starts: [RuleId], at: Int) -> Bool {

@@ -158,6 +158,7 @@ pub fn gather(take definitions: List<Definition>) -> Rulebook {
       }
     }
 
+    // A definition that's left out has its twin in the book.
     invariant every spelling: List<Text> {
       if spellings.has(spelling) {
         any kept: Definition {
