@@ -1,17 +1,17 @@
 # Notes
 
 ## Open questions about the spec
-- **Should a fence inside an example, a comment or an element be a fault too?** It isn't, since it
-  may be meant. So a second slip can get around rule 7. If an invalid example or a `markdown` block
-  lacks its closing fence, a later stray row closes it, over any blocks between. And a stray row
-  before a listing makes its text Markdown, so that a `<!--` or a `<pre>` in it counts.
-- **Should an element that opens inside another be a fault?** It isn't, as in `<pre>`. So an
-  `<artwork>` that's left open, or whose `/>` is on a later line, runs on to the next `</artwork>`,
-  and hides any examples between them.
-- **Is `WSP =/ ...` an addition to a core rule if the draft also has `WSP = ...`?** It's taken as one
-  to the draft's own rule, so at the top of a draft it makes `WSP` the start.
+- **Does an `<artwork>` that's indented as code end an open one?** It doesn't, since it opens nothing
+  anywhere else. So its `</artwork>` can still close an earlier one, over any examples between them.
+- **Which faults in a standard belong to its examples?** Bad options, escapes and headers are taken
+  to, and are ignored. But a fence such as `abnf invalid` counts, since it may hold rules, and so
+  does an example's fence that's unclosed or inside an ignored block.
+- **Is a file that's given under two labels one standard?** It's taken as two. So its faults may be
+  shown twice, and an addition to the base doesn't reach a rule that's cited by the other label.
 
 ## Rules that must always hold
+These hold across files, for the draft and for the rules that it needs from any standard.
+
 1. An example is accepted if any reading of the grammar matches all of it, and only then. The order
    of the alternatives makes no difference.
 2. No grammar hangs the checker, even a left-recursive one.
@@ -21,11 +21,14 @@
    rule is blamed.
 5. A draft never passes because something in it went unchecked. A rule or an example that can't be
    read is a fault, and so is an example whose verdict depends on a missing rule.
-6. Each fault is shown with the section and the line that it's really in.
+6. Each fault is shown with the file, the section and the line that it's really in.
 7. A stray row of tildes or backticks never lets a draft pass with a fenced block of rules or
    examples unchecked.
 8. Moving an addition to a core rule to the top of a draft that has rules of its own never changes
    where messages start.
+9. A borrowed rule accepts just what it does in its own standard, whatever names other files use.
+   Only an extending draft's `=/` can change that.
+10. A draft never passes while a rule that it needs, in any file, is missing or faulty.
 
 ## Other rules
 - A character is a Unicode code point, and not a byte. A grammar that spells out UTF-8 byte by byte
@@ -41,6 +44,8 @@
   counts in indented code. A block is ignored unless its fence looks like one of rules or examples.
 - A tag ends at its first `>` that isn't in a quoted value, and its name may be in either case. So
   `abnf` after that `>`, or in a `<figure>` tag before it, isn't a fault.
+- An `<artwork>` or `<sourcecode>` is unclosed, and ends, at a line that opens another of its name,
+  even one that's in a list or a quote, or that closes itself.
 - Lists, quotes and indented code begin and end as in CommonMark, and a block loses just their margin.
   But any list marker may interrupt a paragraph, a blank line doesn't end an empty item, and a tab
   that's only partly margin is kept.
@@ -51,18 +56,31 @@
   punctuation, has to be a well-formed example header. So `example-valid` is a fault.
 - Any other fence with `abnf` in it is a fault, unless that's its whole first word. So `{.abnf}` and
   `abnf9110` are faults, and their rules aren't read.
-- An example can only name a rule that the draft itself defines.
-- A draft with no rules is a fault. One with no examples isn't. A draft has to be UTF-8.
-- Each use of an undefined name is a fault. So is prose such as `<see RFC 3986>`, unless it's
-  repeated 0 times.
-- A rule may be restated with the same tokens, as in a collected grammar, and its faults are then
+- An example can only name a rule that the draft or its base defines.
+- A draft with no rules is a fault, even if it has a base, and then no rules or examples are checked.
+  One with no examples isn't. A draft has to be UTF-8.
+- Each use of an undefined name is a fault. So is prose such as `<see RFC 3986>`, unless it cites a
+  rule or is repeated 0 times.
+- A file may restate a rule with the same tokens, as in a collected grammar, and its faults are then
   shown just at the first. A different second definition is a fault, and examples are tried on both.
 - `=/` may come before the `=` that it adds to, and may add to a core rule. A draft's own rule
-  replaces the core rule of that name, without changing the other core rules.
+  replaces the core rule of that name, without changing the other core rules. If a draft has
+  `WSP = ...`, then `WSP =/ ...` adds to its own rule, so at the top it makes `WSP` the start.
 - A rule is reachable if a reachable rule mentions it, even under a count of 0. An example of a rule
   doesn't make it reachable.
-- A rule with a syntax error still defines its name, and the names in it count as mentioned. They
-  aren't reported as undefined until the error is mended.
+- A rule with a syntax error still defines its name, and the names and citations in it count as
+  mentioned. They aren't reported as undefined until the error is mended.
 - Undefined names, prose and rules with syntax errors are taken to finish. An example that's
   rejected after any reading ran into one "can't be checked", which is a fault whatever its mark.
 - Groups nested 1,000 deep are a syntax error, so that they can't overflow the stack.
+- A citation has no blanks around its name or inside its brackets. Only the ASCII letters of a label
+  match in either case. A fault gives the label and the name as the citation spells them.
+- A standard has a rule if it defines or adds to it. So `<DIGIT, see [URI]>` is a fault unless that
+  standard changes `DIGIT`, and a draft's `DIGIT =/ ...` only reaches a base that does.
+- A standard's rule is needed if a needed rule mentions or cites it, even under a count of 0. All of
+  the draft's rules are needed, even unreachable ones.
+- A syntax error in a standard counts if it's in no named rule. That and its other faults of reading
+  count even if nothing cites the standard.
+- A rule of the base that the draft adds to is shown, and spelled, as in the base.
+- `--extends` can only be given once, and a standard can't be read from standard input. A draft is
+  read as Markdown even if its name ends with `.abnf`.
