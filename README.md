@@ -67,11 +67,17 @@ rules aren't read.
 An HTML comment, `<pre>`, `<script>`, `<style>`, `<textarea>`, `<artwork>` or `<sourcecode>` that
 begins a line is passed over, with any headings and fences in it, and has to be closed. The last two
 may also come straight after a `<figure>` tag that begins the line, and are already closed if their
-opening tag ends with `/>` on its first line. What's in any other HTML is read as Markdown.
+opening tag ends with `/>` on its first line. If a line inside one of those two opens another of the
+same name, the first is reported as unclosed. What's in any other HTML is read as Markdown.
 
 So two rows of tildes in a `<div>` make a fenced block, which is ignored like any other that isn't
 marked as rules or examples. A fence of rules or examples inside an ignored block is a fault, and
 isn't read. To show one on purpose, make `markdown` or `md` the first word of the outer fence.
+
+A fence inside an example, a `markdown` block, a comment or an element is neither read nor reported,
+since it may be meant. So two slips together can hide a block. If an invalid example or a `markdown`
+block lacks its closing fence, a later stray row can close it, over any blocks between. And a stray
+row before a listing makes its text Markdown, so that a `<!--` or a `<pre>` in it counts.
 
 ## What's proved, and what's tested
 

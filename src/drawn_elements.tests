@@ -39,6 +39,8 @@ pub data Element { lead: Lead, name: Name, attributes: List<Attribute>, ending: 
 
 pub fn Element.closes_itself(self) -> Bool { @ending.is_closed }
 
+pub fn Element.is_artwork(self) -> Bool { @name is not :sourcecode }
+
 // Where its `<` is.
 pub fn Element.at(self) -> Int { @lead.first.size }
 

@@ -246,6 +246,17 @@ test "a diagram may follow <figure> or close itself, but has to be closed" with 
     """)
 }
 
+test "an <artwork> whose /> is on its second line hides no example silently" with scenarios {
+  text = "<artwork src=\"a.svg\"\n  alt=\"x\"/>\n\n{wrong_example}\n<artwork>\nhi\n</artwork>"
+  expect_faults(after_one_rule(text), """
+    d.md:7:1: section "One": this element has no closing </artwork>
+        <artwork src="a.svg"
+        ^
+
+    1 rule, 0 examples: 1 fault
+    """)
+}
+
 test "an example between two rows of tildes in other HTML is a fault" with scenarios {
   diagram = "<div>\n~~~~~~\n</div>\n"
   expect_faults(after_one_rule("{diagram}\n{wrong_example}\n{diagram}"), """

@@ -141,6 +141,14 @@ fn literal_of(rest: Span) -> (Literal, Span)? {
   if kind.is_xml or not has_figure { (kind, start) } else { none }
 }
 
+// Whether the line opens another element of this name, after any quote marks and list markers.
+fn Literal.is_opened_again(self, line: Span, take margin: Margin) -> Bool {
+  @is_xml
+    and not margin.open_containers().has(:code)
+    and literal_of(text_after(margin, line)) is some((kind, _))
+    and kind == self
+}
+
 fn Literal.read_line(self, line: Span, opened_at: Int) -> State {
   if line.text.lower_ascii().contains(@closing) { :prose(none) } else { :literal(self, opened_at) }
 }
@@ -246,6 +254,11 @@ fn Reader.read_line(edit self, line: Span, take state: State) -> State {
 
   match take state {
     :prose(paragraph_line) => @read_prose(line, paragraph_line)
+    // The closing tag of the second element would otherwise be taken for that of the first.
+    :literal(kind, opened_at) if kind.is_opened_again(line, margin) => {
+      @add_unclosed(:literal(kind, opened_at))
+      @read_prose(line, none)
+    }
     :literal(kind, opened_at) => kind.read_line(line, opened_at)
     :fenced(block) => @read_fenced(line, margin, block)
   }

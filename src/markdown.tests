@@ -231,6 +231,26 @@ test "an element with no closing tag is a fault, unless it closes itself" (eleme
   expect read(element.opening()).faults.map(fault => fault.at) == places
 }
 
+test "an open element ends at the next of its name" (first: Element, second: Element) {
+  if first.closes_itself() or first.is_artwork() != second.is_artwork() { return }
+
+  outline = read("{first.opening()}{second.around("~~~")}```top\n```\n")
+  expect outline.faults.map(fault => fault.at) == [first.at()]
+  expect outline.blocks.map(block => block.info.text) == ["top"]
+}
+
+test "no other line ends an element early" {
+  (name, line) = each(
+    ("artwork", "<sourcecode>"),
+    ("artwork", "<artworks>"),
+    ("artwork", "an <artwork>"),
+    ("artwork", "    <artwork>"),
+    ("sourcecode", "<figure><artwork>"),
+    ("pre", "<pre>"),
+  )
+  expect read("<{name}>\n{line}\n# a\n</{name}>\n") == Outline {}
+}
+
 test "an element that's marked as ABNF is a fault, however it's written" (element: Element) {
   attribute = each(`type="abnf"`, "type=ABNF", "src='a.Abnf9110'")
   outline = read(element.marked(attribute, "```abnf\nb = nope\n```"))
