@@ -33,12 +33,14 @@ pub data Definition {
   is_addition: Bool,
   // This is none if the definition has a syntax error.
   body: Expr?,
+  syntax_error: Fault?,
   // The names that it uses. They're known even if it has a syntax error.
   mentions: List<Span>,
   // Its tokens, which are the same for definitions that differ only in layout.
   spelling: List<Text>,
-}
+} where (body is none) == (syntax_error is not none)
 
+// `faults` are the syntax errors that are in no definition, for want of a name.
 pub data Rules { definitions: List<Definition> = [], faults: List<Fault> = [] }
 
 // Names are compared without regard to case.
@@ -268,28 +270,33 @@ pub spec fn Rules.has_name(self, name: Span) -> Bool {
   }
 }
 
+pub spec fn Rules.is_readable(self) -> Bool {
+  @faults.is_empty() and every one in @definitions { one.syntax_error is none }
+}
+
 fn Rules.add(edit self, words: [Token]) {
-  claim @faults.size >= old @faults.size
+  claim if @is_readable() { (old self).is_readable() }
   claim every name: Span {
     if (old self).has_name(name) { @has_name(name) }
   }
 
-  claim if @faults.is_empty() {
+  claim if @is_readable() {
     every word in words { word.kind != :name or @has_name(word.span) }
   }
 
-  var reader = Reader { tokens: words }
+  var reader = Reader { tokens: words }, syntax_error: Fault? = none
   body: Expr? = reader.read_body() catch fault {
-    @faults.push(fault)
+    if words[0].kind != :name { return @faults.push(fault) }
+    syntax_error = fault
     none
   }
 
   // A rule with a syntax error still defines its name, so that one slip is reported only once.
-  if words[0].kind != :name { return }
   @definitions.push(Definition {
     name: words[0].span,
     is_addition: words.get(1) is some(sign) and sign.span.text == "=/",
     body,
+    syntax_error,
     mentions: words[1..].filter(word => word.kind == :name).map(word => word.span),
     spelling: words.map(word => if word.kind == :string {
       word.span.text
@@ -302,7 +309,7 @@ fn Rules.add(edit self, words: [Token]) {
 // Reads the lines of one block.
 pub fn read(lines: [Span]) -> Rules {
   // Unless there's a fault, each name in the block belongs to a definition that was read in full.
-  claim if result.faults.is_empty() {
+  claim if result.is_readable() {
     every line in lines {
       every token in tokens.of_line(line) { token.kind != :name or result.has_name(token.span) }
     }
@@ -311,7 +318,7 @@ pub fn read(lines: [Span]) -> Rules {
   var rules = Rules {}
   groups = split_definitions(lines)
   for done, words in groups {
-    invariant if rules.faults.is_empty() {
+    invariant if rules.is_readable() {
       every at in 0..done {
         every word in groups[at] { word.kind != :name or rules.has_name(word.span) }
       }

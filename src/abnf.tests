@@ -26,7 +26,10 @@ fn chars_of(element: Str) -> List<CharSet> {
 }
 
 fn faults_of(text: Str) -> List<Text> {
-  rules_of(text).faults.map(fault => "{fault.at}: {fault.message}")
+  rules = rules_of(text)
+  (rules.faults + rules.definitions.filter_map(one => one.syntax_error)).map(
+    fault => "{fault.at}: {fault.message}"
+  )
 }
 
 test "repetition binds tighter than a sequence, and a sequence than a choice" {
@@ -86,6 +89,12 @@ test "a rule with a syntax error keeps its name and mentions, and spares the nex
   expect rules_of(text).definitions[0].mentions.map(name => name.text) == ["b", "c"]
 }
 
+test "a syntax error stays with its rule, unless that has no name" {
+  rules = rules_of("a = (\n= b\nc = d")
+  expect rules.definitions.map(one => one.syntax_error?.at) == [some(5), none]
+  expect rules.faults.map(fault => fault.at) == [6]
+}
+
 test "nesting that's too deep is a fault and not a crash" {
   expect faults_of("a = {"(".repeat(999)}b{")".repeat(999)}").is_empty()
   expect faults_of("a = {"(".repeat(100_000)}") == ["0: groups are nested 1000 deep"]
@@ -94,6 +103,7 @@ test "nesting that's too deep is a fault and not a crash" {
 test "a damaged rule is read or refused" (position: u8, damage: Char) {
   rule = `a =/ 1*2(b / %s"c") [%x30-39 %d1.2] <e> ; f`
   at = Int(position) % rule.size
-  rules = rules_of("{rule[..at]}{damage}{rule[at + 1..]}")
-  expect rules.definitions.all(one => one.body is not none) or not rules.faults.is_empty()
+  text = "{rule[..at]}{damage}{rule[at + 1..]}"
+  expect rules_of(text).definitions.all(one => one.body is not none)
+    or not faults_of(text).is_empty()
 }

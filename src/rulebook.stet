@@ -191,14 +191,14 @@ pub spec fn Rulebook.has_hole(self, definition: Definition, at: Int) -> Bool {
 
 pub spec fn Rulebook.is_ill_defined(self, rule: Rule, at: Int) -> Bool {
   opaque
-  lacks_base(rule, at)
-    or has_second_base(rule, at)
-    or any definition in rule.definitions { @has_hole(definition, at) }
+  lacks_base(rule, at) or has_second_base(rule, at) or any definition in rule.definitions {
+    definition.syntax_error?.at == at or @has_hole(definition, at)
+  }
 }
 
 pub fn Rulebook.definition_faults(self) -> List<Fault> {
-  // Each undefined name, piece of prose and missing or second definition is reported where it is,
-  // and nothing else is.
+  // Each syntax error, undefined name, piece of prose and missing or second definition is reported
+  // where it is, and nothing else is.
   claim every at: Int {
     has_fault_at(result, at) == any rule in @rules { @is_ill_defined(rule, at) }
   }
@@ -215,7 +215,7 @@ fn Rulebook.rule_faults(self, rule: Rule) -> List<Fault> {
     has_fault_at(holes, at) == any one in rule.definitions { @has_hole(one, at) }
   }
 
-  base_faults(rule) + holes
+  rule.definitions.filter_map(one => one.syntax_error) + base_faults(rule) + holes
 }
 
 pub spec fn lacks_base(rule: Rule, at: Int) -> Bool {

@@ -31,9 +31,11 @@ test "prose leaves a rule incomplete, unless it's repeated 0 times" {
 }
 
 test "a syntax error causes no further faults" {
-  expect faults_of("a = b\nb = one | two\nb = SP").is_empty()
+  expect faults_of("a = b\nb = one | two\nb = SP")
+    == ["14: expected `/` or the end of the rule, but found `|`"]
 }
 
 test "a mended copy of a broken rule is checked" {
-  expect faults_of("a = SP* b\na = SP *b") == ["18: `b` is used in `a`, but never defined"]
+  expect faults_of("a = SP* b\na = SP *b")
+    == ["6: expected a space, but found `*`", "18: `b` is used in `a`, but never defined"]
 }
