@@ -1,5 +1,5 @@
 // Reads rules written in ABNF (RFC 5234, with the case-sensitive strings of RFC 7405).
-import ./faults { Fault, Span }
+import ./faults { Fault, FileId, Span, draft_file }
 import ./grammar { CharSet }
 import ./tokens { Token }
 
@@ -28,6 +28,7 @@ pub spec fn Expr.weight(self) -> Int {
 }
 
 pub data Definition {
+  file: FileId,
   name: Span,
   // Whether it's written with "=/", to add alternatives to a rule.
   is_addition: Bool,
@@ -274,7 +275,7 @@ pub spec fn Rules.is_readable(self) -> Bool {
   @faults.is_empty() and every one in @definitions { one.syntax_error is none }
 }
 
-fn Rules.add(edit self, words: [Token]) {
+fn Rules.add(edit self, words: [Token], file: FileId) {
   claim if @is_readable() { (old self).is_readable() }
   claim every name: Span {
     if (old self).has_name(name) { @has_name(name) }
@@ -293,6 +294,7 @@ fn Rules.add(edit self, words: [Token]) {
 
   // A rule with a syntax error still defines its name, so that one slip is reported only once.
   @definitions.push(Definition {
+    file,
     name: words[0].span,
     is_addition: words.get(1) is some(sign) and sign.span.text == "=/",
     body,
@@ -307,7 +309,7 @@ fn Rules.add(edit self, words: [Token]) {
 }
 
 // Reads the lines of one block.
-pub fn read(lines: [Span]) -> Rules {
+pub fn read(lines: [Span], file: FileId = draft_file) -> Rules {
   // Unless there's a fault, each name in the block belongs to a definition that was read in full.
   claim if result.is_readable() {
     every line in lines {
@@ -324,7 +326,7 @@ pub fn read(lines: [Span]) -> Rules {
       }
     }
 
-    rules.add(words)
+    rules.add(words, file)
   }
 
   rules

@@ -8,6 +8,7 @@ import ./markdown
 import ./meaning
 import ./reachability
 import ./rulebook { Rulebook }
+import ./standards { Library }
 import ./translation { Translation }
 import ./trial
 import ./abnf
@@ -157,7 +158,7 @@ fn try_examples(all: [Example], book: Rulebook, translated: Translation, start: 
   trials
 }
 
-pub fn check(draft: Str, start_names: [Text] = []) -> Findings {
+pub fn check(draft: Str, start_names: [Text] = [], library: Library = Library("")) -> Findings {
   spec layout = markdown.read(draft)
   spec written = contents.of(layout.blocks)
   spec rules = rulebook.gather(written.definitions)
@@ -168,6 +169,7 @@ pub fn check(draft: Str, start_names: [Text] = []) -> Findings {
       and result.faults.is_empty()
         == (layout.faults.is_empty()
           and written.faults.is_empty()
+          and library.faults.is_empty()
           and roots.size > 0
           and (every at: Int { not has_rule_fault(rules, roots, at) })
           and every example in written.examples { is_right(example, rules, roots[0]) })
@@ -179,6 +181,7 @@ pub fn check(draft: Str, start_names: [Text] = []) -> Findings {
       has_fault_at(result.faults, at)
         == (has_fault_at(layout.faults, at)
           or has_fault_at(written.faults, at)
+          or has_fault_at(library.faults, at)
           or has_rule_fault(rules, roots, at)
           or any example in written.examples { has_example_fault(example, rules, roots[0], at) })
     }
@@ -204,7 +207,7 @@ pub fn check(draft: Str, start_names: [Text] = []) -> Findings {
     headings: outline.headings,
     rule_count: book.rules.size,
     example_count: found.examples.size,
-    faults: outline.faults + found.faults,
+    faults: outline.faults + found.faults + library.faults,
   }
 
   starts = start_rules(book, start_names)

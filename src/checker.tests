@@ -159,7 +159,7 @@ test "a damaged draft still gets a report" (changes: List<(u16, Char?)>, cut: u1
   if cut is some(size) { chars.truncate(Int(size) % chars.size) }
   draft = chars.map(char => "{char}").join("")
   findings = check(draft)
-  printed = report.write("d.md", draft, findings, shows_passes: true)
+  printed = report.write("d.md", draft, Library(draft), findings, shows_passes: true)
   expect printed.lines().count(line => line.starts_with("d.md:"))
     == findings.faults.size + findings.passes.size
 }

@@ -1,7 +1,7 @@
-// Gathers the rules and the examples from all of a draft's blocks.
+// Gathers the rules and the examples from all of a file's blocks.
 import ./abnf { Definition }
 import ./examples { Example }
-import ./faults { Fault, Note, Span }
+import ./faults { Fault, FileId, Note, Span, draft_file }
 import ./markdown { Block }
 
 pub data Contents {
@@ -49,14 +49,20 @@ fn inner_fence_faults(block: Block) -> List<Fault> {
     })
 }
 
-fn Contents.add(edit self, block: Block) {
+// A standard's examples are ignored, but a fence that's only nearly an example's may hold rules.
+fn hiding_faults(block: Block) -> List<Fault> {
+  fault = examples.header_fault(block.info) else return []
+  if block.info.text.lower_ascii().contains("abnf") { [fault] } else { inner_fence_faults(block) }
+}
+
+fn Contents.add(edit self, block: Block, file: FileId) {
   claim has_all(@definitions, old @definitions) and has_all(@examples, old @examples)
   claim has_all(@faults, old @faults)
   claim if examples.is_example(block.info) {
     found = examples.read(block)
-    has_all(@examples, found.examples) and has_all(@faults, found.faults)
+    file != draft_file or (has_all(@examples, found.examples) and has_all(@faults, found.faults))
   } else if block.info.text.lower_ascii().contains("abnf") {
-    found = abnf.read(block.lines)
+    found = abnf.read(block.lines, file)
     faults.has_fault_at(@faults, block.info.at)
       or (has_all(@definitions, found.definitions) and has_all(@faults, found.faults))
   }
@@ -64,12 +70,14 @@ fn Contents.add(edit self, block: Block) {
   claim needs_checking(block.info) or shows_markdown(block) or reports_inner_fences(@faults, block)
 
   info = block.info.text.lower_ascii()
-  if examples.is_example(block.info) {
+  if examples.is_example(block.info) and file != draft_file {
+    @faults.append(hiding_faults(block))
+  } else if examples.is_example(block.info) {
     found = examples.read(block)
     @examples.append(found.examples)
     @faults.append(found.faults)
   } else if info.words().first() == "abnf" {
-    found = abnf.read(block.lines)
+    found = abnf.read(block.lines, file)
     @definitions.append(found.definitions)
     @faults.append(found.faults)
   } else if info.contains("abnf") {
@@ -82,15 +90,17 @@ fn Contents.add(edit self, block: Block) {
   }
 }
 
-pub fn of(blocks: [Block]) -> Contents {
+pub fn of(blocks: [Block], file: FileId = draft_file) -> Contents {
   // No block is passed over if its fence looks like an example's, or has "abnf" anywhere in it.
-  // Either the fence is a fault, or all that's read from the block is kept.
+  // Either the fence is a fault, or all that's read from the block is kept. Only a standard's
+  // examples aren't read.
   claim every block in blocks {
     if examples.is_example(block.info) {
       found = examples.read(block)
-      has_all(result.examples, found.examples) and has_all(result.faults, found.faults)
+      file != draft_file
+        or (has_all(result.examples, found.examples) and has_all(result.faults, found.faults))
     } else if block.info.text.lower_ascii().contains("abnf") {
-      found = abnf.read(block.lines)
+      found = abnf.read(block.lines, file)
       faults.has_fault_at(result.faults, block.info.at)
         or (has_all(result.definitions, found.definitions) and has_all(result.faults, found.faults))
     }
@@ -104,6 +114,6 @@ pub fn of(blocks: [Block]) -> Contents {
   }
 
   var contents = Contents {}
-  for block in blocks { contents.add(block) }
+  for block in blocks { contents.add(block, file) }
   contents
 }

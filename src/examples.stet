@@ -78,6 +78,11 @@ fn read_header(info: Span) -> Header {
   header
 }
 
+pub fn header_fault(info: Span) -> Fault? {
+  _ = read_header(info) catch fault { return fault }
+  none
+}
+
 // Returns the character that the escape at the start of `text` stands for, and the escape's size.
 fn escape(text: Str) -> (Int, Int)? {
   match try text.get(1) {

@@ -1,7 +1,13 @@
-// Places in a draft, and what's wrong at them. A place is a byte offset into the draft, which is
-// only turned into a section, a line and a column when it's printed.
+// Places in the files, and what's wrong at them. A place is a byte offset that runs through the
+// draft and then through each standard. It's only turned into a file, a section, a line and a
+// column when it's printed.
 
-// A piece of the draft, and the place where it starts.
+// The draft is file 0, and the standards follow in the order given.
+pub type FileId = Int
+
+pub const draft_file: FileId = 0
+
+// A piece of a file, and the place where it starts.
 pub data Span { text: Text, at: Int }
 
 pub fn Span.end(self) -> Int { @at + @text.size }

@@ -1,49 +1,108 @@
-// The command: it reads a draft, checks it and prints the report.
+// The command: it reads a draft and its standards, checks the draft and prints the report.
 import cli
+import error
 import io
 import ./checker
 import ./report
+import ./standards { Library }
 
 // Checks the ABNF rules in a Markdown draft, and tries the draft's examples against them.
 // Exits with 0 if there are no faults, 1 if there are some, and 2 if it couldn't check.
 data Options {
   draft: cli.FileOrDash,  // the draft, or - for standard input
-  start: List<Text>,      // a rule that messages start from, in place of the draft's first rule
-  verbose: Bool,          // also show the examples that are as they're marked
+  start: List<Text>,  // a rule that messages start from, in place of the draft's first rule
+  given: List<(Text, cli.File)>,  // a standard, whose rules can be cited as <rule, see [LABEL]>
+  verbose: Bool,  // also show the examples that are as they're marked
 }
 
 Options is cli.Cli {
-  draft as "DRAFT", start as "-s --start RULE", verbose as "-v --verbose"
+  draft as "DRAFT",
+  start as "-s --start RULE",
+  given as "--with LABEL=FILE",
+  verbose as "-v --verbose"
 }
 
 const byte_order_mark = "\u{feff}"
+
+fn text_of(contents: [u8]) -> Str {
+  text = contents.utf8() else {
+    line = contents.split('\n').list().find_where(line => line.utf8() is none)
+    fail error.other("line {(line else panic("some line is at fault")) + 1} isn't UTF-8")
+  }
+
+  text.trim_prefix(byte_order_mark)
+}
+
+fn read_library(draft: Str, options: Options) -> Library {
+  var library = Library(draft)
+  for (label, file) in options.given {
+    contents = io.read(file.path())
+    text = text_of(contents) catch e { fail error.other("{file}: {e}") }
+    library.add(label, file.text(), text) catch refusal {
+      fail error.other(match refusal {
+        :repeated_label => "--with: the label {label} is given twice"
+        :no_rules => "{file}: this standard has no rules"
+      })
+    }
+  }
+
+  library
+}
+
+// Returns the first value of `--with` that lacks its label or its file.
+fn malformed_standard() -> Text? {
+  var follows_option = false
+  for argument in Env.args() {
+    value: Str? = if follows_option { argument } else { argument.strip_prefix("--with=") }
+    if value is some(given) and given.cut('=') is ("", _) | (_, none | some("" | "-")) {
+      return given
+    }
+
+    follows_option = argument == "--with"
+  }
+
+  none
+}
+
+// `cli.report` never shows an option's value, so it wouldn't say which standard is wrong.
+fn report_usage(e: cli.Error) -> u8 {
+  if e.reason is :no_pair | :no_path
+      and e.name == "--with"
+      and malformed_standard() is some(given) {
+    return io.report(2, "draftcheck: --with takes LABEL=FILE, and not {given}")
+  }
+
+  cli.report(e)
+}
 
 fn main() -> u8 {
   // Once it has its options, it only exits with 0 after a check that found no faults, and with 1
   // after one that found some.
   claim if result == 0 {
-    cli.read failed _ or any checker.check(_, _) returned found { found.faults.is_empty() }
+    cli.read failed _ or any checker.check(_, _, _) returned found { found.faults.is_empty() }
   }
 
   claim if result == 1 {
-    cli.read failed _ or any checker.check(_, _) returned found { not found.faults.is_empty() }
+    cli.read failed _ or any checker.check(_, _, _) returned found { not found.faults.is_empty() }
   }
 
   claim checker.check.calls.size <= 1
 
   // What's checked is all that was read, and what's reported is what the check found.
-  claim before checker.check(checked, _) {
+  claim before checker.check(checked, _, _) {
     any io.Reader.read_all returned bytes {
       bytes == checked.bytes or bytes == byte_order_mark.bytes + checked.bytes
     }
   }
 
-  claim before checker.check(_, starts) {
+  claim before checker.check(_, starts, _) {
     any cli.read<Options> returned given { given.start == starts }
   }
 
-  claim before report.write(_, shown, reported, _) {
-    any checker.check(checked, _) returned found { checked == shown and found == reported }
+  claim before report.write(_, shown, shown_library, reported, _) {
+    any checker.check(checked, _, library) returned found {
+      checked == shown and identical(library, shown_library) and found == reported
+    }
   }
 
   // It doesn't exit with 0 or 1 unless the whole report was written.
@@ -53,25 +112,19 @@ fn main() -> u8 {
 
   claim if result <= 1 { cli.read failed _ or io.write_stdout returned _ }
 
-  options = cli.read<Options>("draftcheck") catch e { return cli.report(e) }
+  options = cli.read<Options>("draftcheck") catch e { return report_usage(e) }
   contents = io.reader_or_stdin(options.draft.path()).read_all() catch e {
     return io.report(2, "draftcheck: {e}")
   }
 
-  text = contents.utf8() else {
-    line = contents.split('\n').list().find_where(line => line.utf8() is none)
-    return io.report(
-      2,
-      "draftcheck: line {(line else panic("some line is at fault")) + 1} isn't UTF-8",
-    )
-  }
-
-  draft = text.trim_prefix(byte_order_mark)
-  findings = checker.check(draft, options.start) catch unknown {
+  draft = text_of(contents) catch e { return io.report(2, "draftcheck: {e}") }
+  library = read_library(draft, options) catch e { return io.report(2, "draftcheck: {e}") }
+  findings = checker.check(draft, options.start, library) catch unknown {
     return io.report(2, "draftcheck: --start: the draft has no rule named {unknown.name}")
   }
 
-  io.write_stdout(report.write(options.draft.text(), draft, findings, options.verbose)) catch e {
+  report_text = report.write(options.draft.text(), draft, library, findings, options.verbose)
+  io.write_stdout(report_text) catch e {
     return io.report(2, "draftcheck: the report is incomplete: {e}")
   }
 

@@ -304,3 +304,67 @@ test "a core rule that's passed over still has to be reachable" with scenarios {
       """,
   )
 }
+
+// Writes the files, and runs the command on them.
+fn run_on(files: [(Text, Text)], arguments: Str) -> CommandResult {
+  for (name, text) in files { write_file(name, text) }
+  run_command(arguments)
+}
+
+fn expect_report(files: [(Text, Text)], arguments: Str, printed: Str) {
+  exit_code: u8 = if printed.ends_with("no faults") { 0 } else { 1 }
+  with_draft("", () => {
+    expect run_on(files, arguments) == CommandResult { exit_code, stdout: "{printed}\n" }
+  })
+}
+
+test "a standard that can't be used ends with 2, and is named" with scenarios {
+  (arguments, message) = each(
+    ("--with s.abnf", "--with takes LABEL=FILE, and not s.abnf"),
+    ("--with=S=", `--with takes LABEL=FILE, and not "S="`),
+    ("--with S=s.abnf --with =s.abnf -v", `--with takes LABEL=FILE, and not "=s.abnf"`),
+    ("--with Uri=s.abnf --with uRI=s.abnf", "--with: the label uRI is given twice"),
+    ("--with S=x.md", `"x.md": no such file or folder`),
+    ("--with S=latin1.md", "latin1.md: line 2 isn't UTF-8"),
+    ("--with S=s.md", "s.md: this standard has no rules"),
+    ("--with S=empty.abnf", "empty.abnf: this standard has no rules"),
+  )
+  with_draft(after_one_rule(""), () => {
+    write_file("latin1.md", concat(["a\ncaf", [u8(0xE9)]]))
+    files: List<(Text, Text)> = [("s.abnf", "a = SP"), ("s.md", "a = SP"), ("empty.abnf", "; a")]
+    expect run_on(files, "d.md {arguments}")
+      == CommandResult { exit_code: 2, stderr: "draftcheck: {message}\n" }
+  })
+}
+
+test "faults in reading come under each file, in the order given" with scenarios {
+  files: List<(Text, Text)> = [
+    ("d.md", "# One\n```abnf\na = SP\n```\n```"),
+    ("z.md", "\u{feff}<!-- é -->\n> ```x\n\n# Two\n```abnf\nb = #c\n= d\n```"),
+    ("a=b.abnf", "\u{feff}= e\r\nf = SP"),
+  ]
+  expect_report(
+    files,
+    "--with Z=z.md d.md --with A=a=b.abnf",
+    """
+      d.md:5:4: section "One": this block has no closing fence
+          ```
+             ^
+
+      z.md:2:6: before the first section: this block has no closing fence
+          > ```x
+               ^
+          its list, quote or indentation has ended (before the first section, line 3)
+
+      z.md:7:1: section "Two": expected a rule's name, but found `=`
+          = d
+          ^
+
+      a=b.abnf:1:1: expected a rule's name, but found `=`
+          = e
+          ^
+
+      1 rule, 0 examples: 4 faults
+      """,
+  )
+}

@@ -38,9 +38,9 @@ type Reader { outline: Outline, nesting: Nesting = Nesting() }
 
 const blanks = ascii_set(" \t")
 
-// Lines end with LF or CR LF.
-pub fn split_lines(draft: Str) -> List<Span> {
-  var lines = List<Span>(), at = 0
+// Lines end with LF or CR LF. `start` is the place where the text begins.
+pub fn split_lines(draft: Str, start: Int = 0) -> List<Span> {
+  var lines = List<Span>(), at = start
   for line in draft.split('\n') {
     lines.push(Span { text: line.trim_suffix("\r"), at })
     at += line.size + 1
@@ -289,13 +289,24 @@ fn lone_cr_fault(line: Span) -> Fault? {
   }
 }
 
-pub fn read(draft: Str) -> Outline {
-  // Unless there's a fault, no line has a second one hidden in it.
+// Takes all of a file that isn't Markdown as if it were in a block with this info.
+pub fn one_block(info: Str, text: Str, start: Int) -> Outline {
   claim if result.faults.is_empty() {
-    every line in split_lines(draft) { not line.text.has('\r') }
+    every line in split_lines(text, start) { not line.text.has('\r') }
   }
 
-  lines = split_lines(draft)
+  lines = split_lines(text, start)
+  found = lines.filter_map(line => lone_cr_fault(line))
+  Outline { blocks: [Block { info: Span { text: info, at: start }, lines }], faults: found }
+}
+
+pub fn read(draft: Str, start: Int = 0) -> Outline {
+  // Unless there's a fault, no line has a second one hidden in it.
+  claim if result.faults.is_empty() {
+    every line in split_lines(draft, start) { not line.text.has('\r') }
+  }
+
+  lines = split_lines(draft, start)
   outline = Outline { faults: lines.filter_map(line => lone_cr_fault(line)) }
   var reader = Reader { outline }, state = State.prose(none)
   for line in lines[front_matter_size(lines)..] { state = reader.read_line(line, state) }

@@ -1,8 +1,9 @@
-// Writes the findings for an editor, in the draft's order.
+// Writes the findings for an editor, in the order of the draft and then of each standard.
 import scan { LineIndex }
 import unicode
 import ./checker { Findings }
-import ./faults { Fault, Span }
+import ./faults { Fault, Note, Span }
+import ./standards { Library }
 
 // How many characters of a long line are shown on each side of the mark.
 const context_size = 60
@@ -10,20 +11,38 @@ const context_size = 60
 // Room for those, a line ending and one more to show that the line goes on, at 4 bytes each.
 const context_bytes = 4 * (context_size + 2)
 
-type Locator { draft: Str, lines: LineIndex, headings: [Span] }
+// Finds the places in one file, whose text begins at `start`.
+type Locator {
+  file_name: Str,
+  text: Str,
+  start: Int,
+  lines: LineIndex,
+  headings: [Span],
+  has_sections: Bool = true,
+}
 
-fn Locator.section(self, at: Int) -> Text {
+fn locator_for(files: [Locator], at: Int) -> read Locator {
+  files[files.partition_point(file => file.start <= at) - 1]
+}
+
+fn Locator.line_at(self, at: Int) -> Int { @lines.line_at(at - @start) }
+
+// Returns the section and then `separator`, or nothing if the file has no sections.
+fn Locator.section(self, at: Int, separator: Str) -> Text {
+  if not @has_sections { return "" }
+
   // A heading's own line counts as part of its section.
-  line = @lines.line_at(at)
-  passed = @headings.partition_point(heading => @lines.line_at(heading.at) <= line)
-  if passed == 0 { "before the first section" } else { "section \"{@headings[passed - 1].text}\"" }
+  line = @line_at(at)
+  passed = @headings.partition_point(heading => @line_at(heading.at) <= line)
+  if passed == 0 { return "before the first section{separator}" }
+  "section \"{@headings[passed - 1].text}\"{separator}"
 }
 
 // Returns the line that `at` is in, and a line with a mark under that place.
 fn Locator.excerpt(self, at: Int) -> List<Text> {
-  (earlier, line_start) = @draft[..at].last_bytes(context_bytes).cut_last('\n')
+  (earlier, line_start) = @text[..at - @start].last_bytes(context_bytes).cut_last('\n')
   head = (line_start else earlier).char_list()
-  tail = @draft[at..].first_bytes(context_bytes).cut('\n').0.trim_suffix("\r").char_list()
+  tail = @text[at - @start..].first_bytes(context_bytes).cut('\n').0.trim_suffix("\r").char_list()
 
   before = ellipsis(head) + printable(head.last_items(context_size))
   after = printable(tail.first_items(context_size)) + ellipsis(tail)
@@ -44,12 +63,19 @@ fn printable(chars: [Char]) -> Text {
   text
 }
 
-fn Locator.describe(self, file_name: Str, fault: Fault) -> List<Text> {
-  position = @lines.position(fault.at)
-  title = "{file_name}:{position.line}:{position.column}: {@section(fault.at)}: {fault.message}"
-  notes =
-    fault.notes.map(note => "{note.text} ({@section(note.at)}, line {@lines.line_at(note.at)})")
-  [title] + (@excerpt(fault.at) + notes).map(detail => indented(detail))
+fn describe_note(files: [Locator], note: Note, fault_file: Locator) -> Text {
+  file = locator_for(files, note.at)
+  name: Text = if file.start == fault_file.start { "" } else { "{file.file_name}, " }
+  "{note.text} ({name}{file.section(note.at, ", ")}line {file.line_at(note.at)})"
+}
+
+fn describe(files: [Locator], fault: Fault) -> List<Text> {
+  file = locator_for(files, fault.at)
+  position = file.lines.position(fault.at - file.start)
+  place = "{file.file_name}:{position.line}:{position.column}"
+  title = "{place}: {file.section(fault.at, ": ")}{fault.message}"
+  notes = fault.notes.map(note => describe_note(files, note, file))
+  [title] + (file.excerpt(fault.at) + notes).map(detail => indented(detail))
 }
 
 fn indented(line: Str) -> Text {
@@ -66,12 +92,36 @@ fn summary(findings: Findings) -> Text {
   "{rules}, {findings.example_count.with_noun("example", "examples")}: {verdict}"
 }
 
-pub fn write(file_name: Str, draft: Str, findings: Findings, shows_passes: Bool) -> Text {
+pub fn write(
+  file_name: Str,
+  draft: Str,
+  library: Library,
+  findings: Findings,
+  shows_passes: Bool,
+) -> Text {
   claim terminates
 
-  locator = Locator { draft, lines: LineIndex.new(draft), headings: findings.headings }
+  var files: List<Locator> = [
+    Locator {
+      file_name,
+      text: draft,
+      start: 0,
+      lines: LineIndex.new(draft),
+      headings: findings.headings,
+    },
+  ]
+  for standard in library.standards {
+    files.push(Locator {
+      file_name: standard.file_name,
+      text: standard.text,
+      start: standard.at,
+      lines: LineIndex.new(standard.text),
+      headings: standard.headings,
+      has_sections: not standards.is_bare_abnf(standard.file_name),
+    })
+  }
+
   shown = if shows_passes { findings.faults + findings.passes } else { findings.faults }
-  lines =
-    shown.sorted_by(fault => fault.at).flat_map(fault => locator.describe(file_name, fault) + [""])
+  lines = shown.sorted_by(fault => fault.at).flat_map(fault => describe(files, fault) + [""])
   (lines + [summary(findings)]).map(line => printable(line.char_list()) + "\n").join("")
 }

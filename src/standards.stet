@@ -1,0 +1,50 @@
+// Reads the standards that a draft builds on.
+import ./abnf { Definition }
+import ./contents { Contents }
+import ./faults { Fault, FileId, Span }
+import ./markdown { Outline }
+
+// `at` is the place where its text starts.
+pub data Standard { file_name: Text, text: Text, at: Int, headings: List<Span> }
+
+// Such a file is one block of rules, and has no sections.
+pub fn is_bare_abnf(file_name: Str) -> Bool { file_name.ends_with(".abnf") }
+
+pub type Library {
+  // These are in the order given, so the first is file 1.
+  pub readonly standards: List<Standard> = [],
+  // The keys are in lower case.
+  pub readonly labels: Map<Text, FileId> = Map(),
+  pub readonly definitions: List<Definition> = [],
+  // What couldn't be read, and so could hide a rule.
+  pub readonly faults: List<Fault> = [],
+  next_place: Int,
+}
+
+pub type Refusal = repeated_label | no_rules
+
+// The end of a file is a place too, so the next file starts one after that.
+pub fn Library.new(draft: Str) -> Library { Library { next_place: draft.size + 1 } }
+
+fn outline_of(file_name: Str, text: Str, at: Int) -> Outline {
+  if is_bare_abnf(file_name) {
+    markdown.one_block("abnf", text, at)
+  } else {
+    markdown.read(text, at)
+  }
+}
+
+pub fn Library.add(edit self, label: Str, file_name: Str, text: Str) {
+  if @labels.has(abnf.key(label)) { fail Refusal.repeated_label }
+
+  file = @standards.size + 1
+  outline = outline_of(file_name, text, @next_place)
+  found = contents.of(outline.blocks, file)
+  if found.definitions.is_empty() { fail Refusal.no_rules }
+
+  @labels[abnf.key(label)] = file
+  @standards.push(Standard { file_name, text, at: @next_place, headings: outline.headings })
+  @definitions.append(found.definitions)
+  @faults.append(outline.faults + found.faults)
+  @next_place += text.size + 1
+}
