@@ -14,7 +14,10 @@ pub type Expr =
   | repeat(Expr, least: Int, most: Int?)
   | name(Span)
   | chars(List<CharSet>, Span)  // A string, a range or a series of numbers.
-  | prose(Span)
+  | prose(Span, Citation?)
+
+// What prose such as `<host, see [URI]>` cites, if a standard is given with that label.
+pub data Citation { name: Text, label: Text }
 
 // An expression weighs more than any of its parts.
 pub spec fn Expr.weight(self) -> Int {
@@ -23,7 +26,7 @@ pub spec fn Expr.weight(self) -> Int {
   match self {
     :choice(parts) | :sequence(parts) => 1 + parts.sum(part => part.weight())
     :repeat(inside, _, _) => 1 + inside.weight()
-    :name(_) | :chars(_, _) | :prose(_) => 1
+    :name(_) | :chars(_, _) | :prose(_, _) => 1
   }
 }
 
@@ -37,6 +40,8 @@ pub data Definition {
   syntax_error: Fault?,
   // The names that it uses. They're known even if it has a syntax error.
   mentions: List<Span>,
+  // What its prose cites, which is known in the same way.
+  citations: List<Citation>,
   // Its tokens, which are the same for definitions that differ only in layout.
   spelling: List<Text>,
 } where (body is none) == (syntax_error is not none)
@@ -127,7 +132,8 @@ fn Reader.read_element(edit self) -> Expr {
     some(Token { kind: :name, span }) => :name(span)
     some(Token { kind: :string, span }) => :chars(string_chars(span), span)
     some(Token { kind: :number, span }) => :chars(number_chars(span), span)
-    some(Token { kind: :prose, span }) if span.text.ends_with(">") => :prose(span)
+    some(Token { kind: :prose, span }) if span.text.ends_with(">") =>
+      :prose(span, citation_in(span))
     some(Token { kind: :prose, span }) => fail unclosed(span, ">")
     else => fail @unexpected("a name, a string, a % value or a group")
   }
@@ -155,6 +161,13 @@ fn Reader.read_body(edit self) -> Expr {
 
   if @peek() is not none { fail @unexpected("`/` or the end of the rule") }
   body
+}
+
+fn citation_in(prose: Span) -> Citation? {
+  (name, some(rest)) = prose.text[1..].cut(',') else return none
+  (_, some(bracketed)) = rest.cut('[') else return none
+  (label, some(_)) = bracketed.cut(']') else return none
+  if tokens.is_name(name) { Citation { name, label } } else { none }
 }
 
 fn unclosed(span: Span, closing: Str) -> Fault {
@@ -300,6 +313,11 @@ fn Rules.add(edit self, words: [Token], file: FileId) {
     body,
     syntax_error,
     mentions: words[1..].filter(word => word.kind == :name).map(word => word.span),
+    citations: words.filter_map(word => if word.kind == :prose {
+      citation_in(word.span)
+    } else {
+      none
+    }),
     spelling: words.map(word => if word.kind == :string {
       word.span.text
     } else {

@@ -9,7 +9,7 @@ fn shape(expr: Expr) -> Text {
     :sequence(parts) => "({parts.map(part => shape(part)).join(" ")})"
     :repeat(inside, least, some(most)) => "{least}*{most}{shape(inside)}"
     :repeat(inside, least, none) => "{least}*{shape(inside)}"
-    :name(span) | :prose(span) | :chars(_, span) => span.text
+    :name(span) | :prose(span, _) | :chars(_, span) => span.text
   }
 }
 
@@ -56,6 +56,35 @@ test "strings ignore case unless they're marked" {
 test "numbers are read in each base" {
   expect chars_of(each("%x30-39", "%D48-57", "%b110000-111001")) == [CharSet.range(48, 57)]
   expect chars_of("%x0d.10FFFF") == [CharSet.range(13, 13), CharSet.range(0x10FFFF, 0x10FFFF)]
+}
+
+fn citations_of(element: Str) -> List<Citation> {
+  rules_of("a = {element}").definitions[0].citations
+}
+
+test "a citation has a name and a comma, and its label is in the first square brackets" {
+  element = each(
+    "<b-1, see [Uri], Section 3 [X]>",
+    "<b-1,[Uri]>",
+    "*(c / [0<b-1, [Uri]>])",
+    "(<b-1, [Uri]>",
+  )
+  expect citations_of(element) == [Citation { name: "b-1", label: "Uri" }]
+}
+
+test "other prose cites nothing" {
+  element = each(
+    "<>",
+    "<, [U]>",
+    "<b [U]>",
+    "<b c, [U]>",
+    "< b, [U]>",
+    "<1b, [U]>",
+    "<b, U>",
+    "<b, [U>",
+    `"<b, [U]>"`,
+  )
+  expect citations_of(element).is_empty()
 }
 
 table Slip       | rule: Str                  | fault: Str {

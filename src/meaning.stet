@@ -110,7 +110,7 @@ pub spec fn leads(setting: Setting, site: Site, expr: Expr, from: Point, to: Poi
     :name(name) => outside_leads(setting, site, name, from, to)
     :chars(chars, element) =>
       string_leads(setting.text, chars, site.source(element), chars.size, from, to)
-    :prose(prose) => gap_leads(site.source(prose), from, to)
+    :prose(prose, _) => gap_leads(site.source(prose), from, to)
   }
 }
 

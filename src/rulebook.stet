@@ -279,7 +279,7 @@ pub spec fn has_prose(expr: Expr, at: Int) -> Bool {
   match expr {
     :choice(parts) | :sequence(parts) => any part in parts { has_prose(part, at) }
     :repeat(inside, _, most) => most != 0 and has_prose(inside, at)
-    :prose(span) => span.at == at
+    :prose(span, _) => span.at == at
     :name(_) | :chars(_, _) => false
   }
 }
@@ -294,6 +294,6 @@ fn prose_in(expr: Expr) -> List<Span> {
     :choice(parts) | :sequence(parts) => parts.flat_map(part => prose_in(part))
     :repeat(_, _, some(0)) | :name(_) | :chars(_, _) => []
     :repeat(inside, _, _) => prose_in(inside)
-    :prose(span) => [span]
+    :prose(span, _) => [span]
   }
 }

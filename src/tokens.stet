@@ -52,3 +52,7 @@ pub fn of_line(line: Span) -> List<Token> {
 
   found
 }
+
+pub fn is_name(text: Str) -> Bool {
+  not text.is_empty() and first_token(text) == (:name, text.size)
+}

@@ -240,7 +240,7 @@ fn Translation.symbols(edit self, expr: Expr, context: Context) -> Alternative {
     }
     :name(name) => @outside_rule(name, context)
     :chars(chars, element) => @string(chars, element, context)
-    :prose(prose) => [@gap(prose, context)]
+    :prose(prose, _) => [@gap(prose, context)]
   }
 }
 
