@@ -2,7 +2,7 @@
 import ./contents
 import ./dead_rules
 import ./examples { Example }
-import ./faults { Fault, Span, has_fault_at }
+import ./faults { Fault, Span, draft_file, has_fault_at }
 import ./grammar { RuleId }
 import ./markdown
 import ./meaning
@@ -28,21 +28,22 @@ pub data UnknownStart { name: Text }
 spec fn default_start(book: Rulebook) -> Int { book.rules.find_where(rule => rule.is_own()) else 0 }
 
 fn start_rules(book: Rulebook, names: [Text]) -> List<RuleId> {
-  claim fails == any name in names { not book.defines(name) }
+  claim fails == any name in names { not book.defines(draft_file, name) }
   claim if succeeds and names.is_empty() {
     result.size == min(book.rules.size, 1)
       and every start in result { start == default_start(book) }
   }
 
   claim if succeeds and not names.is_empty() {
-    result.size == names.size and every at, name in names { book.id_of(name) == result[at] }
+    result.size == names.size
+      and every at, name in names { book.id_of(draft_file, name) == result[at] }
   }
 
   if names.is_empty() and not book.rules.is_empty() {
-    return [book.rules.find_where(rule => not rule.only_adds_to_core()) else 0]
+    return [book.rules.find_where(rule => rule.can_be_default_start()) else 0]
   }
 
-  names.map(name => book.find(name) else fail UnknownStart { name })
+  names.map(name => book.find(draft_file, name) else fail UnknownStart { name })
 }
 
 // Whatever additions to core rules come before the draft's own first definition, its rule is the
@@ -55,46 +56,65 @@ pub proof fn core_additions_keep_the_start(
   spec book = rulebook.gather(definitions)
 
   require 0 <= first < definitions.size and not rulebook.is_restated(definitions, first)
-  require book.id_of(definitions[first].name.text) == id and book.rules[id].is_own()
+  require book.owner_of(definitions[first]) == id and book.rules[id].is_own()
   require every at in 0..first {
-    if book.id_of(definitions[at].name.text) is some(other) { not book.rules[other].is_own() }
+    if book.owner_of(definitions[at]) is some(other) { not book.rules[other].is_own() }
   }
 
   claim default_start(book) == id
 
   prove every other in 0..id {
-    any at in 0..first { book.id_of(definitions[at].name.text) == other }
+    any at in 0..first { book.owner_of(definitions[at]) == other }
   }
 }
 
-spec fn has_rule_fault(book: Rulebook, starts: [RuleId], at: Int) -> Bool {
+// The draft needs these rules, and all that they lead to.
+fn wanted_rules(book: Rulebook) -> List<RuleId> {
+  claim every id: RuleId {
+    result.has(id) == (book.rules.get(id) is some(rule) and rule.is_in_draft())
+  }
+
+  List.filled_by(book.rules.size, id => Int(id)).filter(id => book.rules[id].is_in_draft())
+}
+
+spec fn has_rule_fault(book: Rulebook, starts: [RuleId], wanted: [RuleId], at: Int) -> Bool {
   opaque
   any id, rule in book.rules {
-    book.is_ill_defined(rule, at)
-      or (rule.is_at(at) and not reachability.is_reachable(book, starts, id))
-      or (rule.is_at(at) and not meaning.can_finish(book, id))
+    (rule.is_in_draft() and rule.is_at(at) and not reachability.is_reachable(book, starts, id))
+      or (reachability.is_reachable(book, wanted, id)
+        and (book.is_ill_defined(rule, at)
+          or (rule.is_at(at) and not meaning.can_finish(book, id))))
   }
 }
 
-fn rule_faults(book: Rulebook, translated: Translation, starts: [RuleId]) -> List<Fault> {
+fn rule_faults(
+  book: Rulebook,
+  translated: Translation,
+  starts: [RuleId],
+  wanted: [RuleId],
+) -> List<Fault> {
   proved require translated.translates(book)
-  claim every at: Int { has_fault_at(result, at) == has_rule_fault(book, starts, at) }
-  claim result.is_empty() == every at: Int { not has_rule_fault(book, starts, at) } by {
+  claim every at: Int {
+    has_fault_at(result, at) == has_rule_fault(book, starts, wanted, at)
+  }
+
+  claim result.is_empty() == every at: Int { not has_rule_fault(book, starts, wanted, at) } by {
     prove result.is_empty() or has_fault_at(result, result[0].at)
   }
 
-  book.definition_faults()
+  is_needed = reachability.reachable_rules(book, wanted)
+  book.definition_faults(is_needed)
     + dead_rules.unreachable(book, starts)
-    + dead_rules.endless(book, translated)
+    + dead_rules.endless(book, translated, is_needed)
 }
 
 spec fn rule_of(example: Example, book: Rulebook, start: RuleId) -> RuleId? {
-  if example.rule is some(name) { book.id_of(name.text) } else { start }
+  if example.rule is some(name) { book.id_of(draft_file, name.text) } else { start }
 }
 
 fn rule_for(example: Example, book: Rulebook, start: RuleId) -> RuleId {
   name = example.rule else return start
-  book.find(name.text) else fail Fault {
+  book.find(draft_file, name.text) else fail Fault {
     at: name.at,
     message: "this example is of `{name.text}`, which the draft never defines",
   }
@@ -161,7 +181,8 @@ fn try_examples(all: [Example], book: Rulebook, translated: Translation, start: 
 pub fn check(draft: Str, start_names: [Text] = [], library: Library = Library("")) -> Findings {
   spec layout = markdown.read(draft)
   spec written = contents.of(layout.blocks)
-  spec rules = rulebook.gather(written.definitions)
+  spec rules = rulebook.link(written.definitions, library)
+  spec has_rules = any rule in rules.rules { rule.is_in_draft() }
 
   // A draft passes just if all of it was read, its rules are sound and all its examples are right.
   claim if start_rules(rules, start_names) returns roots {
@@ -170,31 +191,31 @@ pub fn check(draft: Str, start_names: [Text] = [], library: Library = Library(""
         == (layout.faults.is_empty()
           and written.faults.is_empty()
           and library.faults.is_empty()
-          and roots.size > 0
-          and (every at: Int { not has_rule_fault(rules, roots, at) })
+          and has_rules
+          and (every at: Int { not has_rule_fault(rules, roots, wanted_rules(rules), at) })
           and every example in written.examples { is_right(example, rules, roots[0]) })
   }
 
   // There's a fault at each place where something is wrong, and at no other.
-  claim if start_rules(rules, start_names) returns roots and roots.size > 0 {
+  claim if start_rules(rules, start_names) returns roots and has_rules {
     succeeds and every at: Int {
       has_fault_at(result.faults, at)
         == (has_fault_at(layout.faults, at)
           or has_fault_at(written.faults, at)
           or has_fault_at(library.faults, at)
-          or has_rule_fault(rules, roots, at)
+          or has_rule_fault(rules, roots, wanted_rules(rules), at)
           or any example in written.examples { has_example_fault(example, rules, roots[0], at) })
     }
   }
 
   // An example that's rightly rejected is marked just as exactly.
-  claim if start_rules(rules, start_names) returns roots and roots.size > 0 {
+  claim if start_rules(rules, start_names) returns roots and has_rules {
     succeeds and every pass in result.passes {
       any example in written.examples { has_example_pass(example, rules, roots[0], pass.at) }
     }
   }
 
-  claim fails == any name in start_names { not rules.defines(name) }
+  claim fails == any name in start_names { not rules.defines(draft_file, name) }
   claim if succeeds { result.headings == layout.headings }
 
   // No draft hangs the checker.
@@ -202,16 +223,16 @@ pub fn check(draft: Str, start_names: [Text] = [], library: Library = Library(""
 
   outline = markdown.read(draft)
   found = contents.of(outline.blocks)
-  book = rulebook.gather(found.definitions)
+  book = rulebook.link(found.definitions, library)
   var findings = Findings {
     headings: outline.headings,
-    rule_count: book.rules.size,
+    rule_count: book.rules.count(rule => rule.is_in_draft()),
     example_count: found.examples.size,
     faults: outline.faults + found.faults + library.faults,
   }
 
   starts = start_rules(book, start_names)
-  first_start = starts.first() else {
+  if findings.rule_count == 0 {
     findings.faults.push(Fault {
       at: 0,
       message: "the draft has no rules in a block that's marked abnf",
@@ -220,10 +241,11 @@ pub fn check(draft: Str, start_names: [Text] = [], library: Library = Library(""
     return findings
   }
 
+  first_start = starts[0]
   translated = translation.translate(book)
   trials = try_examples(found.examples, book, translated, first_start)
   proof one_place_each(book, first_start)
-  findings.faults.append(rule_faults(book, translated, starts))
+  findings.faults.append(rule_faults(book, translated, starts, wanted_rules(book)))
   findings.faults.append(trials.faults)
   findings.passes = trials.passes
   findings

@@ -149,6 +149,56 @@ test "a rule that replaces a core rule is the draft's own, and so are the additi
   expect marked_text("~~~abnf\nWSP =/ a\na = SP\nWSP = HTAB\n~~~").is_empty()
 }
 
+// Each fault's message, for a draft that has these rules and then `rest`, with one standard, [S].
+fn messages_with(standard: Str, rules: Str, rest: Str = "") -> List<Text> {
+  draft = "```abnf\n{rules}\n```\n{rest}"
+  var library = Library(draft)
+  library.add("S", "s.abnf", standard)
+  check(draft, [], library).faults.sorted_by(fault => fault.at).map(fault => fault.message)
+}
+
+// Examples of the start rule, or of a named one, each on its own line.
+fn examples_of(valid: Str, invalid: Str, rule: Str = "") -> Text {
+  "```example valid {rule} +each-line\n{valid}\n```\n```example invalid {rule} +each-line\n{invalid}\n```\n"
+}
+
+test "each file's names are its own, and so are its changes to core rules" {
+  standard = "a = b DIGIT WSP\nb = \"s\"\nWSP =/ \"_\""
+  rules = "a = b DIGIT WSP\na =/ <A, [s]>\nb = \"d\"\nDIGIT = \"x\""
+  expect messages_with(standard, rules, examples_of("dx \ns1_", "dx_\nd1 \nsx ")).is_empty()
+  expect messages_with("a = b", "b = <a, [S]>") == ["`b` is used in `a`, but never defined"]
+  expect messages_with("b = SP", "a = b") == ["`b` is used in `a`, but never defined"]
+}
+
+test "a core rule can only be cited from a standard that changes it" {
+  expect messages_with("WSP =/ %x0B", "a = <wsp, [S]> <Digit, [s]> 0<b, [S]>")
+    == ["`a` is incomplete: [s] has no rule named `Digit`"]
+}
+
+test "a standard's rule is checked for each kind of fault, if anything leads to it" {
+  (faulty, message) = each(
+    ("c = #d", "expected a name, a string, a % value or a group, but found `#`"),
+    ("c = d", "`d` is used in `c`, but never defined"),
+    ("c = <d>", "`c` is incomplete: <d> is prose, and not grammar"),
+    ("c = <d, [S]>", "`c` is incomplete: [S] has no rule named `d`"),
+    ("c =/ SP", "`c` is added to with =/, but never defined"),
+    ("c = SP\nc = LF", "`c` is defined again, differently"),
+    ("c = c", "`c` can never finish, whichever alternative is taken"),
+  )
+  standard = "sound = SP\nb = [c]\n{faulty}"
+  expect messages_with(standard, "a = <sound, [S]>").is_empty()
+  expect messages_with(standard, each("a = <b, [S]>", "a = 0<c, [S]>")) == [message]
+
+  // The draft's rule is unreachable, or has a syntax error.
+  expect messages_with(standard, each("a = SP\nz = <b, [S]>", "a = (<b, [S]>"))[1..] == [message]
+}
+
+test "a standard's rules aren't the draft's" {
+  expect messages_with("a = SP", "") == ["the draft has no rules in a block that's marked abnf"]
+  expect messages_with("b = SP", "a = <b, [S]>", "```example valid b\n \n```")
+    == ["this example is of `b`, which the draft never defines"]
+}
+
 test "a damaged draft still gets a report" (changes: List<(u16, Char?)>, cut: u16?) {
   var chars = sample.char_list()
   for (position, replacement) in changes.first_items(20) {

@@ -14,17 +14,19 @@ import ./translation { Translation }
 part proofs/dead_rules
 
 pub fn unreachable(book: Rulebook, starts: [RuleId]) -> List<Fault> {
-  // Each unreachable rule is reported at its name, and no other rule is.
+  // Each of the draft's unreachable rules is reported at its name, and no other rule is.
   claim every at: Int {
     has_fault_at(result, at) == any id in 0..book.rules.size {
-      book.rules[id].is_at(at) and not reachability.is_reachable(book, starts, id)
+      book.rules[id].is_in_draft()
+        and book.rules[id].is_at(at)
+        and not reachability.is_reachable(book, starts, id)
     }
   }
 
   start_names = starts.map(start => "`{book.rules[start].name().text}`").join(" or ")
   var found = List<Fault>()
   for id, is_reached in reachability.reachable_rules(book, starts) {
-    if is_reached { continue }
+    if is_reached or not book.rules[id].is_in_draft() { continue }
     name = book.rules[id].name()
     found.push(Fault { at: name.at, message: "`{name.text}` can't be reached from {start_names}" })
   }
@@ -32,13 +34,14 @@ pub fn unreachable(book: Rulebook, starts: [RuleId]) -> List<Fault> {
   found
 }
 
-pub fn endless(book: Rulebook, translated: Translation) -> List<Fault> {
+pub fn endless(book: Rulebook, translated: Translation, is_needed: [Bool]) -> List<Fault> {
+  require is_needed.size == book.rules.size
   proved require translated.translates(book)
 
-  // Each rule that can never finish is reported at its name, and no other rule is.
+  // Each needed rule that can never finish is reported at its name, and no other rule is.
   claim every at: Int {
     has_fault_at(result, at) == any id in 0..book.rules.size {
-      book.rules[id].is_at(at) and not meaning.can_finish(book, id)
+      is_needed[id] and book.rules[id].is_at(at) and not meaning.can_finish(book, id)
     }
   }
 
@@ -46,7 +49,7 @@ pub fn endless(book: Rulebook, translated: Translation) -> List<Fault> {
   proof flags_agree(book, translated, can_finish)
   var found = List<Fault>()
   for id, rule in book.rules {
-    if can_finish[id] { continue }
+    if can_finish[id] or not is_needed[id] { continue }
     notes = blockers(book, translated.grammar, can_finish, id).map(blocker => {
       name = book.rules[blocker].name()
       needed: Text = if blocker == id { "itself again" } else { "`{name.text}`" }
@@ -63,7 +66,7 @@ pub fn endless(book: Rulebook, translated: Translation) -> List<Fault> {
   found
 }
 
-// Returns the draft's rules that keep `rule` from finishing, looking through groups and
+// Returns the named rules that keep `rule` from finishing, looking through groups and
 // repetitions.
 fn blockers(book: Rulebook, grammar: Grammar, can_finish: [Bool], rule: RuleId) -> List<RuleId> {
   var needed = Set.of(endless_parts(grammar, can_finish, rule)), done = 0

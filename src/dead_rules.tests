@@ -1,4 +1,4 @@
-import ./helpers { book_of }
+import ./helpers { all_needed, book_of }
 import ./model { Name, Pattern, Rules }
 
 fn names_in(found: [Fault]) -> List<Text> {
@@ -11,7 +11,7 @@ fn unreachable_in(rules: Str, starts: [RuleId]) -> List<Text> {
 
 fn endless_in(rules: Str) -> List<Fault> {
   book = book_of(rules)
-  endless(book, translation.translate(book))
+  endless(book, translation.translate(book), all_needed(book))
 }
 
 test "rules that only use each other are unreachable" {

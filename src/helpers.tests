@@ -5,3 +5,5 @@ import ./rulebook { Rulebook }
 pub fn book_of(rules: Str) -> Rulebook {
   rulebook.gather(abnf.read(markdown.split_lines(rules)).definitions)
 }
+
+pub fn all_needed(book: Rulebook) -> List<Bool> { List.filled(book.rules.size, true) }

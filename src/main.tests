@@ -368,3 +368,134 @@ test "faults in reading come under each file, in the order given" with scenarios
       """,
   )
 }
+
+const uri = """
+  ; From the URI standard.
+  URI  = scheme ":" host
+  host = 1*(ALPHA / ".")
+
+  """
+
+const http = """
+  # 4.1. URIs
+
+  ```abnf
+  uri-host = <host, see [URI], Section 3.2.2> [":" 1*DIGIT]
+  Accept   = #media-range
+  ```
+
+  # 5.6.2. Tokens
+
+  ```abnf
+  token = 1*ALPHA
+  ```
+
+  ```example valid token
+  123
+  ```
+
+  """
+
+const links = """
+  # 1. Links
+
+  ```abnf
+  link     = token "=" uri-host [";" host]
+  token    = <token, see [HTTP], Section 5.6.2>
+  uri-host = <uri-host, see [HTTP], Section 4.1>
+  host     = "primary" / "backup"
+  ```
+
+
+  """
+
+fn expect_links_report(examples: Str, printed: Str) {
+  files: List<(Text, Text)> = [("draft.md", links + examples), ("http.md", http), ("uri.abnf", uri)]
+  expect_report(files, "draft.md --with HTTP=http.md --with URI=uri.abnf", printed)
+}
+
+test "a draft may cite rules, and the rest of their standards is ignored" with scenarios {
+  expect_links_report(
+    "```example valid\nnext=a.example:80;backup\n```\n\n```example invalid\nnext=a.example;other\n```\n",
+    "4 rules, 2 examples: no faults",
+  )
+}
+
+test "a note about another file names it" with scenarios {
+  expect_links_report(
+    "```example valid\nnext=a_b\n```\n",
+    """
+      draft.md:11:7: section "1. Links": this example is marked valid, but `link` rejects it at character 7, "_"
+          next=a_b
+                ^
+          expected ";" in `link` (section "1. Links", line 4)
+          expected ":" in `uri-host` (http.md, section "4.1. URIs", line 4)
+          expected ALPHA or "." in `host` (uri.abnf, line 3)
+          expected the example to end, after a whole `link` (section "1. Links", line 4)
+
+      4 rules, 1 example: 1 fault
+      """,
+  )
+}
+
+test "a citation needs a given label, and a sound rule of that name" with scenarios {
+  draft = """
+    # One
+
+    ```abnf
+    a = b / c / <uri, defined in [uri], Section 3>
+    b = <hots, see [URI]>
+    c = <token, see [HTTP]>
+    ```
+
+    """
+  expect_report(
+    [("draft.md", draft), ("uri.abnf", uri)],
+    "draft.md --with URI=uri.abnf",
+    """
+      draft.md:5:5: section "One": `b` is incomplete: [URI] has no rule named `hots`
+          b = <hots, see [URI]>
+              ^
+
+      draft.md:6:5: section "One": `c` is incomplete: <token, see [HTTP]> is prose, and not grammar
+          c = <token, see [HTTP]>
+              ^
+
+      uri.abnf:2:8: `scheme` is used in `URI`, but never defined
+          URI  = scheme ":" host
+                 ^
+
+      3 rules, 0 examples: 3 faults
+      """,
+  )
+}
+
+test "standards may cite each other in a circle" with scenarios {
+  files: List<(Text, Text)> = [
+    ("draft.md", "# One\n\n```abnf\na = \"x\" / <p, see [P]>\n```\n\n```example valid\nx\n```\n"),
+    ("p.abnf", "p = r \"1\"\nr = <q, see [Q]>\n"),
+    ("q.md", "# Loops\n\n```abnf\nq = <p, see [P]> \"2\"\n```\n"),
+  ]
+  expect_report(
+    files,
+    "draft.md --with Q=q.md --with P=p.abnf",
+    """
+      q.md:4:1: section "Loops": `q` can never finish, whichever alternative is taken
+          q = <p, see [P]> "2"
+          ^
+          it needs `p` (p.abnf, line 1)
+
+      p.abnf:1:1: `p` can never finish, whichever alternative is taken
+          p = r "1"
+          ^
+          it needs `r` (line 2)
+
+      p.abnf:2:1: `r` can never finish, whichever alternative is taken
+          r = <q, see [Q]>
+          ^
+          it needs `q` (q.md, section "Loops", line 4)
+
+      1 rule, 1 example: 3 faults
+      """,
+  )
+}

@@ -3,7 +3,7 @@
 // turns. Any alternative will do, so their order plays no part.
 import ./abnf { Definition, Expr }
 import ./core_rules
-import ./faults { Span }
+import ./faults { FileId, Span }
 import ./grammar { CharSet, RuleId }
 import ./readings { Depth }
 import ./rulebook { Rulebook }
@@ -24,9 +24,9 @@ pub type Point =
 // `levels` is how deeply the draft's rules may still be nested.
 pub spec data Setting { book: Rulebook, text: List<Int>, levels: Int }
 
-// The definition that an expression is in. Inside a core rule, `core_name` is the draft's use of
-// it.
-pub spec data Site { definition: Span, core_name: Span? = none }
+// The definition that an expression is in, whose file says what its names mean. Inside a core rule,
+// `core_name` is that definition's use of it.
+pub spec data Site { file: FileId, definition: Span, core_name: Span? = none }
 
 // A limit on how many more times a reading can move.
 pub spec fn Point.moves_left(self, text: [Int]) -> Int {
@@ -105,11 +105,13 @@ pub spec fn leads(setting: Setting, site: Site, expr: Expr, from: Point, to: Poi
     :repeat(inside, least, most) => any count in least..=most_turns(setting.text, least, most) {
       turns_lead(setting, site, inside, count, from, to)
     }
-    :name(name) if setting.book.id_of(name.text) is some(rule) =>
+    :name(name) if setting.book.id_of(site.file, name.text) is some(rule) =>
       rule_leads(setting, rule, from, to)
     :name(name) => outside_leads(setting, site, name, from, to)
     :chars(chars, element) =>
       string_leads(setting.text, chars, site.source(element), chars.size, from, to)
+    :prose(_, citation) if setting.book.id_cited(citation) is some(rule) =>
+      rule_leads(setting, rule, from, to)
     :prose(prose, _) => gap_leads(site.source(prose), from, to)
   }
 }
@@ -156,7 +158,7 @@ pub spec fn turns_lead(
   }
 }
 
-// A name that the draft doesn't define is a core rule, or else a gap.
+// A name that its file doesn't define is a core rule, or else a gap.
 pub spec fn outside_leads(
   setting: Setting,
   site: Site,
@@ -181,12 +183,12 @@ pub spec fn definition_leads(
   claim if result { is_onward(setting.text, from, to) }
   decreases (max(setting.levels, 0), 2, 0, 0)
 
-  site = Site { definition: definition.name }
+  site = Site { file: definition.file, definition: definition.name }
   body = definition.body else return gap_leads(site.source(definition.name), from, to)
   leads(setting, site, body, from, to)
 }
 
-// A rule that only has "=/" adds to whatever its name means outside the draft.
+// A rule that only has "=/" adds to whatever its name means outside its file.
 pub spec fn base_leads(
   setting: Setting,
   definitions: [Definition],
@@ -198,7 +200,13 @@ pub spec fn base_leads(
 
   definitions.first() is some(first)
     and (every definition in definitions { definition.is_addition })
-    and outside_leads(setting, Site { definition: first.name }, first.name, from, to)
+    and outside_leads(
+      setting,
+      Site { file: first.file, definition: first.name },
+      first.name,
+      from,
+      to,
+    )
 }
 
 pub spec fn rule_leads(setting: Setting, id: RuleId, from: Point, to: Point) -> Bool {

@@ -1,4 +1,4 @@
-// Finds the rules that the start rules lead to. This goes by the names that each rule mentions,
+// Finds the rules that the start rules lead to. This goes by what each rule mentions and cites,
 // which are known even if it has a syntax error.
 import ./grammar { RuleId }
 import ./readings { Depth }
@@ -9,7 +9,8 @@ part proofs/reachability
 pub spec fn mentions(book: Rulebook, user: RuleId, used: RuleId) -> Bool {
   opaque
   book.rules.get(user) is some(rule) and any definition in rule.definitions {
-    any name in definition.mentions { book.id_of(name.text) == used }
+    (any name in definition.mentions { book.id_of(definition.file, name.text) == used })
+      or any citation in definition.citations { book.id_cited(citation) == used }
   }
 }
 
@@ -31,7 +32,8 @@ fn used_by(book: Rulebook, user: RuleId) -> List<RuleId> {
   claim every used: RuleId { result.has(used) == mentions(book, user, used) }
 
   book.rules[user].definitions.flat_map(
-    one => one.mentions.filter_map(name => book.find(name.text))
+    one => one.mentions.filter_map(name => book.find(one.file, name.text))
+      + one.citations.filter_map(citation => book.find_cited(citation))
   )
 }
 

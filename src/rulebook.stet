@@ -1,9 +1,10 @@
-// Gathers a draft's definitions by name, and finds what they leave undefined or define twice.
-import ./abnf { Definition, Expr }
+// Gathers each file's definitions by name, and finds what they leave undefined or define twice.
+import ./abnf { Citation, Definition, Expr }
 import ./core_rules
-import ./faults { Fault, Note, Span, has_fault_at }
+import ./faults { Fault, FileId, Note, Span, draft_file, has_fault_at }
+import ./standards { Library }
 
-// A rule has at least one definition, and they're in the draft's order.
+// A rule has at least one definition, and they're in the order of their places.
 pub data Rule { definitions: List<Definition> }
 
 // The definition that's written with "=", and not "=/".
@@ -24,32 +25,48 @@ pub fn Rule.name(self) -> read Span {
   (@base() else @definitions[0]).name
 }
 
+// Whether the draft defines the rule or adds to it.
+pub fn Rule.is_in_draft(self) -> Bool { @definitions.any(one => one.file == draft_file) }
+
 // A core rule that the draft only adds to isn't one of its own.
 pub spec fn Rule.is_own(self) -> Bool {
   any one in @definitions {
-    not one.is_addition or core_rules.body_of(one.name.text) is none
+    one.file == draft_file and (not one.is_addition or core_rules.body_of(one.name.text) is none)
   }
 }
 
-pub fn Rule.only_adds_to_core(self) -> Bool {
-  @base() is none and core_rules.find(@name().text) is not none
+pub fn Rule.can_be_default_start(self) -> Bool {
+  @definitions.any(
+    one => one.file == draft_file
+      and (not one.is_addition or core_rules.find(one.name.text) is none)
+  )
 }
 
-// Names are compared without regard to case.
-pub spec fn is_named(definition: Definition, name: Str) -> Bool {
-  definition.name.text.lower_ascii() == name.lower_ascii()
+// Each file's names are its own, and they're compared without regard to case.
+data Key { file: FileId, name: Text }
+
+fn key_of(file: FileId, name: Str) -> Key { Key { file, name: abnf.key(name) } }
+
+// Whether the definition is of the rule that this name means in this file.
+pub spec fn is_named(definition: Definition, file: FileId, name: Str) -> Bool {
+  definition.file == file and definition.name.text.lower_ascii() == name.lower_ascii()
 }
 
-pub type Rulebook { pub readonly rules: List<Rule> = [], positions: Map<Text, Int> = Map() }
+pub type Rulebook {
+  pub readonly rules: List<Rule> = [],
+  positions: Map<Key, Int> = Map(),
+  // The standard that each label stands for. The keys are in lower case.
+  labels: Map<Text, FileId>,
+}
   // A name leads to the rule that has all of its definitions, and no others.
   claim every key, id in @positions {
     0 <= id < @rules.size
       and @rules[id].definitions.size > 0
-      and @rules[id].definitions[0].name.text.lower_ascii() == key
+      and key_of(@rules[id].definitions[0].file, @rules[id].definitions[0].name.text) == key
   }
   claim every id, rule in @rules {
     every definition in rule.definitions {
-      @positions.get(definition.name.text.lower_ascii()) == id
+      @positions.get(key_of(definition.file, definition.name.text)) == id
     }
   }
 
@@ -59,29 +76,49 @@ pub spec fn Rulebook.has(self, definition: Definition) -> Bool {
   }
 }
 
-pub spec fn Rulebook.defines(self, name: Str) -> Bool {
+pub spec fn Rulebook.defines(self, file: FileId, name: Str) -> Bool {
   any rule in @rules {
-    any definition in rule.definitions { is_named(definition, name) }
+    any definition in rule.definitions { is_named(definition, file, name) }
   }
 }
 
-pub spec fn Rulebook.id_of(self, name: Str) -> Int? {
+pub spec fn Rulebook.id_of(self, file: FileId, name: Str) -> Int? {
   opaque
 
   claim if result is some(id) { 0 <= id < @rules.size }
 
-  @rules.find_where(rule => any definition in rule.definitions { is_named(definition, name) })
+  @rules.find_where(rule => any definition in rule.definitions { is_named(definition, file, name) })
 }
 
-// Returns the position in `rules` of the rule with this name.
-pub fn Rulebook.find(self, name: Str) -> Int? {
-  claim (result is not none) == @defines(name)
-  claim result == @id_of(name)
+pub spec fn Rulebook.owner_of(self, definition: Definition) -> Int? {
+  @id_of(definition.file, definition.name.text)
+}
+
+// Returns the position in `rules` of the rule that this name means in this file.
+pub fn Rulebook.find(self, file: FileId, name: Str) -> Int? {
+  claim (result is not none) == @defines(file, name)
+  claim result == @id_of(file, name)
   claim every id, rule in @rules {
-    every definition in rule.definitions { is_named(definition, name) == (result == id) }
+    every definition in rule.definitions { is_named(definition, file, name) == (result == id) }
   }
 
-  @positions.get(abnf.key(name))
+  @positions.get(key_of(file, name))
+}
+
+pub spec fn Rulebook.id_cited(self, citation: Citation?) -> Int? {
+  opaque
+
+  claim if result is some(id) { 0 <= id < @rules.size }
+
+  cited = try citation
+  @id_of(try @labels.get(cited.label.lower_ascii()), cited.name)
+}
+
+pub fn Rulebook.find_cited(self, citation: Citation?) -> Int? {
+  claim result == @id_cited(citation)
+
+  cited = try citation
+  @find(try @labels.get(abnf.key(cited.label)), cited.name)
 }
 
 fn Rulebook.add(edit self, take definition: Definition) {
@@ -91,40 +128,45 @@ fn Rulebook.add(edit self, take definition: Definition) {
 
   // A new rule goes at the end, and the others stay where they are.
   claim @rules.size == (old @rules.size)
-    or (@rules.size == (old @rules.size) + 1 and @id_of(definition.name.text) == old @rules.size)
-  claim every name: Text {
-    if (old self).id_of(name) is some(id) { @id_of(name) == id }
+    or (@rules.size == (old @rules.size) + 1 and @owner_of(definition) == old @rules.size)
+  claim every file: FileId, name: Text {
+    if (old self).id_of(file, name) is some(id) { @id_of(file, name) == id }
   }
 
-  claim @id_of(definition.name.text) is not none
+  claim @owner_of(definition) is not none
 
-  if @find(definition.name.text) is some(position) {
+  if @find(definition.file, definition.name.text) is some(position) {
     @rules[position].definitions.push(definition)
   } else {
-    @positions[abnf.key(definition.name.text)] = @rules.size
+    @positions[key_of(definition.file, definition.name.text)] = @rules.size
     @rules.push(Rule { definitions: [definition] })
   }
 }
 
+// The same tokens mean the same only within one file.
+pub spec fn is_twin(one: Definition, file: FileId, spelling: List<Text>) -> Bool {
+  one.body is not none and one.file == file and one.spelling == spelling
+}
+
 pub spec fn is_restated(definitions: [Definition], at: Int) -> Bool {
-  definitions.get(at) is some(again) and again.body is not none and any earlier in 0..at {
-    definitions[earlier].body is not none and definitions[earlier].spelling == again.spelling
-  }
+  definitions.get(at) is some(again)
+    and again.body is not none
+    and any earlier in 0..at { is_twin(definitions[earlier], again.file, again.spelling) }
 }
 
 // Whether each rule has a definition before all those of the later rules.
 pub spec fn Rulebook.is_in_order(self, definitions: [Definition]) -> Bool {
   every at, one in definitions {
     if not is_restated(definitions, at) {
-      @id_of(one.name.text) is some(later) and every id in 0..later {
-        any earlier in 0..at { @id_of(definitions[earlier].name.text) == id }
+      @owner_of(one) is some(later) and every id in 0..later {
+        any earlier in 0..at { @owner_of(definitions[earlier]) == id }
       }
     }
   }
 }
 
 // A definition that only restates an earlier one, as a collected grammar does, is left out.
-pub fn gather(take definitions: List<Definition>) -> Rulebook {
+pub fn gather(take definitions: List<Definition>, labels: Map<Text, FileId> = Map()) -> Rulebook {
   claim every one: Definition {
     result.has(one) == any at in 0..definitions.size {
       identical(definitions[at], one) and not is_restated(definitions, at)
@@ -134,36 +176,30 @@ pub fn gather(take definitions: List<Definition>) -> Rulebook {
   // Whatever could be read is still there to be checked.
   claim every one in definitions {
     if one.body is not none {
-      any kept: Definition {
-        result.has(kept) and kept.body is not none and kept.spelling == one.spelling
-      }
+      any kept: Definition { result.has(kept) and is_twin(kept, one.file, one.spelling) }
     }
   }
 
   // The rules keep the draft's order, since that says where messages start by default.
   claim result.is_in_order(definitions)
-  claim if definitions.first() is some(first) { result.id_of(first.name.text) == 0 }
+  claim if definitions.first() is some(first) { result.owner_of(first) == 0 }
 
   spec given = definitions
-  var book = Rulebook {}, spellings = Set<List<Text>>()
+  var book = Rulebook { labels }, spellings = Set<(FileId, List<Text>)>()
   for done, definition in take definitions {
     invariant book.is_in_order(given[..done])
     invariant every id in 0..book.rules.size {
-      any at in 0..done { book.id_of(given[at].name.text) == id }
+      any at in 0..done { book.owner_of(given[at]) == id }
     }
 
-    invariant every spelling: List<Text> {
-      spellings.has(spelling) == any at in 0..done {
-        given[at].body is not none and given[at].spelling == spelling
-      }
+    invariant every file: FileId, spelling: List<Text> {
+      spellings.has((file, spelling)) == any at in 0..done { is_twin(given[at], file, spelling) }
     }
 
     // A definition that's left out has its twin in the book.
-    invariant every spelling: List<Text> {
-      if spellings.has(spelling) {
-        any kept: Definition {
-          book.has(kept) and kept.body is not none and kept.spelling == spelling
-        }
+    invariant every file: FileId, spelling: List<Text> {
+      if spellings.has((file, spelling)) {
+        any kept: Definition { book.has(kept) and is_twin(kept, file, spelling) }
       }
     }
 
@@ -172,21 +208,28 @@ pub fn gather(take definitions: List<Definition>) -> Rulebook {
         == any at in 0..done { identical(given[at], one) and not is_restated(given, at) }
     }
 
-    if definition.body is none or spellings.add(definition.spelling) { book.add(definition) }
+    if definition.body is none or spellings.add((definition.file, definition.spelling)) {
+      book.add(definition)
+    }
   }
 
   book
 }
 
-pub spec fn Rulebook.is_undefined(self, name: Span) -> Bool {
-  not @defines(name.text) and core_rules.body_of(name.text) is none
+// Gathers the draft's definitions, and then those of its standards.
+pub fn link(take own: List<Definition>, library: Library) -> Rulebook {
+  gather(own + library.definitions, library.labels)
+}
+
+pub spec fn Rulebook.is_undefined(self, file: FileId, name: Span) -> Bool {
+  not @defines(file, name.text) and core_rules.body_of(name.text) is none
 }
 
 // Whether the definition has an undefined name or prose at this place.
 pub spec fn Rulebook.has_hole(self, definition: Definition, at: Int) -> Bool {
   definition.body is some(body)
-    and (has_prose(body, at)
-      or any name in definition.mentions { name.at == at and @is_undefined(name) })
+    and (@has_prose(body, at)
+      or any name in definition.mentions { name.at == at and @is_undefined(definition.file, name) })
 }
 
 pub spec fn Rulebook.is_ill_defined(self, rule: Rule, at: Int) -> Bool {
@@ -196,14 +239,23 @@ pub spec fn Rulebook.is_ill_defined(self, rule: Rule, at: Int) -> Bool {
   }
 }
 
-pub fn Rulebook.definition_faults(self) -> List<Fault> {
+// `is_needed` has a flag for each rule, and the rules without one aren't checked.
+pub fn Rulebook.definition_faults(self, is_needed: [Bool]) -> List<Fault> {
+  require is_needed.size == @rules.size
+
   // Each syntax error, undefined name, piece of prose and missing or second definition is reported
   // where it is, and nothing else is.
   claim every at: Int {
-    has_fault_at(result, at) == any rule in @rules { @is_ill_defined(rule, at) }
+    has_fault_at(result, at)
+      == any id, rule in @rules { is_needed[id] and @is_ill_defined(rule, at) }
   }
 
-  @rules.flat_map(rule => @rule_faults(rule))
+  var found = List<Fault>()
+  for id, rule in @rules {
+    if is_needed[id] { found.append(@rule_faults(rule)) }
+  }
+
+  found
 }
 
 fn Rulebook.rule_faults(self, rule: Rule) -> List<Fault> {
@@ -255,45 +307,57 @@ fn Rulebook.holes(self, definition: Definition, rule_name: Str) -> List<Fault> {
 
   // The words of a rule with a syntax error may not be meant as names.
   body = definition.body else return []
-  @undefined_names(definition) + prose_in(body).map(prose => Fault {
+  @undefined_names(definition) + @prose_in(body).map(((prose, citation)) => Fault {
     at: prose.at,
-    message: "`{rule_name}` is incomplete: {prose.text} is prose, and not grammar",
+    message: "`{rule_name}` is incomplete: {@prose_problem(prose, citation)}",
   })
+}
+
+fn Rulebook.prose_problem(self, prose: Span, citation: Citation?) -> Text {
+  if citation is some(cited) and @labels.has(abnf.key(cited.label)) {
+    "[{cited.label}] has no rule named `{cited.name}`"
+  } else {
+    "{prose.text} is prose, and not grammar"
+  }
 }
 
 fn Rulebook.undefined_names(self, definition: Definition) -> List<Fault> {
   claim every at: Int {
     has_fault_at(result, at)
-      == any name in definition.mentions { name.at == at and @is_undefined(name) }
+      == any name in definition.mentions { name.at == at and @is_undefined(definition.file, name) }
   }
 
   definition.mentions
-    .filter(name => @find(name.text) is none and core_rules.find(name.text) is none)
+    .filter(
+      name => @find(definition.file, name.text) is none and core_rules.find(name.text) is none
+    )
     .map(name => Fault {
       at: name.at,
       message: "`{name.text}` is used in `{definition.name.text}`, but never defined",
     })
 }
 
-pub spec fn has_prose(expr: Expr, at: Int) -> Bool {
+// A citation of a rule that's there isn't prose.
+pub spec fn Rulebook.has_prose(self, expr: Expr, at: Int) -> Bool {
   match expr {
-    :choice(parts) | :sequence(parts) => any part in parts { has_prose(part, at) }
-    :repeat(inside, _, most) => most != 0 and has_prose(inside, at)
-    :prose(span, _) => span.at == at
+    :choice(parts) | :sequence(parts) => any part in parts { @has_prose(part, at) }
+    :repeat(inside, _, most) => most != 0 and @has_prose(inside, at)
+    :prose(span, citation) => span.at == at and @id_cited(citation) is none
     :name(_) | :chars(_, _) => false
   }
 }
 
 // Prose that's repeated 0 times is left out, since that's how RFC 3986 writes the empty text.
-fn prose_in(expr: Expr) -> List<Span> {
+fn Rulebook.prose_in(self, expr: Expr) -> List<(Span, Citation?)> {
   claim every at: Int {
-    (any span in result { span.at == at }) == has_prose(expr, at)
+    (any prose in result { prose.0.at == at }) == @has_prose(expr, at)
   }
 
   match expr {
-    :choice(parts) | :sequence(parts) => parts.flat_map(part => prose_in(part))
+    :choice(parts) | :sequence(parts) => parts.flat_map(part => @prose_in(part))
     :repeat(_, _, some(0)) | :name(_) | :chars(_, _) => []
-    :repeat(inside, _, _) => prose_in(inside)
-    :prose(span, _) => [span]
+    :repeat(inside, _, _) => @prose_in(inside)
+    :prose(_, citation) if @find_cited(citation) is not none => []
+    :prose(span, citation) => [(span, citation)]
   }
 }

@@ -1,14 +1,15 @@
-import ./helpers { book_of }
+import ./helpers { all_needed, book_of }
 
 fn faults_of(rules: Str) -> List<Text> {
-  book_of(rules).definition_faults().map(fault => "{fault.at}: {fault.message}")
+  book = book_of(rules)
+  book.definition_faults(all_needed(book)).map(fault => "{fault.at}: {fault.message}")
 }
 
 test "a rule's definitions are gathered in any order and any case" {
   book = book_of("a =/ b\nb = SP\nA = B")
   expect book.rules.map(rule => (rule.name().text, rule.definitions.size)) == [("A", 2), ("b", 1)]
-  expect book.find("B") == 1 and book.find("SP") is none
-  expect book.definition_faults().is_empty()
+  expect book.find(draft_file, "B") == 1 and book.find(draft_file, "SP") is none
+  expect book.definition_faults(all_needed(book)).is_empty()
 }
 
 test "each use of an undefined name is a fault" {

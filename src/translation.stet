@@ -1,8 +1,8 @@
 // Translates a draft's rules into a plain grammar, whose symbols remember where they came from.
 import ./abnf { Definition, Expr }
 import ./core_rules
-import ./faults { Span }
-import ./grammar { Alternative, CharSet, Grammar, Symbol }
+import ./faults { FileId, Span }
+import ./grammar { Alternative, CharSet, Grammar, RuleId, Symbol }
 import ./meaning { Point, Site }
 import ./proofs/counts { repeats, stands_for }
 import ./proofs/expressions { choices_mean, means }
@@ -59,9 +59,20 @@ pub spec fn Translation.continues(self, label: Int) -> Bool {
 }
 
 // Inside a core rule, `core_name` is the draft's use of it, since editors never see its text.
-type Context { book: read Rulebook, definition: Span, core_name: Span? = none }
+type Context { book: read Rulebook, file: FileId, definition: Span, core_name: Span? = none }
 
-spec fn Context.site(self) -> Site { Site { definition: @definition, core_name: @core_name } }
+spec fn Context.site(self) -> Site {
+  Site { file: @file, definition: @definition, core_name: @core_name }
+}
+
+// Returns the rule that a name or a citation stands for.
+fn Context.rule_for(self, expr: Expr) -> RuleId? {
+  match expr {
+    :name(name) => @book.find(@file, name.text)
+    :prose(_, citation) => @book.find_cited(citation)
+    else => none
+  }
+}
 
 // Whether each of the book's rules has alternatives that mean just what its definitions do.
 // proofs/agreement.stet goes on to show that the grammar then has the same readings as the book.
@@ -137,8 +148,12 @@ fn Translation.rule(edit self, rule: Rule, book: Rulebook) -> List<Alternative> 
 
   var alternatives = List<Alternative>()
   if rule.base() is none {
-    name = rule.name()
-    alternatives.push(@outside_rule(name, Context { book, definition: name }))
+    first = rule.definitions[0]
+    alternatives.push(@outside_rule(first.name, Context {
+      book,
+      file: first.file,
+      definition: first.name,
+    }))
   }
 
   for done, definition in rule.definitions {
@@ -163,7 +178,7 @@ fn Translation.definition(edit self, definition: Definition, book: Rulebook) -> 
     }
   }
 
-  context = Context { book, definition: definition.name }
+  context = Context { book, file: definition.file, definition: definition.name }
   body = definition.body else return [[@gap(definition.name, context)]]
   @alternatives(body, context)
 }
@@ -229,7 +244,7 @@ fn Translation.symbols(edit self, expr: Expr, context: Context) -> Alternative {
 
       required + extra
     }
-    :name(name) if context.book.find(name.text) is some(id) => {
+    :name(_) | :prose(_, _) if context.rule_for(expr) is some(id) => {
       prove every world: World {
         if @is_in(world) { means(world, [Symbol.rule(id)], site, expr) }
       } by {
@@ -325,7 +340,7 @@ fn Translation.one_symbol(edit self, expr: Expr, context: Context) -> Symbol {
   if alternatives is [[only]] { only } else { @add_rule(alternatives) }
 }
 
-// Translates a name that the draft doesn't define.
+// Translates a name that its file doesn't define.
 fn Translation.outside_rule(edit self, name: Span, context: Context) -> Alternative {
   require context.core_name is none
   proved require identical(@book, context.book)

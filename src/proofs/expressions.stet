@@ -79,7 +79,8 @@ pub proof fn steps_at_once(world: World, symbol: Symbol) {
 }
 
 pub proof fn name_means(world: World, rule: RuleId, site: Site, expr: Expr) {
-  require expr is :name(name) and world.setting.book.id_of(name.text) == rule
+  require (expr is :name(name) and world.setting.book.id_of(site.file, name.text) == rule)
+    or (expr is :prose(_, citation) and world.setting.book.id_cited(citation) == rule)
   claim means(world, [Symbol.rule(rule)], site, expr)
 }
 
