@@ -8,6 +8,7 @@ import ./markdown
 import ./meaning
 import ./reachability
 import ./rulebook { Rulebook }
+import ./scopes { Scopes }
 import ./standards { Library }
 import ./translation { Translation }
 import ./trial
@@ -50,10 +51,11 @@ fn start_rules(book: Rulebook, names: [Text]) -> List<RuleId> {
 // start.
 pub proof fn core_additions_keep_the_start(
   definitions: List<abnf.Definition>,
+  names: Scopes,
   first: Int,
   id: RuleId,
 ) {
-  spec book = rulebook.gather(definitions)
+  spec book = rulebook.gather(definitions, names)
 
   require 0 <= first < definitions.size and not rulebook.is_restated(definitions, first)
   require book.owner_of(definitions[first]) == id and book.rules[id].is_own()
@@ -69,12 +71,18 @@ pub proof fn core_additions_keep_the_start(
 }
 
 // The draft needs these rules, and all that they lead to.
-fn wanted_rules(book: Rulebook) -> List<RuleId> {
+fn wanted_rules(book: Rulebook, starts: [RuleId], all: [Example]) -> List<RuleId> {
   claim every id: RuleId {
-    result.has(id) == (book.rules.get(id) is some(rule) and rule.is_in_draft())
+    result.has(id)
+      == ((book.rules.get(id) is some(rule) and rule.is_in_draft())
+        or starts.has(id)
+        or any example in all {
+          example.rule is some(name) and book.id_of(draft_file, name.text) == id
+        })
   }
 
-  List.filled_by(book.rules.size, id => Int(id)).filter(id => book.rules[id].is_in_draft())
+  named = all.filter_map(example => book.find(draft_file, (try example.rule).text))
+  book.ids_where(rule => rule.is_in_draft()) + starts + named
 }
 
 spec fn has_rule_fault(book: Rulebook, starts: [RuleId], wanted: [RuleId], at: Int) -> Bool {
@@ -192,7 +200,9 @@ pub fn check(draft: Str, start_names: [Text] = [], library: Library = Library(""
           and written.faults.is_empty()
           and library.faults.is_empty()
           and has_rules
-          and (every at: Int { not has_rule_fault(rules, roots, wanted_rules(rules), at) })
+          and (every at: Int {
+            not has_rule_fault(rules, roots, wanted_rules(rules, roots, written.examples), at)
+          })
           and every example in written.examples { is_right(example, rules, roots[0]) })
   }
 
@@ -203,7 +213,7 @@ pub fn check(draft: Str, start_names: [Text] = [], library: Library = Library(""
         == (has_fault_at(layout.faults, at)
           or has_fault_at(written.faults, at)
           or has_fault_at(library.faults, at)
-          or has_rule_fault(rules, roots, wanted_rules(rules), at)
+          or has_rule_fault(rules, roots, wanted_rules(rules, roots, written.examples), at)
           or any example in written.examples { has_example_fault(example, rules, roots[0], at) })
     }
   }
@@ -245,7 +255,9 @@ pub fn check(draft: Str, start_names: [Text] = [], library: Library = Library(""
   translated = translation.translate(book)
   trials = try_examples(found.examples, book, translated, first_start)
   proof one_place_each(book, first_start)
-  findings.faults.append(rule_faults(book, translated, starts, wanted_rules(book)))
+  findings.faults.append(
+    rule_faults(book, translated, starts, wanted_rules(book, starts, found.examples))
+  )
   findings.faults.append(trials.faults)
   findings.passes = trials.passes
   findings

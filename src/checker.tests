@@ -150,11 +150,18 @@ test "a rule that replaces a core rule is the draft's own, and so are the additi
 }
 
 // Each fault's message, for a draft that has these rules and then `rest`, with one standard, [S].
-fn messages_with(standard: Str, rules: Str, rest: Str = "") -> List<Text> {
+fn messages_with(
+  standard: Str,
+  rules: Str,
+  rest: Str = "",
+  extends: Bool = false,
+  starts: [Text] = [],
+) -> List<Text> {
   draft = "```abnf\n{rules}\n```\n{rest}"
   var library = Library(draft)
   library.add("S", "s.abnf", standard)
-  check(draft, [], library).faults.sorted_by(fault => fault.at).map(fault => fault.message)
+  if extends { library.set_base("s") }
+  check(draft, starts, library).faults.sorted_by(fault => fault.at).map(fault => fault.message)
 }
 
 // Examples of the start rule, or of a named one, each on its own line.
@@ -197,6 +204,45 @@ test "a standard's rules aren't the draft's" {
   expect messages_with("a = SP", "") == ["the draft has no rules in a block that's marked abnf"]
   expect messages_with("b = SP", "a = <b, [S]>", "```example valid b\n \n```")
     == ["this example is of `b`, which the draft never defines"]
+}
+
+test "a base's rule comes ahead of a core rule, and after the draft's own" {
+  base = "DIGIT = \"b\"\nWSP =/ \"_\"\nc = \"c\""
+  rules = "a = DIGIT / WSP / c / BIT\nc =/ \"e\"\nc = \"d\"\nc =/ \"!\" <c, [S]>"
+  expect messages_with(base, rules, examples_of("b\n_\n \nd\ne\n0\n!c", "2\nc\n!e"), true)
+    .is_empty()
+}
+
+test "an addition reaches all that use the base's rule, and has the draft's names" {
+  base = "whole = part DIGIT\npart = \"p\"\npart =/ word\nword = \"b\""
+  rules = "a = <whole, [S]> / DIGIT\npart =/ word\nword = \"d\"\nDIGIT =/ \"x\""
+  examples = examples_of("p1\nb1\nd1\nx", "px") + examples_of("d1", "px", "whole")
+  expect messages_with(base, rules, examples, true).is_empty()
+}
+
+test "an example, a start or an addition makes a base's rule needed" {
+  base = "b = SP / c\nc = missing"
+  faulty: List<Text> = ["`missing` is used in `c`, but never defined"]
+  expect messages_with(base, "a = SP", "", true).is_empty()
+  expect messages_with(base, "a = SP", "```example valid b\n \n```", true) == faulty
+  expect messages_with(base, "a = SP", "", true, ["a", "B"]) == faulty
+  expect messages_with(base, "a = SP\nb =/ LF", "", true) == faulty
+  expect messages_with(base, "a = SP", "", false, ["b"]) fails UnknownStart { name: "b" }
+}
+
+test "what's added to a base's rule is reachable, but isn't named as a start" {
+  rules = "WSP =/ %x0B\na = SP\nb =/ c\nc = SP\nd = b\nLF =/ CR\ne =/ SP"
+  expect messages_with("WSP = SP\nb = SP", rules, "", true) == [
+    "`d` can't be reached from `a`",
+    "`LF` can't be reached from `a`",
+    "`e` is added to with =/, but never defined",
+    "`e` can't be reached from `a`",
+  ]
+}
+
+test "a draft with no rules doesn't pass on its base's" {
+  expect messages_with("b = SP", "", "", true, ["b"])
+    == ["the draft has no rules in a block that's marked abnf"]
 }
 
 test "a damaged draft still gets a report" (changes: List<(u16, Char?)>, cut: u16?) {

@@ -83,7 +83,9 @@ fn blockers(book: Rulebook, grammar: Grammar, can_finish: [Bool], rule: RuleId) 
     done += 1
   }
 
-  needed.keys().filter(inner => inner < book.rules.size).sorted()
+  needed.keys()
+    .filter(inner => inner < book.rules.size)
+    .sorted_by(inner => book.rules[inner].first().name.at)
 }
 
 fn endless_parts(grammar: Grammar, can_finish: [Bool], rule: RuleId) -> List<RuleId> {

@@ -12,6 +12,7 @@ data Options {
   draft: cli.FileOrDash,  // the draft, or - for standard input
   start: List<Text>,  // a rule that messages start from, in place of the draft's first rule
   given: List<(Text, cli.File)>,  // a standard, whose rules can be cited as <rule, see [LABEL]>
+  extends: List<Text>,  // the one given standard whose rules the draft can use by name, and add to
   verbose: Bool,  // also show the examples that are as they're marked
 }
 
@@ -19,6 +20,7 @@ Options is cli.Cli {
   draft as "DRAFT",
   start as "-s --start RULE",
   given as "--with LABEL=FILE",
+  extends as "--extends LABEL",
   verbose as "-v --verbose"
 }
 
@@ -44,6 +46,15 @@ fn read_library(draft: Str, options: Options) -> Library {
         :no_rules => "{file}: this standard has no rules"
       })
     }
+  }
+
+  match options.extends {
+    [] => {}
+    [label] => library.set_base(label) catch _ {
+      fail error.other("--extends: no standard is given with the label {label}")
+    }
+    [_, second, ..] =>
+      fail error.other("--extends: a draft has one base, so it can't extend {second} too")
   }
 
   library

@@ -324,6 +324,12 @@ test "a standard that can't be used ends with 2, and is named" with scenarios {
     ("--with=S=", `--with takes LABEL=FILE, and not "S="`),
     ("--with S=s.abnf --with =s.abnf -v", `--with takes LABEL=FILE, and not "=s.abnf"`),
     ("--with Uri=s.abnf --with uRI=s.abnf", "--with: the label uRI is given twice"),
+    ("--with IMAP=s.abnf --extends SMTP", "--extends: no standard is given with the label SMTP"),
+    ("--extends S", "--extends: no standard is given with the label S"),
+    (
+      "--with S=s.abnf --with T=s.abnf --extends S --extends T",
+      "--extends: a draft has one base, so it can't extend T too",
+    ),
     ("--with S=x.md", `"x.md": no such file or folder`),
     ("--with S=latin1.md", "latin1.md: line 2 isn't UTF-8"),
     ("--with S=s.md", "s.md: this standard has no rules"),
@@ -496,6 +502,124 @@ test "standards may cite each other in a circle" with scenarios {
           it needs `q` (q.md, section "Loops", line 4)
 
       1 rule, 1 example: 3 faults
+      """,
+  )
+}
+
+const imap = """
+  command        = tag SP command-select CRLF
+  command-select = "CLOSE" / copy
+  copy           = "COPY" SP mailbox
+  mailbox        = 1*ALPHA
+  tag            = 1*(ALPHA / DIGIT)
+  capability     = "IMAP4rev1"
+
+  """
+
+fn expect_extension_report(draft: Str, printed: Str) {
+  expect_report(
+    [("draft.md", draft), ("imap.abnf", imap)],
+    "draft.md --with IMAP=imap.abnf --extends IMAP",
+    printed,
+  )
+}
+
+test "a draft may use its base's rules, and add to them" with scenarios {
+  draft = """
+    # Syntax
+
+    ```abnf
+    capability     =/ "MOVE"
+    command-select =/ move
+    move           = "MOVE" SP mailbox
+    ```
+
+    ```example valid command +crlf +each-line
+    a1 MOVE foo
+    a2 COPY foo
+    ```
+
+    ```example invalid command +crlf
+    a3 MOVE
+    ```
+
+    ```example valid
+    IMAP4rev1
+    ```
+
+    """
+  expect_extension_report(draft, "3 rules, 4 examples: no faults")
+}
+
+test "a draft's own rule doesn't replace its base's" with scenarios {
+  draft = """
+    # Syntax
+
+    ```abnf
+    capability     =/ "MOVE"
+    command-select =/ move
+    move           = "MOVE" SP mailbox
+    mailbox        = 1*DIGIT
+    spare          = "x"
+    ```
+
+    ```example valid command +crlf +each-line
+    a1 MOVE 42
+    a2 COPY 42
+    ```
+
+    """
+  expect_extension_report(draft, """
+    draft.md:8:1: section "Syntax": `spare` can't be reached from `capability`
+        spare          = "x"
+        ^
+
+    draft.md:13:9: section "Syntax": this example is marked valid, but `command` rejects it at character 9, "4"
+        a2 COPY 42
+                ^
+        expected ALPHA in `mailbox` (imap.abnf, line 4)
+
+    5 rules, 2 examples: 2 faults
+    """)
+}
+
+test "notes are in the order of the files, and a base's rule is shown in the base" with scenarios {
+  files: List<(Text, Text)> = [
+    ("d.md", "```abnf\nc =/ own\nu =/ SP\nown = c / b\n```"),
+    ("s.abnf", "b = c\nc = own / b\nU =/ LF\nown = b"),
+  ]
+  expect_report(
+    files,
+    "d.md --with S=s.abnf --extends s",
+    """
+      d.md:4:1: before the first section: `own` can never finish, whichever alternative is taken
+          own = c / b
+          ^
+          it needs `b` (s.abnf, line 1)
+          it needs `c` (s.abnf, line 2)
+
+      s.abnf:1:1: `b` can never finish, whichever alternative is taken
+          b = c
+          ^
+          it needs `c` (line 2)
+
+      s.abnf:2:1: `c` can never finish, whichever alternative is taken
+          c = own / b
+          ^
+          it needs `own` (d.md, before the first section, line 4)
+          it needs `b` (line 1)
+          it needs `own` (line 4)
+
+      s.abnf:3:1: `U` is added to with =/, but never defined
+          U =/ LF
+          ^
+
+      s.abnf:4:1: `own` can never finish, whichever alternative is taken
+          own = b
+          ^
+          it needs `b` (line 1)
+
+      3 rules, 0 examples: 5 faults
       """,
   )
 }

@@ -198,7 +198,7 @@ pub spec fn base_leads(
   claim if result { is_onward(setting.text, from, to) }
   decreases (max(setting.levels, 0), 2, 0, 0)
 
-  definitions.first() is some(first)
+  definitions.get(rulebook.first_position(definitions)) is some(first)
     and (every definition in definitions { definition.is_addition })
     and outside_leads(
       setting,

@@ -14,10 +14,15 @@ pub spec fn mentions(book: Rulebook, user: RuleId, used: RuleId) -> Bool {
   }
 }
 
+// The base's own messages may use a rule that the draft adds to, so that's reachable too.
+pub spec fn is_root(book: Rulebook, starts: [RuleId], id: RuleId) -> Bool {
+  starts.has(id) or (book.rules.get(id) is some(rule) and rule.is_extended())
+}
+
 pub spec fn is_within(book: Rulebook, starts: [RuleId], rule: RuleId, levels: Int) -> Bool {
   decreases max(levels, 0)
 
-  starts.has(rule)
+  is_root(book, starts, rule)
     or (levels > 0 and any user in 0..book.rules.size {
       mentions(book, user, rule) and is_within(book, starts, user, levels - 1)
     })
@@ -43,7 +48,8 @@ pub fn reachable_rules(book: Rulebook, starts: [RuleId]) -> List<Bool> {
   claim every rule in 0..book.rules.size { result[rule] == is_reachable(book, starts, rule) }
   claim terminates
 
-  var is_reached = List.filled(book.rules.size, false), pending = copy starts
+  var is_reached = List.filled(book.rules.size, false)
+  var pending = starts + book.ids_where(rule => rule.is_extended())
   while not pending.is_empty() {
     // Nothing is queued that can't be reached, and all that a flagged rule uses has been queued.
     invariant every rule in pending { is_reachable(book, starts, rule) }

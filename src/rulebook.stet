@@ -2,6 +2,7 @@
 import ./abnf { Citation, Definition, Expr }
 import ./core_rules
 import ./faults { Fault, FileId, Note, Span, draft_file, has_fault_at }
+import ./scopes { Key, Scopes }
 import ./standards { Library }
 
 // A rule has at least one definition, and they're in the order of their places.
@@ -12,21 +13,39 @@ pub fn Rule.base(self) -> read Definition? {
   @definitions.first_where(definition => not definition.is_addition)
 }
 
-// A rule is shown at its first "=", or else at its first "=/".
+// The position of a rule's first definition in its own file, after any that the draft adds to it.
+pub spec fn first_position(definitions: [Definition]) -> Int {
+  definitions.find_where(one => one.file == definitions.last()?.file) else 0
+}
+
+pub fn Rule.first(self) -> read Definition {
+  claim @definitions.get(first_position(@definitions)) is some(one) and identical(one, result)
+
+  file = @definitions[@definitions.size - 1].file
+  @definitions[@definitions.find_where(one => one.file == file) else panic("the last one is")]
+}
+
+// A rule is shown at its first "=", or else at its own file's first "=/".
 pub spec fn Rule.is_at(self, at: Int) -> Bool {
   opaque
-  shown = @definitions.find_where(definition => not definition.is_addition) else 0
+  shown = @definitions.find_where(definition => not definition.is_addition)
+    else first_position(@definitions)
   @definitions.get(shown) is some(definition) and definition.name.at == at
 }
 
 pub fn Rule.name(self) -> read Span {
   claim every at: Int { @is_at(at) == (at == result.at) }
 
-  (@base() else @definitions[0]).name
+  (@base() else @first()).name
 }
 
 // Whether the draft defines the rule or adds to it.
 pub fn Rule.is_in_draft(self) -> Bool { @definitions.any(one => one.file == draft_file) }
+
+// Whether it's a rule of the base that the draft adds to.
+pub fn Rule.is_extended(self) -> Bool {
+  @is_in_draft() and @definitions.any(one => one.file != draft_file)
+}
 
 // A core rule that the draft only adds to isn't one of its own.
 pub spec fn Rule.is_own(self) -> Bool {
@@ -42,33 +61,27 @@ pub fn Rule.can_be_default_start(self) -> Bool {
   )
 }
 
-// Each file's names are its own, and they're compared without regard to case.
-data Key { file: FileId, name: Text }
-
-fn key_of(file: FileId, name: Str) -> Key { Key { file, name: abnf.key(name) } }
-
-// Whether the definition is of the rule that this name means in this file.
-pub spec fn is_named(definition: Definition, file: FileId, name: Str) -> Bool {
-  definition.file == file and definition.name.text.lower_ascii() == name.lower_ascii()
-}
-
 pub type Rulebook {
   pub readonly rules: List<Rule> = [],
   positions: Map<Key, Int> = Map(),
-  // The standard that each label stands for. The keys are in lower case.
-  labels: Map<Text, FileId>,
+  pub readonly scopes: Scopes,
 }
   // A name leads to the rule that has all of its definitions, and no others.
   claim every key, id in @positions {
     0 <= id < @rules.size
       and @rules[id].definitions.size > 0
-      and key_of(@rules[id].definitions[0].file, @rules[id].definitions[0].name.text) == key
+      and @scopes.key(@rules[id].definitions[0].file, @rules[id].definitions[0].name.text) == key
   }
   claim every id, rule in @rules {
     every definition in rule.definitions {
-      @positions.get(key_of(definition.file, definition.name.text)) == id
+      @positions.get(@scopes.key(definition.file, definition.name.text)) == id
     }
   }
+
+// Whether the definition is of the rule that this name means in this file.
+pub spec fn Rulebook.is_named(self, definition: Definition, file: FileId, name: Str) -> Bool {
+  @scopes.key(definition.file, definition.name.text) == @scopes.key(file, name)
+}
 
 pub spec fn Rulebook.has(self, definition: Definition) -> Bool {
   any rule in @rules {
@@ -78,7 +91,7 @@ pub spec fn Rulebook.has(self, definition: Definition) -> Bool {
 
 pub spec fn Rulebook.defines(self, file: FileId, name: Str) -> Bool {
   any rule in @rules {
-    any definition in rule.definitions { is_named(definition, file, name) }
+    any definition in rule.definitions { @is_named(definition, file, name) }
   }
 }
 
@@ -87,7 +100,9 @@ pub spec fn Rulebook.id_of(self, file: FileId, name: Str) -> Int? {
 
   claim if result is some(id) { 0 <= id < @rules.size }
 
-  @rules.find_where(rule => any definition in rule.definitions { is_named(definition, file, name) })
+  @rules.find_where(rule => any definition in rule.definitions {
+    @is_named(definition, file, name)
+  })
 }
 
 pub spec fn Rulebook.owner_of(self, definition: Definition) -> Int? {
@@ -99,10 +114,10 @@ pub fn Rulebook.find(self, file: FileId, name: Str) -> Int? {
   claim (result is not none) == @defines(file, name)
   claim result == @id_of(file, name)
   claim every id, rule in @rules {
-    every definition in rule.definitions { is_named(definition, file, name) == (result == id) }
+    every definition in rule.definitions { @is_named(definition, file, name) == (result == id) }
   }
 
-  @positions.get(key_of(file, name))
+  @positions.get(@scopes.key(file, name))
 }
 
 pub spec fn Rulebook.id_cited(self, citation: Citation?) -> Int? {
@@ -111,14 +126,18 @@ pub spec fn Rulebook.id_cited(self, citation: Citation?) -> Int? {
   claim if result is some(id) { 0 <= id < @rules.size }
 
   cited = try citation
-  @id_of(try @labels.get(cited.label.lower_ascii()), cited.name)
+  @id_of(try @scopes.labels.get(cited.label.lower_ascii()), cited.name)
 }
 
 pub fn Rulebook.find_cited(self, citation: Citation?) -> Int? {
   claim result == @id_cited(citation)
 
   cited = try citation
-  @find(try @labels.get(abnf.key(cited.label)), cited.name)
+  @find(try @scopes.labels.get(abnf.key(cited.label)), cited.name)
+}
+
+pub fn Rulebook.ids_where(self, is_wanted: fn(Rule) -> Bool) -> List<Int> {
+  List.filled_by(@rules.size, id => Int(id)).filter(id => is_wanted(@rules[id]))
 }
 
 fn Rulebook.add(edit self, take definition: Definition) {
@@ -138,7 +157,7 @@ fn Rulebook.add(edit self, take definition: Definition) {
   if @find(definition.file, definition.name.text) is some(position) {
     @rules[position].definitions.push(definition)
   } else {
-    @positions[key_of(definition.file, definition.name.text)] = @rules.size
+    @positions[@scopes.key(definition.file, definition.name.text)] = @rules.size
     @rules.push(Rule { definitions: [definition] })
   }
 }
@@ -166,7 +185,7 @@ pub spec fn Rulebook.is_in_order(self, definitions: [Definition]) -> Bool {
 }
 
 // A definition that only restates an earlier one, as a collected grammar does, is left out.
-pub fn gather(take definitions: List<Definition>, labels: Map<Text, FileId> = Map()) -> Rulebook {
+pub fn gather(take definitions: List<Definition>, take scopes: Scopes = Scopes {}) -> Rulebook {
   claim every one: Definition {
     result.has(one) == any at in 0..definitions.size {
       identical(definitions[at], one) and not is_restated(definitions, at)
@@ -185,7 +204,7 @@ pub fn gather(take definitions: List<Definition>, labels: Map<Text, FileId> = Ma
   claim if definitions.first() is some(first) { result.owner_of(first) == 0 }
 
   spec given = definitions
-  var book = Rulebook { labels }, spellings = Set<(FileId, List<Text>)>()
+  var book = Rulebook { scopes }, spellings = Set<(FileId, List<Text>)>()
   for done, definition in take definitions {
     invariant book.is_in_order(given[..done])
     invariant every id in 0..book.rules.size {
@@ -218,7 +237,8 @@ pub fn gather(take definitions: List<Definition>, labels: Map<Text, FileId> = Ma
 
 // Gathers the draft's definitions, and then those of its standards.
 pub fn link(take own: List<Definition>, library: Library) -> Rulebook {
-  gather(own + library.definitions, library.labels)
+  names = scopes.of(own, library)
+  gather(own + library.definitions, names)
 }
 
 pub spec fn Rulebook.is_undefined(self, file: FileId, name: Span) -> Bool {
@@ -271,7 +291,7 @@ fn Rulebook.rule_faults(self, rule: Rule) -> List<Fault> {
 }
 
 pub spec fn lacks_base(rule: Rule, at: Int) -> Bool {
-  rule.definitions.first() is some(first)
+  rule.definitions.get(first_position(rule.definitions)) is some(first)
     and first.name.at == at
     and core_rules.body_of(first.name.text) is none
     and every definition in rule.definitions { definition.is_addition }
@@ -314,7 +334,7 @@ fn Rulebook.holes(self, definition: Definition, rule_name: Str) -> List<Fault> {
 }
 
 fn Rulebook.prose_problem(self, prose: Span, citation: Citation?) -> Text {
-  if citation is some(cited) and @labels.has(abnf.key(cited.label)) {
+  if citation is some(cited) and @scopes.labels.has(abnf.key(cited.label)) {
     "[{cited.label}] has no rule named `{cited.name}`"
   } else {
     "{prose.text} is prose, and not grammar"

@@ -15,6 +15,8 @@ pub type Library {
   pub readonly standards: List<Standard> = [],
   // The keys are in lower case.
   pub readonly labels: Map<Text, FileId> = Map(),
+  // The standard that the draft extends.
+  pub readonly base: FileId? = none,
   pub readonly definitions: List<Definition> = [],
   // What couldn't be read, and so could hide a rule.
   pub readonly faults: List<Fault> = [],
@@ -47,4 +49,11 @@ pub fn Library.add(edit self, label: Str, file_name: Str, text: Str) {
   @definitions.append(found.definitions)
   @faults.append(outline.faults + found.faults)
   @next_place += text.size + 1
+}
+
+pub data UnknownLabel {}
+
+pub fn Library.set_base(edit self, label: Str) {
+  file = @labels.get(abnf.key(label)) else fail UnknownLabel {}
+  @base = file
 }

@@ -148,7 +148,7 @@ fn Translation.rule(edit self, rule: Rule, book: Rulebook) -> List<Alternative> 
 
   var alternatives = List<Alternative>()
   if rule.base() is none {
-    first = rule.definitions[0]
+    first = rule.first()
     alternatives.push(@outside_rule(first.name, Context {
       book,
       file: first.file,

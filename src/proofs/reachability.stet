@@ -6,11 +6,14 @@ spec fn is_seen(flags: [Bool], pending: [RuleId], rule: RuleId) -> Bool {
 }
 
 spec fn is_closed(book: Rulebook, starts: [RuleId], flags: [Bool], pending: [RuleId]) -> Bool {
-  (every start in starts { is_seen(flags, pending, start) }) and every user: RuleId, used: RuleId {
-    if 0 <= user < flags.size and flags[user] and mentions(book, user, used) {
-      is_seen(flags, pending, used)
+  (every root: RuleId {
+    if is_root(book, starts, root) { is_seen(flags, pending, root) }
+  })
+    and every user: RuleId, used: RuleId {
+      if 0 <= user < flags.size and flags[user] and mentions(book, user, used) {
+        is_seen(flags, pending, used)
+      }
     }
-  }
 }
 
 proof fn by_any_depth(book: Rulebook, starts: [RuleId], rule: RuleId, levels: Int) {

@@ -1,0 +1,49 @@
+// Says which file's rule a name or a label refers to.
+import ./abnf { Definition }
+import ./faults { FileId, draft_file }
+import ./standards { Library }
+
+// What tells one rule from another. The name is in lower case, like the keys below.
+pub data Key { file: FileId, name: Text }
+
+pub data Scopes {
+  // The standard that each label stands for.
+  labels: Map<Text, FileId> = Map(),
+  // The names that the draft takes from its base, each with that file.
+  inherited: Map<Text, FileId> = Map(),
+}
+
+// Each file's names are its own, apart from those that the draft takes from its base.
+pub fn Scopes.key(self, file: FileId, name: Str) -> Key {
+  folded = abnf.key(name)
+  Key {
+    file: if file == draft_file { @inherited.get(folded) else file } else { file },
+    name: folded,
+  }
+}
+
+pub fn of(own: [Definition], library: Library) -> Scopes {
+  // The draft takes each of its base's names, unless it defines that name with "=".
+  claim every name: Text, file: FileId {
+    (result.inherited.get(name) == file)
+      == (library.base == file
+        and (any one in library.definitions {
+          one.file == file and one.name.text.lower_ascii() == name
+        })
+        and every one in own { one.is_addition or one.name.text.lower_ascii() != name })
+  }
+
+  claim identical(result.labels, library.labels)
+
+  var scopes = Scopes { labels: library.labels }
+  base = library.base else return scopes
+  for one in library.definitions {
+    if one.file == base { scopes.inherited[abnf.key(one.name.text)] = base }
+  }
+
+  for one in own {
+    if not one.is_addition { _ = scopes.inherited.swap_remove(abnf.key(one.name.text)) }
+  }
+
+  scopes
+}
