@@ -1,3 +1,4 @@
+import ./drawn_standards { Home, Spread }
 import ./report
 
 const sample: Str = embed "../sample/draft.md"
@@ -243,6 +244,39 @@ test "what's added to a base's rule is reachable, but isn't named as a start" {
 test "a draft with no rules doesn't pass on its base's" {
   expect messages_with("b = SP", "", "", true, ["b"])
     == ["the draft has no rules in a block that's marked abnf"]
+}
+
+test "a grammar means the same, however it's spread over files" (spread: Spread) {
+  texts = ["", "a", "b", "1", "!", "aa", "ab", "ba", "bB", "B1", "11", "aBa", "abb", "aaaa"]
+  head = "```abnf\n{spread.draft_rules()}```\n```example invalid +each-line\n"
+  draft = head + texts.join("\n") + "\n```"
+  var library = Library(draft)
+  for home in Home.all {
+    library.add(home.name, home.file_name, spread.standard(home))
+  }
+
+  library.set_base("base")
+
+  findings = check(draft, [], library)
+  accounts = (findings.faults + findings.passes)
+    .filter(account => account.message.starts_with("this example"))
+    .sorted_by(account => account.at)
+  expect accounts.size == texts.size
+
+  var line_at = head.size
+  for number, text in texts {
+    readings = spread.rules.readings(text)
+    farthest =
+      readings.wanted.map(want => if want.is_met(text) { want.at + 1 } else { 0 }).max() else 0
+    is_accepted = readings.ends.has(text.size)
+    met_gap = readings.wanted.any(want => want.chars == "?")
+
+    account = accounts[number]
+    expect account.message.ends_with("accepts it") == is_accepted
+    expect findings.passes.has(account) == not (is_accepted or met_gap)
+    expect account.at == line_at + (if is_accepted { 0 } else { farthest })
+    line_at += text.size + 1
+  }
 }
 
 test "a damaged draft still gets a report" (changes: List<(u16, Char?)>, cut: u16?) {

@@ -57,21 +57,24 @@ pub fn Rules.abnf(self) -> Text {
   bases[0] + additions.join("") + bases[1..].join("")
 }
 
+const capitals: List<Text> = Name.all.map(name => name.name.upper_ascii())
+
+// `names` says how to write each name.
 // A first part is only put in a group if it needs one, so that there are longer lists too.
-fn Pattern.abnf(self) -> Text {
+pub fn Pattern.abnf(self, names: [Text] = capitals) -> Text {
   match self {
     :letter(letter) => "\"{letter.name}\""
     :element(element) => element.spelling
-    :call(name) => name.name.upper_ascii()
+    :call(name) => names[Int(name)]
     :nothing => "\"\""
-    :both(first, second) if first is :one_of(_, _) => "({first.abnf()}) ({second.abnf()})"
-    :both(first, second) => "{first.abnf()} ({second.abnf()})"
-    :one_of(first, second) => "{first.abnf()} / ({second.abnf()})"
-    :optional(inside) => "[{inside.abnf()}]"
-    :counted(inside, least, 0) => "{least}({inside.abnf()})"
-    :counted(inside, 0, more) => "*{more}({inside.abnf()})"
-    :counted(inside, least, more) => "{least}*{least + more}({inside.abnf()})"
-    :endless(inside, least) => "{least}*({inside.abnf()})"
+    :both(first, second) if first is :one_of(_, _) => "({first.abnf(names)}) ({second.abnf(names)})"
+    :both(first, second) => "{first.abnf(names)} ({second.abnf(names)})"
+    :one_of(first, second) => "{first.abnf(names)} / ({second.abnf(names)})"
+    :optional(inside) => "[{inside.abnf(names)}]"
+    :counted(inside, least, 0) => "{least}({inside.abnf(names)})"
+    :counted(inside, 0, more) => "*{more}({inside.abnf(names)})"
+    :counted(inside, least, more) => "{least}*{least + more}({inside.abnf(names)})"
+    :endless(inside, least) => "{least}*({inside.abnf(names)})"
   }
 }
 

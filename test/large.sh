@@ -99,3 +99,40 @@ timeout 30 "$PROGRAM" draft.md > out
   printf '<artwork'; repeat ' a = ">" "' 500000; echo '/>'
 } > draft.md
 timeout 30 "$PROGRAM" draft.md | tail -n 1 | grep -qxF '1 rule, 0 examples: 200,000 faults'
+
+# Checks draft.md with the options after the summary $1.
+expect_summary() {
+  summary=$1
+  shift
+  timeout 30 "$PROGRAM" draft.md "$@" | tail -n 1 | grep -qxF -- "$summary" ||
+    { echo "expected '$summary'"; exit 1; }
+}
+
+# A chain of citations that goes back and forth between two standards, and then closes in a circle.
+printf '~~~abnf\na = SP / <r0, [A]>\n~~~\n~~~example valid\n \n~~~\n' > draft.md
+chain 75000 '<r%d, see [B]>' > a.abnf
+chain 75000 '<r%d, see [A]>' > b.abnf
+expect_summary '1 rule, 1 example: no faults' --with A=a.abnf --with B=b.abnf
+{ chain 75000 '<r%d, see [B]>' | sed '$d'; echo 'r75000 = r0'; } > a.abnf
+expect_summary '1 rule, 1 example: 75,001 faults' --with A=a.abnf --with B=b.abnf
+
+# A draft that adds to each of its base's many rules.
+chain 100000 'r%d' > base.abnf
+{ echo '~~~abnf'; chain 100000 '"%d"' | sed 's|=|=/|'; printf '~~~\n~~~example valid\n99999\n~~~\n'; } > draft.md
+expect_summary '100,001 rules, 1 example: no faults' --with BASE=base.abnf --extends BASE
+
+# Many standards in a circle, each with a fault.
+printf '~~~abnf\na = <a, [S0]>\n~~~\n' > draft.md
+awk 'BEGIN {
+  for (i = 0; i < 2000; i++) {
+    file = "s" i ".abnf"
+    printf "a = <a, [S%d]>\n", (i + 1) % 2000 > file
+    close(file)
+    printf "--with S%d=%s\n", i, file
+  }
+}' > options
+expect_summary '1 rule, 0 examples: 2,001 faults' $(cat options)
+
+# Many elements that are left open.
+{ printf '~~~abnf\na = SP\n~~~\n'; repeat '<artwork\n/>\n' 100000; } > draft.md
+expect_summary '1 rule, 0 examples: 100,000 faults'
