@@ -37,7 +37,7 @@ pub data Definition {
   is_addition: Bool,
   // This is none if the definition has a syntax error.
   body: Expr?,
-  syntax_error: Fault?,
+  syntax_error: Frozen<Fault>?,  // This is a pointer, since few definitions have one.
   // The names that it uses. They're known even if it has a syntax error.
   mentions: List<Span>,
   // What its prose cites, which is known in the same way.
@@ -298,10 +298,10 @@ fn Rules.add(edit self, words: [Token], file: FileId) {
     every word in words { word.kind != :name or @has_name(word.span) }
   }
 
-  var reader = Reader { tokens: words }, syntax_error: Fault? = none
+  var reader = Reader { tokens: words }, syntax_error: Frozen<Fault>? = none
   body: Expr? = reader.read_body() catch fault {
     if words[0].kind != :name { return @faults.push(fault) }
-    syntax_error = fault
+    syntax_error = Frozen.of(fault)
     none
   }
 

@@ -27,7 +27,7 @@ fn chars_of(element: Str) -> List<CharSet> {
 
 fn faults_of(text: Str) -> List<Text> {
   rules = rules_of(text)
-  (rules.faults + rules.definitions.filter_map(one => one.syntax_error)).map(
+  (rules.faults + rules.definitions.filter_map(one => one.syntax_error?.value)).map(
     fault => "{fault.at}: {fault.message}"
   )
 }

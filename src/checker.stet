@@ -85,6 +85,31 @@ fn wanted_rules(book: Rulebook, starts: [RuleId], all: [Example]) -> List<RuleId
   book.ids_where(rule => rule.is_in_draft()) + starts + named
 }
 
+// Returns a flag for each rule.
+fn needed_rules(book: Rulebook, wanted: [RuleId]) -> List<Bool> {
+  claim result.size == book.rules.size
+  claim every id in 0..book.rules.size { result[id] == reachability.is_reachable(book, wanted, id) }
+
+  // A draft with no standards wants every rule, and so needs no search.
+  var is_wanted = List.filled(book.rules.size, false)
+  for id in wanted {
+    invariant is_wanted.size == book.rules.size
+    invariant every other in 0..is_wanted.size {
+      if is_wanted[other] { wanted.has(other) }
+    }
+
+    is_wanted[id] = true
+  }
+
+  if is_wanted.has(false) { return reachability.reachable_rules(book, wanted) }
+
+  prove every id in 0..book.rules.size { reachability.is_reachable(book, wanted, id) } by {
+    reachability.by_any_depth(book, wanted, id, 0)
+  }
+
+  is_wanted
+}
+
 spec fn has_rule_fault(book: Rulebook, starts: [RuleId], wanted: [RuleId], at: Int) -> Bool {
   opaque
   any id, rule in book.rules {
@@ -110,7 +135,7 @@ fn rule_faults(
     prove result.is_empty() or has_fault_at(result, result[0].at)
   }
 
-  is_needed = reachability.reachable_rules(book, wanted)
+  is_needed = needed_rules(book, wanted)
   book.definition_faults(is_needed)
     + dead_rules.unreachable(book, starts)
     + dead_rules.endless(book, translated, is_needed)

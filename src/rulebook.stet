@@ -80,7 +80,8 @@ pub type Rulebook {
 
 // Whether the definition is of the rule that this name means in this file.
 pub spec fn Rulebook.is_named(self, definition: Definition, file: FileId, name: Str) -> Bool {
-  @scopes.key(definition.file, definition.name.text) == @scopes.key(file, name)
+  definition.name.text.lower_ascii() == name.lower_ascii()
+    and @scopes.home(definition.file, name) == @scopes.home(file, name)
 }
 
 pub spec fn Rulebook.has(self, definition: Definition) -> Bool {
@@ -287,7 +288,7 @@ fn Rulebook.rule_faults(self, rule: Rule) -> List<Fault> {
     has_fault_at(holes, at) == any one in rule.definitions { @has_hole(one, at) }
   }
 
-  rule.definitions.filter_map(one => one.syntax_error) + base_faults(rule) + holes
+  rule.definitions.filter_map(one => one.syntax_error?.value) + base_faults(rule) + holes
 }
 
 pub spec fn lacks_base(rule: Rule, at: Int) -> Bool {

@@ -14,7 +14,13 @@ pub data Scopes {
 }
 
 // Each file's names are its own, apart from those that the draft takes from its base.
+pub spec fn Scopes.home(self, file: FileId, name: Str) -> FileId {
+  if file == draft_file and @inherited.get(name.lower_ascii()) is some(base) { base } else { file }
+}
+
 pub fn Scopes.key(self, file: FileId, name: Str) -> Key {
+  claim result.file == @home(file, name) and result.name == name.lower_ascii()
+
   folded = abnf.key(name)
   Key {
     file: if file == draft_file { @inherited.get(folded) else file } else { file },
