@@ -44,7 +44,11 @@ pub data Definition {
   citations: List<Citation>,
   // Its tokens, which are the same for definitions that differ only in layout.
   spelling: List<Text>,
-} where (body is none) == (syntax_error is not none)
+} where (body is none) == (syntax_error is not none) and spelling.first() == name.text.lower_ascii()
+
+pub spec fn are_in(definitions: [Definition], file: FileId) -> Bool {
+  every one in definitions { one.file == file }
+}
 
 // `faults` are the syntax errors that are in no definition, for want of a name.
 pub data Rules { definitions: List<Definition> = [], faults: List<Fault> = [] }
@@ -290,6 +294,7 @@ pub spec fn Rules.is_readable(self) -> Bool {
 
 fn Rules.add(edit self, words: [Token], file: FileId) {
   claim if @is_readable() { (old self).is_readable() }
+  claim if are_in(old @definitions, file) { are_in(@definitions, file) }
   claim every name: Span {
     if (old self).has_name(name) { @has_name(name) }
   }
@@ -334,6 +339,8 @@ pub fn read(lines: [Span], file: FileId = draft_file) -> Rules {
       every token in tokens.of_line(line) { token.kind != :name or result.has_name(token.span) }
     }
   }
+
+  claim are_in(result.definitions, file)
 
   var rules = Rules {}
   groups = split_definitions(lines)

@@ -120,6 +120,36 @@ spec fn has_rule_fault(book: Rulebook, starts: [RuleId], wanted: [RuleId], at: I
   }
 }
 
+// A draft never passes while a rule that it needs is unreadable, or uses one that's missing.
+pub proof fn needed_rules_are_complete(
+  book: Rulebook,
+  starts: [RuleId],
+  wanted: [RuleId],
+  id: RuleId,
+) {
+  require every at: Int { not has_rule_fault(book, starts, wanted, at) }
+  require 0 <= id < book.rules.size, reachability.is_reachable(book, wanted, id)
+  claim every one in book.rules[id].definitions {
+    one.body is some(body)
+      and (every at: Int { not book.has_prose(body, at) })
+      and every name in one.mentions { not book.is_undefined(one.file, name) }
+  }
+
+  prove every at: Int { not book.is_ill_defined(book.rules[id], at) } by {
+    prove not has_rule_fault(book, starts, wanted, at)
+  }
+
+  prove every one in book.rules[id].definitions { one.body is not none } by {
+    if one.syntax_error is some(fault) { prove book.is_ill_defined(book.rules[id], fault.at) }
+  }
+
+  prove every one in book.rules[id].definitions {
+    every name in one.mentions { not book.is_undefined(one.file, name) }
+  } by {
+    prove not book.is_ill_defined(book.rules[id], name.at)
+  }
+}
+
 fn rule_faults(
   book: Rulebook,
   translated: Translation,

@@ -58,6 +58,7 @@ fn hiding_faults(block: Block) -> List<Fault> {
 fn Contents.add(edit self, block: Block, file: FileId) {
   claim has_all(@definitions, old @definitions) and has_all(@examples, old @examples)
   claim has_all(@faults, old @faults)
+  claim if abnf.are_in(old @definitions, file) { abnf.are_in(@definitions, file) }
   claim if examples.is_example(block.info) {
     found = examples.read(block)
     file != draft_file or (has_all(@examples, found.examples) and has_all(@faults, found.faults))
@@ -112,6 +113,8 @@ pub fn of(blocks: [Block], file: FileId = draft_file) -> Contents {
       or shows_markdown(block)
       or reports_inner_fences(result.faults, block)
   }
+
+  claim abnf.are_in(result.definitions, file)
 
   var contents = Contents {}
   for block in blocks { contents.add(block, file) }

@@ -110,6 +110,20 @@ fn main() -> u8 {
     any cli.read<Options> returned given { given.start == starts }
   }
 
+  // Each standard that's given is read in full, and is in the library that's checked.
+  claim before standards.Library.add(_, _, _, text) {
+    any io.read returned bytes {
+      bytes == text.bytes or bytes == byte_order_mark.bytes + text.bytes
+    }
+  }
+
+  claim before checker.check(_, _, library) {
+    any cli.read<Options> returned options {
+      library.standards.size == options.given.size
+        and (library.base is none) == options.extends.is_empty()
+    }
+  }
+
   claim before report.write(_, shown, shown_library, reported, _) {
     any checker.check(checked, _, library) returned found {
       checked == shown and identical(library, shown_library) and found == reported

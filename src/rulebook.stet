@@ -5,6 +5,8 @@ import ./faults { Fault, FileId, Note, Span, draft_file, has_fault_at }
 import ./scopes { Key, Scopes }
 import ./standards { Library }
 
+part proofs/rulebook
+
 // A rule has at least one definition, and they're in the order of their places.
 pub data Rule { definitions: List<Definition> }
 
@@ -200,9 +202,17 @@ pub fn gather(take definitions: List<Definition>, take scopes: Scopes = Scopes {
     }
   }
 
+  claim every one in definitions {
+    any kept: Definition {
+      result.has(kept) and is_written(kept, one.file, one.name.text)
+    }
+  }
+
   // The rules keep the draft's order, since that says where messages start by default.
   claim result.is_in_order(definitions)
   claim if definitions.first() is some(first) { result.owner_of(first) == 0 }
+
+  claim identical(result.scopes, old scopes)
 
   spec given = definitions
   var book = Rulebook { scopes }, spellings = Set<(FileId, List<Text>)>()
@@ -236,10 +246,58 @@ pub fn gather(take definitions: List<Definition>, take scopes: Scopes = Scopes {
   book
 }
 
+// Whether the definition is written in this file, with this name.
+pub spec fn is_written(one: Definition, file: FileId, name: Str) -> Bool {
+  one.file == file and one.name.text.lower_ascii() == name.lower_ascii()
+}
+
+// Whether each standard has just the names that it defines, whatever other files do, and nothing in
+// its rules comes from elsewhere but an extending draft's "=/".
+pub spec fn Rulebook.keeps_standards_apart(self, library: Library) -> Bool {
+  opaque
+  every file: FileId, name: Text {
+    if file != draft_file {
+      @defines(file, name) == (any one in library.definitions { is_written(one, file, name) })
+        and if @id_of(file, name) is some(id) {
+          every one in @rules[id].definitions {
+            is_written(one, file, name)
+              or (is_written(one, draft_file, name) and one.is_addition and library.base == file)
+          }
+        }
+    }
+  }
+}
+
+// Whether each name in the draft means its base's rule, if there is one and the draft doesn't
+// define it with "=", and otherwise has nothing from any standard.
+pub spec fn Rulebook.inherits_rightly(self, own: [Definition], library: Library) -> Bool {
+  opaque
+  every name: Text {
+    if library.base is some(base)
+        and (any one in library.definitions { is_written(one, base, name) })
+        and every one in own { one.is_addition or not is_written(one, draft_file, name) } {
+      @id_of(draft_file, name) == @id_of(base, name)
+    } else if @id_of(draft_file, name) is some(id) {
+      abnf.are_in(@rules[id].definitions, draft_file)
+    }
+  }
+}
+
 // Gathers the draft's definitions, and then those of its standards.
 pub fn link(take own: List<Definition>, library: Library) -> Rulebook {
+  proved require abnf.are_in(own, draft_file)
+
+  claim result.keeps_standards_apart(library)
+  claim result.inherits_rightly(own, library)
+  claim identical(result.scopes.labels, library.labels)
+
   names = scopes.of(own, library)
-  gather(own + library.definitions, names)
+  spec written = own
+  book = gather(own + library.definitions, names)
+  prove has_just(book, written, library)
+  proof standards_are_apart(book, written, library)
+  proof names_are_inherited(book, written, library)
+  book
 }
 
 pub spec fn Rulebook.is_undefined(self, file: FileId, name: Span) -> Bool {

@@ -28,17 +28,20 @@ pub fn Scopes.key(self, file: FileId, name: Str) -> Key {
   }
 }
 
-pub fn of(own: [Definition], library: Library) -> Scopes {
-  // The draft takes each of its base's names, unless it defines that name with "=".
-  claim every name: Text, file: FileId {
-    (result.inherited.get(name) == file)
+// Whether the draft takes each of its base's names that it doesn't define with "=", and no others.
+pub spec fn Scopes.suit(self, own: [Definition], library: Library) -> Bool {
+  every name: Text, file: FileId {
+    (@inherited.get(name) == file)
       == (library.base == file
         and (any one in library.definitions {
           one.file == file and one.name.text.lower_ascii() == name
         })
         and every one in own { one.is_addition or one.name.text.lower_ascii() != name })
   }
+}
 
+pub fn of(own: [Definition], library: Library) -> Scopes {
+  claim result.suit(own, library)
   claim identical(result.labels, library.labels)
 
   var scopes = Scopes { labels: library.labels }

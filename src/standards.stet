@@ -22,6 +22,10 @@ pub type Library {
   pub readonly faults: List<Fault> = [],
   next_place: Int,
 }
+  // No standard is taken for the draft.
+  claim every one in @definitions { 1 <= one.file <= @standards.size }
+  claim every _, file in @labels { 1 <= file <= @standards.size }
+  claim if @base is some(file) { 1 <= file <= @standards.size }
 
 pub type Refusal = repeated_label | no_rules
 
@@ -37,6 +41,19 @@ fn outline_of(file_name: Str, text: Str, at: Int) -> Outline {
 }
 
 pub fn Library.add(edit self, label: Str, file_name: Str, text: Str) {
+  // The standard is a new file, and all its rules and faults of reading are kept.
+  claim if succeeds {
+    whole = outline_of(file_name, text, old @next_place)
+    written = contents.of(whole.blocks, @standards.size)
+    @standards.size == (old @standards.size) + 1
+      and @labels.get(label.lower_ascii()) == @standards.size
+      and identical(@definitions, (old @definitions) + written.definitions)
+      and @faults == (old @faults) + whole.faults + written.faults
+  }
+
+  // A label never changes its meaning.
+  claim every key, file in old @labels { @labels.get(key) == file }
+
   if @labels.has(abnf.key(label)) { fail Refusal.repeated_label }
 
   file = @standards.size + 1
@@ -54,6 +71,9 @@ pub fn Library.add(edit self, label: Str, file_name: Str, text: Str) {
 pub data UnknownLabel {}
 
 pub fn Library.set_base(edit self, label: Str) {
+  claim fails == not @labels.has(label.lower_ascii())
+  claim if succeeds { @base == @labels.get(label.lower_ascii()) }
+
   file = @labels.get(abnf.key(label)) else fail UnknownLabel {}
   @base = file
 }
