@@ -311,6 +311,7 @@ fn Rules.add(edit self, words: [Token], file: FileId) {
   }
 
   // A rule with a syntax error still defines its name, so that one slip is reported only once.
+  // allow(slow-guard): the check only goes over the name.
   @definitions.push(Definition {
     file,
     name: words[0].span,

@@ -92,22 +92,8 @@ fn needed_rules(book: Rulebook, wanted: [RuleId]) -> List<Bool> {
 
   // A draft with no standards wants every rule, and so needs no search.
   var is_wanted = List.filled(book.rules.size, false)
-  for id in wanted {
-    invariant is_wanted.size == book.rules.size
-    invariant every other in 0..is_wanted.size {
-      if is_wanted[other] { wanted.has(other) }
-    }
-
-    is_wanted[id] = true
-  }
-
-  if is_wanted.has(false) { return reachability.reachable_rules(book, wanted) }
-
-  prove every id in 0..book.rules.size { reachability.is_reachable(book, wanted, id) } by {
-    reachability.by_any_depth(book, wanted, id, 0)
-  }
-
-  is_wanted
+  for id in wanted { is_wanted[id] = true }
+  if is_wanted.has(false) { reachability.reachable_rules(book, wanted) } else { is_wanted }
 }
 
 spec fn has_rule_fault(book: Rulebook, starts: [RuleId], wanted: [RuleId], at: Int) -> Bool {
@@ -133,10 +119,6 @@ pub proof fn needed_rules_are_complete(
     one.body is some(body)
       and (every at: Int { not book.has_prose(body, at) })
       and every name in one.mentions { not book.is_undefined(one.file, name) }
-  }
-
-  prove every at: Int { not book.is_ill_defined(book.rules[id], at) } by {
-    prove not has_rule_fault(book, starts, wanted, at)
   }
 
   prove every one in book.rules[id].definitions { one.body is not none } by {

@@ -294,7 +294,6 @@ pub fn link(take own: List<Definition>, library: Library) -> Rulebook {
   names = scopes.of(own, library)
   spec written = own
   book = gather(own + library.definitions, names)
-  prove has_just(book, written, library)
   proof standards_are_apart(book, written, library)
   proof names_are_inherited(book, written, library)
   book

@@ -16,7 +16,7 @@ spec fn is_closed(book: Rulebook, starts: [RuleId], flags: [Bool], pending: [Rul
     }
 }
 
-pub proof fn by_any_depth(book: Rulebook, starts: [RuleId], rule: RuleId, levels: Int) {
+proof fn by_any_depth(book: Rulebook, starts: [RuleId], rule: RuleId, levels: Int) {
   require is_within(book, starts, rule, levels)
   claim is_reachable(book, starts, rule)
 }
