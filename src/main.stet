@@ -12,7 +12,7 @@ data Options {
   draft: cli.FileOrDash,  // the draft, or - for standard input
   start: List<Text>,  // a rule that messages start from, in place of the draft's first rule
   given: List<(Text, cli.File)>,  // a standard, whose rules can be cited as <rule, see [LABEL]>
-  extends: List<Text>,  // the one given standard whose rules the draft can use by name, and add to
+  extends: Text?,  // the given standard whose rules the draft can use by name, and add to
   verbose: Bool,  // also show the examples that are as they're marked
 }
 
@@ -48,13 +48,10 @@ fn read_library(draft: Str, options: Options) -> Library {
     }
   }
 
-  match options.extends {
-    [] => {}
-    [label] => library.set_base(label) catch _ {
+  if options.extends is some(label) {
+    library.set_base(label) catch _ {
       fail error.other("--extends: no standard is given with the label {label}")
     }
-    [_, second, ..] =>
-      fail error.other("--extends: a draft has one base, so it can't extend {second} too")
   }
 
   library
@@ -120,7 +117,7 @@ fn main() -> u8 {
   claim before checker.check(_, _, library) {
     any cli.read<Options> returned options {
       library.standards.size == options.given.size
-        and (library.base is none) == options.extends.is_empty()
+        and (library.base is none) == (options.extends is none)
     }
   }
 
@@ -137,7 +134,7 @@ fn main() -> u8 {
 
   claim if result <= 1 { cli.read failed _ or io.write_stdout returned _ }
 
-  options = cli.read<Options>("draftcheck") catch e { return report_usage(e) }
+  options = cli.read<Options>("draftcheck", reject_repeats: true) catch e { return report_usage(e) }
   contents = io.reader_or_stdin(options.draft.path()).read_all() catch e {
     return io.report(2, "draftcheck: {e}")
   }

@@ -161,7 +161,8 @@ test "--verbose shows where an invalid example was rejected" with scenarios {
           expected DIGIT in `a` (section "A", line 3)
       """
     expect run_command("d.md") == CommandResult { stdout: summary }
-    expect run_command("d.md --verbose") == CommandResult { stdout: "{account}\n\n{summary}" }
+    expect run_command(each("d.md --verbose", "-v d.md -v"))
+      == CommandResult { stdout: "{account}\n\n{summary}" }
   })
 }
 
@@ -328,7 +329,7 @@ test "a standard that can't be used ends with 2, and is named" with scenarios {
     ("--extends S", "--extends: no standard is given with the label S"),
     (
       "--with S=s.abnf --with T=s.abnf --extends S --extends T",
-      "--extends: a draft has one base, so it can't extend T too",
+      "--extends was given twice (see --help)",
     ),
     ("--with S=x.md", `"x.md": no such file or folder`),
     ("--with S=latin1.md", "latin1.md: line 2 isn't UTF-8"),
