@@ -283,10 +283,22 @@ pub spec fn Rulebook.inherits_rightly(self, own: [Definition], library: Library)
   }
 }
 
+pub spec fn Rulebook.keeps(self, definitions: [Definition]) -> Bool {
+  every one in definitions {
+    if one.body is none {
+      @has(one)
+    } else {
+      any kept: Definition { @has(kept) and is_twin(kept, one.file, one.spelling) }
+    }
+  }
+}
+
 // Gathers the draft's definitions, and then those of its standards.
 pub fn link(take own: List<Definition>, library: Library) -> Rulebook {
   proved require abnf.are_in(own, draft_file)
 
+  // No file loses a definition, unless it has the same one again.
+  claim result.keeps(own) and result.keeps(library.definitions)
   claim result.keeps_standards_apart(library)
   claim result.inherits_rightly(own, library)
   claim identical(result.scopes.labels, library.labels)
