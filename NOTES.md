@@ -1,8 +1,9 @@
 # Notes
 
 ## Open questions about the spec
-- **Does an `<artwork>` that's indented as code end an open one?** It doesn't, since it opens nothing
-  anywhere else. So its `</artwork>` can still close an earlier one, over any examples between them.
+- **Does an `<artwork>` that's indented as code end an open one?** It doesn't, since it opens
+  nothing anywhere else. So its `</artwork>` can still close an earlier one, over any examples
+  between them.
 - **Which faults in a standard belong to its examples?** Bad options, escapes and headers are taken
   to, and are ignored. But a fence such as `abnf invalid` counts, since it may hold rules, and so
   does an example's fence that's unclosed or inside an ignored block.
@@ -57,8 +58,8 @@ These hold across files, for the draft and for the rules that it needs from any 
 - Any other fence with `abnf` in it is a fault, unless that's its whole first word. So `{.abnf}` and
   `abnf9110` are faults, and their rules aren't read.
 - An example can only name a rule that the draft or its base defines.
-- A draft with no rules is a fault, even if it has a base, and then no rules or examples are checked.
-  One with no examples isn't. A draft has to be UTF-8.
+- A draft with no rules is a fault, even if it has a base, and then no rules or examples are
+  checked. One with no examples isn't. A draft has to be UTF-8.
 - Each use of an undefined name is a fault. So is prose such as `<see RFC 3986>`, unless it cites a
   rule or is repeated 0 times.
 - A file may restate a rule with the same tokens, as in a collected grammar, and its faults are then

@@ -23,6 +23,8 @@ the draft to read standard input.
 - `--start RULE` names a rule that messages start from, in place of the draft's first rule. It can
   be repeated. A core rule that the draft only adds to, as in `WSP =/ %x0B`, doesn't count as the
   first unless the draft has no other rules. It still has to be reachable.
+- `--with LABEL=FILE` gives a standard whose rules can be cited, and can be repeated.
+- `--extends LABEL` makes one of those standards the draft's base.
 - `--verbose` also shows the examples that pass, so you can see where each invalid one was rejected.
 
 ## Writing a draft
@@ -57,6 +59,58 @@ An example is the block's lines, with LF between them and nothing after the last
 | `+each-line` | Each line is an example of its own, even a blank one. |
 | `+escapes` | `\\`, `\n`, `\r`, `\t`, `\xHH` and `\u{H...}` stand for characters, and a `\` at the end of a line drops that line's ending. |
 
+## Building on other standards
+
+A standard is read as a draft is, or as one block of rules if its name ends with `.abnf`. Its label
+matches in either case. The command exits with 2 if a label is missing or repeated, or if a standard
+can't be read, isn't UTF-8 or has no rules.
+
+### Citing
+
+Prose is a citation if it begins with a name and a comma, and its first square brackets hold a given
+label. Anywhere in a rule, it stands for that standard's rule of that name.
+
+```abnf
+link = 1*ALPHA "=" <host, see [URI], Section 3.2.2> [";" host]
+host = "primary" / "backup"
+```
+
+```console
+$ tmp/draftcheck links.md --with URI=uri.abnf
+```
+
+Each file's names are its own, and so are its changes to core rules, so the two rules named `host`
+have nothing to do with each other. Standards can cite each other too, even in a circle.
+
+### Extending
+
+```abnf
+command-select =/ move
+move           = "MOVE" SP mailbox
+```
+
+```console
+$ tmp/draftcheck move.md --with IMAP=imap.abnf --extends IMAP
+```
+
+- A name that the draft doesn't define with `=`, such as `mailbox`, means the base's rule if there
+  is one, ahead of any core rule. Examples and `--start` can name it too.
+- The draft's `=/` on such a name adds to the base's rule itself. So `example valid command` can now
+  hold `a1 MOVE foo`, if the base's `command` uses `command-select`.
+- A rule that's added to in this way is never unreachable, nor is any that it leads to.
+
+### What's checked in a standard
+
+A standard's rule is checked only if the draft's rules, examples or starts lead to it, and then for
+every fault but being unreachable. Its other rules, syntax errors and all, and its examples are
+ignored. Any other fault in reading it counts, such as an unclosed block, since that could hide a
+rule.
+
+The report has the draft's findings first, and then each standard's, in the order given. A note
+about another file names it, as in `(http.md, section "Tokens", line 9)`, and an `.abnf` file has no
+sections. The summary counts all faults, but only the draft's examples and the rules that it defines
+or adds to.
+
 ## What isn't checked
 
 ABNF that isn't marked isn't looked for. Rules with no fence, or whose fence doesn't mention `abnf`,
@@ -75,31 +129,41 @@ marked as rules or examples. A fence of rules or examples inside an ignored bloc
 isn't read. To show one on purpose, make `markdown` or `md` the first word of the outer fence.
 
 A fence inside an example, a `markdown` block, a comment or an element is neither read nor reported,
-since it may be meant. So two slips together can hide a block. If an invalid example or a `markdown`
-block lacks its closing fence, a later stray row can close it, over any blocks between. And a stray
-row before a listing makes its text Markdown, so that a `<!--` or a `<pre>` in it counts.
+since it may be meant. So two slips together can hide a block. If an invalid example, a standard's
+example or a `markdown` block lacks its closing fence, a later stray row can close it, over any
+blocks between. And a stray row before a listing makes its text Markdown, so that a `<!--` or a
+`<pre>` in it counts.
 
 ## What's proved, and what's tested
 
-The proofs are about the rules and examples once they've been read from the draft. src/meaning.stet
-says what a reading of ABNF is, and the claims on `check` in src/checker.stet sum up the rest. For
-every draft, it's proved that:
+The proofs are about the rules and examples once they've been read from the files. src/meaning.stet
+says what a reading of ABNF is, the claims on `link` in src/rulebook.stet say what a name means, and
+those on `check` in src/checker.stet sum up the rest. For every draft, with any standards, it's
+proved that:
 
 - An example is accepted if any reading of the ABNF matches all of it, and only then, whatever the
-  order of the alternatives. That covers counts of any size, strings, ranges, `=/`, core rules and
-  undefined names, through both the translation into a plain grammar and the parser.
+  order of the alternatives. That covers counts of any size, strings, ranges, `=/`, core rules,
+  citations and undefined names, through both the translation into a plain grammar and the parser.
 - A rejected example is marked at the exact farthest character that any reading reached, and the
   parser finds just those elements that the readings there could go on with.
-- An example is a fault just if its mark is wrong, it names a rule that the draft doesn't define, or
-  it was rejected after a reading ran into something undefined.
-- Each undefined name, `=/` with nothing to add to, piece of prose, second definition, unreachable
-  rule and rule that can never finish gets a fault at its place. A draft that has rules gets no
-  others, apart from the examples' faults and those from reading. Names and prose aren't faulted in
-  a definition that has a syntax error, and one that repeats an earlier readable one is left out.
+- A name in a standard, or a citation of it, finds a rule just if that standard has one. Such a rule
+  has no definitions from any other file, apart from the `=/` of a draft that extends it.
+- A name in the draft means its base's rule if there is one and the draft has no `=` for it.
+  Otherwise it means nothing from any standard.
+- An example is a fault just if its mark is wrong, it names a rule that neither the draft nor its
+  base defines, or it was rejected after a reading ran into something undefined.
+- In the draft's rules, and all that they, its examples and its starts lead to, each syntax error
+  that was found, undefined name, `=/` with nothing to add to, piece of prose that cites no rule,
+  second definition and rule that can never finish gets a fault at its place. So does each of the
+  draft's rules that no start or extended rule leads to. A draft that has rules gets no others,
+  apart from the examples' faults and those from reading. Names and prose aren't faulted in a
+  definition that has a syntax error, and one that repeats an earlier readable one in its file is
+  left out.
 - Messages start from the rules that `--start` names, or else from the first rule that was read,
-  passing over core rules that are only added to if there's any other.
+  passing over core rules that are only added to if the draft has any other.
 - Each block that was found with `abnf` anywhere on its fence, or that was taken for an example, is
-  either read or reported. A draft doesn't pass if any of its lines has a CR inside it.
+  either read or reported, unless it's taken for a standard's example. A draft doesn't pass if any
+  of its lines has a CR inside it.
 - In any other block that was found, unless it's marked `markdown` or `md`, each line that's taken
   for a fence of rules or examples is reported.
 - A check finds no faults just if none of the above is wrong, nothing was unreadable and there's a
@@ -114,23 +178,28 @@ These are only tested:
   Markdown and which are well-formed, and passing on their contents in order, with nothing added.
 - Passing over HTML, reporting elements that mention `abnf`, and that stray rows of tildes or
   backticks don't let a faulty block pass.
-- Reading the text of ABNF and of examples, where each character is in the draft, the table of core
-  rules, and the options.
-- The report: its sections, lines and columns, and the wording of each fault and of what was
-  expected. The claims know a fault only by its place, so they don't tell two at one place apart.
+- Reading the text of ABNF, citations and examples, where each character is in its file, the table
+  of core rules, and the options.
+- That a standard's fence that's only nearly an example's hides no rules.
+- The report: its order, its counts, its files, sections, lines and columns, and the wording of each
+  fault and of what was expected. The claims know a fault only by its place, so they don't tell two
+  at one place apart.
 
 For those, the command is run on random drafts whose faults, sections, lines and columns are known
-beforehand, and the Markdown reader on random nests of lists, quotes, code and HTML. Verdicts, marks,
-expectations and dead rules are also compared with an independent model, starting from the text of
-random grammars.
+beforehand, and the Markdown reader on random nests of lists, quotes, code and HTML. Verdicts,
+marks, expectations and dead rules are also compared with an independent model, starting from the
+text of random grammars. Verdicts and marks are compared again with each grammar spread over a draft
+and three standards whose names clash, to test that a borrowed rule accepts just what it does in its
+own.
 
 The proofs don't rule out a crash, such as running out of memory. The translation checks at run time
-that a count's limits are in order and that no core rule names another.
+that a count's limits are in order and that no core rule names another, and the reader that a rule
+it couldn't read has a syntax error.
 
 ## Speed
 
-With repetition or left recursion, time and memory normally grow in step with an example's length.
-A megabyte of JSON took 3 seconds and 1 GB. Right recursion takes quadratic time (6 seconds for a
-list of 10,000 items), and so does a repetition of a repetition, such as `*(1*ALPHA / SP)` (9 seconds
-for a word of 10,000 letters). The most ambiguous grammars take cubic time (2 seconds for 1,000
+With repetition or left recursion, time and memory normally grow in step with an example's length. A
+megabyte of JSON took 3 seconds and 1 GB. Right recursion takes quadratic time (6 seconds for a list
+of 10,000 items), and so does a repetition of a repetition, such as `*(1*ALPHA / SP)` (9 seconds for
+a word of 10,000 letters). The most ambiguous grammars take cubic time (2 seconds for 1,000
 characters), and a large count multiplies that: `*998(1*ALPHA / SP)` took 4 seconds for 500 letters.
