@@ -1,14 +1,11 @@
 # Notes
 
 ## Open questions about the spec
-- **Does an `<artwork>` that's indented as code end an open one?** It doesn't, since it opens
-  nothing anywhere else. So its `</artwork>` can still close an earlier one, over any examples
-  between them.
-- **Which faults in a standard belong to its examples?** Bad options, escapes and headers are taken
-  to, and are ignored. But a fence such as `abnf invalid` counts, since it may hold rules, and so
-  does an example's fence that's unclosed or inside an ignored block.
-- **Is a file that's given under two labels one standard?** It's taken as two. So its faults may be
-  shown twice, and an addition to the base doesn't reach a rule that's cited by the other label.
+- **Does the draft's `OWS` reach a list in a standard?** It doesn't, since rule 9 forbids that. A
+  list uses the rule that the name `OWS` would mean where the list is written. So a standard's lists
+  use its own, and a draft's use its base's unless it defines one with `=`.
+- **Does a list of at most one element, such as `#1x`, use `OWS`?** It's taken to mention it, as a
+  name under a count of 0 does. So that rule is reachable, and is checked if it's a standard's.
 
 ## Rules that must always hold
 These hold across files, for the draft and for the rules that it needs from any standard.
@@ -30,6 +27,10 @@ These hold across files, for the draft and for the rules that it needs from any 
 9. A borrowed rule accepts just what it does in its own standard, whatever names other files use.
    Only an extending draft's `=/` can change that.
 10. A draft never passes while a rule that it needs, in any file, is missing or faulty.
+11. A `#` list accepts just what its written-out form does, and a rejected example is marked at the
+    same character.
+12. Where no rule has a `#` count, lists make no difference to the report, and `OWS` is a name like
+    any other.
 
 ## Other rules
 - A character is a Unicode code point, and not a byte. A grammar that spells out UTF-8 byte by byte
@@ -71,6 +72,10 @@ These hold across files, for the draft and for the rules that it needs from any 
   doesn't make it reachable.
 - A rule with a syntax error still defines its name, and the names and citations in it count as
   mentioned. They aren't reported as undefined until the error is mended.
+- Each `#` count mentions its file's rule named `OWS`, in either case, if there is one. That holds
+  even in a rule with a syntax error. Changes to `SP`, `HTAB` or `WSP` don't reach a list that has
+  no such rule.
+- A list's element may match the empty text, so `1#["a"]` accepts `,a,` as its written-out form does.
 - Undefined names, prose and rules with syntax errors are taken to finish. An example that's
   rejected after any reading ran into one "can't be checked", which is a fault whatever its mark.
 - Groups nested 1,000 deep are a syntax error, so that they can't overflow the stack.
@@ -82,6 +87,10 @@ These hold across files, for the draft and for the rules that it needs from any 
   the draft's rules are needed, even unreachable ones.
 - A syntax error in a standard counts if it's in no named rule. That and its other faults of reading
   count even if nothing cites the standard.
+- Bad options, escapes and headers in a standard's examples are ignored. But a fence such as
+  `abnf invalid` counts, and so does an example's fence that's unclosed or inside an ignored block.
+- A file that's given under two labels is two standards. So its faults may be shown twice, and an
+  addition to the base doesn't reach a rule that's cited by the other label.
 - A rule of the base that the draft adds to is shown, and spelled, as in the base.
 - `--extends` can only be given once, and a standard can't be read from standard input. A draft is
   read as Markdown even if its name ends with `.abnf`.
