@@ -134,6 +134,10 @@ example or a `markdown` block lacks its closing fence, a later stray row can clo
 blocks between. And a stray row before a listing makes its text Markdown, so that a `<!--` or a
 `<pre>` in it counts.
 
+An `<artwork>` that's indented as code opens nothing, so it doesn't end one that was left open. Its
+`</artwork>` still closes that earlier one, and any rules and examples between them are then neither
+read nor reported. The same goes for `<sourcecode>`.
+
 ## What's proved, and what's tested
 
 The proofs are about the rules and examples once they've been read from the files. src/meaning.stet
