@@ -185,7 +185,7 @@ test "a core rule can only be cited from a standard that changes it" {
 
 test "a standard's rule is checked for each kind of fault, if anything leads to it" {
   (faulty, message) = each(
-    ("c = #d", "expected a name, a string, a % value or a group, but found `#`"),
+    ("c = @d", "expected a name, a string, a % value or a group, but found `@`"),
     ("c = d", "`d` is used in `c`, but never defined"),
     ("c = <d>", "`c` is incomplete: <d> is prose, and not grammar"),
     ("c = <d, [S]>", "`c` is incomplete: [S] has no rule named `d`"),

@@ -48,7 +48,7 @@ fn Spread.definitions(self, home: Home, in_draft: Bool) -> Text {
 }
 
 pub fn Spread.standard(self, home: Home) -> Text {
-  home.before + @definitions(home, in_draft: false) + "unused = #broken\n" + home.after
+  home.before + @definitions(home, in_draft: false) + "unused = @broken\n" + home.after
 }
 
 // The first rule means what the grammar's `p` does, once the draft extends the base.

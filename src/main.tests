@@ -347,7 +347,7 @@ test "a standard that can't be used ends with 2, and is named" with scenarios {
 test "faults in reading come under each file, in the order given" with scenarios {
   files: List<(Text, Text)> = [
     ("d.md", "# One\n```abnf\na = SP\n```\n```"),
-    ("z.md", "\u{feff}<!-- é -->\n> ```x\n\n# Two\n```abnf\nb = #c\n= d\n```"),
+    ("z.md", "\u{feff}<!-- é -->\n> ```x\n\n# Two\n```abnf\nb = @c\n= d\n```"),
     ("a=b.abnf", "\u{feff}= e\r\nf = SP"),
   ]
   expect_report(

@@ -14,7 +14,7 @@ test "a standard's examples and named rules have no faults of reading" {
     "example invalid +escapes\n\\q",
     "example valid +unknown\ny",
     "example\ny",
-    "abnf\nb = #c",
+    "abnf\nb = @c",
   )
   expect marked_text("s.md", after_a_rule("```{block}\n```")).is_empty()
 }
