@@ -229,20 +229,14 @@ fn Translation.symbols(edit self, expr: Expr, context: Context) -> Alternative {
     :sequence(parts) => @sequence(parts, context)
     :repeat(inside, least, most) => {
       unit = @one_symbol(inside, context)
-      required = @exactly(least, unit)
-      extra: Alternative = if most is some(limit) {
-        @at_most(limit - least, unit)
-      } else {
-        [@any_number(unit)]
-      }
-
+      turns = @repetition(least, most, unit)
       prove every world: World {
-        if @is_in(world) { means(world, required + extra, site, expr) }
+        if @is_in(world) { means(world, turns, site, expr) }
       } by {
-        expressions.repetition_means(world, required, extra, unit, site, expr)
+        expressions.repetition_means(world, turns, unit, site, expr)
       }
 
-      required + extra
+      turns
     }
     :name(_) | :prose(_, _) if context.rule_for(expr) is some(id) => {
       prove every world: World {
@@ -357,6 +351,40 @@ fn Translation.outside_rule(edit self, name: Span, context: Context) -> Alternat
 
   body = core_rules.find(name.text) else return [@gap(name, context)]
   @symbols(body, Context { ..context, core_name: name })
+}
+
+fn Translation.repetition(edit self, least: Int, most: Int?, unit: Symbol) -> Alternative {
+  claim 0 <= least <= (most else least)
+  claim every world: World {
+    if @is_in(world) {
+      (old self).is_in(world)
+        and repeats(world, result, unit, least, meaning.most_turns(world.setting.text, least, most))
+    }
+  }
+
+  required = @exactly(least, unit)
+  extra: Alternative = if most is some(limit) {
+    @at_most(limit - least, unit)
+  } else {
+    [@any_number(unit)]
+  }
+
+  prove every world: World {
+    if @is_in(world) {
+      repeats(
+        world,
+        required + extra,
+        unit,
+        least,
+        meaning.most_turns(world.setting.text, least, most),
+      )
+    }
+  } by {
+    more = meaning.most_turns(world.setting.text, least, most) - least
+    counts.repeats_joined(world, unit, required, least, least, extra, 0, more)
+  }
+
+  required + extra
 }
 
 // Counted repetitions are built by doubling, so that a count of a billion takes some 60 rules.

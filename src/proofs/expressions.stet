@@ -177,8 +177,7 @@ proof fn turns_are_times(world: World, unit: Symbol, site: Site, inside: Expr, c
 
 pub proof fn repetition_means(
   world: World,
-  required: [Symbol],
-  extra: [Symbol],
+  symbols: [Symbol],
   unit: Symbol,
   site: Site,
   expr: Expr,
@@ -186,17 +185,15 @@ pub proof fn repetition_means(
   require expr is :repeat(inside, least, most)
     and 0 <= least <= meaning.most_turns(world.setting.text, least, most)
     and means(world, [unit], site, inside)
-    and repeats(world, required, unit, least, least)
-    and repeats(world, extra, unit, 0, meaning.most_turns(world.setting.text, least, most) - least)
-  claim means(world, required + extra, site, expr)
+    and repeats(world, symbols, unit, least, meaning.most_turns(world.setting.text, least, most))
+  claim means(world, symbols, site, expr)
 
   if expr is :repeat(inside, least, most) {
     limit = meaning.most_turns(world.setting.text, least, most)
-    counts.repeats_joined(world, unit, required, least, least, extra, 0, limit - least)
     prove every from: Point, to: Point {
-      walks(world, required + extra, from, to) == leads(world.setting, site, expr, from, to)
+      walks(world, symbols, from, to) == leads(world.setting, site, expr, from, to)
     } by {
-      if from is :stopped(_) { walking.stays_stopped(world, required + extra, from) }
+      if from is :stopped(_) { walking.stays_stopped(world, symbols, from) }
       prove every count in least..=limit {
         times(world, unit, count, from, to)
           == meaning.turns_lead(world.setting, site, inside, count, from, to)
