@@ -1,4 +1,5 @@
-// Reads rules written in ABNF (RFC 5234, with the case-sensitive strings of RFC 7405).
+// Reads rules written in ABNF (RFC 5234, with the case-sensitive strings of RFC 7405 and the lists
+// of RFC 9110).
 import ./faults { Fault, FileId, Span, draft_file }
 import ./grammar { CharSet }
 import ./tokens { Token }
@@ -12,6 +13,7 @@ pub type Expr =
   | choice(List<Expr>)
   | sequence(List<Expr>)
   | repeat(Expr, least: Int, most: Int?)
+  | list(Expr, least: Int, most: Int?, at: Int)  // `at` is the place of its #.
   | name(Span)
   | chars(List<CharSet>, Span)  // A string, a range or a series of numbers.
   | prose(Span, Citation?)
@@ -19,13 +21,14 @@ pub type Expr =
 // What prose such as `<host, see [URI]>` cites, if a standard is given with that label.
 pub data Citation { name: Text, label: Text }
 
-// An expression weighs more than any of its parts.
+// An expression weighs more than any of its parts, and a list more than its written-out form.
 pub spec fn Expr.weight(self) -> Int {
   claim result > 0
 
   match self {
     :choice(parts) | :sequence(parts) => 1 + parts.sum(part => part.weight())
     :repeat(inside, _, _) => 1 + inside.weight()
+    :list(element, _, _, _) => 10 + 2 * element.weight()
     :name(_) | :chars(_, _) | :prose(_, _) => 1
   }
 }
@@ -123,7 +126,9 @@ fn Reader.read_repetition(edit self) -> Expr {
     fail Fault { at: span.end(), message: "expected what `{span.text}` repeats, right after it" }
   }
 
-  :repeat(@read_element(), least, most)
+  element = @read_element()
+  sign = span.text.find('#') else return :repeat(element, least, most)
+  :list(element, least, most, span.at + sign)
 }
 
 fn Reader.read_element(edit self) -> Expr {
@@ -182,11 +187,11 @@ fn invalid(span: Span, problem: Str) -> Fault {
   Fault { at: span.at, message: "`{span.text}` {problem}" }
 }
 
-// Reads a count such as "3", "1*" or "2*4".
+// Reads a count such as "3", "1*", "2*4" or "2#4".
 fn counts_of(span: Span) -> (Int, Int?) {
-  (before, after_star) = span.text.cut('*')
+  (before, after_sign) = span.text.cut(if span.text.has('#') { '#' } else { '*' })
   least = if before.is_empty() { 0 } else { count_of(before, span) }
-  after = after_star else return (least, least)
+  after = after_sign else return (least, least)
   if after.is_empty() { return (least, none) }
 
   most = count_of(after, span)

@@ -9,6 +9,8 @@ fn shape(expr: Expr) -> Text {
     :sequence(parts) => "({parts.map(part => shape(part)).join(" ")})"
     :repeat(inside, least, some(most)) => "{least}*{most}{shape(inside)}"
     :repeat(inside, least, none) => "{least}*{shape(inside)}"
+    :list(element, least, some(most), _) => "{least}#{most}{shape(element)}"
+    :list(element, least, none, _) => "{least}#{shape(element)}"
     :name(span) | :prose(span, _) | :chars(_, span) => span.text
   }
 }
@@ -35,6 +37,11 @@ fn faults_of(text: Str) -> List<Text> {
 test "repetition binds tighter than a sequence, and a sequence than a choice" {
   expect shapes(`a = b *c / 2d 1*(e / f) [g h] *3i <j;k> ";"`)
     == [`a = ((b 0*c) / (2*2d 1*(e / f) 0*1(g h) 0*3i <j;k> ";"))`]
+}
+
+test "a list's count has the same defaults as a repetition's" {
+  expect shapes(`a = #b 1#c / #3d 2#4("#" / #<e#>) ; #`)
+    == [`a = ((0#b 1#c) / (0#3d 2#4("#" / 0#<e#>)))`]
 }
 
 test "a rule goes on over indented lines, comments and blank lines" {
@@ -110,6 +117,22 @@ table Slip       | rule: Str                  | fault: Str {
 test "a syntax error says what was expected, and where" {
   slip = each(Slip.all)
   expect faults_of(slip.rule) == [slip.fault]
+}
+
+test "a list has the same syntax errors as a repetition" {
+  rule = each(
+    "a = b* c",
+    "a = b * c",
+    "a = 1*",
+    "a = (*)",
+    "a = 3*2b",
+    "a = **b",
+    "a = 1*2*3b",
+    "a = *9223372036854775808b",
+    "*a = b",
+  )
+  expect not faults_of(rule).is_empty()
+  expect faults_of(rule.replace("*", "#")) == faults_of(rule).map(fault => fault.replace("*", "#"))
 }
 
 test "a rule with a syntax error keeps its name and mentions, and spares the next rule" {

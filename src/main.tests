@@ -624,3 +624,165 @@ test "notes are in the order of the files, and a base's rule is shown in the bas
       """,
   )
 }
+
+fn expect_draft_report(draft: Str, printed: Str) {
+  expect_report([("draft.md", draft)], "draft.md", printed)
+}
+
+test "a list has no spare commas, and no blanks at its ends" with scenarios {
+  draft = """
+    # One
+
+    ```abnf
+    Vary  = "Vary:" 1#token
+    token = 1*ALPHA
+    ```
+
+    ```example valid +each-line +escapes
+    Vary:a
+    Vary:a,bc
+    Vary:a \\t,  b, c
+    ```
+
+    ```example invalid +each-line +escapes
+    Vary:
+    Vary:a,
+    Vary:,a
+    Vary:a,,b
+    Vary: a
+    Vary:a\\x20
+    ```
+
+    """
+  expect_draft_report(draft, "2 rules, 9 examples: no faults")
+}
+
+test "a list expects OWS or a comma between its elements" with scenarios {
+  draft = """
+    # One
+
+    ```abnf
+    list  = 1#token
+    token = 1*ALPHA
+    ```
+
+    ```example valid +each-line
+    a b
+    a,,b
+    a;b
+    ```
+
+    """
+  expect_draft_report(draft, """
+    draft.md:9:3: section "One": this example is marked valid, but `list` rejects it at character 3, "b"
+        a b
+          ^
+        expected OWS or "," in `list` (section "One", line 4)
+
+    draft.md:10:3: section "One": this example is marked valid, but `list` rejects it at character 3, ","
+        a,,b
+          ^
+        expected OWS in `list` (section "One", line 4)
+        expected ALPHA in `token` (section "One", line 5)
+
+    draft.md:11:2: section "One": this example is marked valid, but `list` rejects it at character 2, ";"
+        a;b
+         ^
+        expected OWS or "," in `list` (section "One", line 4)
+        expected ALPHA in `token` (section "One", line 5)
+        expected the example to end, after a whole `list` (section "One", line 4)
+
+    2 rules, 3 examples: 3 faults
+    """)
+}
+
+test "a list's numbers count its elements" with scenarios {
+  draft = """
+    # One
+
+    ```abnf
+    a = "(" #DIGIT ")" 2#3("x" / "y")
+    ```
+
+    ```example valid +each-line
+    ()x,y
+    (1, 2)x, y, x
+    ()x
+    ()x,y,x,y
+    (1,)x,y
+    ```
+
+    """
+  expect_draft_report(draft, """
+    draft.md:10:4: section "One": this example is marked valid, but `a` rejects it at its end
+        ()x
+           ^
+        expected OWS or "," in `a` (section "One", line 4)
+
+    draft.md:11:8: section "One": this example is marked valid, but `a` rejects it at character 8, ","
+        ()x,y,x,y
+               ^
+        expected the example to end, after a whole `a` (section "One", line 4)
+
+    draft.md:12:4: section "One": this example is marked valid, but `a` rejects it at character 4, ")"
+        (1,)x,y
+           ^
+        expected OWS or DIGIT in `a` (section "One", line 4)
+
+    1 rule, 5 examples: 3 faults
+    """)
+}
+
+test "a list has a repetition's syntax errors, and doesn't define OWS" with scenarios {
+  draft = """
+    # One
+
+    ```abnf
+    a = b c OWS
+    b = 3#2"x"
+    c = 1# "x"
+    ```
+
+    """
+  expect_draft_report(draft, """
+    draft.md:4:9: section "One": `OWS` is used in `a`, but never defined
+        a = b c OWS
+                ^
+
+    draft.md:5:5: section "One": `3#2` has a minimum above its maximum
+        b = 3#2"x"
+            ^
+
+    draft.md:6:7: section "One": expected what `1#` repeats, right after it
+        c = 1# "x"
+              ^
+
+    3 rules, 0 examples: 3 faults
+    """)
+}
+
+test "a list's element may be a citation" with scenarios {
+  draft = """
+    # One
+
+    ```abnf
+    methods = #2<token, see [HTTP]>
+    ```
+
+    ```example valid +each-line
+
+    GET
+    GET, PUT
+    ```
+
+    ```example invalid
+    GET, PUT, POST
+    ```
+
+    """
+  expect_report(
+    [("draft.md", draft), ("http.abnf", "token = 1*ALPHA\n")],
+    "draft.md --with HTTP=http.abnf",
+    "1 rule, 4 examples: no faults",
+  )
+}

@@ -94,6 +94,18 @@ pub spec fn most_turns(text: [Int], least: Int, most: Int?) -> Int {
   most else (least + text.size + 1)
 }
 
+// `1#x` means `x *( OWS "," OWS x )`, with each `OWS` and the comma at the place of the #.
+pub spec fn written_out(element: Expr, least: Int, most: Int?, at: Int) -> Expr {
+  if most == 0 { return :sequence([]) }
+
+  ows: Expr = :repeat(:chars([:either(0x20, 0x09)], Span { text: "OWS", at }), 0, none)
+  comma: Expr = :chars([:range(0x2C, 0x2C)], Span { text: `","`, at })
+  further: Expr = :sequence([ows, comma, ows, element])
+  filled: Expr =
+    :sequence([element, :repeat(further, max(least - 1, 0), most.map(count => count - 1))])
+  if least == 0 { :repeat(filled, 0, 1) } else { filled }
+}
+
 pub spec fn leads(setting: Setting, site: Site, expr: Expr, from: Point, to: Point) -> Bool {
   claim if result { is_onward(setting.text, from, to) }
   decreases (max(setting.levels, 0), site.expansions_left(), expr.weight(), 0)
@@ -105,6 +117,8 @@ pub spec fn leads(setting: Setting, site: Site, expr: Expr, from: Point, to: Poi
     :repeat(inside, least, most) => any count in least..=most_turns(setting.text, least, most) {
       turns_lead(setting, site, inside, count, from, to)
     }
+    :list(element, least, most, at) =>
+      leads(setting, site, written_out(element, least, most, at), from, to)
     :name(name) if setting.book.id_of(site.file, name.text) is some(rule) =>
       rule_leads(setting, rule, from, to)
     :name(name) => outside_leads(setting, site, name, from, to)

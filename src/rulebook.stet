@@ -431,7 +431,7 @@ fn Rulebook.undefined_names(self, definition: Definition) -> List<Fault> {
 pub spec fn Rulebook.has_prose(self, expr: Expr, at: Int) -> Bool {
   match expr {
     :choice(parts) | :sequence(parts) => any part in parts { @has_prose(part, at) }
-    :repeat(inside, _, most) => most != 0 and @has_prose(inside, at)
+    :repeat(inside, _, most) | :list(inside, _, most, _) => most != 0 and @has_prose(inside, at)
     :prose(span, citation) => span.at == at and @id_cited(citation) is none
     :name(_) | :chars(_, _) => false
   }
@@ -445,8 +445,8 @@ fn Rulebook.prose_in(self, expr: Expr) -> List<(Span, Citation?)> {
 
   match expr {
     :choice(parts) | :sequence(parts) => parts.flat_map(part => @prose_in(part))
-    :repeat(_, _, some(0)) | :name(_) | :chars(_, _) => []
-    :repeat(inside, _, _) => @prose_in(inside)
+    :repeat(_, _, some(0)) | :list(_, _, some(0), _) | :name(_) | :chars(_, _) => []
+    :repeat(inside, _, _) | :list(inside, _, _, _) => @prose_in(inside)
     :prose(_, citation) if @find_cited(citation) is not none => []
     :prose(span, citation) => [(span, citation)]
   }

@@ -31,6 +31,14 @@ test "prose leaves a rule incomplete, unless it's repeated 0 times" {
     == ["16: `a` is incomplete: <y> is prose, and not grammar"]
 }
 
+test "a list's element is checked as a repetition's is, and OWS is no core rule" {
+  expect faults_of("a = #0<x> #<y> #0z OWS") == [
+    "17: `z` is used in `a`, but never defined",
+    "19: `OWS` is used in `a`, but never defined",
+    "11: `a` is incomplete: <y> is prose, and not grammar",
+  ]
+}
+
 test "a syntax error causes no further faults" {
   expect faults_of("a = b\nb = one | two\nb = SP")
     == ["14: expected `/` or the end of the rule, but found `|`"]

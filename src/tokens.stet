@@ -4,7 +4,7 @@ import ./faults { Span }
 
 pub type Kind =
   | name
-  | count        // Such as 1*3.
+  | count        // Such as 1*3 or 1#3.
   | string       // Such as "a" or %s"a".
   | number       // Such as %x30-39.
   | prose        // Such as <a date>.
@@ -27,9 +27,9 @@ fn end_after(text: Str, from: Int, closing: u8) -> Int {
 fn first_token(text: Str) -> (Kind, Int) {
   match text.bytes {
     ['a'..='z' | 'A'..='Z', ..] => (:name, text.skip(0, name_chars))
-    ['0'..='9' | '*', ..] => {
-      star = text.skip(0, digits)
-      (:count, if text.get(star) is some('*') { text.skip(star + 1, digits) } else { star })
+    ['0'..='9' | '*' | '#', ..] => {
+      sign = text.skip(0, digits)
+      (:count, if text.get(sign) is some('*' | '#') { text.skip(sign + 1, digits) } else { sign })
     }
     ['"', ..] => (:string, end_after(text, 1, '"'))
     ['%', 's' | 'S' | 'i' | 'I', '"', ..] => (:string, end_after(text, 3, '"'))

@@ -3,6 +3,7 @@ import ./abnf { Definition, Expr }
 import ./core_rules
 import ./faults { FileId, Span }
 import ./grammar { Alternative, CharSet, Grammar, RuleId, Symbol }
+import ./lists
 import ./meaning { Point, Site }
 import ./proofs/counts { repeats, stands_for }
 import ./proofs/expressions { choices_mean, means }
@@ -238,6 +239,7 @@ fn Translation.symbols(edit self, expr: Expr, context: Context) -> Alternative {
 
       turns
     }
+    :list(element, least, most, at) => @list(element, least, most, at, context)
     :name(_) | :prose(_, _) if context.rule_for(expr) is some(id) => {
       prove every world: World {
         if @is_in(world) { means(world, [Symbol.rule(id)], site, expr) }
@@ -277,6 +279,24 @@ fn Translation.sequence(edit self, parts: [Expr], context: Context) -> Alternati
   }
 
   symbols
+}
+
+// The element is translated just once. Writing it out twice would double the grammar for each list
+// that it's inside.
+fn Translation.list(
+  edit self,
+  element: Expr,
+  least: Int,
+  most: Int?,
+  at: Int,
+  context: Context,
+) -> Alternative {
+  if most == 0 { return [] }
+
+  first = @one_symbol(element, context)
+  further = @add_rule([@sequence(lists.separator(at), context) + [first]])
+  filled = [first] + @repetition(max(least - 1, 0), most.map(count => count - 1), further)
+  if least == 0 { @at_most(1, @add_rule([filled])) } else { filled }
 }
 
 fn Translation.string(edit self, chars: [CharSet], element: Span, context: Context) -> Alternative {

@@ -69,6 +69,31 @@ test "huge counts cost next to nothing" {
   expect accepts(`a = 1000000000["x"]`, "xxx")
 }
 
+test "a list takes exactly the numbers of elements in its range" {
+  for least in 0..=9 {
+    for most in least..=10 {
+      grammar = translate(book_of("a = {least}#{most}\"x\"")).grammar
+      for count in 0..=12 {
+        text = codes("x,".repeat(count).trim_suffix(","))
+        outcome = earley.parse(grammar, 0, text)
+        expect outcome.accepts(text) == (least <= count <= most)
+        expect outcome.farthest == max(2 * min(count, most) - 1, 0)
+      }
+    }
+  }
+}
+
+test "huge or deeply nested lists cost next to nothing" {
+  expect accepts(`a = 2#9223372036854775807"x"`, "x,x, x")
+  expect not accepts(`a = 9223372036854775807#"x"`, "x,x, x")
+  expect accepts("a = {"1#(".repeat(100)}DIGIT{")".repeat(100)}", "1, 2")
+}
+
+test "changes to core rules don't reach a list's blanks" {
+  rules = "a = #DIGIT\nSP = \"_\"\nHTAB = \"_\"\nWSP =/ \"_\""
+  expect accepts(rules, "1 \t,\t 2") and not accepts(rules, each("1_,2", "1,_2", "1,\r\n 2"))
+}
+
 test "added alternatives count, even on a core rule" {
   expect accepts("a =/ WSP\na = \"x\"\nWSP =/ \"_\"", each("x", "X", " ", "\t", "_"))
 }

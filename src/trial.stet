@@ -4,6 +4,7 @@ import ./earley { Outcome }
 import ./examples { Example, Mark }
 import ./faults { Fault, Note, Span }
 import ./grammar { Item, RuleId }
+import ./lists
 import ./meaning
 import ./proofs/agreement
 import ./readings { Problem, reaches }
@@ -170,7 +171,7 @@ fn notes_by_definition(translated: Translation, labels: Set<Int>, lead: Str) -> 
   var elements = Map<Span, Set<Text>>()
   in_order = labels
     .map(label => translated.labels[label])
-    .sorted_by(label => translated.sources[label.source].element.at)
+    .sorted_by(label => order_of(translated.sources[label.source].element))
   for label in in_order {
     definition = translated.sources[label.source].definition
     elements.get_or_insert(definition, Set()).add(element_name(translated, label))
@@ -181,6 +182,9 @@ fn notes_by_definition(translated: Translation, labels: Set<Int>, lead: Str) -> 
     at: definition.at,
   })
 }
+
+// A list's blanks come before its comma, though both are at the place of its #.
+fn order_of(element: Span) -> (Int, Bool) { (element.at, element.text != lists.blanks_name) }
 
 fn element_name(translated: Translation, label: Label) -> Text {
   element = translated.sources[label.source].element.text

@@ -47,6 +47,12 @@ test "expectations are listed once for each definition, as the draft writes them
   expect notes_of("a = CRLF", "\r") == ["expected the rest of CRLF in `a`"]
 }
 
+test "what a list expects between its elements is listed where its # is" {
+  expect notes_of(`a = *"x" ["!"] 1#(1*ALPHA) ";"`, "x?")
+    == ["expected \"x\" or \"!\" or OWS or \",\" or ALPHA or \";\" in `a`"]
+  expect notes_of(`a = "x" "," / 2#"x"`, "x?") == ["expected \",\" or OWS in `a`"]
+}
+
 test "a rejection's notes name just what the model's readings wanted" (rules: Rules) {
   for start in ["", "a", "b", "aB", "ab", "1"] {
     text = "{start}!"
