@@ -28,7 +28,7 @@ pub spec fn Expr.weight(self) -> Int {
   match self {
     :choice(parts) | :sequence(parts) => 1 + parts.sum(part => part.weight())
     :repeat(inside, _, _) => 1 + inside.weight()
-    :list(element, _, _, _) => 10 + 2 * element.weight()
+    :list(element, _, _, _) => 11 + 2 * element.weight()
     :name(_) | :chars(_, _) | :prose(_, _) => 1
   }
 }
@@ -45,6 +45,8 @@ pub data Definition {
   mentions: List<Span>,
   // What its prose cites, which is known in the same way.
   citations: List<Citation>,
+  // Whether it has a # count, which is also known in that way.
+  has_list: Bool,
   // Its tokens, which are the same for definitions that differ only in layout.
   spelling: List<Text>,
 } where (body is none) == (syntax_error is not none) and spelling.first() == name.text.lower_ascii()
@@ -329,6 +331,7 @@ fn Rules.add(edit self, words: [Token], file: FileId) {
     } else {
       none
     }),
+    has_list: words.any(word => word.kind == :count and word.span.text.has('#')),
     spelling: words.map(word => if word.kind == :string {
       word.span.text
     } else {

@@ -25,6 +25,21 @@ test "a syntax error doesn't cut off the rules below it" {
   expect unreachable_in("a = (b\nb = SP", [0]).is_empty()
 }
 
+test "a list leads to OWS, even if it's too short for a comma or has a syntax error" {
+  expect unreachable_in("a = {each("#SP", "#1SP", "#0SP", "1# SP", "(#SP")}\nows = b\nb = SP", [0])
+    .is_empty()
+}
+
+test "nothing but a reachable list leads to OWS" {
+  expect unreachable_in("a = *\"#\" <#> ; #\nb = #SP\nOWS = SP", [0]) == ["b", "OWS"]
+}
+
+test "a list needs OWS to finish only if it needs a comma" {
+  found = endless_in("a = 1#SP\nb = 2#SP\nc = #c\nd = 1#d\nOWS = OWS")
+  expect names_in(found) == ["b", "d", "OWS"]
+  expect found[0].notes.map(note => note.text) == ["it needs `OWS`"]
+}
+
 test "recursion with a way out finishes, and so does a gap" {
   expect endless_in("a = a SP / b\nb = \"(\" *b [a] \")\"\nc = undefined <prose>").is_empty()
 }

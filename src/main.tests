@@ -786,3 +786,46 @@ test "a list's element may be a citation" with scenarios {
     "1 rule, 4 examples: no faults",
   )
 }
+
+test "lists use the draft's own OWS, which is shown as any rule is" with scenarios {
+  draft = """
+    # One
+
+    ```abnf
+    field = "F:" OWS 1#DIGIT
+    OWS   = *SP
+    ```
+
+    ```example valid +each-line +escapes
+    F: 1 , 2
+    F: 1,\\t2
+    ```
+
+    """
+  expect_draft_report(draft, """
+    draft.md:10:6: section "One": this example is marked valid, but `field` rejects it at character 6, %x09
+        F: 1,\\t2
+             ^
+        expected DIGIT in `field` (section "One", line 4)
+        expected SP in `OWS` (section "One", line 5)
+
+    2 rules, 2 examples: 1 fault
+    """)
+}
+
+test "what a standard's list expects is shown in that standard" with scenarios {
+  draft = "```abnf\na = <b, [S]> OWS\nOWS = %x5F\n```\n```example valid\n1;\n```"
+  expect_report(
+    [("d.md", draft), ("s.abnf", "; s\nb = 1#DIGIT")],
+    "d.md --with S=s.abnf",
+    """
+      d.md:6:2: before the first section: this example is marked valid, but `a` rejects it at character 2, ";"
+          1;
+           ^
+          expected %x5F in `OWS` (before the first section, line 3)
+          expected OWS or "," in `b` (s.abnf, line 2)
+
+      2 rules, 1 example: 1 fault
+      """,
+  )
+}

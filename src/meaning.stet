@@ -94,13 +94,23 @@ pub spec fn most_turns(text: [Int], least: Int, most: Int?) -> Int {
   most else (least + text.size + 1)
 }
 
-// `1#x` means `x *( OWS "," OWS x )`, with each `OWS` and the comma at the place of the #.
-pub spec fn written_out(element: Expr, least: Int, most: Int?, at: Int) -> Expr {
+// `OWS` is any number of spaces and tabs, unless that name means a rule in the list's file.
+pub spec fn list_blanks(book: Rulebook, file: FileId, at: Int) -> Expr {
+  name = Span { text: "OWS", at }
+  if book.id_of(file, "OWS") is not none { return :name(name) }
+  :repeat(:chars([:either(0x20, 0x09)], name), 0, none)
+}
+
+pub spec fn list_separator(book: Rulebook, file: FileId, at: Int) -> Expr {
+  comma: Expr = :chars([:range(0x2C, 0x2C)], Span { text: `","`, at })
+  :sequence([list_blanks(book, file, at), comma, list_blanks(book, file, at)])
+}
+
+// `1#x` means `x *( OWS "," OWS x )`.
+pub spec fn written_out(element: Expr, least: Int, most: Int?, separator: Expr) -> Expr {
   if most == 0 { return :sequence([]) }
 
-  ows: Expr = :repeat(:chars([:either(0x20, 0x09)], Span { text: "OWS", at }), 0, none)
-  comma: Expr = :chars([:range(0x2C, 0x2C)], Span { text: `","`, at })
-  further: Expr = :sequence([ows, comma, ows, element])
+  further: Expr = :sequence([separator, element])
   filled: Expr =
     :sequence([element, :repeat(further, max(least - 1, 0), most.map(count => count - 1))])
   if least == 0 { :repeat(filled, 0, 1) } else { filled }
@@ -117,8 +127,10 @@ pub spec fn leads(setting: Setting, site: Site, expr: Expr, from: Point, to: Poi
     :repeat(inside, least, most) => any count in least..=most_turns(setting.text, least, most) {
       turns_lead(setting, site, inside, count, from, to)
     }
-    :list(element, least, most, at) =>
-      leads(setting, site, written_out(element, least, most, at), from, to)
+    :list(element, least, most, at) => {
+      separator = list_separator(setting.book, site.file, at)
+      leads(setting, site, written_out(element, least, most, separator), from, to)
+    }
     :name(name) if setting.book.id_of(site.file, name.text) is some(rule) =>
       rule_leads(setting, rule, from, to)
     :name(name) => outside_leads(setting, site, name, from, to)

@@ -1,6 +1,8 @@
 // Finds the rules that the start rules lead to. This goes by what each rule mentions and cites,
-// which are known even if it has a syntax error.
+// which are known even if it has a syntax error. A list mentions its file's `OWS`.
+import ./abnf { Definition }
 import ./grammar { RuleId }
+import ./lists
 import ./readings { Depth }
 import ./rulebook { Rulebook }
 
@@ -10,6 +12,7 @@ pub spec fn mentions(book: Rulebook, user: RuleId, used: RuleId) -> Bool {
   opaque
   book.rules.get(user) is some(rule) and any definition in rule.definitions {
     (any name in definition.mentions { book.id_of(definition.file, name.text) == used })
+      or (definition.has_list and book.id_of(definition.file, "OWS") == used)
       or any citation in definition.citations { book.id_cited(citation) == used }
   }
 }
@@ -33,12 +36,21 @@ pub spec fn is_reachable(book: Rulebook, starts: [RuleId], rule: RuleId) -> Bool
   any depth: Depth { is_within(book, starts, rule, depth.levels) }
 }
 
+fn used_by_lists(book: Rulebook, definition: Definition) -> List<RuleId> {
+  if definition.has_list and lists.blanks_rule(book, definition.file) is some(rule) {
+    [rule]
+  } else {
+    []
+  }
+}
+
 fn used_by(book: Rulebook, user: RuleId) -> List<RuleId> {
   claim every used: RuleId { result.has(used) == mentions(book, user, used) }
 
   book.rules[user].definitions.flat_map(
     one => one.mentions.filter_map(name => book.find(one.file, name.text))
       + one.citations.filter_map(citation => book.find_cited(citation))
+      + used_by_lists(book, one)
   )
 }
 

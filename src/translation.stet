@@ -294,7 +294,8 @@ fn Translation.list(
   if most == 0 { return [] }
 
   first = @one_symbol(element, context)
-  further = @add_rule([@sequence(lists.separator(at), context) + [first]])
+  separator = @symbols(lists.separator(context.book, context.file, at), context)
+  further = @add_rule([separator + [first]])
   filled = [first] + @repetition(max(least - 1, 0), most.map(count => count - 1), further)
   if least == 0 { @at_most(1, @add_rule([filled])) } else { filled }
 }
