@@ -290,7 +290,10 @@ test "a list doesn't fall back on spaces and tabs if OWS is faulty" {
 }
 
 test "a grammar means the same, however it's spread over files" (spread: Spread) {
-  texts = ["", "a", "b", "1", "!", "aa", "ab", "ba", "bB", "B1", "11", "aBa", "abb", "aaaa"]
+  texts = [
+    "", "a", "b", "1", "!", "aa", "ab", "ba", "bB", "B1", "11", "aBa", "abb", "aaaa", ",", "a,b",
+    "1 , 1",
+  ]
   head = "```abnf\n{spread.draft_rules()}```\n```example invalid +each-line\n"
   draft = head + texts.join("\n") + "\n```"
   var library = Library(draft)

@@ -55,13 +55,15 @@ test "a rule that can never finish says what it needs" {
 fn finishes(rules: Rules, pattern: Pattern, open: List<Name>) -> Bool {
   match pattern {
     :letter(_) | :element(_) | :nothing | :optional(_) => true
-    :call(name) if rules.is_core(name) => true
+    :call(name) if not rules.has_base(name) => true
     :call(name) =>
       not open.has(name) and rules.bodies(name).any(body => finishes(rules, body, open + [name]))
     :both(first, second) => finishes(rules, first, open) and finishes(rules, second, open)
     :one_of(first, second) => finishes(rules, first, open) or finishes(rules, second, open)
     :counted(inside, least, _) | :endless(inside, least) =>
       least == 0 or finishes(rules, inside, open)
+    :list(inside, least, _) => (least < 1 or finishes(rules, inside, open))
+      and (least < 2 or finishes(rules, :call(:ows), open))
   }
 }
 
@@ -71,6 +73,7 @@ fn calls(pattern: Pattern) -> List<Name> {
     :call(name) => [name]
     :both(first, second) | :one_of(first, second) => calls(first) + calls(second)
     :optional(inside) | :counted(inside, _, _) | :endless(inside, _) => calls(inside)
+    :list(inside, _, _) => calls(inside) + [Name.ows]
   }
 }
 

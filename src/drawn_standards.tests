@@ -9,7 +9,7 @@ pub table Home | file_name: Str | before: Str        | after: Str {
 }
 
 // `homes` says where each name's rule is, and `is_moved` whether the draft has each addition.
-pub data Spread { rules: Rules, homes: [Home; 4], is_moved: [Bool; 3] }
+pub data Spread { rules: Rules, homes: [Home; 5], is_moved: [Bool; 3] }
 
 // This is none for a core rule that no file changes.
 fn Spread.home_of(self, name: Name) -> Home? {
@@ -24,9 +24,15 @@ fn Spread.spellings(self, home: Home) -> List<Text> {
   })
 }
 
+// Lists find `ows` by its name, so each file passes that on in place of a decoy.
 fn Spread.decoys(self, home: Home) -> Text {
   cited = Name.all.filter(name => @home_of(name) is some(other) and other != home)
-  cited.map(name => "{name.name} = *OCTET\n").join("")
+  cited
+    .map(name => {
+      body = if name == :ows { @spellings(home)[Int(name)] } else { "*OCTET" }
+      "{name.name} = {body}\n"
+    })
+    .join("")
 }
 
 // A rule's first definition stays at home, even if it only adds to a core rule.
@@ -39,7 +45,7 @@ fn Spread.definitions(self, home: Home, in_draft: Bool) -> Text {
   for name in Name.all {
     for position, body in @rules.bodies(name) {
       if @home_of(name) != home or @is_in_draft(name, position) != in_draft { continue }
-      sign = if position == 0 and not @rules.is_core(name) { "=" } else { "=/" }
+      sign = if position == 0 and @rules.has_base(name) { "=" } else { "=/" }
       text.add("{name.name} {sign} {body.abnf(@spellings(home))}\n")
     }
   }

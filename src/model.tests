@@ -1,7 +1,7 @@
 // Small random grammars, and a slow model of what they mean that shares no code with the checker.
 
 pub type Letter = a | b
-pub type Name = p | q | r | digit
+pub type Name = p | q | r | digit | ows
 pub type Count = Int where 0 <= it <= 6
 
 // Texts are made of these.
@@ -32,17 +32,29 @@ pub type Pattern =
   | optional(Pattern)
   | counted(Pattern, least: Count, more: Count)
   | endless(Pattern, least: Count)
+  | list(Pattern, least: Count, more: Count?)
 
 type Additions = List<(Name, Pattern)> where it.size <= 3
 
-// Without a `digit`, the grammar has the core rule, which an addition may add to.
-pub data Rules { p: Pattern, q: Pattern, r: Pattern, digit: Pattern?, additions: Additions }
+// Without a `digit`, the grammar has the core rule, which an addition may add to. Without an
+// `ows`, that name is undefined.
+pub data Rules {
+  p: Pattern,
+  q: Pattern,
+  r: Pattern,
+  digit: Pattern?,
+  ows: Pattern?,
+  additions: Additions,
+}
 
-pub fn Rules.is_core(self, name: Name) -> Bool { name == :digit and @digit is none }
+pub fn Rules.has_base(self, name: Name) -> Bool {
+  not (name == :digit and @digit is none) and not (name == :ows and @ows is none)
+}
 
 fn Rules.bases(self) -> List<(Name, Pattern)> {
   var bases: List<(Name, Pattern)> = [(:p, @p), (:q, @q), (:r, @r)]
   if @digit is some(body) { bases.push((:digit, body)) }
+  if @ows is some(body) { bases.push((:ows, body)) }
   bases
 }
 
@@ -75,6 +87,8 @@ pub fn Pattern.abnf(self, names: [Text] = capitals) -> Text {
     :counted(inside, 0, more) => "*{more}({inside.abnf(names)})"
     :counted(inside, least, more) => "{least}*{least + more}({inside.abnf(names)})"
     :endless(inside, least) => "{least}*({inside.abnf(names)})"
+    :list(inside, least, some(more)) => "{least}#{least + more}({inside.abnf(names)})"
+    :list(inside, least, none) => "{least}#({inside.abnf(names)})"
   }
 }
 
@@ -93,7 +107,13 @@ fn Readings.include(edit self, other: Readings) {
   @wanted.add_all(other.wanted)
 }
 
-type Model { text: Str, known: Map<(Name, Int), Readings> }
+// Keeps what a step looked for, and returns where it ended.
+fn Readings.pass_through(edit self, step: Readings) -> Set<Int> {
+  @wanted.add_all(step.wanted)
+  step.ends
+}
+
+type Model { text: Str, has_ows: Bool, known: Map<(Name, Int), Readings> }
 
 fn Model.spell(self, element: Str, steps: Str, starts: Set<Int>) -> Readings {
   var found = Readings { ends: starts }
@@ -123,6 +143,8 @@ fn Model.follow(self, pattern: Pattern, starts: Set<Int>) -> Readings {
     :optional(inside) => found = @repeat(inside, starts, 0, 1)
     :counted(inside, least, more) => found = @repeat(inside, starts, least, least + more)
     :endless(inside, least) => found = @repeat(inside, starts, least, least + @text.size + 1)
+    :list(inside, least, more) =>
+      found = @list(inside, starts, least, least + (more else (@text.size + 2)))
   }
 
   found
@@ -141,16 +163,56 @@ fn Model.repeat(self, inside: Pattern, starts: Set<Int>, least: Int, most: Int) 
   }
 }
 
+fn Model.blanks(self, starts: Set<Int>) -> Readings {
+  if @has_ows { return @follow(:call(:ows), starts) }
+
+  var found = Readings { ends: starts }
+  for at in 0..=@text.size {
+    if not found.ends.has(at) { continue }
+    want = Want { at, element: "OWS", chars: " \t" }
+    found.wanted.add(want)
+    if want.is_met(@text) { found.ends.add(at + 1) }
+  }
+
+  found
+}
+
+fn Model.separator(self, starts: Set<Int>) -> Readings {
+  before = @blanks(starts)
+  comma = @spell(`","`, ",", before.ends)
+  after = @blanks(comma.ends)
+  Readings { ends: after.ends, wanted: before.wanted.union(comma.wanted).union(after.wanted) }
+}
+
+fn Model.list(self, inside: Pattern, starts: Set<Int>, least: Int, most: Int) -> Readings {
+  var found = Readings {}, positions = starts
+  for count in 0..=most {
+    if count > 1 { positions = found.pass_through(@separator(positions)) }
+    if positions.is_empty() { break }
+    if count > 0 { positions = found.pass_through(@follow(inside, positions)) }
+    if count >= least { found.ends.add_all(positions) }
+  }
+
+  found
+}
+
 // Tries every rule at every position, again and again, until nothing new turns up.
 pub fn Rules.readings(self, text: Str) -> Readings {
   bodies = Name.all.map(name => @bodies(name))
-  var model = Model { text, known: Map() }
+  var model = Model { text, has_ows: not @bodies(:ows).is_empty(), known: Map() }
   loop {
     var next = Map<(Name, Int), Readings>()
     for name in Name.all {
       for at in 0..=text.size {
         starts = Set.of([at])
-        var found = if @is_core(name) { model.spell("DIGIT", "1", starts) } else { Readings {} }
+        var found = if @has_base(name) {
+          Readings {}
+        } else if name == :digit {
+          model.spell("DIGIT", "1", starts)
+        } else {
+          model.spell("OWS", "?", starts)
+        }
+
         for body in bodies[Int(name)] { found.include(model.follow(body, starts)) }
         next[(name, at)] = found
       }

@@ -1,6 +1,6 @@
 import ./earley { Outcome }
 import ./helpers { book_of }
-import ./model { Rules }
+import ./model { Count, Pattern, Rules }
 
 fn codes(text: Str) -> List<Int> { text.char_list().map(char => Int(char)) }
 
@@ -27,9 +27,9 @@ fn texts_and(longer: ShortText) -> List<Text> {
 
 type ShortText = List<u8> where it.size <= 7
 
-test "verdicts, marks and expectations agree with the model" (rules: Rules, longer: ShortText) {
+fn expect_agreement(rules: Rules, texts: [Text]) {
   translation = translate(book_of(rules.abnf()))
-  for text in texts_and(longer) {
+  for text in texts {
     readings = rules.readings(text)
     farthest =
       readings.wanted.map(want => if want.is_met(text) { want.at + 1 } else { 0 }).max() else 0
@@ -46,6 +46,57 @@ test "verdicts, marks and expectations agree with the model" (rules: Rules, long
       expect elements(translation, Set.of(labels))
         == Set.of(wanted.filter(want => (want.step > 0) == is_later).map(want => want.element))
     }
+  }
+}
+
+test "verdicts, marks and expectations agree with the model" (rules: Rules, longer: ShortText) {
+  expect_agreement(rules, texts_and(longer))
+}
+
+// Lists and near misses, and one that's drawn.
+fn list_texts_and(drawn: ShortText) -> List<Text> {
+  pieces = ["a", "b", ",", " ", "\t", "a,", "b,"]
+  texts: List<Text> = [
+    "", "a", ",", "a,", ",b", " a", "b ", "a,a", "b,,b", "a \t, a", "b,b,b", "ab,ba",
+  ]
+  texts + [drawn.map(pick => pieces[Int(pick) % pieces.size]).join("")]
+}
+
+test "a grammar that starts with a list agrees with the model" (
+  rules: Rules,
+  least: Count,
+  more: Count?,
+  drawn: ShortText,
+) {
+  expect_agreement(Rules { ..rules, p: :list(rules.p, least, more) }, list_texts_and(drawn))
+}
+
+// The list of `p` as an editor would write it out by hand.
+fn by_hand(least: Int, most: Int?, ows: Str) -> Text {
+  if most == 0 { return `""` }
+  limit: Text = if most is some(count) { "{count - 1}" } else { "" }
+  filled = "p {max(least - 1, 0)}*{limit}({ows} \",\" {ows} p)"
+  if least == 0 { "[{filled}]" } else { filled }
+}
+
+fn verdict_and_mark(translation: Translation, text: Str) -> (Bool, Int) {
+  outcome = earley.parse(translation.grammar, 0, codes(text))
+  (outcome.accepts(codes(text)), outcome.farthest)
+}
+
+test "a list has the verdicts and marks of its written-out form" (
+  rules: Rules,
+  least: Count,
+  more: Count?,
+  drawn: ShortText,
+) {
+  ows = if rules.bodies(:ows).is_empty() { "*(SP / HTAB)" } else { "OWS" }
+  short = Pattern.list(:call(:p), least, more).abnf()
+  long = by_hand(least, more.map(count => least + count), ows)
+  listed = translate(book_of("a = {short}\n{rules.abnf()}"))
+  written_out = translate(book_of("a = {long}\n{rules.abnf()}"))
+  for text in list_texts_and(drawn) {
+    expect verdict_and_mark(listed, text) == verdict_and_mark(written_out, text)
   }
 }
 

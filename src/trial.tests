@@ -54,7 +54,7 @@ test "what a list expects between its elements is listed where its # is" {
 }
 
 test "a rejection's notes name just what the model's readings wanted" (rules: Rules) {
-  for start in ["", "a", "b", "aB", "ab", "1"] {
+  for start in ["", "a", "b", "aB", "ab", "1", "a,", "b "] {
     text = "{start}!"
     wanted = rules.readings(text).wanted
     account = trial_of(rules.abnf(), :valid, text).account

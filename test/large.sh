@@ -46,6 +46,19 @@ expect_report 0 '20,001 rules, 1 example: no faults'
 printf '   ' > example
 expect_report 0 'no faults'
 
+# A long list with a spare comma, and one element more than a large list allows.
+echo 'list = #ALPHA' > rules
+{ repeat 'a, ' 300000; printf ',a'; } > example
+expect_report 1 'draft.md:5:900001: '
+echo 'list = 2#99998ALPHA' > rules
+{ repeat 'a,' 99998; printf a; } > example
+expect_report 1 'at character 199996, ","'
+
+# The deepest nesting of lists.
+{ printf 'deep = '; repeat '#["(" ' 999; printf DIGIT; repeat ' ")"]' 999; echo; } > rules
+{ repeat '(' 999; printf 1; repeat ')' 998; printf ', ())'; } > example
+expect_report 0 'no faults'
+
 # Prints a chain of $1 rules in which each uses the next as $2 says, with %d for that one's number.
 chain() {
   awk -v count="$1" -v use="$2" 'BEGIN {
