@@ -2,6 +2,7 @@
 import ./abnf { Expr }
 import ./faults { FileId, Span }
 import ./grammar { CharSet, RuleId }
+import ./meaning
 import ./rulebook { Rulebook }
 
 pub const blanks_name = "OWS"
@@ -11,6 +12,8 @@ pub fn blanks_rule(book: Rulebook, file: FileId) -> RuleId? { book.find(file, bl
 
 // Returns `OWS "," OWS`, as if each were written at `at`.
 pub fn separator(book: Rulebook, file: FileId, at: Int) -> Expr {
+  claim result == meaning.list_separator(book, file, at)
+
   name = Span { text: blanks_name, at }
   blanks: Expr = if blanks_rule(book, file) is none {
     :repeat(:chars([CharSet.either(Int(' '), Int('\t'))], name), 0, none)

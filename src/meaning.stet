@@ -102,17 +102,29 @@ pub spec fn list_blanks(book: Rulebook, file: FileId, at: Int) -> Expr {
 }
 
 pub spec fn list_separator(book: Rulebook, file: FileId, at: Int) -> Expr {
+  opaque
+
+  claim result.weight() <= 6
+
   comma: Expr = :chars([:range(0x2C, 0x2C)], Span { text: `","`, at })
   :sequence([list_blanks(book, file, at), comma, list_blanks(book, file, at)])
 }
 
-// `1#x` means `x *( OWS "," OWS x )`.
-pub spec fn written_out(element: Expr, least: Int, most: Int?, separator: Expr) -> Expr {
+// How many of a list's elements come after the first.
+pub spec fn after_first(count: Int) -> Int { max(count - 1, 0) }
+
+// `1#x` means `x *( OWS "," OWS x )`, and a list of no elements is the empty text.
+pub spec fn written_out(book: Rulebook, file: FileId, list: Expr) -> Expr {
+  opaque
+
+  claim if list is :list(_, _, _, _) { result.weight() < list.weight() }
+
+  :list(element, least, most, at) = list else return list
   if most == 0 { return :sequence([]) }
 
-  further: Expr = :sequence([separator, element])
-  filled: Expr =
-    :sequence([element, :repeat(further, max(least - 1, 0), most.map(count => count - 1))])
+  further: Expr = :sequence([list_separator(book, file, at), element])
+  rest: Expr = :repeat(further, after_first(least), most.map(count => after_first(count)))
+  filled: Expr = :sequence([element, rest])
   if least == 0 { :repeat(filled, 0, 1) } else { filled }
 }
 
@@ -127,10 +139,7 @@ pub spec fn leads(setting: Setting, site: Site, expr: Expr, from: Point, to: Poi
     :repeat(inside, least, most) => any count in least..=most_turns(setting.text, least, most) {
       turns_lead(setting, site, inside, count, from, to)
     }
-    :list(element, least, most, at) => {
-      separator = list_separator(setting.book, site.file, at)
-      leads(setting, site, written_out(element, least, most, separator), from, to)
-    }
+    :list(_, _, _, _) => leads(setting, site, written_out(setting.book, site.file, expr), from, to)
     :name(name) if setting.book.id_of(site.file, name.text) is some(rule) =>
       rule_leads(setting, rule, from, to)
     :name(name) => outside_leads(setting, site, name, from, to)

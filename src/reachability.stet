@@ -8,13 +8,17 @@ import ./rulebook { Rulebook }
 
 part proofs/reachability
 
+pub spec fn refers_to(book: Rulebook, definition: Definition, used: RuleId) -> Bool {
+  opaque
+  (any name in definition.mentions { book.id_of(definition.file, name.text) == used })
+    or (definition.has_list and book.id_of(definition.file, "OWS") == used)
+    or any citation in definition.citations { book.id_cited(citation) == used }
+}
+
 pub spec fn mentions(book: Rulebook, user: RuleId, used: RuleId) -> Bool {
   opaque
-  book.rules.get(user) is some(rule) and any definition in rule.definitions {
-    (any name in definition.mentions { book.id_of(definition.file, name.text) == used })
-      or (definition.has_list and book.id_of(definition.file, "OWS") == used)
-      or any citation in definition.citations { book.id_cited(citation) == used }
-  }
+  book.rules.get(user) is some(rule)
+    and any definition in rule.definitions { refers_to(book, definition, used) }
 }
 
 // The base's own messages may use a rule that the draft adds to, so that's reachable too.
@@ -36,22 +40,22 @@ pub spec fn is_reachable(book: Rulebook, starts: [RuleId], rule: RuleId) -> Bool
   any depth: Depth { is_within(book, starts, rule, depth.levels) }
 }
 
-fn used_by_lists(book: Rulebook, definition: Definition) -> List<RuleId> {
+fn used_in(book: Rulebook, definition: Definition) -> List<RuleId> {
+  claim every used: RuleId { result.has(used) == refers_to(book, definition, used) }
+
+  var found = definition.mentions.filter_map(name => book.find(definition.file, name.text))
+    + definition.citations.filter_map(citation => book.find_cited(citation))
   if definition.has_list and lists.blanks_rule(book, definition.file) is some(rule) {
-    [rule]
-  } else {
-    []
+    found.push(rule)
   }
+
+  found
 }
 
 fn used_by(book: Rulebook, user: RuleId) -> List<RuleId> {
   claim every used: RuleId { result.has(used) == mentions(book, user, used) }
 
-  book.rules[user].definitions.flat_map(
-    one => one.mentions.filter_map(name => book.find(one.file, name.text))
-      + one.citations.filter_map(citation => book.find_cited(citation))
-      + used_by_lists(book, one)
-  )
+  book.rules[user].definitions.flat_map(definition => used_in(book, definition))
 }
 
 // Returns a flag for each rule.

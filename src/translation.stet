@@ -7,6 +7,7 @@ import ./lists
 import ./meaning { Point, Site }
 import ./proofs/counts { repeats, stands_for }
 import ./proofs/expressions { choices_mean, means }
+import ./proofs/lists as list_proofs
 import ./proofs/walks as walking { World }
 import ./rulebook { Rule, Rulebook }
 
@@ -291,13 +292,40 @@ fn Translation.list(
   at: Int,
   context: Context,
 ) -> Alternative {
-  if most == 0 { return [] }
+  spec site = context.site()
+  spec whole = Expr.list(element, least, most, at)
+
+  proved require identical(@book, context.book)
+  claim every world: World {
+    if @is_in(world) {
+      (old self).is_in(world) and means(world, result, site, whole)
+    }
+  }
+
+  decreases (site.expansions_left(), whole.weight(), 0)
+
+  if most == 0 {
+    prove every world: World { means(world, [], site, whole) } by {
+      list_proofs.no_elements(world, site, whole)
+    }
+
+    return []
+  }
 
   first = @one_symbol(element, context)
   separator = @symbols(lists.separator(context.book, context.file, at), context)
+  spec between = separator
   further = @add_rule([separator + [first]])
-  filled = [first] + @repetition(max(least - 1, 0), most.map(count => count - 1), further)
-  if least == 0 { @at_most(1, @add_rule([filled])) } else { filled }
+  rest = @repetition(max(least - 1, 0), most.map(count => count - 1), further)
+  spec others = rest
+  symbols: Alternative = if least == 0 { [@add_rule([[], [first] + rest])] } else { [first] + rest }
+  prove every world: World {
+    if @is_in(world) { means(world, symbols, site, whole) }
+  } by {
+    list_proofs.list_means(world, symbols, first, between, further, others, site, whole)
+  }
+
+  symbols
 }
 
 fn Translation.string(edit self, chars: [CharSet], element: Span, context: Context) -> Alternative {
