@@ -59,6 +59,34 @@ An example is the block's lines, with LF between them and nothing after the last
 | `+each-line` | Each line is an example of its own, even a blank one. |
 | `+escapes` | `\\`, `\n`, `\r`, `\t`, `\xHH` and `\u{H...}` stand for characters, and a `\` at the end of a line drops that line's ending. |
 
+### Lists
+
+A `#` in place of a count's `*` makes a comma-separated list, as RFC 9110 lets a sender write it.
+The numbers count elements, so `2#4x` has two to four.
+
+````markdown
+```abnf
+Vary  = "Vary:" SP 1#token
+token = 1*(ALPHA / "-")
+```
+
+```example valid
+Vary: Accept, Accept-Language
+```
+
+```example invalid
+Vary: Accept,
+```
+````
+
+`1#x` means `x *( OWS "," OWS x )`. So the list itself allows no spare comma, and no blanks before
+its first element or after its last. A list of no elements is the empty text.
+
+`OWS` there is any number of spaces and tabs, unless the list's file has a rule of that name, such
+as `OWS = *SP`. A draft may take that rule from its base, like any other. `OWS` isn't a core rule,
+so writing the name without defining it is a fault. A report shows what a list expects between its
+elements as `OWS or ","`, and what a rule named `OWS` expects as it would for any rule.
+
 ## Building on other standards
 
 A standard is read as a draft is, or as one block of rules if its name ends with `.abnf`. Its label
@@ -150,6 +178,9 @@ proved that:
   citations and undefined names, through both the translation into a plain grammar and the parser.
 - A rejected example is marked at the exact farthest character that any reading reached, and the
   parser finds just those elements that the readings there could go on with.
+- Both of those hold for a `#` list as they would for its written-out form, with the rule that `OWS`
+  means in its file, or else spaces and tabs. A list that isn't empty begins and ends with an
+  element.
 - A name in a standard, or a citation of it, finds a rule just if that standard has one. Such a rule
   has no definitions from any other file, apart from the `=/` of a draft that extends it.
 - A name in the draft means its base's rule if there is one and the draft has no `=` for it.
@@ -183,7 +214,8 @@ These are only tested:
 - Passing over HTML, reporting elements that mention `abnf`, and that stray rows of tildes or
   backticks don't let a faulty block pass.
 - Reading the text of ABNF, citations and examples, where each character is in its file, the table
-  of core rules, and the options.
+  of core rules, and the options. That includes noting which names a rule mentions, and whether it
+  has a list and so leads to `OWS`.
 - That a standard's fence that's only nearly an example's hides no rules.
 - The report: its order, its counts, its files, sections, lines and columns, and the wording of each
   fault and of what was expected. The claims know a fault only by its place, so they don't tell two
@@ -194,7 +226,7 @@ beforehand, and the Markdown reader on random nests of lists, quotes, code and H
 marks, expectations and dead rules are also compared with an independent model, starting from the
 text of random grammars. Verdicts and marks are compared again with each grammar spread over a draft
 and three standards whose names clash, to test that a borrowed rule accepts just what it does in its
-own.
+own. Random lists are also compared with the text of their written-out forms.
 
 The proofs don't rule out a crash, such as running out of memory. The translation checks at run time
 that a count's limits are in order and that no core rule names another, and the reader that a rule
