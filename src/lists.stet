@@ -44,9 +44,6 @@ pub proof fn has_elements_at_its_ends(
     turns: Expr =
       :repeat(turn, meaning.after_first(least), most.map(count => meaning.after_first(count)))
     prove leads(setting, site, :sequence([element, turns]), from, to)
-    prove any middle: Point {
-      leads(setting, site, element, from, middle) and leads(setting, site, turns, middle, to)
-    }
 
     prove every middle: Point {
       if leads(setting, site, turns, middle, to) {

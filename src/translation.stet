@@ -304,13 +304,7 @@ fn Translation.list(
 
   decreases (site.expansions_left(), whole.weight(), 0)
 
-  if most == 0 {
-    prove every world: World { means(world, [], site, whole) } by {
-      list_proofs.no_elements(world, site, whole)
-    }
-
-    return []
-  }
+  if most == 0 { return [] }
 
   first = @one_symbol(element, context)
   separator = @symbols(lists.separator(context.book, context.file, at), context)

@@ -1,6 +1,6 @@
 // Why a list's translation, which has its element just once, means what its written-out form does.
 import /src/abnf { Expr }
-import /src/grammar { Alternative, Symbol }
+import /src/grammar { Symbol }
 import /src/meaning { Point, Site, after_first, leads, most_turns }
 import ./counts { repeats, stands_for }
 import ./expressions { means }
@@ -13,38 +13,19 @@ proof fn pair_means(world: World, first: [Symbol], second: [Symbol], site: Site,
     and means(world, second, site, parts[1])
   claim means(world, first + second, site, expr)
 
-  if expr is :sequence(parts) {
-    expressions.sequence_grows(world, [], first, site, parts, 0)
-    expressions.sequence_grows(world, first, second, site, parts, 1)
-    expressions.sequence_means(world, first + second, site, parts, expr)
-  }
-}
-
-proof fn helper_means(world: World, rule: Symbol, symbols: [Symbol], site: Site, expr: Expr) {
-  require stands_for(world, rule, [symbols]), means(world, symbols, site, expr)
-  claim means(world, [rule], site, expr)
-
-  expressions.one_choice(world, symbols)
-  walking.walks_one(world, rule)
+  if expr is :sequence(parts) { expressions.sequence_grows(world, [], first, site, parts, 0) }
 }
 
 proof fn option_means(world: World, rule: Symbol, symbols: [Symbol], site: Site, inside: Expr) {
   require stands_for(world, rule, [[], symbols]), means(world, symbols, site, inside)
   claim means(world, [rule], site, :repeat(inside, 0, 1))
 
-  walking.walks_one(world, rule)
   prove every from: Point, to: Point {
     walks(world, [rule], from, to) == leads(world.setting, site, :repeat(inside, 0, 1), from, to)
   } by {
-    prove meaning.turns_lead(world.setting, site, inside, 0, from, to) == (to == from)
     prove meaning.turns_lead(world.setting, site, inside, 1, from, to)
       == leads(world.setting, site, inside, from, to)
   }
-}
-
-pub proof fn no_elements(world: World, site: Site, list: Expr) {
-  require list is :list(_, _, some(0), _)
-  claim means(world, [], site, list)
 }
 
 pub proof fn list_means(
@@ -82,12 +63,13 @@ pub proof fn list_means(
   if list is :list(element, least, most, at) {
     turn: Expr = :sequence([meaning.list_separator(book, site.file, at), element])
     pair_means(world, separator, [first], site, turn)
-    helper_means(world, further, separator + [first], site, turn)
 
     turns: Expr = :repeat(turn, after_first(least), most.map(count => after_first(count)))
     expressions.repetition_means(world, rest, further, site, turns)
 
     filled: Expr = :sequence([element, turns])
+
+    // This is the whole list, unless it may be empty.
     pair_means(world, [first], rest, site, filled)
     if least == 0 {
       option_means(world, symbols[0], [first] + rest, site, filled)
