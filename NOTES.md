@@ -75,6 +75,8 @@ These hold across files, for the draft and for the rules that it needs from any 
 - Each `#` count mentions its file's rule named `OWS`, in either case, if there is one. That holds
   even in a rule with a syntax error. Changes to `SP`, `HTAB` or `WSP` don't reach a list that has
   no such rule.
+- Any `#` outside a string, prose or a comment is a count. So a stray one, as in `a = b # note`, gets
+  the syntax error that a `*` would.
 - A list's element may match the empty text, so `1#["a"]` accepts `,a,` as its written-out form does.
 - Undefined names, prose and rules with syntax errors are taken to finish. An example that's
   rejected after any reading ran into one "can't be checked", which is a fault whatever its mark.
