@@ -160,7 +160,8 @@ A fence inside an example, a `markdown` block, a comment or an element is neithe
 since it may be meant. So two slips together can hide a block. If an invalid example, a standard's
 example or a `markdown` block lacks its closing fence, a later stray row can close it, over any
 blocks between. And a stray row before a listing makes its text Markdown, so that a `<!--` or a
-`<pre>` in it counts.
+`<pre>` in it counts. With a comment or a `<pre>`, one slip is enough: if it's left open, the end of
+a later one closes it, over any blocks between.
 
 An `<artwork>` that's indented as code opens nothing, so it doesn't end one that was left open. Its
 `</artwork>` still closes that earlier one, and any rules and examples between them are then neither
@@ -168,42 +169,54 @@ read nor reported. The same goes for `<sourcecode>`.
 
 ## What's proved, and what's tested
 
-The proofs are about the rules and examples once they've been read from the files. src/meaning.stet
-says what a reading of ABNF is, the claims on `link` in src/rulebook.stet say what a name means, and
-those on `check` in src/checker.stet sum up the rest. For every draft, with any standards, it's
-proved that:
+The proofs start from the rules and examples as they were read from the files. Reading them is only
+tested, so a draft can still pass if a line is missed or misread. src/meaning.stet says what the ABNF
+means, the claims on `link` in src/rulebook.stet say what a name means, and those on `check` in
+src/checker.stet sum up the rest. They hold for every draft, with any standards.
+
+Proved of examples:
 
 - An example is accepted if any reading of the ABNF matches all of it, and only then, whatever the
-  order of the alternatives. That covers counts of any size, strings, ranges, `=/`, core rules,
-  citations and undefined names, through both the translation into a plain grammar and the parser.
+  order of the alternatives. That covers counts of any size, strings, ranges, `=/`, core rules and
+  citations.
 - A rejected example is marked at the exact farthest character that any reading reached, and the
-  parser finds just those elements that the readings there could go on with.
-- Both of those hold for a `#` list as they would for its written-out form, with the rule that `OWS`
-  means in its file, or else spaces and tabs. A list that isn't empty begins and ends with an
-  element.
-- A name in a standard, or a citation of it, finds a rule just if that standard has one. Such a rule
-  has no definitions from any other file, apart from the `=/` of a draft that extends it.
+  parser finds exactly what could have come next.
+- A `#` list gives the same verdicts and marks as its written-out form, with its file's `OWS`, or
+  else spaces and tabs. It allows no commas or blanks of its own at either end. But an element that
+  can be empty still counts as one, so `1#["a"]` accepts `,a,`.
+- An example is a fault in just three cases: it's wrongly marked valid or invalid, it names a rule
+  that neither the draft nor its base defines, or it was rejected after a reading ran into an
+  undefined name, prose or a rule with a syntax error.
+
+Proved of names:
+
+- A standard's names are its own, and a citation finds a rule only in the standard that it cites. No
+  other file changes a standard's rule, apart from the `=/` of a draft that extends it.
 - A name in the draft means its base's rule if there is one and the draft has no `=` for it.
   Otherwise it means nothing from any standard.
-- An example is a fault just if its mark is wrong, it names a rule that neither the draft nor its
-  base defines, or it was rejected after a reading ran into something undefined.
-- In the draft's rules, and all that they, its examples and its starts lead to, each syntax error
-  that was found, undefined name, `=/` with nothing to add to, piece of prose that cites no rule,
-  second definition and rule that can never finish gets a fault at its place. So does each of the
-  draft's rules that no start or extended rule leads to. A draft that has rules gets no others,
-  apart from the examples' faults and those from reading. Names and prose aren't faulted in a
-  definition that has a syntax error, and one that repeats an earlier readable one in its file is
-  left out.
-- Messages start from the rules that `--start` names, or else from the first rule that was read,
-  passing over core rules that are only added to if the draft has any other.
-- Each block that was found with `abnf` anywhere on its fence, or that was taken for an example, is
-  either read or reported, unless it's taken for a standard's example. A draft doesn't pass if any
-  of its lines has a CR inside it.
-- In any other block that was found, unless it's marked `markdown` or `md`, each line that's taken
-  for a fence of rules or examples is reported.
-- A check finds no faults just if none of the above is wrong, nothing was unreadable and there's a
-  rule. Once the command has its options, it exits with 0 only after such a check of all its input,
-  and with 0 or 1 only once its report is written. That it ever gets so far is only tested.
+- Messages start from the rules that `--start` names, or else from the draft's first rule. A core
+  rule that's only added to is passed over, if the draft has any other.
+
+Proved of the draft's rules, and of all that they, its examples and its starts lead to:
+
+- Each of these gets a fault at its place: a syntax error that was found, an undefined name, a `=/`
+  with nothing to add to, prose that cites no rule, a second definition, and a rule that can never
+  finish. So does each of the draft's rules that no start or extended rule leads to.
+- There are three exceptions. Prose that's repeated 0 times isn't a fault. A definition with a
+  syntax error isn't also faulted for its names, its prose or being a second one. And a definition
+  that only restates an earlier one in its file is left out.
+- A rule gets no other faults.
+
+Proved of the whole check:
+
+- Each block that was found with `abnf` on its fence is read or reported, unless it's taken for a
+  standard's example. So is each block of the draft that was taken for an example.
+- In any other kind of block, unless it's marked `markdown` or `md`, each line that's taken for a
+  fence of rules or examples is reported.
+- A draft passes if it has a rule, none of the faults above and no fault in reading, and only then.
+  It never passes with a CR inside a line.
+- Once the command has its options, it exits with 0 only if the whole draft passed, and with 0 or 1
+  only once its report is written. That it ever gets so far is only tested.
 - Checking a draft always ends, even on left recursion, and so does composing the report. That sets
   no limit on the time that they take.
 
@@ -213,13 +226,16 @@ These are only tested:
   Markdown and which are well-formed, and passing on their contents in order, with nothing added.
 - Passing over HTML, reporting elements that mention `abnf`, and that stray rows of tildes or
   backticks don't let a faulty block pass.
-- Reading the text of ABNF, citations and examples, where each character is in its file, the table
-  of core rules, and the options. That includes noting which names a rule mentions, and whether it
-  has a list and so leads to `OWS`.
+- Reading the text of ABNF, citations and examples, where each character is in its file, and the
+  table of core rules.
+- Telling where a rule ends, which rule a syntax error is in, whether a definition only restates
+  another, which names it mentions, and whether it has a list and so leads to `OWS`.
+- Reading the options, giving each label its own file, and making the one that `--extends` names
+  the base.
 - That a standard's fence that's only nearly an example's hides no rules.
-- The report: its order, its counts, its files, sections, lines and columns, and the wording of each
-  fault and of what was expected. The claims know a fault only by its place, so they don't tell two
-  at one place apart.
+- The report: that it shows every fault and all that was expected, and its order, counts, wording,
+  files, sections, lines and columns. The claims know a fault only by its place, so they don't tell
+  two at one place apart.
 
 For those, the command is run on random drafts whose faults, sections, lines and columns are known
 beforehand, and the Markdown reader on random nests of lists, quotes, code and HTML. Verdicts,
