@@ -140,3 +140,114 @@ A verdict or a place may surprise an editor:
 
 And one is slow: with `v = 1*VCHAR`, whose text can hold commas, a list of 1,000 four-letter elements
 takes 12 s as `1#v`. As `1#1000v`, I stopped it after 100 s.
+
+## 2027-01-08, at 2923124
+
+I looked where the review above didn't: options and file names, escapes and numbers, Unicode blanks,
+indented XML, front matter, what one slip does to the rest of a report, and the memory that the
+grammars of mail and HTTP take. I also put one stray row at a random line of 40,000 faulty drafts.
+All that passed had the row inside the faulty block, as in bug 2.
+
+I compared 20,000 random nests of lists, quotes and fences with rustdoc's CommonMark reader. The
+checker refused 843, and the few of those that I read did leave a block open. In the rest, it found
+each example with the same text. Sections differed only as NOTES.md says, for a `#` in a list.
+
+### Bugs, worst first
+
+**1. An element that's indented inside `<figure>` isn't seen, so faulty rules pass.** Put this after
+any sound rules. Its tags are indented by four spaces, and a tab does the same:
+
+```markdown
+<figure>
+    <sourcecode type="abnf">
+b = nope
+    </sourcecode>
+</figure>
+```
+
+- Right: "this element isn't checked", and exit 1, as with two spaces. README.md's exception is for
+  an element that's indented as code, and NOTES.md says that code begins as in CommonMark. There,
+  a line straight after `<figure>` isn't code.
+- Got: `1 rule, 0 examples: no faults`, and exit 0. With `<artwork>` indented in the same way, a line
+  `# ls` in the diagram puts later faults in `section "ls"`, against rule 6. A row `~~~~~~` in it
+  fails a sound draft, with "this block has no closing fence".
+
+**2. One stray row lets a faulty draft pass, if a diagram comes later.** Unlike the earlier bug 2,
+this has nothing indented:
+
+````markdown
+~~~abnf
+a = "x"
+~~~
+
+~~~example valid +each-line
+x
+~~~
+y
+~~~
+
+<artwork>
+client
+~~~~~~
+server
+</artwork>
+````
+
+- Right: exit 1, by rule 7. Without the row between `x` and `y`, `y` is a fault, and without the
+  diagram, the unclosed block is. README.md says that it takes two slips, but the diagram is none.
+- Got: `1 rule, 1 example: no faults`, and exit 0. A stray row in an `abnf` block hides `a =/ nope`
+  in the same way. In place of the diagram, a `<pre>` with such a row will do, and so will a sound
+  block whose fence opens on a list item's line.
+
+**3. A line that lost its indentation gets a sound rule and a right example blamed.** The valid
+example is `y`, and the rules are:
+
+```text
+a = b
+/ c
+b = "x"
+c = "y"
+```
+
+- Right: the syntax error at `/`, with no fault for `c`. By rule 4 no sound rule is blamed, and
+  NOTES.md says that the names in a rule with a syntax error count as mentioned. The example at most
+  "can't be checked". That's the report if the line is indented and has another slip, as in `/ c /`.
+- Got: the syntax error, and also "`c` can't be reached from `a`" and "this example is marked valid,
+  but `a` rejects it". A rule that's named `3gpp-id` likewise gets the rules that it uses blamed. The
+  exit code is right.
+
+### Gaps for the owner to decide
+
+I saw each one. A faulty rule or example passes unread, with exit 0, if it's:
+
+- On the opening fence's own line, as in `~~~abnf b = nope`. In a standard, an `=/` there is lost.
+- After an invalid example that lacks its closing `~~~`, in backticks, and before an `<artwork>` with
+  a row of tildes. That's one slip, where README.md speaks of two.
+- Between a `<!--` that was left open and an arrow in an indented diagram, as in `client --> server`.
+- Between an end tag with a blank in it and a later plain one. XML allows `</artwork >`, and some
+  formatters break `</pre>` over two lines. With no later tag, `</artwork >` fails a sound draft.
+- In an element that follows `<artset>`, a comment or `</artwork>` on the same line.
+
+A verdict or a place may surprise an editor:
+
+- `WSP =/ %x0B` doesn't reach `LWSP`, nor does `DIGIT =/` reach `HEXDIG`, though RFC 5234 defines them
+  by those names. So an example that's wrongly marked invalid passes. NOTES.md only says this of a
+  core rule that's replaced.
+- A standard's addition to a needed rule is silently lost if it's taken for part of an unused rule
+  above it. That happens if it's indented further, and has `=/` on its second line or `/=` by mistake.
+- A standard can't have `Vary = #token` and also its written-out form in a collected grammar, as
+  RFC 9110 does. A draft that cites that rule fails, with "defined again, differently".
+- A standard can't extend another, so an extension of an extension fails with "added to with =/, but
+  never defined".
+- A `# comment` in front matter becomes a section if that's TOML between `%%%` rows, or YAML with a
+  blank line after its `---`. If YAML holds a fence, its last line does, as in `section "author: me"`.
+
+And memory can be quadratic, which README.md only says of time. With RFC 9110's own `field-value`, a
+valid example of 8,000 letters takes 10 s and 2.8 GB. One of 16,000 takes 40 s and 10.7 GB.
+
+```text
+field-value   = *field-content
+field-content = field-vchar [ 1*( SP / HTAB / field-vchar ) field-vchar ]
+field-vchar   = VCHAR / obs-text
+obs-text      = %x80-FF
+```
