@@ -829,3 +829,50 @@ test "what a standard's list expects is shown in that standard" with scenarios {
       """,
   )
 }
+
+test "rules in an element that's indented after <figure> are a fault" with scenarios {
+  figure = """
+    <figure>
+        <name>More rules</name>
+        <sourcecode type="abnf">
+    b = nope
+        </sourcecode>
+    </figure>
+    """
+  expect_draft_report(after_one_rule(figure), """
+    draft.md:9:5: section "One": this element isn't checked: rules go in a fenced block that's marked abnf
+            <sourcecode type="abnf">
+            ^
+
+    1 rule, 0 examples: 1 fault
+    """)
+}
+
+test "an indented diagram is passed over, but is code after a blank line" with scenarios {
+  text = """
+    <figure>
+    \t<artwork src="a.svg"/>
+    \t<artwork>
+    # ls
+    ~~~~~~
+    \t</artwork>
+    </figure>
+
+    Write this:
+
+        <figure>
+            <sourcecode type="abnf">
+
+    ```example valid
+    y
+    ```
+    """
+  expect_draft_report(after_one_rule(text), """
+    draft.md:21:1: section "One": this example is marked valid, but `a` rejects it at character 1, "y"
+        y
+        ^
+        expected "x" in `a` (section "One", line 4)
+
+    1 rule, 1 example: 1 fault
+    """)
+}
