@@ -257,6 +257,79 @@ test "an element that's marked as ABNF is a fault, however it's written" (elemen
   expect outline.faults.map(fault => fault.at) == [element.at()] and outline.blocks.is_empty()
 }
 
+table Indent | text: Str {
+  flush      | ""
+  three      | "   "
+  four       | "    "
+  tab        | "\t"
+  deep       | " \t      "
+}
+
+table Holder | first: Str | margin: Str {
+  top        | ""         | ""
+  quote      | "> "       | "> "
+  item       | "1. "      | "   "
+}
+
+// `@` stands for the indentation.
+table Markup | text: Str {
+  words      | "@a"
+  tag        | "@<name>a</name>"
+  remark     | "@<!-- a -->"
+  comment    | "@<!--\n# a\n\n~~~\n@-->"
+  pre        | "@<pre>\n# a\n~~~\n</pre>"
+  script     | "@<script>\n```b\n@</script>"
+  picture    | "@<artwork src='a'/>"
+  diagram    | "@<figure><artwork>\n# a\n\n~~~\n@</artwork>"
+  rules      | "@<sourcecode type=abnf>\nb = nope\n@</sourcecode>"
+}
+
+test "HTML is read the same, however it's indented" (
+  holder: Holder,
+  parts: List<(Indent, Markup)>,
+) {
+  lines = ["<figure>"] + parts.map(((indent, markup)) => markup.text.replace("@", indent.text))
+  draft = holder.first + lines.join("\n").replace("\n", "\n{holder.margin}") + "\n\n# Title\n"
+  outline = read(draft)
+  expect outline.faults.map(fault => draft[fault.at..].cut('\n').0)
+    == List.filled<Str>(parts.count(part => part.1 == :rules), "<sourcecode type=abnf>")
+  expect titles(draft) == ["Title"] and outline.blocks.is_empty()
+}
+
+// Lines that end with text or HTML, or else with something that indented code may follow.
+table Before    | text: Str                  | is_text: Bool {
+  words         | "a"                        | true
+  carried_on    | "a\n    b"                 | true
+  quoted        | "> a"                      | true
+  tag           | "<div>"                    | true
+  comment       | "<!-- a -->"               | true
+  pre           | "<pre>\n\n    </pre>"      | true
+  tag_after     | "<!-- a -->\n    <div>"    | true
+  words_after   | "<artwork/>\n    a"        | true
+  among_words   | "a\n    <!-- b -->\n    c" | true
+  blank         | "<div>\n"                  | false
+  blanks        | "<artwork/>\n    "         | false
+  heading       | "<div>\n# a"               | false
+  underline     | "a\n==="                   | false
+  rule          | "***"                      | false
+  fence         | "<div>\n```\n```"          | false
+  code          | "<div>\n\n    <div>"       | false
+  code_after    | "<!-- a -->\n    a"        | false
+  code_in_quote | "a\n>     b"               | false
+}
+
+test "what's indented counts just if it follows text or HTML that isn't code" {
+  before = each(Before.all)
+  head = "{before.text}\n{each(Indent.four, :tab, :deep).text}"
+  opening = each("<!--", "<pre>", "<script>", "<style>", "<textarea>", "<artwork>", "<sourcecode>")
+  places: List<Int> = if before.is_text { [head.size] } else { [] }
+  expect read(head + opening).faults.map(fault => fault.at) == places
+}
+
+test "a row with no words opens nothing if it's indented after text or HTML" {
+  expect read("{each(Before.all).text}\n    ~~~\n").faults.is_empty()
+}
+
 table Word | text: Str {
   plain    | "é"
   sharp    | "C#"
