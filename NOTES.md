@@ -44,6 +44,9 @@ These hold across files, for the draft and for the rules that it needs from any 
 - Lines end with LF or CR LF. A CR inside a line is a fault, so an example writes one as `\r`.
 - A fence that says what it holds counts at any indentation, and in lists and quotes. Nothing else
   counts in indented code. A block is ignored unless its fence looks like one of rules or examples.
+- An indented comment or element is code after a heading, a rule or a fence, and on the first line
+  of a list item or a quote. As in CommonMark, other indented text is code straight after a comment,
+  `<pre>`, `<script>`, `<style>` or `<textarea>` that's neither indented nor in other HTML.
 - A tag ends at its first `>` that isn't in a quoted value, and its name may be in either case. So
   `abnf` after that `>`, or in a `<figure>` tag before it, isn't a fault.
 - An `<artwork>` or `<sourcecode>` is unclosed, and ends, at a line that opens another of its name,

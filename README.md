@@ -152,6 +152,9 @@ may also come straight after a `<figure>` tag that begins the line, and are alre
 opening tag ends with `/>` on its first line. If a line inside one of those two opens another of the
 same name, the first is reported as unclosed. What's in any other HTML is read as Markdown.
 
+A comment or an element counts however far it's indented, if the line above it is text or HTML that
+isn't itself code. After a blank line, four spaces or a tab make it code, and it opens nothing.
+
 So two rows of tildes in a `<div>` make a fenced block, which is ignored like any other that isn't
 marked as rules or examples. A fence of rules or examples inside an ignored block is a fault, and
 isn't read. To show one on purpose, make `markdown` or `md` the first word of the outer fence.

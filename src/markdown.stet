@@ -28,13 +28,21 @@ table Literal | opening: Str  | closing: Str    | noun: Str | is_xml: Bool {
   sourcecode  | "<sourcecode" | "</sourcecode>" | "element" | true
 }
 
-type State =
-  | prose(paragraph_line: Span?)  // The line before, if the next one can carry on its paragraph.
-  | literal(Literal, opened_at: Int)
-  | fenced(OpenBlock)
+type State = prose | literal(Literal, opened_at: Int) | fenced(OpenBlock)
 
-// `nesting` is what the last line was in.
-type Reader { outline: Outline, nesting: Nesting = Nesting() }
+type LineKind =
+  | paragraph(Span)  // The next line can carry it on, or underline it.
+  | html
+  | other  // Such as a blank line, a heading, a fence or code.
+
+type Reader {
+  outline: Outline,
+  // What the last line was in, and what it was.
+  nesting: Nesting = Nesting(),
+  above: LineKind = :other,
+  // Whether a tag has begun HTML that goes on for as long as there's text.
+  is_in_html: Bool = false,
+}
 
 const blanks = ascii_set(" \t")
 
@@ -150,7 +158,7 @@ fn Literal.is_opened_again(self, line: Span, take margin: Margin) -> Bool {
 }
 
 fn Literal.read_line(self, line: Span, opened_at: Int) -> State {
-  if line.text.lower_ascii().contains(@closing) { :prose(none) } else { :literal(self, opened_at) }
+  if line.text.lower_ascii().contains(@closing) { :prose } else { :literal(self, opened_at) }
 }
 
 fn Reader.open_literal(edit self, kind: Literal, start: Span) -> State {
@@ -162,19 +170,8 @@ fn Reader.open_literal(edit self, kind: Literal, start: Span) -> State {
     })
   }
 
-  if kind.is_xml and tag.ends_with("/>") { :prose(none) } else { kind.read_line(start, start.at) }
-}
-
-// Markdown opens nothing in indented code, where a row of tildes may be part of a diagram. But a
-// fence that says what it holds still counts, so that too much indentation can't hide its block.
-fn Reader.open(edit self, rest: Span, indent: Int, is_code: Bool) -> State? {
-  if fence_of(rest) is some(fence) and not (is_code and fence.info.text.is_empty()) {
-    return :fenced(OpenBlock { fence, indent })
-  }
-
-  if is_code { return none }
-  (kind, start) = try literal_of(rest)
-  @open_literal(kind, start)
+  @above = :html
+  if kind.is_xml and tag.ends_with("/>") { :prose } else { kind.read_line(start, start.at) }
 }
 
 fn is_paragraph_text(rest: Span) -> Bool {
@@ -183,14 +180,17 @@ fn is_paragraph_text(rest: Span) -> Bool {
     and hash_heading(rest) is none
 }
 
-fn Reader.read_prose(edit self, line: Span, paragraph_line: Span?) -> State {
+fn Reader.read_prose(edit self, line: Span) -> State {
+  above = replace(edit @above, :other)
+  if above is :other { @is_in_html = false }
+
   var margin = Margin(line.text)
   depth = margin.stay_in(@nesting)
-  if paragraph_line is some(title)
+  if above is :paragraph(title)
       and depth == @nesting.depth()
       and is_underline(text_after(margin, line).text) {
     if depth == 0 { @outline.headings.push(without_anchor(title)) }
-    return :prose(none)
+    return :prose
   }
 
   if hash_heading(line) is some(title) { @outline.headings.push(title) }
@@ -199,18 +199,41 @@ fn Reader.read_prose(edit self, line: Span, paragraph_line: Span?) -> State {
   indent = margin.pass_blanks(max_indent)
   rest = line.from(margin.size)
   is_code = not rest.text.is_blank() and (opened.has(:code) or @nesting.has_code_within(depth))
-  if @open(rest, indent, is_code) is some(state) {
+
+  // Markdown opens nothing in indented code, where a row of tildes may be part of a diagram. But a
+  // fence that says what it holds still counts, so that too much indentation can't hide its block.
+  if fence_of(rest) is some(fence) and not (is_code and fence.info.text.is_empty()) {
     @nesting.reopen(depth, opened)
-    return state
+    return :fenced(OpenBlock { fence, indent })
   }
+
+  // Straight after text or HTML, no indentation makes code of a tag.
+  is_indented = above is not :other and opened.first() == :code
+  is_tag = rest.text.starts_with("<")
+    and (not is_code or (is_indented and opened.all(container => container == :code)))
+  if is_tag and literal_of(rest) is some((kind, start)) {
+    @nesting.reopen(depth, if is_indented { [] } else { opened })
+
+    // As in CommonMark, code may follow a comment or an element such as <pre> that stands alone.
+    if kind.is_xml or is_indented { @is_in_html = true }
+    return @open_literal(kind, start)
+  }
+
+  if is_tag { @is_in_html = true }
 
   // A paragraph keeps its containers open, however its later lines are indented.
   is_text = is_paragraph_text(rest)
-  carries_on = if opened.first() is some(outermost) { outermost is :code } else { is_text }
-  if paragraph_line is not none and carries_on { return :prose(line) }
+  if above is :paragraph(_) and (is_indented or (opened.is_empty() and is_text)) {
+    @above = :paragraph(line)
+  } else if is_indented and @is_in_html {
+    @nesting.reopen(depth, [])
+    @above = :html
+  } else {
+    @nesting.reopen(depth, opened)
+    if is_text and not is_code { @above = :paragraph(line) }
+  }
 
-  @nesting.reopen(depth, opened)
-  :prose(if is_text and not is_code { line } else { none })
+  :prose
 }
 
 // Returns how many lines are front matter. A first line of dashes is only a horizontal rule if a
@@ -236,30 +259,33 @@ fn Reader.read_fenced(edit self, line: Span, take margin: Margin, take block: Op
 
   if other.info.text.is_empty() {
     @outline.blocks.push(Block { info: block.fence.info, lines: block.lines })
-    return :prose(none)
+    return :prose
   }
 
   // Markdown would take this opening fence as text, and so hide the block that it opens.
   @add_unclosed(:fenced(block))
-  @read_prose(line, none)
+  @read_prose(line)
 }
 
 fn Reader.read_line(edit self, line: Span, take state: State) -> State {
   var margin = Margin(line.text)
   is_inside = margin.stay_in(@nesting) == @nesting.depth()
-  if state is not :prose(_) and not is_inside {
+  if state is not :prose and not is_inside {
     @add_unclosed(state, [Note { text: "its list, quote or indentation has ended", at: line.at }])
-    return @read_prose(line, none)
+    return @read_prose(line)
   }
 
   match take state {
-    :prose(paragraph_line) => @read_prose(line, paragraph_line)
+    :prose => @read_prose(line)
     // The closing tag of the second element would otherwise be taken for that of the first.
     :literal(kind, opened_at) if kind.is_opened_again(line, margin) => {
       @add_unclosed(:literal(kind, opened_at))
-      @read_prose(line, none)
+      @read_prose(line)
     }
-    :literal(kind, opened_at) => kind.read_line(line, opened_at)
+    :literal(kind, opened_at) => {
+      @above = if line.text[margin.size..].is_blank() { :other } else { :html }
+      kind.read_line(line, opened_at)
+    }
     :fenced(block) => @read_fenced(line, margin, block)
   }
 }
@@ -267,7 +293,7 @@ fn Reader.read_line(edit self, line: Span, take state: State) -> State {
 // An unclosed block isn't passed on, since there's no telling where it was meant to end.
 fn Reader.add_unclosed(edit self, state: State, take notes: List<Note> = []) {
   @outline.faults.push(match state {
-    :prose(_) => return
+    :prose => return
     :literal(kind, at) => Fault {
       at,
       message: "this {kind.noun} has no closing {kind.closing}",
@@ -308,7 +334,7 @@ pub fn read(draft: Str, start: Int = 0) -> Outline {
 
   lines = split_lines(draft, start)
   outline = Outline { faults: lines.filter_map(line => lone_cr_fault(line)) }
-  var reader = Reader { outline }, state = State.prose(none)
+  var reader = Reader { outline }, state = State.prose
   for line in lines[front_matter_size(lines)..] { state = reader.read_line(line, state) }
   reader.add_unclosed(state)
   reader.outline
