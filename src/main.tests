@@ -876,3 +876,19 @@ test "an indented diagram is passed over, but is code after a blank line" with s
     1 rule, 1 example: 1 fault
     """)
 }
+
+test "an open comment or <pre> isn't closed by the end of a later one" with scenarios {
+  comments = "<!-- todo\n\n{wrong_example}\nSome text. <!-- a note -->\n"
+  elements = "<pre>\nhi\n\n{wrong_example}\n<div>\n    <pre>\nhi\n    </pre>\n</div>"
+  expect_draft_report(after_one_rule("{comments}\n{elements}"), """
+    draft.md:7:1: section "One": this comment has no closing -->
+        <!-- todo
+        ^
+
+    draft.md:15:1: section "One": this element has no closing </pre>
+        <pre>
+        ^
+
+    1 rule, 0 examples: 2 faults
+    """)
+}
