@@ -330,6 +330,54 @@ test "a row with no words opens nothing if it's indented after text or HTML" {
   expect read("{each(Before.all).text}\n    ~~~\n").faults.is_empty()
 }
 
+table Kind   | opening: Str    | closing: Str {
+  comment    | "<!--"          | "-->"
+  pre        | "<pre>"         | "</pre>"
+  script     | "<SCRIPT"       | "</script>"
+  style      | "<style id=a>"  | "</style>"
+  textarea   | "<textarea>"    | "</textarea>"
+  artwork    | "<artwork>"     | "</artwork>"
+  sourcecode | "<sourcecode\t" | "</sourcecode>"
+}
+
+// A comment or an element, which ends on its own line, on a later one or not at all.
+data Later { before: Before, holder: Holder, indent: Indent, is_one_line: Bool, is_closed: Bool }
+
+fn Later.text(self, kind: Kind) -> Text {
+  gap: Text = if @is_one_line { " " } else { "\n{@holder.margin}" }
+  closing = if @is_closed { kind.closing } else { "" }
+  "{@holder.first}{@indent.text}{kind.opening}{gap}{closing}\n"
+}
+
+test "what's left open is a fault, whatever of its kind follows" (kind: Kind, rest: List<Later>) {
+  var draft = "{kind.opening}\n```hidden\n```\n"
+  for later in rest { draft.add("{later.before.text}\n{later.text(kind)}") }
+
+  expect read(draft).faults.first()
+    == Fault { at: 0, message: read(kind.opening).faults[0].message }
+}
+
+test "what's left open ends at the next of its kind" (kind: Kind, later: Later) {
+  head = "{kind.opening}\n# Hidden\n"
+  rest = "{each("a", "")}\n{later.text(kind)}\n# Title\n```top\n```\n"
+  outline = read(head + rest)
+  alone = read(rest, start: head.size)
+  expect outline == Outline { ..alone, faults: read(head).faults + alone.faults }
+}
+
+test "a comment is left open just if a later <!-- comes before its -->" {
+  (line, is_open) = each(
+    ("a <!-- b -->", true),
+    ("a `<!--`\n-->", true),
+    ("<!-->", true),
+    ("a --> <!-- b -->", false),
+    ("a --><!--", false),
+    ("<!- -->", false),
+  )
+  places: List<Int> = if is_open { [0] } else { [] }
+  expect read("<!-- <!--\n{line}\n").faults.map(fault => fault.at) == places
+}
+
 table Word | text: Str {
   plain    | "é"
   sharp    | "C#"
