@@ -31,6 +31,8 @@ These hold across files, for the draft and for the rules that it needs from any 
     same character.
 12. Where no rule has a `#` count, lists make no difference to the report, and `OWS` is a name like
     any other.
+13. A comment or an element that's left open is never closed unnoticed by a later one of its kind
+    that begins a line.
 
 ## Other rules
 - A character is a Unicode code point, and not a byte. A grammar that spells out UTF-8 byte by byte
@@ -49,8 +51,9 @@ These hold across files, for the draft and for the rules that it needs from any 
   `<pre>`, `<script>`, `<style>` or `<textarea>` that's neither indented nor in other HTML.
 - A tag ends at its first `>` that isn't in a quoted value, and its name may be in either case. So
   `abnf` after that `>`, or in a `<figure>` tag before it, isn't a fault.
-- An `<artwork>` or `<sourcecode>` is unclosed, and ends, at a line that opens another of its name,
-  even one that's in a list or a quote, or that closes itself.
+- An element is unclosed, and ends, at a line that opens another of its name, even one that's in a
+  list or a quote, or that closes itself. The line that ends an element or a comment in this way is
+  then read as any other, so it's still code if it's indented after a blank line.
 - Lists, quotes and indented code begin and end as in CommonMark, and a block loses just their margin.
   But any list marker may interrupt a paragraph, a blank line doesn't end an empty item, and a tab
   that's only partly margin is kept.

@@ -149,11 +149,13 @@ rules aren't read.
 An HTML comment, `<pre>`, `<script>`, `<style>`, `<textarea>`, `<artwork>` or `<sourcecode>` that
 begins a line is passed over, with any headings and fences in it, and has to be closed. The last two
 may also come straight after a `<figure>` tag that begins the line, and are already closed if their
-opening tag ends with `/>` on its first line. If a line inside one of those two opens another of the
-same name, the first is reported as unclosed. What's in any other HTML is read as Markdown.
+opening tag ends with `/>` on its first line. What's in any other HTML is read as Markdown.
 
 A comment or an element counts however far it's indented, if the line above it is text or HTML that
 isn't itself code. After a blank line, four spaces or a tab make it code, and it opens nothing.
+
+A comment is reported as unclosed, and ends, at a later line with `<!--` anywhere before its `-->`.
+So is an element, at a line that opens another of its name, however far that's indented.
 
 So two rows of tildes in a `<div>` make a fenced block, which is ignored like any other that isn't
 marked as rules or examples. A fence of rules or examples inside an ignored block is a fault, and
@@ -163,12 +165,13 @@ A fence inside an example, a `markdown` block, a comment or an element is neithe
 since it may be meant. So two slips together can hide a block. If an invalid example, a standard's
 example or a `markdown` block lacks its closing fence, a later stray row can close it, over any
 blocks between. And a stray row before a listing makes its text Markdown, so that a `<!--` or a
-`<pre>` in it counts. With a comment or a `<pre>`, one slip is enough: if it's left open, the end of
-a later one closes it, over any blocks between.
+`<pre>` in it counts.
 
-An `<artwork>` that's indented as code opens nothing, so it doesn't end one that was left open. Its
-`</artwork>` still closes that earlier one, and any rules and examples between them are then neither
-read nor reported. The same goes for `<sourcecode>`.
+One slip is enough to hide the blocks after it if:
+
+- A comment is left open, and an arrow closes it, as in `client --> server`.
+- An element is left open, and its closing tag comes later with no opening tag that begins a line, as
+  in `see <pre>this</pre>`. An end tag with a blank in it, such as `</artwork >`, leaves it open.
 
 ## What's proved, and what's tested
 

@@ -149,12 +149,16 @@ fn literal_of(rest: Span) -> (Literal, Span)? {
   if kind.is_xml or not has_figure { (kind, start) } else { none }
 }
 
-// Whether the line opens another element of this name, after any quote marks and list markers.
+// Another comment may begin anywhere before this one's end. Another element has to begin the line,
+// after any indentation, quote marks and list markers.
 fn Literal.is_opened_again(self, line: Span, take margin: Margin) -> Bool {
-  @is_xml
-    and not margin.open_containers().has(:code)
-    and literal_of(text_after(margin, line)) is some((kind, _))
-    and kind == self
+  if self is :comment {
+    at = line.text.find_bytes(@opening) else return false
+    return at < (line.text.find_bytes(@closing) else line.text.size)
+  }
+
+  _ = margin.open_containers()
+  literal_of(text_after(margin, line)) is some((kind, _)) and kind == self
 }
 
 fn Literal.read_line(self, line: Span, opened_at: Int) -> State {
@@ -277,7 +281,7 @@ fn Reader.read_line(edit self, line: Span, take state: State) -> State {
 
   match take state {
     :prose => @read_prose(line)
-    // The closing tag of the second element would otherwise be taken for that of the first.
+    // The end of the second one would otherwise be taken for that of the first.
     :literal(kind, opened_at) if kind.is_opened_again(line, margin) => {
       @add_unclosed(:literal(kind, opened_at))
       @read_prose(line)

@@ -203,15 +203,17 @@ table Art | text: Str {
 }
 
 test "no display changes what's found after it" (displays: List<(Display, List<Art>)>) {
-  var draft = ""
+  var draft = "", left_open = 0
   for (display, lines) in displays {
+    if display is :pre | :with_class { left_open += lines.count(line => line == :pre) }
     shown = lines.map(line => "{display.margin}{line.text}\n").join("")
     draft.add("{display.before}\n{shown}{display.after}\nTitle\n===\n```top\n```\n")
   }
 
   expect blocks(draft) == List.filled<Text>(displays.size, "top")
   expect titles(draft) == List.filled<Text>(displays.size, "Title")
-  expect read(draft).faults.is_empty()
+  expect read(draft).faults.map(fault => fault.message)
+    == List.filled<Text>(left_open, "this element has no closing </pre>")
 }
 
 test "nothing counts in an element, and all does after it" (drawn: List<(Element, List<Art>)>) {
@@ -244,9 +246,9 @@ test "no other line ends an element early" {
     ("artwork", "<sourcecode>"),
     ("artwork", "<artworks>"),
     ("artwork", "an <artwork>"),
-    ("artwork", "    <artwork>"),
     ("sourcecode", "<figure><artwork>"),
-    ("pre", "<pre>"),
+    ("pre", "<figure><pre>"),
+    ("pre", "<!--"),
   )
   expect read("<{name}>\n{line}\n# a\n</{name}>\n") == Outline {}
 }
