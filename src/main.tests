@@ -892,3 +892,31 @@ test "an open comment or <pre> isn't closed by the end of a later one" with scen
     1 rule, 0 examples: 2 faults
     """)
 }
+
+test "a line of a standard that has lost its indentation is a fault" with scenarios {
+  draft = "# One\n\n```abnf\na = <line, see [S]>\n```\n\n```example valid\nid=\n```\n"
+  standard = """
+    line = "id="
+    DIGIT CRLF
+    pair = "k"
+    ALPHA "=" BIT ; k = v
+    spare = "x" /
+    other := "x"
+
+    """
+  expect_report(
+    [("draft.md", draft), ("s.abnf", standard)],
+    "draft.md --with S=s.abnf",
+    """
+      s.abnf:2:7: expected `=` or `=/`, but found `CRLF`
+          DIGIT CRLF
+                ^
+
+      s.abnf:4:7: expected `=` or `=/`, but found `"="`
+          ALPHA "=" BIT ; k = v
+                ^
+
+      1 rule, 1 example: 2 faults
+      """,
+  )
+}
