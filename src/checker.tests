@@ -201,6 +201,68 @@ test "a standard's rule is checked for each kind of fault, if anything leads to 
   expect messages_with(standard, each("a = SP\nz = <b, [S]>", "a = (<b, [S]>"))[1..] == [message]
 }
 
+// A line that carries on a rule.
+table Sequel | text: Str {
+  name       | "DIGIT"
+  names      | "DIGIT CRLF"
+  own_name   | "line / SP"
+  choice     | "/ SP"
+  count      | "1DIGIT"
+  string     | `ALPHA "=" %s"=/"`
+  prose      | "BIT 0<a = b>"
+  comment    | "SP ; a = b"
+}
+
+// A rule that nothing leads to.
+table Spare  | text: Str {
+  sound      | "spare = SP"
+  late_sign  | "spare\n  =/ SP"
+  unfinished | "spare = SP /\n  LF /"
+  other_sign | "spare := SP"
+  late_slip  | "spare\n  := SP"
+}
+
+// `lost` loses its indentation, and the rest of the standard keeps a margin.
+data Slip { margin: Indent, before: List<Sequel>, lost: Sequel, after: List<Sequel> }
+
+type Indent = Int where 0 <= it <= 3
+
+test "no draft passes on part of a rule whose line lost its indentation" (
+  slip: Slip,
+  spares: List<Spare>,
+  home: Home,
+) {
+  margin = " ".repeat(slip.margin)
+  head = "{home.before}{margin}line = LF / SP\n"
+    + slip.before.map(line => "{margin}  {line.text}\n").join("")
+  tail = slip.after.map(line => "{margin}  {line.text}\n").join("")
+    + spares.map(spare => "{margin}{spare.text.replace("\n", "\n{margin}")}\n").join("")
+    + home.after
+
+  draft = "```abnf\na = <line, [S]>\n```\n"
+  for (indent, fault_count) in [("{margin}  ", 0), ("", 1)] {
+    var library = Library(draft)
+    library.add("S", home.file_name, "{head}{indent}{slip.lost.text}\n{tail}")
+    expect check(draft, [], library).faults.size == fault_count
+  }
+}
+
+test "a standard's rule with no = has a draft's syntax error, once, whatever leads to it" {
+  rule = each("b", "b c", "b\n  c", `b "=" <=> ; =`, "b: SP", "b <c, [S]>")
+  in_draft = messages_with("c = SP", rule)
+  expect in_draft.size == 1
+
+  (rules, extends) = each(("a = SP", false), ("a = <b, [S]>", false), ("a = b\nb =/ SP", true))
+  expect messages_with("c = SP\n{rule}", rules, "", extends) == in_draft
+}
+
+test "a standard's unused rule with an = is ignored, wherever that is" {
+  rule = each("b := SP", "b c = SP", "b\n  = (", "b\n  =/ (", "b c\n  = SP", "b\n  c d = SP")
+  margin = each("", "   ")
+  expect messages_with("{margin}c = SP\n{rule}".replace("\n", "\n{margin}"), "a = <c, [S]>")
+    .is_empty()
+}
+
 test "a standard's rules aren't the draft's" {
   expect messages_with("a = SP", "") == ["the draft has no rules in a block that's marked abnf"]
   expect messages_with("b = SP", "a = <b, [S]>", "```example valid b\n \n```")
