@@ -1,6 +1,10 @@
 # Notes
 
 ## Open questions about the spec
+- **Does a standard's line that lost its indentation count if a later rule's `=` joins it?** In a
+  standard whose rules are indented, a line at the left edge takes in a following rule that doesn't
+  begin with `name =` on one line. That `=` isn't taken for its own, and it gets its syntax error,
+  since rule 14 outranks ignoring the errors of unused rules that have an `=`.
 - **Does the draft's `OWS` reach a list in a standard?** It doesn't, since rule 9 forbids that. A
   list uses the rule that the name `OWS` would mean where the list is written. So a standard's lists
   use its own, and a draft's use its base's unless it defines one with `=`.
@@ -33,6 +37,7 @@ These hold across files, for the draft and for the rules that it needs from any 
     any other.
 13. A comment or an element that's left open is never closed unnoticed by a later one of its kind
     that begins a line.
+14. A draft never passes on part of a standard's rule because one of its lines lost its indentation.
 
 ## Other rules
 - A character is a Unicode code point, and not a byte. A grammar that spells out UTF-8 byte by byte
@@ -93,8 +98,8 @@ These hold across files, for the draft and for the rules that it needs from any 
   standard changes `DIGIT`, and a draft's `DIGIT =/ ...` only reaches a base that does.
 - A standard's rule is needed if a needed rule mentions or cites it, even under a count of 0. All of
   the draft's rules are needed, even unreachable ones.
-- A syntax error in a standard counts if it's in no named rule. That and its other faults of reading
-  count even if nothing cites the standard.
+- A syntax error in a standard counts if it's in no named rule, or in one with no `=`, which still
+  defines its name. That and its other faults of reading count even if nothing cites the standard.
 - Bad options, escapes and headers in a standard's examples are ignored. But a fence such as
   `abnf invalid` counts, and so does an example's fence that's unclosed or inside an ignored block.
 - A file that's given under two labels is two standards. So its faults may be shown twice, and an

@@ -131,8 +131,9 @@ $ tmp/draftcheck move.md --with IMAP=imap.abnf --extends IMAP
 
 A standard's rule is checked only if the draft's rules, examples or starts lead to it, and then for
 every fault but being unreachable. Its other rules, syntax errors and all, and its examples are
-ignored. Any other fault in reading it counts, such as an unclosed block, since that could hide a
-rule.
+ignored. But what has no `=` outside its strings, prose and comments may be a line that has lost its
+indentation, so it gets its syntax error, once, whether or not anything leads to it. Any other fault
+in reading the standard counts too, such as an unclosed block, since that could hide a rule.
 
 The report has the draft's findings first, and then each standard's, in the order given. A note
 about another file names it, as in `(http.md, section "Tokens", line 9)`, and an `.abnf` file has no

@@ -55,7 +55,8 @@ pub spec fn are_in(definitions: [Definition], file: FileId) -> Bool {
   every one in definitions { one.file == file }
 }
 
-// `faults` are the syntax errors that are in no definition, for want of a name.
+// `faults` are the syntax errors that count whatever leads to them: those with no name, which are
+// in no definition, and a standard's with no `=`, which may be the rest of the rule above.
 pub data Rules { definitions: List<Definition> = [], faults: List<Fault> = [] }
 
 // Names are compared without regard to case.
@@ -253,30 +254,41 @@ fn code_of(digits: Str, radix: Int, span: Span) -> Int {
   fail invalid(span, "is beyond the last character, %x10FFFF")
 }
 
+// The tokens that are taken for one definition, and whether it has an `=` or `=/` of its own.
+type Group { words: List<Token>, has_sign: Bool }
+
+fn is_sign(token: Token) -> Bool { token.span.text is "=" | "=/" }
+
 // A rule goes on while lines are indented further than its first. A line that begins `name =`
 // starts a new one wherever it is, since that can mean nothing else.
-fn split_definitions(lines: [Span]) -> List<List<Token>> {
+fn split_definitions(lines: [Span]) -> List<Group> {
   claim every line in lines {
     every token in tokens.of_line(line) {
-      any words in result { words.has(token) }
+      any group in result { group.words.has(token) }
     }
   }
 
-  var definitions = List<List<Token>>(), rule_indent = 0
+  var groups = List<Group>(), rule_indent = 0, earlier_indent = 0, is_own = true
   for line in lines {
     words = tokens.of_line(line)
     first = words.first() else continue
     indent = indent_width(line.text[..first.span.at - line.at])
-    is_new = first.kind == :name and words.get(1) is some(sign) and sign.span.text is "=" | "=/"
-    if not is_new and indent > rule_indent and not definitions.is_empty() {
-      definitions[definitions.size - 1].append(words)
+    is_new = first.kind == :name and words.get(1) is some(second) and is_sign(second)
+    has_sign = words.any(word => is_sign(word))
+    if not is_new and indent > rule_indent and not groups.is_empty() {
+      // A line that has lost its indentation takes in the rules after it, but not their signs.
+      if first.kind == :name and indent <= earlier_indent { is_own = false }
+
+      edit group = groups[groups.size - 1]
+      group.words.append(words)
+      if has_sign and is_own { group.has_sign = true }
     } else {
-      rule_indent = indent
-      definitions.push(words)
+      (earlier_indent, rule_indent, is_own) = (rule_indent, indent, true)
+      groups.push(Group { words, has_sign })
     }
   }
 
-  definitions
+  groups
 }
 
 fn indent_width(blanks: Str) -> Int {
@@ -299,7 +311,7 @@ pub spec fn Rules.is_readable(self) -> Bool {
   @faults.is_empty() and every one in @definitions { one.syntax_error is none }
 }
 
-fn Rules.add(edit self, words: [Token], file: FileId) {
+fn Rules.add(edit self, words: [Token], has_sign: Bool, file: FileId) {
   claim if @is_readable() { (old self).is_readable() }
   claim if are_in(old @definitions, file) { are_in(@definitions, file) }
   claim every name: Span {
@@ -313,6 +325,7 @@ fn Rules.add(edit self, words: [Token], file: FileId) {
   var reader = Reader { tokens: words }, syntax_error: Frozen<Fault>? = none
   body: Expr? = reader.read_body() catch fault {
     if words[0].kind != :name { return @faults.push(fault) }
+    if not has_sign and file != draft_file { @faults.push(fault) }
     syntax_error = Frozen.of(fault)
     none
   }
@@ -353,14 +366,14 @@ pub fn read(lines: [Span], file: FileId = draft_file) -> Rules {
 
   var rules = Rules {}
   groups = split_definitions(lines)
-  for done, words in groups {
+  for done, group in groups {
     invariant if rules.is_readable() {
       every at in 0..done {
-        every word in groups[at] { word.kind != :name or rules.has_name(word.span) }
+        every word in groups[at].words { word.kind != :name or rules.has_name(word.span) }
       }
     }
 
-    rules.add(words, file)
+    rules.add(group.words, group.has_sign, file)
   }
 
   rules

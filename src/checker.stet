@@ -292,9 +292,10 @@ pub fn check(draft: Str, start_names: [Text] = [], library: Library = Library(""
   translated = translation.translate(book)
   trials = try_examples(found.examples, book, translated, first_start)
   proof one_place_each(book, first_start)
-  findings.faults.append(
-    rule_faults(book, translated, starts, wanted_rules(book, starts, found.examples))
-  )
+
+  // A standard's rule with no `=` has had its syntax error, as a fault of reading.
+  in_rules = rule_faults(book, translated, starts, wanted_rules(book, starts, found.examples))
+  findings.faults = faults.merge(findings.faults, in_rules)
   findings.faults.append(trials.faults)
   findings.passes = trials.passes
   findings

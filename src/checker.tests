@@ -213,19 +213,19 @@ table Sequel | text: Str {
   comment    | "SP ; a = b"
 }
 
-// A rule that nothing leads to.
+// What follows the name of a rule that nothing leads to.
 table Spare  | text: Str {
-  sound      | "spare = SP"
-  late_sign  | "spare\n  =/ SP"
-  unfinished | "spare = SP /\n  LF /"
-  other_sign | "spare := SP"
-  late_slip  | "spare\n  := SP"
+  sound      | " = SP"
+  late_sign  | "\n  =/ SP"
+  unfinished | " = SP /\n  LF /"
+  other_sign | " := SP"
+  late_slip  | "\n  := SP"
 }
 
-// `lost` loses its indentation, and the rest of the standard keeps a margin.
-data Slip { margin: Indent, before: List<Sequel>, lost: Sequel, after: List<Sequel> }
-
 type Indent = Int where 0 <= it <= 3
+
+// `lost` loses its indentation, and the rest of the standard keeps its margin.
+data Slip { margin: Indent, before: List<Sequel>, lost: Sequel, after: List<Sequel> }
 
 test "no draft passes on part of a rule whose line lost its indentation" (
   slip: Slip,
@@ -235,14 +235,15 @@ test "no draft passes on part of a rule whose line lost its indentation" (
   margin = " ".repeat(slip.margin)
   head = "{home.before}{margin}line = LF / SP\n"
     + slip.before.map(line => "{margin}  {line.text}\n").join("")
-  tail = slip.after.map(line => "{margin}  {line.text}\n").join("")
-    + spares.map(spare => "{margin}{spare.text.replace("\n", "\n{margin}")}\n").join("")
-    + home.after
+  var tail = slip.after.map(line => "{margin}  {line.text}\n").join("")
+  for number, spare in spares {
+    tail.add("{margin}spare{number}{spare.text.replace("\n", "\n{margin}")}\n")
+  }
 
   draft = "```abnf\na = <line, [S]>\n```\n"
   for (indent, fault_count) in [("{margin}  ", 0), ("", 1)] {
     var library = Library(draft)
-    library.add("S", home.file_name, "{head}{indent}{slip.lost.text}\n{tail}")
+    library.add("S", home.file_name, "{head}{indent}{slip.lost.text}\n{tail}{home.after}")
     expect check(draft, [], library).faults.size == fault_count
   }
 }
@@ -254,6 +255,11 @@ test "a standard's rule with no = has a draft's syntax error, once, whatever lea
 
   (rules, extends) = each(("a = SP", false), ("a = <b, [S]>", false), ("a = b\nb =/ SP", true))
   expect messages_with("c = SP\n{rule}", rules, "", extends) == in_draft
+}
+
+test "a line that lost its indentation doesn't take the = of the rule after it for its own" {
+  standard = "  line = SP\nDIGIT CRLF\n  spare\n    = SP"
+  expect messages_with(standard, "a = <line, [S]>") == ["expected `=` or `=/`, but found `CRLF`"]
 }
 
 test "a standard's unused rule with an = is ignored, wherever that is" {
