@@ -920,3 +920,15 @@ test "a line of a standard that has lost its indentation is a fault" with scenar
       """,
   )
 }
+
+test "a diagram's row of tildes doesn't close the block that a stray row left open" with scenarios {
+  example = "~~~example valid +each-line\nx\n~~~\ny\n~~~\n"
+  diagram = "<artwork>\nclient\n~~~~~~\nserver\n</artwork>"
+  expect_draft_report(after_one_rule("{example}\n{diagram}"), """
+    draft.md:11:4: section "One": this block has no closing fence
+        ~~~
+           ^
+
+    1 rule, 1 example: 1 fault
+    """)
+}
