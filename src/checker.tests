@@ -112,6 +112,44 @@ test "no stray rows let a faulty block pass" (strays: Strays, place: Place, fenc
   expect not check(draft).faults.is_empty()
 }
 
+// Sound text that may follow a block. `@` stands for a row.
+table Passage | text: Str {
+  words       | "a"
+  rules       | "~~~abnf\na =/ SP\n~~~"
+  listing     | "~~~\n<pre>\na\n</pre>\n~~~"
+  comment     | "<!--\n@\n-->"
+  pre         | "<pre>\n@\n</pre>"
+  script      | "<script>\n\n@\n@\n@\n</script>"
+  diagram     | "<artwork>\nclient\n@\nserver\n</artwork>"
+  in_figure   | "<figure>\n\t<artwork/>\n\t<sourcecode>\n@\n\t</sourcecode>\n</figure>"
+  in_list     | "- <artwork>\n  @\n  </artwork>"
+}
+
+// A block whose last line is faulty.
+table Split | info: Str                    | sound: Str | faulty: Str {
+  rules     | "abnf"                       | "a =/ SP"  | "a =/ nope"
+  valid     | "example valid +each-line"   | "1"        | "x"
+  invalid   | "example invalid +each-line" | "x"        | "1"
+}
+
+fn Split.around(self, stray: Row, fence: Row) -> Text {
+  "{fence.text}{@info}\n{@sound}\n{stray.text}\n{@faulty}\n{fence.text}"
+}
+
+test "a stray row in a block doesn't let it pass, whatever follows" (
+  split: Split,
+  stray: Row,
+  fence: Row,
+  rest: List<(Passage, Row)>,
+) {
+  after = rest.map(((part, row)) => "\n{part.text.replace("@", row.text)}\n").join("")
+  place = each(Place.top, :in_html, :indented, :quoted, :listed, :nested)
+  expect check(after_digit_rule(after)).faults.is_empty()
+
+  block = place.with_lines(split.around(stray, fence))
+  expect not check(after_digit_rule(block + after)).faults.is_empty()
+}
+
 test "only a fence of rules or examples is a fault inside a block, and only if that's ignored" {
   line = each("```json", "```text example", "``abnf", "```abnf```", "a ```abnf", "-```abnf")
   expect marked_text(after_digit_rule("~~~\n{line}\n~~~")).is_empty()

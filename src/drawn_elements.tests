@@ -41,6 +41,8 @@ pub fn Element.closes_itself(self) -> Bool { @ending.is_closed }
 
 pub fn Element.is_artwork(self) -> Bool { @name is not :sourcecode }
 
+pub fn Element.is_quoted(self) -> Bool { @lead is :nested }
+
 // Where its `<` is.
 pub fn Element.at(self) -> Int { @lead.first.size }
 

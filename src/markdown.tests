@@ -273,6 +273,9 @@ table Holder | first: Str | margin: Str {
   item       | "1. "      | "   "
 }
 
+// Puts the margin on each line but the first.
+fn Holder.carried_on(self, lines: Str) -> Text { lines.replace("\n", "\n{@margin}") }
+
 // `@` stands for the indentation.
 table Markup | text: Str {
   words      | "@a"
@@ -291,7 +294,7 @@ test "HTML is read the same, however it's indented" (
   parts: List<(Indent, Markup)>,
 ) {
   lines = ["<figure>"] + parts.map(((indent, markup)) => markup.text.replace("@", indent.text))
-  draft = holder.first + lines.join("\n").replace("\n", "\n{holder.margin}") + "\n\n# Title\n"
+  draft = holder.first + holder.carried_on(lines.join("\n")) + "\n\n# Title\n"
   outline = read(draft)
   expect outline.faults.map(fault => draft[fault.at..].cut('\n').0)
     == List.filled<Str>(parts.count(part => part.1 == :rules), "<sourcecode type=abnf>")
@@ -378,6 +381,50 @@ test "a comment is left open just if a later <!-- comes before its -->" {
   )
   places: List<Int> = if is_open { [0] } else { [] }
   expect read("<!-- <!--\n{line}\n").faults.map(fault => fault.at) == places
+}
+
+test "a block with no words ends where what holds its closing row opens" (
+  holder: Holder,
+  earlier: List<(Indent, Markup)>,
+  element: Element,
+) {
+  // A row in a quote of its own can't close the block.
+  if element.closes_itself() or element.is_quoted() { return }
+
+  listed = ["<div>"] + earlier.map(((indent, markup)) => markup.text.replace("@", indent.text))
+  head = holder.first + holder.carried_on("~~~~\n{listed.join("\n")}\n")
+  shown = each(
+    element.around("~~~~\n# a"),
+    element.marked("type=abnf", "~~~~"),
+    element.opening("\n~~~~"),
+  )
+  rest = holder.carried_on(shown) + "\n\n# Title\n```top\n```\n"
+
+  // The element and all that's after it are read as they would be with no block.
+  unfenced = read(head.replace("~~~~", "text") + rest)
+  unclosed = Fault { at: holder.first.size + 4, message: "this block has no closing fence" }
+  faults = [unclosed] + unfenced.faults.filter(fault => fault.at >= head.size)
+  expect read(head + rest) == Outline { ..unfenced, faults }
+}
+
+test "any other block may list HTML" {
+  (info, listed) = each(
+    ("text", "<pre>"),
+    ("text", "<!--"),
+    ("", "<pre>|a|</pre>"),
+    ("", "<!--|-->"),
+    ("", "<pre>|<pre>|</pre>"),
+    ("", "<artwork/>"),
+    ("", "<sourcecode type=abnf>|</sourcecode>"),
+    ("", "<div>|# a"),
+    ("", "a <pre>"),
+    ("", "a||    <pre>"),
+    ("", "- <pre>"),
+    ("", "> <!--"),
+  )
+  draft = "~~~{info}\n{listed.replace("|", "\n")}\n~~~\n"
+  expect blocks(draft) == ["{info}|{listed}"] and read(draft).faults.is_empty()
+  expect titles(draft).is_empty()
 }
 
 table Word | text: Str {
