@@ -64,6 +64,9 @@ These hold across files, for the draft and for the rules that it needs from any 
   that's only partly margin is kept.
 - A block or a comment is a fault if it isn't closed inside its list, quote or indented code. So is a
   block with an opening fence inside it, unless its own fence is longer or of the other kind.
+- A comment or an element opens in a block with no words wherever it would if the block's lines stood
+  alone, but an inner fence doesn't hide it. If it holds the closing row, it's read as any other from
+  there on, so it's a second fault if it's never closed or is marked `abnf`.
 - A heading inside a block doesn't count, even if that block may be two rows of a diagram.
 - A fence whose first letters are `example`, or that has the word `valid` or `invalid` among any
   punctuation, has to be a well-formed example header. So `example-valid` is a fault.

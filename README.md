@@ -162,6 +162,11 @@ So two rows of tildes in a `<div>` make a fenced block, which is ignored like an
 marked as rules or examples. A fence of rules or examples inside an ignored block is a fault, and
 isn't read. To show one on purpose, make `markdown` or `md` the first word of the outer fence.
 
+A stray row inside a block ends it early, and leaves its last row to open another, which is reported
+as unclosed. So that a later diagram can't close that one, a block whose opening fence has no words
+is also unclosed if its closing row is inside a comment or an element that opens in the block. It
+ends where that opens. To list an unclosed tag on purpose, give the fence a word, such as `text`.
+
 A fence inside an example, a `markdown` block, a comment or an element is neither read nor reported,
 since it may be meant. So two slips together can hide a block. If an invalid example, a standard's
 example or a `markdown` block lacks its closing fence, a later stray row can close it, over any

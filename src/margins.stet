@@ -4,7 +4,7 @@
 pub type Container = quote | item(width: Int) | code
 
 // The containers that are open, from the outermost, and which of them are quotes.
-pub type Nesting { containers: List<Container> = [], quote_depths: List<Int> = [] }
+pub type Nesting { pub readonly containers: List<Container> = [], quote_depths: List<Int> = [] }
 
 pub fn Nesting.new() -> Nesting { Nesting {} }
 

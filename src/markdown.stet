@@ -13,8 +13,14 @@ pub data Outline { headings: List<Span> = [], blocks: List<Block> = [], faults: 
 
 type Fence { mark: u8, length: Int, info: Span }
 
-// `indent` is how far the fence is from the margin of its container.
-type OpenBlock { fence: Fence, indent: Int, lines: List<Span> = [] }
+type OpenBlock {
+  fence: Fence,
+  // How far the fence is from the margin of its container.
+  indent: Int,
+  lines: List<Span> = [],
+  // The same lines with their margins. They're only kept if the fence has no words.
+  whole_lines: List<Span> = [],
+}
 
 // HTML whose contents aren't Markdown. The elements of RFC XML may follow <figure>, and may close
 // themselves.
@@ -184,11 +190,10 @@ fn is_paragraph_text(rest: Span) -> Bool {
     and hash_heading(rest) is none
 }
 
-fn Reader.read_prose(edit self, line: Span) -> State {
+fn Reader.read_prose(edit self, line: Span, take margin: Margin) -> State {
   above = replace(edit @above, :other)
   if above is :other { @is_in_html = false }
 
-  var margin = Margin(line.text)
   depth = margin.stay_in(@nesting)
   if above is :paragraph(title)
       and depth == @nesting.depth()
@@ -254,43 +259,75 @@ fn front_matter_size(lines: [Span]) -> Int {
   0
 }
 
+// Ends what's open if the line is outside its list, quote or indented code.
+fn Reader.state_within(edit self, line: Span, edit margin: Margin, take state: State) -> State {
+  if state is :prose or margin.stay_in(@nesting) == @nesting.depth() { return state }
+  @add_unclosed(state, [Note { text: "its list, quote or indentation has ended", at: line.at }])
+  :prose
+}
+
+// Reads a line as if no block were open. `outer` is the margin outside all of `nesting`.
+fn Reader.read_unfenced(edit self, line: Span, outer: Margin, take state: State) -> State {
+  var margin = copy outer
+  :literal(kind, opened_at) =
+    @state_within(line, edit margin, state) else return @read_prose(line, outer)
+
+  // The end of the second one would otherwise be taken for that of the first.
+  if kind.is_opened_again(line, margin) {
+    @add_unclosed(:literal(kind, opened_at))
+    return @read_prose(line, outer)
+  }
+
+  @above = if line.text[margin.size..].is_blank() { :other } else { :html }
+  kind.read_line(line, opened_at)
+}
+
+// A fence with no words may be the last row of a block that a stray row ended early. So its block's
+// lines are read again as Markdown, to see whether its closing row belongs to a comment or an
+// element. If so, the block is unclosed, and reading goes on inside that.
+fn Reader.close(edit self, take block: OpenBlock) -> State {
+  var inner = Reader { outline: Outline {} }, state = State.prose
+  for line in block.whole_lines {
+    var margin = Margin(line.text)
+    _ = margin.stay_in(@nesting)
+    state = inner.read_unfenced(line, margin, state)
+  }
+
+  :literal(_, opened_at) = state else {
+    @outline.blocks.push(Block { info: block.fence.info, lines: block.lines })
+    return :prose
+  }
+
+  @add_unclosed(:fenced(block))
+  @outline.faults.append(inner.outline.faults.filter(fault => fault.at == opened_at))
+  @nesting.reopen(@nesting.depth(), inner.nesting.containers)
+  (@above, @is_in_html) = (inner.above, inner.is_in_html)
+  state
+}
+
 fn Reader.read_fenced(edit self, line: Span, take margin: Margin, take block: OpenBlock) -> State {
+  if block.fence.info.text.is_empty() { block.whole_lines.push(line) }
+
   other = block.fence.matching_fence(text_after(margin, line)) else {
     _ = margin.pass_blanks(block.indent)
     block.lines.push(line.from(margin.size))
     return :fenced(block)
   }
 
-  if other.info.text.is_empty() {
-    @outline.blocks.push(Block { info: block.fence.info, lines: block.lines })
-    return :prose
-  }
+  if other.info.text.is_empty() { return @close(block) }
 
   // Markdown would take this opening fence as text, and so hide the block that it opens.
   @add_unclosed(:fenced(block))
-  @read_prose(line)
+  @read_prose(line, Margin(line.text))
 }
 
 fn Reader.read_line(edit self, line: Span, take state: State) -> State {
   var margin = Margin(line.text)
-  is_inside = margin.stay_in(@nesting) == @nesting.depth()
-  if state is not :prose and not is_inside {
-    @add_unclosed(state, [Note { text: "its list, quote or indentation has ended", at: line.at }])
-    return @read_prose(line)
-  }
+  if state is not :fenced(_) { return @read_unfenced(line, margin, state) }
 
-  match take state {
-    :prose => @read_prose(line)
-    // The end of the second one would otherwise be taken for that of the first.
-    :literal(kind, opened_at) if kind.is_opened_again(line, margin) => {
-      @add_unclosed(:literal(kind, opened_at))
-      @read_prose(line)
-    }
-    :literal(kind, opened_at) => {
-      @above = if line.text[margin.size..].is_blank() { :other } else { :html }
-      kind.read_line(line, opened_at)
-    }
+  match @state_within(line, edit margin, state) {
     :fenced(block) => @read_fenced(line, margin, block)
+    else => @read_prose(line, Margin(line.text))
   }
 }
 
