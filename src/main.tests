@@ -932,3 +932,43 @@ test "a diagram's row of tildes doesn't close the block that a stray row left op
     1 rule, 1 example: 1 fault
     """)
 }
+
+test "a stray row in an indented example leaves its last row unclosed" with scenarios {
+  example = "    ~~~example valid +each-line\n    x\n    ~~~\n    y\n    ~~~"
+  expect_draft_report(after_one_rule(example), """
+    draft.md:11:8: section "One": this block has no closing fence
+            ~~~
+               ^
+
+    1 rule, 1 example: 1 fault
+    """)
+}
+
+test "a sound draft may have listings, comments and indented diagrams" with scenarios {
+  text = """
+    ~~~
+    <pre>
+    hi
+    </pre>
+    ~~~
+
+    ~~~text
+    <pre>
+    ~~~
+
+    <!-- one
+    two --> <!-- three -->
+
+    An example:
+
+        ~~~example valid
+        x
+        ~~~
+
+    A diagram:
+
+        client
+        ~~~~~~
+    """
+  expect_draft_report(after_one_rule(text), "1 rule, 1 example: no faults")
+}
