@@ -84,14 +84,17 @@ table Row     | text: Str {
   more_ticks  | "``````"
 }
 
-table Place | first: Str | rest: Str {
-  top       | ""         | ""
-  in_html   | "<div>\n"  | ""
-  indented  | "   "      | "   "
-  as_code   | "\t "      | "\t "
-  quoted    | "> "       | "> "
-  listed    | "1. "      | "   "
-  nested    | "- >* "    | "  >   "
+table Place | first: Str  | rest: Str {
+  top       | ""          | ""
+  in_html   | "<div>\n"   | ""
+  indented  | "   "       | "   "
+  as_code   | "\t "       | "\t "
+  quoted    | "> "        | "> "
+  listed    | "1. "       | "   "
+  nested    | "- >* "     | "  >   "
+  deep_code | "\t\t"      | "\t\t"
+  code_item | "-     "    | "      "
+  after_tag | "<div>\n\t" | "\t"
 }
 
 fn Place.with_lines(self, lines: Str) -> Text { @first + lines.replace("\n", "\n{@rest}") + "\n" }
@@ -140,14 +143,42 @@ test "a stray row in a block doesn't let it pass, whatever follows" (
   split: Split,
   stray: Row,
   fence: Row,
+  place: Place,
   rest: List<(Passage, Row)>,
 ) {
   after = rest.map(((part, row)) => "\n{part.text.replace("@", row.text)}\n").join("")
-  place = each(Place.top, :in_html, :indented, :quoted, :listed, :nested)
   expect check(after_digit_rule(after)).faults.is_empty()
 
   block = place.with_lines(split.around(stray, fence))
   expect not check(after_digit_rule(block + after)).faults.is_empty()
+}
+
+test "a row is a fence in indented code just if that code has had rules or examples" {
+  (info, counts) = each(("abnf", true), ("Example valid", true), ("text", false))
+  (gap, is_same_code) = each(
+    ("", true),
+    ("\n  \n", true),
+    ("    a\n", true),
+    ("    > - a\n", true),
+    ("    ~~~text\n    ~~~\n", true),
+    ("\na\n\n", false),
+    ("a\n", false),
+    ("# a\n", false),
+    (">\n", false),
+    ("```\n```\n", false),
+  )
+  block = each(Place.as_code, :deep_code, :after_tag).with_lines("~~~{info}\n~~~")
+  draft = "```abnf\na = *SP\n```\n    ~~~\n{block}{gap}{each("    ", "\t\t")}~~~"
+  places: List<Int> = if counts and is_same_code { [draft.size] } else { [] }
+  expect check(draft).faults.map(fault => fault.at) == places
+}
+
+test "indented code ends with its quote, and a diagram in it doesn't close a stray row" {
+  expect marked_text(after_digit_rule(">     ~~~abnf\n>     ~~~\n\n>     ~~~")).is_empty()
+
+  text = Split.valid.around(:tildes, :tildes) + "\n<artwork>\n~~~\n</artwork>"
+  expect check(after_digit_rule(Place.as_code.with_lines(text))).faults.map(fault => fault.message)
+    == ["this block has no closing fence"]
 }
 
 test "only a fence of rules or examples is a fault inside a block, and only if that's ignored" {
