@@ -17,11 +17,6 @@ pub spec fn has_all<T: Exact>(whole: [T], items: [T]) -> Bool {
   }
 }
 
-// Whether the fence looks like one of rules or examples.
-fn needs_checking(info: Span) -> Bool {
-  examples.is_example(info) or info.text.lower_ascii().contains("abnf")
-}
-
 fn shows_markdown(block: Block) -> Bool {
   block.info.text.lower_ascii().words().first() is some("markdown" | "md")
 }
@@ -29,7 +24,7 @@ fn shows_markdown(block: Block) -> Bool {
 // Whether each line of the block that looks like a fence of rules or examples has a fault.
 spec fn reports_inner_fences(found: [Fault], block: Block) -> Bool {
   every line in block.lines {
-    if markdown.fence_info(line) is some(info) and needs_checking(info) {
+    if markdown.fence_info(line) is some(info) and markdown.needs_checking(info) {
       faults.has_fault_at(found, info.at)
     }
   }
@@ -41,7 +36,7 @@ fn inner_fence_faults(block: Block) -> List<Fault> {
 
   block.lines
     .filter_map(line => markdown.fence_info(line))
-    .filter(info => needs_checking(info))
+    .filter(info => markdown.needs_checking(info))
     .map(info => Fault {
       at: info.at,
       message: "this block isn't checked: it's inside another block",
@@ -59,7 +54,7 @@ fn Contents.add(edit self, block: Block, file: FileId) {
   claim has_all(@definitions, old @definitions) and has_all(@examples, old @examples)
   claim has_all(@faults, old @faults)
   claim if abnf.are_in(old @definitions, file) { abnf.are_in(@definitions, file) }
-  claim if examples.is_example(block.info) {
+  claim if markdown.is_example(block.info) {
     found = examples.read(block)
     file != draft_file or (has_all(@examples, found.examples) and has_all(@faults, found.faults))
   } else if block.info.text.lower_ascii().contains("abnf") {
@@ -68,12 +63,14 @@ fn Contents.add(edit self, block: Block, file: FileId) {
       or (has_all(@definitions, found.definitions) and has_all(@faults, found.faults))
   }
 
-  claim needs_checking(block.info) or shows_markdown(block) or reports_inner_fences(@faults, block)
+  claim markdown.needs_checking(block.info)
+    or shows_markdown(block)
+    or reports_inner_fences(@faults, block)
 
   info = block.info.text.lower_ascii()
-  if examples.is_example(block.info) and file != draft_file {
+  if markdown.is_example(block.info) and file != draft_file {
     @faults.append(hiding_faults(block))
-  } else if examples.is_example(block.info) {
+  } else if markdown.is_example(block.info) {
     found = examples.read(block)
     @examples.append(found.examples)
     @faults.append(found.faults)
@@ -96,7 +93,7 @@ pub fn of(blocks: [Block], file: FileId = draft_file) -> Contents {
   // Either the fence is a fault, or all that's read from the block is kept. Only a standard's
   // examples aren't read.
   claim every block in blocks {
-    if examples.is_example(block.info) {
+    if markdown.is_example(block.info) {
       found = examples.read(block)
       file != draft_file
         or (has_all(result.examples, found.examples) and has_all(result.faults, found.faults))
@@ -109,7 +106,7 @@ pub fn of(blocks: [Block], file: FileId = draft_file) -> Contents {
 
   // Nor is such a fence passed over inside an ignored block, unless that's marked as Markdown.
   claim every block in blocks {
-    needs_checking(block.info)
+    markdown.needs_checking(block.info)
       or shows_markdown(block)
       or reports_inner_fences(result.faults, block)
   }

@@ -35,15 +35,6 @@ type Header {
   is_one_per_line: Bool = false,
 }
 
-// A mark anywhere on the fence counts, whatever punctuation is around it, so that a mistyped header
-// is reported and not passed over.
-pub fn is_example(info: Span) -> Bool {
-  text = info.text.lower_ascii()
-  words = text.bytes.split_where(byte => not byte.is_letter()).filter(word => not word.is_empty())
-  (words.first() is some(first) and first.starts_with("example"))
-    or words.any(word => word == "valid".bytes or word == "invalid".bytes)
-}
-
 fn words_of(info: Span) -> List<Span> {
   var words = List<Span>(), rest = info
   while rest.text.words().first() is some(word) {

@@ -20,12 +20,12 @@ test "a header gives the mark and the rule" {
 }
 
 test "other blocks aren't examples" {
-  expect not is_example(block_of(each("", "abnf", "json", "text example"), "").info)
+  expect not markdown.is_example(block_of(each("", "abnf", "json", "text example"), "").info)
 }
 
 test "a mistyped header is a fault" {
   info = each("example", "example vaild", "exmaple valid", "valid", "json invalid", "abnf invalid")
-  expect is_example(block_of(info, "a\n").info) and fault_places(info, "a\n") == [3]
+  expect markdown.is_example(block_of(info, "a\n").info) and fault_places(info, "a\n") == [3]
 }
 
 test "a second rule, a second line ending or an unknown option is a fault" {

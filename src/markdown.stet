@@ -87,6 +87,20 @@ pub fn fence_info(line: Span) -> Span? {
   fence_of(text_after(margin, line))?.info
 }
 
+// A mark anywhere on the fence counts, whatever punctuation is around it, so that a mistyped header
+// is reported and not passed over.
+pub fn is_example(info: Span) -> Bool {
+  text = info.text.lower_ascii()
+  words = text.bytes.split_where(byte => not byte.is_letter()).filter(word => not word.is_empty())
+  (words.first() is some(first) and first.starts_with("example"))
+    or words.any(word => word == "valid".bytes or word == "invalid".bytes)
+}
+
+// Whether the fence looks like one of rules or examples.
+pub fn needs_checking(info: Span) -> Bool {
+  is_example(info) or info.text.lower_ascii().contains("abnf")
+}
+
 // Returns the fence that `rest` begins with, if it's one that could close the block.
 fn Fence.matching_fence(self, rest: Span) -> Fence? {
   fence = try fence_of(rest)
