@@ -49,8 +49,11 @@ These hold across files, for the draft and for the rules that it needs from any 
 - Front matter has no headings. It opens with `---` on the first line, with no blank line next, and
   has to close before the first fence.
 - Lines end with LF or CR LF. A CR inside a line is a fault, so an example writes one as `\r`.
-- A fence that says what it holds counts at any indentation, and in lists and quotes. Nothing else
-  counts in indented code. A block is ignored unless its fence looks like one of rules or examples.
+- A fence that says what it holds counts at any indentation, and in lists and quotes. A block is
+  ignored unless its fence looks like one of rules or examples.
+- After such a fence of rules or examples in indented code, even a malformed one, a row with no words
+  is a fence too. That lasts over blank lines and at any depth, until a line isn't indented as code.
+  Nothing else counts in indented code, apart from a comment or an element that holds such a row.
 - An indented comment or element is code after a heading, a rule or a fence, and on the first line
   of a list item or a quote. As in CommonMark, other indented text is code straight after a comment,
   `<pre>`, `<script>`, `<style>` or `<textarea>` that's neither indented nor in other HTML.

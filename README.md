@@ -167,6 +167,9 @@ as unclosed. So that a later diagram can't close that one, a block whose opening
 is also unclosed if its closing row is inside a comment or an element that opens in the block. It
 ends where that opens. To list an unclosed tag on purpose, give the fence a word, such as `text`.
 
+In indented code, a row with no words is normally part of a diagram. But once that code has had a
+block of rules or examples, such a row counts as a fence until the code ends.
+
 A fence inside an example, a `markdown` block, a comment or an element is neither read nor reported,
 since it may be meant. So two slips together can hide a block. If an invalid example, a standard's
 example or a `markdown` block lacks its closing fence, a later stray row can close it, over any

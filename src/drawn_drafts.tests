@@ -141,10 +141,14 @@ pub fn Plan.draft(self) -> Draft {
         draft.add("This ends any list.")
         fence = fence_with(has_tildes)
 
-        // A bare row opens nothing in indented code, so the block after it is read.
+        // In indented code, a bare row opens nothing before the block, so that's read. But the row
+        // after it is a fence.
         if cover.info == "" and cover_margin is :indented | :tabbed {
           inner = margin.block(fence, content.info, content.text)
-          draft.add_read(cover_margin.block(cover.fence, "", inner), content)
+          lines = "{cover.fence}\n{inner}".replace("\n", "\n{cover_margin.rest}")
+          draft.add_read(cover_margin.first + lines, content)
+          draft.add("{cover_margin.rest}{cover.fence}^", "no closing fence")
+          draft.add("This ends the code.")
         } else {
           info = (if cover.is_on_purpose { "" } else { " ^" }) + content.info.replace("^", "")
           inner = margin.block(fence, info, content.text.replace("^", ""))

@@ -3,8 +3,13 @@
 // What a line can be inside. An item's `width` is how many columns its text is indented by.
 pub type Container = quote | item(width: Int) | code
 
-// The containers that are open, from the outermost, and which of them are quotes.
-pub type Nesting { pub readonly containers: List<Container> = [], quote_depths: List<Int> = [] }
+pub type Nesting {
+  // The containers that are open, from the outermost, and which of them are quotes.
+  pub readonly containers: List<Container> = [],
+  quote_depths: List<Int> = [],
+  // Which of them is indented code in which any fence counts.
+  fenced_code_depth: Int? = none,
+}
 
 pub fn Nesting.new() -> Nesting { Nesting {} }
 
@@ -14,6 +19,7 @@ pub fn Nesting.depth(self) -> Int { @containers.size }
 pub fn Nesting.reopen(edit self, depth: Int, opened: [Container]) {
   @containers.truncate(depth)
   @quote_depths.truncate(@quote_depths.partition_point(own => own < depth))
+  if not @has_fenced_code_within(depth) { @fenced_code_depth = none }
   for container in opened {
     if container is :quote { @quote_depths.push(@containers.size) }
     @containers.push(container)
@@ -21,6 +27,13 @@ pub fn Nesting.reopen(edit self, depth: Int, opened: [Container]) {
 }
 
 pub fn Nesting.has_code_within(self, depth: Int) -> Bool { @containers[..depth].has(:code) }
+
+// Lets any fence count until the outermost indented code ends, if any is open.
+pub fn Nesting.count_fences_in_code(edit self) { @fenced_code_depth = @containers.find(:code) }
+
+pub fn Nesting.has_fenced_code_within(self, depth: Int) -> Bool {
+  @fenced_code_depth is some(own) and own < depth
+}
 
 // Any more indentation than this makes a line code.
 pub const max_indent = 3

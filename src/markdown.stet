@@ -225,8 +225,13 @@ fn Reader.read_prose(edit self, line: Span, take margin: Margin) -> State {
 
   // Markdown opens nothing in indented code, where a row of tildes may be part of a diagram. But a
   // fence that says what it holds still counts, so that too much indentation can't hide its block.
-  if fence_of(rest) is some(fence) and not (is_code and fence.info.text.is_empty()) {
+  // After a block of rules or examples, so does any row, in case a stray one ended that early.
+  if fence_of(rest) is some(fence)
+      and (not is_code
+        or not fence.info.text.is_empty()
+        or @nesting.has_fenced_code_within(depth)) {
     @nesting.reopen(depth, opened)
+    if is_code and needs_checking(fence.info) { @nesting.count_fences_in_code() }
     return :fenced(OpenBlock { fence, indent })
   }
 
