@@ -26,7 +26,8 @@ pub fn Nesting.reopen(edit self, depth: Int, opened: [Container]) {
   }
 }
 
-pub fn Nesting.has_code_within(self, depth: Int) -> Bool { @containers[..depth].has(:code) }
+// Returns the depth of the outermost indented code, among the first `depth` containers.
+pub fn Nesting.code_within(self, depth: Int) -> Int? { @containers[..depth].find(:code) }
 
 // Lets any fence count until the outermost indented code ends, if any is open.
 pub fn Nesting.count_fences_in_code(edit self) { @fenced_code_depth = @containers.find(:code) }

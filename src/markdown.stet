@@ -1,6 +1,6 @@
 // Finds a Markdown draft's headings and fenced blocks.
 import ./faults { Fault, Note, Span }
-import ./margins { Margin, Nesting, max_indent }
+import ./margins { Container, Margin, Nesting, max_indent }
 
 pub data Block {
   // What follows the opening fence, such as "abnf".
@@ -204,6 +204,19 @@ fn is_paragraph_text(rest: Span) -> Bool {
     and hash_heading(rest) is none
 }
 
+// Markdown opens nothing in indented code, where a row of tildes may be part of a diagram. But a
+// fence that says what it holds still counts, so that too much indentation can't hide its block.
+// After a block of rules or examples, so does any row, in case a stray one ended that early.
+fn Reader.counts_in_code(self, fence: Fence, depth: Int) -> Bool {
+  not fence.info.text.is_empty() or @nesting.has_fenced_code_within(depth)
+}
+
+// Whether blanks are all that's in the margin, once the line is inside `outer_depth` containers.
+fn Reader.is_only_indented(self, outer_depth: Int, depth: Int, opened: [Container]) -> Bool {
+  not @nesting.containers[outer_depth..depth].has(:quote)
+    and opened.all(container => container == :code)
+}
+
 fn Reader.read_prose(edit self, line: Span, take margin: Margin) -> State {
   above = replace(edit @above, :other)
   if above is :other { @is_in_html = false }
@@ -221,26 +234,22 @@ fn Reader.read_prose(edit self, line: Span, take margin: Margin) -> State {
   opened = margin.open_containers()
   indent = margin.pass_blanks(max_indent)
   rest = line.from(margin.size)
-  is_code = not rest.text.is_blank() and (opened.has(:code) or @nesting.has_code_within(depth))
+  code_depth = if rest.text.is_blank() { none } else { @nesting.code_within(depth) }
+  is_code = code_depth is not none or (opened.has(:code) and not rest.text.is_blank())
 
-  // Markdown opens nothing in indented code, where a row of tildes may be part of a diagram. But a
-  // fence that says what it holds still counts, so that too much indentation can't hide its block.
-  // After a block of rules or examples, so does any row, in case a stray one ended that early.
-  if fence_of(rest) is some(fence)
-      and (not is_code
-        or not fence.info.text.is_empty()
-        or @nesting.has_fenced_code_within(depth)) {
+  if fence_of(rest) is some(fence) and (not is_code or @counts_in_code(fence, depth)) {
     @nesting.reopen(depth, opened)
     if is_code and needs_checking(fence.info) { @nesting.count_fences_in_code() }
     return :fenced(OpenBlock { fence, indent })
   }
 
   // Straight after text or HTML, no indentation makes code of a tag.
-  is_indented = above is not :other and opened.first() == :code
+  is_indented = above is not :other and (code_depth is not none or opened.first() == :code)
+  outer_depth = code_depth else depth
   is_tag = rest.text.starts_with("<")
-    and (not is_code or (is_indented and opened.all(container => container == :code)))
+    and (not is_code or (is_indented and @is_only_indented(outer_depth, depth, opened)))
   if is_tag and literal_of(rest) is some((kind, start)) {
-    @nesting.reopen(depth, if is_indented { [] } else { opened })
+    @nesting.reopen(outer_depth, if is_indented { [] } else { opened })
 
     // As in CommonMark, code may follow a comment or an element such as <pre> that stands alone.
     if kind.is_xml or is_indented { @is_in_html = true }
@@ -253,14 +262,12 @@ fn Reader.read_prose(edit self, line: Span, take margin: Margin) -> State {
   is_text = is_paragraph_text(rest)
   if above is :paragraph(_) and (is_indented or (opened.is_empty() and is_text)) {
     @above = :paragraph(line)
-  } else if is_indented and @is_in_html {
-    @nesting.reopen(depth, [])
-    @above = :html
-  } else {
-    @nesting.reopen(depth, opened)
-    if is_text and not is_code { @above = :paragraph(line) }
+    return :prose
   }
 
+  @nesting.reopen(depth, opened)
+  if is_indented and @is_in_html { @above = :html }
+  if is_text and not is_code { @above = :paragraph(line) }
   :prose
 }
 

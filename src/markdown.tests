@@ -302,25 +302,26 @@ test "HTML is read the same, however it's indented" (
 }
 
 // Lines that end with text or HTML, or else with something that indented code may follow.
-table Before    | text: Str                  | is_text: Bool {
-  words         | "a"                        | true
-  carried_on    | "a\n    b"                 | true
-  quoted        | "> a"                      | true
-  tag           | "<div>"                    | true
-  comment       | "<!-- a -->"               | true
-  pre           | "<pre>\n\n    </pre>"      | true
-  tag_after     | "<!-- a -->\n    <div>"    | true
-  words_after   | "<artwork/>\n    a"        | true
-  among_words   | "a\n    <!-- b -->\n    c" | true
-  blank         | "<div>\n"                  | false
-  blanks        | "<artwork/>\n    "         | false
-  heading       | "<div>\n# a"               | false
-  underline     | "a\n==="                   | false
-  rule          | "***"                      | false
-  fence         | "<div>\n```\n```"          | false
-  code          | "<div>\n\n    <div>"       | false
-  code_after    | "<!-- a -->\n    a"        | false
-  code_in_quote | "a\n>     b"               | false
+table Before    | text: Str                      | is_text: Bool {
+  words         | "a"                            | true
+  carried_on    | "a\n    b"                     | true
+  quoted        | "> a"                          | true
+  tag           | "<div>"                        | true
+  comment       | "<!-- a -->"                   | true
+  pre           | "<pre>\n\n    </pre>"          | true
+  tag_after     | "<!-- a -->\n    <div>"        | true
+  words_after   | "<artwork/>\n    a"            | true
+  list_after    | "<artwork/>\n    - a\n      b" | true
+  among_words   | "a\n    <!-- b -->\n    c"     | true
+  blank         | "<div>\n"                      | false
+  blanks        | "<artwork/>\n    "             | false
+  heading       | "<div>\n# a"                   | false
+  underline     | "a\n==="                       | false
+  rule          | "***"                          | false
+  fence         | "<div>\n```\n```"              | false
+  code          | "<div>\n\n    <div>"           | false
+  code_after    | "<!-- a -->\n    a"            | false
+  code_in_quote | "a\n>     b"                   | false
 }
 
 test "what's indented counts just if it follows text or HTML that isn't code" {
@@ -333,6 +334,16 @@ test "what's indented counts just if it follows text or HTML that isn't code" {
 
 test "a row with no words opens nothing if it's indented after text or HTML" {
   expect read("{each(Before.all).text}\n    ~~~\n").faults.is_empty()
+}
+
+test "a fence in an indented list has the same margin, even straight after HTML" {
+  above = each("", "<artwork/>")
+  expect blocks("{above}\n    - a\n      ~~~b\n      x\n         ~~~\n") == ["b|x"]
+}
+
+test "a tag after an indented quote mark or list marker opens nothing" {
+  marker = each(">", "-")
+  expect read("{each("a", "<artwork/>")}\n    {marker} a\n    {marker} <pre>\n").faults.is_empty()
 }
 
 table Kind   | opening: Str    | closing: Str {
