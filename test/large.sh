@@ -149,3 +149,24 @@ expect_summary '1 rule, 0 examples: 2,001 faults' $(cat options)
 # Many elements that are left open.
 { printf '~~~abnf\na = SP\n~~~\n'; repeat '<artwork\n/>\n' 100000; } > draft.md
 expect_summary '1 rule, 0 examples: 100,000 faults'
+
+# Many comments that are left open, and many indented elements.
+{ printf '~~~abnf\na = SP\n~~~\n'; repeat '<!--\n' 100000; echo '-->'; repeat '\t<pre>\n' 100000; } > draft.md
+expect_summary '1 rule, 0 examples: 199,999 faults'
+
+# Many blocks with no words that end in an element, and one with a deep list and many open elements.
+{
+  printf '~~~abnf\na = SP\n~~~\n'; repeat '~~~\n<pre>\n~~~\n</pre>\n' 100000
+  echo '~~~'; repeat '- ' 300000; echo a; repeat '\n' 300000; repeat '<pre>\n' 300000
+  printf '~~~\n</pre>\n'
+} > draft.md
+expect_summary '1 rule, 0 examples: 100,001 faults'
+
+# An odd number of rows in indented code, after its rules.
+{ printf '\t~~~abnf\n\ta = SP\n\t~~~\n'; repeat '\t~~~\n' 300001; } > draft.md
+expect_summary '1 rule, 0 examples: 1 fault'
+
+# A standard in which many rules have no `=`, and each leads to the next.
+printf '~~~abnf\na = <r0, [S]>\n~~~\n' > draft.md
+chain 100000 'r%d' | tr -d = > s.abnf
+expect_summary '1 rule, 0 examples: 100,001 faults' --with S=s.abnf
