@@ -5,11 +5,6 @@
   standard whose rules are indented, a line at the left edge takes in a following rule that doesn't
   begin with `name =` on one line. That `=` isn't taken for its own, and it gets its syntax error,
   since rule 14 outranks ignoring the errors of unused rules that have an `=`.
-- **Does the draft's `OWS` reach a list in a standard?** It doesn't, since rule 9 forbids that. A
-  list uses the rule that the name `OWS` would mean where the list is written. So a standard's lists
-  use its own, and a draft's use its base's unless it defines one with `=`.
-- **Does a list of at most one element, such as `#1x`, use `OWS`?** It's taken to mention it, as a
-  name under a count of 0 does. So that rule is reachable, and is checked if it's a standard's.
 
 ## Rules that must always hold
 These hold across files, for the draft and for the rules that it needs from any standard.
@@ -25,7 +20,7 @@ These hold across files, for the draft and for the rules that it needs from any 
    read is a fault, and so is an example whose verdict depends on a missing rule.
 6. Each fault is shown with the file, the section and the line that it's really in.
 7. A stray row of tildes or backticks never lets a draft pass with a fenced block of rules or
-   examples unchecked.
+   examples unchecked. The owner lets the exceptions under "Limits" in README.md stand.
 8. Moving an addition to a core rule to the top of a draft that has rules of its own never changes
    where messages start.
 9. A borrowed rule accepts just what it does in its own standard, whatever names other files use.
@@ -53,10 +48,11 @@ These hold across files, for the draft and for the rules that it needs from any 
   ignored unless its fence looks like one of rules or examples.
 - After such a fence of rules or examples in indented code, even a malformed one, a row with no words
   is a fence too. That lasts over blank lines and at any depth, until a line isn't indented as code.
-  Nothing else counts in indented code, apart from a comment or an element that holds such a row.
-- An indented comment or element is code after a heading, a rule or a fence, and on the first line
-  of a list item or a quote. As in CommonMark, other indented text is code straight after a comment,
-  `<pre>`, `<script>`, `<style>` or `<textarea>` that's neither indented nor in other HTML.
+  Nothing else counts in indented code, but for a comment or an element that holds the closing row of
+  a block with no words.
+- An indented comment or element is code after a heading, a horizontal rule or a fence, and on the
+  first line of a list item or a quote. As in CommonMark, other indented text is code straight after
+  a comment, `<pre>`, `<script>`, `<style>` or `<textarea>` that's neither indented nor in other HTML.
 - A tag ends at its first `>` that isn't in a quoted value, and its name may be in either case. So
   `abnf` after that `>`, or in a `<figure>` tag before it, isn't a fault.
 - An element is unclosed, and ends, at a line that opens another of its name, even one that's in a
@@ -89,9 +85,11 @@ These hold across files, for the draft and for the rules that it needs from any 
   doesn't make it reachable.
 - A rule with a syntax error still defines its name, and the names and citations in it count as
   mentioned. They aren't reported as undefined until the error is mended.
-- Each `#` count mentions its file's rule named `OWS`, in either case, if there is one. That holds
-  even in a rule with a syntax error. Changes to `SP`, `HTAB` or `WSP` don't reach a list that has
-  no such rule.
+- A list uses the rule that the name `OWS` would mean where the list is written. So a standard's lists
+  use its own, and a draft's use its base's unless it defines one with `=`.
+- Each `#` count mentions that rule, in either case, if there is one. That holds even for `#1x`, and
+  in a rule with a syntax error. Changes to `SP`, `HTAB` or `WSP` don't reach a list that has no such
+  rule.
 - Any `#` outside a string, prose or a comment is a count. So a stray one, as in `a = b # note`, gets
   the syntax error that a `*` would.
 - A list's element may match the empty text, so `1#["a"]` accepts `,a,` as its written-out form does.

@@ -158,7 +158,7 @@ isn't itself code. After a blank line, four spaces or a tab make it code, and it
 A comment is reported as unclosed, and ends, at a later line with `<!--` anywhere before its `-->`.
 So is an element, at a line that opens another of its name, however far that's indented.
 
-So two rows of tildes in a `<div>` make a fenced block, which is ignored like any other that isn't
+Two rows of tildes in a `<div>` make a fenced block, which is ignored like any other that isn't
 marked as rules or examples. A fence of rules or examples inside an ignored block is a fault, and
 isn't read. To show one on purpose, make `markdown` or `md` the first word of the outer fence.
 
@@ -170,17 +170,35 @@ ends where that opens. To list an unclosed tag on purpose, give the fence a word
 In indented code, a row with no words is normally part of a diagram. But once that code has had a
 block of rules or examples, such a row counts as a fence until the code ends.
 
-A fence inside an example, a `markdown` block, a comment or an element is neither read nor reported,
-since it may be meant. So two slips together can hide a block. If an invalid example, a standard's
-example or a `markdown` block lacks its closing fence, a later stray row can close it, over any
-blocks between. And a stray row before a listing makes its text Markdown, so that a `<!--` or a
-`<pre>` in it counts.
+## Limits
 
-One slip is enough to hide the blocks after it if:
+A fence inside an example, a `markdown` block, a comment or an element is neither read nor reported,
+since it may be meant. So a draft can still pass with something unchecked, if:
 
 - A comment is left open, and an arrow closes it, as in `client --> server`.
-- An element is left open, and its closing tag comes later with no opening tag that begins a line, as
-  in `see <pre>this</pre>`. An end tag with a blank in it, such as `</artwork >`, leaves it open.
+- An element is left open, and is closed by a later one that doesn't begin its line, as in
+  `see <pre>this</pre>`. An end tag with a blank in it, such as `</artwork >`, leaves it open.
+- An element with rules is indented as code after a blank line, even inside a `<figure>`.
+- A stray row ends a block early, and what its last row opens is closed by a row that's in no comment
+  or element. That may be a second stray row, a diagram in a `<div>`, or the end of a block whose
+  fence opens on a list item's line.
+- A stray row before a listing makes its text Markdown, so that a `<!--` or a `<pre>` in it counts.
+- An invalid example, a standard's example or a `markdown` block lacks its closing fence, and a later
+  row closes it, even one in an `<artwork>`.
+- A standard's `=/` is on the second line of an addition that's indented further than an unused rule
+  above it, and so is taken for part of that rule.
+
+And a report can be wrong in these ways:
+
+- An unused rule of a standard whose name has a `_`, such as `alpha_num`, is taken for a faulty
+  `alpha`, and so fails a draft that needs that.
+- In indented code, a row such as `~~~ ~~~~~` or `~~~~^~~` is taken for a fence that has words, and
+  fails a sound draft.
+- A `---` straight after a link's definition, a table or `</figure>` makes that line a section.
+- A line such as `/ c` that has lost its indentation gets its syntax error, but `c` may also be
+  called unreachable, and a right example wrong. A rule with a name such as `3gpp-id` does the same.
+
+REVIEWS.md has smaller gaps.
 
 ## What's proved, and what's tested
 
@@ -239,12 +257,13 @@ These are only tested:
 
 - Finding the lines, headings, fences and blocks, telling which fences are of rules, examples or
   Markdown and which are well-formed, and passing on their contents in order, with nothing added.
-- Passing over HTML, reporting elements that mention `abnf`, and that stray rows of tildes or
-  backticks don't let a faulty block pass.
+- Passing over HTML at any indentation, reporting what's left open and elements that mention `abnf`,
+  and that stray rows of tildes or backticks don't let a faulty block pass, within the limits above.
 - Reading the text of ABNF, citations and examples, where each character is in its file, and the
   table of core rules.
 - Telling where a rule ends, which rule a syntax error is in, whether a definition only restates
   another, which names it mentions, and whether it has a list and so leads to `OWS`.
+- That a standard's line that has lost its indentation is a fault, and is reported just once.
 - Reading the options, giving each label its own file, and making the one that `--extends` names
   the base.
 - That a standard's fence that's only nearly an example's hides no rules.
@@ -270,3 +289,7 @@ megabyte of JSON took 3 seconds and 1 GB. Right recursion takes quadratic time (
 of 10,000 items), and so does a repetition of a repetition, such as `*(1*ALPHA / SP)` (9 seconds for
 a word of 10,000 letters). The most ambiguous grammars take cubic time (2 seconds for 1,000
 characters), and a large count multiplies that: `*998(1*ALPHA / SP)` took 4 seconds for 500 letters.
+
+A large maximum is slow by itself if a text can be counted in many ways: `1*8000(VCHAR / pct)` took
+91 seconds for 7,800 characters of `%E3`. Memory can be quadratic too: RFC 9110's `field-value` took
+10.7 GB for 16,000 letters.
