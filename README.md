@@ -30,7 +30,8 @@ the draft to read standard input.
 ## Writing a draft
 
 Rules go in fenced blocks marked `abnf`, in the notation of RFC 5234 and RFC 7405. The core rules,
-such as `DIGIT` and `CRLF`, are built in. An example's fence says
+such as `DIGIT` and `CRLF`, are built in. A draft may replace one or add to it, which doesn't change
+the others. An example's fence says
 `example valid|invalid [RULE] [+OPTION ...]`, and without a rule it's tried on the first start rule.
 
 ````markdown
