@@ -7,3 +7,6 @@ pub fn book_of(rules: Str) -> Rulebook {
 }
 
 pub fn all_needed(book: Rulebook) -> List<Bool> { List.filled(book.rules.size, true) }
+
+// A standard, as `--with` gives it.
+pub data Given { label: Text = "S", file_name: Text = "s.abnf", text: Text }

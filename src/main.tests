@@ -1,14 +1,20 @@
 // These tests run the real main on a simulated machine.
 import server/scenarios { CommandResult, run_command, write_file }
 import ./drawn_drafts { Plan }
+import ./helpers { Given }
 
 fn with_draft(draft: Str, scene: fn()) {
-  scenarios.run(main, autostart: false, files: [("d.md", draft)], scene)
+  scenarios.run(main, autostart: false, files: [("draft.md", draft)], scene)
 }
 
-fn expect_faults(draft: Str, printed: Str) {
+// Expects the whole report, and the exit code that goes with its last line.
+fn expect_report(draft: Str, printed: Str, given: [Given] = [], options: Str = "") {
+  exit_code: u8 = if printed.ends_with("no faults") { 0 } else { 1 }
   with_draft(draft, () => {
-    expect run_command("d.md") == CommandResult { exit_code: 1, stdout: "{printed}\n" }
+    for one in given { write_file(one.file_name, one.text) }
+    labels = given.map(one => " --with {one.label}={one.file_name}").join("")
+    expect run_command("draft.md{labels} {options}")
+      == CommandResult { exit_code, stdout: "{printed}\n" }
   })
 }
 
@@ -16,7 +22,7 @@ test "a sound draft passes, from a file or from standard input" with scenarios {
   draft = "\u{feff}```abnf\r\na = b\r\n```\r\n# Later\r\n```ABNF\r\nb = DIGIT\r\n```\r\n"
   passed = CommandResult { stdout: "2 rules, 0 examples: no faults\n" }
   with_draft(draft, () => {
-    expect run_command("d.md") == passed and run_command("-", input: draft) == passed
+    expect run_command("draft.md") == passed and run_command("-", input: draft) == passed
   })
 }
 
@@ -38,17 +44,17 @@ test "faults are shown in order, each with its section and line" with scenarios 
        "/" (1*DIGIT
     ```
     """
-  expect_faults(draft, """
-    d.md:2:17: before the first section: `month` is used in `date`, but never defined
+  expect_report(draft, """
+    draft.md:2:17: before the first section: `month` is used in `date`, but never defined
         date = year "-" month
                         ^
 
-    d.md:7:3: section "2. Years": `YEAR` is defined again, differently
+    draft.md:7:3: section "2. Years": `YEAR` is defined again, differently
         > YEAR = 2DIGIT
           ^
         it's first defined (section "2. Years", line 6)
 
-    d.md:14:16: section "3 Days": expected `)`, but the rule ends here
+    draft.md:14:16: section "3 Days": expected `)`, but the rule ends here
            "/" (1*DIGIT
                        ^
 
@@ -59,13 +65,13 @@ test "faults are shown in order, each with its section and line" with scenarios 
 fn expect_known_faults(plan: Plan) {
   draft = plan.draft()
   with_draft(plan.text(), () => {
-    run = run_command("d.md")
+    run = run_command("draft.md")
     expect run.exit_code == (if draft.faults.is_empty() { 0 } else { 1 }) and run.stderr == ""
 
-    titles = run.stdout.lines().filter(line => line.starts_with("d.md:"))
+    titles = run.stdout.lines().filter(line => line.starts_with("draft.md:"))
     expect titles.size == draft.faults.size
     for number, fault in draft.faults {
-      expect titles[number].starts_with("d.md:{fault.place}")
+      expect titles[number].starts_with("draft.md:{fault.place}")
       expect titles[number].contains(fault.words)
     }
 
@@ -87,24 +93,24 @@ test "each kind of fault is placed rightly in each margin" with scenarios {
 test "dead rules are faults, and --start says what's reachable" with scenarios {
   with_draft("# Lists\n```abnf\nitem = ALPHA\nlist = item list\n```", () => {
     unreachable = """
-      d.md:4:1: section "Lists": `list` can't be reached from `item`
+      draft.md:4:1: section "Lists": `list` can't be reached from `item`
           list = item list
           ^
       """
     endless = """
-      d.md:4:1: section "Lists": `list` can never finish, whichever alternative is taken
+      draft.md:4:1: section "Lists": `list` can never finish, whichever alternative is taken
           list = item list
           ^
           it needs itself again (section "Lists", line 4)
       """
-    expect run_command("d.md") == CommandResult {
+    expect run_command("draft.md") == CommandResult {
       exit_code: 1,
       stdout: "{unreachable}\n\n{endless}\n\n2 rules, 0 examples: 2 faults\n",
     }
 
-    expect run_command(each("d.md --start LIST", "-s item -s list d.md"))
+    expect run_command(each("draft.md --start LIST", "-s item -s list draft.md"))
       == CommandResult { exit_code: 1, stdout: "{endless}\n\n2 rules, 0 examples: 1 fault\n" }
-    expect run_command("d.md --start lost") == CommandResult {
+    expect run_command("draft.md --start lost") == CommandResult {
       exit_code: 2,
       stderr: "draftcheck: --start: the draft has no rule named lost\n",
     }
@@ -132,18 +138,18 @@ test "examples that disagree with their marks are faults" with scenarios {
     number = 1*3DIGIT
     ```
     """
-  expect_faults(draft, """
-    d.md:4:6: section "1. Examples": this example is marked valid, but `lines` rejects it at character 14, "x"
+  expect_report(draft, """
+    draft.md:4:6: section "1. Examples": this example is marked valid, but `lines` rejects it at character 14, "x"
         née 1x
              ^
         expected CRLF in `lines` (section "2. Syntax", line 16)
         expected DIGIT in `number` (section "2. Syntax", line 17)
 
-    d.md:7:1: section "1. Examples": this example is marked invalid, but `number` accepts it
+    draft.md:7:1: section "1. Examples": this example is marked invalid, but `number` accepts it
         007
         ^
 
-    d.md:10:18: section "1. Examples": this example is of `numbr`, which the draft never defines
+    draft.md:10:18: section "1. Examples": this example is of `numbr`, which the draft never defines
         ```example valid numbr +each-line
                          ^
 
@@ -155,22 +161,22 @@ test "--verbose shows where an invalid example was rejected" with scenarios {
   with_draft("# A\n```abnf\na = 2DIGIT\n```\n```example invalid\n1\n```", () => {
     summary = "1 rule, 1 example: no faults\n"
     account = """
-      d.md:6:2: section "A": this example is marked invalid, and `a` rejects it at its end
+      draft.md:6:2: section "A": this example is marked invalid, and `a` rejects it at its end
           1
            ^
           expected DIGIT in `a` (section "A", line 3)
       """
-    expect run_command("d.md") == CommandResult { stdout: summary }
-    expect run_command(each("d.md --verbose", "-v d.md -v"))
+    expect run_command("draft.md") == CommandResult { stdout: summary }
+    expect run_command(each("draft.md --verbose", "-v draft.md -v"))
       == CommandResult { stdout: "{account}\n\n{summary}" }
   })
 }
 
 test "a draft with no rules doesn't pass" with scenarios {
-  expect_faults(
+  expect_report(
     "",
     """
-      d.md:1:1: before the first section: the draft has no rules in a block that's marked abnf
+      draft.md:1:1: before the first section: the draft has no rules in a block that's marked abnf
 
           ^
 
@@ -181,10 +187,10 @@ test "a draft with no rules doesn't pass" with scenarios {
 
 test "a long line is cut around the mark, and control characters are hidden" with scenarios {
   padding = "SP ".repeat(30)
-  expect_faults(
+  expect_report(
     "# \u{1b}[2J\n```abnf\na = {padding}b\t{padding}\n```",
     """
-      d.md:3:95: section "�[2J": `b` is used in `a`, but never defined
+      draft.md:3:95: section "�[2J": `b` is used in `a`, but never defined
           ...{"SP ".repeat(20)}b {"SP ".repeat(19)}S...
              {"   ".repeat(20)}^
 
@@ -196,7 +202,7 @@ test "a long line is cut around the mark, and control characters are hidden" wit
 test "a long line is cut by characters, however many bytes they take" with scenarios {
   draft = "```abnf\na = *%x10000\n```\n```example valid\n{"\u{10000}".repeat(99)}{"\u{10001}".repeat(99)}\n```"
   with_draft(draft, () => {
-    expect run_command("d.md").stdout.lines()[1]
+    expect run_command("draft.md").stdout.lines()[1]
       == "    ...{"\u{10000}".repeat(60)}{"\u{10001}".repeat(60)}..."
   })
 }
@@ -220,8 +226,8 @@ const wrong_example = "```example valid\ny\n```\n"
 
 test "a diagram in <artwork> hides no example, and has no headings" with scenarios {
   diagram = "<artwork>\n# x\n~~~~~~\n</artwork>\n"
-  expect_faults(after_one_rule("{diagram}\n{wrong_example}\n{diagram}"), """
-    d.md:13:1: section "One": this example is marked valid, but `a` rejects it at character 1, "y"
+  expect_report(after_one_rule("{diagram}\n{wrong_example}\n{diagram}"), """
+    draft.md:13:1: section "One": this example is marked valid, but `a` rejects it at character 1, "y"
         y
         ^
         expected "x" in `a` (section "One", line 4)
@@ -233,13 +239,13 @@ test "a diagram in <artwork> hides no example, and has no headings" with scenari
 test "a diagram may follow <figure> or close itself, but has to be closed" with scenarios {
   figure = "<figure anchor=\"f\"><artwork><![CDATA[\n~~~~~~\n]]></artwork></figure>\n"
   text = "{figure}\n<artwork src=\"a.svg\"/>\n\n{wrong_example}\n{figure}\n<sourcecode>"
-  expect_faults(after_one_rule(text), """
-    d.md:14:1: section "One": this example is marked valid, but `a` rejects it at character 1, "y"
+  expect_report(after_one_rule(text), """
+    draft.md:14:1: section "One": this example is marked valid, but `a` rejects it at character 1, "y"
         y
         ^
         expected "x" in `a` (section "One", line 4)
 
-    d.md:21:1: section "One": this element has no closing </sourcecode>
+    draft.md:21:1: section "One": this element has no closing </sourcecode>
         <sourcecode>
         ^
 
@@ -249,8 +255,8 @@ test "a diagram may follow <figure> or close itself, but has to be closed" with 
 
 test "an <artwork> whose /> is on its second line hides no example silently" with scenarios {
   text = "<artwork src=\"a.svg\"\n  alt=\"x\"/>\n\n{wrong_example}\n<artwork>\nhi\n</artwork>"
-  expect_faults(after_one_rule(text), """
-    d.md:7:1: section "One": this element has no closing </artwork>
+  expect_report(after_one_rule(text), """
+    draft.md:7:1: section "One": this element has no closing </artwork>
         <artwork src="a.svg"
         ^
 
@@ -260,8 +266,8 @@ test "an <artwork> whose /> is on its second line hides no example silently" wit
 
 test "an example between two rows of tildes in other HTML is a fault" with scenarios {
   diagram = "<div>\n~~~~~~\n</div>\n"
-  expect_faults(after_one_rule("{diagram}\n{wrong_example}\n{diagram}"), """
-    d.md:11:4: section "One": this block isn't checked: it's inside another block
+  expect_report(after_one_rule("{diagram}\n{wrong_example}\n{diagram}"), """
+    draft.md:11:4: section "One": this block isn't checked: it's inside another block
         ```example valid
            ^
         the outer block opens (section "One", line 8)
@@ -271,14 +277,15 @@ test "an example between two rows of tildes in other HTML is a fault" with scena
 }
 
 test "a block that's marked markdown may show an example" with scenarios {
-  with_draft(after_one_rule("````markdown\n{wrong_example}\n````"), () => {
-    expect run_command("d.md") == CommandResult { stdout: "1 rule, 0 examples: no faults\n" }
-  })
+  expect_report(
+    after_one_rule("````markdown\n{wrong_example}\n````"),
+    "1 rule, 0 examples: no faults",
+  )
 }
 
 test "rules in an element are a fault, and aren't read" with scenarios {
-  expect_faults(after_one_rule("<sourcecode type=\"abnf\">\nb = nope\n</sourcecode>"), """
-    d.md:7:1: section "One": this element isn't checked: rules go in a fenced block that's marked abnf
+  expect_report(after_one_rule("<sourcecode type=\"abnf\">\nb = nope\n</sourcecode>"), """
+    draft.md:7:1: section "One": this element isn't checked: rules go in a fenced block that's marked abnf
         <sourcecode type="abnf">
         ^
 
@@ -288,35 +295,20 @@ test "rules in an element are a fault, and aren't read" with scenarios {
 
 test "messages don't start from a core rule that's only added to" with scenarios {
   rules = "# One\n\n```abnf\nWSP =/ %x0B\na = \"x\" WSP \"y\"\n```\n"
-  with_draft("{rules}\n```example valid\nx y\n```\n", () => {
-    expect run_command("d.md") == CommandResult { stdout: "2 rules, 1 example: no faults\n" }
-  })
+  expect_report("{rules}\n```example valid\nx y\n```\n", "2 rules, 1 example: no faults")
 }
 
 test "a core rule that's passed over still has to be reachable" with scenarios {
-  expect_faults(
+  expect_report(
     "# One\n\n```abnf\nWSP =/ %x0B\na = \"x\"\n```\n",
     """
-      d.md:4:1: section "One": `WSP` can't be reached from `a`
+      draft.md:4:1: section "One": `WSP` can't be reached from `a`
           WSP =/ %x0B
           ^
 
       2 rules, 0 examples: 1 fault
       """,
   )
-}
-
-// Writes the files, and runs the command on them.
-fn run_on(files: [(Text, Text)], arguments: Str) -> CommandResult {
-  for (name, text) in files { write_file(name, text) }
-  run_command(arguments)
-}
-
-fn expect_report(files: [(Text, Text)], arguments: Str, printed: Str) {
-  exit_code: u8 = if printed.ends_with("no faults") { 0 } else { 1 }
-  with_draft("", () => {
-    expect run_on(files, arguments) == CommandResult { exit_code, stdout: "{printed}\n" }
-  })
 }
 
 test "a standard that can't be used ends with 2, and is named" with scenarios {
@@ -338,70 +330,77 @@ test "a standard that can't be used ends with 2, and is named" with scenarios {
   )
   with_draft(after_one_rule(""), () => {
     write_file("latin1.md", concat(["a\ncaf", [u8(0xE9)]]))
-    files: List<(Text, Text)> = [("s.abnf", "a = SP"), ("s.md", "a = SP"), ("empty.abnf", "; a")]
-    expect run_on(files, "d.md {arguments}")
+    write_file("s.abnf", "a = SP")
+    write_file("s.md", "a = SP")
+    write_file("empty.abnf", "; a")
+    expect run_command("draft.md {arguments}")
       == CommandResult { exit_code: 2, stderr: "draftcheck: {message}\n" }
   })
 }
 
 test "faults in reading come under each file, in the order given" with scenarios {
-  files: List<(Text, Text)> = [
-    ("d.md", "# One\n```abnf\na = SP\n```\n```"),
-    ("z.md", "\u{feff}<!-- é -->\n> ```x\n\n# Two\n```abnf\nb = @c\n= d\n```"),
-    ("a=b.abnf", "\u{feff}= e\r\nf = SP"),
-  ]
-  expect_report(
-    files,
-    "--with Z=z.md d.md --with A=a=b.abnf",
-    """
-      d.md:5:4: section "One": this block has no closing fence
-          ```
+  printed = """
+    draft.md:5:4: section "One": this block has no closing fence
+        ```
+           ^
+
+    z.md:2:6: before the first section: this block has no closing fence
+        > ```x
              ^
+        its list, quote or indentation has ended (before the first section, line 3)
 
-      z.md:2:6: before the first section: this block has no closing fence
-          > ```x
-               ^
-          its list, quote or indentation has ended (before the first section, line 3)
+    z.md:7:1: section "Two": expected a rule's name, but found `=`
+        = d
+        ^
 
-      z.md:7:1: section "Two": expected a rule's name, but found `=`
-          = d
-          ^
+    a=b.abnf:1:1: expected a rule's name, but found `=`
+        = e
+        ^
 
-      a=b.abnf:1:1: expected a rule's name, but found `=`
-          = e
-          ^
-
-      1 rule, 0 examples: 4 faults
-      """,
-  )
+    1 rule, 0 examples: 4 faults
+    """
+  with_draft("# One\n```abnf\na = SP\n```\n```", () => {
+    write_file("z.md", "\u{feff}<!-- é -->\n> ```x\n\n# Two\n```abnf\nb = @c\n= d\n```")
+    write_file("a=b.abnf", "\u{feff}= e\r\nf = SP")
+    expect run_command("--with Z=z.md draft.md --with A=a=b.abnf")
+      == CommandResult { exit_code: 1, stdout: "{printed}\n" }
+  })
 }
 
-const uri = """
-  ; From the URI standard.
-  URI  = scheme ":" host
-  host = 1*(ALPHA / ".")
+const uri = Given {
+  label: "URI",
+  file_name: "uri.abnf",
+  text: """
+    ; From the URI standard.
+    URI  = scheme ":" host
+    host = 1*(ALPHA / ".")
 
-  """
+    """,
+}
 
-const http = """
-  # 4.1. URIs
+const http = Given {
+  label: "HTTP",
+  file_name: "http.md",
+  text: """
+    # 4.1. URIs
 
-  ```abnf
-  uri-host = <host, see [URI], Section 3.2.2> [":" 1*DIGIT]
-  Accept   = #media-range
-  ```
+    ```abnf
+    uri-host = <host, see [URI], Section 3.2.2> [":" 1*DIGIT]
+    Accept   = #media-range
+    ```
 
-  # 5.6.2. Tokens
+    # 5.6.2. Tokens
 
-  ```abnf
-  token = 1*ALPHA
-  ```
+    ```abnf
+    token = 1*ALPHA
+    ```
 
-  ```example valid token
-  123
-  ```
+    ```example valid token
+    123
+    ```
 
-  """
+    """,
+}
 
 const links = """
   # 1. Links
@@ -416,21 +415,18 @@ const links = """
 
   """
 
-fn expect_links_report(examples: Str, printed: Str) {
-  files: List<(Text, Text)> = [("draft.md", links + examples), ("http.md", http), ("uri.abnf", uri)]
-  expect_report(files, "draft.md --with HTTP=http.md --with URI=uri.abnf", printed)
-}
-
 test "a draft may cite rules, and the rest of their standards is ignored" with scenarios {
-  expect_links_report(
-    "```example valid\nnext=a.example:80;backup\n```\n\n```example invalid\nnext=a.example;other\n```\n",
+  expect_report(
+    links
+      + "```example valid\nnext=a.example:80;backup\n```\n\n```example invalid\nnext=a.example;other\n```\n",
     "4 rules, 2 examples: no faults",
+    [http, uri],
   )
 }
 
 test "a note about another file names it" with scenarios {
-  expect_links_report(
-    "```example valid\nnext=a_b\n```\n",
+  expect_report(
+    links + "```example valid\nnext=a_b\n```\n",
     """
       draft.md:11:7: section "1. Links": this example is marked valid, but `link` rejects it at character 7, "_"
           next=a_b
@@ -442,6 +438,7 @@ test "a note about another file names it" with scenarios {
 
       4 rules, 1 example: 1 fault
       """,
+    [http, uri],
   )
 }
 
@@ -457,8 +454,7 @@ test "a citation needs a given label, and a sound rule of that name" with scenar
 
     """
   expect_report(
-    [("draft.md", draft), ("uri.abnf", uri)],
-    "draft.md --with URI=uri.abnf",
+    draft,
     """
       draft.md:5:5: section "One": `b` is incomplete: [URI] has no rule named `hots`
           b = <hots, see [URI]>
@@ -474,18 +470,20 @@ test "a citation needs a given label, and a sound rule of that name" with scenar
 
       3 rules, 0 examples: 3 faults
       """,
+    [uri],
   )
 }
 
 test "standards may cite each other in a circle" with scenarios {
-  files: List<(Text, Text)> = [
-    ("draft.md", "# One\n\n```abnf\na = \"x\" / <p, see [P]>\n```\n\n```example valid\nx\n```\n"),
-    ("p.abnf", "p = r \"1\"\nr = <q, see [Q]>\n"),
-    ("q.md", "# Loops\n\n```abnf\nq = <p, see [P]> \"2\"\n```\n"),
-  ]
+  p = Given { label: "P", file_name: "p.abnf", text: "p = r \"1\"\nr = <q, see [Q]>\n" }
+  q = Given {
+    label: "Q",
+    file_name: "q.md",
+    text: "# Loops\n\n```abnf\nq = <p, see [P]> \"2\"\n```\n",
+  }
+
   expect_report(
-    files,
-    "draft.md --with Q=q.md --with P=p.abnf",
+    "# One\n\n```abnf\na = \"x\" / <p, see [P]>\n```\n\n```example valid\nx\n```\n",
     """
       q.md:4:1: section "Loops": `q` can never finish, whichever alternative is taken
           q = <p, see [P]> "2"
@@ -504,25 +502,22 @@ test "standards may cite each other in a circle" with scenarios {
 
       1 rule, 1 example: 3 faults
       """,
+    [q, p],
   )
 }
 
-const imap = """
-  command        = tag SP command-select CRLF
-  command-select = "CLOSE" / copy
-  copy           = "COPY" SP mailbox
-  mailbox        = 1*ALPHA
-  tag            = 1*(ALPHA / DIGIT)
-  capability     = "IMAP4rev1"
+const imap = Given {
+  label: "IMAP",
+  file_name: "imap.abnf",
+  text: """
+    command        = tag SP command-select CRLF
+    command-select = "CLOSE" / copy
+    copy           = "COPY" SP mailbox
+    mailbox        = 1*ALPHA
+    tag            = 1*(ALPHA / DIGIT)
+    capability     = "IMAP4rev1"
 
-  """
-
-fn expect_extension_report(draft: Str, printed: Str) {
-  expect_report(
-    [("draft.md", draft), ("imap.abnf", imap)],
-    "draft.md --with IMAP=imap.abnf --extends IMAP",
-    printed,
-  )
+    """,
 }
 
 test "a draft may use its base's rules, and add to them" with scenarios {
@@ -549,7 +544,7 @@ test "a draft may use its base's rules, and add to them" with scenarios {
     ```
 
     """
-  expect_extension_report(draft, "3 rules, 4 examples: no faults")
+  expect_report(draft, "3 rules, 4 examples: no faults", [imap], "--extends IMAP")
 }
 
 test "a draft's own rule doesn't replace its base's" with scenarios {
@@ -570,7 +565,7 @@ test "a draft's own rule doesn't replace its base's" with scenarios {
     ```
 
     """
-  expect_extension_report(draft, """
+  printed = """
     draft.md:8:1: section "Syntax": `spare` can't be reached from `capability`
         spare          = "x"
         ^
@@ -581,19 +576,15 @@ test "a draft's own rule doesn't replace its base's" with scenarios {
         expected ALPHA in `mailbox` (imap.abnf, line 4)
 
     5 rules, 2 examples: 2 faults
-    """)
+    """
+  expect_report(draft, printed, [imap], "--extends IMAP")
 }
 
 test "notes are in the order of the files, and a base's rule is shown in the base" with scenarios {
-  files: List<(Text, Text)> = [
-    ("d.md", "```abnf\nc =/ own\nu =/ SP\nown = c / b\n```"),
-    ("s.abnf", "b = c\nc = own / b\nU =/ LF\nown = b"),
-  ]
   expect_report(
-    files,
-    "d.md --with S=s.abnf --extends s",
+    "```abnf\nc =/ own\nu =/ SP\nown = c / b\n```",
     """
-      d.md:4:1: before the first section: `own` can never finish, whichever alternative is taken
+      draft.md:4:1: before the first section: `own` can never finish, whichever alternative is taken
           own = c / b
           ^
           it needs `b` (s.abnf, line 1)
@@ -607,7 +598,7 @@ test "notes are in the order of the files, and a base's rule is shown in the bas
       s.abnf:2:1: `c` can never finish, whichever alternative is taken
           c = own / b
           ^
-          it needs `own` (d.md, before the first section, line 4)
+          it needs `own` (draft.md, before the first section, line 4)
           it needs `b` (line 1)
           it needs `own` (line 4)
 
@@ -622,11 +613,9 @@ test "notes are in the order of the files, and a base's rule is shown in the bas
 
       3 rules, 0 examples: 5 faults
       """,
+    [Given { text: "b = c\nc = own / b\nU =/ LF\nown = b" }],
+    "--extends s",
   )
-}
-
-fn expect_draft_report(draft: Str, printed: Str) {
-  expect_report([("draft.md", draft)], "draft.md", printed)
 }
 
 test "a list has no spare commas, and no blanks at its ends" with scenarios {
@@ -654,7 +643,7 @@ test "a list has no spare commas, and no blanks at its ends" with scenarios {
     ```
 
     """
-  expect_draft_report(draft, "2 rules, 9 examples: no faults")
+  expect_report(draft, "2 rules, 9 examples: no faults")
 }
 
 test "a list expects OWS or a comma between its elements" with scenarios {
@@ -673,7 +662,7 @@ test "a list expects OWS or a comma between its elements" with scenarios {
     ```
 
     """
-  expect_draft_report(draft, """
+  expect_report(draft, """
     draft.md:9:3: section "One": this example is marked valid, but `list` rejects it at character 3, "b"
         a b
           ^
@@ -713,7 +702,7 @@ test "a list's numbers count its elements" with scenarios {
     ```
 
     """
-  expect_draft_report(draft, """
+  expect_report(draft, """
     draft.md:10:4: section "One": this example is marked valid, but `a` rejects it at its end
         ()x
            ^
@@ -744,7 +733,7 @@ test "a list has a repetition's syntax errors, and doesn't define OWS" with scen
     ```
 
     """
-  expect_draft_report(draft, """
+  expect_report(draft, """
     draft.md:4:9: section "One": `OWS` is used in `a`, but never defined
         a = b c OWS
                 ^
@@ -780,11 +769,9 @@ test "a list's element may be a citation" with scenarios {
     ```
 
     """
-  expect_report(
-    [("draft.md", draft), ("http.abnf", "token = 1*ALPHA\n")],
-    "draft.md --with HTTP=http.abnf",
-    "1 rule, 4 examples: no faults",
-  )
+  expect_report(draft, "1 rule, 4 examples: no faults", [
+    Given { label: "HTTP", file_name: "http.abnf", text: "token = 1*ALPHA\n" },
+  ])
 }
 
 test "lists use the draft's own OWS, which is shown as any rule is" with scenarios {
@@ -802,7 +789,7 @@ test "lists use the draft's own OWS, which is shown as any rule is" with scenari
     ```
 
     """
-  expect_draft_report(draft, """
+  expect_report(draft, """
     draft.md:10:6: section "One": this example is marked valid, but `field` rejects it at character 6, %x09
         F: 1,\\t2
              ^
@@ -816,10 +803,9 @@ test "lists use the draft's own OWS, which is shown as any rule is" with scenari
 test "what a standard's list expects is shown in that standard" with scenarios {
   draft = "```abnf\na = <b, [S]> OWS\nOWS = %x5F\n```\n```example valid\n1;\n```"
   expect_report(
-    [("d.md", draft), ("s.abnf", "; s\nb = 1#DIGIT")],
-    "d.md --with S=s.abnf",
+    draft,
     """
-      d.md:6:2: before the first section: this example is marked valid, but `a` rejects it at character 2, ";"
+      draft.md:6:2: before the first section: this example is marked valid, but `a` rejects it at character 2, ";"
           1;
            ^
           expected %x5F in `OWS` (before the first section, line 3)
@@ -827,6 +813,7 @@ test "what a standard's list expects is shown in that standard" with scenarios {
 
       2 rules, 1 example: 1 fault
       """,
+    [Given { text: "; s\nb = 1#DIGIT" }],
   )
 }
 
@@ -839,7 +826,7 @@ test "rules in an element that's indented after <figure> are a fault" with scena
         </sourcecode>
     </figure>
     """
-  expect_draft_report(after_one_rule(figure), """
+  expect_report(after_one_rule(figure), """
     draft.md:9:5: section "One": this element isn't checked: rules go in a fenced block that's marked abnf
             <sourcecode type="abnf">
             ^
@@ -867,7 +854,7 @@ test "an indented diagram is passed over, but is code after a blank line" with s
     y
     ```
     """
-  expect_draft_report(after_one_rule(text), """
+  expect_report(after_one_rule(text), """
     draft.md:21:1: section "One": this example is marked valid, but `a` rejects it at character 1, "y"
         y
         ^
@@ -880,7 +867,7 @@ test "an indented diagram is passed over, but is code after a blank line" with s
 test "an open comment or <pre> isn't closed by the end of a later one" with scenarios {
   comments = "<!-- todo\n\n{wrong_example}\nSome text. <!-- a note -->\n"
   elements = "<pre>\nhi\n\n{wrong_example}\n<div>\n    <pre>\nhi\n    </pre>\n</div>"
-  expect_draft_report(after_one_rule("{comments}\n{elements}"), """
+  expect_report(after_one_rule("{comments}\n{elements}"), """
     draft.md:7:1: section "One": this comment has no closing -->
         <!-- todo
         ^
@@ -905,8 +892,7 @@ test "a line of a standard that has lost its indentation is a fault" with scenar
 
     """
   expect_report(
-    [("draft.md", draft), ("s.abnf", standard)],
-    "draft.md --with S=s.abnf",
+    draft,
     """
       s.abnf:2:7: expected `=` or `=/`, but found `CRLF`
           DIGIT CRLF
@@ -918,13 +904,14 @@ test "a line of a standard that has lost its indentation is a fault" with scenar
 
       1 rule, 1 example: 2 faults
       """,
+    [Given { text: standard }],
   )
 }
 
 test "a diagram's row of tildes doesn't close the block that a stray row left open" with scenarios {
   example = "~~~example valid +each-line\nx\n~~~\ny\n~~~\n"
   diagram = "<artwork>\nclient\n~~~~~~\nserver\n</artwork>"
-  expect_draft_report(after_one_rule("{example}\n{diagram}"), """
+  expect_report(after_one_rule("{example}\n{diagram}"), """
     draft.md:11:4: section "One": this block has no closing fence
         ~~~
            ^
@@ -935,7 +922,7 @@ test "a diagram's row of tildes doesn't close the block that a stray row left op
 
 test "a stray row in an indented example leaves its last row unclosed" with scenarios {
   example = "    ~~~example valid +each-line\n    x\n    ~~~\n    y\n    ~~~"
-  expect_draft_report(after_one_rule(example), """
+  expect_report(after_one_rule(example), """
     draft.md:11:8: section "One": this block has no closing fence
             ~~~
                ^
@@ -970,5 +957,5 @@ test "a sound draft may have listings, comments and indented diagrams" with scen
         client
         ~~~~~~
     """
-  expect_draft_report(after_one_rule(text), "1 rule, 1 example: no faults")
+  expect_report(after_one_rule(text), "1 rule, 1 example: no faults")
 }
