@@ -18,6 +18,13 @@ fn expect_report(draft: Str, printed: Str, given: [Given] = [], options: Str = "
   })
 }
 
+// The text begins on line 7.
+fn after_one_rule(text: Str) -> Text { "# One\n\n```abnf\na = \"x\"\n```\n\n{text}\n" }
+
+const wrong_example = "```example valid\ny\n```\n"
+
+// --- Reading the files ---
+
 test "a sound draft passes, from a file or from standard input" with scenarios {
   draft = "\u{feff}```abnf\r\na = b\r\n```\r\n# Later\r\n```ABNF\r\nb = DIGIT\r\n```\r\n"
   passed = CommandResult { stdout: "2 rules, 0 examples: no faults\n" }
@@ -25,6 +32,60 @@ test "a sound draft passes, from a file or from standard input" with scenarios {
     expect run_command("draft.md") == passed and run_command("-", input: draft) == passed
   })
 }
+
+test "a draft that can't be read ends with 2" with scenarios {
+  with_draft("", () => {
+    expect run_command("x")
+      == CommandResult { exit_code: 2, stderr: "draftcheck: \"x\": no such file or folder\n" }
+
+    write_file("latin1.md", concat(["a\ncaf", [u8(0xE9)]]))
+    expect run_command("latin1.md")
+      == CommandResult { exit_code: 2, stderr: "draftcheck: line 2 isn't UTF-8\n" }
+    expect run_command("").exit_code == 2
+  })
+}
+
+test "a standard that can't be used ends with 2, and is named" with scenarios {
+  (arguments, message) = each(
+    ("--with s.abnf", "--with takes LABEL=FILE, and not s.abnf"),
+    ("--with=S=", `--with takes LABEL=FILE, and not "S="`),
+    ("--with S=s.abnf --with =s.abnf -v", `--with takes LABEL=FILE, and not "=s.abnf"`),
+    ("--with Uri=s.abnf --with uRI=s.abnf", "--with: the label uRI is given twice"),
+    ("--with IMAP=s.abnf --extends SMTP", "--extends: no standard is given with the label SMTP"),
+    ("--extends S", "--extends: no standard is given with the label S"),
+    (
+      "--with S=s.abnf --with T=s.abnf --extends S --extends T",
+      "--extends was given twice (see --help)",
+    ),
+    ("--with S=x.md", `"x.md": no such file or folder`),
+    ("--with S=latin1.md", "latin1.md: line 2 isn't UTF-8"),
+    ("--with S=s.md", "s.md: this standard has no rules"),
+    ("--with S=empty.abnf", "empty.abnf: this standard has no rules"),
+  )
+  with_draft(after_one_rule(""), () => {
+    write_file("latin1.md", concat(["a\ncaf", [u8(0xE9)]]))
+    write_file("s.abnf", "a = SP")
+    write_file("s.md", "a = SP")
+    write_file("empty.abnf", "; a")
+    expect run_command("draft.md {arguments}")
+      == CommandResult { exit_code: 2, stderr: "draftcheck: {message}\n" }
+  })
+}
+
+test "a draft with no rules doesn't pass" with scenarios {
+  expect_report(
+    "",
+    """
+      draft.md:1:1: before the first section: the draft has no rules in a block that's marked abnf
+
+          ^
+
+      0 rules, 0 examples: 1 fault
+      """,
+  )
+}
+
+// --- The form of the report ---
 
 test "faults are shown in order, each with its section and line" with scenarios {
   draft = """
@@ -90,6 +151,30 @@ test "each kind of fault is placed rightly in each margin" with scenarios {
   expect_known_faults(Plan { ..drawn_drafts.full_plan(), has_crlf: each(false, true) })
 }
 
+test "a long line is cut around the mark, and control characters are hidden" with scenarios {
+  padding = "SP ".repeat(30)
+  expect_report(
+    "# \u{1b}[2J\n```abnf\na = {padding}b\t{padding}\n```",
+    """
+      draft.md:3:95: section "�[2J": `b` is used in `a`, but never defined
+          ...{"SP ".repeat(20)}b {"SP ".repeat(19)}S...
+             {"   ".repeat(20)}^
+
+      1 rule, 0 examples: 1 fault
+      """,
+  )
+}
+
+test "a long line is cut by characters, however many bytes they take" with scenarios {
+  draft = "```abnf\na = *%x10000\n```\n```example valid\n{"\u{10000}".repeat(99)}{"\u{10001}".repeat(99)}\n```"
+  with_draft(draft, () => {
+    expect run_command("draft.md").stdout.lines()[1]
+      == "    ...{"\u{10000}".repeat(60)}{"\u{10001}".repeat(60)}..."
+  })
+}
+
+// --- Rules and starts ---
+
 test "dead rules are faults, and --start says what's reachable" with scenarios {
   with_draft("# Lists\n```abnf\nitem = ALPHA\nlist = item list\n```", () => {
     unreachable = """
@@ -116,6 +201,26 @@ test "dead rules are faults, and --start says what's reachable" with scenarios {
     }
   })
 }
+
+test "messages don't start from a core rule that's only added to" with scenarios {
+  rules = "# One\n\n```abnf\nWSP =/ %x0B\na = \"x\" WSP \"y\"\n```\n"
+  expect_report("{rules}\n```example valid\nx y\n```\n", "2 rules, 1 example: no faults")
+}
+
+test "a core rule that's passed over still has to be reachable" with scenarios {
+  expect_report(
+    "# One\n\n```abnf\nWSP =/ %x0B\na = \"x\"\n```\n",
+    """
+      draft.md:4:1: section "One": `WSP` can't be reached from `a`
+          WSP =/ %x0B
+          ^
+
+      2 rules, 0 examples: 1 fault
+      """,
+  )
+}
+
+// --- Examples ---
 
 test "examples that disagree with their marks are faults" with scenarios {
   draft = """
@@ -172,200 +277,208 @@ test "--verbose shows where an invalid example was rejected" with scenarios {
   })
 }
 
-test "a draft with no rules doesn't pass" with scenarios {
-  expect_report(
-    "",
-    """
-      draft.md:1:1: before the first section: the draft has no rules in a block that's marked abnf
+// --- Lists ---
 
+test "a list has no spare commas, and no blanks at its ends" with scenarios {
+  draft = """
+    # One
+
+    ```abnf
+    Vary  = "Vary:" 1#token
+    token = 1*ALPHA
+    ```
+
+    ```example valid +each-line +escapes
+    Vary:a
+    Vary:a,bc
+    Vary:a \\t,  b, c
+    ```
+
+    ```example invalid +each-line +escapes
+    Vary:
+    Vary:a,
+    Vary:,a
+    Vary:a,,b
+    Vary: a
+    Vary:a\\x20
+    ```
+
+    """
+  expect_report(draft, "2 rules, 9 examples: no faults")
+}
+
+test "a list expects OWS or a comma between its elements" with scenarios {
+  draft = """
+    # One
+
+    ```abnf
+    list  = 1#token
+    token = 1*ALPHA
+    ```
+
+    ```example valid +each-line
+    a b
+    a,,b
+    a;b
+    ```
+
+    """
+  expect_report(draft, """
+    draft.md:9:3: section "One": this example is marked valid, but `list` rejects it at character 3, "b"
+        a b
           ^
+        expected OWS or "," in `list` (section "One", line 4)
 
-      0 rules, 0 examples: 1 fault
-      """,
-  )
-}
-
-test "a long line is cut around the mark, and control characters are hidden" with scenarios {
-  padding = "SP ".repeat(30)
-  expect_report(
-    "# \u{1b}[2J\n```abnf\na = {padding}b\t{padding}\n```",
-    """
-      draft.md:3:95: section "�[2J": `b` is used in `a`, but never defined
-          ...{"SP ".repeat(20)}b {"SP ".repeat(19)}S...
-             {"   ".repeat(20)}^
-
-      1 rule, 0 examples: 1 fault
-      """,
-  )
-}
-
-test "a long line is cut by characters, however many bytes they take" with scenarios {
-  draft = "```abnf\na = *%x10000\n```\n```example valid\n{"\u{10000}".repeat(99)}{"\u{10001}".repeat(99)}\n```"
-  with_draft(draft, () => {
-    expect run_command("draft.md").stdout.lines()[1]
-      == "    ...{"\u{10000}".repeat(60)}{"\u{10001}".repeat(60)}..."
-  })
-}
-
-test "a draft that can't be read ends with 2" with scenarios {
-  with_draft("", () => {
-    expect run_command("x")
-      == CommandResult { exit_code: 2, stderr: "draftcheck: \"x\": no such file or folder\n" }
-
-    write_file("latin1.md", concat(["a\ncaf", [u8(0xE9)]]))
-    expect run_command("latin1.md")
-      == CommandResult { exit_code: 2, stderr: "draftcheck: line 2 isn't UTF-8\n" }
-    expect run_command("").exit_code == 2
-  })
-}
-
-// The text begins on line 7.
-fn after_one_rule(text: Str) -> Text { "# One\n\n```abnf\na = \"x\"\n```\n\n{text}\n" }
-
-const wrong_example = "```example valid\ny\n```\n"
-
-test "a diagram in <artwork> hides no example, and has no headings" with scenarios {
-  diagram = "<artwork>\n# x\n~~~~~~\n</artwork>\n"
-  expect_report(after_one_rule("{diagram}\n{wrong_example}\n{diagram}"), """
-    draft.md:13:1: section "One": this example is marked valid, but `a` rejects it at character 1, "y"
-        y
-        ^
-        expected "x" in `a` (section "One", line 4)
-
-    1 rule, 1 example: 1 fault
-    """)
-}
-
-test "a diagram may follow <figure> or close itself, but has to be closed" with scenarios {
-  figure = "<figure anchor=\"f\"><artwork><![CDATA[\n~~~~~~\n]]></artwork></figure>\n"
-  text = "{figure}\n<artwork src=\"a.svg\"/>\n\n{wrong_example}\n{figure}\n<sourcecode>"
-  expect_report(after_one_rule(text), """
-    draft.md:14:1: section "One": this example is marked valid, but `a` rejects it at character 1, "y"
-        y
-        ^
-        expected "x" in `a` (section "One", line 4)
-
-    draft.md:21:1: section "One": this element has no closing </sourcecode>
-        <sourcecode>
-        ^
-
-    1 rule, 1 example: 2 faults
-    """)
-}
-
-test "an <artwork> whose /> is on its second line hides no example silently" with scenarios {
-  text = "<artwork src=\"a.svg\"\n  alt=\"x\"/>\n\n{wrong_example}\n<artwork>\nhi\n</artwork>"
-  expect_report(after_one_rule(text), """
-    draft.md:7:1: section "One": this element has no closing </artwork>
-        <artwork src="a.svg"
-        ^
-
-    1 rule, 0 examples: 1 fault
-    """)
-}
-
-test "an example between two rows of tildes in other HTML is a fault" with scenarios {
-  diagram = "<div>\n~~~~~~\n</div>\n"
-  expect_report(after_one_rule("{diagram}\n{wrong_example}\n{diagram}"), """
-    draft.md:11:4: section "One": this block isn't checked: it's inside another block
-        ```example valid
-           ^
-        the outer block opens (section "One", line 8)
-
-    1 rule, 0 examples: 1 fault
-    """)
-}
-
-test "a block that's marked markdown may show an example" with scenarios {
-  expect_report(
-    after_one_rule("````markdown\n{wrong_example}\n````"),
-    "1 rule, 0 examples: no faults",
-  )
-}
-
-test "rules in an element are a fault, and aren't read" with scenarios {
-  expect_report(after_one_rule("<sourcecode type=\"abnf\">\nb = nope\n</sourcecode>"), """
-    draft.md:7:1: section "One": this element isn't checked: rules go in a fenced block that's marked abnf
-        <sourcecode type="abnf">
-        ^
-
-    1 rule, 0 examples: 1 fault
-    """)
-}
-
-test "messages don't start from a core rule that's only added to" with scenarios {
-  rules = "# One\n\n```abnf\nWSP =/ %x0B\na = \"x\" WSP \"y\"\n```\n"
-  expect_report("{rules}\n```example valid\nx y\n```\n", "2 rules, 1 example: no faults")
-}
-
-test "a core rule that's passed over still has to be reachable" with scenarios {
-  expect_report(
-    "# One\n\n```abnf\nWSP =/ %x0B\na = \"x\"\n```\n",
-    """
-      draft.md:4:1: section "One": `WSP` can't be reached from `a`
-          WSP =/ %x0B
+    draft.md:10:3: section "One": this example is marked valid, but `list` rejects it at character 3, ","
+        a,,b
           ^
+        expected OWS in `list` (section "One", line 4)
+        expected ALPHA in `token` (section "One", line 5)
 
-      2 rules, 0 examples: 1 fault
-      """,
-  )
+    draft.md:11:2: section "One": this example is marked valid, but `list` rejects it at character 2, ";"
+        a;b
+         ^
+        expected OWS or "," in `list` (section "One", line 4)
+        expected ALPHA in `token` (section "One", line 5)
+        expected the example to end, after a whole `list` (section "One", line 4)
+
+    2 rules, 3 examples: 3 faults
+    """)
 }
 
-test "a standard that can't be used ends with 2, and is named" with scenarios {
-  (arguments, message) = each(
-    ("--with s.abnf", "--with takes LABEL=FILE, and not s.abnf"),
-    ("--with=S=", `--with takes LABEL=FILE, and not "S="`),
-    ("--with S=s.abnf --with =s.abnf -v", `--with takes LABEL=FILE, and not "=s.abnf"`),
-    ("--with Uri=s.abnf --with uRI=s.abnf", "--with: the label uRI is given twice"),
-    ("--with IMAP=s.abnf --extends SMTP", "--extends: no standard is given with the label SMTP"),
-    ("--extends S", "--extends: no standard is given with the label S"),
-    (
-      "--with S=s.abnf --with T=s.abnf --extends S --extends T",
-      "--extends was given twice (see --help)",
-    ),
-    ("--with S=x.md", `"x.md": no such file or folder`),
-    ("--with S=latin1.md", "latin1.md: line 2 isn't UTF-8"),
-    ("--with S=s.md", "s.md: this standard has no rules"),
-    ("--with S=empty.abnf", "empty.abnf: this standard has no rules"),
-  )
-  with_draft(after_one_rule(""), () => {
-    write_file("latin1.md", concat(["a\ncaf", [u8(0xE9)]]))
-    write_file("s.abnf", "a = SP")
-    write_file("s.md", "a = SP")
-    write_file("empty.abnf", "; a")
-    expect run_command("draft.md {arguments}")
-      == CommandResult { exit_code: 2, stderr: "draftcheck: {message}\n" }
-  })
-}
+test "a list's numbers count its elements" with scenarios {
+  draft = """
+    # One
 
-test "faults in reading come under each file, in the order given" with scenarios {
-  printed = """
-    draft.md:5:4: section "One": this block has no closing fence
-        ```
+    ```abnf
+    a = "(" #DIGIT ")" 2#3("x" / "y")
+    ```
+
+    ```example valid +each-line
+    ()x,y
+    (1, 2)x, y, x
+    ()x
+    ()x,y,x,y
+    (1,)x,y
+    ```
+
+    """
+  expect_report(draft, """
+    draft.md:10:4: section "One": this example is marked valid, but `a` rejects it at its end
+        ()x
            ^
+        expected OWS or "," in `a` (section "One", line 4)
 
-    z.md:2:6: before the first section: this block has no closing fence
-        > ```x
+    draft.md:11:8: section "One": this example is marked valid, but `a` rejects it at character 8, ","
+        ()x,y,x,y
+               ^
+        expected the example to end, after a whole `a` (section "One", line 4)
+
+    draft.md:12:4: section "One": this example is marked valid, but `a` rejects it at character 4, ")"
+        (1,)x,y
+           ^
+        expected OWS or DIGIT in `a` (section "One", line 4)
+
+    1 rule, 5 examples: 3 faults
+    """)
+}
+
+test "a list has a repetition's syntax errors, and doesn't define OWS" with scenarios {
+  draft = """
+    # One
+
+    ```abnf
+    a = b c OWS
+    b = 3#2"x"
+    c = 1# "x"
+    ```
+
+    """
+  expect_report(draft, """
+    draft.md:4:9: section "One": `OWS` is used in `a`, but never defined
+        a = b c OWS
+                ^
+
+    draft.md:5:5: section "One": `3#2` has a minimum above its maximum
+        b = 3#2"x"
+            ^
+
+    draft.md:6:7: section "One": expected what `1#` repeats, right after it
+        c = 1# "x"
+              ^
+
+    3 rules, 0 examples: 3 faults
+    """)
+}
+
+test "lists use the draft's own OWS, which is shown as any rule is" with scenarios {
+  draft = """
+    # One
+
+    ```abnf
+    field = "F:" OWS 1#DIGIT
+    OWS   = *SP
+    ```
+
+    ```example valid +each-line +escapes
+    F: 1 , 2
+    F: 1,\\t2
+    ```
+
+    """
+  expect_report(draft, """
+    draft.md:10:6: section "One": this example is marked valid, but `field` rejects it at character 6, %x09
+        F: 1,\\t2
              ^
-        its list, quote or indentation has ended (before the first section, line 3)
+        expected DIGIT in `field` (section "One", line 4)
+        expected SP in `OWS` (section "One", line 5)
 
-    z.md:7:1: section "Two": expected a rule's name, but found `=`
-        = d
-        ^
-
-    a=b.abnf:1:1: expected a rule's name, but found `=`
-        = e
-        ^
-
-    1 rule, 0 examples: 4 faults
-    """
-  with_draft("# One\n```abnf\na = SP\n```\n```", () => {
-    write_file("z.md", "\u{feff}<!-- é -->\n> ```x\n\n# Two\n```abnf\nb = @c\n= d\n```")
-    write_file("a=b.abnf", "\u{feff}= e\r\nf = SP")
-    expect run_command("--with Z=z.md draft.md --with A=a=b.abnf")
-      == CommandResult { exit_code: 1, stdout: "{printed}\n" }
-  })
+    2 rules, 2 examples: 1 fault
+    """)
 }
+
+test "a list's element may be a citation" with scenarios {
+  draft = """
+    # One
+
+    ```abnf
+    methods = #2<token, see [HTTP]>
+    ```
+
+    ```example valid +each-line
+
+    GET
+    GET, PUT
+    ```
+
+    ```example invalid
+    GET, PUT, POST
+    ```
+
+    """
+  expect_report(draft, "1 rule, 4 examples: no faults", [
+    Given { label: "HTTP", file_name: "http.abnf", text: "token = 1*ALPHA\n" },
+  ])
+}
+
+test "what a standard's list expects is shown in that standard" with scenarios {
+  draft = "```abnf\na = <b, [S]> OWS\nOWS = %x5F\n```\n```example valid\n1;\n```"
+  expect_report(
+    draft,
+    """
+      draft.md:6:2: before the first section: this example is marked valid, but `a` rejects it at character 2, ";"
+          1;
+           ^
+          expected %x5F in `OWS` (before the first section, line 3)
+          expected OWS or "," in `b` (s.abnf, line 2)
+
+      2 rules, 1 example: 1 fault
+      """,
+    [Given { text: "; s\nb = 1#DIGIT" }],
+  )
+}
+
+// --- Citing a standard ---
 
 const uri = Given {
   label: "URI",
@@ -506,6 +619,8 @@ test "standards may cite each other in a circle" with scenarios {
   )
 }
 
+// --- Extending a standard ---
+
 const imap = Given {
   label: "IMAP",
   file_name: "imap.abnf",
@@ -618,266 +733,35 @@ test "notes are in the order of the files, and a base's rule is shown in the bas
   )
 }
 
-test "a list has no spare commas, and no blanks at its ends" with scenarios {
-  draft = """
-    # One
+// --- Faults in reading a standard ---
 
-    ```abnf
-    Vary  = "Vary:" 1#token
-    token = 1*ALPHA
-    ```
-
-    ```example valid +each-line +escapes
-    Vary:a
-    Vary:a,bc
-    Vary:a \\t,  b, c
-    ```
-
-    ```example invalid +each-line +escapes
-    Vary:
-    Vary:a,
-    Vary:,a
-    Vary:a,,b
-    Vary: a
-    Vary:a\\x20
-    ```
-
-    """
-  expect_report(draft, "2 rules, 9 examples: no faults")
-}
-
-test "a list expects OWS or a comma between its elements" with scenarios {
-  draft = """
-    # One
-
-    ```abnf
-    list  = 1#token
-    token = 1*ALPHA
-    ```
-
-    ```example valid +each-line
-    a b
-    a,,b
-    a;b
-    ```
-
-    """
-  expect_report(draft, """
-    draft.md:9:3: section "One": this example is marked valid, but `list` rejects it at character 3, "b"
-        a b
-          ^
-        expected OWS or "," in `list` (section "One", line 4)
-
-    draft.md:10:3: section "One": this example is marked valid, but `list` rejects it at character 3, ","
-        a,,b
-          ^
-        expected OWS in `list` (section "One", line 4)
-        expected ALPHA in `token` (section "One", line 5)
-
-    draft.md:11:2: section "One": this example is marked valid, but `list` rejects it at character 2, ";"
-        a;b
-         ^
-        expected OWS or "," in `list` (section "One", line 4)
-        expected ALPHA in `token` (section "One", line 5)
-        expected the example to end, after a whole `list` (section "One", line 4)
-
-    2 rules, 3 examples: 3 faults
-    """)
-}
-
-test "a list's numbers count its elements" with scenarios {
-  draft = """
-    # One
-
-    ```abnf
-    a = "(" #DIGIT ")" 2#3("x" / "y")
-    ```
-
-    ```example valid +each-line
-    ()x,y
-    (1, 2)x, y, x
-    ()x
-    ()x,y,x,y
-    (1,)x,y
-    ```
-
-    """
-  expect_report(draft, """
-    draft.md:10:4: section "One": this example is marked valid, but `a` rejects it at its end
-        ()x
+test "faults in reading come under each file, in the order given" with scenarios {
+  printed = """
+    draft.md:5:4: section "One": this block has no closing fence
+        ```
            ^
-        expected OWS or "," in `a` (section "One", line 4)
 
-    draft.md:11:8: section "One": this example is marked valid, but `a` rejects it at character 8, ","
-        ()x,y,x,y
-               ^
-        expected the example to end, after a whole `a` (section "One", line 4)
-
-    draft.md:12:4: section "One": this example is marked valid, but `a` rejects it at character 4, ")"
-        (1,)x,y
-           ^
-        expected OWS or DIGIT in `a` (section "One", line 4)
-
-    1 rule, 5 examples: 3 faults
-    """)
-}
-
-test "a list has a repetition's syntax errors, and doesn't define OWS" with scenarios {
-  draft = """
-    # One
-
-    ```abnf
-    a = b c OWS
-    b = 3#2"x"
-    c = 1# "x"
-    ```
-
-    """
-  expect_report(draft, """
-    draft.md:4:9: section "One": `OWS` is used in `a`, but never defined
-        a = b c OWS
-                ^
-
-    draft.md:5:5: section "One": `3#2` has a minimum above its maximum
-        b = 3#2"x"
-            ^
-
-    draft.md:6:7: section "One": expected what `1#` repeats, right after it
-        c = 1# "x"
-              ^
-
-    3 rules, 0 examples: 3 faults
-    """)
-}
-
-test "a list's element may be a citation" with scenarios {
-  draft = """
-    # One
-
-    ```abnf
-    methods = #2<token, see [HTTP]>
-    ```
-
-    ```example valid +each-line
-
-    GET
-    GET, PUT
-    ```
-
-    ```example invalid
-    GET, PUT, POST
-    ```
-
-    """
-  expect_report(draft, "1 rule, 4 examples: no faults", [
-    Given { label: "HTTP", file_name: "http.abnf", text: "token = 1*ALPHA\n" },
-  ])
-}
-
-test "lists use the draft's own OWS, which is shown as any rule is" with scenarios {
-  draft = """
-    # One
-
-    ```abnf
-    field = "F:" OWS 1#DIGIT
-    OWS   = *SP
-    ```
-
-    ```example valid +each-line +escapes
-    F: 1 , 2
-    F: 1,\\t2
-    ```
-
-    """
-  expect_report(draft, """
-    draft.md:10:6: section "One": this example is marked valid, but `field` rejects it at character 6, %x09
-        F: 1,\\t2
+    z.md:2:6: before the first section: this block has no closing fence
+        > ```x
              ^
-        expected DIGIT in `field` (section "One", line 4)
-        expected SP in `OWS` (section "One", line 5)
+        its list, quote or indentation has ended (before the first section, line 3)
 
-    2 rules, 2 examples: 1 fault
-    """)
-}
-
-test "what a standard's list expects is shown in that standard" with scenarios {
-  draft = "```abnf\na = <b, [S]> OWS\nOWS = %x5F\n```\n```example valid\n1;\n```"
-  expect_report(
-    draft,
-    """
-      draft.md:6:2: before the first section: this example is marked valid, but `a` rejects it at character 2, ";"
-          1;
-           ^
-          expected %x5F in `OWS` (before the first section, line 3)
-          expected OWS or "," in `b` (s.abnf, line 2)
-
-      2 rules, 1 example: 1 fault
-      """,
-    [Given { text: "; s\nb = 1#DIGIT" }],
-  )
-}
-
-test "rules in an element that's indented after <figure> are a fault" with scenarios {
-  figure = """
-    <figure>
-        <name>More rules</name>
-        <sourcecode type="abnf">
-    b = nope
-        </sourcecode>
-    </figure>
-    """
-  expect_report(after_one_rule(figure), """
-    draft.md:9:5: section "One": this element isn't checked: rules go in a fenced block that's marked abnf
-            <sourcecode type="abnf">
-            ^
-
-    1 rule, 0 examples: 1 fault
-    """)
-}
-
-test "an indented diagram is passed over, but is code after a blank line" with scenarios {
-  text = """
-    <figure>
-    \t<artwork src="a.svg"/>
-    \t<artwork>
-    # ls
-    ~~~~~~
-    \t</artwork>
-    </figure>
-
-    Write this:
-
-        <figure>
-            <sourcecode type="abnf">
-
-    ```example valid
-    y
-    ```
-    """
-  expect_report(after_one_rule(text), """
-    draft.md:21:1: section "One": this example is marked valid, but `a` rejects it at character 1, "y"
-        y
-        ^
-        expected "x" in `a` (section "One", line 4)
-
-    1 rule, 1 example: 1 fault
-    """)
-}
-
-test "an open comment or <pre> isn't closed by the end of a later one" with scenarios {
-  comments = "<!-- todo\n\n{wrong_example}\nSome text. <!-- a note -->\n"
-  elements = "<pre>\nhi\n\n{wrong_example}\n<div>\n    <pre>\nhi\n    </pre>\n</div>"
-  expect_report(after_one_rule("{comments}\n{elements}"), """
-    draft.md:7:1: section "One": this comment has no closing -->
-        <!-- todo
+    z.md:7:1: section "Two": expected a rule's name, but found `=`
+        = d
         ^
 
-    draft.md:15:1: section "One": this element has no closing </pre>
-        <pre>
+    a=b.abnf:1:1: expected a rule's name, but found `=`
+        = e
         ^
 
-    1 rule, 0 examples: 2 faults
-    """)
+    1 rule, 0 examples: 4 faults
+    """
+  with_draft("# One\n```abnf\na = SP\n```\n```", () => {
+    write_file("z.md", "\u{feff}<!-- é -->\n> ```x\n\n# Two\n```abnf\nb = @c\n= d\n```")
+    write_file("a=b.abnf", "\u{feff}= e\r\nf = SP")
+    expect run_command("--with Z=z.md draft.md --with A=a=b.abnf")
+      == CommandResult { exit_code: 1, stdout: "{printed}\n" }
+  })
 }
 
 test "a line of a standard that has lost its indentation is a fault" with scenarios {
@@ -906,6 +790,27 @@ test "a line of a standard that has lost its indentation is a fault" with scenar
       """,
     [Given { text: standard }],
   )
+}
+
+// --- Fences and stray rows ---
+
+test "a block that's marked markdown may show an example" with scenarios {
+  expect_report(
+    after_one_rule("````markdown\n{wrong_example}\n````"),
+    "1 rule, 0 examples: no faults",
+  )
+}
+
+test "an example between two rows of tildes in other HTML is a fault" with scenarios {
+  diagram = "<div>\n~~~~~~\n</div>\n"
+  expect_report(after_one_rule("{diagram}\n{wrong_example}\n{diagram}"), """
+    draft.md:11:4: section "One": this block isn't checked: it's inside another block
+        ```example valid
+           ^
+        the outer block opens (section "One", line 8)
+
+    1 rule, 0 examples: 1 fault
+    """)
 }
 
 test "a diagram's row of tildes doesn't close the block that a stray row left open" with scenarios {
@@ -958,4 +863,119 @@ test "a sound draft may have listings, comments and indented diagrams" with scen
         ~~~~~~
     """
   expect_report(after_one_rule(text), "1 rule, 1 example: no faults")
+}
+
+// --- HTML ---
+
+test "a diagram in <artwork> hides no example, and has no headings" with scenarios {
+  diagram = "<artwork>\n# x\n~~~~~~\n</artwork>\n"
+  expect_report(after_one_rule("{diagram}\n{wrong_example}\n{diagram}"), """
+    draft.md:13:1: section "One": this example is marked valid, but `a` rejects it at character 1, "y"
+        y
+        ^
+        expected "x" in `a` (section "One", line 4)
+
+    1 rule, 1 example: 1 fault
+    """)
+}
+
+test "a diagram may follow <figure> or close itself, but has to be closed" with scenarios {
+  figure = "<figure anchor=\"f\"><artwork><![CDATA[\n~~~~~~\n]]></artwork></figure>\n"
+  text = "{figure}\n<artwork src=\"a.svg\"/>\n\n{wrong_example}\n{figure}\n<sourcecode>"
+  expect_report(after_one_rule(text), """
+    draft.md:14:1: section "One": this example is marked valid, but `a` rejects it at character 1, "y"
+        y
+        ^
+        expected "x" in `a` (section "One", line 4)
+
+    draft.md:21:1: section "One": this element has no closing </sourcecode>
+        <sourcecode>
+        ^
+
+    1 rule, 1 example: 2 faults
+    """)
+}
+
+test "an indented diagram is passed over, but is code after a blank line" with scenarios {
+  text = """
+    <figure>
+    \t<artwork src="a.svg"/>
+    \t<artwork>
+    # ls
+    ~~~~~~
+    \t</artwork>
+    </figure>
+
+    Write this:
+
+        <figure>
+            <sourcecode type="abnf">
+
+    ```example valid
+    y
+    ```
+    """
+  expect_report(after_one_rule(text), """
+    draft.md:21:1: section "One": this example is marked valid, but `a` rejects it at character 1, "y"
+        y
+        ^
+        expected "x" in `a` (section "One", line 4)
+
+    1 rule, 1 example: 1 fault
+    """)
+}
+
+test "an <artwork> whose /> is on its second line hides no example silently" with scenarios {
+  text = "<artwork src=\"a.svg\"\n  alt=\"x\"/>\n\n{wrong_example}\n<artwork>\nhi\n</artwork>"
+  expect_report(after_one_rule(text), """
+    draft.md:7:1: section "One": this element has no closing </artwork>
+        <artwork src="a.svg"
+        ^
+
+    1 rule, 0 examples: 1 fault
+    """)
+}
+
+test "an open comment or <pre> isn't closed by the end of a later one" with scenarios {
+  comments = "<!-- todo\n\n{wrong_example}\nSome text. <!-- a note -->\n"
+  elements = "<pre>\nhi\n\n{wrong_example}\n<div>\n    <pre>\nhi\n    </pre>\n</div>"
+  expect_report(after_one_rule("{comments}\n{elements}"), """
+    draft.md:7:1: section "One": this comment has no closing -->
+        <!-- todo
+        ^
+
+    draft.md:15:1: section "One": this element has no closing </pre>
+        <pre>
+        ^
+
+    1 rule, 0 examples: 2 faults
+    """)
+}
+
+test "rules in an element are a fault, and aren't read" with scenarios {
+  expect_report(after_one_rule("<sourcecode type=\"abnf\">\nb = nope\n</sourcecode>"), """
+    draft.md:7:1: section "One": this element isn't checked: rules go in a fenced block that's marked abnf
+        <sourcecode type="abnf">
+        ^
+
+    1 rule, 0 examples: 1 fault
+    """)
+}
+
+test "rules in an element that's indented after <figure> are a fault" with scenarios {
+  figure = """
+    <figure>
+        <name>More rules</name>
+        <sourcecode type="abnf">
+    b = nope
+        </sourcecode>
+    </figure>
+    """
+  expect_report(after_one_rule(figure), """
+    draft.md:9:5: section "One": this element isn't checked: rules go in a fenced block that's marked abnf
+            <sourcecode type="abnf">
+            ^
+
+    1 rule, 0 examples: 1 fault
+    """)
 }
