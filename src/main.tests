@@ -220,6 +220,84 @@ test "a core rule that's passed over still has to be reachable" with scenarios {
   )
 }
 
+test "a start may be left-recursive, and come after a rule that it never uses" with scenarios {
+  draft = """
+    # Sums
+
+    ```abnf
+    note = "n"
+    sum  = term / sum "+" term
+    term = DIGIT / DIGIT DIGIT
+    loop = "(" loop ")"
+    ```
+
+    ```example valid +each-line
+    1+23+4
+    1+234
+    ```
+
+    """
+  printed = """
+    draft.md:4:1: section "Sums": `note` can't be reached from `sum`
+        note = "n"
+        ^
+
+    draft.md:7:1: section "Sums": `loop` can't be reached from `sum`
+        loop = "(" loop ")"
+        ^
+
+    draft.md:7:1: section "Sums": `loop` can never finish, whichever alternative is taken
+        loop = "(" loop ")"
+        ^
+        it needs itself again (section "Sums", line 7)
+
+    draft.md:12:5: section "Sums": this example is marked valid, but `sum` rejects it at character 5, "4"
+        1+234
+            ^
+        expected "+" in `sum` (section "Sums", line 5)
+        expected the example to end, after a whole `sum` (section "Sums", line 5)
+
+    4 rules, 2 examples: 4 faults
+    """
+  expect_report(draft, printed, options: "--start sum")
+}
+
+test "a collected grammar may restate a rule, but not change it" with scenarios {
+  draft = """
+    ---
+    # not a section
+    title: T
+    ---
+
+    ~~~abnf
+    pair = key "=" key
+    key  = 1*ALPHA
+    ~~~
+
+    Collected \{#all}
+    ---------
+
+    ~~~abnf
+    PAIR = key "="
+           key ; restated
+    key  = 1*DIGIT
+    ~~~
+
+    ~~~example valid
+    a=1
+    ~~~
+
+    """
+  expect_report(draft, """
+    draft.md:17:1: section "Collected": `key` is defined again, differently
+        key  = 1*DIGIT
+        ^
+        it's first defined (before the first section, line 8)
+
+    2 rules, 1 example: 1 fault
+    """)
+}
+
 // --- Examples ---
 
 test "examples that disagree with their marks are faults" with scenarios {
@@ -275,6 +353,84 @@ test "--verbose shows where an invalid example was rejected" with scenarios {
     expect run_command(each("draft.md --verbose", "-v draft.md -v"))
       == CommandResult { stdout: "{account}\n\n{summary}" }
   })
+}
+
+test "--verbose shows the examples that pass, with the line endings that they ask for"
+    with scenarios {
+  draft = """
+    # Lines
+
+    ```abnf
+    line = %s"GET" SP 1*ALPHA LF
+    ```
+
+    ```example valid +lf
+    GET ab
+    ```
+
+    ```example invalid +lf
+    Get ab
+    ```
+
+    ```example invalid +crlf
+    GET ab
+    ```
+
+    """
+  printed = """
+    -:8:1: section "Lines": this example is marked valid, and `line` accepts it
+        GET ab
+        ^
+
+    -:12:2: section "Lines": this example is marked invalid, and `line` rejects it at character 2, "e"
+        Get ab
+         ^
+        expected the rest of %s"GET" in `line` (section "Lines", line 4)
+
+    -:16:7: section "Lines": this example is marked invalid, and `line` rejects it at character 7, %x0D
+        GET ab
+              ^
+        expected ALPHA or LF in `line` (section "Lines", line 4)
+
+    1 rule, 3 examples: no faults
+
+    """
+  with_draft("", () => {
+    expect run_command("- --verbose", input: draft) == CommandResult { stdout: printed }
+  })
+}
+
+test "an undefined name leaves just the examples that run into it unchecked" with scenarios {
+  draft = """
+    # Gaps
+
+    ```abnf
+    a = "x" / "y" date
+    ```
+
+    ```example invalid +each-line
+    z
+    y1
+    x
+    ```
+
+    """
+  expect_report(draft, """
+    draft.md:4:15: section "Gaps": `date` is used in `a`, but never defined
+        a = "x" / "y" date
+                      ^
+
+    draft.md:9:2: section "Gaps": this example can't be checked while the grammar is incomplete. So far, `a` rejects it at character 2, "1"
+        y1
+         ^
+        a reading needs a working rule for date in `a` (section "Gaps", line 4)
+
+    draft.md:10:1: section "Gaps": this example is marked invalid, but `a` accepts it
+        x
+        ^
+
+    1 rule, 3 examples: 3 faults
+    """)
 }
 
 // --- Lists ---
@@ -792,6 +948,95 @@ test "a line of a standard that has lost its indentation is a fault" with scenar
   )
 }
 
+test "a later rule's = isn't that of a line with none" with scenarios {
+  draft = """
+    # One
+
+    ```abnf
+    a = <line, see [S]> <tail, see [S]>
+    ```
+
+    """
+  standard = """
+      line = "id="
+    DIGIT CRLF
+      spare
+        = SP
+      last = LF
+      tail SP
+      other
+        = (
+
+    """
+  printed = """
+    s.abnf:2:7: expected `=` or `=/`, but found `CRLF`
+        DIGIT CRLF
+              ^
+
+    s.abnf:6:8: expected `=` or `=/`, but found `SP`
+          tail SP
+               ^
+
+    1 rule, 0 examples: 2 faults
+    """
+  expect_report(draft, printed, [Given { text: standard }])
+}
+
+test "a standard's malformed example is only a fault if it may hold rules" with scenarios {
+  draft = """
+    # One
+
+    ```abnf
+    a = <b, see [S]>
+    ```
+
+    ```abnf9110
+    c = nope
+    ```
+
+    ```example-valid
+    y
+    ```
+
+    ```text example
+    y
+    ```
+
+    """
+  standard = """
+    # Base
+
+    ```abnf
+    b = "x"
+    ```
+
+    ```example-valid
+    y
+    ```
+
+    ```abnf invalid
+    b =/ "y"
+    ```
+
+    """
+  printed = """
+    draft.md:7:4: section "One": this block isn't checked: a block of rules begins with the word `abnf`
+        ```abnf9110
+           ^
+
+    draft.md:11:4: section "One": expected `example valid` or `example invalid`
+        ```example-valid
+           ^
+
+    s.md:11:4: section "Base": expected `example valid` or `example invalid`
+        ```abnf invalid
+           ^
+
+    1 rule, 0 examples: 3 faults
+    """
+  expect_report(draft, printed, [Given { file_name: "s.md", text: standard }])
+}
+
 // --- Fences and stray rows ---
 
 test "a block that's marked markdown may show an example" with scenarios {
@@ -863,6 +1108,81 @@ test "a sound draft may have listings, comments and indented diagrams" with scen
         ~~~~~~
     """
   expect_report(after_one_rule(text), "1 rule, 1 example: no faults")
+}
+
+test "a block or a comment that's left open ends with its quote" with scenarios {
+  draft = """
+    # One
+
+    1. ```abnf
+       a = "x"
+       ```
+
+    > ```example valid
+    > x
+
+    > <!--
+
+    ```example valid
+    y
+    ```
+
+    """
+  expect_report(draft, """
+    draft.md:7:6: section "One": this block has no closing fence
+        > ```example valid
+             ^
+        its list, quote or indentation has ended (section "One", line 9)
+
+    draft.md:10:3: section "One": this comment has no closing -->
+        > <!--
+          ^
+        its list, quote or indentation has ended (section "One", line 11)
+
+    draft.md:13:1: section "One": this example is marked valid, but `a` rejects it at character 1, "y"
+        y
+        ^
+        expected "x" in `a` (section "One", line 4)
+
+    1 rule, 1 example: 3 faults
+    """)
+}
+
+test "an element that holds a block's closing row is read as any other" with scenarios {
+  draft = """
+    # One
+
+    ```abnf
+    a = "x"
+    ```
+
+    ~~~
+    <sourcecode type="abnf">
+    # ls
+    ~~~
+    </sourcecode>
+
+    ```example valid
+    y
+    ```
+
+    """
+  expect_report(draft, """
+    draft.md:7:4: section "One": this block has no closing fence
+        ~~~
+           ^
+
+    draft.md:8:1: section "One": this element isn't checked: rules go in a fenced block that's marked abnf
+        <sourcecode type="abnf">
+        ^
+
+    draft.md:14:1: section "One": this example is marked valid, but `a` rejects it at character 1, "y"
+        y
+        ^
+        expected "x" in `a` (section "One", line 4)
+
+    1 rule, 1 example: 3 faults
+    """)
 }
 
 // --- HTML ---
