@@ -1,15 +1,8 @@
 import ./drawn_standards { Home, Spread }
+import ./helpers { Given, after_one_rule, findings_of, marked_text }
 import ./report
 
 const sample: Str = embed "../sample/draft.md"
-
-// Where each fault is, as the text from there to the end of its line.
-fn marked_text(draft: Str) -> List<Text> {
-  check(draft).faults
-    .map(fault => draft[fault.at..].cut('\n').0.trim())
-    .sorted()
-    .map(text => "{text}")
-}
 
 test "the sample's faults are found, whichever line ending it has" {
   draft = sample.replace("\n", each("\n", "\r\n"))
@@ -17,21 +10,21 @@ test "the sample's faults are found, whichever line ending it has" {
 }
 
 test "the sample passes once it's mended" {
-  findings = check(sample.replace("21,5", "21.5").replace(`list   = number "," list`, ""))
+  findings = findings_of(sample.replace("21,5", "21.5").replace(`list   = number "," list`, ""))
   expect findings.faults.is_empty() and findings.passes.size == 3
 }
 
 test "an invalid example doesn't pass just because a rule is missing" {
-  findings = check(sample.replace("month = ", "mnoth = "))
+  findings = findings_of(sample.replace("month = ", "mnoth = "))
   undecided = findings.faults.filter(fault => fault.message.contains("can't be checked"))
   expect undecided.size == 2 and findings.passes.size == 1
 }
 
-fn beside_sound_rules(info: Str) -> Text { "~~~abnf\na = SP\n~~~\n~~~{info}\nb = (\n~~~\n" }
+fn with_faulty_block(info: Str) -> Text { after_one_rule("~~~{info}\nb = (\n~~~") }
 
 test "a block that's nearly marked as rules is a fault" {
   info = each(`{.abnf}`, "abnf9110", "ABNF,numbered", "language-abnf", "httpabnf", "text abnf")
-  expect marked_text(beside_sound_rules(info)) == [info]
+  expect marked_text(with_faulty_block(info)) == [info]
 }
 
 test "a block that's nearly marked as an example is a fault" {
@@ -45,36 +38,34 @@ test "a block that's nearly marked as an example is a fault" {
     "invalid_example",
     "text\u{a0}valid",
   )
-  expect marked_text(beside_sound_rules(info)) == [info]
+  expect marked_text(with_faulty_block(info)) == [info]
 }
 
 test "a block of anything else is left alone" {
   info = each("", "json", "text example", "sh validate.sh", `{.c}`)
-  expect marked_text(beside_sound_rules(info)).is_empty()
+  expect marked_text(with_faulty_block(info)).is_empty()
 }
 
 test "a lone CR doesn't hide a rule or an example" {
-  expect marked_text("~~~abnf\na = SP ; one\rb = missing\n~~~\n") == ["b = missing"]
+  expect marked_text("~~~abnf\na = SP ; one\rb = missing\n~~~\n") == ["\rb = missing"]
   expect marked_text("~~~abnf\na = SP\n~~~\ntext\r~~~example valid\rx\r~~~\n")
-    == ["~~~example valid\rx\r~~~"]
+    == ["\r~~~example valid\rx\r~~~"]
 }
-
-fn after_digit_rule(text: Str) -> Text { "```abnf\na = 1*DIGIT\n```\n\n{text}\n" }
 
 test "what's left open in a list or a quote doesn't hide the examples after it" {
   (before, after) = each(("- ~~~", "- b\n  ~~~"), ("> ~~~", "> ~~~"), ("> <!--", "a --> b"))
-  draft = after_digit_rule("{before}\n\n```example valid\nx\n```\n\n{after}")
-  expect marked_text(draft).has("x")
+  draft = after_one_rule("{before}\n\n```example valid\ny\n```\n\n{after}")
+  expect marked_text(draft).has("y")
 }
 
 test "an example in a list or a quote is the text that Markdown shows" {
-  block = each(
-    ">```example invalid\n> 12\n>```",
-    "> ```example invalid\n > 12\n> ```",
-    "-\t```example invalid\n    12\n    ```",
-    "1.  ```example valid\n\t\t12\n    ```",
+  (block, marked) = each(
+    (">```example invalid\n> x\n>```", "x"),
+    ("> ```example invalid\n > x\n> ```", "x"),
+    ("-\t```example invalid\n    x\n    ```", "x"),
+    ("1.  ```example valid\n\t\tx\n    ```", "\tx"),
   )
-  expect marked_text(after_digit_rule(block)) == ["12"]
+  expect marked_text(after_one_rule(block)) == [marked]
 }
 
 table Row     | text: Str {
@@ -106,13 +97,13 @@ fn rows_of(strays: [(Place, Row)]) -> Text {
 }
 
 test "no stray rows let a faulty block pass" (strays: Strays, place: Place, fence: Row) {
-  faulty = each("abnf\nb = nope", "example valid\nx", "example invalid\n1")
+  faulty = each("abnf\nb = nope", "example valid\ny", "example invalid\nx")
   block = place.with_lines("{fence.text}{faulty}\n{fence.text}")
 
   // One of these often closes what the others leave open.
   last = each(Row.all).text
-  draft = after_digit_rule(rows_of(strays.before) + block + rows_of(strays.after) + last)
-  expect not check(draft).faults.is_empty()
+  draft = after_one_rule(rows_of(strays.before) + block + rows_of(strays.after) + last)
+  expect not findings_of(draft).faults.is_empty()
 }
 
 // Sound text that may follow a block. `@` stands for a row.
@@ -131,8 +122,8 @@ table Passage | text: Str {
 // A block whose last line is faulty.
 table Split | info: Str                    | sound: Str | faulty: Str {
   rules     | "abnf"                       | "a =/ SP"  | "a =/ nope"
-  valid     | "example valid +each-line"   | "1"        | "x"
-  invalid   | "example invalid +each-line" | "x"        | "1"
+  valid     | "example valid +each-line"   | "x"        | "y"
+  invalid   | "example invalid +each-line" | "y"        | "x"
 }
 
 fn Split.around(self, stray: Row, fence: Row) -> Text {
@@ -147,10 +138,10 @@ test "a stray row in a block doesn't let it pass, whatever follows" (
   rest: List<(Passage, Row)>,
 ) {
   after = rest.map(((part, row)) => "\n{part.text.replace("@", row.text)}\n").join("")
-  expect check(after_digit_rule(after)).faults.is_empty()
+  expect findings_of(after_one_rule(after)).faults.is_empty()
 
   block = place.with_lines(split.around(stray, fence))
-  expect not check(after_digit_rule(block + after)).faults.is_empty()
+  expect not findings_of(after_one_rule(block + after)).faults.is_empty()
 }
 
 test "a row is a fence in indented code just if that code has had rules or examples" {
@@ -170,23 +161,24 @@ test "a row is a fence in indented code just if that code has had rules or examp
   block = each(Place.as_code, :deep_code, :after_tag).with_lines("~~~{info}\n~~~")
   draft = "```abnf\na = *SP\n```\n    ~~~\n{block}{gap}{each("    ", "\t\t")}~~~"
   places: List<Int> = if counts and is_same_code { [draft.size] } else { [] }
-  expect check(draft).faults.map(fault => fault.at) == places
+  expect findings_of(draft).faults.map(fault => fault.at) == places
 }
 
 test "indented code ends with its quote, and a diagram in it doesn't close a stray row" {
-  expect marked_text(after_digit_rule(">     ~~~abnf\n>     ~~~\n\n>     ~~~")).is_empty()
+  expect marked_text(after_one_rule(">     ~~~abnf\n>     ~~~\n\n>     ~~~")).is_empty()
 
   text = Split.valid.around(:tildes, :tildes) + "\n<artwork>\n~~~\n</artwork>"
-  expect check(after_digit_rule(Place.as_code.with_lines(text))).faults.map(fault => fault.message)
+  expect findings_of(after_one_rule(Place.as_code.with_lines(text))).faults
+      .map(fault => fault.message)
     == ["this block has no closing fence"]
 }
 
 test "only a fence of rules or examples is a fault inside a block, and only if that's ignored" {
   line = each("```json", "```text example", "``abnf", "```abnf```", "a ```abnf", "-```abnf")
-  expect marked_text(after_digit_rule("~~~\n{line}\n~~~")).is_empty()
-  expect marked_text(after_digit_rule("~~~example invalid\n```abnf\n~~~")).is_empty()
-  expect marked_text(after_digit_rule("~~~abnf9110\n```abnf\n~~~")) == ["abnf9110"]
-  expect marked_text(after_digit_rule("~~~unclosed\n```abnf\n```")) == ["unclosed"]
+  expect marked_text(after_one_rule("~~~\n{line}\n~~~")).is_empty()
+  expect marked_text(after_one_rule("~~~example invalid\n```abnf\n~~~")).is_empty()
+  expect marked_text(after_one_rule("~~~abnf9110\n```abnf\n~~~")) == ["abnf9110"]
+  expect marked_text(after_one_rule("~~~unclosed\n```abnf\n```")) == ["unclosed"]
 }
 
 table Line        | text: Str       | rule: Str | adds_to_core: Bool {
@@ -201,7 +193,7 @@ table Line        | text: Str       | rule: Str | adds_to_core: Bool {
 
 fn expect_start(lines: [Line], rule: Str) {
   draft = "```abnf\n{lines.map(line => line.text).join("\n")}\n```\n```example invalid\n```"
-  expect check(draft) == check(draft, [rule])
+  expect findings_of(draft) == findings_of(draft, starts: [rule])
 }
 
 test "additions to core rules don't change the start, wherever they are" (lines: List<Line>) {
@@ -228,10 +220,10 @@ fn messages_with(
   starts: [Text] = [],
 ) -> List<Text> {
   draft = "```abnf\n{rules}\n```\n{rest}"
-  var library = Library(draft)
-  library.add("S", "s.abnf", standard)
-  if extends { library.set_base("s") }
-  check(draft, starts, library).faults.sorted_by(fault => fault.at).map(fault => fault.message)
+  base: Str? = if extends { "s" } else { none }
+  findings_of(draft, [Given { text: standard }], base, starts).faults
+    .sorted_by(fault => fault.at)
+    .map(fault => fault.message)
 }
 
 // Examples of the start rule, or of a named one, each on its own line.
@@ -311,9 +303,9 @@ test "no draft passes on part of a rule whose line lost its indentation" (
 
   draft = "```abnf\na = <line, [S]>\n```\n"
   for (indent, fault_count) in [("{margin}  ", 0), ("", 1)] {
-    var library = Library(draft)
-    library.add("S", home.file_name, "{head}{indent}{slip.lost.text}\n{tail}{home.after}")
-    expect check(draft, [], library).faults.size == fault_count
+    text = "{head}{indent}{slip.lost.text}\n{tail}{home.after}"
+    expect findings_of(draft, [Given { file_name: home.file_name, text }]).faults.size
+      == fault_count
   }
 }
 
@@ -433,14 +425,13 @@ test "a grammar means the same, however it's spread over files" (spread: Spread)
   ]
   head = "```abnf\n{spread.draft_rules()}```\n```example invalid +each-line\n"
   draft = head + texts.join("\n") + "\n```"
-  var library = Library(draft)
-  for home in Home.all {
-    library.add(home.name, home.file_name, spread.standard(home))
-  }
+  given = Home.all.map(home => Given {
+    label: home.name,
+    file_name: home.file_name,
+    text: spread.standard(home),
+  })
 
-  library.set_base("base")
-
-  findings = check(draft, [], library)
+  findings = findings_of(draft, given, base: "base")
   accounts = (findings.faults + findings.passes)
     .filter(account => account.message.starts_with("this example"))
     .sorted_by(account => account.at)
@@ -471,7 +462,7 @@ test "a damaged draft still gets a report" (changes: List<(u16, Char?)>, cut: u1
 
   if cut is some(size) { chars.truncate(Int(size) % chars.size) }
   draft = chars.map(char => "{char}").join("")
-  findings = check(draft)
+  findings = findings_of(draft)
   printed = report.write("d.md", draft, Library(draft), findings, shows_passes: true)
   expect printed.lines().count(line => line.starts_with("d.md:"))
     == findings.faults.size + findings.passes.size

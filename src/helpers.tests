@@ -1,6 +1,9 @@
+// What the tests of several modules share.
 import ./abnf
+import ./checker { Findings }
 import ./markdown
 import ./rulebook { Rulebook }
+import ./standards { Library }
 
 pub fn book_of(rules: Str) -> Rulebook {
   rulebook.gather(abnf.read(markdown.split_lines(rules)).definitions)
@@ -10,3 +13,27 @@ pub fn all_needed(book: Rulebook) -> List<Bool> { List.filled(book.rules.size, t
 
 // A standard, as `--with` gives it.
 pub data Given { label: Text = "S", file_name: Text = "s.abnf", text: Text }
+
+// A sound draft with `text` at its end, from line 7.
+pub fn after_one_rule(text: Str) -> Text { "# One\n\n```abnf\na = \"x\"\n```\n\n{text}\n" }
+
+// `base` is the label of the standard that the draft extends.
+pub fn findings_of(
+  draft: Str,
+  given: [Given] = [],
+  base: Str? = none,
+  starts: [Text] = [],
+) -> Findings {
+  var library = Library(draft)
+  for one in given { library.add(one.label, one.file_name, one.text) }
+  if base is some(label) { library.set_base(label) }
+  checker.check(draft, starts, library)
+}
+
+// Where each fault is, in order, as the text from there to the end of its line.
+pub fn marked_text(draft: Str, given: [Given] = []) -> List<Text> {
+  all_text = draft + given.map(one => "\n{one.text}").join("")
+  findings_of(draft, given).faults
+    .sorted_by(fault => fault.at)
+    .map(fault => all_text[fault.at..].cut('\n').0.trim_suffix("\r"))
+}

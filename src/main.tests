@@ -1,7 +1,7 @@
 // These tests run the real main on a simulated machine.
 import server/scenarios { CommandResult, run_command, write_file }
 import ./drawn_drafts { Plan }
-import ./helpers { Given }
+import ./helpers { Given, after_one_rule }
 
 fn with_draft(draft: Str, scene: fn()) {
   scenarios.run(main, autostart: false, files: [("draft.md", draft)], scene)
@@ -17,9 +17,6 @@ fn expect_report(draft: Str, printed: Str, given: [Given] = [], options: Str = "
       == CommandResult { exit_code, stdout: "{printed}\n" }
   })
 }
-
-// The text begins on line 7.
-fn after_one_rule(text: Str) -> Text { "# One\n\n```abnf\na = \"x\"\n```\n\n{text}\n" }
 
 const wrong_example = "```example valid\ny\n```\n"
 

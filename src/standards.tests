@@ -1,11 +1,9 @@
-// Where each fault in reading the standard is, as the text from there to the end of its line.
-fn marked_text(file_name: Str, text: Str) -> List<Text> {
-  var library = Library("a draft")
-  library.add("S", file_name, text)
-  library.faults.map(fault => text[fault.at - library.standards[0].at..].cut('\n').0)
-}
+import ./helpers { Given, after_one_rule, marked_text }
 
-fn after_a_rule(text: Str) -> Text { "```abnf\na = SP\n```\n{text}\n" }
+// The draft cites nothing, so these are just the faults that count whatever leads to them.
+fn marked_in(file_name: Str, text: Str) -> List<Text> {
+  marked_text(after_one_rule(""), [Given { file_name, text }])
+}
 
 test "a standard's examples and named rules have no faults of reading" {
   block = each(
@@ -16,7 +14,7 @@ test "a standard's examples and named rules have no faults of reading" {
     "example\ny",
     "abnf\nb = @c",
   )
-  expect marked_text("s.md", after_a_rule("```{block}\n```")).is_empty()
+  expect marked_in("s.md", after_one_rule("```{block}\n```")).is_empty()
 }
 
 test "any other fault in reading a standard counts" {
@@ -32,11 +30,11 @@ test "any other fault in reading a standard counts" {
     ("<!--", "<!--"),
     ("a\rb", "\rb"),
   )
-  expect marked_text("s.md", after_a_rule(text)) == [marked]
+  expect marked_in("s.md", after_one_rule(text)) == [marked]
 }
 
 test "an .abnf file is one block of rules, and has no Markdown" {
-  expect marked_text("s.abnf", "    a = SP\r\n\r\nb = (\r\n").is_empty()
-  expect marked_text("s.abnf", "a = SP\n# b\n```\n") == ["# b", "```"]
-  expect marked_text("s.abnf", "a = SP ; one\rb = SP") == ["\rb = SP"]
+  expect marked_in("s.abnf", "    a = SP\r\n\r\nb = (\r\n").is_empty()
+  expect marked_in("s.abnf", "a = SP\n# b\n```\n") == ["# b", "```"]
+  expect marked_in("s.abnf", "a = SP ; one\rb = SP") == ["\rb = SP"]
 }
