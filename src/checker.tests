@@ -1,5 +1,5 @@
 import ./drawn_standards { Home, Spread }
-import ./helpers { Given, after_one_rule, findings_of, marked_text }
+import ./helpers { Given, Holder, after_one_rule, findings_of, marked_text }
 import ./report
 
 const sample: Str = embed "../sample/draft.md"
@@ -75,30 +75,15 @@ table Row     | text: Str {
   more_ticks  | "``````"
 }
 
-table Place | first: Str  | rest: Str {
-  top       | ""          | ""
-  in_html   | "<div>\n"   | ""
-  indented  | "   "       | "   "
-  as_code   | "\t "       | "\t "
-  quoted    | "> "        | "> "
-  listed    | "1. "       | "   "
-  nested    | "- >* "     | "  >   "
-  deep_code | "\t\t"      | "\t\t"
-  code_item | "-     "    | "      "
-  after_tag | "<div>\n\t" | "\t"
+data Strays { before: List<(Holder, Row)>, after: List<(Holder, Row)> }
+
+fn rows_of(strays: [(Holder, Row)]) -> Text {
+  strays.map(((holder, row)) => holder.holding(row.text) + "\n").join("")
 }
 
-fn Place.with_lines(self, lines: Str) -> Text { @first + lines.replace("\n", "\n{@rest}") + "\n" }
-
-data Strays { before: List<(Place, Row)>, after: List<(Place, Row)> }
-
-fn rows_of(strays: [(Place, Row)]) -> Text {
-  strays.map(((place, row)) => place.with_lines(row.text)).join("")
-}
-
-test "no stray rows let a faulty block pass" (strays: Strays, place: Place, fence: Row) {
+test "no stray rows let a faulty block pass" (strays: Strays, holder: Holder, fence: Row) {
   faulty = each("abnf\nb = nope", "example valid\ny", "example invalid\nx")
-  block = place.with_lines("{fence.text}{faulty}\n{fence.text}")
+  block = holder.holding("{fence.text}{faulty}\n{fence.text}") + "\n"
 
   // One of these often closes what the others leave open.
   last = each(Row.all).text
@@ -134,13 +119,13 @@ test "a stray row in a block doesn't let it pass, whatever follows" (
   split: Split,
   stray: Row,
   fence: Row,
-  place: Place,
+  holder: Holder,
   rest: List<(Passage, Row)>,
 ) {
   after = rest.map(((part, row)) => "\n{part.text.replace("@", row.text)}\n").join("")
   expect findings_of(after_one_rule(after)).faults.is_empty()
 
-  block = place.with_lines(split.around(stray, fence))
+  block = holder.holding(split.around(stray, fence)) + "\n"
   expect not findings_of(after_one_rule(block + after)).faults.is_empty()
 }
 
@@ -158,8 +143,8 @@ test "a row is a fence in indented code just if that code has had rules or examp
     (">\n", false),
     ("```\n```\n", false),
   )
-  block = each(Place.as_code, :deep_code, :after_tag).with_lines("~~~{info}\n~~~")
-  draft = "```abnf\na = *SP\n```\n    ~~~\n{block}{gap}{each("    ", "\t\t")}~~~"
+  block = each(Holder.mixed_code, :deep_code, :after_tag).holding("~~~{info}\n~~~")
+  draft = "```abnf\na = *SP\n```\n    ~~~\n{block}\n{gap}{each("    ", "\t\t")}~~~"
   places: List<Int> = if counts and is_same_code { [draft.size] } else { [] }
   expect findings_of(draft).faults.map(fault => fault.at) == places
 }
@@ -168,7 +153,7 @@ test "indented code ends with its quote, and a diagram in it doesn't close a str
   expect marked_text(after_one_rule(">     ~~~abnf\n>     ~~~\n\n>     ~~~")).is_empty()
 
   text = Split.valid.around(:tildes, :tildes) + "\n<artwork>\n~~~\n</artwork>"
-  expect findings_of(after_one_rule(Place.as_code.with_lines(text))).faults
+  expect findings_of(after_one_rule(Holder.mixed_code.holding(text) + "\n")).faults
       .map(fault => fault.message)
     == ["this block has no closing fence"]
 }

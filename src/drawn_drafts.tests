@@ -1,14 +1,6 @@
 // Random drafts whose faults are known beforehand. The writer notes the section, line and column of
 // each fault as it writes it, and shares no code with the checker.
-
-table Margin | first: Str | rest: Str {
-  plain      | ""         | ""
-  indented   | "     "    | "     "
-  tabbed     | "\t"       | "\t"
-  quoted     | "> "       | "> "
-  listed     | "10. "     | "    "
-  both       | "> - "     | ">   "
-}
+import ./helpers { Holder }
 
 // In these tables, `@` stands for a number that's new in each part of the draft, and `^` comes
 // just before a fault.
@@ -65,8 +57,8 @@ table Cover   | fence: Str | info: Str       | is_on_purpose: Bool {
 type Part =
   | heading(Heading)
   | decoy(Decoy)
-  | block(Content, Margin, has_tildes: Bool)
-  | covered(Content, Margin, has_tildes: Bool, Cover, cover_margin: Margin)
+  | block(Content, Holder, has_tildes: Bool)
+  | covered(Content, Holder, has_tildes: Bool, Cover, cover_holder: Holder)
 
 table Opening  | text: Str {
   prose        | "text"
@@ -118,8 +110,8 @@ fn Draft.add_heading(edit self, heading: Heading) {
   @add(heading.text)
 }
 
-fn Margin.block(self, fence: Str, info: Str, text: Str) -> Text {
-  @first + "{fence}{info}\n{text}\n{fence}".replace("\n", "\n{@rest}")
+fn block_in(holder: Holder, fence: Str, info: Str, text: Str) -> Text {
+  holder.holding("{fence}{info}\n{text}\n{fence}")
 }
 
 fn fence_with(has_tildes: Bool) -> Text {
@@ -135,24 +127,25 @@ pub fn Plan.draft(self) -> Draft {
     match part {
       :heading(heading) => draft.add_heading(heading)
       :decoy(decoy) => draft.add(decoy.text)
-      :block(content, margin, has_tildes) =>
-        draft.add_read(margin.block(fence_with(has_tildes), content.info, content.text), content)
-      :covered(content, margin, has_tildes, cover, cover_margin) => {
+      :block(content, holder, has_tildes) => draft.add_read(
+        block_in(holder, fence_with(has_tildes), content.info, content.text),
+        content,
+      )
+      :covered(content, holder, has_tildes, cover, cover_holder) => {
         draft.add("This ends any list.")
         fence = fence_with(has_tildes)
 
         // In indented code, a bare row opens nothing before the block, so that's read. But the row
         // after it is a fence.
-        if cover.info == "" and cover_margin is :indented | :tabbed {
-          inner = margin.block(fence, content.info, content.text)
-          lines = "{cover.fence}\n{inner}".replace("\n", "\n{cover_margin.rest}")
-          draft.add_read(cover_margin.first + lines, content)
-          draft.add("{cover_margin.rest}{cover.fence}^", "no closing fence")
+        if cover.info == "" and cover_holder.is_code {
+          inner = block_in(holder, fence, content.info, content.text)
+          draft.add_read(cover_holder.holding("{cover.fence}\n{inner}"), content)
+          draft.add("{cover_holder.margin}{cover.fence}^", "no closing fence")
           draft.add("This ends the code.")
         } else {
           info = (if cover.is_on_purpose { "" } else { " ^" }) + content.info.replace("^", "")
-          inner = margin.block(fence, info, content.text.replace("^", ""))
-          draft.add(cover_margin.block(cover.fence, cover.info, inner), "inside another block")
+          inner = block_in(holder, fence, info, content.text.replace("^", ""))
+          draft.add(block_in(cover_holder, cover.fence, cover.info, inner), "inside another block")
         }
       }
     }
@@ -173,11 +166,11 @@ pub fn full_plan() -> Plan {
   for number, content in Content.all {
     parts.push(:heading(Heading.all[number % Heading.all.size]))
     parts.push(:decoy(Decoy.all[number % Decoy.all.size]))
-    for turn, margin in Margin.all {
-      parts.push(:block(content, margin, number % 2 == 0))
+    for turn, holder in Holder.all {
+      parts.push(:block(content, holder, number % 2 == 0))
       cover = Cover.all[(number + turn) % Cover.all.size]
-      cover_margin = Margin.all[number % Margin.all.size]
-      parts.push(:covered(content, margin, number % 2 == 0, cover, cover_margin))
+      cover_holder = Holder.all[number % Holder.all.size]
+      parts.push(:covered(content, holder, number % 2 == 0, cover, cover_holder))
     }
   }
 

@@ -37,3 +37,26 @@ pub fn marked_text(draft: Str, given: [Given] = []) -> List<Text> {
     .sorted_by(fault => fault.at)
     .map(fault => all_text[fault.at..].cut('\n').0.trim_suffix("\r"))
 }
+
+// What some lines may be in. `first` comes before the first of them, and `margin` before the rest.
+pub table Holder | first: Str  | margin: Str | is_code: Bool {
+  top            | ""          | ""          | false
+  quoted         | "> "        | "> "        | false
+  listed         | "1. "       | "   "       | false
+  wide_item      | "10. "      | "    "      | false
+  quoted_item    | "> - "      | ">   "      | false
+  nested         | "- >* "     | "  >   "    | false
+  indented       | "   "       | "   "       | false
+  in_html        | "<div>\n"   | ""          | false
+  spaced_code    | "     "     | "     "     | true
+  tabbed_code    | "\t"        | "\t"        | true
+  mixed_code     | "\t "       | "\t "       | true
+  deep_code      | "\t\t"      | "\t\t"      | true
+  code_item      | "-     "    | "      "    | true
+  after_tag      | "<div>\n\t" | "\t"        | true
+}
+
+// Puts the margin on each line but the first.
+pub fn Holder.carried_on(self, lines: Str) -> Text { lines.replace("\n", "\n{@margin}") }
+
+pub fn Holder.holding(self, lines: Str) -> Text { @first + @carried_on(lines) }

@@ -1,5 +1,6 @@
 import ./drawn_elements { Element }
 import ./drawn_margins { Nest }
+import ./helpers { Holder }
 
 fn titles(draft: Str) -> List<Text> { read(draft).headings.map(heading => heading.text) }
 
@@ -267,14 +268,8 @@ table Indent | text: Str {
   deep       | " \t      "
 }
 
-table Holder | first: Str | margin: Str {
-  top        | ""         | ""
-  quote      | "> "       | "> "
-  item       | "1. "      | "   "
-}
-
-// Puts the margin on each line but the first.
-fn Holder.carried_on(self, lines: Str) -> Text { lines.replace("\n", "\n{@margin}") }
+// These add no indentation or HTML of their own to a line's.
+type PlainHolder = Holder where not it.is_code and it is not (:indented | :in_html)
 
 // `@` stands for the indentation.
 table Markup | text: Str {
@@ -290,11 +285,11 @@ table Markup | text: Str {
 }
 
 test "HTML is read the same, however it's indented" (
-  holder: Holder,
+  holder: PlainHolder,
   parts: List<(Indent, Markup)>,
 ) {
   lines = ["<figure>"] + parts.map(((indent, markup)) => markup.text.replace("@", indent.text))
-  draft = holder.first + holder.carried_on(lines.join("\n")) + "\n\n# Title\n"
+  draft = holder.holding(lines.join("\n")) + "\n\n# Title\n"
   outline = read(draft)
   expect outline.faults.map(fault => draft[fault.at..].cut('\n').0)
     == List.filled<Str>(parts.count(part => part.1 == :rules), "<sourcecode type=abnf>")
@@ -357,7 +352,13 @@ table Kind   | opening: Str    | closing: Str {
 }
 
 // A comment or an element, which ends on its own line, on a later one or not at all.
-data Later { before: Before, holder: Holder, indent: Indent, is_one_line: Bool, is_closed: Bool }
+data Later {
+  before: Before,
+  holder: PlainHolder,
+  indent: Indent,
+  is_one_line: Bool,
+  is_closed: Bool,
+}
 
 fn Later.text(self, kind: Kind) -> Text {
   gap: Text = if @is_one_line { " " } else { "\n{@holder.margin}" }
@@ -395,7 +396,7 @@ test "a comment is left open just if a later <!-- comes before its -->" {
 }
 
 test "a block with no words ends where what holds its closing row opens" (
-  holder: Holder,
+  holder: PlainHolder,
   earlier: List<(Indent, Markup)>,
   element: Element,
 ) {
@@ -403,7 +404,7 @@ test "a block with no words ends where what holds its closing row opens" (
   if element.closes_itself() or element.is_quoted() { return }
 
   listed = ["<div>"] + earlier.map(((indent, markup)) => markup.text.replace("@", indent.text))
-  head = holder.first + holder.carried_on("~~~~\n{listed.join("\n")}\n")
+  head = holder.holding("~~~~\n{listed.join("\n")}\n")
   shown = each(
     element.around("~~~~\n# a"),
     element.marked("type=abnf", "~~~~"),
