@@ -425,8 +425,7 @@ test "a grammar means the same, however it's spread over files" (spread: Spread)
   var line_at = head.size
   for number, text in texts {
     readings = spread.rules.readings(text)
-    farthest =
-      readings.wanted.map(want => if want.is_met(text) { want.at + 1 } else { 0 }).max() else 0
+    farthest = readings.farthest(text)
     is_accepted = readings.ends.has(text.size)
     met_gap = readings.wanted.any(want => want.chars == "?")
 

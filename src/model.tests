@@ -98,8 +98,11 @@ pub data Want { at: Int, element: Text, step: Int = 0, chars: Text }
 // Where the readings from some positions can end, and all that they look for on the way.
 pub data Readings { ends: Set<Int> = Set(), wanted: Set<Want> = Set() }
 
-pub fn Want.is_met(self, text: Str) -> Bool {
-  text.get(@at) is some(char) and @chars.bytes.has(char)
+fn Want.is_met(self, text: Str) -> Bool { text.get(@at) is some(char) and @chars.bytes.has(char) }
+
+// How many characters the reading that got farthest matched.
+pub fn Readings.farthest(self, text: Str) -> Int {
+  @wanted.map(want => if want.is_met(text) { want.at + 1 } else { 0 }).max() else 0
 }
 
 fn Readings.include(edit self, other: Readings) {

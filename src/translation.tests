@@ -31,8 +31,7 @@ fn expect_agreement(rules: Rules, texts: [Text]) {
   translation = translate(book_of(rules.abnf()))
   for text in texts {
     readings = rules.readings(text)
-    farthest =
-      readings.wanted.map(want => if want.is_met(text) { want.at + 1 } else { 0 }).max() else 0
+    farthest = readings.farthest(text)
     wanted = readings.wanted.filter(want => want.at == farthest and want.chars != "?")
     gaps = readings.wanted.filter(want => want.chars == "?")
 
