@@ -38,6 +38,26 @@ pub fn marked_text(draft: Str, given: [Given] = []) -> List<Text> {
     .map(fault => all_text[fault.at..].cut('\n').0.trim_suffix("\r"))
 }
 
+// Each fault's message, for a draft that has these rules and then `rest`, with one standard, [S].
+pub fn messages_with(
+  standard: Str,
+  rules: Str,
+  rest: Str = "",
+  extends: Bool = false,
+  starts: [Text] = [],
+) -> List<Text> {
+  draft = "```abnf\n{rules}\n```\n{rest}"
+  base: Str? = if extends { "s" } else { none }
+  findings_of(draft, [Given { text: standard }], base, starts).faults
+    .sorted_by(fault => fault.at)
+    .map(fault => fault.message)
+}
+
+// Examples of the start rule, or of a named one, each on its own line.
+pub fn examples_of(valid: Str, invalid: Str, rule: Str = "") -> Text {
+  "```example valid {rule} +each-line\n{valid}\n```\n```example invalid {rule} +each-line\n{invalid}\n```\n"
+}
+
 // What some lines may be in. `first` comes before the first of them, and `margin` before the rest.
 pub table Holder | first: Str  | margin: Str | is_code: Bool {
   top            | ""          | ""          | false
