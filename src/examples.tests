@@ -1,3 +1,4 @@
+import ./fences
 import ./markdown
 
 fn block_of(info: Str, body: Str) -> Block { markdown.read("~~~{info}\n{body}~~~").blocks[0] }
@@ -10,6 +11,8 @@ fn texts(options: Str, body: Str) -> List<Text> {
   })
 }
 
+fn is_example(block: Block) -> Bool { fences.kind_of(block.info) is :example | :example_or_rules }
+
 fn fault_places(info: Str, body: Str) -> List<Int> {
   read(block_of(info, body)).faults.map(fault => fault.at)
 }
@@ -20,12 +23,12 @@ test "a header gives the mark and the rule" {
 }
 
 test "other blocks aren't examples" {
-  expect not markdown.is_example(block_of(each("", "abnf", "json", "text example"), "").info)
+  expect not is_example(block_of(each("", "abnf", "json", "text example"), ""))
 }
 
 test "a mistyped header is a fault" {
   info = each("example", "example vaild", "exmaple valid", "valid", "json invalid", "abnf invalid")
-  expect markdown.is_example(block_of(info, "a\n").info) and fault_places(info, "a\n") == [3]
+  expect is_example(block_of(info, "a\n")) and fault_places(info, "a\n") == [3]
 }
 
 test "a second rule, a second line ending or an unknown option is a fault" {

@@ -1,4 +1,5 @@
 // Reads the margin of a line of Markdown: its indentation, quote marks and list markers.
+import ./faults { Span }
 
 // What a line can be inside. An item's `width` is how many columns its text is indented by.
 pub type Container = quote | item(width: Int) | code
@@ -150,4 +151,16 @@ pub fn Margin.open_containers(edit self) -> List<Container> {
   }
 
   opened
+}
+
+// Returns what follows the margin in its line, without the indentation that makes no difference.
+pub fn Margin.text_after(take self, line: Span) -> Span {
+  _ = @pass_blanks(max_indent)
+  line.from(@size)
+}
+
+// Returns what follows all of the line's indentation, quote marks and list markers.
+pub fn Margin.innermost_text(take self, line: Span) -> Span {
+  _ = @open_containers()
+  @text_after(line)
 }

@@ -1,5 +1,6 @@
 // Finds a Markdown draft's headings and fenced blocks.
 import ./faults { Fault, Note, Span }
+import ./fences { Fence }
 import ./margins { Container, Margin, Nesting, max_indent }
 
 pub data Block {
@@ -10,8 +11,6 @@ pub data Block {
 }
 
 pub data Outline { headings: List<Span> = [], blocks: List<Block> = [], faults: List<Fault> = [] }
-
-type Fence { mark: u8, length: Int, info: Span }
 
 type OpenBlock {
   fence: Fence,
@@ -62,49 +61,6 @@ pub fn split_lines(draft: Str, start: Int = 0) -> List<Span> {
 
   if draft.ends_with("\n") { _ = lines.pop() }
   lines
-}
-
-// Returns what follows the margin, without the indentation that makes no difference.
-fn text_after(take margin: Margin, line: Span) -> Span {
-  _ = margin.pass_blanks(max_indent)
-  line.from(margin.size)
-}
-
-fn fence_of(rest: Span) -> Fence? {
-  mark = try rest.text.get(0)
-  if mark is not ('`' | '~') { return none }
-  length = rest.text.bytes.find_where(byte => byte != mark) else rest.text.size
-  info = rest.from(length).trimmed()
-  if length < 3 or (mark == '`' and info.text.has('`')) { return none }
-
-  Fence { mark, length, info }
-}
-
-// If the line looks like a fence after any blanks, quote marks and list markers, returns its info.
-pub fn fence_info(line: Span) -> Span? {
-  var margin = Margin(line.text)
-  _ = margin.open_containers()
-  fence_of(text_after(margin, line))?.info
-}
-
-// A mark anywhere on the fence counts, whatever punctuation is around it, so that a mistyped header
-// is reported and not passed over.
-pub fn is_example(info: Span) -> Bool {
-  text = info.text.lower_ascii()
-  words = text.bytes.split_where(byte => not byte.is_letter()).filter(word => not word.is_empty())
-  (words.first() is some(first) and first.starts_with("example"))
-    or words.any(word => word == "valid".bytes or word == "invalid".bytes)
-}
-
-// Whether the fence looks like one of rules or examples.
-pub fn needs_checking(info: Span) -> Bool {
-  is_example(info) or info.text.lower_ascii().contains("abnf")
-}
-
-// Returns the fence that `rest` begins with, if it's one that could close the block.
-fn Fence.matching_fence(self, rest: Span) -> Fence? {
-  fence = try fence_of(rest)
-  if fence.mark == @mark and fence.length >= @length { fence } else { none }
 }
 
 // Returns the title of a heading such as "## 2.1 Dates ## {#dates}".
@@ -177,8 +133,7 @@ fn Literal.is_opened_again(self, line: Span, take margin: Margin) -> Bool {
     return at < (line.text.find_bytes(@closing) else line.text.size)
   }
 
-  _ = margin.open_containers()
-  literal_of(text_after(margin, line)) is some((kind, _)) and kind == self
+  literal_of(margin.innermost_text(line)) is some((kind, _)) and kind == self
 }
 
 fn Literal.read_line(self, line: Span, opened_at: Int) -> State {
@@ -208,7 +163,7 @@ fn is_paragraph_text(rest: Span) -> Bool {
 // fence that says what it holds still counts, so that too much indentation can't hide its block.
 // After a block of rules or examples, so does any row, in case a stray one ended that early.
 fn Reader.counts_in_code(self, fence: Fence, depth: Int) -> Bool {
-  not fence.info.text.is_empty() or @nesting.has_fenced_code_within(depth)
+  fence.has_words() or @nesting.has_fenced_code_within(depth)
 }
 
 // Whether blanks are all that's in the margin, once the line is inside `outer_depth` containers.
@@ -224,7 +179,7 @@ fn Reader.read_prose(edit self, line: Span, take margin: Margin) -> State {
   depth = margin.stay_in(@nesting)
   if above is :paragraph(title)
       and depth == @nesting.depth()
-      and is_underline(text_after(margin, line).text) {
+      and is_underline(margin.text_after(line).text) {
     if depth == 0 { @outline.headings.push(without_anchor(title)) }
     return :prose
   }
@@ -237,9 +192,9 @@ fn Reader.read_prose(edit self, line: Span, take margin: Margin) -> State {
   code_depth = if rest.text.is_blank() { none } else { @nesting.code_within(depth) }
   is_code = code_depth is not none or (opened.has(:code) and not rest.text.is_blank())
 
-  if fence_of(rest) is some(fence) and (not is_code or @counts_in_code(fence, depth)) {
+  if fences.at_start_of(rest) is some(fence) and (not is_code or @counts_in_code(fence, depth)) {
     @nesting.reopen(depth, opened)
-    if is_code and needs_checking(fence.info) { @nesting.count_fences_in_code() }
+    if is_code and fences.kind_of(fence.info).needs_checking { @nesting.count_fences_in_code() }
     return :fenced(OpenBlock { fence, indent })
   }
 
@@ -279,7 +234,7 @@ fn front_matter_size(lines: [Span]) -> Int {
   for number in 1..lines.size {
     line = lines[number]
     if line.text.starts_with("---") or line.text.trim_end() == "..." { return number + 1 }
-    if fence_info(line) is not none { break }
+    if fences.info_in(line) is not none { break }
   }
 
   0
@@ -332,15 +287,15 @@ fn Reader.close(edit self, take block: OpenBlock) -> State {
 }
 
 fn Reader.read_fenced(edit self, line: Span, take margin: Margin, take block: OpenBlock) -> State {
-  if block.fence.info.text.is_empty() { block.whole_lines.push(line) }
+  if not block.fence.has_words() { block.whole_lines.push(line) }
 
-  other = block.fence.matching_fence(text_after(margin, line)) else {
+  other = block.fence.matching_fence(margin.text_after(line)) else {
     _ = margin.pass_blanks(block.indent)
     block.lines.push(line.from(margin.size))
     return :fenced(block)
   }
 
-  if other.info.text.is_empty() { return @close(block) }
+  if not other.has_words() { return @close(block) }
 
   // Markdown would take this opening fence as text, and so hide the block that it opens.
   @add_unclosed(:fenced(block))
