@@ -1,6 +1,8 @@
 // Finds a Markdown draft's headings and fenced blocks.
 import ./faults { Fault, Note, Span }
 import ./fences { Fence }
+import ./headings
+import ./literals { Literal, Opening }
 import ./margins { Container, Margin, Nesting, max_indent }
 
 pub data Block {
@@ -21,18 +23,6 @@ type OpenBlock {
   whole_lines: List<Span> = [],
 }
 
-// HTML whose contents aren't Markdown. The elements of RFC XML may follow <figure>, and may close
-// themselves.
-table Literal | opening: Str  | closing: Str    | noun: Str | is_xml: Bool {
-  comment     | "<!--"        | "-->"           | "comment" | false
-  pre         | "<pre"        | "</pre>"        | "element" | false
-  script      | "<script"     | "</script>"     | "element" | false
-  style       | "<style"      | "</style>"      | "element" | false
-  textarea    | "<textarea"   | "</textarea>"   | "element" | false
-  artwork     | "<artwork"    | "</artwork>"    | "element" | true
-  sourcecode  | "<sourcecode" | "</sourcecode>" | "element" | true
-}
-
 type State = prose | literal(Literal, opened_at: Int) | fenced(OpenBlock)
 
 type LineKind =
@@ -49,8 +39,6 @@ type Reader {
   is_in_html: Bool = false,
 }
 
-const blanks = ascii_set(" \t")
-
 // Lines end with LF or CR LF. `start` is the place where the text begins.
 pub fn split_lines(draft: Str, start: Int = 0) -> List<Span> {
   var lines = List<Span>(), at = start
@@ -63,100 +51,16 @@ pub fn split_lines(draft: Str, start: Int = 0) -> List<Span> {
   lines
 }
 
-// Returns the title of a heading such as "## 2.1 Dates ## {#dates}".
-fn hash_heading(line: Span) -> Span? {
-  indent = line.text.skip(0, " ")
-  title_at = line.text.skip(indent, "#")
-  if indent > 3 or not 1 <= title_at - indent <= 6 { return none }
-  if line.text.get(title_at) is some(byte) and not blanks.has(byte) { return none }
-
-  title = without_anchor(line.from(title_at))
-  gap = title.text.bytes.find_last_where(byte => byte != '#') else return title
-  is_closed = blanks.has(title.text[gap])
-  if is_closed { Span { text: title.text[..gap], at: title.at }.trimmed() } else { title }
-}
-
-fn without_anchor(title: Span) -> Span {
-  (words, some(braced)) = title.text.trim_end().cut_last('{') else return title.trimmed()
-  is_anchor = braced.starts_with("#") and braced.ends_with("\}")
-  if is_anchor { Span { text: words, at: title.at }.trimmed() } else { title.trimmed() }
-}
-
-fn is_underline(text: Str) -> Bool {
-  marks = text.trim_end().bytes
-  marks.first() is some(mark) and mark is '=' | '-' and marks.all(byte => byte == mark)
-}
-
-// Returns the tag that `text` begins with, or all of `text` if the tag goes on past it. A `>` in a
-// quoted value doesn't end a tag.
-fn first_tag(text: Str) -> Str {
-  var quote: u8? = none
-  for at, byte in text.bytes {
-    if quote is not none {
-      if quote == byte { quote = none }
-    } else if byte == '>' {
-      return text[..at + 1]
-    } else if byte is '"' | '\'' and text[..at].trim_end().ends_with("=") {
-      quote = byte
-    }
-  }
-
-  text
-}
-
-fn starts_with_tag(text: Str, opening: Str) -> Bool {
-  text.first_bytes(opening.size).equals_no_case_ascii(opening)
-    and text.get(opening.size) is none | some(' ' | '\t' | '>')
-}
-
-fn Literal.is_opened_by(self, tag: Str) -> Bool {
-  if self is :comment { return tag.starts_with(@opening) }
-  starts_with_tag(if @is_xml { tag.trim_suffix("/>") } else { tag }, @opening)
-}
-
-// Returns the comment or the element that `rest` opens, and the line from its `<`.
-fn literal_of(rest: Span) -> (Literal, Span)? {
-  has_figure = starts_with_tag(rest.text, "<figure")
-  start = if has_figure { rest.from(first_tag(rest.text).size).trimmed() } else { rest }
-  if not start.text.starts_with("<") { return none }
-
-  tag = first_tag(start.text)
-  kind = try Literal.all.first_where(kind => kind.is_opened_by(tag))
-  if kind.is_xml or not has_figure { (kind, start) } else { none }
-}
-
-// Another comment may begin anywhere before this one's end. Another element has to begin the line,
-// after any indentation, quote marks and list markers.
-fn Literal.is_opened_again(self, line: Span, take margin: Margin) -> Bool {
-  if self is :comment {
-    at = line.text.find_bytes(@opening) else return false
-    return at < (line.text.find_bytes(@closing) else line.text.size)
-  }
-
-  literal_of(margin.innermost_text(line)) is some((kind, _)) and kind == self
-}
-
-fn Literal.read_line(self, line: Span, opened_at: Int) -> State {
-  if line.text.lower_ascii().contains(@closing) { :prose } else { :literal(self, opened_at) }
-}
-
-fn Reader.open_literal(edit self, kind: Literal, start: Span) -> State {
-  tag = first_tag(start.text)
-  if kind is :pre | :artwork | :sourcecode and tag.lower_ascii().contains("abnf") {
-    @outline.faults.push(Fault {
-      at: start.at,
-      message: "this element isn't checked: rules go in a fenced block that's marked abnf",
-    })
-  }
-
+fn Reader.open_literal(edit self, opening: Opening) -> State {
+  if opening.abnf_fault() is some(fault) { @outline.faults.push(fault) }
   @above = :html
-  if kind.is_xml and tag.ends_with("/>") { :prose } else { kind.read_line(start, start.at) }
+  if opening.is_closed() { :prose } else { :literal(opening.kind, opening.start.at) }
 }
 
 fn is_paragraph_text(rest: Span) -> Bool {
   not rest.text.is_blank()
     and not margins.is_horizontal_rule(rest.text)
-    and hash_heading(rest) is none
+    and headings.hash_title(rest) is none
 }
 
 // Markdown opens nothing in indented code, where a row of tildes may be part of a diagram. But a
@@ -179,12 +83,12 @@ fn Reader.read_prose(edit self, line: Span, take margin: Margin) -> State {
   depth = margin.stay_in(@nesting)
   if above is :paragraph(title)
       and depth == @nesting.depth()
-      and is_underline(margin.text_after(line).text) {
-    if depth == 0 { @outline.headings.push(without_anchor(title)) }
+      and headings.is_underline(margin.text_after(line).text) {
+    if depth == 0 { @outline.headings.push(headings.without_anchor(title)) }
     return :prose
   }
 
-  if hash_heading(line) is some(title) { @outline.headings.push(title) }
+  if headings.hash_title(line) is some(title) { @outline.headings.push(title) }
 
   opened = margin.open_containers()
   indent = margin.pass_blanks(max_indent)
@@ -203,12 +107,12 @@ fn Reader.read_prose(edit self, line: Span, take margin: Margin) -> State {
   outer_depth = code_depth else depth
   is_tag = rest.text.starts_with("<")
     and (not is_code or (is_indented and @is_only_indented(outer_depth, depth, opened)))
-  if is_tag and literal_of(rest) is some((kind, start)) {
+  if is_tag and literals.opening_in(rest) is some(opening) {
     @nesting.reopen(outer_depth, if is_indented { [] } else { opened })
 
     // As in CommonMark, code may follow a comment or an element such as <pre> that stands alone.
-    if kind.is_xml or is_indented { @is_in_html = true }
-    return @open_literal(kind, start)
+    if opening.kind.is_xml or is_indented { @is_in_html = true }
+    return @open_literal(opening)
   }
 
   if is_tag { @is_in_html = true }
@@ -260,7 +164,7 @@ fn Reader.read_unfenced(edit self, line: Span, outer: Margin, take state: State)
   }
 
   @above = if line.text[margin.size..].is_blank() { :other } else { :html }
-  kind.read_line(line, opened_at)
+  if kind.is_closed_by(line) { :prose } else { :literal(kind, opened_at) }
 }
 
 // A fence with no words may be the last row of a block that a stray row ended early. So its block's
