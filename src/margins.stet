@@ -8,8 +8,6 @@ pub type Nesting {
   // The containers that are open, from the outermost, and which of them are quotes.
   pub readonly containers: List<Container> = [],
   quote_depths: List<Int> = [],
-  // Which of them is indented code in which any fence counts.
-  fenced_code_depth: Int? = none,
 }
 
 pub fn Nesting.new() -> Nesting { Nesting {} }
@@ -20,7 +18,6 @@ pub fn Nesting.depth(self) -> Int { @containers.size }
 pub fn Nesting.reopen(edit self, depth: Int, opened: [Container]) {
   @containers.truncate(depth)
   @quote_depths.truncate(@quote_depths.partition_point(own => own < depth))
-  if not @has_fenced_code_within(depth) { @fenced_code_depth = none }
   for container in opened {
     if container is :quote { @quote_depths.push(@containers.size) }
     @containers.push(container)
@@ -29,13 +26,6 @@ pub fn Nesting.reopen(edit self, depth: Int, opened: [Container]) {
 
 // Returns the depth of the outermost indented code, among the first `depth` containers.
 pub fn Nesting.code_within(self, depth: Int) -> Int? { @containers[..depth].find(:code) }
-
-// Lets any fence count until the outermost indented code ends, if any is open.
-pub fn Nesting.count_fences_in_code(edit self) { @fenced_code_depth = @containers.find(:code) }
-
-pub fn Nesting.has_fenced_code_within(self, depth: Int) -> Bool {
-  @fenced_code_depth is some(own) and own < depth
-}
 
 // Any more indentation than this makes a line code.
 pub const max_indent = 3

@@ -19,24 +19,33 @@ type OpenBlock {
   // How far the fence is from the margin of its container.
   indent: Int,
   lines: List<Span> = [],
-  // The same lines with their margins. They're only kept if the fence has no words.
-  whole_lines: List<Span> = [],
 }
 
-type State = prose | literal(Literal, opened_at: Int) | fenced(OpenBlock)
+type OpenLiteral { kind: Literal, at: Int }
+
+// What takes in the lines that follow, until it's closed.
+type Open = block(OpenBlock) | literal(OpenLiteral)
 
 type LineKind =
   | paragraph(Span)  // The next line can carry it on, or underline it.
   | html
   | other  // Such as a blank line, a heading, a fence or code.
 
-type Reader {
-  outline: Outline,
-  // What the last line was in, and what it was.
-  nesting: Nesting = Nesting(),
+// What the next line follows.
+type Context {
+  open: Open? = none,
   above: LineKind = :other,
   // Whether a tag has begun HTML that goes on for as long as there's text.
   is_in_html: Bool = false,
+}
+
+type Reader {
+  outline: Outline = Outline {},
+  context: Context = Context {},
+  // What the last line was in.
+  nesting: Nesting = Nesting(),
+  // Which of those containers is indented code that has had a block of rules or examples.
+  checked_code_depth: Int? = none,
 }
 
 // Lines end with LF or CR LF. `start` is the place where the text begins.
@@ -51,10 +60,22 @@ pub fn split_lines(draft: Str, start: Int = 0) -> List<Span> {
   lines
 }
 
-fn Reader.open_literal(edit self, opening: Opening) -> State {
+fn Reader.is_in_checked_code(self, depth: Int) -> Bool {
+  @checked_code_depth is some(own) and own < depth
+}
+
+// Keeps the first `depth` containers, and opens the others inside them.
+fn Reader.nest(edit self, depth: Int, opened: [Container]) {
+  if not @is_in_checked_code(depth) { @checked_code_depth = none }
+  @nesting.reopen(depth, opened)
+}
+
+fn Reader.open_literal(edit self, opening: Opening) {
   if opening.abnf_fault() is some(fault) { @outline.faults.push(fault) }
-  @above = :html
-  if opening.is_closed() { :prose } else { :literal(opening.kind, opening.start.at) }
+  @context.above = :html
+  if not opening.is_closed() {
+    @context.open = :literal(OpenLiteral { kind: opening.kind, at: opening.start.at })
+  }
 }
 
 fn is_paragraph_text(rest: Span) -> Bool {
@@ -67,7 +88,7 @@ fn is_paragraph_text(rest: Span) -> Bool {
 // fence that says what it holds still counts, so that too much indentation can't hide its block.
 // After a block of rules or examples, so does any row, in case a stray one ended that early.
 fn Reader.counts_in_code(self, fence: Fence, depth: Int) -> Bool {
-  fence.has_words() or @nesting.has_fenced_code_within(depth)
+  fence.has_words() or @is_in_checked_code(depth)
 }
 
 // Whether blanks are all that's in the margin, once the line is inside `outer_depth` containers.
@@ -76,16 +97,16 @@ fn Reader.is_only_indented(self, outer_depth: Int, depth: Int, opened: [Containe
     and opened.all(container => container == :code)
 }
 
-fn Reader.read_prose(edit self, line: Span, take margin: Margin) -> State {
-  above = replace(edit @above, :other)
-  if above is :other { @is_in_html = false }
+fn Reader.read_prose(edit self, line: Span, take margin: Margin) {
+  above = replace(edit @context.above, :other)
+  if above is :other { @context.is_in_html = false }
 
   depth = margin.stay_in(@nesting)
   if above is :paragraph(title)
       and depth == @nesting.depth()
       and headings.is_underline(margin.text_after(line).text) {
     if depth == 0 { @outline.headings.push(headings.without_anchor(title)) }
-    return :prose
+    return
   }
 
   if headings.hash_title(line) is some(title) { @outline.headings.push(title) }
@@ -97,9 +118,13 @@ fn Reader.read_prose(edit self, line: Span, take margin: Margin) -> State {
   is_code = code_depth is not none or (opened.has(:code) and not rest.text.is_blank())
 
   if fences.at_start_of(rest) is some(fence) and (not is_code or @counts_in_code(fence, depth)) {
-    @nesting.reopen(depth, opened)
-    if is_code and fences.kind_of(fence.info).needs_checking { @nesting.count_fences_in_code() }
-    return :fenced(OpenBlock { fence, indent })
+    @nest(depth, opened)
+    if is_code and fences.kind_of(fence.info).needs_checking {
+      @checked_code_depth = @nesting.code_within(@nesting.depth())
+    }
+
+    @context.open = :block(OpenBlock { fence, indent })
+    return
   }
 
   // Straight after text or HTML, no indentation makes code of a tag.
@@ -108,26 +133,25 @@ fn Reader.read_prose(edit self, line: Span, take margin: Margin) -> State {
   is_tag = rest.text.starts_with("<")
     and (not is_code or (is_indented and @is_only_indented(outer_depth, depth, opened)))
   if is_tag and literals.opening_in(rest) is some(opening) {
-    @nesting.reopen(outer_depth, if is_indented { [] } else { opened })
+    @nest(outer_depth, if is_indented { [] } else { opened })
 
     // As in CommonMark, code may follow a comment or an element such as <pre> that stands alone.
-    if opening.kind.is_xml or is_indented { @is_in_html = true }
+    if opening.kind.is_xml or is_indented { @context.is_in_html = true }
     return @open_literal(opening)
   }
 
-  if is_tag { @is_in_html = true }
+  if is_tag { @context.is_in_html = true }
 
   // A paragraph keeps its containers open, however its later lines are indented.
   is_text = is_paragraph_text(rest)
   if above is :paragraph(_) and (is_indented or (opened.is_empty() and is_text)) {
-    @above = :paragraph(line)
-    return :prose
+    @context.above = :paragraph(line)
+    return
   }
 
-  @nesting.reopen(depth, opened)
-  if is_indented and @is_in_html { @above = :html }
-  if is_text and not is_code { @above = :paragraph(line) }
-  :prose
+  @nest(depth, opened)
+  if is_indented and @context.is_in_html { @context.above = :html }
+  if is_text and not is_code { @context.above = :paragraph(line) }
 }
 
 // Returns how many lines are front matter. A first line of dashes is only a horizontal rule if a
@@ -144,93 +168,109 @@ fn front_matter_size(lines: [Span]) -> Int {
   0
 }
 
-// Ends what's open if the line is outside its list, quote or indented code.
-fn Reader.state_within(edit self, line: Span, edit margin: Margin, take state: State) -> State {
-  if state is :prose or margin.stay_in(@nesting) == @nesting.depth() { return state }
-  @add_unclosed(state, [Note { text: "its list, quote or indentation has ended", at: line.at }])
-  :prose
+// An unclosed block isn't passed on, since there's no telling where it was meant to end.
+fn Reader.add_unclosed(edit self, open: Open, take notes: List<Note> = []) {
+  @outline.faults.push(match open {
+    :block(block) => Fault {
+      at: block.fence.info.at,
+      message: "this block has no closing fence",
+      notes,
+    }
+    :literal(OpenLiteral { kind, at }) => Fault {
+      at,
+      message: "this {kind.noun} has no closing {kind.closing}",
+      notes,
+    }
+  })
 }
 
-// Reads a line as if no block were open. `outer` is the margin outside all of `nesting`.
-fn Reader.read_unfenced(edit self, line: Span, outer: Margin, take state: State) -> State {
-  var margin = copy outer
-  :literal(kind, opened_at) =
-    @state_within(line, edit margin, state) else return @read_prose(line, outer)
+fn container_ended(line: Span) -> Note {
+  Note { text: "its list, quote or indentation has ended", at: line.at }
+}
 
-  // The end of the second one would otherwise be taken for that of the first.
-  if kind.is_opened_again(line, margin) {
-    @add_unclosed(:literal(kind, opened_at))
+// `outer` is the margin outside all of `nesting`.
+fn Reader.read_literal(edit self, literal: OpenLiteral, line: Span, outer: Margin) {
+  var margin = copy outer
+  if margin.stay_in(@nesting) < @nesting.depth() {
+    @add_unclosed(:literal(literal), [container_ended(line)])
     return @read_prose(line, outer)
   }
 
-  @above = if line.text[margin.size..].is_blank() { :other } else { :html }
-  if kind.is_closed_by(line) { :prose } else { :literal(kind, opened_at) }
+  // The end of the second one would otherwise be taken for that of the first.
+  if literal.kind.is_opened_again(line, margin) {
+    @add_unclosed(:literal(literal))
+    return @read_prose(line, outer)
+  }
+
+  @context.above = if line.text[margin.size..].is_blank() { :other } else { :html }
+  if not literal.kind.is_closed_by(line) { @context.open = :literal(literal) }
+}
+
+// Reads some lines of the open block as if they stood alone, and no fence in them hid the rest.
+fn Reader.reread(self, lines: [Span]) -> Reader {
+  var inner = Reader {}
+  for line in lines {
+    var margin = Margin(line.text)
+    _ = margin.stay_in(@nesting)
+    match inner.context.open.take() {
+      some(:literal(literal)) => inner.read_literal(literal, line, margin)
+      some(:block(_)) | none => inner.read_prose(line, margin)
+    }
+  }
+
+  inner
 }
 
 // A fence with no words may be the last row of a block that a stray row ended early. So its block's
 // lines are read again as Markdown, to see whether its closing row belongs to a comment or an
 // element. If so, the block is unclosed, and reading goes on inside that.
-fn Reader.close(edit self, take block: OpenBlock) -> State {
-  var inner = Reader { outline: Outline {} }, state = State.prose
-  for line in block.whole_lines {
-    var margin = Margin(line.text)
-    _ = margin.stay_in(@nesting)
-    state = inner.read_unfenced(line, margin, state)
+fn Reader.close(edit self, take block: OpenBlock, lines_so_far: [Span]) {
+  if not block.fence.has_words() {
+    inner = @reread(lines_so_far.last_items(block.lines.size + 1))
+    if inner.context.open is some(:literal(literal)) {
+      @add_unclosed(:block(block))
+      @outline.faults.append(inner.outline.faults.filter(fault => fault.at == literal.at))
+      @nest(@nesting.depth(), inner.nesting.containers)
+      @context = inner.context
+      return
+    }
   }
 
-  :literal(_, opened_at) = state else {
-    @outline.blocks.push(Block { info: block.fence.info, lines: block.lines })
-    return :prose
-  }
-
-  @add_unclosed(:fenced(block))
-  @outline.faults.append(inner.outline.faults.filter(fault => fault.at == opened_at))
-  @nesting.reopen(@nesting.depth(), inner.nesting.containers)
-  (@above, @is_in_html) = (inner.above, inner.is_in_html)
-  state
+  @outline.blocks.push(Block { info: block.fence.info, lines: block.lines })
 }
 
-fn Reader.read_fenced(edit self, line: Span, take margin: Margin, take block: OpenBlock) -> State {
-  if not block.fence.has_words() { block.whole_lines.push(line) }
-
-  other = block.fence.matching_fence(margin.text_after(line)) else {
-    _ = margin.pass_blanks(block.indent)
-    block.lines.push(line.from(margin.size))
-    return :fenced(block)
-  }
-
-  if not other.has_words() { return @close(block) }
-
-  // Markdown would take this opening fence as text, and so hide the block that it opens.
-  @add_unclosed(:fenced(block))
-  @read_prose(line, Margin(line.text))
-}
-
-fn Reader.read_line(edit self, line: Span, take state: State) -> State {
+fn Reader.read_fenced(edit self, take block: OpenBlock, line: Span, lines_so_far: [Span]) {
   var margin = Margin(line.text)
-  if state is not :fenced(_) { return @read_unfenced(line, margin, state) }
+  if margin.stay_in(@nesting) < @nesting.depth() {
+    @add_unclosed(:block(block), [container_ended(line)])
+    return @read_prose(line, Margin(line.text))
+  }
 
-  match @state_within(line, edit margin, state) {
-    :fenced(block) => @read_fenced(line, margin, block)
-    else => @read_prose(line, Margin(line.text))
+  match block.fence.matching_fence(margin.text_after(line)) {
+    none => {
+      _ = margin.pass_blanks(block.indent)
+      block.lines.push(line.from(margin.size))
+      @context.open = :block(block)
+    }
+
+    // Markdown would take this opening fence as text, and so hide the block that it opens.
+    some(fence) if fence.has_words() => {
+      @add_unclosed(:block(block))
+      @read_prose(line, Margin(line.text))
+    }
+
+    some(_) => @close(block, lines_so_far)
   }
 }
 
-// An unclosed block isn't passed on, since there's no telling where it was meant to end.
-fn Reader.add_unclosed(edit self, state: State, take notes: List<Note> = []) {
-  @outline.faults.push(match state {
-    :prose => return
-    :literal(kind, at) => Fault {
-      at,
-      message: "this {kind.noun} has no closing {kind.closing}",
-      notes,
-    }
-    :fenced(block) => Fault {
-      at: block.fence.info.at,
-      message: "this block has no closing fence",
-      notes,
-    }
-  })
+// Reads the last of these lines. What's open is handed on with it, and put back if it stays open.
+fn Reader.read_line(edit self, lines_so_far: [Span]) {
+  line = lines_so_far[lines_so_far.size - 1]
+  match @context.open.take() {
+    none => @read_prose(line, Margin(line.text))
+    some(:literal(literal)) => @read_literal(literal, line, Margin(line.text))
+    some(:block(block)) => @read_fenced(block, line, lines_so_far)
+  }
 }
 
 // Tools disagree on whether a CR by itself ends a line, so neither reading of it is safe.
@@ -260,8 +300,8 @@ pub fn read(draft: Str, start: Int = 0) -> Outline {
 
   lines = split_lines(draft, start)
   outline = Outline { faults: lines.filter_map(line => lone_cr_fault(line)) }
-  var reader = Reader { outline }, state = State.prose
-  for line in lines[front_matter_size(lines)..] { state = reader.read_line(line, state) }
-  reader.add_unclosed(state)
+  var reader = Reader { outline }
+  for number in front_matter_size(lines)..lines.size { reader.read_line(lines[..number + 1]) }
+  if reader.context.open.take() is some(open) { reader.add_unclosed(open) }
   reader.outline
 }
