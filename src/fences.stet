@@ -5,11 +5,11 @@ import ./margins { Margin }
 // `info` is the words after the marks, such as "abnf".
 pub data Fence { mark: u8, length: Int, info: Span }
 
-pub fn at_start_of(text: Span) -> Fence? {
-  mark = try text.text.get(0)
+pub fn at_start_of(rest: Span) -> Fence? {
+  mark = try rest.text.get(0)
   if mark is not ('`' | '~') { return none }
-  length = text.text.bytes.find_where(byte => byte != mark) else text.text.size
-  info = text.from(length).trimmed()
+  length = rest.text.bytes.find_where(byte => byte != mark) else rest.text.size
+  info = rest.from(length).trimmed()
   if length < 3 or (mark == '`' and info.text.has('`')) { return none }
 
   Fence { mark, length, info }
@@ -20,9 +20,9 @@ pub fn info_in(line: Span) -> Span? { at_start_of(Margin(line.text).innermost_te
 
 pub fn Fence.has_words(self) -> Bool { not @info.text.is_empty() }
 
-// Returns the fence that `text` begins with, if it has the marks that could close this one's block.
-pub fn Fence.matching_fence(self, text: Span) -> Fence? {
-  fence = try at_start_of(text)
+// Returns the fence that `rest` begins with, if it has the marks that could close this one's block.
+pub fn Fence.matching_fence(self, rest: Span) -> Fence? {
+  fence = try at_start_of(rest)
   if fence.mark == @mark and fence.length >= @length { fence } else { none }
 }
 

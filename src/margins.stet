@@ -28,7 +28,7 @@ pub fn Nesting.reopen(edit self, depth: Int, opened: [Container]) {
 pub fn Nesting.code_within(self, depth: Int) -> Int? { @containers[..depth].find(:code) }
 
 // Any more indentation than this makes a line code.
-pub const max_indent = 3
+const max_indent = 3
 
 const tab_width = 4
 const blanks = ascii_set(" \t")
@@ -124,7 +124,7 @@ fn Margin.open_item(edit self) -> Container? {
 }
 
 // Returns the containers that begin here, from the outermost.
-pub fn Margin.open_containers(edit self) -> List<Container> {
+fn Margin.open_containers(edit self) -> List<Container> {
   text_end = @line.trim_end().size
   items_end = horizontal_rule_start(@line) else text_end
   var opened = List<Container>()
@@ -153,4 +153,41 @@ pub fn Margin.text_after(take self, line: Span) -> Span {
 pub fn Margin.innermost_text(take self, line: Span) -> Span {
   _ = @open_containers()
   @text_after(line)
+}
+
+// What a line's margin comes to.
+pub data Layout {
+  // How many of the open containers the line stays in, and those that it opens inside them.
+  depth: Int,
+  opened: List<Container>,
+  // The depth of the outermost indented code that it stays in, unless it's blank.
+  code_depth: Int?,
+  // What follows the margin, and how many columns that's indented by.
+  rest: Span,
+  indent: Int,
+  // Whether that's in indented code, going by the margin alone.
+  is_code: Bool,
+}
+
+// Reads the rest of the margin, once `stay_in` has given the depth.
+pub fn Margin.layout(take self, line: Span, nesting: Nesting, depth: Int) -> Layout {
+  opened = @open_containers()
+  indent = @pass_blanks(max_indent)
+  rest = line.from(@size)
+  has_text = not rest.text.is_blank()
+  code_depth = if has_text { nesting.code_within(depth) } else { none }
+  is_code = code_depth is not none or (has_text and opened.has(:code))
+  Layout { depth, opened, code_depth, rest, indent, is_code }
+}
+
+// Whether the line is indented as code before it opens any list or quote.
+pub fn Layout.is_indented(self) -> Bool { @code_depth is not none or @opened.first() == :code }
+
+// How many containers the line stays in, outside any indented code.
+pub fn Layout.outer_depth(self) -> Int { @code_depth else @depth }
+
+// Whether blanks are all that's in the rest of its margin.
+pub fn Layout.is_only_indented(self, nesting: Nesting) -> Bool {
+  not nesting.containers[@outer_depth()..@depth].has(:quote)
+    and @opened.all(container => container == :code)
 }

@@ -3,7 +3,7 @@ import ./faults { Fault, Note, Span }
 import ./fences { Fence }
 import ./headings
 import ./literals { Literal, Opening }
-import ./margins { Container, Margin, Nesting, max_indent }
+import ./margins { Container, Layout, Margin, Nesting }
 
 pub data Block {
   // What follows the opening fence, such as "abnf".
@@ -48,18 +48,6 @@ type Reader {
   checked_code_depth: Int? = none,
 }
 
-// Lines end with LF or CR LF. `start` is the place where the text begins.
-pub fn split_lines(draft: Str, start: Int = 0) -> List<Span> {
-  var lines = List<Span>(), at = start
-  for line in draft.split('\n') {
-    lines.push(Span { text: line.trim_suffix("\r"), at })
-    at += line.size + 1
-  }
-
-  if draft.ends_with("\n") { _ = lines.pop() }
-  lines
-}
-
 fn Reader.is_in_checked_code(self, depth: Int) -> Bool {
   @checked_code_depth is some(own) and own < depth
 }
@@ -70,8 +58,37 @@ fn Reader.nest(edit self, depth: Int, opened: [Container]) {
   @nesting.reopen(depth, opened)
 }
 
-fn Reader.open_literal(edit self, opening: Opening) {
+// --- Lines of prose, which no block or literal has taken in ---
+
+// Markdown opens nothing in indented code, where a row of tildes may be part of a diagram. But a
+// fence that says what it holds still counts, so that too much indentation can't hide its block.
+// After a block of rules or examples, so does any row, in case a stray one ended that early.
+fn Reader.opens_block(self, fence: Fence, layout: Layout) -> Bool {
+  not layout.is_code or fence.has_words() or @is_in_checked_code(layout.depth)
+}
+
+fn Reader.open_block(edit self, take fence: Fence, layout: Layout) {
+  @nest(layout.depth, layout.opened)
+  if layout.is_code and fences.kind_of(fence.info).needs_checking {
+    @checked_code_depth = @nesting.code_within(@nesting.depth())
+  }
+
+  @context = Context { open: :block(OpenBlock { fence, indent: layout.indent }) }
+}
+
+// Straight after text or HTML, no indentation makes code of a tag.
+fn Reader.begins_with_tag(self, layout: Layout) -> Bool {
+  if not layout.rest.text.starts_with("<") { return false }
+  not layout.is_code or (@context.above is not :other and layout.is_only_indented(@nesting))
+}
+
+fn Reader.open_literal(edit self, opening: Opening, layout: Layout) {
+  // A literal that's indented as code isn't in any, so its later lines needn't be indented.
+  if layout.is_code { @nest(layout.outer_depth(), []) } else { @nest(layout.depth, layout.opened) }
   if opening.abnf_fault() is some(fault) { @outline.faults.push(fault) }
+
+  // As in CommonMark, code may follow a comment or an element such as <pre> that stands alone.
+  if opening.kind.is_xml or layout.is_code { @context.is_in_html = true }
   @context.above = :html
   if not opening.is_closed() {
     @context.open = :literal(OpenLiteral { kind: opening.kind, at: opening.start.at })
@@ -84,89 +101,60 @@ fn is_paragraph_text(rest: Span) -> Bool {
     and headings.hash_title(rest) is none
 }
 
-// Markdown opens nothing in indented code, where a row of tildes may be part of a diagram. But a
-// fence that says what it holds still counts, so that too much indentation can't hide its block.
-// After a block of rules or examples, so does any row, in case a stray one ended that early.
-fn Reader.counts_in_code(self, fence: Fence, depth: Int) -> Bool {
-  fence.has_words() or @is_in_checked_code(depth)
+// A paragraph keeps its containers open, however its later lines are indented.
+fn Reader.carries_on_paragraph(self, layout: Layout) -> Bool {
+  @context.above is :paragraph(_)
+    and (layout.is_indented() or (layout.opened.is_empty() and is_paragraph_text(layout.rest)))
 }
 
-// Whether blanks are all that's in the margin, once the line is inside `outer_depth` containers.
-fn Reader.is_only_indented(self, outer_depth: Int, depth: Int, opened: [Container]) -> Bool {
-  not @nesting.containers[outer_depth..depth].has(:quote)
-    and opened.all(container => container == :code)
+// What's indented as code is HTML, if it comes in the middle of some.
+fn Reader.kind_of_text(self, line: Span, layout: Layout) -> LineKind {
+  if not layout.is_code and is_paragraph_text(layout.rest) { return :paragraph(line) }
+  if layout.is_indented() and @context.is_in_html { :html } else { :other }
+}
+
+// Reads a line that opens no block and no literal.
+fn Reader.read_text(edit self, line: Span, layout: Layout) {
+  if @begins_with_tag(layout) { @context.is_in_html = true }
+  if @carries_on_paragraph(layout) {
+    @context.above = :paragraph(line)
+  } else {
+    @nest(layout.depth, layout.opened)
+    @context.above = @kind_of_text(line, layout)
+  }
+}
+
+// An underline has to be in all of its paragraph's containers.
+fn Reader.underlined_title(self, line: Span, margin: Margin, depth: Int) -> Span? {
+  :paragraph(title) = @context.above else return none
+  is_underline = depth == @nesting.depth() and headings.is_underline(margin.text_after(line).text)
+  if is_underline { headings.without_anchor(title) } else { none }
 }
 
 fn Reader.read_prose(edit self, line: Span, take margin: Margin) {
-  above = replace(edit @context.above, :other)
-  if above is :other { @context.is_in_html = false }
+  if @context.above is :other { @context.is_in_html = false }
 
   depth = margin.stay_in(@nesting)
-  if above is :paragraph(title)
-      and depth == @nesting.depth()
-      and headings.is_underline(margin.text_after(line).text) {
-    if depth == 0 { @outline.headings.push(headings.without_anchor(title)) }
+  if @underlined_title(line, margin, depth) is some(title) {
+    // One in a list or a quote doesn't begin a section.
+    if depth == 0 { @outline.headings.push(title) }
+    @context = Context {}
     return
   }
 
   if headings.hash_title(line) is some(title) { @outline.headings.push(title) }
 
-  opened = margin.open_containers()
-  indent = margin.pass_blanks(max_indent)
-  rest = line.from(margin.size)
-  code_depth = if rest.text.is_blank() { none } else { @nesting.code_within(depth) }
-  is_code = code_depth is not none or (opened.has(:code) and not rest.text.is_blank())
-
-  if fences.at_start_of(rest) is some(fence) and (not is_code or @counts_in_code(fence, depth)) {
-    @nest(depth, opened)
-    if is_code and fences.kind_of(fence.info).needs_checking {
-      @checked_code_depth = @nesting.code_within(@nesting.depth())
-    }
-
-    @context.open = :block(OpenBlock { fence, indent })
-    return
+  layout = margin.layout(line, @nesting, depth)
+  if fences.at_start_of(layout.rest) is some(fence) and @opens_block(fence, layout) {
+    @open_block(fence, layout)
+  } else if @begins_with_tag(layout) and literals.opening_in(layout.rest) is some(opening) {
+    @open_literal(opening, layout)
+  } else {
+    @read_text(line, layout)
   }
-
-  // Straight after text or HTML, no indentation makes code of a tag.
-  is_indented = above is not :other and (code_depth is not none or opened.first() == :code)
-  outer_depth = code_depth else depth
-  is_tag = rest.text.starts_with("<")
-    and (not is_code or (is_indented and @is_only_indented(outer_depth, depth, opened)))
-  if is_tag and literals.opening_in(rest) is some(opening) {
-    @nest(outer_depth, if is_indented { [] } else { opened })
-
-    // As in CommonMark, code may follow a comment or an element such as <pre> that stands alone.
-    if opening.kind.is_xml or is_indented { @context.is_in_html = true }
-    return @open_literal(opening)
-  }
-
-  if is_tag { @context.is_in_html = true }
-
-  // A paragraph keeps its containers open, however its later lines are indented.
-  is_text = is_paragraph_text(rest)
-  if above is :paragraph(_) and (is_indented or (opened.is_empty() and is_text)) {
-    @context.above = :paragraph(line)
-    return
-  }
-
-  @nest(depth, opened)
-  if is_indented and @context.is_in_html { @context.above = :html }
-  if is_text and not is_code { @context.above = :paragraph(line) }
 }
 
-// Returns how many lines are front matter. A first line of dashes is only a horizontal rule if a
-// blank line follows it, or if nothing closes it before the first fence.
-fn front_matter_size(lines: [Span]) -> Int {
-  [first, second, ..] = lines else return 0
-  if first.text.trim_end() != "---" or second.text.is_blank() { return 0 }
-  for number in 1..lines.size {
-    line = lines[number]
-    if line.text.starts_with("---") or line.text.trim_end() == "..." { return number + 1 }
-    if fences.info_in(line) is not none { break }
-  }
-
-  0
-}
+// --- Lines in a block or a literal ---
 
 // An unclosed block isn't passed on, since there's no telling where it was meant to end.
 fn Reader.add_unclosed(edit self, open: Open, take notes: List<Note> = []) {
@@ -263,6 +251,20 @@ fn Reader.read_fenced(edit self, take block: OpenBlock, line: Span, lines_so_far
   }
 }
 
+// --- Whole files ---
+
+// Lines end with LF or CR LF. `start` is the place where the text begins.
+pub fn split_lines(draft: Str, start: Int = 0) -> List<Span> {
+  var lines = List<Span>(), at = start
+  for line in draft.split('\n') {
+    lines.push(Span { text: line.trim_suffix("\r"), at })
+    at += line.size + 1
+  }
+
+  if draft.ends_with("\n") { _ = lines.pop() }
+  lines
+}
+
 // Reads the last of these lines. What's open is handed on with it, and put back if it stays open.
 fn Reader.read_line(edit self, lines_so_far: [Span]) {
   line = lines_so_far[lines_so_far.size - 1]
@@ -271,6 +273,20 @@ fn Reader.read_line(edit self, lines_so_far: [Span]) {
     some(:literal(literal)) => @read_literal(literal, line, Margin(line.text))
     some(:block(block)) => @read_fenced(block, line, lines_so_far)
   }
+}
+
+// Returns how many lines are front matter. A first line of dashes is only a horizontal rule if a
+// blank line follows it, or if nothing closes it before the first fence.
+fn front_matter_size(lines: [Span]) -> Int {
+  [first, second, ..] = lines else return 0
+  if first.text.trim_end() != "---" or second.text.is_blank() { return 0 }
+  for number in 1..lines.size {
+    line = lines[number]
+    if line.text.starts_with("---") or line.text.trim_end() == "..." { return number + 1 }
+    if fences.info_in(line) is not none { break }
+  }
+
+  0
 }
 
 // Tools disagree on whether a CR by itself ends a line, so neither reading of it is safe.
