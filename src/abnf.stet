@@ -38,6 +38,8 @@ pub data Definition {
   name: Span,
   // Whether it's written with "=/", to add alternatives to a rule.
   is_addition: Bool,
+  // Whether it has an "=" or "=/" of its own, wherever that is. If not, it has a syntax error.
+  has_sign: Bool,
   // This is none if the definition has a syntax error.
   body: Expr?,
   syntax_error: Frozen<Fault>?,  // This is a pointer, since few definitions have one.
@@ -55,8 +57,7 @@ pub spec fn are_in(definitions: [Definition], file: FileId) -> Bool {
   every one in definitions { one.file == file }
 }
 
-// `faults` are the syntax errors that count whatever leads to them: those with no name, which are
-// in no definition, and a standard's with no `=`, which may be the rest of the rule above.
+// `faults` are the syntax errors that are in no definition, since they have no name.
 pub data Rules { definitions: List<Definition> = [], faults: List<Fault> = [] }
 
 // Names are compared without regard to case.
@@ -254,8 +255,11 @@ fn code_of(digits: Str, radix: Int, span: Span) -> Int {
   fail invalid(span, "is beyond the last character, %x10FFFF")
 }
 
-// The tokens that are taken for one definition, and whether it has an `=` or `=/` of its own.
-type Group { words: List<Token>, has_sign: Bool }
+// The tokens that are taken for one definition, and how its first and its later lines begin.
+type Group { words: List<Token>, indent: Int, later_lines: List<LaterLine> = [] }
+
+// `start` is the position of its first token in the group.
+type LaterLine { start: Int, indent: Int }
 
 fn is_sign(token: Token) -> Bool { token.span.text is "=" | "=/" }
 
@@ -268,27 +272,31 @@ fn split_definitions(lines: [Span]) -> List<Group> {
     }
   }
 
-  var groups = List<Group>(), rule_indent = 0, earlier_indent = 0, is_own = true
+  var groups = List<Group>()
   for line in lines {
     words = tokens.of_line(line)
     first = words.first() else continue
     indent = indent_width(line.text[..first.span.at - line.at])
     is_new = first.kind == :name and words.get(1) is some(second) and is_sign(second)
-    has_sign = words.any(word => is_sign(word))
-    if not is_new and indent > rule_indent and not groups.is_empty() {
-      // A line that has lost its indentation takes in the rules after it, but not their signs.
-      if first.kind == :name and indent <= earlier_indent { is_own = false }
-
+    if not is_new and groups.last() is some(last) and indent > last.indent {
       edit group = groups[groups.size - 1]
+      group.later_lines.push(LaterLine { start: group.words.size, indent })
       group.words.append(words)
-      if has_sign and is_own { group.has_sign = true }
     } else {
-      (earlier_indent, rule_indent, is_own) = (rule_indent, indent, true)
-      groups.push(Group { words, has_sign })
+      groups.push(Group { words, indent })
     }
   }
 
   groups
+}
+
+// A line that has lost its indentation takes in the rules after it, but their signs aren't its own.
+// Such a rule begins with a name, and is indented no further than the rule above the lost line.
+fn Group.has_own_sign(self, indent_above: Int) -> Bool {
+  next_rule = @later_lines.first_where(
+    line => @words[line.start].kind == :name and line.indent <= indent_above
+  )
+  @words[..next_rule?.start else @words.size].any(word => is_sign(word))
 }
 
 fn indent_width(blanks: Str) -> Int {
@@ -325,7 +333,6 @@ fn Rules.add(edit self, words: [Token], has_sign: Bool, file: FileId) {
   var reader = Reader { tokens: words }, syntax_error: Frozen<Fault>? = none
   body: Expr? = reader.read_body() catch fault {
     if words[0].kind != :name { return @faults.push(fault) }
-    if not has_sign and file != draft_file { @faults.push(fault) }
     syntax_error = Frozen.of(fault)
     none
   }
@@ -336,6 +343,7 @@ fn Rules.add(edit self, words: [Token], has_sign: Bool, file: FileId) {
     file,
     name: words[0].span,
     is_addition: words.get(1) is some(sign) and sign.span.text == "=/",
+    has_sign,
     body,
     syntax_error,
     mentions: words[1..].filter(word => word.kind == :name).map(word => word.span),
@@ -373,7 +381,8 @@ pub fn read(lines: [Span], file: FileId = draft_file) -> Rules {
       }
     }
 
-    rules.add(group.words, group.has_sign, file)
+    indent_above = if done > 0 { groups[done - 1].indent } else { 0 }
+    rules.add(group.words, group.has_own_sign(indent_above), file)
   }
 
   rules

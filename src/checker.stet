@@ -103,6 +103,7 @@ spec fn has_rule_fault(book: Rulebook, starts: [RuleId], wanted: [RuleId], at: I
       or (reachability.is_reachable(book, wanted, id)
         and (book.is_ill_defined(rule, at)
           or (rule.is_at(at) and not meaning.can_finish(book, id))))
+      or rule.has_lost_line(at)
   }
 }
 
@@ -285,6 +286,8 @@ pub fn check(draft: Str, start_names: [Text] = [], library: Library = Library(""
       message: "the draft has no rules in a block that's marked abnf",
     })
 
+    // It needs none of its standards' rules, but their lost lines still count.
+    findings.faults.append(book.definition_faults(List.filled(book.rules.size, false)))
     return findings
   }
 
@@ -293,9 +296,8 @@ pub fn check(draft: Str, start_names: [Text] = [], library: Library = Library(""
   trials = try_examples(found.examples, book, translated, first_start)
   proof one_place_each(book, first_start)
 
-  // A standard's rule with no `=` has had its syntax error, as a fault of reading.
-  in_rules = rule_faults(book, translated, starts, wanted_rules(book, starts, found.examples))
-  findings.faults = faults.merge(findings.faults, in_rules)
+  wanted = wanted_rules(book, starts, found.examples)
+  findings.faults.append(rule_faults(book, translated, starts, wanted))
   findings.faults.append(trials.faults)
   findings.passes = trials.passes
   findings

@@ -26,14 +26,3 @@ pub data Fault { at: Int, message: Text, notes: List<Note> = [] }
 pub spec fn has_fault_at(faults: [Fault], at: Int) -> Bool {
   any fault in faults { fault.at == at }
 }
-
-// Adds the later faults that aren't among the earlier ones.
-pub fn merge(earlier: [Fault], later: [Fault]) -> List<Fault> {
-  claim result.is_empty() == (earlier.is_empty() and later.is_empty())
-  claim every at: Int {
-    has_fault_at(result, at) == (has_fault_at(earlier, at) or has_fault_at(later, at))
-  }
-
-  known = Set.of(earlier)
-  earlier + later.filter(fault => not known.has(fault))
-}

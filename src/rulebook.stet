@@ -329,20 +329,34 @@ pub spec fn Rulebook.is_ill_defined(self, rule: Rule, at: Int) -> Bool {
   }
 }
 
-// `is_needed` has a flag for each rule, and the rules without one aren't checked.
+// Whether a definition with no sign of its own has its syntax error at this place.
+pub spec fn Rule.has_lost_line(self, at: Int) -> Bool {
+  any one in @definitions { not one.has_sign and one.syntax_error?.at == at }
+}
+
+// What has no sign may be a line of the rule above that has lost its indentation. That rule may be
+// needed, so these syntax errors count even if nothing leads to this one.
+fn Rule.lost_line_faults(self) -> List<Fault> {
+  claim every at: Int { has_fault_at(result, at) == @has_lost_line(at) }
+
+  @definitions.filter_map(one => if one.has_sign { none } else { one.syntax_error?.value })
+}
+
+// `is_needed` has a flag for each rule.
 pub fn Rulebook.definition_faults(self, is_needed: [Bool]) -> List<Fault> {
   require is_needed.size == @rules.size
 
-  // Each syntax error, undefined name, piece of prose and missing or second definition is reported
-  // where it is, and nothing else is.
+  // In a needed rule, each syntax error, undefined name, piece of prose and missing or second
+  // definition is reported where it is. So is each lost line in any other, and nothing else is.
   claim every at: Int {
-    has_fault_at(result, at)
-      == any id, rule in @rules { is_needed[id] and @is_ill_defined(rule, at) }
+    has_fault_at(result, at) == any id, rule in @rules {
+      (is_needed[id] and @is_ill_defined(rule, at)) or rule.has_lost_line(at)
+    }
   }
 
   var found = List<Fault>()
   for id, rule in @rules {
-    if is_needed[id] { found.append(@rule_faults(rule)) }
+    found.append(if is_needed[id] { @rule_faults(rule) } else { rule.lost_line_faults() })
   }
 
   found

@@ -54,6 +54,13 @@ test "a standard's rule with no = has a draft's syntax error, once, whatever lea
   expect messages_with("c = SP\n{rule}", rules, "", extends) == in_draft
 }
 
+test "a standard's rule with no = is a fault even if the draft has no rules" {
+  expect messages_with("b = (\nc d", "", "", true, ["b"]) == [
+    "the draft has no rules in a block that's marked abnf",
+    "expected `=` or `=/`, but found `d`",
+  ]
+}
+
 test "a line that lost its indentation doesn't take the = of the rule after it for its own" {
   standard = "  line = SP\nDIGIT CRLF\n  spare\n    = SP"
   expect messages_with(standard, "a = <line, [S]>") == ["expected `=` or `=/`, but found `CRLF`"]
