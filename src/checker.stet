@@ -2,7 +2,7 @@
 import ./contents
 import ./dead_rules
 import ./examples { Example }
-import ./faults { Fault, Span, draft_file, has_fault_at }
+import ./faults { Document, Fault, draft_file, has_fault_at }
 import ./grammar { RuleId }
 import ./markdown
 import ./meaning
@@ -15,7 +15,7 @@ import ./trial
 import ./abnf
 
 pub data Findings {
-  headings: List<Span>,
+  draft: Document,
   rule_count: Int = 0,
   example_count: Int = 0,
   faults: List<Fault>,
@@ -224,8 +224,8 @@ fn try_examples(all: [Example], book: Rulebook, translated: Translation, start: 
   trials
 }
 
-pub fn check(draft: Str, start_names: [Text] = [], library: Library = Library("")) -> Findings {
-  spec layout = markdown.read(draft)
+pub fn check(file_name: Str, take draft: Text, start_names: [Text], library: Library) -> Findings {
+  spec layout = markdown.read(old draft)
   spec written = contents.of(layout.blocks)
   spec rules = rulebook.link(written.definitions, library)
   spec has_rules = any rule in rules.rules { rule.is_in_draft() }
@@ -264,7 +264,9 @@ pub fn check(draft: Str, start_names: [Text] = [], library: Library = Library(""
   }
 
   claim fails == any name in start_names { not rules.defines(draft_file, name) }
-  claim if succeeds { result.headings == layout.headings }
+  claim if succeeds {
+    result.draft.text == (old draft) and result.draft.headings == layout.headings
+  }
 
   // No draft hangs the checker.
   claim terminates
@@ -273,7 +275,7 @@ pub fn check(draft: Str, start_names: [Text] = [], library: Library = Library(""
   found = contents.of(outline.blocks)
   book = rulebook.link(found.definitions, library)
   var findings = Findings {
-    headings: outline.headings,
+    draft: Document { file_name, text: draft, at: 0, headings: outline.headings },
     rule_count: book.rules.count(rule => rule.is_in_draft()),
     example_count: found.examples.size,
     faults: outline.faults + found.faults + library.faults,

@@ -31,8 +31,8 @@ test "a damaged draft still gets a report" (changes: List<(u16, Char?)>, cut: u1
   if cut is some(size) { chars.truncate(Int(size) % chars.size) }
   draft = chars.map(char => "{char}").join("")
   findings = findings_of(draft)
-  printed = report.write("d.md", draft, Library(draft), findings, shows_passes: true)
-  expect printed.lines().count(line => line.starts_with("d.md:"))
+  printed = report.write(findings, Library(draft), shows_passes: true)
+  expect printed.lines().count(line => line.starts_with("draft.md:"))
     == findings.faults.size + findings.passes.size
 }
 

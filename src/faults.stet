@@ -7,6 +7,16 @@ pub type FileId = Int
 
 pub const draft_file: FileId = 0
 
+// A file that has been read, whether it's the draft or a standard.
+pub data Document {
+  file_name: Text,
+  text: Text,
+  // The place where its text starts.
+  at: Int,
+  has_sections: Bool = true,
+  headings: List<Span>,
+}
+
 // A piece of a file, and the place where it starts.
 pub data Span { text: Text, at: Int }
 

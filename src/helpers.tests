@@ -27,7 +27,7 @@ pub fn findings_of(
   var library = Library(draft)
   for one in given { library.add(one.label, one.file_name, one.text) }
   if base is some(label) { library.set_base(label) }
-  checker.check(draft, starts, library)
+  checker.check("draft.md", draft, starts, library)
 }
 
 // Where each fault is, in order, as the text from there to the end of its line.

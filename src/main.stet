@@ -26,13 +26,14 @@ Options is cli.Cli {
 
 const byte_order_mark = "\u{feff}"
 
-fn text_of(contents: [u8]) -> Str {
-  text = contents.utf8() else {
+fn text_of(take contents: List<u8>) -> Text {
+  if contents.utf8() is none {
     line = contents.split('\n').list().find_where(line => line.utf8() is none)
     fail error.other("line {(line else panic("some line is at fault")) + 1} isn't UTF-8")
   }
 
-  text.trim_prefix(byte_order_mark)
+  if contents.starts_with(byte_order_mark) { contents.remove_range(0, byte_order_mark.size) }
+  contents.into_text() else panic("it's UTF-8")
 }
 
 fn read_library(draft: Str, options: Options) -> Library {
@@ -87,23 +88,24 @@ fn main() -> u8 {
   // Once it has its options, it only exits with 0 after a check that found no faults, and with 1
   // after one that found some.
   claim if result == 0 {
-    cli.read failed _ or any checker.check(_, _, _) returned found { found.faults.is_empty() }
+    cli.read failed _ or any checker.check(_, _, _, _) returned found { found.faults.is_empty() }
   }
 
   claim if result == 1 {
-    cli.read failed _ or any checker.check(_, _, _) returned found { not found.faults.is_empty() }
+    cli.read failed _
+      or any checker.check(_, _, _, _) returned found { not found.faults.is_empty() }
   }
 
   claim checker.check.calls.size <= 1
 
   // What's checked is all that was read, and what's reported is what the check found.
-  claim before checker.check(checked, _, _) {
+  claim before checker.check(_, checked, _, _) {
     any io.Reader.read_all returned bytes {
       bytes == checked.bytes or bytes == byte_order_mark.bytes + checked.bytes
     }
   }
 
-  claim before checker.check(_, starts, _) {
+  claim before checker.check(_, _, starts, _) {
     any cli.read<Options> returned given { given.start == starts }
   }
 
@@ -114,16 +116,16 @@ fn main() -> u8 {
     }
   }
 
-  claim before checker.check(_, _, library) {
+  claim before checker.check(_, _, _, library) {
     any cli.read<Options> returned options {
       library.standards.size == options.given.size
         and (library.base is none) == (options.extends is none)
     }
   }
 
-  claim before report.write(_, shown, shown_library, reported, _) {
-    any checker.check(checked, _, library) returned found {
-      checked == shown and identical(library, shown_library) and found == reported
+  claim before report.write(reported, shown_library, _) {
+    any checker.check(_, checked, _, library) returned found {
+      reported.draft.text == checked and identical(library, shown_library) and found == reported
     }
   }
 
@@ -141,11 +143,11 @@ fn main() -> u8 {
 
   draft = text_of(contents) catch e { return io.report(2, "draftcheck: {e}") }
   library = read_library(draft, options) catch e { return io.report(2, "draftcheck: {e}") }
-  findings = checker.check(draft, options.start, library) catch unknown {
+  findings = checker.check(options.draft.text(), draft, options.start, library) catch unknown {
     return io.report(2, "draftcheck: --start: the draft has no rule named {unknown.name}")
   }
 
-  report_text = report.write(options.draft.text(), draft, library, findings, options.verbose)
+  report_text = report.write(findings, library, options.verbose)
   io.write_stdout(report_text) catch e {
     return io.report(2, "draftcheck: the report is incomplete: {e}")
   }

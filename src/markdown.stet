@@ -12,7 +12,12 @@ pub data Block {
   lines: List<Span> = [],
 }
 
-pub data Outline { headings: List<Span> = [], blocks: List<Block> = [], faults: List<Fault> = [] }
+pub data Outline {
+  has_sections: Bool = true,
+  headings: List<Span> = [],
+  blocks: List<Block> = [],
+  faults: List<Fault> = [],
+}
 
 type OpenBlock {
   fence: Fence,
@@ -305,7 +310,8 @@ pub fn one_block(info: Str, text: Str, start: Int) -> Outline {
 
   lines = split_lines(text, start)
   found = lines.filter_map(line => lone_cr_fault(line))
-  Outline { blocks: [Block { info: Span { text: info, at: start }, lines }], faults: found }
+  block = Block { info: Span { text: info, at: start }, lines }
+  Outline { has_sections: false, blocks: [block], faults: found }
 }
 
 pub fn read(draft: Str, start: Int = 0) -> Outline {

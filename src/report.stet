@@ -2,7 +2,7 @@
 import scan { LineIndex }
 import unicode
 import ./checker { Findings }
-import ./faults { Fault, Note, Span }
+import ./faults { Document, Fault, Note }
 import ./standards { Library }
 
 // How many characters of a long line are shown on each side of the mark.
@@ -11,38 +11,41 @@ const context_size = 60
 // Room for those, a line ending and one more to show that the line goes on, at 4 bytes each.
 const context_bytes = 4 * (context_size + 2)
 
-// Finds the places in one file, whose text begins at `start`.
-type Locator {
-  file_name: Str,
-  text: Str,
-  start: Int,
-  lines: LineIndex,
-  headings: [Span],
-  has_sections: Bool = true,
+// Finds the places in one file.
+type Locator { document: read Document, lines: LineIndex }
+
+fn Locator.new(document: Document) -> Locator {
+  Locator { document, lines: LineIndex.new(document.text) }
 }
+
+// Returns where the place is in this file's own text.
+fn Locator.offset(self, at: Int) -> Int { at - @document.at }
 
 fn locator_for(files: [Locator], at: Int) -> read Locator {
-  files[files.partition_point(file => file.start <= at) - 1]
+  files[files.partition_point(file => file.document.at <= at) - 1]
 }
 
-fn Locator.line_at(self, at: Int) -> Int { @lines.line_at(at - @start) }
+fn Locator.line_at(self, at: Int) -> Int { @lines.line_at(@offset(at)) }
 
 // Returns the section and then `separator`, or nothing if the file has no sections.
 fn Locator.section(self, at: Int, separator: Str) -> Text {
-  if not @has_sections { return "" }
+  if not @document.has_sections { return "" }
 
   // A heading's own line counts as part of its section.
   line = @line_at(at)
-  passed = @headings.partition_point(heading => @line_at(heading.at) <= line)
+  passed = @document.headings.partition_point(heading => @line_at(heading.at) <= line)
   if passed == 0 { return "before the first section{separator}" }
-  "section \"{@headings[passed - 1].text}\"{separator}"
+  "section \"{@document.headings[passed - 1].text}\"{separator}"
 }
 
 // Returns the line that `at` is in, and a line with a mark under that place.
 fn Locator.excerpt(self, at: Int) -> List<Text> {
-  (earlier, line_start) = @text[..at - @start].last_bytes(context_bytes).cut_last('\n')
+  (earlier, line_start) = @document.text[..@offset(at)].last_bytes(context_bytes).cut_last('\n')
   head = (line_start else earlier).char_list()
-  tail = @text[at - @start..].first_bytes(context_bytes).cut('\n').0.trim_suffix("\r").char_list()
+  tail = @document.text[@offset(at)..].first_bytes(context_bytes)
+    .cut('\n').0
+    .trim_suffix("\r")
+    .char_list()
 
   before = ellipsis(head) + printable(head.last_items(context_size))
   after = printable(tail.first_items(context_size)) + ellipsis(tail)
@@ -65,14 +68,19 @@ fn printable(chars: [Char]) -> Text {
 
 fn describe_note(files: [Locator], note: Note, fault_file: Locator) -> Text {
   file = locator_for(files, note.at)
-  name: Text = if file.start == fault_file.start { "" } else { "{file.file_name}, " }
+  name: Text = if file.document.at == fault_file.document.at {
+    ""
+  } else {
+    "{file.document.file_name}, "
+  }
+
   "{note.text} ({name}{file.section(note.at, ", ")}line {file.line_at(note.at)})"
 }
 
 fn describe(files: [Locator], fault: Fault) -> List<Text> {
   file = locator_for(files, fault.at)
-  position = file.lines.position(fault.at - file.start)
-  place = "{file.file_name}:{position.line}:{position.column}"
+  position = file.lines.position(file.offset(fault.at))
+  place = "{file.document.file_name}:{position.line}:{position.column}"
   title = "{place}: {file.section(fault.at, ": ")}{fault.message}"
   notes = fault.notes.map(note => describe_note(files, note, file))
   [title] + (file.excerpt(fault.at) + notes).map(detail => indented(detail))
@@ -92,35 +100,10 @@ fn summary(findings: Findings) -> Text {
   "{rules}, {findings.example_count.with_noun("example", "examples")}: {verdict}"
 }
 
-pub fn write(
-  file_name: Str,
-  draft: Str,
-  library: Library,
-  findings: Findings,
-  shows_passes: Bool,
-) -> Text {
+pub fn write(findings: Findings, library: Library, shows_passes: Bool) -> Text {
   claim terminates
 
-  var files: List<Locator> = [
-    Locator {
-      file_name,
-      text: draft,
-      start: 0,
-      lines: LineIndex.new(draft),
-      headings: findings.headings,
-    },
-  ]
-  for standard in library.standards {
-    files.push(Locator {
-      file_name: standard.file_name,
-      text: standard.text,
-      start: standard.at,
-      lines: LineIndex.new(standard.text),
-      headings: standard.headings,
-      has_sections: not standards.is_bare_abnf(standard.file_name),
-    })
-  }
-
+  files = [Locator(findings.draft)] + library.standards.map(standard => Locator(standard))
   shown = if shows_passes { findings.faults + findings.passes } else { findings.faults }
   lines = shown.sorted_by(fault => fault.at).flat_map(fault => describe(files, fault) + [""])
   (lines + [summary(findings)]).map(line => printable(line.char_list()) + "\n").join("")

@@ -1,18 +1,12 @@
 // Reads the standards that a draft builds on.
 import ./abnf { Definition }
 import ./contents { Contents }
-import ./faults { Fault, FileId, Span }
+import ./faults { Document, Fault, FileId }
 import ./markdown { Outline }
-
-// `at` is the place where its text starts.
-pub data Standard { file_name: Text, text: Text, at: Int, headings: List<Span> }
-
-// Such a file is one block of rules, and has no sections.
-pub fn is_bare_abnf(file_name: Str) -> Bool { file_name.ends_with(".abnf") }
 
 pub type Library {
   // These are in the order given, so the first is file 1.
-  pub readonly standards: List<Standard> = [],
+  pub readonly standards: List<Document> = [],
   // The keys are in lower case.
   pub readonly labels: Map<Text, FileId> = Map(),
   // The standard that the draft extends.
@@ -33,14 +27,14 @@ pub type Refusal = repeated_label | no_rules
 pub fn Library.new(draft: Str) -> Library { Library { next_place: draft.size + 1 } }
 
 fn outline_of(file_name: Str, text: Str, at: Int) -> Outline {
-  if is_bare_abnf(file_name) {
+  if file_name.ends_with(".abnf") {
     markdown.one_block("abnf", text, at)
   } else {
     markdown.read(text, at)
   }
 }
 
-pub fn Library.add(edit self, label: Str, file_name: Str, text: Str) {
+pub fn Library.add(edit self, label: Str, file_name: Str, take text: Text) {
   // The standard is a new file, and all its rules and faults of reading are kept.
   claim if succeeds {
     whole = outline_of(file_name, text, old @next_place)
@@ -62,10 +56,17 @@ pub fn Library.add(edit self, label: Str, file_name: Str, text: Str) {
   if found.definitions.is_empty() { fail Refusal.no_rules }
 
   @labels[abnf.key(label)] = file
-  @standards.push(Standard { file_name, text, at: @next_place, headings: outline.headings })
   @definitions.append(found.definitions)
   @faults.append(outline.faults + found.faults)
+  at = @next_place
   @next_place += text.size + 1
+  @standards.push(Document {
+    file_name,
+    text,
+    at,
+    has_sections: outline.has_sections,
+    headings: outline.headings,
+  })
 }
 
 pub data UnknownLabel {}
