@@ -55,7 +55,7 @@ test "a rule that can never finish says what it needs" {
 fn finishes(rules: Rules, pattern: Pattern, open: List<Name>) -> Bool {
   match pattern {
     :letter(_) | :element(_) | :nothing | :optional(_) => true
-    :call(name) if not rules.has_base(name) => true
+    :call(name) if not rules.has_primary(name) => true
     :call(name) =>
       not open.has(name) and rules.bodies(name).any(body => finishes(rules, body, open + [name]))
     :both(first, second) => finishes(rules, first, open) and finishes(rules, second, open)

@@ -45,7 +45,7 @@ fn Spread.definitions(self, home: Home, in_draft: Bool) -> Text {
   for name in Name.all {
     for position, body in @rules.bodies(name) {
       if @home_of(name) != home or @is_in_draft(name, position) != in_draft { continue }
-      sign = if position == 0 and @rules.has_base(name) { "=" } else { "=/" }
+      sign = if position == 0 and @rules.has_primary(name) { "=" } else { "=/" }
       text.add("{name.name} {sign} {body.abnf(@spellings(home))}\n")
     }
   }

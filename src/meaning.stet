@@ -224,7 +224,7 @@ pub spec fn definition_leads(
 }
 
 // A rule that only has "=/" adds to whatever its name means outside its file.
-pub spec fn base_leads(
+pub spec fn added_to_leads(
   setting: Setting,
   definitions: [Definition],
   from: Point,
@@ -252,7 +252,7 @@ pub spec fn rule_leads(setting: Setting, id: RuleId, from: Point, to: Point) -> 
   inner = Setting { ..setting, levels: setting.levels - 1 }
   setting.levels > 0
     and setting.book.rules.get(id) is some(rule)
-    and (base_leads(inner, rule.definitions, from, to)
+    and (added_to_leads(inner, rule.definitions, from, to)
       or any definition in rule.definitions { definition_leads(inner, definition, from, to) })
 }
 

@@ -47,26 +47,26 @@ pub data Rules {
   additions: Additions,
 }
 
-pub fn Rules.has_base(self, name: Name) -> Bool {
+pub fn Rules.has_primary(self, name: Name) -> Bool {
   not (name == :digit and @digit is none) and not (name == :ows and @ows is none)
 }
 
-fn Rules.bases(self) -> List<(Name, Pattern)> {
-  var bases: List<(Name, Pattern)> = [(:p, @p), (:q, @q), (:r, @r)]
-  if @digit is some(body) { bases.push((:digit, body)) }
-  if @ows is some(body) { bases.push((:ows, body)) }
-  bases
+fn Rules.primaries(self) -> List<(Name, Pattern)> {
+  var primaries: List<(Name, Pattern)> = [(:p, @p), (:q, @q), (:r, @r)]
+  if @digit is some(body) { primaries.push((:digit, body)) }
+  if @ows is some(body) { primaries.push((:ows, body)) }
+  primaries
 }
 
 pub fn Rules.bodies(self, name: Name) -> List<Pattern> {
-  (@bases() + @additions).filter(line => line.0 == name).map(line => line.1)
+  (@primaries() + @additions).filter(line => line.0 == name).map(line => line.1)
 }
 
 // The additions come after the first rule, and so before the other rules that they add to.
 pub fn Rules.abnf(self) -> Text {
-  bases = @bases().map(((name, body)) => "{name.name} = {body.abnf()}\n")
+  primaries = @primaries().map(((name, body)) => "{name.name} = {body.abnf()}\n")
   additions = @additions.map(((name, body)) => "{name.name.upper_ascii()} =/ {body.abnf()}\n")
-  bases[0] + additions.join("") + bases[1..].join("")
+  primaries[0] + additions.join("") + primaries[1..].join("")
 }
 
 const capitals: List<Text> = Name.all.map(name => name.name.upper_ascii())
@@ -208,7 +208,7 @@ pub fn Rules.readings(self, text: Str) -> Readings {
     for name in Name.all {
       for at in 0..=text.size {
         starts = Set.of([at])
-        var found = if @has_base(name) {
+        var found = if @has_primary(name) {
           Readings {}
         } else if name == :digit {
           model.spell("DIGIT", "1", starts)

@@ -10,8 +10,8 @@ part proofs/rulebook
 // A rule has at least one definition, and they're in the order of their places.
 pub data Rule { definitions: List<Definition> }
 
-// The definition that's written with "=", and not "=/".
-pub fn Rule.base(self) -> read Definition? {
+// A primary definition is one that's written with "=", and not "=/".
+pub fn Rule.primary(self) -> read Definition? {
   @definitions.first_where(definition => not definition.is_addition)
 }
 
@@ -38,7 +38,7 @@ pub spec fn Rule.is_at(self, at: Int) -> Bool {
 pub fn Rule.name(self) -> read Span {
   claim every at: Int { @is_at(at) == (at == result.at) }
 
-  (@base() else @first()).name
+  (@primary() else @first()).name
 }
 
 // Whether the draft defines the rule or adds to it.
@@ -324,7 +324,7 @@ pub spec fn Rulebook.has_hole(self, definition: Definition, at: Int) -> Bool {
 
 pub spec fn Rulebook.is_ill_defined(self, rule: Rule, at: Int) -> Bool {
   opaque
-  lacks_base(rule, at) or has_second_base(rule, at) or any definition in rule.definitions {
+  lacks_primary(rule, at) or has_second_primary(rule, at) or any definition in rule.definitions {
     definition.syntax_error?.at == at or @has_hole(definition, at)
   }
 }
@@ -356,13 +356,13 @@ pub fn Rulebook.definition_faults(self, is_needed: [Bool]) -> List<Fault> {
 
   var found = List<Fault>()
   for id, rule in @rules {
-    found.append(if is_needed[id] { @rule_faults(rule) } else { rule.lost_line_faults() })
+    found.append(if is_needed[id] { @definition_faults_of(rule) } else { rule.lost_line_faults() })
   }
 
   found
 }
 
-fn Rulebook.rule_faults(self, rule: Rule) -> List<Fault> {
+fn Rulebook.definition_faults_of(self, rule: Rule) -> List<Fault> {
   claim every at: Int { has_fault_at(result, at) == @is_ill_defined(rule, at) }
 
   name = rule.name()
@@ -371,35 +371,35 @@ fn Rulebook.rule_faults(self, rule: Rule) -> List<Fault> {
     has_fault_at(holes, at) == any one in rule.definitions { @has_hole(one, at) }
   }
 
-  rule.definitions.filter_map(one => one.syntax_error?.value) + base_faults(rule) + holes
+  rule.definitions.filter_map(one => one.syntax_error?.value) + primary_faults(rule) + holes
 }
 
-pub spec fn lacks_base(rule: Rule, at: Int) -> Bool {
+pub spec fn lacks_primary(rule: Rule, at: Int) -> Bool {
   rule.definitions.get(first_position(rule.definitions)) is some(first)
     and first.name.at == at
     and core_rules.body_of(first.name.text) is none
     and every definition in rule.definitions { definition.is_addition }
 }
 
-pub spec fn has_second_base(rule: Rule, at: Int) -> Bool {
-  bases = rule.definitions.filter(one => not one.is_addition and one.body is not none)
-  any later in 1..bases.size { bases[later].name.at == at }
+pub spec fn has_second_primary(rule: Rule, at: Int) -> Bool {
+  primaries = rule.definitions.filter(one => not one.is_addition and one.body is not none)
+  any later in 1..primaries.size { primaries[later].name.at == at }
 }
 
 // A rule needs exactly one definition with "=", unless it adds to a core rule.
-fn base_faults(rule: Rule) -> List<Fault> {
+fn primary_faults(rule: Rule) -> List<Fault> {
   claim every at: Int {
-    has_fault_at(result, at) == (lacks_base(rule, at) or has_second_base(rule, at))
+    has_fault_at(result, at) == (lacks_primary(rule, at) or has_second_primary(rule, at))
   }
 
   name = rule.name()
-  if rule.base() is none and core_rules.find(name.text) is none {
+  if rule.primary() is none and core_rules.find(name.text) is none {
     return [Fault { at: name.at, message: "`{name.text}` is added to with =/, but never defined" }]
   }
 
-  bases = rule.definitions.filter(one => not one.is_addition and one.body is not none)
-  [first, ..] = bases else return []
-  bases[1..].map(again => Fault {
+  primaries = rule.definitions.filter(one => not one.is_addition and one.body is not none)
+  [first, ..] = primaries else return []
+  primaries[1..].map(again => Fault {
     at: again.name.at,
     message: "`{again.name.text}` is defined again, differently",
     notes: [Note { text: "it's first defined", at: first.name.at }],

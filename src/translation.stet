@@ -149,7 +149,7 @@ fn Translation.rule(edit self, rule: Rule, book: Rulebook) -> List<Alternative> 
   }
 
   var alternatives = List<Alternative>()
-  if rule.base() is none {
+  if rule.primary() is none {
     first = rule.first()
     alternatives.push(@outside_rule(first.name, Context {
       book,

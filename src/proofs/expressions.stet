@@ -251,7 +251,7 @@ pub spec fn rule_begins(
   every from: Point, to: Point {
     from is :stopped(_)
       or any_walks(world, choices, from, to)
-        == (meaning.base_leads(world.setting, definitions, from, to)
+        == (meaning.added_to_leads(world.setting, definitions, from, to)
           or any at in 0..min(count, definitions.size) {
             meaning.definition_leads(world.setting, definitions[at], from, to)
           })
