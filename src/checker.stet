@@ -2,7 +2,7 @@
 import ./contents
 import ./dead_rules
 import ./examples { Example }
-import ./faults { Document, Fault, draft_file, has_fault_at }
+import ./faults { Document, Fault, Finding, draft_file, has_fault_at }
 import ./grammar { RuleId }
 import ./markdown
 import ./meaning
@@ -20,7 +20,7 @@ pub data Findings {
   example_count: Int = 0,
   faults: List<Fault>,
   // The accounts of the examples that are as they're marked.
-  passes: List<Fault> = [],
+  passes: List<Finding> = [],
 }
 
 pub data UnknownStart { name: Text }
@@ -187,7 +187,7 @@ spec fn has_example_pass(example: Example, book: Rulebook, start: RuleId, at: In
     and trial.is_shown_rightly(book, rule, example, at)
 }
 
-data Trials { faults: List<Fault> = [], passes: List<Fault> = [] }
+data Trials { faults: List<Fault> = [], passes: List<Finding> = [] }
 
 fn try_examples(all: [Example], book: Rulebook, translated: Translation, start: RuleId) -> Trials {
   proved require translated.translates(book)

@@ -31,7 +31,11 @@ pub fn Span.trimmed(self) -> Span {
 // A remark about another place, such as the rule that expected something.
 pub data Note { text: Text, at: Int }
 
-pub data Fault { at: Int, message: Text, notes: List<Note> = [] }
+// What the report says about a place, whether or not anything is wrong there.
+pub data Finding { at: Int, message: Text, notes: List<Note> = [] }
+
+// A finding that fails the draft.
+pub type Fault = Finding
 
 pub spec fn has_fault_at(faults: [Fault], at: Int) -> Bool {
   any fault in faults { fault.at == at }

@@ -2,7 +2,7 @@
 import scan { LineIndex }
 import unicode
 import ./checker { Findings }
-import ./faults { Document, Fault, Note }
+import ./faults { Document, Finding, Note }
 import ./standards { Library }
 
 // How many characters of a long line are shown on each side of the mark.
@@ -66,9 +66,9 @@ fn printable(chars: [Char]) -> Text {
   text
 }
 
-fn describe_note(files: [Locator], note: Note, fault_file: Locator) -> Text {
+fn describe_note(files: [Locator], note: Note, own_file: Locator) -> Text {
   file = locator_for(files, note.at)
-  name: Text = if file.document.at == fault_file.document.at {
+  name: Text = if file.document.at == own_file.document.at {
     ""
   } else {
     "{file.document.file_name}, "
@@ -77,13 +77,13 @@ fn describe_note(files: [Locator], note: Note, fault_file: Locator) -> Text {
   "{note.text} ({name}{file.section(note.at, ", ")}line {file.line_at(note.at)})"
 }
 
-fn describe(files: [Locator], fault: Fault) -> List<Text> {
-  file = locator_for(files, fault.at)
-  position = file.lines.position(file.offset(fault.at))
+fn describe(files: [Locator], finding: Finding) -> List<Text> {
+  file = locator_for(files, finding.at)
+  position = file.lines.position(file.offset(finding.at))
   place = "{file.document.file_name}:{position.line}:{position.column}"
-  title = "{place}: {file.section(fault.at, ": ")}{fault.message}"
-  notes = fault.notes.map(note => describe_note(files, note, file))
-  [title] + (file.excerpt(fault.at) + notes).map(detail => indented(detail))
+  title = "{place}: {file.section(finding.at, ": ")}{finding.message}"
+  notes = finding.notes.map(note => describe_note(files, note, file))
+  [title] + (file.excerpt(finding.at) + notes).map(detail => indented(detail))
 }
 
 fn indented(line: Str) -> Text {
@@ -105,6 +105,7 @@ pub fn write(findings: Findings, library: Library, shows_passes: Bool) -> Text {
 
   files = [Locator(findings.draft)] + library.standards.map(standard => Locator(standard))
   shown = if shows_passes { findings.faults + findings.passes } else { findings.faults }
-  lines = shown.sorted_by(fault => fault.at).flat_map(fault => describe(files, fault) + [""])
+  lines =
+    shown.sorted_by(finding => finding.at).flat_map(finding => describe(files, finding) + [""])
   (lines + [summary(findings)]).map(line => printable(line.char_list()) + "\n").join("")
 }

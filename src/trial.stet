@@ -2,7 +2,7 @@
 import unicode
 import ./earley { Outcome }
 import ./examples { Example, Mark }
-import ./faults { Fault, Note, Span }
+import ./faults { Finding, Note, Span }
 import ./grammar { Item, RuleId }
 import ./lists
 import ./meaning
@@ -31,8 +31,7 @@ table verdict_of(mark: Mark, is_accepted: Bool, met_gap: Bool) -> Verdict {
 
 pub fn Verdict.is_fault(self) -> Bool { self is not (:accepted_as_marked | :rejected_as_marked) }
 
-// The account is written as a fault would be, even if the example is as it's marked.
-pub data Trial { verdict: Verdict, account: Fault }
+pub data Trial { verdict: Verdict, account: Finding }
 
 // Runs the parser. These claims say what its outcome means for the ABNF that the editor wrote.
 fn parse(book: Rulebook, translated: Translation, rule: RuleId, text: [Int]) -> Outcome {
@@ -121,9 +120,9 @@ pub fn run(book: Rulebook, translated: Translation, rule: RuleId, example: Examp
   }
 
   account = if is_accepted {
-    Fault { at: example.place(0), message: "{lead} `{name.text}` accepts it" }
+    Finding { at: example.place(0), message: "{lead} `{name.text}` accepts it" }
   } else {
-    Fault {
+    Finding {
       at: example.place(outcome.farthest),
       message: "{lead} `{name.text}` rejects it {where_in(example.chars, outcome.farthest)}",
       notes: expectations(translated, name, outcome),
