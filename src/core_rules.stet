@@ -1,8 +1,8 @@
-// The core rules of RFC 5234, which a draft may use without defining them.
+// The core rules of RFC 5234, which any file may use without defining them.
 import ./abnf { Expr }
 import ./faults { Span }
 
-// None of these names another, so a draft that redefines one doesn't change the rest.
+// None of these names another, so a file that redefines one doesn't change the rest.
 const definitions = """
   ALPHA  = %x41-5A / %x61-7A
   BIT    = "0" / "1"

@@ -1,4 +1,4 @@
-// A plain context-free grammar. The draft's notation is translated into this before it's checked.
+// A plain context-free grammar. The ABNF is translated into this before it's checked.
 
 // A rule's position in `Grammar.rules`.
 pub type RuleId = Int
@@ -17,7 +17,7 @@ pub fn CharSet.has(self, char: Int) -> Bool {
 pub type Symbol =
   | char(CharSet, label: Int)
   | rule(RuleId)
-  | gap(label: Int)  // Something that the draft leaves undefined. No text is known to match it.
+  | gap(label: Int)  // Something that's left undefined. No text is known to match it.
 
 pub type Alternative = List<Symbol>
 

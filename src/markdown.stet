@@ -1,4 +1,4 @@
-// Finds a Markdown draft's headings and fenced blocks.
+// Finds a Markdown file's headings and fenced blocks.
 import ./faults { Fault, Note, Span }
 import ./fences { Fence }
 import ./headings
@@ -259,14 +259,14 @@ fn Reader.read_fenced(edit self, take block: OpenBlock, line: Span, lines_so_far
 // --- Whole files ---
 
 // Lines end with LF or CR LF. `start` is the place where the text begins.
-pub fn split_lines(draft: Str, start: Int = 0) -> List<Span> {
+pub fn split_lines(text: Str, start: Int = 0) -> List<Span> {
   var lines = List<Span>(), at = start
-  for line in draft.split('\n') {
+  for line in text.split('\n') {
     lines.push(Span { text: line.trim_suffix("\r"), at })
     at += line.size + 1
   }
 
-  if draft.ends_with("\n") { _ = lines.pop() }
+  if text.ends_with("\n") { _ = lines.pop() }
   lines
 }
 
@@ -314,13 +314,13 @@ pub fn one_block(info: Str, text: Str, start: Int) -> Outline {
   Outline { has_sections: false, blocks: [block], faults: found }
 }
 
-pub fn read(draft: Str, start: Int = 0) -> Outline {
+pub fn read(text: Str, start: Int = 0) -> Outline {
   // Unless there's a fault, no line has a second one hidden in it.
   claim if result.faults.is_empty() {
-    every line in split_lines(draft, start) { not line.text.has('\r') }
+    every line in split_lines(text, start) { not line.text.has('\r') }
   }
 
-  lines = split_lines(draft, start)
+  lines = split_lines(text, start)
   outline = Outline { faults: lines.filter_map(line => lone_cr_fault(line)) }
   var reader = Reader { outline }
   for number in front_matter_size(lines)..lines.size { reader.read_line(lines[..number + 1]) }

@@ -1,6 +1,6 @@
-// What the draft's ABNF means, in terms of the expressions that its editor wrote. The claims about
-// examples are stated in this. It has no plain grammar in it, and a count is simply a number of
-// turns. Any alternative will do, so their order plays no part.
+// What the files' ABNF means, in terms of the expressions that their editors wrote. The claims
+// about examples are stated in this. It has no plain grammar in it, and a count is simply a number
+// of turns. Any alternative will do, so their order plays no part.
 import ./abnf { Definition, Expr }
 import ./core_rules
 import ./faults { FileId, Span }
@@ -13,7 +13,7 @@ import ./translation { Source }
 pub type Stop =
   | past(count: Int)  // It has matched this many characters.
   | expecting(at: Int, Source, is_continuation: Bool)
-  | lacking(Source)  // It needs something that the draft leaves undefined.
+  | lacking(Source)  // It needs something that's left undefined.
 
 // An expression leads a reading from one point to another.
 pub type Point =
@@ -21,7 +21,7 @@ pub type Point =
   | stopped(Stop)  // It skips all that's left, even a rule that could never finish.
   | anywhere       // It isn't held to the text, and passes every character and gap.
 
-// `levels` is how deeply the draft's rules may still be nested.
+// `levels` is how deeply the book's rules may still be nested.
 pub spec data Setting { book: Rulebook, text: List<Int>, levels: Int }
 
 // The definition that an expression is in, whose file says what its names mean. Inside a core rule,

@@ -56,7 +56,7 @@ fn ellipsis(chars: [Char]) -> Text {
   if chars.size > context_size { "..." } else { "" }
 }
 
-// A draft mustn't be able to send commands to the editor's terminal.
+// A file mustn't be able to send commands to the editor's terminal.
 fn printable(chars: [Char]) -> Text {
   var text = ""
   for char in chars {

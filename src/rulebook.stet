@@ -208,7 +208,7 @@ pub fn gather(take definitions: List<Definition>, take scopes: Scopes = Scopes {
     }
   }
 
-  // The rules keep the draft's order, since that says where messages start by default.
+  // The rules keep the order given, since that says where messages start by default.
   claim result.is_in_order(definitions)
   claim if definitions.first() is some(first) { result.owner_of(first) == 0 }
 

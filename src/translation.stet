@@ -1,4 +1,5 @@
-// Translates a draft's rules into a plain grammar, whose symbols remember where they came from.
+// Translates the rules of every file into a plain grammar, whose symbols remember where they came
+// from.
 import ./abnf { Definition, Expr }
 import ./core_rules
 import ./faults { FileId, Span }
@@ -11,7 +12,7 @@ import ./proofs/lists as list_proofs
 import ./proofs/walks as walking { World }
 import ./rulebook { Rule, Rulebook }
 
-// What a character or a gap stands for in the draft.
+// What a character or a gap stands for in the ABNF.
 pub data Label {
   // The position in `Translation.sources` of what it was written as.
   source: Int,
@@ -19,11 +20,11 @@ pub data Label {
   is_continuation: Bool = false,
 }
 
-// An element as the draft has it, such as `"GET"` or `DIGIT`, and the name of the definition that
+// An element as its file has it, such as `"GET"` or `DIGIT`, and the name of the definition that
 // it's in.
 pub data Source { element: Span, definition: Span }
 
-// The draft's rules keep their positions. The rules after them stand for groups and repetitions.
+// The book's rules keep their positions. The rules after them stand for groups and repetitions.
 pub type Translation {
   pub readonly grammar: Grammar,
   pub readonly labels: List<Label> = [],
@@ -60,7 +61,7 @@ pub spec fn Translation.continues(self, label: Int) -> Bool {
   @labels.get(label) is some(found) and found.is_continuation
 }
 
-// Inside a core rule, `core_name` is the draft's use of it, since editors never see its text.
+// Inside a core rule, `core_name` is the definition's use of it, since editors never see its text.
 type Context { book: read Rulebook, file: FileId, definition: Span, core_name: Span? = none }
 
 spec fn Context.site(self) -> Site {
@@ -102,15 +103,15 @@ pub fn translate(book: Rulebook) -> Translation {
     book: proof_only(book),
   }
 
-  var own_rules = List<List<Alternative>>()
+  var named_rules = List<List<Alternative>>()
   for done, rule in book.rules {
-    invariant own_rules.size == done and identical(translation.book, book)
+    invariant named_rules.size == done and identical(translation.book, book)
     invariant every world: World {
       if translation.is_in(world) {
         every id in 0..done {
           expressions.rule_begins(
             world,
-            own_rules[id],
+            named_rules[id],
             book.rules[id].definitions,
             book.rules[id].definitions.size,
           )
@@ -118,25 +119,25 @@ pub fn translate(book: Rulebook) -> Translation {
       }
     }
 
-    own_rules.push(translation.rule(rule, book))
+    named_rules.push(translation.rule(rule, book))
   }
 
-  translation.fill_in(own_rules)
+  translation.fill_in(named_rules)
   translation
 }
 
-// Puts the draft's own rules in the places that were kept for them.
-fn Translation.fill_in(edit self, take own_rules: List<List<Alternative>>) {
-  proved require own_rules.size == @book.rules.size
-  claim own_rules.is_prefix_of(@grammar.rules)
+// Puts the book's rules in the places that were kept for them.
+fn Translation.fill_in(edit self, take named_rules: List<List<Alternative>>) {
+  proved require named_rules.size == @book.rules.size
+  claim named_rules.is_prefix_of(@grammar.rules)
   claim every world: World {
     if identical(world.translation, self) and identical(world.setting.book, @book) {
       (old self).is_in(world)
     }
   }
 
-  helpers = @grammar.rules.split_off(own_rules.size)
-  @grammar.rules = own_rules + helpers
+  helpers = @grammar.rules.split_off(named_rules.size)
+  @grammar.rules = named_rules + helpers
 }
 
 fn Translation.rule(edit self, rule: Rule, book: Rulebook) -> List<Alternative> {

@@ -1,4 +1,4 @@
-// Tries an example against the draft's grammar, and says how the result compares with its mark.
+// Tries an example against the grammar, and says how the result compares with its mark.
 import unicode
 import ./earley { Outcome }
 import ./examples { Example, Mark }
@@ -165,7 +165,7 @@ fn expectations(translated: Translation, start: Span, outcome: Outcome) -> List<
   notes
 }
 
-// Returns a note for each definition that has some of these labels, in the draft's order.
+// Returns a note for each definition that has some of these labels, in the order of their places.
 fn notes_by_definition(translated: Translation, labels: Set<Int>, lead: Str) -> List<Note> {
   var elements = Map<Span, Set<Text>>()
   in_order = labels

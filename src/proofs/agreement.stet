@@ -22,7 +22,7 @@ pub spec fn world_of(book: Rulebook, translation: Translation, text: [Int], leve
   World { translation, setting: Setting { book, text, levels } }
 }
 
-// Going into one of the draft's own rules uses up a level, and coming out gives it back.
+// Going into one of the book's rules uses up a level, and coming out gives it back.
 pub spec fn across(world: World, rule: RuleId, change: Int) -> World {
   if world.is_helper(rule) { return world }
   world_of(world.setting.book, world.translation, world.setting.text, world.setting.levels + change)

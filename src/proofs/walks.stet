@@ -1,5 +1,5 @@
 // What a translation's symbols mean, in the same terms as the ABNF. This is the halfway point
-// between meaning.stet and readings.stet. A call of one of the draft's rules is taken to mean what
+// between meaning.stet and readings.stet. A call of one of the book's rules is taken to mean what
 // that rule's ABNF does, and a helper rule means what its alternatives do.
 import /src/grammar { Alternative, RuleId, Symbol }
 import /src/meaning { Point, Setting }
