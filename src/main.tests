@@ -1296,3 +1296,36 @@ test "rules in an element that's indented after <figure> are a fault" with scena
     1 rule, 0 examples: 1 fault
     """)
 }
+
+// --- The examples in README.md ---
+
+const readme: Str = embed "../README.md"
+const samples = embed "../sample/"
+
+// The text of each of its blocks that has this fence and this word.
+fn readme_blocks(fence: Str, info: Str) -> List<Text> {
+  parts = readme.split_text("\n{fence}{info}\n").list()
+  parts[1..].map(part => part.cut_text("\n{fence}\n").0 + "\n")
+}
+
+test "README.md's commands print just what it shows" with scenarios {
+  sessions = readme_blocks("```", "console")
+  expect sessions.size == 3
+
+  with_draft("", () => {
+    for (name, bytes) in samples { write_file("sample/{name}", bytes) }
+    for session in sessions {
+      (command, printed) = session.cut('\n')
+      expect run_command(command.trim_prefix("$ tmp/draftcheck ")).stdout == printed
+    }
+  })
+}
+
+test "README.md's drafts pass" with scenarios {
+  drafts = readme_blocks("````", "markdown")
+  expect drafts.size == 2
+
+  with_draft("", () => {
+    for draft in drafts { expect run_command("-", input: draft).exit_code == 0 }
+  })
+}
