@@ -273,7 +273,8 @@ since it may be meant. So a draft can still pass with something unchecked, if:
 
 - A comment is left open, and an arrow closes it, as in `client --> server`.
 - An element is left open, and is closed by a later one that doesn't begin its line, as in
-  `see <pre>this</pre>`. An end tag with a blank in it, such as `</artwork >`, leaves it open.
+  `see <pre>this</pre>`. An end tag with a blank or a line break in it, such as `</artwork >`, leaves
+  it open, even in a draft that's otherwise sound.
 - An element with rules is indented as code after a blank line, even inside a `<figure>`.
 - A stray row ends a block early, and what its last row opens is closed by a row that's in no comment
   or element. That may be a second stray row, a diagram in a `<div>`, or the end of a block whose
@@ -282,7 +283,29 @@ since it may be meant. So a draft can still pass with something unchecked, if:
 - An invalid example, a standard's example or a `markdown` block lacks its closing fence, and a later
   row closes it, even one in an `<artwork>`.
 - A standard's `=/` is on the second line of an addition that's indented further than an unused rule
-  above it, and so is taken for part of that rule.
+  above it, and so is taken for part of that rule. The same goes for one with `/=` by mistake.
+
+Rules and examples also pass unread, with no fault, in these places:
+
+- A rule is on its fence's own line, as in `~~~abnf b = nope`.
+- A fence opens on a definition list's line, as in `:   ~~~ example valid`, or is indented with
+  no-break spaces.
+- Two examples in a row have backtick fences that also put the rule's name in backticks.
+- The mark `abnf` is on a `<code>` inside a `<pre>`, on the second line of an opening tag, or in a
+  `{: .language-abnf}` after a fence with no words.
+- An element follows anything but a `<figure>` tag on its line, such as `<name>G</name>`, `<artset>`,
+  a comment or an end tag.
+- An element is between two `<div>` diagrams that each have a row of tildes.
+
+A grammar may not mean what its editor expects:
+
+- An addition to a core rule doesn't reach the core rules that RFC 5234 defines by it. `DIGIT =/`
+  doesn't reach `HEXDIG`, and `WSP =/` doesn't reach `LWSP`, so an example that's wrongly marked
+  invalid can pass.
+- A standard can't extend another, so in an extension of an extension, the middle one's `=/` has
+  nothing to add to.
+- A file can't have both `Vary = #token` and its written-out form, as RFC 9110 does in its collected
+  grammar. That's a second definition, which fails a draft that needs the rule.
 
 And a report can be wrong in these ways:
 
@@ -291,10 +314,10 @@ And a report can be wrong in these ways:
 - In indented code, a row such as `~~~ ~~~~~` or `~~~~^~~` is taken for a fence that has words, and
   fails a sound draft.
 - A `---` straight after a link's definition, a table or `</figure>` makes that line a section.
+- A `# comment` in front matter becomes a section if that's TOML between `%%%` rows, or YAML with a
+  blank line after its `---`. If YAML holds a fence, its last line becomes one.
 - A line such as `/ c` that has lost its indentation gets its syntax error, but `c` may also be
   called unreachable, and a right example wrong. A rule with a name such as `3gpp-id` does the same.
-
-REVIEWS.md has smaller gaps.
 
 ## Speed
 
@@ -307,7 +330,8 @@ multiplies that: `*998(1*ALPHA / SP)` took 4 seconds for 500 letters.
 
 A large maximum is slow by itself if a text can be counted in many ways: `1*8000(VCHAR / pct)` took
 91 seconds for 7,800 characters of `%E3`. Memory can be quadratic too: RFC 9110's `field-value` took
-10.7 GB for 16,000 letters.
+10.7 GB for 16,000 letters. A list is slow if its elements can hold commas: with `v = 1*VCHAR`, a
+`1#v` of 1,000 four-letter elements takes about 10 seconds, and `1#1000v` over 100.
 
 ## How Markdown is read
 
