@@ -221,8 +221,8 @@ This is proved of the draft's rules, and of all that they, its examples and its 
   that only restates an earlier one in its file is left out.
 - A rule gets no other faults.
 
-A standard's rule that nothing leads to is proved to get just one kind of fault, which is the syntax
-error of a definition that was found to have no `=` of its own.
+If the draft has any rules, a standard's rule that nothing leads to is proved to get just one kind of
+fault: the syntax error of each definition that was found to have no `=` of its own.
 
 This is proved of the whole check:
 
@@ -322,8 +322,8 @@ And a report can be wrong in these ways:
 ## Speed
 
 The checker tries examples with a general (Earley) parser. With repetition or left recursion, time
-and memory normally grow in step with an example's length. A megabyte of JSON took 3 seconds and 1
-GB. Right recursion takes quadratic time (6 seconds for a list of 10,000 items), and so does a
+and memory normally grow in step with an example's length. A megabyte of JSON took 3 seconds and
+1 GB. Right recursion takes quadratic time (6 seconds for a list of 10,000 items), and so does a
 repetition of a repetition, such as `*(1*ALPHA / SP)` (9 seconds for a word of 10,000 letters). The
 most ambiguous grammars take cubic time (2 seconds for 1,000 characters), and a large count
 multiplies that: `*998(1*ALPHA / SP)` took 4 seconds for 500 letters.
