@@ -143,16 +143,16 @@ fn Margin.open_containers(edit self) -> List<Container> {
   opened
 }
 
-// Returns what follows the margin in its line, without the indentation that makes no difference.
-pub fn Margin.text_after(take self, line: Span) -> Span {
+// Returns where the line goes on after the margin, and the indentation that makes no difference.
+pub fn Margin.text_start(take self) -> Int {
   _ = @pass_blanks(max_indent)
-  line.from(@size)
+  @size
 }
 
 // Returns what follows all of the line's indentation, quote marks and list markers.
 pub fn Margin.innermost_text(take self, line: Span) -> Span {
   _ = @open_containers()
-  @text_after(line)
+  line.from(@text_start())
 }
 
 // What a line's margin comes to.

@@ -132,7 +132,8 @@ fn Reader.read_text(edit self, line: Span, layout: Layout) {
 // An underline has to be in all of its paragraph's containers.
 fn Reader.underlined_title(self, line: Span, margin: Margin, depth: Int) -> Span? {
   :paragraph(title) = @context.above else return none
-  is_underline = depth == @nesting.depth() and headings.is_underline(margin.text_after(line).text)
+  is_underline =
+    depth == @nesting.depth() and headings.is_underline(line.text[margin.text_start()..])
   if is_underline { headings.without_anchor(title) } else { none }
 }
 
@@ -239,7 +240,7 @@ fn Reader.read_fenced(edit self, take block: OpenBlock, line: Span, lines_so_far
     return @read_prose(line, Margin(line.text))
   }
 
-  match block.fence.matching_fence(margin.text_after(line)) {
+  match block.fence.matching_fence(line.from(margin.text_start())) {
     none => {
       _ = margin.pass_blanks(block.indent)
       block.lines.push(line.from(margin.size))
